@@ -1,0 +1,44 @@
+# Notes
+
+## Open questions
+The brief is silent on these. Each has the answer that the app gives today.
+
+1. **What if a captain never answers?** Nothing happens by itself, since a flat battery shouldn't cost anyone their turn. The board shows how long the offer has been open, and a steward can answer for the captain or take them out of the line.
+2. **Does the line start afresh each morning?** No. Whoever was first at dusk is first at dawn.
+3. **What if a party walks away after a captain has accepted?** For 15 minutes, a steward can call the trip off, and the captain gets their old place back. After that it counts as a trip.
+4. **Does "everyone can see" include people with no account?** Yes. The board is public, so that it can hang on the dock and visitors can check it.
+
+## Rules that always hold
+
+### Taking turns
+1. A party is offered to the first captain in the line who fits it, isn't answering another party, and hasn't already declined it.
+2. A captain fits if the boat has room for the whole party, the captain offers their trip, and they share a language. A party that names no language suits any captain.
+3. A captain who is skipped keeps their place.
+4. A captain who declines goes to the back.
+5. A captain who joins, or comes back from a trip, goes to the back.
+6. A party is offered to one captain at a time.
+7. No captain holds two offers at once.
+8. No captain has two places, or a place while they're out on a trip.
+9. No party waits while a free captain could take it, and the party that came first is served first.
+10. Every offer says why each captain ahead was skipped.
+11. Nobody changes a boat's listing while it's in the line or on a trip, so nobody can dodge a party that way.
+12. The logbook is never rewritten.
+
+### Who may see and do what
+| Who | Sees | Does |
+|-|-|-|
+| A visitor, or a newcomer who hasn't been let in | The board: the line, each party's number and needs, and why captains were skipped | Nothing |
+| A captain | That, the fleet and the logbook. Also the name of the party that they're offered or are carrying, and the note about it | Lists their own boat, joins and leaves the line, answers their own offer, and says when they're back |
+| A steward | All of that for every party, and people's email addresses | Enters, corrects and removes parties. Lets newcomers in as captains. Does for any captain what they could do themselves, and the logbook says who did it |
+| An admin | The same | The same, and gives roles |
+
+## Other rules that people will notice
+- A captain who declines a party isn't offered it again, unless a steward asks everyone again or changes what the party needs.
+- If a party leaves, or its needs change, its offer is withdrawn and the captain keeps their place.
+- A captain who leaves the line gives up their place, and any offer that they hold.
+- A party that nobody fits waits, and doesn't hold up those behind it. A party is never split between boats, so a steward enters a large group as several.
+- A steward can list a captain who has no phone, and act for them.
+- No two boats are listed under one name, so that a boat can't get two places by being listed twice.
+- A captain whose account is disabled, or is given another role, is taken out of the fleet and the line. So a steward never has a boat in the line under their own account.
+- A party's name and note are dropped when it leaves or its trip ends. The logbook has only its number and needs.
+- Days and times are Aswan's, whatever a device is set to.
