@@ -1,18 +1,95 @@
 // What the screens share.
+import avatar { Avatar }
+import icons { Icon }
+import messages { translate }
+import router
+import widgets/dialog
+import widgets/menus
+import widgets/toasts
+import ../../src/account { Me }
 import ./sign_in { SignInAgain }
 
 // Goes around every screen.
 pub view Layout(children: view()) {
-  <title>"Next Felucca in Line"</title>
+  <title>{translate("Next Felucca in Line")}</title>
   if Server.session_ended { <SignInAgain/> }
 
-  // Put any header in here too. An invisible screen keeps its typing and its scroll position.
-  <div class.signed-out={Server.session_ended}>
-    <main class="flow narrow">children()</main>
-  </div>
+  // An invisible screen keeps its typing and its scroll position.
+  <div class.signed-out={Server.session_ended}>children()</div>
+  <dialog.ConfirmDialog/>
+  <toasts.ToastList/>
 
   // The last title wins, and the screen's may be private.
-  if Server.session_ended { <title>"Sign in again"</title> }
+  if Server.session_ended { <title>{translate("Sign in again")}</title> }
+}
+
+// The app's frame, which shows each person the screens that are for them.
+pub view Shell(children: view()) in Layout {
+  live me = await Server.account.me()
+
+  task live { await Server.follow_changes() }
+
+  <div class="shell">
+    <header>
+      <Brand/>
+      if @me is some(me) and me.is_let_in { <Navigation me={me}/> }
+      <div class="row end">
+        if @me is some(me) {
+          <AccountMenu name={me.name}/>
+        } else {
+          <a class="button" href="/sign-in">{translate("Sign in")}</a>
+        }
+      </div>
+    </header>
+    <main class="flow">children()</main>
+  </div>
+}
+
+// A narrow frame for signing in and for errors, which needs nothing from the server.
+pub view Doorway(children: view()) in Layout {
+  <main class="flow narrow doorway">
+    <Brand/>
+    children()
+  </main>
+}
+
+view Brand() {
+  <a class="brand" href="/">
+    <Icon name={icons.sailboat}/>
+    <span>{translate("Next Felucca in Line")}</span>
+  </a>
+}
+
+view Navigation(me: Me) {
+  <nav>
+    <ScreenLink href="/fleet" segment="fleet" icon={icons.sailboat}>
+      {translate("Fleet")}
+    </ScreenLink>
+    if me.is_steward {
+      <ScreenLink href="/people" segment="people" icon={icons.users}>
+        {translate("People")}
+      </ScreenLink>
+    }
+  </nav>
+}
+
+view ScreenLink(segment: Str, icon: icons.Drawing, children: view(), ...a) {
+  live is_current = (router.segments().first() else "") == segment
+
+  <a aria-current={if @is_current { "page" }} ...>
+    <Icon name={icon}/>children()
+  </a>
+}
+
+view AccountMenu(name: Str) {
+  <menus.Menu class="ghost" aria-label={translate("Your account")}>
+    view label() {
+      <Avatar name={name}/>
+      <span class="wide-only">{name}</span>
+    }
+    <menus.MenuLink href="/account">{translate("Change password")}</menus.MenuLink>
+    <menus.MenuItem on.click={Server.sign_out("/")}>{translate("Sign out")}</menus.MenuItem>
+  </menus.Menu>
 }
 
 // An input and its label. If what's typed is refused, Stet puts the reason after the label, inside
