@@ -2,8 +2,10 @@
 // themselves. An export that's only for stewards takes `Staff` instead.
 import calls
 import server/backend { User }
+import ./captains { Captain }
 import ./roles
 import ./roles { Role }
+import ./state { State }
 
 pub fn is_let_in(user: User) -> Bool { user.role >= Role.captain.rank() }
 pub fn is_captain(user: User) -> Bool { roles.with_rank(user.role) is :captain }
@@ -11,4 +13,20 @@ pub fn is_steward(user: User) -> Bool { user.role >= Role.steward.rank() }
 
 pub fn check_let_in(user: User) {
   if not is_let_in(user) { fail calls.forbidden("Ask a steward to let you in first.") }
+}
+
+// A steward can't have a boat, since they decide what each party is said to need.
+pub fn check_may_own_boat(user: User) {
+  check_let_in(user)
+  if not is_captain(user) { fail calls.forbidden("Only a captain can have a boat.") }
+}
+
+// Returns the captain, if the user is that captain or is a steward, who may act for any.
+pub fn captain(db: State, user: User, id: Str) -> Captain {
+  check_let_in(user)
+  if id != user.id and not is_steward(user) {
+    fail calls.forbidden("Only that captain or a steward can do that.")
+  }
+
+  db.captains.get(id) else fail calls.not_found("That boat isn't listed.")
 }

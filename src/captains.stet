@@ -1,5 +1,6 @@
 // A captain, and what they list about their boat.
 import json { Json }
+import unicode
 
 pub type Language =
   | arabic
@@ -44,6 +45,9 @@ pub data Listing {
 
 // All of a listing is public, and all of it is for its captain to set.
 pub Listing is Json
+
+// Two boats have the same name if this is the same for both.
+pub fn Listing.boat_key(self) -> Text { unicode.name_key(@boat_name).replace(" ", "") }
 
 // `id` is the id of their account, if they have one. A steward acts for a captain who doesn't.
 pub data Captain { id: Text, listing: Listing, has_account: Bool }

@@ -1,14 +1,61 @@
 // The fleet: every captain who has a boat listed.
-import server/backend { User }
+import calls { Edit, Seen }
+import server/backend { Staff, Tx, User }
 import ./access
-import ./captains { Listing }
+import ./captains { Captain, Listing }
 import ./state { State }
 
-pub data ListedCaptain { key id: Text, listing: Listing }
+pub data ListedCaptain { key id: Text, listing: Listing, has_account: Bool }
+
+fn shown(captain: Captain) -> ListedCaptain {
+  ListedCaptain { id: captain.id, listing: captain.listing, has_account: captain.has_account }
+}
 
 export query list(user: User, db: State) -> List<ListedCaptain> {
   access.check_let_in(user)
-  db.captains.all()
-    .values()
-    .map(captain => ListedCaptain { id: captain.id, listing: captain.listing })
+  db.captains.all().values().map(shown)
+}
+
+// This is none until the captain has listed their boat.
+export query mine(user: User, db: State) -> ListedCaptain? {
+  access.check_may_own_boat(user)
+  db.captains.get(user.id).map(shown)
+}
+
+export mutation add_mine(user: User, edit db: State, listing: Listing) {
+  access.check_may_own_boat(user)
+  if db.captains.has(user.id) { fail calls.invalid("You've already listed your boat.") }
+  save(edit db, Captain { id: user.id, listing, has_account: true })
+}
+
+// Lists a captain who has no phone, and returns their id.
+export mutation add(_: Staff, edit db: State, edit tx: Tx, listing: Listing) -> Text {
+  id = tx.new_id()
+  save(edit db, Captain { id, listing, has_account: false })
+  id
+}
+
+export mutation update(user: User, edit db: State, id: Text, listing: Edit<Listing>) -> Listing {
+  captain = access.captain(db, user, id)
+  edited = listing.over(captain.listing)
+  save(edit db, Captain { ..captain, listing: edited })
+  edited
+}
+
+export mutation remove(_: Staff, edit db: State, seen: Seen<ListedCaptain>) {
+  captain = db.captains.get(seen.value.id) else return
+  seen.check_unchanged(shown(captain))
+  db.captains.remove(captain.id)
+}
+
+fn save(edit db: State, captain: Captain) {
+  namesake = db.captains.find(it => it.boat_name, captain.listing.boat_key())
+  if namesake is some((id, _)) and id != captain.id {
+    fail calls.invalid(
+      "A boat with that name is already listed. If it's another boat, add a word to tell them apart.",
+      field: "boat_name",
+    )
+  }
+
+  db.captains.put(captain.id, captain)
 }

@@ -1,10 +1,94 @@
-import test_tabs
-import server/scenarios
+import test_tabs { css }
+import server/scenarios { TestClient }
+import ./captains { Language, Trip }
 import ./main { play }
 import ./people { invited }
 
-test "a new server has no boats" with scenarios, test_tabs {
+// A captain's boat is named after them, unless a test needs otherwise.
+pub fn listing_for(
+  name: Str,
+  seats: Int = 8,
+  languages: List<Language> = [:arabic, :english],
+  trips: List<Trip> = [:short_sail, :sunset],
+) -> Listing {
+  Listing { captain_name: name, boat_name: "{name}'s Star", seats, languages, trips }
+}
+
+// Returns a captain who has listed this boat, and their id.
+pub fn listed(listing: Listing) -> (TestClient, Text) {
+  (captain, id) = invited(listing.captain_name)
+  captain.send(Server.fleet.add_mine(listing))
+  (captain, id)
+}
+
+pub fn steward() -> TestClient { invited("Samira", :steward).0 }
+
+test "a captain lists their boat, and is told what's missing" with scenarios, test_tabs {
   play(() => {
-    expect invited("ann").0.open_tab("/fleet").is_visible("No boats are listed yet.")
+    tab = invited("Omar").0.open_tab("/fleet")
+    expect tab.is_visible("No boats are listed yet.")
+    tab.click("My boat")
+    tab.type("Captain's name", "Omar")
+    tab.type("Boat's name", "Lotus")
+    tab.type("Passenger limit", "0")
+    tab.click("List the boat")
+    expect tab.is_visible("Enter a number from 1 to 99.")
+    expect tab.is_visible("Choose at least one language.")
+    expect tab.is_visible("Choose at least one trip.")
+
+    tab.type("Passenger limit", "12")
+    for choice in ["French", "Nubian", "Sunset sail"] { tab.click(choice) }
+    tab.click("List the boat")
+    tab.click("Fleet")
+    expect tab.texts(css("tbody td")) == ["Omar", "Lotus", "12", "Nubian, French", "Sunset sail"]
+    expect not tab.is_visible("Add a captain") and not tab.is_visible("Manage Lotus")
+  })
+}
+
+test "a steward adds, corrects and removes a captain who has no phone" with scenarios, test_tabs {
+  play(() => {
+    samira = steward()
+    tab = samira.open_tab("/fleet")
+    tab.click("Add a captain")
+    tab.type("Captain's name", "Idris")
+    tab.type("Boat's name", "Ibis")
+    tab.type("Passenger limit", "6")
+    for choice in ["Arabic", "Sehel Island"] { tab.click(choice) }
+    tab.click("List the boat")
+
+    tab.click("Manage Ibis")
+    tab.click("Edit the listing")
+    tab.type("Passenger limit", "9")
+    tab.click("Save")
+    expect samira.send(Server.fleet.list()).map(captain => captain.listing.seats) == [9]
+
+    tab.click("Manage Ibis")
+    tab.click("Remove from the fleet")
+    tab.click("Remove")
+    expect tab.is_visible("No boats are listed yet.")
+  })
+}
+
+test "a boat can't be listed twice, however its name is spelled" with scenarios {
+  play(() => {
+    (omar, _) = listed(listing_for("Omar"))
+    twin = Listing { ..listing_for("Idris"), boat_name: " OMAR'S  star" }
+    expect steward().send(Server.fleet.add(twin)) fails e and e.message.contains("already listed")
+    expect omar.send(Server.fleet.add_mine(listing_for("Idris"))) fails e
+      and e.message == "You've already listed your boat."
+  })
+}
+
+test "a captain changes only their own listing, and a steward has none" with scenarios {
+  play(() => {
+    ((omar, omar_id), (nour, _)) = (listed(listing_for("Omar")), listed(listing_for("Nour")))
+    change = Edit.of(listing_for("Omar"), listing_for("Omar", seats: 2))
+    expect nour.send(Server.fleet.update(omar_id, change)) fails e and e.kind is :forbidden
+    expect nour.send(Server.fleet.add(listing_for("Idris"))) fails e and e.kind is :forbidden
+    expect steward().send(Server.fleet.add_mine(listing_for("Samira"))) fails e
+      and e.kind is :forbidden
+
+    expect omar.send(Server.fleet.update(omar_id, change)).seats == 2
+    expect omar.send(Server.fleet.update(omar_id, change)) fails e and e.code == "changed_elsewhere"
   })
 }

@@ -10,10 +10,18 @@ import ./roles { Role }
 pub type UserName = Text
   where not it.is_blank() and it.char_count() <= 100, "Enter a name of up to 100 characters."
 
+pub data CaptainIndexes { boat_name: store.Index<Text> }
+
+pub CaptainIndexes is store.Indexes<Text, Captain> {
+  fn add_keys(edit self, _id: Text, captain: Captain) {
+    @boat_name.add_unique(captain.listing.boat_key())
+  }
+}
+
 pub type State {
   // By user id. Show these to others, and not email addresses.
   pub names: store.Table<Text, UserName> = store.Table(),
-  pub captains: store.Table<Text, Captain> = store.Table(),  // by id
+  pub captains: store.Table<Text, Captain, store.InMemory, CaptainIndexes> = store.Table(),
 }
 
 pub State is store.Tables
@@ -39,12 +47,19 @@ pub State is saved_state.Stored {
   // nothing is saved. state.tests breaks each one on purpose.
   fn rules(before: State, after: State, edit tx: saved_state.Tx) {
     // A new table won't compile until it's listed here.
-    State { names, captains: _ } = after
+    State { names, captains } = after
+    is_steward = tx.role >= Role.steward.rank()
 
     only_own_name = names.all_changes(before.names, (member_id, _, _) => member_id == tx.user_id)
+    tx.guard_rule("only a steward can set someone else's name", only_own_name or is_steward)
+
+    only_own_listing = captains.all_changes(before.captains, (id, _, _) => {
+      id == tx.user_id and tx.role == Role.captain.rank()
+    })
+
     tx.guard_rule(
-      "only a steward can set someone else's name",
-      only_own_name or tx.role >= Role.steward.rank(),
+      "only its captain or a steward can change a listing",
+      only_own_listing or is_steward,
     )
   }
 }

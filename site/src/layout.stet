@@ -62,6 +62,12 @@ view Brand() {
 
 view Navigation(me: Me) {
   <nav>
+    <ScreenLink href="/" segment="" icon={icons.list_ordered}>{translate("Board")}</ScreenLink>
+    if me.is_captain {
+      <ScreenLink href="/boat" segment="boat" icon={icons.anchor}>
+        {translate("My boat")}
+      </ScreenLink>
+    }
     <ScreenLink href="/fleet" segment="fleet" icon={icons.sailboat}>
       {translate("Fleet")}
     </ScreenLink>

@@ -1,5 +1,6 @@
 // What the page calls each of the server's cases.
 import messages { translate }
+import ../../src/captains { Language, Trip }
 import ../../src/roles { Role }
 
 pub fn role(which: Role) -> Text {
@@ -9,4 +10,41 @@ pub fn role(which: Role) -> Text {
     :steward => translate("Steward")
     :admin => translate("Admin")
   }
+}
+
+pub fn language(which: Language) -> Text {
+  match which {
+    :arabic => translate("Arabic")
+    :nubian => translate("Nubian")
+    :english => translate("English")
+    :french => translate("French")
+    :german => translate("German")
+    :spanish => translate("Spanish")
+    :italian => translate("Italian")
+    :russian => translate("Russian")
+    :chinese => translate("Chinese")
+    :japanese => translate("Japanese")
+  }
+}
+
+pub fn trip(which: Trip) -> Text {
+  match which {
+    :short_sail => translate("One-hour sail")
+    :sunset => translate("Sunset sail")
+    :elephantine => translate("Elephantine Island")
+    :botanical_garden => translate("Botanical Garden")
+    :west_bank => translate("West Bank tombs")
+    :nubian_village => translate("Nubian village")
+    :sehel => translate("Sehel Island")
+    :overnight => translate("Overnight to Kom Ombo")
+  }
+}
+
+// A list is always in the same order, whichever boxes were ticked first.
+pub fn languages(chosen: [Language]) -> Text {
+  Language.all.filter(it => chosen.has(it)).map(language).join(translate(", "))
+}
+
+pub fn trips(chosen: [Trip]) -> Text {
+  Trip.all.filter(it => chosen.has(it)).map(trip).join(translate(", "))
 }
