@@ -16,6 +16,7 @@
 
 .listing-form { width: min(100%, 46rem) }
 dialog.listing-form { width: 46rem }
+fieldset.bare { display: grid; gap: 1rem; padding: 0; border: 0 }
 .field-row { display: grid; grid-template-columns: repeat(auto-fit, minmax(11rem, 1fr)); gap: 1rem }
 
 /* Checkboxes and radio buttons as pills, which are easy to hit on a phone in the sun. */
@@ -44,3 +45,36 @@ dialog.listing-form { width: 46rem }
 .sign-in-again > .row { order: -1 }
 .sign-in-again::backdrop { background: var(--background) }
 fieldset[name=code] { display: contents }
+
+/* ## The board */
+
+.board { display: grid; grid-template-columns: repeat(auto-fit, minmax(min(24rem, 100%), 1fr)); gap: 2rem; align-items: start }
+.panel { display: grid; gap: 0.75rem; min-width: 0 }
+.panel > header { display: flex; align-items: center; justify-content: space-between; gap: 1rem; min-height: 2.25rem }
+.panel h2 { display: flex; align-items: center; gap: 0.5rem; margin: 0; font-size: 1.3rem }
+.count {
+  padding: 0.05rem 0.55rem; border-radius: 1rem; background: var(--muted); color: var(--muted-foreground);
+  font: 600 0.85rem/1.5 var(--font-sans);
+}
+
+.places { margin: 0; padding: 0; list-style: none; border: 1px solid var(--border); border-radius: var(--radius); background: var(--card); overflow: hidden }
+.places:empty { display: none }
+.places > li { display: flex; align-items: start; gap: 0.85rem; margin: 0; padding: 0.75rem 0.9rem }
+.places > li + li { border-block-start: 1px solid var(--border) }
+.places > .mine { background: color-mix(in oklab, var(--primary) 8%, var(--card)) }
+.position {
+  display: grid; place-items: center; flex: none; width: 2.1rem; height: 2.1rem; border-radius: 50%;
+  background: var(--primary); color: var(--primary-foreground); font-weight: 700;
+}
+.details { display: grid; flex: 1; gap: 0.15rem; min-width: 0; overflow-wrap: anywhere }
+.details p { margin: 0 }
+.names { display: flex; flex-wrap: wrap; align-items: baseline; gap: 0.1rem 0.5rem }
+.names strong { font-size: 1.05rem }
+.facts { display: flex; flex-wrap: wrap; gap: 0.1rem 0.9rem; color: var(--muted-foreground); font-size: 0.85rem }
+.facts > span { display: flex; gap: 0.35rem }
+.facts svg { flex: none; width: 1em; height: 1.5em }
+.aside { display: grid; justify-items: end; gap: 0.2rem; flex: none; color: var(--muted-foreground); font-size: 0.8rem }
+
+.my-turn { display: flex; flex-wrap: wrap; align-items: center; justify-content: space-between; gap: 1rem; padding: 1.25rem 1.5rem }
+.my-turn h2 { font-size: 1.6rem }
+.my-turn :is(button, .button) { min-height: 3rem; padding-inline: 1.4rem; font-size: 1rem }

@@ -2,7 +2,8 @@ import server/access_test { Customer }
 import server/scenarios { anonymous }
 import server/two_worlds
 import ./account { joined, signed_in }
-import ./fleet { listed, listing_for }
+import ./fleet { listing_for }
+import ./line { lined_up, standing }
 import ./main { play }
 import ./people { invited }
 
@@ -13,6 +14,7 @@ test "each route keeps users apart" with scenarios {
   access_test.run(play, set_up_users, [
     :shared("/_calls/account/join"),
     :shared("/_calls/reset/*"),
+    :shared("/_calls/board/show"),
     :shared("/_calls/fleet/list"),
   ])
 }
@@ -38,23 +40,24 @@ const only_for_admins = """
   /_calls/people/set_disabled /_calls/people/let_in /_calls/people/roles_to_give
   """
 
-const only_for_those_let_in =
-  "/_calls/* except /_calls/account/* /_calls/reset/* /_calls/session /_calls/sign_out"
+const only_for_those_let_in = "/_calls/* except /_calls/account/* /_calls/board/show /_calls/line/my_standing /_calls/reset/* /_calls/session /_calls/sign_out"
 
 // This is called for each of two users, on one server. If the test can't make an export work, it
 // prints a line to add here, and a release waits for that.
 fn set_up_users(name: Str) -> Customer {
-  (user, signed_out, admin) =
-    (listed(listing_for(name)).0, invited("old-{name}").0, signed_in("admin"))
+  (signed_out, admin) = (invited("old-{name}").0, signed_in("admin"))
   expect signed_out.post("/_calls/sign_out", "").status() == 204
   ((clerk, _), (leaver, leaver_id)) =
     (invited("clerk-{name}", :steward), invited("left-{name}", :steward))
+  newcomer = joined("new-{name}")
+  (user, _) = lined_up(listing_for(name))
+  user.send(Server.line.leave(standing(user)))
   Customer {
     people: [user],
     staff: [copy admin, copy clerk],  // They may see every user's data.
     staff_only: ["/_calls/people/*", "/_calls/fleet/add", "/_calls/fleet/remove"],
     refused: [
-      (joined("new-{name}"), only_for_those_let_in),
+      (newcomer, only_for_those_let_in),
       (signed_out, "/_calls/fleet/*"),
       (clerk, only_for_admins),
     ],

@@ -10,12 +10,13 @@ pub type UserName = state.UserName
 
 pub fn name_of(db: State, user_id: Str) -> Text { db.names.get(user_id) else "" }
 
-pub data Me { name: Text, is_let_in: Bool, is_captain: Bool, is_steward: Bool }
+pub data Me { id: Text, name: Text, is_let_in: Bool, is_captain: Bool, is_steward: Bool }
 
 // This is none for a visitor.
 export query me(user: User?, db: State) -> Me? by anyone {
   member = try user
   Me {
+    id: member.id,
     name: name_of(db, member.id),
     is_let_in: access.is_let_in(member),
     is_captain: access.is_captain(member),

@@ -50,4 +50,4 @@ pub Listing is Json
 pub fn Listing.boat_key(self) -> Text { unicode.name_key(@boat_name).replace(" ", "") }
 
 // `id` is the id of their account, if they have one. A steward acts for a captain who doesn't.
-pub data Captain { id: Text, listing: Listing, has_account: Bool }
+pub data Captain { id: Text, listing: Listing }

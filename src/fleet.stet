@@ -3,40 +3,43 @@ import calls { Edit, Seen }
 import server/backend { Staff, Tx, User }
 import ./access
 import ./captains { Captain, Listing }
+import ./dock { Dock, Whereabouts }
 import ./state { State }
 
-pub data ListedCaptain { key id: Text, listing: Listing, has_account: Bool }
+pub data ListedCaptain { key id: Text, listing: Listing, whereabouts: Whereabouts }
 
-fn shown(captain: Captain) -> ListedCaptain {
-  ListedCaptain { id: captain.id, listing: captain.listing, has_account: captain.has_account }
+fn shown(dock: Dock, captain: Captain) -> ListedCaptain {
+  whereabouts = dock.standing_of(captain.id).whereabouts
+  ListedCaptain { id: captain.id, listing: captain.listing, whereabouts }
 }
 
 export query list(user: User, db: State) -> List<ListedCaptain> {
   access.check_let_in(user)
-  db.captains.all().values().map(shown)
+  db.captains.all().values().map(captain => shown(db.dock, captain))
 }
 
 // This is none until the captain has listed their boat.
 export query mine(user: User, db: State) -> ListedCaptain? {
   access.check_may_own_boat(user)
-  db.captains.get(user.id).map(shown)
+  db.captains.get(user.id).map(captain => shown(db.dock, captain))
 }
 
 export mutation add_mine(user: User, edit db: State, listing: Listing) {
   access.check_may_own_boat(user)
   if db.captains.has(user.id) { fail calls.invalid("You've already listed your boat.") }
-  save(edit db, Captain { id: user.id, listing, has_account: true })
+  save(edit db, Captain { id: user.id, listing })
 }
 
 // Lists a captain who has no phone, and returns their id.
 export mutation add(_: Staff, edit db: State, edit tx: Tx, listing: Listing) -> Text {
   id = tx.new_id()
-  save(edit db, Captain { id, listing, has_account: false })
+  save(edit db, Captain { id, listing })
   id
 }
 
 export mutation update(user: User, edit db: State, id: Text, listing: Edit<Listing>) -> Listing {
   captain = access.captain(db, user, id)
+  check_ashore(db.dock, id)
   edited = listing.over(captain.listing)
   save(edit db, Captain { ..captain, listing: edited })
   edited
@@ -44,8 +47,22 @@ export mutation update(user: User, edit db: State, id: Text, listing: Edit<Listi
 
 export mutation remove(_: Staff, edit db: State, seen: Seen<ListedCaptain>) {
   captain = db.captains.get(seen.value.id) else return
-  seen.check_unchanged(shown(captain))
+  seen.check_unchanged(shown(db.dock, captain))
+  check_ashore(db.dock, captain.id)
   db.captains.remove(captain.id)
+}
+
+// For someone who is no longer a captain, so that no party is left waiting for their answer.
+pub fn strike_off(edit db: State, captain_id: Str) {
+  db.dock.leave(captain_id)
+  db.captains.remove(captain_id)
+}
+
+// Otherwise a captain could dodge a party by changing their listing, and keep their place.
+fn check_ashore(dock: Dock, captain_id: Str) {
+  if dock.standing_of(captain_id).whereabouts is not :ashore {
+    fail calls.invalid("A boat's listing can't change while it's in the line or on a trip.")
+  }
 }
 
 fn save(edit db: State, captain: Captain) {

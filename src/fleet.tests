@@ -40,7 +40,8 @@ test "a captain lists their boat, and is told what's missing" with scenarios, te
     for choice in ["French", "Nubian", "Sunset sail"] { tab.click(choice) }
     tab.click("List the boat")
     tab.click("Fleet")
-    expect tab.texts(css("tbody td")) == ["Omar", "Lotus", "12", "Nubian, French", "Sunset sail"]
+    expect tab.texts(css("tbody td"))
+      == ["Omar", "Lotus", "12", "Nubian, French", "Sunset sail", "Ashore"]
     expect not tab.is_visible("Add a captain") and not tab.is_visible("Manage Lotus")
   })
 }

@@ -4,6 +4,7 @@ import server/members
 import server/saved_state
 import server/store
 import ./captains { Captain }
+import ./dock { Dock }
 import ./roles { Role }
 
 // A form shows the message that follows each `where`.
@@ -22,6 +23,9 @@ pub type State {
   // By user id. Show these to others, and not email addresses.
   pub names: store.Table<Text, UserName> = store.Table(),
   pub captains: store.Table<Text, Captain, store.InMemory, CaptainIndexes> = store.Table(),
+
+  // This is saved whole. It has only who is at the dock now, so it doesn't grow with time.
+  pub dock: Dock = Dock(),
 }
 
 pub State is store.Tables
@@ -47,7 +51,7 @@ pub State is saved_state.Stored {
   // nothing is saved. state.tests breaks each one on purpose.
   fn rules(before: State, after: State, edit tx: saved_state.Tx) {
     // A new table won't compile until it's listed here.
-    State { names, captains } = after
+    State { names, captains, dock: _ } = after
     is_steward = tx.role >= Role.steward.rank()
 
     only_own_name = names.all_changes(before.names, (member_id, _, _) => member_id == tx.user_id)

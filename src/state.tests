@@ -19,7 +19,7 @@ test "only a steward can set someone else's name" {
 }
 
 test "only its captain or a steward can change a listing" {
-  omar = Captain { id: "omar", listing: listing_for("Omar"), has_account: true }
+  omar = Captain { id: "omar", listing: listing_for("Omar") }
   expect is_allowed("omar", Role.captain.rank(), current => current.captains.put("omar", omar))
   expect is_allowed("samira", Role.steward.rank(), current => current.captains.put("omar", omar))
   expect not is_allowed("nour", Role.captain.rank(), current => current.captains.put("omar", omar))

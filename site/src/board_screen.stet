@@ -1,15 +1,29 @@
-// The first screen, which everyone can see.
+// The board, which everyone can see. Captains and stewards also do their work from it.
 import messages { translate }
 import ../../src/account
+import ../../src/board
+import ../../src/line
 import ./layout { Shell }
+import ./line_list { LineList }
+import ./my_turn { MyTurn }
 
 view BoardScreen() at "/" in Shell {
   live me = await Server.account.me()
+  live today = await Server.board.show()
+  live standing = await Server.line.my_standing()
+  live is_steward = @me?.is_steward else false
 
-  <h1>{translate("Next Felucca in Line")}</h1>
-  if @me is some(me) and not me.is_let_in {
-    <p class="alert warning">
-      {translate("You've joined. Ask a steward at the dock to let you in.")}
-    </p>
+  <h1 class="sr-only">{translate("Board")}</h1>
+  if @me is some(me) {
+    if me.is_captain {
+      <MyTurn standing={@standing} board={@today}/>
+    } else if not me.is_let_in {
+      <p class="alert warning">
+        {translate("You've joined. Ask a steward at the dock to let you in.")}
+      </p>
+    }
   }
+  <div class="board">
+    <LineList line={@today.line} my_id={@me?.id else ""} is_steward={@is_steward}/>
+  </div>
 }

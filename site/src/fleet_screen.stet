@@ -11,10 +11,12 @@ import ./layout { Shell }
 import ./listing_forms { ListingEditor, NewListingForm }
 import ./words
 import ../../src/account
+import ../../src/line
 
-table Say            | text: Literal? {
-  manage(boat: Text) | `Manage {boat}`
-  remove(boat: Text) | `Remove {boat} from the fleet?`
+table Say             | text: Literal? {
+  line_up(name: Text) | `Put {name} in the line`
+  manage(boat: Text)  | `Manage {boat}`
+  remove(boat: Text)  | `Remove {boat} from the fleet?`
 }
 
 Say is translated
@@ -26,6 +28,7 @@ data FleetRow {
   seats: Int,
   languages: Text,
   trips: Text,
+  whereabouts: Text,
   captain: ListedCaptain,
 }
 
@@ -58,7 +61,15 @@ view FleetScreen() at "/fleet" in Shell {
   >
     view cell(row, field) {
       match field {
-        "actions" => <CaptainActions captain={row.captain} on.change={@edited_id = row.captain.id}/>
+        "whereabouts" => <span
+          class="status"
+          class.success={row.captain.whereabouts is :in_line(_)}
+        >
+          {row.whereabouts}
+        </span>
+        "actions" => if row.captain.whereabouts is :ashore {
+          <CaptainActions captain={row.captain} on.change={@edited_id = row.captain.id}/>
+        }
         else => "{@table.cell_text(row, field)}"
       }
     }
@@ -77,6 +88,7 @@ fn row_for(captain: ListedCaptain) -> FleetRow {
     seats: listing.seats,
     languages: words.languages(listing.languages),
     trips: words.trips(listing.trips),
+    whereabouts: words.whereabouts(captain.whereabouts),
     captain,
   }
 }
@@ -88,8 +100,12 @@ fn columns(is_steward: Bool) -> List<data_table.Column> {
     data_table.column("seats", translate("Seats")),
     data_table.column("languages", translate("Languages"), sortable: false, cell_class: "wrap"),
     data_table.column("trips", translate("Trips"), sortable: false, cell_class: "wrap"),
+    data_table.column("whereabouts", translate("Now"), filter: true),
   ]
-  if is_steward { all.push(data_table.actions_column(translate("Actions"))) }
+  if is_steward {
+    all.push(data_table.actions_column(translate("Actions"), width: 170))
+  }
+
   all
 }
 
@@ -107,6 +123,13 @@ view CaptainActions(captain: ListedCaptain, on.change) {
   }
 
   <div class="row-actions">
+    <button
+      class="small"
+      aria-label={say(:line_up(captain.listing.captain_name))}
+      on.click={await Server.line.join(captain.id)}
+    >
+      {translate("Put in line")}
+    </button>
     <menus.Menu class="ghost icon small" aria-label={say(:manage(@boat))}>
       view label() { <Icon name={icons.ellipsis}/> }
       <menus.MenuItem on.click={on.change()}>{translate("Edit the listing")}</menus.MenuItem>

@@ -22,6 +22,7 @@ pub view NewListingForm(on.add: Listing, children: view()) {
 
 pub view ListingEditor(captain: ListedCaptain, on.save, children: view()) {
   var draft = Draft.of(captain.listing)
+  live is_locked = captain.whereabouts is not :ashore
 
   <form
     edits={edit @draft}
@@ -32,9 +33,14 @@ pub view ListingEditor(captain: ListedCaptain, on.save, children: view()) {
       on.save()
     }
   >
-    <ListingFields listing={edit @draft}/>
+    if @is_locked {
+      <p class="alert warning">
+        {translate("A boat's listing can't change while it's in the line or on a trip.")}
+      </p>
+    }
+    <fieldset class="bare" disabled={@is_locked}><ListingFields listing={edit @draft}/></fieldset>
     <footer>
-      <button class="primary">{translate("Save")}</button>
+      <button class="primary" disabled={@is_locked}>{translate("Save")}</button>
       children()
     </footer>
   </form>

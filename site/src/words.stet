@@ -1,7 +1,23 @@
 // What the page calls each of the server's cases.
 import messages { translate }
 import ../../src/captains { Language, Trip }
+import ../../src/dock { Whereabouts }
 import ../../src/roles { Role }
+
+table Say           | text: Literal? {
+  seats(count: Int) | `{count, plural, one {# seat} other {# seats}}`
+}
+
+Say is translated
+
+pub fn seats(count: Int) -> Text { say(:seats(count)) }
+
+pub fn whereabouts(which: Whereabouts) -> Text {
+  match which {
+    :ashore => translate("Ashore")
+    :in_line(_) => translate("In the line")
+  }
+}
 
 pub fn role(which: Role) -> Text {
   match which {

@@ -1,0 +1,84 @@
+// The line of captains, front first.
+import calls { Seen }
+import icons { Icon }
+import messages { translate }
+import widgets/dialog
+import widgets/relative_time { RelativeTime }
+import ../../src/board { ShownPlace }
+import ../../src/line
+import ./words
+
+table Say              | text: Literal? {
+  take_out(name: Text) | `Take {name} out of the line`
+}
+
+Say is translated
+
+pub view LineList(line: List<ShownPlace>, my_id: Str, is_steward: Bool) {
+  <section id="line" class="panel">
+    <header>
+      <h2>{translate("The line")} <span class="count">"{line.size}"</span></h2>
+    </header>
+    if line.is_empty() {
+      <p class="empty">{translate("Nobody is in the line yet.")}</p>
+    }
+    <ol class="places">
+      for place in line {
+        <PlaceRow
+          place={place}
+          is_mine={place.standing.captain_id == my_id}
+          is_steward={is_steward}
+        />
+      }
+    </ol>
+  </section>
+}
+
+view PlaceRow(place: ShownPlace, is_mine: Bool, is_steward: Bool) {
+  live listing = place.listing
+
+  <li class.mine={is_mine}>
+    <span class="position">"{place.position}"</span>
+    <div class="details">
+      <p class="names">
+        <strong><bdi>{@listing.captain_name}</bdi></strong>
+        <bdi class="muted">{@listing.boat_name}</bdi>
+        if is_mine { <span class="badge primary">{translate("You")}</span> }
+      </p>
+      <p class="facts">
+        <span><Icon name={icons.users}/>{words.seats(@listing.seats)}</span>
+        <span><Icon name={icons.messages_square}/>{words.languages(@listing.languages)}</span>
+      </p>
+      <p class="facts"><span><Icon name={icons.map_pin}/>{words.trips(@listing.trips)}</span></p>
+    </div>
+    <div class="aside">
+      <RelativeTime at={place.since} is_past={true}/>
+      if is_steward {
+        <TakeOutButton place={place}/>
+      }
+    </div>
+  </li>
+}
+
+view TakeOutButton(place: ShownPlace) {
+  live label = say(:take_out(place.listing.captain_name))
+
+  <button
+    class="ghost icon small"
+    aria-label={@label}
+    title={@label}
+    on.click={
+      detail = translate("They'll lose their place, and start from the back when they join again.")
+      if await dialog.confirm(
+        @label,
+        detail: detail,
+        accept: translate("Take out"),
+        is_destructive: true,
+      ) {
+        await Server.line.leave(Seen.of(place.standing))
+      }
+    }
+  >
+    <Icon name={icons.x}/>
+  </button>
+}
