@@ -1,17 +1,36 @@
-// The line of captains. Only the methods here can change it, and each has to keep the claims below
-// its type.
+// Who is at the dock: the line of captains, and the parties that are waiting for a boat. Only this
+// module and its parts can change that, and each method has to keep the claims below the type.
+part dock_moves
+part dock_offers
+part dock_parties
+
 import calls
+import json { Json }
 import server/store
 import ./captains { Captain }
+import ./fit { Needs, Reason, fits, mismatches }
 
-// `turn` is like a number from a ticket machine. No two places ever have the same one, so a screen
-// that's out of date can't act on a captain's later place by mistake.
+// `turn` is like a number from a ticket machine, so no two places ever have the same one.
 pub data Place { captain: Captain, turn: Int, since: Moment }
 
-pub type Whereabouts = ashore | in_line(turn: Int)
-pub data Standing { captain_id: Text, whereabouts: Whereabouts }
+// A captain who was passed over. Their name is kept, since the reason outlasts their listing.
+pub data Skip { captain_id: Text, captain_name: Text, reasons: List<Reason> }
 
-pub type Dock { pub readonly line: List<Place> = [], last_turn: Int = 0 }
+pub Skip is Json
+
+// `skipped` has everyone who was ahead of the captain when the offer was made, front first.
+pub data Offer { id: Int, captain_id: Text, made: Moment, skipped: List<Skip> }
+
+// A party has room for one offer, so it can't be offered to two captains at once.
+pub data Party { number: Int, needs: Needs, arrived: Moment, offer: Offer? = none }
+
+pub type Dock {
+  pub readonly line: List<Place> = [],
+  pub readonly parties: List<Party> = [],  // in the order that they arrived
+  last_turn: Int = 0,
+  last_party: Int = 0,
+  last_offer: Int = 0,
+}
   // Nobody has two places, and the line is in the order that its turns were given out.
   // allow(slow-guard): it's only tested as the server starts, on one dock's boats.
   claim every i in 0..@line.size {
@@ -20,37 +39,53 @@ pub type Dock { pub readonly line: List<Place> = [], last_turn: Int = 0 }
     }
   }
   claim every place in @line { place.turn <= @last_turn }
+  // No captain holds two offers at once, and no two parties have the same number.
+  // allow(slow-guard): it's only tested as the server starts, on one dock's parties.
+  claim every i in 0..@parties.size {
+    every j in 0..i {
+      @parties[j].number < @parties[i].number and not share_captain(@parties[j], @parties[i])
+    }
+  }
+  claim every party in @parties { party.number <= @last_party }
+  // Whoever holds an offer is in the line, with a boat that fits the party.
+  // allow(slow-guard): it's only tested as the server starts, on one dock's boats.
+  claim every party in @parties {
+    party.offer is none or any place in @line {
+      party.is_offered_to(place.captain.id) and fits(place.captain.listing, party.needs)
+    }
+  }
 
 pub Dock is store.Row
 
 pub fn Dock.new() -> Dock { Dock {} }
 
-pub fn Dock.standing_of(self, captain_id: Str) -> Standing {
-  place = @line.first_where(it => it.captain.id == captain_id)
-  Standing {
-    captain_id,
-    whereabouts: if place is some(found) { :in_line(found.turn) } else { :ashore },
-  }
+fn share_captain(a: Party, b: Party) -> Bool {
+  a.offer is some(offer) and b.is_offered_to(offer.captain_id)
+}
+
+pub fn Party.is_offered_to(self, captain_id: Str) -> Bool {
+  @offer is some(offer) and offer.captain_id == captain_id
 }
 
 pub fn Dock.is_in_line(self, captain_id: Str) -> Bool {
   @line.any(place => place.captain.id == captain_id)
 }
 
-pub fn Dock.join(edit self, captain: Captain, now: Moment) {
-  claim fails == old @is_in_line(captain.id)
-  claim if succeeds {
-    @line == old @line + [Place { captain, turn: @last_turn, since: now }]
-  }
-
-  if @is_in_line(captain.id) { fail calls.invalid("That boat is already in the line.") }
-  @last_turn += 1
-  @line.push(Place { captain, turn: @last_turn, since: now })
+pub fn Dock.party_offered_to(self, captain_id: Str) -> read Party? {
+  @parties.first_where(party => party.is_offered_to(captain_id))
 }
 
-// Everyone else stays in their order.
-pub fn Dock.leave(edit self, captain_id: Str) {
-  claim @line == (old @line).filter(place => place.captain.id != captain_id)
+// An offer never changes, and its id is never used again. So a captain whose whereabouts are the
+// same as before is deciding on the same thing.
+pub type Whereabouts = ashore | in_line(turn: Int) | offered(offer_id: Int)
+pub data Standing { captain_id: Text, whereabouts: Whereabouts }
 
-  @line.retain(place => place.captain.id != captain_id)
+pub fn Dock.whereabouts_of(self, captain_id: Str) -> Whereabouts {
+  if @party_offered_to(captain_id)?.offer is some(offer) { return :offered(offer.id) }
+  place = @line.first_where(it => it.captain.id == captain_id) else return :ashore
+  :in_line(place.turn)
+}
+
+pub fn Dock.standing_of(self, captain_id: Str) -> Standing {
+  Standing { captain_id, whereabouts: @whereabouts_of(captain_id) }
 }

@@ -9,7 +9,7 @@ import ./state { State }
 pub data ListedCaptain { key id: Text, listing: Listing, whereabouts: Whereabouts }
 
 fn shown(dock: Dock, captain: Captain) -> ListedCaptain {
-  whereabouts = dock.standing_of(captain.id).whereabouts
+  whereabouts = dock.whereabouts_of(captain.id)
   ListedCaptain { id: captain.id, listing: captain.listing, whereabouts }
 }
 
@@ -60,7 +60,7 @@ pub fn strike_off(edit db: State, captain_id: Str) {
 
 // Otherwise a captain could dodge a party by changing their listing, and keep their place.
 fn check_ashore(dock: Dock, captain_id: Str) {
-  if dock.standing_of(captain_id).whereabouts is not :ashore {
+  if dock.whereabouts_of(captain_id) is not :ashore {
     fail calls.invalid("A boat's listing can't change while it's in the line or on a trip.")
   }
 }

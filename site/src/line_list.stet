@@ -1,5 +1,5 @@
 // The line of captains, front first.
-import calls { Seen }
+import calls
 import icons { Icon }
 import messages { translate }
 import widgets/dialog
@@ -61,6 +61,7 @@ view PlaceRow(place: ShownPlace, is_mine: Bool, is_steward: Bool) {
 }
 
 view TakeOutButton(place: ShownPlace) {
+  live decision = calls.deciding_on(place.standing)
   live label = say(:take_out(place.listing.captain_name))
 
   <button
@@ -75,7 +76,7 @@ view TakeOutButton(place: ShownPlace) {
         accept: translate("Take out"),
         is_destructive: true,
       ) {
-        await Server.line.leave(Seen.of(place.standing))
+        await Server.line.leave(@decision.seen)
       }
     }
   >

@@ -1,5 +1,5 @@
 // The top of a captain's board, which says where they stand and what they can do next.
-import calls { Seen }
+import calls
 import messages { translate }
 import widgets/dialog
 import ../../src/board { Board, ShownPlace }
@@ -44,6 +44,8 @@ view Ashore(captain_id: Str) {
 }
 
 view InLine(place: ShownPlace) {
+  live decision = calls.deciding_on(place.standing)
+
   <hgroup>
     <h2>{say(:position(place.position))}</h2>
     <p>{say(:ahead(place.position - 1))}</p>
@@ -58,7 +60,7 @@ view InLine(place: ShownPlace) {
         accept: translate("Leave"),
         is_destructive: true,
       ) {
-        await Server.line.leave(Seen.of(place.standing))
+        await Server.line.leave(@decision.seen)
       }
     }
   >

@@ -15,7 +15,7 @@ pub fn seats(count: Int) -> Text { say(:seats(count)) }
 pub fn whereabouts(which: Whereabouts) -> Text {
   match which {
     :ashore => translate("Ashore")
-    :in_line(_) => translate("In the line")
+    :in_line(_) | :offered(_) => translate("In the line")
   }
 }
 

@@ -1,0 +1,74 @@
+import ./captains { Language, Trip }
+import ./fleet { listing_for }
+
+const noon = Moment.epoch()
+
+fn captain(name: Str, seats: Int = 8, languages: List<Language> = [:english]) -> Captain {
+  Captain { id: name, listing: listing_for(name, seats: seats, languages: languages) }
+}
+
+fn dock_with(captains: [Captain]) -> Dock {
+  var dock = Dock()
+  for one in captains { dock.join(one, noon) }
+  dock
+}
+
+fn arrive(edit dock: Dock, people: Int, languages: List<Language> = []) {
+  _ = dock.add_party(Needs { people, trip: :sunset, languages }, noon)
+  dock.make_offers(noon)
+}
+
+fn names(dock: Dock) -> List<Text> { dock.line.map(place => place.captain.id) }
+
+// Who holds each party's offer, or "" for nobody.
+fn holders(dock: Dock) -> List<Text> { dock.parties.map(party => party.offer?.captain_id else "") }
+
+fn skips(party: Party) -> List<(Text, List<Reason>)> {
+  (party.offer else panic("no offer")).skipped.map(
+    skip => (copy skip.captain_name, copy skip.reasons)
+  )
+}
+
+test "the first captain who fits is offered the party, and those ahead keep their places" {
+  var dock = dock_with([
+    captain("Omar", seats: 4, languages: [:french]),
+    captain("Nour"),
+    captain("Bakri", languages: [:french]),
+    captain("Idris", languages: [:french]),
+  ])
+  arrive(edit dock, 6, [:french])
+  expect holders(dock) == ["Bakri"]
+  expect skips(dock.parties[0]) == [("Omar", [:too_few_seats(4)]), ("Nour", [:no_shared_language])]
+  expect names(dock) == ["Omar", "Nour", "Bakri", "Idris"]
+}
+
+test "a captain who is answering one party is skipped for the next" {
+  var dock = dock_with([captain("Omar"), captain("Nour")])
+  for _ in 0..3 { arrive(edit dock, 2) }
+  expect holders(dock) == ["Omar", "Nour", ""]
+  expect skips(dock.parties[1]) == [("Omar", [:answering(1)])]
+}
+
+test "a party that nobody fits doesn't hold up the next, and is first when a boat comes" {
+  var dock = dock_with([captain("Omar")])
+  for people in [20, 2, 2] { arrive(edit dock, people) }
+  expect holders(dock) == ["", "Omar", ""]
+
+  dock.join(captain("Nour", seats: 20), noon)
+  dock.make_offers(noon)
+  expect holders(dock) == ["Nour", "Omar", ""]
+}
+
+test "when a captain leaves, their party goes to the next who fits" {
+  var dock = dock_with([captain("Omar"), captain("Nour")])
+  arrive(edit dock, 2)
+  dock.leave("Omar")
+  dock.make_offers(noon)
+  expect holders(dock) == ["Nour"] and names(dock) == ["Nour"]
+}
+
+test "a party waits at an empty dock" {
+  var dock = Dock()
+  arrive(edit dock, 1)
+  expect holders(dock) == [""] and dock.skips_for(dock.parties[0]).is_empty()
+}

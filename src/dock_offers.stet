@@ -1,0 +1,99 @@
+// Offering each waiting party to the first captain who can take it.
+part of dock
+
+// This is empty if the captain can be offered the party now.
+fn Dock.reasons_to_skip(self, captain: Captain, party: Party) -> List<Reason> {
+  claim result.is_empty() == @can_take(captain, party)
+
+  var reasons = mismatches(captain.listing, party.needs)
+  if @party_offered_to(captain.id) is some(other) { reasons.push(:answering(other.number)) }
+  reasons
+}
+
+// Everyone who is ahead of the first captain who can take the party. If nobody can, that's the
+// whole line.
+pub fn Dock.skips_for(self, party: Party) -> List<Skip> {
+  claim result.size <= @line.size
+  claim every i in 0..result.size {
+    result[i].captain_id == @line[i].captain.id
+      and not result[i].reasons.is_empty()
+      and not @can_take(@line[i].captain, party)
+  }
+
+  claim if result.size < @line.size { @can_take(@line[result.size].captain, party) }
+
+  var skipped = List<Skip>()
+  for place in @line {
+    reasons = @reasons_to_skip(place.captain, party)
+    if reasons.is_empty() { break }
+    captain = place.captain
+    skipped.push(Skip {
+      captain_id: captain.id,
+      captain_name: captain.listing.captain_name,
+      reasons,
+    })
+  }
+
+  skipped
+}
+
+// The server calls this at the end of every change.
+pub fn Dock.make_offers(edit self, now: Moment) {
+  // A captain who is skipped keeps their place.
+  claim @line == old @line
+  claim @parties.size == old @parties.size
+  claim every i in 0..@parties.size { is_served_fairly(old self, self, i) }
+
+  for index in 0..@parties.size { @offer_party(index, now) }
+}
+
+fn Dock.offer_party(edit self, index: Int, now: Moment) {
+  require 0 <= index < @parties.size
+
+  if @parties[index].offer is not none { return }
+  skipped = @skips_for(@parties[index])
+  place = @line.get(skipped.size) else return
+  @last_offer += 1
+  @parties[index].offer = Offer {
+    id: @last_offer,
+    captain_id: place.captain.id,
+    made: now,
+    skipped,
+  }
+}
+
+// ## What the claims mean
+
+spec fn is_suitable(captain: Captain, party: Party) -> Bool { fits(captain.listing, party.needs) }
+
+spec fn Dock.can_take(self, captain: Captain, party: Party) -> Bool {
+  is_suitable(captain, party) and every other in @parties { not other.is_offered_to(captain.id) }
+}
+
+// A party that had an offer keeps it. Any other is offered to a suitable captain, with a reason for
+// each one ahead, or else goes on waiting. Either way, nobody is passed over unfairly.
+spec fn is_served_fairly(before: Dock, after: Dock, index: Int) -> Bool {
+  (was, party) = (before.parties[index], after.parties[index])
+  if was.offer is not none { return party == was }
+  if Party { ..party, offer: none } != was { return false }
+  offer = party.offer
+    else return every place in after.line { may_pass_over(before, after, index, place.captain) }
+
+  position = offer.skipped.size
+  position < after.line.size
+    and after.line[position].captain.id == offer.captain_id
+    and is_suitable(after.line[position].captain, was)
+    and every i in 0..position {
+      offer.skipped[i].captain_id == after.line[i].captain.id
+        and not offer.skipped[i].reasons.is_empty()
+        and may_pass_over(before, after, index, after.line[i].captain)
+    }
+}
+
+// A suitable captain is only passed over if they already held an offer, or have just been offered a
+// party that came earlier.
+spec fn may_pass_over(before: Dock, after: Dock, index: Int, captain: Captain) -> Bool {
+  not is_suitable(captain, before.parties[index])
+    or any other in before.parties { other.is_offered_to(captain.id) }
+    or any earlier in 0..index { after.parties[earlier].is_offered_to(captain.id) }
+}
