@@ -1,8 +1,10 @@
 // Who may see and do what. Queries and mutations ask these functions, and don't test the user
-// themselves. An export that's only for stewards takes `Staff` instead.
+// themselves. An export that's only for stewards may take `Staff` instead.
 import calls
 import server/backend { User }
+import server/private_rows
 import ./captains { Captain }
+import ./guests { Guests }
 import ./roles
 import ./roles { Role }
 import ./state { State }
@@ -13,6 +15,10 @@ pub fn is_steward(user: User) -> Bool { user.role >= Role.steward.rank() }
 
 pub fn check_let_in(user: User) {
   if not is_let_in(user) { fail calls.forbidden("Ask a steward to let you in first.") }
+}
+
+pub fn check_steward(user: User) {
+  if not is_steward(user) { fail calls.forbidden("Only a steward can do that.") }
 }
 
 // A steward can't have a boat, since they decide what each party is said to need.
@@ -29,4 +35,15 @@ pub fn captain(db: State, user: User, id: Str) -> Captain {
   }
 
   db.captains.get(id) else fail calls.not_found("That boat isn't listed.")
+}
+
+// Returns a party's name and note, or none if the user may not see them.
+pub fn guests(db: State, user: User, number: Int) -> Guests? {
+  claim if result is not none {
+    user.role >= Role.steward.rank() or db.dock.is_serving(user.id, number)
+  }
+
+  if not is_steward(user) and not db.dock.is_serving(user.id, number) { return none }
+  stored = try db.guests.get(number)
+  copy try stored.read(private_rows.read_as(stored.owner))
 }

@@ -1,3 +1,4 @@
+import calls { Edit }
 import server/access_test { Customer }
 import server/scenarios { anonymous }
 import server/two_worlds
@@ -5,6 +6,7 @@ import ./account { joined, signed_in }
 import ./fleet { listing_for }
 import ./line { lined_up, standing }
 import ./main { play }
+import ./parties { PartyDetails, party_of }
 import ./people { invited }
 
 // This fails if a user can see or change what's another's, or use what's only for staff. It finds
@@ -34,6 +36,26 @@ test "only stewards can tell what a member's email address is" with scenarios {
   })
 }
 
+test "a party's name and note reach no captain who wasn't offered it, and no visitor"
+    with scenarios {
+  set_time_limit(5m)
+  two_worlds.run(play, worlds => {
+    (_, (nour, _)) = (lined_up(listing_for("Omar")), lined_up(listing_for("Nour")))
+    (admin, newcomer) = (signed_in("admin"), joined("mal"))
+    other = PartyDetails { ..party_of(2), guests: Guests { name: "Tanaka", note: "At the Basma" } }
+    _ = worlds.secretly_either(
+      owner: admin,
+      outsiders: [nour, newcomer, anonymous()],
+      () => admin.post_call(Server.parties.add(party_of(2))),
+      () => admin.post_call(Server.parties.add(other)),
+    )
+
+    // A refusal mustn't say whether a guess at the name was right.
+    guess = Server.parties.update(1, Edit.of(party_of(2), party_of(3)))
+    for outsider in [nour, newcomer, anonymous()] { _ = outsider.post_call(guess) }
+  })
+}
+
 // List what a lower role may use after `except`, so that a route that's added later is refused too.
 const only_for_admins = """
   /_calls/people/* except /_calls/people/list /_calls/people/invite /_calls/people/withdraw
@@ -52,10 +74,14 @@ fn set_up_users(name: Str) -> Customer {
   newcomer = joined("new-{name}")
   (user, _) = lined_up(listing_for(name))
   user.send(Server.line.leave(standing(user)))
+  number = clerk.send(Server.parties.add(party_of(50)))
+  _ = clerk.send(Server.parties.update(number, Edit.of(party_of(50), party_of(60, [:french]))))
   Customer {
     people: [user],
     staff: [copy admin, copy clerk],  // They may see every user's data.
-    staff_only: ["/_calls/people/*", "/_calls/fleet/add", "/_calls/fleet/remove"],
+    staff_only: [
+      "/_calls/people/*", "/_calls/parties/*", "/_calls/fleet/add", "/_calls/fleet/remove",
+    ],
     refused: [
       (newcomer, only_for_those_let_in),
       (signed_out, "/_calls/fleet/*"),

@@ -1,7 +1,10 @@
-// The board, which anyone may read.
+// The board, which anyone may read. Only a party's name and note depend on who is asking.
 import server/backend { User }
+import ./access
 import ./captains { Listing }
-import ./dock { Dock, Standing }
+import ./dock { Dock, Offer, Party, Skip, Standing }
+import ./fit { Needs }
+import ./guests { Guests }
 import ./state { State }
 
 // `position` is 1 at the front.
@@ -11,11 +14,29 @@ pub data ShownPlace {
   standing: Standing,
   listing: Listing,
   since: Moment,
+  offered_party: Int?,
 }
 
-pub data Board { line: List<ShownPlace> }
+pub data ShownOffer { standing: Standing, captain_name: Text, boat_name: Text, made: Moment }
 
-export query show(_: User?, db: State) -> Board by anyone { Board { line: shown_line(db.dock) } }
+// If there's no offer, `skipped` says why each captain in the line can't take the party now.
+pub data ShownParty {
+  key number: Int,
+  needs: Needs,
+  arrived: Moment,
+  guests: Guests?,
+  offer: ShownOffer?,
+  skipped: List<Skip>,
+}
+
+pub data Board { line: List<ShownPlace>, parties: List<ShownParty> }
+
+export query show(user: User?, db: State) -> Board by anyone {
+  Board {
+    line: shown_line(db.dock),
+    parties: db.dock.parties.map(party => shown_party(db, user, party)),
+  }
+}
 
 fn shown_line(dock: Dock) -> List<ShownPlace> {
   var line = List<ShownPlace>()
@@ -26,8 +47,31 @@ fn shown_line(dock: Dock) -> List<ShownPlace> {
       standing: dock.standing_of(place.captain.id),
       listing: place.captain.listing,
       since: place.since,
+      offered_party: dock.party_offered_to(place.captain.id)?.number,
     })
   }
 
   line
+}
+
+fn shown_party(db: State, user: User?, party: Party) -> ShownParty {
+  ShownParty {
+    number: party.number,
+    needs: party.needs,
+    arrived: party.arrived,
+    guests: if user is some(member) { access.guests(db, member, party.number) } else { none },
+    offer: party.offer.map(offer => shown_offer(db.dock, offer)),
+    skipped: party.offer?.skipped else db.dock.skips_for(party),
+  }
+}
+
+fn shown_offer(dock: Dock, offer: Offer) -> ShownOffer {
+  place = dock.line.first_where(it => it.captain.id == offer.captain_id)
+    else panic("whoever holds an offer is in the line")
+  ShownOffer {
+    standing: dock.standing_of(offer.captain_id),
+    captain_name: place.captain.listing.captain_name,
+    boat_name: place.captain.listing.boat_name,
+    made: offer.made,
+  }
 }

@@ -75,6 +75,14 @@ pub fn Dock.party_offered_to(self, captain_id: Str) -> read Party? {
   @parties.first_where(party => party.is_offered_to(captain_id))
 }
 
+// Whether the party is still the dock's business.
+pub fn Dock.has_party(self, number: Int) -> Bool { @parties.any(party => party.number == number) }
+
+// Whether the captain has a reason to know who the party is.
+pub fn Dock.is_serving(self, captain_id: Str, number: Int) -> Bool {
+  @parties.any(party => party.number == number and party.is_offered_to(captain_id))
+}
+
 // An offer never changes, and its id is never used again. So a captain whose whereabouts are the
 // same as before is deciding on the same thing.
 pub type Whereabouts = ashore | in_line(turn: Int) | offered(offer_id: Int)

@@ -1,10 +1,12 @@
 // What the server saves, and the rules that it follows. Rows are held in memory, and each change is
 // synced to a log on disk before the reply is sent.
 import server/members
+import server/private_rows { Private }
 import server/saved_state
 import server/store
 import ./captains { Captain }
 import ./dock { Dock }
+import ./guests { Guests }
 import ./roles { Role }
 
 // A form shows the message that follows each `where`.
@@ -26,6 +28,7 @@ pub type State {
 
   // This is saved whole. It has only who is at the dock now, so it doesn't grow with time.
   pub dock: Dock = Dock(),
+  pub guests: store.Table<Int, Private<Guests>> = store.Table(),  // by the party's number
 }
 
 pub State is store.Tables
@@ -47,11 +50,20 @@ pub State is saved_state.Stored {
   keeps_jobs = true
   staff_role = Role.steward.rank()  // The lowest rank for an export that takes `Staff`.
 
+  // Almost any change can free a captain or a party. Offers are made here so that no mutation can
+  // forget to.
+  fn add_to_change(_before: State, edit after: State, edit tx: saved_state.Tx) {
+    after.dock.make_offers(tx.now)
+    for number in after.guests.all().keys() {
+      if not after.dock.has_party(number) { after.guests.remove(number) }
+    }
+  }
+
   // This runs after every change, whichever mutation, job or sign-up made it. If a rule is broken,
   // nothing is saved. state.tests breaks each one on purpose.
   fn rules(before: State, after: State, edit tx: saved_state.Tx) {
     // A new table won't compile until it's listed here.
-    State { names, captains, dock: _ } = after
+    State { names, captains, dock: _, guests: _ } = after
     is_steward = tx.role >= Role.steward.rank()
 
     only_own_name = names.all_changes(before.names, (member_id, _, _) => member_id == tx.user_id)

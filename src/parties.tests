@@ -1,0 +1,86 @@
+import server/scenarios { TestClient, anonymous }
+import ./board { ShownParty }
+import ./captains { Language, Trip }
+import ./fleet { listing_for, steward }
+import ./line { lined_up, names_in_line, standing }
+import ./main { play }
+
+pub fn party_of(people: Int, languages: List<Language> = [], trip: Trip = :sunset) -> PartyDetails {
+  PartyDetails {
+    guests: Guests { name: "Dubois", note: "One uses a wheelchair" },
+    needs: Needs { people, trip, languages },
+  }
+}
+
+pub fn waiting(viewer: TestClient) -> List<ShownParty> { viewer.send(Server.board.show()).parties }
+
+// Who holds each waiting party's offer, or "" for nobody.
+pub fn holders() -> List<Text> {
+  waiting(anonymous()).map(party => party.offer?.captain_name else "")
+}
+
+test "a party is offered as soon as it arrives, or as soon as a boat that fits does"
+    with scenarios {
+  play(() => {
+    (_, samira) = (lined_up(listing_for("Omar", seats: 4)), steward())
+    for people in [6, 4] { _ = samira.send(Server.parties.add(party_of(people))) }
+    expect holders() == ["", "Omar"]
+    expect waiting(samira)[0].skipped[0].reasons == [:too_few_seats(4), :answering(2)]
+    _ = lined_up(listing_for("Nour", seats: 6))
+    expect holders() == ["Nour", "Omar"]
+  })
+}
+
+test "new needs start the offer again, but a new name doesn't" with scenarios {
+  play(() => {
+    ((omar, _), _) = (lined_up(listing_for("Omar", seats: 4)), lined_up(listing_for("Nour")))
+    samira = steward()
+    number = samira.send(Server.parties.add(party_of(4)))
+    as_offered = standing(omar).value
+    renamed = PartyDetails { ..party_of(4), guests: Guests { name: "Dupont" } }
+    _ = samira.send(Server.parties.update(number, Edit.of(party_of(4), renamed)))
+    expect standing(omar).value == as_offered and waiting(omar)[0].guests?.name == "Dupont"
+
+    expect samira.send(Server.parties.update(number, Edit.of(party_of(4), party_of(5)))) fails e
+      and e.code == "changed_elsewhere"
+    _ = samira.send(Server.parties.update(number, Edit.of(renamed, party_of(5))))
+    expect holders() == ["Nour"] and names_in_line() == ["Omar", "Nour"]
+  })
+}
+
+test "a captain whose party leaves keeps their place, and is offered the next" with scenarios {
+  play(() => {
+    (_, samira) = (lined_up(listing_for("Omar")), steward())
+    first = samira.send(Server.parties.add(party_of(2)))
+    _ = samira.send(Server.parties.add(party_of(3)))
+    samira.send(Server.parties.remove(first))
+    expect holders() == ["Omar"] and waiting(samira)[0].needs.people == 3
+    expect samira.send(Server.parties.remove(first)) fails e
+      and e.message == "That party is no longer waiting."
+  })
+}
+
+test "only stewards and the captain who is asked see a party's name" with scenarios {
+  play(() => {
+    ((omar, _), (nour, _)) = (lined_up(listing_for("Omar")), lined_up(listing_for("Nour")))
+    samira = steward()
+    _ = samira.send(Server.parties.add(party_of(2)))
+    viewers = [copy samira, copy omar, copy nour, anonymous()]
+    expect viewers.map(viewer => waiting(viewer)[0].guests is not none)
+      == [true, true, false, false]
+    omar.send(Server.line.leave(standing(omar)))
+    expect viewers.map(viewer => waiting(viewer)[0].guests is not none)
+      == [true, false, true, false]
+  })
+}
+
+test "a captain can't enter, change or remove a party" with scenarios {
+  play(() => {
+    (omar, _) = lined_up(listing_for("Omar"))
+    number = steward().send(Server.parties.add(party_of(2)))
+    change = Edit.of(party_of(2), party_of(50))
+    expect omar.send(Server.parties.add(party_of(2))) fails e and e.kind is :forbidden
+    expect omar.send(Server.parties.update(number, change)) fails e and e.kind is :forbidden
+    expect omar.send(Server.parties.remove(number)) fails e and e.kind is :forbidden
+  })
+}
