@@ -4,6 +4,8 @@
 @palette { color: #155e8a; gray: warm }
 
 :root {
+  --sun: light-dark(#b45309, #fbbf5c);
+  --sunlight: light-dark(#fdf1d8, #3a2c12);
   --radius: 0.7rem;
   --font-heading: "Iowan Old Style", "Palatino Linotype", Palatino, Georgia, "Noto Naskh Arabic", serif;
 }
@@ -14,9 +16,12 @@
 .row-actions { display: flex; align-items: center; justify-content: end; gap: 0.4rem }
 .narrow-form { max-width: 28rem }
 
-.listing-form { width: min(100%, 46rem) }
-dialog.listing-form { width: 46rem }
+.wide-form { width: min(100%, 46rem) }
+dialog.wide-form { width: 46rem }
 fieldset.bare { display: grid; gap: 1rem; padding: 0; border: 0 }
+.hinted { display: grid; gap: 0.3rem }
+.forecast { min-height: 1.5em; margin: 0 }
+.forecast .status { white-space: normal }
 .field-row { display: grid; grid-template-columns: repeat(auto-fit, minmax(11rem, 1fr)); gap: 1rem }
 
 /* Checkboxes and radio buttons as pills, which are easy to hit on a phone in the sun. */
@@ -78,3 +83,30 @@ fieldset[name=code] { display: contents }
 .my-turn { display: flex; flex-wrap: wrap; align-items: center; justify-content: space-between; gap: 1rem; padding: 1.25rem 1.5rem }
 .my-turn h2 { font-size: 1.6rem }
 .my-turn :is(button, .button) { min-height: 3rem; padding-inline: 1.4rem; font-size: 1rem }
+
+.places > .asked .position { background: var(--sun); color: var(--background) }
+
+.party { display: grid; gap: 0.6rem; padding: 1rem }
+.party > * { margin: 0 }
+.party > header { display: flex; align-items: center; gap: 0.6rem }
+.party h3 { margin: 0; margin-inline-end: auto; font-size: 1.2rem }
+.party > header > time { font-size: 0.8rem }
+.needs { color: var(--foreground); font-size: 0.95rem }
+.needs svg { color: var(--muted-foreground) }
+.guests { display: flex; flex-wrap: wrap; gap: 0 0.6rem; color: var(--muted-foreground); font-size: 0.9rem; overflow-wrap: anywhere }
+.guests b { color: var(--foreground); font-weight: 600 }
+
+.band { display: flex; flex-wrap: wrap; align-items: center; gap: 0.5rem 0.7rem; padding: 0.6rem 0.8rem; border-radius: calc(var(--radius) - 2px) }
+.band.offer { background: var(--sunlight) }
+.band.offer > svg { width: 1.6rem; height: 1.6rem; color: var(--sun) }
+.band .details { flex-basis: 10rem; gap: 0 }
+.band.waiting { background: var(--muted); color: var(--muted-foreground) }
+
+.skips { display: grid; gap: 0.2rem; font-size: 0.875rem; overflow-wrap: anywhere }
+.caption { margin: 0; color: var(--muted-foreground); font-size: 0.78rem; font-weight: 600 }
+.skips ul { margin: 0; padding: 0; padding-inline-start: 0.7rem; border-inline-start: 2px solid var(--border); list-style: none }
+.skips li { margin: 0; padding-block: 0.1rem }
+.skips b { font-weight: 600 }
+.skips li span { color: var(--muted-foreground) }
+.skips details { margin: 0; padding: 0; border: 0 }
+.skips summary { width: fit-content; padding-block: 0.15rem; color: var(--primary-text); font-weight: 400 }

@@ -6,6 +6,7 @@ import ../../src/line
 import ./layout { Shell }
 import ./line_list { LineList }
 import ./my_turn { MyTurn }
+import ./party_list { PartyList }
 
 view BoardScreen() at "/" in Shell {
   live me = await Server.account.me()
@@ -24,6 +25,7 @@ view BoardScreen() at "/" in Shell {
     }
   }
   <div class="board">
+    <PartyList parties={@today.parties} is_steward={@is_steward}/>
     <LineList line={@today.line} my_id={@me?.id else ""} is_steward={@is_steward}/>
   </div>
 }

@@ -13,7 +13,7 @@ view BoatScreen() at "/boat" in Shell {
     <h1>{translate("My boat")}</h1>
     <p>{translate("You'll only be offered parties that fit what you list here.")}</p>
   </hgroup>
-  <div class="card listing-form">
+  <div class="card wide-form">
     if @mine is some(captain) {
       <ListingEditor captain={captain} on.save={router.push("/")}/>
     } else {

@@ -139,7 +139,7 @@ view CaptainActions(captain: ListedCaptain, on.change) {
 }
 
 view AddDialog(on.close) {
-  <dialog.Dialog class="listing-form" aria-label={translate("Add a captain")} on.close={on.close()}>
+  <dialog.Dialog class="wide-form" aria-label={translate("Add a captain")} on.close={on.close()}>
     <hgroup>
       <h2>{translate("Add a captain")}</h2>
       <p>{translate("This is for a captain who has no phone. Stewards will act for them.")}</p>
@@ -157,7 +157,7 @@ view AddDialog(on.close) {
 
 view EditDialog(captain: ListedCaptain, on.close) {
   <dialog.Dialog
-    class="listing-form"
+    class="wide-form"
     aria-label={translate("Edit the listing")}
     on.close={on.close()}
   >

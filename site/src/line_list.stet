@@ -9,6 +9,7 @@ import ../../src/line
 import ./words
 
 table Say              | text: Literal? {
+  offered(party: Int) | `Offered party {party}`
   take_out(name: Text) | `Take {name} out of the line`
 }
 
@@ -37,13 +38,14 @@ pub view LineList(line: List<ShownPlace>, my_id: Str, is_steward: Bool) {
 view PlaceRow(place: ShownPlace, is_mine: Bool, is_steward: Bool) {
   live listing = place.listing
 
-  <li class.mine={is_mine}>
+  <li class.mine={is_mine} class.asked={place.offered_party is not none}>
     <span class="position">"{place.position}"</span>
     <div class="details">
       <p class="names">
         <strong><bdi>{@listing.captain_name}</bdi></strong>
         <bdi class="muted">{@listing.boat_name}</bdi>
         if is_mine { <span class="badge primary">{translate("You")}</span> }
+        if place.offered_party is some(party) { <span class="badge warning">{say(:offered(party))}</span> }
       </p>
       <p class="facts">
         <span><Icon name={icons.users}/>{words.seats(@listing.seats)}</span>

@@ -1,16 +1,36 @@
 // What the page calls each of the server's cases.
+import locale
 import messages { translate }
 import ../../src/captains { Language, Trip }
 import ../../src/dock { Whereabouts }
+import ../../src/fit { Reason }
 import ../../src/roles { Role }
 
 table Say           | text: Literal? {
   seats(count: Int) | `{count, plural, one {# seat} other {# seats}}`
+  people(count: Int) | `{count, plural, one {# person} other {# people}}`
+  party(number: Int) | `Party {number}`
+  too_few_seats(seats: Int) | `{seats, plural, one {has only # seat} other {has only # seats}}`
+  answering(party: Int) | `is being asked about party {party}`
 }
 
 Say is translated
 
 pub fn seats(count: Int) -> Text { say(:seats(count)) }
+pub fn people(count: Int) -> Text { say(:people(count)) }
+pub fn party(number: Int) -> Text { say(:party(number)) }
+
+// These follow a captain's name.
+pub fn reasons(all: [Reason]) -> Text { all.map(reason).join(translate(", ")) }
+
+fn reason(which: Reason) -> Text {
+  match which {
+    :too_few_seats(count) => say(:too_few_seats(count))
+    :trip_not_offered => translate("doesn't offer this trip")
+    :no_shared_language => translate("has no language in common")
+    :answering(number) => say(:answering(number))
+  }
+}
 
 pub fn whereabouts(which: Whereabouts) -> Text {
   match which {
@@ -59,6 +79,11 @@ pub fn trip(which: Trip) -> Text {
 // A list is always in the same order, whichever boxes were ticked first.
 pub fn languages(chosen: [Language]) -> Text {
   Language.all.filter(it => chosen.has(it)).map(language).join(translate(", "))
+}
+
+pub fn wanted_languages(chosen: [Language]) -> Text {
+  if chosen.is_empty() { return translate("Any language") }
+  locale.list(Language.all.filter(it => chosen.has(it)).map(language), :disjunction)
 }
 
 pub fn trips(chosen: [Trip]) -> Text {

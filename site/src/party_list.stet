@@ -1,0 +1,98 @@
+// The parties that are waiting, each with the captain who is being asked and those who were skipped.
+import icons { Icon }
+import messages { translate }
+import widgets/dialog
+import widgets/menus
+import widgets/relative_time { RelativeTime }
+import ../../src/board { ShownOffer, ShownParty }
+import ../../src/parties { PartyDetails }
+import ./party_forms { EditPartyDialog, NewPartyDialog }
+import ./party_parts { GuestsLine, NeedsLine, SkipList }
+import ./words
+
+table Say | text: Literal? {
+  manage(number: Int) | `Manage party {number}`
+  has_left(number: Int) | `Has party {number} left?`
+  offered_to(name: Text) | `Offered to {name}`
+}
+
+Say is translated
+
+pub view PartyList(parties: List<ShownParty>, is_steward: Bool) {
+  var is_adding = false
+
+  <section id="parties" class="panel">
+    <header>
+      <h2>{translate("Parties waiting")} <span class="count">"{parties.size}"</span></h2>
+      if is_steward {
+        <button class="primary" on.click={@is_adding = true}>
+          <Icon name={icons.plus}/>
+          {translate("New party")}
+        </button>
+      }
+    </header>
+    if parties.is_empty() {
+      <p class="empty">{translate("Nobody is waiting for a boat.")}</p>
+    }
+    for party in parties { <PartyCard party={party} is_steward={is_steward}/> }
+    if @is_adding { <NewPartyDialog on.close={@is_adding = false}/> }
+  </section>
+}
+
+view PartyCard(party: ShownParty, is_steward: Bool) {
+  <article class="card party">
+    <header>
+      <h3>{words.party(party.number)}</h3>
+      <RelativeTime class="muted" at={party.arrived} is_past={true}/>
+      if is_steward { <PartyMenu party={party}/> }
+    </header>
+    <NeedsLine needs={party.needs}/>
+    <GuestsLine guests={party.guests}/>
+    if party.offer is some(offer) {
+      <OfferBand offer={offer}/>
+      <SkipList title={translate("Skipped, and keeping their place")} skipped={party.skipped}/>
+    } else {
+      <p class="band waiting">
+        <Icon name={icons.hourglass}/>
+        {translate("Waiting for a free boat that fits")}
+      </p>
+      <SkipList title={translate("Why not these captains")} skipped={party.skipped}/>
+    }
+  </article>
+}
+
+view OfferBand(offer: ShownOffer) {
+  <div class="band offer">
+    <Icon name={icons.sailboat}/>
+    <div class="details">
+      <strong>{say(:offered_to(offer.captain_name))}</strong>
+      <small><bdi>{offer.boat_name}</bdi> " · " <RelativeTime at={offer.made} is_past={true}/></small>
+    </div>
+  </div>
+}
+
+view PartyMenu(party: ShownParty) {
+  var is_editing = false
+
+  action remove() {
+    skip if running
+
+    detail = translate("They'll be taken off the board. No captain loses their place.")
+    if await dialog.confirm(say(:has_left(party.number)), detail: detail, accept: translate("Remove"), is_destructive: true) {
+      await Server.parties.remove(party.number)
+    }
+  }
+
+  <menus.Menu class="ghost icon small" aria-label={say(:manage(party.number))}>
+    view label() { <Icon name={icons.ellipsis}/> }
+    <menus.MenuItem on.click={@is_editing = true}>{translate("Correct the details")}</menus.MenuItem>
+    <menus.MenuItem on.click={remove()}>{translate("The party has left")}</menus.MenuItem>
+  </menus.Menu>
+  if @is_editing and party.guests is some(guests) {
+    <EditPartyDialog
+      number={party.number}
+      details={PartyDetails { guests, needs: party.needs }}
+      on.close={@is_editing = false}
+    />
+  }
+}
