@@ -73,6 +73,10 @@ fn set_up_users(name: Str) -> Customer {
     (invited("clerk-{name}", :steward), invited("left-{name}", :steward))
   newcomer = joined("new-{name}")
   (user, _) = lined_up(listing_for(name))
+  for _ in 0..3 { _ = clerk.send(Server.parties.add(party_of(2))) }
+  user.send(Server.line.decline(standing(user)))
+  user.send(Server.line.accept(standing(user)))
+  user.send(Server.line.come_back(standing(user)))
   user.send(Server.line.leave(standing(user)))
   number = clerk.send(Server.parties.add(party_of(50)))
   _ = clerk.send(Server.parties.update(number, Edit.of(party_of(50), party_of(60, [:french]))))
@@ -80,7 +84,8 @@ fn set_up_users(name: Str) -> Customer {
     people: [user],
     staff: [copy admin, copy clerk],  // They may see every user's data.
     staff_only: [
-      "/_calls/people/*", "/_calls/parties/*", "/_calls/fleet/add", "/_calls/fleet/remove",
+      "/_calls/people/*", "/_calls/parties/*", "/_calls/line/call_off", "/_calls/fleet/add",
+      "/_calls/fleet/remove",
     ],
     refused: [
       (newcomer, only_for_those_let_in),

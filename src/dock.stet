@@ -1,5 +1,5 @@
-// Who is at the dock: the line of captains, and the parties that are waiting for a boat. Only this
-// module and its parts can change that, and each method has to keep the claims below the type.
+// The line of captains, the parties that are waiting, and the boats that are out. Only this module
+// and its parts can change those, and each method has to keep the claims below the type.
 part dock_moves
 part dock_offers
 part dock_parties
@@ -22,11 +22,21 @@ pub Skip is Json
 pub data Offer { id: Int, captain_id: Text, made: Moment, skipped: List<Skip> }
 
 // A party has room for one offer, so it can't be offered to two captains at once.
-pub data Party { number: Int, needs: Needs, arrived: Moment, offer: Offer? = none }
+pub data Party {
+  number: Int,
+  needs: Needs,
+  arrived: Moment,
+  offer: Offer? = none,
+  declined_by: List<Text> = [],
+}
+
+// A trip that's under way. `place` is the one that the captain gave up for it.
+pub data Voyage { place: Place, party: Party, left: Moment }
 
 pub type Dock {
   pub readonly line: List<Place> = [],
-  pub readonly parties: List<Party> = [],  // in the order that they arrived
+  pub readonly parties: List<Party> = [],   // in the order that they arrived
+  pub readonly voyages: List<Voyage> = [],  // in the order that they left
   last_turn: Int = 0,
   last_party: Int = 0,
   last_offer: Int = 0,
@@ -54,10 +64,23 @@ pub type Dock {
       party.is_offered_to(place.captain.id) and fits(place.captain.listing, party.needs)
     }
   }
+  // A boat that's out has no place in the line, and carries one party, which fits it.
+  // allow(slow-guard): it's only tested as the server starts, on one dock's boats.
+  claim every voyage in @voyages {
+    voyage.place.turn <= @last_turn
+      and fits(voyage.place.captain.listing, voyage.party.needs)
+      and every place in @line { are_distinct(place, voyage.place) }
+  }
+  // allow(slow-guard): it's only tested as the server starts, on one dock's boats.
+  claim every i in 0..@voyages.size {
+    every j in 0..i { are_distinct(@voyages[j].place, @voyages[i].place) }
+  }
 
 pub Dock is store.Row
 
 pub fn Dock.new() -> Dock { Dock {} }
+
+fn are_distinct(a: Place, b: Place) -> Bool { a.captain.id != b.captain.id and a.turn != b.turn }
 
 fn share_captain(a: Party, b: Party) -> Bool {
   a.offer is some(offer) and b.is_offered_to(offer.captain_id)
@@ -71,25 +94,37 @@ pub fn Dock.is_in_line(self, captain_id: Str) -> Bool {
   @line.any(place => place.captain.id == captain_id)
 }
 
+pub fn Dock.is_sailing(self, captain_id: Str) -> Bool {
+  @voyages.any(voyage => voyage.place.captain.id == captain_id)
+}
+
 pub fn Dock.party_offered_to(self, captain_id: Str) -> read Party? {
   @parties.first_where(party => party.is_offered_to(captain_id))
 }
 
 // Whether the party is still the dock's business.
-pub fn Dock.has_party(self, number: Int) -> Bool { @parties.any(party => party.number == number) }
+pub fn Dock.has_party(self, number: Int) -> Bool {
+  @parties.any(party => party.number == number)
+    or @voyages.any(voyage => voyage.party.number == number)
+}
 
 // Whether the captain has a reason to know who the party is.
 pub fn Dock.is_serving(self, captain_id: Str, number: Int) -> Bool {
   @parties.any(party => party.number == number and party.is_offered_to(captain_id))
+    or @voyages.any(
+      voyage => voyage.party.number == number and voyage.place.captain.id == captain_id
+    )
 }
 
 // An offer never changes, and its id is never used again. So a captain whose whereabouts are the
 // same as before is deciding on the same thing.
-pub type Whereabouts = ashore | in_line(turn: Int) | offered(offer_id: Int)
+pub type Whereabouts = ashore | in_line(turn: Int) | offered(offer_id: Int) | sailing(party: Int)
 pub data Standing { captain_id: Text, whereabouts: Whereabouts }
 
 pub fn Dock.whereabouts_of(self, captain_id: Str) -> Whereabouts {
   if @party_offered_to(captain_id)?.offer is some(offer) { return :offered(offer.id) }
+  voyage = @voyages.first_where(it => it.place.captain.id == captain_id)
+  if voyage is some(found) { return :sailing(found.party.number) }
   place = @line.first_where(it => it.captain.id == captain_id) else return :ashore
   :in_line(place.turn)
 }

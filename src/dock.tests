@@ -72,3 +72,48 @@ test "a party waits at an empty dock" {
   arrive(edit dock, 1)
   expect holders(dock) == [""] and dock.skips_for(dock.parties[0]).is_empty()
 }
+
+test "a captain who declines goes to the back, and the party goes on from the front" {
+  var dock = dock_with([captain("Omar", seats: 2), captain("Nour"), captain("Bakri")])
+  arrive(edit dock, 4)
+  dock.decline("Nour", noon)
+  dock.make_offers(noon)
+  expect names(dock) == ["Omar", "Bakri", "Nour"] and holders(dock) == ["Bakri"]
+}
+
+test "a party that everyone has declined waits until they're asked again" {
+  var dock = dock_with([captain("Omar")])
+  arrive(edit dock, 4)
+  dock.decline("Omar", noon)
+  dock.make_offers(noon)
+  expect holders(dock) == [""] and dock.skips_for(dock.parties[0])[0].reasons == [:declined]
+
+  dock.ask_again(1)
+  dock.make_offers(noon)
+  expect holders(dock) == ["Omar"]
+}
+
+test "a captain who comes back from a trip is behind those who joined meanwhile" {
+  var dock = dock_with([captain("Omar"), captain("Nour")])
+  arrive(edit dock, 4)
+  dock.accept("Omar", noon)
+  expect names(dock) == ["Nour"] and dock.parties.is_empty()
+  expect dock.join(captain("Omar"), noon) fails _
+
+  dock.join(captain("Bakri"), noon)
+  dock.come_back("Omar", noon + 1h)
+  expect names(dock) == ["Nour", "Bakri", "Omar"] and dock.voyages.is_empty()
+}
+
+test "trips that are called off put their captains back in their old order" {
+  var dock =
+    dock_with([captain("Omar", seats: 2), captain("Nour"), captain("Bakri"), captain("Idris")])
+  for name in ["Nour", "Bakri"] {
+    arrive(edit dock, 4)
+    dock.accept(name, noon)
+  }
+
+  expect dock.call_off("Nour", noon + 15m + 1ms) fails _
+  for name in each(["Nour", "Bakri"], ["Bakri", "Nour"]) { dock.call_off(name, noon + 15m) }
+  expect names(dock) == ["Omar", "Nour", "Bakri", "Idris"]
+}

@@ -1,27 +1,132 @@
-// What a captain does. These are the only methods that change the line.
+// What a captain does. These are the only methods that change the line, and each claims exactly
+// what becomes of it.
 part of dock
 
 pub fn Dock.join(edit self, captain: Captain, now: Moment) {
-  claim fails == old @is_in_line(captain.id)
+  claim fails == (old @is_in_line(captain.id) or old @is_sailing(captain.id))
   claim if succeeds {
     @line == old @line + [Place { captain, turn: @last_turn, since: now }]
   }
 
-  claim @parties == old @parties
+  claim @parties == old @parties and @voyages == old @voyages
 
   if @is_in_line(captain.id) { fail calls.invalid("That boat is already in the line.") }
+  if @is_sailing(captain.id) { fail calls.invalid("That boat is still out on a trip.") }
   @last_turn += 1
   @line.push(Place { captain, turn: @last_turn, since: now })
 }
 
-// Everyone else stays in their order, and a party that the captain was offered waits again.
+// The captain goes ashore, from the line or from a trip. A party that they were offered waits
+// again.
 pub fn Dock.leave(edit self, captain_id: Str) {
-  claim @line == (old @line).filter(place => place.captain.id != captain_id)
+  claim @line == without(old @line, captain_id)
+  claim @parties == (old @parties).map(party => party.taken_back_from(captain_id))
+  claim not @is_sailing(captain_id)
 
   @parties = @parties.map(party => party.taken_back_from(captain_id))
   @line.retain(place => place.captain.id != captain_id)
+  @voyages.retain(voyage => voyage.place.captain.id != captain_id)
 }
 
 fn Party.taken_back_from(self, captain_id: Str) -> Party {
   if @is_offered_to(captain_id) { Party { ..self, offer: none } } else { self }
+}
+
+// The captain sails with the party that they were offered.
+pub fn Dock.accept(edit self, captain_id: Str, now: Moment) {
+  claim succeeds == (old @parties).any(party => party.is_offered_to(captain_id))
+  claim if succeeds {
+    @line == without(old @line, captain_id)
+      and @parties == (old @parties).filter(party => not party.is_offered_to(captain_id))
+      and @is_sailing(captain_id)
+  }
+
+  (place, party) = @offer_to(captain_id)
+  @parties.retain(other => not other.is_offered_to(captain_id))
+  @line.retain(other => other.captain.id != captain_id)
+  @voyages.push(Voyage { place, party, left: now })
+}
+
+// The captain goes to the back, and won't be asked about this party again.
+pub fn Dock.decline(edit self, captain_id: Str, now: Moment) {
+  claim succeeds == (old @parties).any(party => party.is_offered_to(captain_id))
+  claim if succeeds { is_sent_to_back(old @line, @line, captain_id) }
+  claim if succeeds {
+    @parties == (old @parties).map(party => party.declined(captain_id))
+  }
+
+  (place, _) = @offer_to(captain_id)
+  @record_decline(captain_id)
+  @line.retain(other => other.captain.id != captain_id)
+  @join(place.captain, now)
+}
+
+fn Dock.record_decline(edit self, captain_id: Str) {
+  @parties = @parties.map(party => party.declined(captain_id))
+}
+
+fn Party.declined(self, captain_id: Str) -> Party {
+  claim if @is_offered_to(captain_id) {
+    result.offer is none and result.declined_by.has(captain_id) and result.number == @number
+  } else {
+    result == self
+  }
+
+  if not @is_offered_to(captain_id) { return self }
+  Party { ..self, offer: none, declined_by: @declined_by + [Text(captain_id)] }
+}
+
+pub fn Dock.come_back(edit self, captain_id: Str, now: Moment) {
+  claim succeeds == old @is_sailing(captain_id)
+  claim if succeeds { is_sent_to_back(old @line, @line, captain_id) }
+
+  voyage = copy @voyage_of(captain_id)
+  @voyages.retain(other => other.place.captain.id != captain_id)
+  @join(voyage.place.captain, now)
+}
+
+// For a party that walks away after the captain has accepted. The captain never sailed, so they get
+// their old place back, behind only those who were ahead of them.
+pub fn Dock.call_off(edit self, captain_id: Str, now: Moment) {
+  claim if succeeds {
+    without(@line, captain_id) == old @line and any voyage in old @voyages {
+      voyage.place.captain.id == captain_id and @line.has(voyage.place) and now - voyage.left <= 15m
+    }
+  }
+
+  voyage = copy @voyage_of(captain_id)
+  if now > voyage.call_off_by() {
+    fail calls.invalid("A trip can only be called off in its first 15 minutes.")
+  }
+
+  @voyages.retain(other => other.place.captain.id != captain_id)
+  position = @line.find_where(other => other.turn > voyage.place.turn) else @line.size
+  @line.insert(position, voyage.place)
+}
+
+pub fn Voyage.call_off_by(self) -> Moment { @left + 15m }
+
+fn Dock.offer_to(self, captain_id: Str) -> (Place, Party) {
+  party = @party_offered_to(captain_id) else fail calls.invalid("There's no offer to answer.")
+  place = @line.first_where(it => it.captain.id == captain_id)
+    else panic("whoever holds an offer is in the line")
+  (place, party)
+}
+
+pub fn Dock.voyage_of(self, captain_id: Str) -> read Voyage {
+  @voyages.first_where(voyage => voyage.place.captain.id == captain_id)
+    else fail calls.invalid("That boat isn't out on a trip.")
+}
+
+// ## What the claims mean
+
+spec fn without(line: [Place], captain_id: Str) -> [Place] {
+  line.filter(place => place.captain.id != captain_id)
+}
+
+// The captain is last, and everyone else is as they were.
+spec fn is_sent_to_back(before: [Place], after: [Place], captain_id: Str) -> Bool {
+  after.last() is some(last)
+    and last.captain.id == captain_id
+    and after == without(before, captain_id) + [last]
 }

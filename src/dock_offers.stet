@@ -4,8 +4,10 @@ part of dock
 // This is empty if the captain can be offered the party now.
 fn Dock.reasons_to_skip(self, captain: Captain, party: Party) -> List<Reason> {
   claim result.is_empty() == @can_take(captain, party)
+  claim every reason in result { @is_true_of(captain, party, reason) }
 
   var reasons = mismatches(captain.listing, party.needs)
+  if party.declined_by.has(captain.id) { reasons.push(:declined) }
   if @party_offered_to(captain.id) is some(other) { reasons.push(:answering(other.number)) }
   reasons
 }
@@ -18,6 +20,7 @@ pub fn Dock.skips_for(self, party: Party) -> List<Skip> {
     result[i].captain_id == @line[i].captain.id
       and not result[i].reasons.is_empty()
       and not @can_take(@line[i].captain, party)
+      and every reason in result[i].reasons { @is_true_of(@line[i].captain, party, reason) }
   }
 
   claim if result.size < @line.size { @can_take(@line[result.size].captain, party) }
@@ -40,7 +43,7 @@ pub fn Dock.skips_for(self, party: Party) -> List<Skip> {
 // The server calls this at the end of every change.
 pub fn Dock.make_offers(edit self, now: Moment) {
   // A captain who is skipped keeps their place.
-  claim @line == old @line
+  claim @line == old @line and @voyages == old @voyages
   claim @parties.size == old @parties.size
   claim every i in 0..@parties.size { is_served_fairly(old self, self, i) }
 
@@ -64,7 +67,19 @@ fn Dock.offer_party(edit self, index: Int, now: Moment) {
 
 // ## What the claims mean
 
-spec fn is_suitable(captain: Captain, party: Party) -> Bool { fits(captain.listing, party.needs) }
+spec fn is_suitable(captain: Captain, party: Party) -> Bool {
+  fits(captain.listing, party.needs) and not party.declined_by.has(captain.id)
+}
+
+spec fn Dock.is_true_of(self, captain: Captain, party: Party, reason: Reason) -> Bool {
+  match reason {
+    :declined => party.declined_by.has(captain.id)
+    :answering(number) => any other in @parties {
+      other.number == number and other.is_offered_to(captain.id)
+    }
+    else => mismatches(captain.listing, party.needs).has(reason)
+  }
+}
 
 spec fn Dock.can_take(self, captain: Captain, party: Party) -> Bool {
   is_suitable(captain, party) and every other in @parties { not other.is_offered_to(captain.id) }

@@ -11,18 +11,27 @@ pub fn Dock.add_party(edit self, needs: Needs, now: Moment) -> Int {
   @last_party
 }
 
-pub fn Dock.waiting_party(self, number: Int) -> read Party {
-  @parties.first_where(party => party.number == number)
+fn Dock.index_of_party(self, number: Int) -> Int {
+  @parties.find_where(party => party.number == number)
     else fail calls.invalid("That party is no longer waiting.")
 }
+
+pub fn Dock.waiting_party(self, number: Int) -> read Party { @parties[@index_of_party(number)] }
 
 // The party keeps its turn among the others, and is matched again from the front of the line.
 pub fn Dock.change_needs(edit self, number: Int, needs: Needs) {
   claim @line == old @line
 
-  index = @parties.find_where(party => party.number == number)
-    else fail calls.invalid("That party is no longer waiting.")
+  index = @index_of_party(number)
   @parties[index] = Party { number, needs, arrived: @parties[index].arrived }
+}
+
+// Lets the captains who declined the party be offered it again. They stay where they now are.
+pub fn Dock.ask_again(edit self, number: Int) {
+  claim @line == old @line
+
+  index = @index_of_party(number)
+  @parties[index].declined_by = []
 }
 
 pub fn Dock.remove_party(edit self, number: Int) {
@@ -31,6 +40,6 @@ pub fn Dock.remove_party(edit self, number: Int) {
     @parties == (old @parties).filter(party => party.number != number)
   }
 
-  _ = @waiting_party(number)
+  _ = @index_of_party(number)
   @parties.retain(party => party.number != number)
 }

@@ -16,6 +16,7 @@ pub type Reason =
   | trip_not_offered
   | no_shared_language
   | answering(party: Int)
+  | declined
 
 pub Reason is Json
 

@@ -21,6 +21,29 @@ export mutation leave(user: User, edit db: State, seen: Seen<Standing>) {
   db.dock.leave(captain.id)
 }
 
+export mutation accept(user: User, edit db: State, edit tx: Tx, seen: Seen<Standing>) {
+  captain = captain_as_seen(db, user, seen)
+  db.dock.accept(captain.id, tx.now)
+}
+
+export mutation decline(user: User, edit db: State, edit tx: Tx, seen: Seen<Standing>) {
+  captain = captain_as_seen(db, user, seen)
+  db.dock.decline(captain.id, tx.now)
+}
+
+export mutation come_back(user: User, edit db: State, edit tx: Tx, seen: Seen<Standing>) {
+  captain = captain_as_seen(db, user, seen)
+  db.dock.come_back(captain.id, tx.now)
+}
+
+// A captain can't do this themselves, or they could accept a party and call it off, in place of
+// declining it.
+export mutation call_off(user: User, edit db: State, edit tx: Tx, seen: Seen<Standing>) {
+  access.check_steward(user)
+  captain = captain_as_seen(db, user, seen)
+  db.dock.call_off(captain.id, tx.now)
+}
+
 // A screen may be out of date, so a move is refused unless the captain still stands where it
 // showed them.
 fn captain_as_seen(db: State, user: User, seen: Seen<Standing>) -> Captain {

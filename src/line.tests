@@ -1,11 +1,13 @@
 import calls { Edit, Seen }
+import tasks
 import test_tabs { becomes_true, css, open_tab }
-import server/scenarios { TestClient, anonymous }
+import server/scenarios { TestClient, anonymous, kill, start, wait }
 import ./account { signed_in }
 import ./board
 import ./captains { Listing }
 import ./fleet { listed, listing_for, steward }
 import ./main { play }
+import ./parties { holders, party_of }
 import ./people
 
 // Returns a captain who has joined the line with this boat, and their id.
@@ -107,5 +109,140 @@ test "a captain who is disabled or made a steward leaves the fleet and the line"
     admin.send(Server.people.set_disabled(bakri_id, false))
     expect names_in_line() == ["Bakri"]
     expect admin.send(Server.fleet.list()).map(captain => captain.id) == [bakri_id]
+  })
+}
+
+// ## Answering an offer
+
+test "a party goes down the line until a captain accepts, who later rejoins at the end"
+    with scenarios {
+  play(() => {
+    ((omar, _), (nour, _)) = (lined_up(listing_for("Omar")), lined_up(listing_for("Nour")))
+    (_, samira) = (lined_up(listing_for("Bakri")), steward())
+    _ = samira.send(Server.parties.add(party_of(2)))
+    omar.send(Server.line.decline(standing(omar)))
+    expect holders() == ["Nour"] and names_in_line() == ["Nour", "Bakri", "Omar"]
+    nour.send(Server.line.accept(standing(nour)))
+    expect holders().is_empty() and names_in_line() == ["Bakri", "Omar"]
+    nour.send(Server.line.come_back(standing(nour)))
+    expect names_in_line() == ["Bakri", "Omar", "Nour"]
+  })
+}
+
+test "only the captain who is asked, or a steward, can answer" with scenarios {
+  play(() => {
+    ((omar, _), (nour, _)) = (lined_up(listing_for("Omar")), lined_up(listing_for("Nour")))
+    samira = steward()
+    _ = samira.send(Server.parties.add(party_of(2)))
+    expect nour.send(Server.line.accept(standing(omar))) fails e and e.kind is :forbidden
+    expect nour.send(Server.line.decline(standing(omar))) fails e and e.kind is :forbidden
+    expect nour.send(Server.line.accept(standing(nour))) fails e
+      and e.message == "There's no offer to answer."
+    expect nour.send(Server.line.come_back(standing(nour))) fails e
+      and e.message == "That boat isn't out on a trip."
+    expect nour.send(Server.parties.ask_again(1)) fails e and e.kind is :forbidden
+
+    samira.send(Server.line.accept(standing(omar)))
+    expect nour.send(Server.line.come_back(standing(omar))) fails e and e.kind is :forbidden
+    expect omar.send(Server.line.call_off(standing(omar))) fails e and e.kind is :forbidden
+    expect names_in_line() == ["Nour"]
+  })
+}
+
+test "an answer to one offer is never taken for an answer to the next" with scenarios {
+  play(() => {
+    ((omar, _), samira) = (lined_up(listing_for("Omar")), steward())
+    number = samira.send(Server.parties.add(party_of(2)))
+    for_two = standing(omar)
+    _ = samira.send(Server.parties.update(number, Edit.of(party_of(2), party_of(8))))
+    expect omar.send(Server.line.accept(for_two)) fails e and e.message.contains("moved on")
+    expect omar.send(Server.line.decline(for_two)) fails e and e.message.contains("moved on")
+    expect holders() == ["Omar"]
+  })
+}
+
+test "a trip can be called off for 15 minutes, and no longer" with scenarios {
+  play(() => {
+    ((omar, _), _) = (lined_up(listing_for("Omar")), lined_up(listing_for("Nour")))
+    (samira, minutes) = (steward(), each(14, 16))
+    _ = samira.send(Server.parties.add(party_of(2)))
+    omar.send(Server.line.accept(standing(omar)))
+    wait(1m * minutes)
+    calling_off = Server.line.call_off(standing(omar))
+    if minutes == 14 {
+      samira.send(calling_off)
+      expect names_in_line() == ["Omar", "Nour"] and holders().is_empty()
+    } else {
+      expect samira.send(calling_off) fails e and e.message.contains("first 15 minutes")
+      expect names_in_line() == ["Nour"]
+    }
+  })
+}
+
+// ## At the same time, and after a crash
+
+test "if a captain accepts just as a steward declines for them, only one answer counts"
+    with scenarios {
+  play(() => {
+    ((omar, _), _) = (lined_up(listing_for("Omar")), lined_up(listing_for("Nour")))
+    samira = steward()
+    _ = samira.send(Server.parties.add(party_of(2)))
+    offer = standing(omar)
+    simulate(only: [], () => {
+      replies = tasks.map_index(2, i => {
+        if i == 0 {
+          omar.post_call(Server.line.accept(offer))
+        } else {
+          samira.post_call(Server.line.decline(offer))
+        }
+      })
+
+      expect replies.count(reply => reply.status() < 300) == 1
+      if replies[0].status() < 300 {
+        expect holders().is_empty() and names_in_line() == ["Nour"]
+      } else {
+        expect holders() == ["Nour"] and names_in_line() == ["Nour", "Omar"]
+      }
+    })
+  })
+}
+
+test "five parties that are entered at once go to three different captains, in order"
+    with scenarios {
+  play(() => {
+    for name in ["Omar", "Nour", "Bakri"] { _ = lined_up(listing_for(name)) }
+    desks = [steward(), signed_in("admin")]
+    simulate(only: [], () => {
+      _ = tasks.map_index(5, i => desks[i % 2].send(Server.parties.add(party_of(i + 1))))
+      expect holders() == ["Omar", "Nour", "Bakri", "", ""]
+    })
+  })
+}
+
+test "a decline counts once, even if the server crashes or its disk fails" with scenarios {
+  play(() => {
+    ((omar, _), samira) = (lined_up(listing_for("Omar")), steward())
+    for people in [2, 3] { _ = samira.send(Server.parties.add(party_of(people))) }
+    (same_call, declining) =
+      (omar.with_header("idempotency-key", "k1"), Server.line.decline(standing(omar)))
+    _ = simulate(() => same_call.post_call(declining))
+    same_call.send(declining)
+    expect holders() == ["", "Omar"]
+  })
+}
+
+test "the line, the offers and the trips outlast a restart" with scenarios {
+  play(() => {
+    ((omar, _), (nour, _)) = (lined_up(listing_for("Omar")), lined_up(listing_for("Nour")))
+    (_, samira) = (lined_up(listing_for("Bakri")), steward())
+    for people in [2, 3] { _ = samira.send(Server.parties.add(party_of(people))) }
+    omar.send(Server.line.accept(standing(omar)))
+    (before, offer) = (samira.send(Server.board.show()), standing(nour))
+    kill()
+    start([])
+    expect samira.send(Server.board.show()) == before
+    nour.send(Server.line.accept(offer))
+    omar.send(Server.line.come_back(standing(omar)))
+    expect names_in_line() == ["Bakri", "Omar"]
   })
 }

@@ -39,6 +39,8 @@ export mutation update(
   edited
 }
 
+export mutation ask_again(_: Staff, edit db: State, number: Int) { db.dock.ask_again(number) }
+
 // For a party that has given up waiting.
 export mutation remove(_: Staff, edit db: State, number: Int) { db.dock.remove_party(number) }
 

@@ -156,11 +156,7 @@ view AddDialog(on.close) {
 }
 
 view EditDialog(captain: ListedCaptain, on.close) {
-  <dialog.Dialog
-    class="wide-form"
-    aria-label={translate("Edit the listing")}
-    on.close={on.close()}
-  >
+  <dialog.Dialog class="wide-form" aria-label={translate("Edit the listing")} on.close={on.close()}>
     <h2>{translate("Edit the listing")}</h2>
     <ListingEditor captain={captain} on.save={on.close()}>
       <button type="button" on.click={on.close()}>{translate("Cancel")}</button>

@@ -9,7 +9,7 @@ import ../../src/line
 import ./words
 
 table Say              | text: Literal? {
-  offered(party: Int) | `Offered party {party}`
+  offered(party: Int)  | `Offered party {party}`
   take_out(name: Text) | `Take {name} out of the line`
 }
 
@@ -45,7 +45,9 @@ view PlaceRow(place: ShownPlace, is_mine: Bool, is_steward: Bool) {
         <strong><bdi>{@listing.captain_name}</bdi></strong>
         <bdi class="muted">{@listing.boat_name}</bdi>
         if is_mine { <span class="badge primary">{translate("You")}</span> }
-        if place.offered_party is some(party) { <span class="badge warning">{say(:offered(party))}</span> }
+        if place.offered_party is some(party) {
+          <span class="badge warning">{say(:offered(party))}</span>
+        }
       </p>
       <p class="facts">
         <span><Icon name={icons.users}/>{words.seats(@listing.seats)}</span>

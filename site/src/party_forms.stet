@@ -9,9 +9,9 @@ import ../../src/parties { PartyDetails }
 import ./layout { Field }
 import ./words
 
-table Say | text: Literal? {
-  added(number: Int) | `Party {number} is on the board.`
-  correct(number: Int) | `Correct party {number}`
+table Say                            | text: Literal? {
+  added(number: Int)                 | `Party {number} is on the board.`
+  correct(number: Int)               | `Correct party {number}`
   forecast(name: Text, skipped: Int) | `{skipped, plural, =0 {{name} is first in line, and fits.} one {{name} is the first who fits, after # captain who is skipped.} other {{name} is the first who fits, after # captains who are skipped.}}`
 }
 
@@ -57,7 +57,9 @@ pub view EditPartyDialog(number: Int, details: PartyDetails, on.close) {
     >
       <hgroup>
         <h2>{say(:correct(number))}</h2>
-        <p>{translate("If their needs change, they're matched again from the front of the line.")}</p>
+        <p>
+          {translate("If their needs change, they're matched again from the front of the line.")}
+        </p>
       </hgroup>
       <PartyFields party={edit @draft}/>
       <footer>
@@ -112,7 +114,9 @@ view Forecast(needs: Needs) {
     if found.captain_name is some(name) {
       <span class="status success">{say(:forecast(name, found.skipped))}</span>
     } else {
-      <span class="status warning">{translate("No free boat fits just now, so they would wait.")}</span>
+      <span class="status warning">
+        {translate("No free boat fits just now, so they would wait.")}
+      </span>
     }
   }
 }

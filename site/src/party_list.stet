@@ -1,4 +1,5 @@
-// The parties that are waiting, each with the captain who is being asked and those who were skipped.
+// The parties that are waiting, each with the captain who is being asked and those who were
+// skipped.
 import icons { Icon }
 import messages { translate }
 import widgets/dialog
@@ -10,9 +11,9 @@ import ./party_forms { EditPartyDialog, NewPartyDialog }
 import ./party_parts { GuestsLine, NeedsLine, SkipList }
 import ./words
 
-table Say | text: Literal? {
-  manage(number: Int) | `Manage party {number}`
-  has_left(number: Int) | `Has party {number} left?`
+table Say                | text: Literal? {
+  manage(number: Int)    | `Manage party {number}`
+  has_left(number: Int)  | `Has party {number} left?`
   offered_to(name: Text) | `Offered to {name}`
 }
 
@@ -66,7 +67,9 @@ view OfferBand(offer: ShownOffer) {
     <Icon name={icons.sailboat}/>
     <div class="details">
       <strong>{say(:offered_to(offer.captain_name))}</strong>
-      <small><bdi>{offer.boat_name}</bdi> " · " <RelativeTime at={offer.made} is_past={true}/></small>
+      <small>
+        <bdi>{offer.boat_name}</bdi> " · " <RelativeTime at={offer.made} is_past={true}/>
+      </small>
     </div>
   </div>
 }
@@ -78,14 +81,21 @@ view PartyMenu(party: ShownParty) {
     skip if running
 
     detail = translate("They'll be taken off the board. No captain loses their place.")
-    if await dialog.confirm(say(:has_left(party.number)), detail: detail, accept: translate("Remove"), is_destructive: true) {
+    if await dialog.confirm(
+      say(:has_left(party.number)),
+      detail: detail,
+      accept: translate("Remove"),
+      is_destructive: true,
+    ) {
       await Server.parties.remove(party.number)
     }
   }
 
   <menus.Menu class="ghost icon small" aria-label={say(:manage(party.number))}>
     view label() { <Icon name={icons.ellipsis}/> }
-    <menus.MenuItem on.click={@is_editing = true}>{translate("Correct the details")}</menus.MenuItem>
+    <menus.MenuItem on.click={@is_editing = true}>
+      {translate("Correct the details")}
+    </menus.MenuItem>
     <menus.MenuItem on.click={remove()}>{translate("The party has left")}</menus.MenuItem>
   </menus.Menu>
   if @is_editing and party.guests is some(guests) {

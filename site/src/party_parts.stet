@@ -6,7 +6,7 @@ import ../../src/fit { Needs }
 import ../../src/guests { Guests }
 import ./words
 
-table Say | text: Literal? {
+table Say          | text: Literal? {
   more(count: Int) | `{count, plural, other {# more}}`
 }
 

@@ -6,12 +6,12 @@ import ../../src/dock { Whereabouts }
 import ../../src/fit { Reason }
 import ../../src/roles { Role }
 
-table Say           | text: Literal? {
-  seats(count: Int) | `{count, plural, one {# seat} other {# seats}}`
-  people(count: Int) | `{count, plural, one {# person} other {# people}}`
-  party(number: Int) | `Party {number}`
+table Say                   | text: Literal? {
+  seats(count: Int)         | `{count, plural, one {# seat} other {# seats}}`
+  people(count: Int)        | `{count, plural, one {# person} other {# people}}`
+  party(number: Int)        | `Party {number}`
   too_few_seats(seats: Int) | `{seats, plural, one {has only # seat} other {has only # seats}}`
-  answering(party: Int) | `is being asked about party {party}`
+  answering(party: Int)     | `is being asked about party {party}`
 }
 
 Say is translated
@@ -29,6 +29,7 @@ fn reason(which: Reason) -> Text {
     :trip_not_offered => translate("doesn't offer this trip")
     :no_shared_language => translate("has no language in common")
     :answering(number) => say(:answering(number))
+    :declined => translate("declined this party")
   }
 }
 
@@ -36,6 +37,7 @@ pub fn whereabouts(which: Whereabouts) -> Text {
   match which {
     :ashore => translate("Ashore")
     :in_line(_) | :offered(_) => translate("In the line")
+    :sailing(_) => translate("On the water")
   }
 }
 
