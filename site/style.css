@@ -10,8 +10,7 @@
   --font-heading: "Iowan Old Style", "Palatino Linotype", Palatino, Georgia, "Noto Naskh Arabic", serif;
 }
 
-.brand { font-family: var(--font-heading) }
-.brand svg { color: var(--primary-text) }
+.brand, .panel h2, .party h3, .my-turn h2 { font-family: var(--font-heading) }
 .chips { display: flex; flex-wrap: wrap; gap: 0.3rem }
 .row-actions { display: flex; align-items: center; justify-content: end; gap: 0.4rem }
 .narrow-form { max-width: 28rem }
@@ -55,8 +54,9 @@ fieldset[name=code] { display: contents }
 
 .board { display: grid; grid-template-columns: repeat(auto-fit, minmax(min(24rem, 100%), 1fr)); gap: 2rem; align-items: start }
 .panel { display: grid; gap: 0.75rem; min-width: 0 }
+.panel > *, .my-turn > * { margin: 0 }
 .panel > header { display: flex; align-items: center; justify-content: space-between; gap: 1rem; min-height: 2.25rem }
-.panel h2 { display: flex; align-items: center; gap: 0.5rem; margin: 0; font-size: 1.3rem }
+.panel h2 { display: flex; align-items: center; gap: 0.5rem; margin: 0; font-size: 1.45rem }
 .count {
   padding: 0.05rem 0.55rem; border-radius: 1rem; background: var(--muted); color: var(--muted-foreground);
   font: 600 0.85rem/1.5 var(--font-sans);
@@ -78,15 +78,15 @@ fieldset[name=code] { display: contents }
 .facts { display: flex; flex-wrap: wrap; gap: 0.1rem 0.9rem; color: var(--muted-foreground); font-size: 0.85rem }
 .facts > span { display: flex; gap: 0.35rem }
 .facts svg { flex: none; width: 1em; height: 1.5em }
-.aside { display: grid; justify-items: end; gap: 0.2rem; flex: none; color: var(--muted-foreground); font-size: 0.8rem }
+.names time { margin-inline-start: auto; color: var(--muted-foreground); font-size: 0.8rem }
 
-.my-turn { display: flex; flex-wrap: wrap; align-items: center; justify-content: space-between; gap: 1rem; padding: 1.25rem 1.5rem }
+.my-turn { display: flex; border-radius: var(--radius); flex-wrap: wrap; align-items: center; justify-content: space-between; gap: 1rem; padding: 1.25rem 1.5rem }
 .my-turn h2 { font-size: 1.6rem }
 .my-turn :is(button, .button) { min-height: 3rem; padding-inline: 1.4rem; font-size: 1rem }
 
 .places > .asked .position { background: var(--sun); color: var(--background) }
 
-.party { display: grid; gap: 0.6rem; padding: 1rem }
+.party { display: grid; border-radius: var(--radius); gap: 0.6rem; padding: 1rem }
 .party > * { margin: 0 }
 .party > header { display: flex; align-items: center; gap: 0.6rem }
 .party h3 { margin: 0; margin-inline-end: auto; font-size: 1.2rem }
@@ -110,3 +110,20 @@ fieldset[name=code] { display: contents }
 .skips li span { color: var(--muted-foreground) }
 .skips details { margin: 0; padding: 0; border: 0 }
 .skips summary { width: fit-content; padding-block: 0.15rem; color: var(--primary-text); font-weight: 400 }
+.declined { color: var(--muted-foreground); font-size: 0.875rem }
+
+.traffic { display: grid; gap: 2rem; min-width: 0 }
+.position.sailing { background: color-mix(in oklab, var(--primary) 14%, transparent); color: var(--primary-text) }
+.places .skips { margin-block-start: 0.3rem }
+
+.answers button:not(.primary) { background: var(--card); box-shadow: inset 0 0 0 1px var(--border) }
+.answers { display: flex; flex-wrap: wrap; gap: 0.5rem }
+.my-turn .details { flex-basis: 18rem; gap: 0.4rem }
+.my-turn .details h2 { margin: 0 }
+.my-turn:has(.my-offer) { border-color: var(--sun); background: var(--sunlight) }
+.offer-alert { position: sticky; inset-block-end: 5rem; border: 1px solid var(--sun); box-shadow: 0 4px 16px #0003; font-weight: 600 }
+@media (width < 40rem) {
+  .my-turn { padding: 1rem }
+  .my-turn h2 { font-size: 1.35rem }
+  .my-turn > :is(button, .button, .answers), .my-turn .answers > * { flex: 1 1 auto }
+}

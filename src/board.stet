@@ -1,8 +1,8 @@
 // The board, which anyone may read. Only a party's name and note depend on who is asking.
-import server/backend { User }
+import server/backend { Now, User }
 import ./access
 import ./captains { Listing }
-import ./dock { Dock, Offer, Party, Skip, Standing }
+import ./dock { Dock, Offer, Party, Skip, Standing, Voyage }
 import ./fit { Needs }
 import ./guests { Guests }
 import ./state { State }
@@ -27,14 +27,28 @@ pub data ShownParty {
   guests: Guests?,
   offer: ShownOffer?,
   skipped: List<Skip>,
+  declined_by: List<Text>,  // their names
 }
 
-pub data Board { line: List<ShownPlace>, parties: List<ShownParty> }
+pub data ShownVoyage {
+  key party: Int,
+  standing: Standing,
+  captain_name: Text,
+  boat_name: Text,
+  needs: Needs,
+  guests: Guests?,
+  left: Moment,
+  skipped: List<Skip>,
+  may_call_off: Bool,
+}
 
-export query show(user: User?, db: State) -> Board by anyone {
+pub data Board { line: List<ShownPlace>, parties: List<ShownParty>, voyages: List<ShownVoyage> }
+
+export query show(user: User?, db: State, now: Now) -> Board by anyone {
   Board {
     line: shown_line(db.dock),
     parties: db.dock.parties.map(party => shown_party(db, user, party)),
+    voyages: db.dock.voyages.map(voyage => shown_voyage(db, user, voyage, now)),
   }
 }
 
@@ -59,9 +73,10 @@ fn shown_party(db: State, user: User?, party: Party) -> ShownParty {
     number: party.number,
     needs: party.needs,
     arrived: party.arrived,
-    guests: if user is some(member) { access.guests(db, member, party.number) } else { none },
+    guests: shown_guests(db, user, party),
     offer: party.offer.map(offer => shown_offer(db.dock, offer)),
     skipped: party.offer?.skipped else db.dock.skips_for(party),
+    declined_by: party.declined_by.filter_map(id => db.captains.get(id)?.listing.captain_name),
   }
 }
 
@@ -74,4 +89,23 @@ fn shown_offer(dock: Dock, offer: Offer) -> ShownOffer {
     boat_name: place.captain.listing.boat_name,
     made: offer.made,
   }
+}
+
+fn shown_voyage(db: State, user: User?, voyage: Voyage, now: Moment) -> ShownVoyage {
+  captain = voyage.place.captain
+  ShownVoyage {
+    party: voyage.party.number,
+    standing: db.dock.standing_of(captain.id),
+    captain_name: captain.listing.captain_name,
+    boat_name: captain.listing.boat_name,
+    needs: voyage.party.needs,
+    guests: shown_guests(db, user, voyage.party),
+    left: voyage.left,
+    skipped: voyage.party.offer?.skipped else [],
+    may_call_off: voyage.may_call_off(now),
+  }
+}
+
+fn shown_guests(db: State, user: User?, party: Party) -> Guests? {
+  access.guests(db, try user, party.number)
 }

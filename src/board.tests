@@ -5,6 +5,15 @@ import ./fleet { listing_for, steward }
 import ./line { lined_up }
 import ./main { play }
 import ./parties { holders, party_of }
+import ../site/src/offer_alert { Buzzer }
+
+data QuietBuzzer {}
+
+QuietBuzzer is Buzzer {
+  fn buzz(self) {}
+}
+
+with Buzzer = QuietBuzzer {}
 
 // For six French speakers at sunset, Omar has neither room nor the trip, and Nour has no French.
 pub fn line_up_three() -> List<scenarios.TestClient> {
@@ -33,9 +42,9 @@ test "a steward enters a party, and a visitor sees who was skipped and why"
     expect becomes_true(5s, () => screen.is_visible("Offered to Bakri"))
     expect screen.texts(css("#parties .needs span")) == ["6 people", "Sunset sail", "French"]
     expect screen.texts(css("#parties .skips li"))
-      == ["Omar has only 4 seats, doesn't offer this trip", "Nour has no language in common"]
+      == ["Omar: only 4 seats, doesn't offer this trip", "Nour: no language in common"]
     expect screen.texts(css("#line strong")) == ["Omar", "Nour", "Bakri"]
-    expect screen.texts(css("#line .asked .names")) == ["Bakri Bakri's Star Offered party 1"]
+    expect screen.texts(css("#line .asked :is(strong, .badge)")) == ["Bakri", "Offered party 1"]
     expect not screen.received_text().contains("Dubois")
   })
 }
@@ -52,7 +61,7 @@ test "a party that nobody fits is shown waiting, until it's corrected" with scen
     expect desk.is_visible("No free boat fits just now, so they would wait.")
     desk.click("Find a boat")
     expect desk.is_visible("Waiting for a free boat that fits")
-    expect desk.texts(css("#parties .skips li")) == ["Omar has only 8 seats"]
+    expect desk.texts(css("#parties .skips li")) == ["Omar: only 8 seats"]
 
     desk.click("Manage party 1")
     desk.click("Correct the details")
@@ -95,5 +104,97 @@ test "a party is entered once, whatever the network does" with scenarios, test_t
     desk.click("Find a boat")
     test_tabs.wait(45s)
     expect desk.texts(css("#parties h3")) == ["Party 1"]
+  })
+}
+
+// ## Answering
+
+test "one captain declines and the next accepts, sails and comes back" with scenarios, test_tabs {
+  play(() => {
+    phones = line_up_three().map(captain => captain.open_tab("/"))
+    (omar, nour, bakri) = (phones[0], phones[1], phones[2])
+    _ = steward().send(Server.parties.add(party_of(6)))
+    expect becomes_true(5s, () => nour.is_visible("Your turn! Will you take party 1?"))
+    expect nour.texts(css("#my-turn .needs span")) == ["6 people", "Sunset sail", "Any language"]
+    expect nour.has_text(css("#my-turn"), "One uses a wheelchair") and nour.title() == "Your turn!"
+    expect omar.is_visible("You're first in line") and not omar.is_visible("Accept")
+
+    nour.click("Decline")
+    nour.click("Yes, decline")
+    expect nour.is_visible("You're number 3 in line")
+    expect nour.is_visible("Declined by Nour, who went to the back.")
+    expect becomes_true(5s, () => bakri.is_visible("Accept"))
+    bakri.click("Accept")
+    expect bakri.is_visible("You're out with party 1")
+    expect bakri.texts(css("#voyages .facts span")) == ["Party 1", "6 people", "Sunset sail"]
+    expect bakri.texts(css("#voyages .skips li")) == ["Omar: only 4 seats, doesn't offer this trip"]
+    expect bakri.texts(css(".count")) == ["0", "1", "2"]
+
+    bakri.click("I'm back: rejoin the line")
+    bakri.click("Yes, I'm back")
+    expect bakri.texts(css("#line strong")) == ["Omar", "Nour", "Bakri"]
+    expect bakri.is_visible("No boats are out.")
+  })
+}
+
+test "a steward answers for captains, asks again, and calls a trip off" with scenarios, test_tabs {
+  play(() => {
+    (_, samira) = (line_up_three(), steward())
+    _ = samira.send(Server.parties.add(party_of(6, [:english])))
+    desk = samira.open_tab("/")
+    desk.click("Nour declines")
+    desk.click("Yes, decline")
+    expect desk.texts(css("#parties .skips span")).last() == "declined this party"
+
+    desk.click("Manage party 1")
+    desk.click("Ask those who declined again")
+    desk.click("Nour accepts")
+    _ = lined_up(listing_for("Idris"))
+    desk.click("Manage the trip of Nour")
+    desk.click("The party never sailed")
+    desk.click("Call it off")
+    expect desk.texts(css("#line strong")) == ["Omar", "Bakri", "Nour", "Idris"]
+  })
+}
+
+test "a steward marks one boat back in the line, and another done" with scenarios, test_tabs {
+  play(() => {
+    (_, samira) = (line_up_three(), steward())
+    for _ in 0..2 { _ = samira.send(Server.parties.add(party_of(6))) }
+    desk = samira.open_tab("/")
+    for name in ["Nour", "Bakri"] { desk.click("{name} accepts") }
+    expect desk.texts(css("#voyages strong")) == ["Nour", "Bakri"]
+    desk.click("Bakri is back")
+    desk.click("Manage the trip of Nour")
+    desk.click("Back, and done for now")
+    expect desk.texts(css("#line strong")) == ["Omar", "Bakri"]
+      and desk.is_visible("No boats are out.")
+  })
+}
+
+test "Accept is stopped once if the offer has changed under the captain's thumb"
+    with scenarios, test_tabs {
+  play(() => {
+    ((omar, _), samira) = (lined_up(listing_for("Omar")), steward())
+    for people in [2, 8] { _ = samira.send(Server.parties.add(party_of(people))) }
+    phone = omar.open_tab("/")
+    samira.send(Server.parties.remove(1))
+    expect becomes_true(5s, () => phone.is_visible("Your turn! Will you take party 2?"))
+    phone.click("Accept")
+    expect holders() == ["Omar"] and phone.has_text(css("body"), "has changed since")
+    phone.click("Accept")
+    expect phone.is_visible("You're out with party 2")
+  })
+}
+
+test "a captain who is on another screen is told that it's their turn" with scenarios, test_tabs {
+  play(() => {
+    phone = lined_up(listing_for("Omar")).0.open_tab("/fleet")
+    _ = steward().send(Server.parties.add(party_of(2)))
+    expect becomes_true(5s, () => phone.title() == "Your turn!")
+    phone.click("Your turn! A party is waiting for your answer.")
+    phone.set_network(:lost_reply(1))
+    phone.click("Accept")
+    expect becomes_true(45s, () => phone.is_visible("You're out with party 1"))
   })
 }

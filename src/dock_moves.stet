@@ -95,7 +95,7 @@ pub fn Dock.call_off(edit self, captain_id: Str, now: Moment) {
   }
 
   voyage = copy @voyage_of(captain_id)
-  if now > voyage.call_off_by() {
+  if not voyage.may_call_off(now) {
     fail calls.invalid("A trip can only be called off in its first 15 minutes.")
   }
 
@@ -104,7 +104,7 @@ pub fn Dock.call_off(edit self, captain_id: Str, now: Moment) {
   @line.insert(position, voyage.place)
 }
 
-pub fn Voyage.call_off_by(self) -> Moment { @left + 15m }
+pub fn Voyage.may_call_off(self, now: Moment) -> Bool { now <= @left + 15m }
 
 fn Dock.offer_to(self, captain_id: Str) -> (Place, Party) {
   party = @party_offered_to(captain_id) else fail calls.invalid("There's no offer to answer.")

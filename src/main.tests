@@ -1,6 +1,12 @@
 // Scenes run the real main on a simulated network, disk and clock.
-import server/scenarios
+import calls { Seen }
+import server/scenarios { TestClient, wait }
 import ./account { joined }  // so that stet eval has it
+import ./captains { Language, Listing, Trip }
+import ./dock { Standing }
+import ./fleet { steward }
+import ./line { lined_up }
+import ./parties { party_of, waiting }
 
 // Starts the server and runs a scene. Put any settings that the server needs here, as in "LIMIT=5".
 pub fn play(scene: fn()) {
@@ -13,4 +19,53 @@ pub fn play(scene: fn()) {
   ]
 
   scenarios.run(main, settings: settings, scene)
+}
+
+// An afternoon with a bit of everything, to look at with `stet eval`. It returns the steward, a
+// captain who holds an offer, and one who is waiting.
+fn busy_afternoon() -> (TestClient, TestClient, TestClient) {
+  samira = steward()
+  near: List<Trip> = [:short_sail, :sunset, :elephantine, :botanical_garden]
+  (omar, _) = lined_up(boat("Omar", "Lotus", 4, [:arabic, :english], near))
+  for listing in [
+    boat("Nour Eldin", "Nubian Moon", 10, [:arabic, :nubian, :english], near + [:nubian_village]),
+    boat("Idris Saleh", "Ibis", 8, [:arabic, :nubian], [:short_sail, :west_bank, :sehel]),
+    boat("Mahmoud Awad", "Bob Marley", 14, [:arabic, :english, :german], near + [:overnight]),
+  ] {
+    wait(7m)
+    samira.send(Server.line.join(samira.send(Server.fleet.add(listing))))
+  }
+
+  (bakri, _) = lined_up(boat("Bakri", "Nefertari", 12, [:arabic, :english, :french], near))
+  for listing in [
+    boat("Hamdi Osman", "Amun Ra", 9, [:arabic, :english, :spanish, :italian], near),
+    boat("Yasser Gamal", "Golden Falcon", 16, [:arabic, :english, :russian], near + [:sehel]),
+    boat("Abdou Fathy", "Gharb Soheil", 6, [:arabic, :nubian, :english], [:nubian_village]),
+  ] {
+    wait(4m)
+    samira.send(Server.line.join(samira.send(Server.fleet.add(listing))))
+  }
+
+  _ = samira.send(Server.parties.add(party_of(6, [:english], trip: :nubian_village)))
+  samira.send(Server.line.accept(first_offer(samira)))
+  wait(9m)
+  _ = samira.send(Server.parties.add(party_of(7, [:french, :german])))
+  samira.send(Server.line.decline(first_offer(samira)))
+  _ = samira.send(Server.parties.add(party_of(3, [:japanese], trip: :elephantine)))
+  wait(2m)
+  (samira, bakri, omar)
+}
+
+fn boat(
+  name: Str,
+  boat_name: Str,
+  seats: Int,
+  languages: List<Language>,
+  trips: List<Trip>,
+) -> Listing {
+  Listing { captain_name: name, boat_name, seats, languages, trips }
+}
+
+fn first_offer(viewer: TestClient) -> Seen<Standing> {
+  Seen.of(waiting(viewer)[0].offer?.standing else panic("there's no offer"))
 }

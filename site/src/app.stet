@@ -6,9 +6,12 @@ import ./account_screen
 import ./board_screen
 import ./boat_screen
 import ./fleet_screen
+import ./offer_alert { Buzzer, PhoneBuzzer }
 import ./people_screen
 import ./reset_screens
 import ./sign_in { SignInForm }
+
+with Buzzer = PhoneBuzzer {}
 
 const config = site.Config {}
 

@@ -7,6 +7,7 @@ import ./layout { Shell }
 import ./line_list { LineList }
 import ./my_turn { MyTurn }
 import ./party_list { PartyList }
+import ./voyage_list { VoyageList }
 
 view BoardScreen() at "/" in Shell {
   live me = await Server.account.me()
@@ -17,7 +18,7 @@ view BoardScreen() at "/" in Shell {
   <h1 class="sr-only">{translate("Board")}</h1>
   if @me is some(me) {
     if me.is_captain {
-      <MyTurn standing={@standing} board={@today}/>
+      <MyTurn captain_id={@standing?.captain_id} board={@today}/>
     } else if not me.is_let_in {
       <p class="alert warning">
         {translate("You've joined. Ask a steward at the dock to let you in.")}
@@ -25,7 +26,10 @@ view BoardScreen() at "/" in Shell {
     }
   }
   <div class="board">
-    <PartyList parties={@today.parties} is_steward={@is_steward}/>
+    <div class="traffic">
+      <PartyList parties={@today.parties} is_steward={@is_steward}/>
+      <VoyageList voyages={@today.voyages} is_steward={@is_steward}/>
+    </div>
     <LineList line={@today.line} my_id={@me?.id else ""} is_steward={@is_steward}/>
   </div>
 }

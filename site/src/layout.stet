@@ -7,6 +7,7 @@ import widgets/dialog
 import widgets/menus
 import widgets/toasts
 import ../../src/account { Me }
+import ./offer_alert { OfferAlert }
 import ./sign_in { SignInAgain }
 
 // Goes around every screen.
@@ -41,7 +42,10 @@ pub view Shell(children: view()) in Layout {
         }
       </div>
     </header>
-    <main class="flow">children()</main>
+    <main class="flow">
+      children()
+      if @me?.is_captain == true { <OfferAlert/> }
+    </main>
   </div>
 }
 

@@ -48,6 +48,7 @@ view PlaceRow(place: ShownPlace, is_mine: Bool, is_steward: Bool) {
         if place.offered_party is some(party) {
           <span class="badge warning">{say(:offered(party))}</span>
         }
+        <RelativeTime at={place.since} is_past={true}/>
       </p>
       <p class="facts">
         <span><Icon name={icons.users}/>{words.seats(@listing.seats)}</span>
@@ -55,12 +56,7 @@ view PlaceRow(place: ShownPlace, is_mine: Bool, is_steward: Bool) {
       </p>
       <p class="facts"><span><Icon name={icons.map_pin}/>{words.trips(@listing.trips)}</span></p>
     </div>
-    <div class="aside">
-      <RelativeTime at={place.since} is_past={true}/>
-      if is_steward {
-        <TakeOutButton place={place}/>
-      }
-    </div>
+    if is_steward { <TakeOutButton place={place}/> }
   </li>
 }
 

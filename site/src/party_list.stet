@@ -1,20 +1,23 @@
 // The parties that are waiting, each with the captain who is being asked and those who were
 // skipped.
 import icons { Icon }
+import locale
 import messages { translate }
 import widgets/dialog
 import widgets/menus
 import widgets/relative_time { RelativeTime }
 import ../../src/board { ShownOffer, ShownParty }
 import ../../src/parties { PartyDetails }
+import ./answer_buttons { AnswerButtons }
 import ./party_forms { EditPartyDialog, NewPartyDialog }
 import ./party_parts { GuestsLine, NeedsLine, SkipList }
 import ./words
 
-table Say                | text: Literal? {
-  manage(number: Int)    | `Manage party {number}`
-  has_left(number: Int)  | `Has party {number} left?`
-  offered_to(name: Text) | `Offered to {name}`
+table Say                  | text: Literal? {
+  manage(number: Int)      | `Manage party {number}`
+  has_left(number: Int)    | `Has party {number} left?`
+  declined_by(names: Text) | `Declined by {names}, who went to the back.`
+  offered_to(name: Text)   | `Offered to {name}`
 }
 
 Say is translated
@@ -50,7 +53,7 @@ view PartyCard(party: ShownParty, is_steward: Bool) {
     <NeedsLine needs={party.needs}/>
     <GuestsLine guests={party.guests}/>
     if party.offer is some(offer) {
-      <OfferBand offer={offer}/>
+      <OfferBand offer={offer} is_steward={is_steward}/>
       <SkipList title={translate("Skipped, and keeping their place")} skipped={party.skipped}/>
     } else {
       <p class="band waiting">
@@ -59,10 +62,13 @@ view PartyCard(party: ShownParty, is_steward: Bool) {
       </p>
       <SkipList title={translate("Why not these captains")} skipped={party.skipped}/>
     }
+    if not party.declined_by.is_empty() {
+      <p class="declined">{say(:declined_by(locale.list(party.declined_by)))}</p>
+    }
   </article>
 }
 
-view OfferBand(offer: ShownOffer) {
+view OfferBand(offer: ShownOffer, is_steward: Bool) {
   <div class="band offer">
     <Icon name={icons.sailboat}/>
     <div class="details">
@@ -71,6 +77,7 @@ view OfferBand(offer: ShownOffer) {
         <bdi>{offer.boat_name}</bdi> " · " <RelativeTime at={offer.made} is_past={true}/>
       </small>
     </div>
+    if is_steward { <AnswerButtons offer={offer} is_mine={false}/> }
   </div>
 }
 
@@ -96,6 +103,11 @@ view PartyMenu(party: ShownParty) {
     <menus.MenuItem on.click={@is_editing = true}>
       {translate("Correct the details")}
     </menus.MenuItem>
+    if not party.declined_by.is_empty() {
+      <menus.MenuItem on.click={await Server.parties.ask_again(party.number)}>
+        {translate("Ask those who declined again")}
+      </menus.MenuItem>
+    }
     <menus.MenuItem on.click={remove()}>{translate("The party has left")}</menus.MenuItem>
   </menus.Menu>
   if @is_editing and party.guests is some(guests) {

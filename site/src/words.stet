@@ -10,8 +10,8 @@ table Say                   | text: Literal? {
   seats(count: Int)         | `{count, plural, one {# seat} other {# seats}}`
   people(count: Int)        | `{count, plural, one {# person} other {# people}}`
   party(number: Int)        | `Party {number}`
-  too_few_seats(seats: Int) | `{seats, plural, one {has only # seat} other {has only # seats}}`
-  answering(party: Int)     | `is being asked about party {party}`
+  too_few_seats(seats: Int) | `{seats, plural, one {only # seat} other {only # seats}}`
+  answering(party: Int)     | `busy answering party {party}`
 }
 
 Say is translated
@@ -27,7 +27,7 @@ fn reason(which: Reason) -> Text {
   match which {
     :too_few_seats(count) => say(:too_few_seats(count))
     :trip_not_offered => translate("doesn't offer this trip")
-    :no_shared_language => translate("has no language in common")
+    :no_shared_language => translate("no language in common")
     :answering(number) => say(:answering(number))
     :declined => translate("declined this party")
   }
