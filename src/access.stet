@@ -34,7 +34,9 @@ pub fn captain(db: State, user: User, id: Str) -> Captain {
     fail calls.forbidden("Only that captain or a steward can do that.")
   }
 
-  db.captains.get(id) else fail calls.not_found("That boat isn't listed.")
+  found = db.captains.get(id) else fail calls.not_found("That boat isn't listed.")
+  if found.id != id { panic("a captain is saved under their own id") }
+  found
 }
 
 // Returns a party's name and note, or none if the user may not see them.

@@ -66,8 +66,9 @@ fn Dock.record_decline(edit self, captain_id: Str) {
 }
 
 fn Party.declined(self, captain_id: Str) -> Party {
+  claim result.number == @number and result.needs == @needs
   claim if @is_offered_to(captain_id) {
-    result.offer is none and result.declined_by.has(captain_id) and result.number == @number
+    result.offer is none and result.declined_by.has(captain_id)
   } else {
     result == self
   }

@@ -6,6 +6,7 @@ import server/saved_state
 import server/store
 import ./captains { Captain }
 import ./dock { Dock }
+import ./dock_rules
 import ./guests { Guests }
 import ./roles { Role }
 
@@ -54,16 +55,14 @@ pub State is saved_state.Stored {
   // forget to.
   fn add_to_change(_before: State, edit after: State, edit tx: saved_state.Tx) {
     after.dock.make_offers(tx.now)
-    for number in after.guests.all().keys() {
-      if not after.dock.has_party(number) { after.guests.remove(number) }
-    }
+    forget_past_guests(edit after)
   }
 
   // This runs after every change, whichever mutation, job or sign-up made it. If a rule is broken,
   // nothing is saved. state.tests breaks each one on purpose.
   fn rules(before: State, after: State, edit tx: saved_state.Tx) {
     // A new table won't compile until it's listed here.
-    State { names, captains, dock: _, guests: _ } = after
+    State { names, captains, dock, guests } = after
     is_steward = tx.role >= Role.steward.rank()
 
     only_own_name = names.all_changes(before.names, (member_id, _, _) => member_id == tx.user_id)
@@ -73,9 +72,45 @@ pub State is saved_state.Stored {
       id == tx.user_id and tx.role == Role.captain.rank()
     })
 
-    tx.guard_rule(
+    kept_listings = tx.keeps_rule(
       "only its captain or a steward can change a listing",
-      only_own_listing or is_steward,
+      is_steward or only_own_listing,
     )
+    proved require kept_listings
+
+    kept_places = tx.keeps_rule(
+      "only a steward can move another captain",
+      is_steward or dock_rules.moves_only(before.dock, dock, tx.user_id),
+    )
+    proved require kept_places
+
+    kept_order = tx.keeps_rule(
+      "nobody jumps the line",
+      dock_rules.has_no_queue_jumper(before.dock, dock, may_restore: is_steward),
+    )
+    proved require kept_order
+
+    kept_parties = tx.keeps_rule(
+      "only a steward can enter, change or remove a party",
+      is_steward or dock_rules.keeps_parties(before.dock, dock, tx.user_id),
+    )
+    proved require kept_parties
+
+    no_new_guests = guests.all_changes(before.guests, (_, _, row) => row is none)
+    tx.guard_rule("only a steward can write a party's name and note", is_steward or no_new_guests)
+  }
+
+  fn invariants(_before: State, after: State, edit checks: saved_state.Checks) {
+    State { captains, dock, .. } = after
+
+    is_as_listed = dock.line.all(place => captains.get(place.captain.id) == place.captain)
+      and dock.voyages.all(voyage => captains.get(voyage.place.captain.id) == voyage.place.captain)
+    checks.guard_rule("a listing doesn't change while its boat is in the line or out", is_as_listed)
+  }
+}
+
+fn forget_past_guests(edit db: State) {
+  for number in db.guests.all().keys() {
+    if not db.dock.has_party(number) { db.guests.remove(number) }
   }
 }
