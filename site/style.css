@@ -127,3 +127,17 @@ fieldset[name=code] { display: contents }
   .my-turn h2 { font-size: 1.35rem }
   .my-turn > :is(button, .button, .answers), .my-turn .answers > * { flex: 1 1 auto }
 }
+
+/* ## The logbook */
+
+.entries { margin: 0; padding: 0; list-style: none }
+.entries > li { display: flex; align-items: start; gap: 0.7rem; margin: 0; padding-block: 0.45rem }
+.entries > li + li { border-block-start: 1px solid var(--border) }
+.entries > li > time { flex: none; width: 4.2rem; color: var(--muted-foreground); font-size: 0.8rem; line-height: 1.7rem }
+.entries .names { padding-block-start: 0.15rem }
+.entries .needs { color: var(--muted-foreground); font-size: 0.85rem }
+.mark { display: grid; place-items: center; flex: none; width: 1.7rem; height: 1.7rem; border-radius: 50%; background: var(--muted); color: var(--muted-foreground) }
+.mark svg { width: 0.95rem; height: 0.95rem }
+.mark-offer { background: var(--sunlight); color: var(--sun) }
+.mark-sail { background: var(--primary); color: var(--primary-foreground) }
+.mark-decline { color: var(--destructive) }

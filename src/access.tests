@@ -18,6 +18,7 @@ test "each route keeps users apart" with scenarios {
     :shared("/_calls/reset/*"),
     :shared("/_calls/board/show"),
     :shared("/_calls/fleet/list"),
+    :shared("/_calls/logbook/*"),
   ])
 }
 

@@ -81,12 +81,11 @@ fn shown_party(db: State, user: User?, party: Party) -> ShownParty {
 }
 
 fn shown_offer(dock: Dock, offer: Offer) -> ShownOffer {
-  place = dock.line.first_where(it => it.captain.id == offer.captain_id)
-    else panic("whoever holds an offer is in the line")
+  listing = dock.holder_of(offer).listing
   ShownOffer {
     standing: dock.standing_of(offer.captain_id),
-    captain_name: place.captain.listing.captain_name,
-    boat_name: place.captain.listing.boat_name,
+    captain_name: listing.captain_name,
+    boat_name: listing.boat_name,
     made: offer.made,
   }
 }

@@ -102,6 +102,12 @@ pub fn Dock.party_offered_to(self, captain_id: Str) -> read Party? {
   @parties.first_where(party => party.is_offered_to(captain_id))
 }
 
+pub fn Dock.holder_of(self, offer: Offer) -> read Captain {
+  place = @line.first_where(it => it.captain.id == offer.captain_id)
+    else panic("whoever holds an offer is in the line")
+  place.captain
+}
+
 // Whether the party is still the dock's business.
 pub fn Dock.has_party(self, number: Int) -> Bool {
   @parties.any(party => party.number == number)

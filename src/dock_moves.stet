@@ -32,8 +32,8 @@ fn Party.taken_back_from(self, captain_id: Str) -> Party {
   if @is_offered_to(captain_id) { Party { ..self, offer: none } } else { self }
 }
 
-// The captain sails with the party that they were offered.
-pub fn Dock.accept(edit self, captain_id: Str, now: Moment) {
+// The captain sails with the party that they were offered, which this returns.
+pub fn Dock.accept(edit self, captain_id: Str, now: Moment) -> ignorable Party {
   claim succeeds == (old @parties).any(party => party.is_offered_to(captain_id))
   claim if succeeds {
     @line == without(old @line, captain_id)
@@ -45,20 +45,22 @@ pub fn Dock.accept(edit self, captain_id: Str, now: Moment) {
   @parties.retain(other => not other.is_offered_to(captain_id))
   @line.retain(other => other.captain.id != captain_id)
   @voyages.push(Voyage { place, party, left: now })
+  party
 }
 
-// The captain goes to the back, and won't be asked about this party again.
-pub fn Dock.decline(edit self, captain_id: Str, now: Moment) {
+// The captain goes to the back, and won't be asked again about the party, which this returns.
+pub fn Dock.decline(edit self, captain_id: Str, now: Moment) -> ignorable Party {
   claim succeeds == (old @parties).any(party => party.is_offered_to(captain_id))
   claim if succeeds { is_sent_to_back(old @line, @line, captain_id) }
   claim if succeeds {
-    @parties == (old @parties).map(party => party.declined(captain_id))
+    @parties == (old @parties).map(it => it.declined(captain_id))
   }
 
-  (place, _) = @offer_to(captain_id)
+  (place, party) = @offer_to(captain_id)
   @record_decline(captain_id)
   @line.retain(other => other.captain.id != captain_id)
   @join(place.captain, now)
+  party
 }
 
 fn Dock.record_decline(edit self, captain_id: Str) {
@@ -88,7 +90,7 @@ pub fn Dock.come_back(edit self, captain_id: Str, now: Moment) {
 
 // For a party that walks away after the captain has accepted. The captain never sailed, so they get
 // their old place back, behind only those who were ahead of them.
-pub fn Dock.call_off(edit self, captain_id: Str, now: Moment) {
+pub fn Dock.call_off(edit self, captain_id: Str, now: Moment) -> ignorable Party {
   claim if succeeds {
     without(@line, captain_id) == old @line and any voyage in old @voyages {
       voyage.place.captain.id == captain_id and @line.has(voyage.place) and now - voyage.left <= 15m
@@ -103,6 +105,7 @@ pub fn Dock.call_off(edit self, captain_id: Str, now: Moment) {
   @voyages.retain(other => other.place.captain.id != captain_id)
   position = @line.find_where(other => other.turn > voyage.place.turn) else @line.size
   @line.insert(position, voyage.place)
+  voyage.party
 }
 
 pub fn Voyage.may_call_off(self, now: Moment) -> Bool { now <= @left + 15m }

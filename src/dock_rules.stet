@@ -30,3 +30,7 @@ pub fn has_no_queue_jumper(before: Dock, after: Dock, may_restore: Bool) -> Bool
       or (may_restore and before.voyages.any(voyage => voyage.place == place))
   })
 }
+
+pub fn is_unchanged(before: Dock, after: Dock) -> Bool {
+  before.line == after.line and before.parties == after.parties and before.voyages == after.voyages
+}

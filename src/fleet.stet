@@ -4,6 +4,7 @@ import server/backend { Staff, Tx, User }
 import ./access
 import ./captains { Captain, Listing }
 import ./dock { Dock, Whereabouts }
+import ./line
 import ./state { State }
 
 pub data ListedCaptain { key id: Text, listing: Listing, whereabouts: Whereabouts }
@@ -53,8 +54,9 @@ export mutation remove(_: Staff, edit db: State, seen: Seen<ListedCaptain>) {
 }
 
 // For someone who is no longer a captain, so that no party is left waiting for their answer.
-pub fn strike_off(edit db: State, captain_id: Str) {
-  db.dock.leave(captain_id)
+pub fn strike_off(edit db: State, edit tx: Tx, captain_id: Str) {
+  captain = db.captains.get(captain_id) else return
+  line.send_ashore(edit db, edit tx, captain)
   db.captains.remove(captain_id)
 }
 

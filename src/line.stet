@@ -4,6 +4,8 @@ import server/backend { Tx, User }
 import ./access
 import ./captains { Captain }
 import ./dock { Standing }
+import ./events { Named }
+import ./logbook { record }
 import ./state { State }
 
 // This is none for anyone who has no boat listed.
@@ -13,27 +15,32 @@ export query my_standing(user: User?, db: State) -> Standing? by anyone {
 }
 
 export mutation join(user: User, edit db: State, edit tx: Tx, captain_id: Text) {
-  db.dock.join(access.captain(db, user, captain_id), tx.now)
+  captain = access.captain(db, user, captain_id)
+  db.dock.join(captain, tx.now)
+  record(edit db, edit tx, :joined(Named(captain)))
 }
 
-export mutation leave(user: User, edit db: State, seen: Seen<Standing>) {
+export mutation leave(user: User, edit db: State, edit tx: Tx, seen: Seen<Standing>) {
   captain = captain_as_seen(db, user, seen)
-  db.dock.leave(captain.id)
+  send_ashore(edit db, edit tx, captain)
 }
 
 export mutation accept(user: User, edit db: State, edit tx: Tx, seen: Seen<Standing>) {
   captain = captain_as_seen(db, user, seen)
-  db.dock.accept(captain.id, tx.now)
+  party = db.dock.accept(captain.id, tx.now)
+  record(edit db, edit tx, :accepted(Named(captain), party.number, party.needs.people))
 }
 
 export mutation decline(user: User, edit db: State, edit tx: Tx, seen: Seen<Standing>) {
   captain = captain_as_seen(db, user, seen)
-  db.dock.decline(captain.id, tx.now)
+  party = db.dock.decline(captain.id, tx.now)
+  record(edit db, edit tx, :declined(Named(captain), party.number))
 }
 
 export mutation come_back(user: User, edit db: State, edit tx: Tx, seen: Seen<Standing>) {
   captain = captain_as_seen(db, user, seen)
   db.dock.come_back(captain.id, tx.now)
+  record(edit db, edit tx, :came_back(Named(captain)))
 }
 
 // A captain can't do this themselves, or they could accept a party and call it off, in place of
@@ -41,7 +48,14 @@ export mutation come_back(user: User, edit db: State, edit tx: Tx, seen: Seen<St
 export mutation call_off(user: User, edit db: State, edit tx: Tx, seen: Seen<Standing>) {
   access.check_steward(user)
   captain = captain_as_seen(db, user, seen)
-  db.dock.call_off(captain.id, tx.now)
+  party = db.dock.call_off(captain.id, tx.now)
+  record(edit db, edit tx, :called_off(Named(captain), party.number))
+}
+
+pub fn send_ashore(edit db: State, edit tx: Tx, captain: Captain) {
+  if db.dock.whereabouts_of(captain.id) is :ashore { return }
+  db.dock.leave(captain.id)
+  record(edit db, edit tx, :went_ashore(Named(captain)))
 }
 
 // A screen may be out of date, so a move is refused unless the captain still stands where it

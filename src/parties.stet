@@ -6,6 +6,7 @@ import ./access
 import ./dock { Party }
 import ./fit { Needs }
 import ./guests { Guests }
+import ./logbook { record }
 import ./state { State }
 
 pub data PartyDetails { guests: Guests, needs: Needs }
@@ -15,6 +16,7 @@ pub data PartyDetails { guests: Guests, needs: Needs }
 export mutation add(_: Staff, edit db: State, edit tx: Tx, details: PartyDetails) -> Int {
   number = db.dock.add_party(details.needs, tx.now)
   db.guests.insert(number, Private(guests.owner, details.guests))
+  record(edit db, edit tx, :arrived(number, details.needs))
   number
 }
 
@@ -22,6 +24,7 @@ export mutation add(_: Staff, edit db: State, edit tx: Tx, details: PartyDetails
 export mutation update(
   user: User,
   edit db: State,
+  edit tx: Tx,
   number: Int,
   details: Edit<PartyDetails>,
 ) -> PartyDetails {
@@ -34,15 +37,25 @@ export mutation update(
   edited = details.over(saved)
 
   // Correcting only a name mustn't take the offer out of a captain's hands.
-  if edited.needs != saved.needs { db.dock.change_needs(number, edited.needs) }
+  if edited.needs != saved.needs {
+    db.dock.change_needs(number, edited.needs)
+    record(edit db, edit tx, :needs_changed(number, edited.needs))
+  }
+
   db.guests.put(number, Private(guests.owner, edited.guests))
   edited
 }
 
-export mutation ask_again(_: Staff, edit db: State, number: Int) { db.dock.ask_again(number) }
+export mutation ask_again(_: Staff, edit db: State, edit tx: Tx, number: Int) {
+  db.dock.ask_again(number)
+  record(edit db, edit tx, :asked_again(number))
+}
 
 // For a party that has given up waiting.
-export mutation remove(_: Staff, edit db: State, number: Int) { db.dock.remove_party(number) }
+export mutation remove(_: Staff, edit db: State, edit tx: Tx, number: Int) {
+  db.dock.remove_party(number)
+  record(edit db, edit tx, :party_left(number))
+}
 
 // `captain_name` is none if the party would have to wait.
 pub data Forecast { captain_name: Text?, skipped: Int }

@@ -94,7 +94,7 @@ export mutation withdraw(staff: Staff, edit db: State, edit tx: Tx, id: Text) {
 export mutation set_role(staff: Staff, edit db: State, edit tx: Tx, id: Text, role: Role) {
   roles.check_at_least(staff.role, :admin)
   members.set_role(edit tx, id, role.rank(), members.as_staff(staff), database)
-  if role is not :captain { fleet.strike_off(edit db, id) }
+  if role is not :captain { fleet.strike_off(edit db, edit tx, id) }
 }
 
 // For someone who has left. They're signed out and can't sign in.
@@ -107,7 +107,7 @@ export mutation set_disabled(
 ) {
   if is_disabled {
     members.disable(edit tx, id, members.as_staff(staff), database)
-    fleet.strike_off(edit db, id)
+    fleet.strike_off(edit db, edit tx, id)
   } else {
     members.enable(edit tx, id, members.as_staff(staff), database)
   }

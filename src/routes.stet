@@ -6,6 +6,7 @@ import ./account_mail
 import ./board
 import ./fleet
 import ./line
+import ./logbook
 import ./parties
 import ./people
 import ./reset
@@ -24,6 +25,7 @@ pub fn add(edit router: backend.Router) {
   board.add_routes(edit router)
   fleet.add_routes(edit router)
   line.add_routes(edit router)
+  logbook.add_routes(edit router)
   parties.add_routes(edit router)
   people.add_routes(edit router)
   reset.add_routes(edit router)

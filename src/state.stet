@@ -1,5 +1,6 @@
-// What the server saves, and the rules that it follows. Rows are held in memory, and each change is
-// synced to a log on disk before the reply is sent.
+// What the server saves, and the rules that it follows. Each change is synced to disk before the
+// reply is sent.
+import time
 import server/members
 import server/private_rows { Private }
 import server/saved_state
@@ -7,7 +8,9 @@ import server/store
 import ./captains { Captain }
 import ./dock { Dock }
 import ./dock_rules
+import ./events { Entry }
 import ./guests { Guests }
+import ./logbook
 import ./roles { Role }
 
 // A form shows the message that follows each `where`.
@@ -30,6 +33,9 @@ pub type State {
   // This is saved whole. It has only who is at the dock now, so it doesn't grow with time.
   pub dock: Dock = Dock(),
   pub guests: store.Table<Int, Private<Guests>> = store.Table(),  // by the party's number
+
+  // By the day in Aswan, and then in order. It grows for ever, so it's on disk.
+  pub logbook: store.Table<(time.Date, Text), Entry, store.OnDisk> = store.Table(),
 }
 
 pub State is store.Tables
@@ -53,8 +59,9 @@ pub State is saved_state.Stored {
 
   // Almost any change can free a captain or a party. Offers are made here so that no mutation can
   // forget to.
-  fn add_to_change(_before: State, edit after: State, edit tx: saved_state.Tx) {
+  fn add_to_change(before: State, edit after: State, edit tx: saved_state.Tx) {
     after.dock.make_offers(tx.now)
+    logbook.record_offers(edit after, edit tx, before.dock)
     forget_past_guests(edit after)
   }
 
@@ -62,7 +69,7 @@ pub State is saved_state.Stored {
   // nothing is saved. state.tests breaks each one on purpose.
   fn rules(before: State, after: State, edit tx: saved_state.Tx) {
     // A new table won't compile until it's listed here.
-    State { names, captains, dock, guests } = after
+    State { names, captains, dock, guests, logbook: entries } = after
     is_steward = tx.role >= Role.steward.rank()
 
     only_own_name = names.all_changes(before.names, (member_id, _, _) => member_id == tx.user_id)
@@ -98,6 +105,15 @@ pub State is saved_state.Stored {
 
     no_new_guests = guests.all_changes(before.guests, (_, _, row) => row is none)
     tx.guard_rule("only a steward can write a party's name and note", is_steward or no_new_guests)
+
+    only_added_to = entries.all_old_rows(before.logbook, _ => false)
+    tx.guard_rule("the logbook is never rewritten", only_added_to)
+
+    is_logged = not entries.all_changes(before.logbook, (_, _, _) => false)
+    tx.guard_rule(
+      "every change at the dock is logged",
+      is_logged or dock_rules.is_unchanged(before.dock, dock),
+    )
   }
 
   fn invariants(_before: State, after: State, edit checks: saved_state.Checks) {

@@ -4,6 +4,8 @@ import ./fit { Needs }
 import ./fleet { listing_for }
 
 const noon = Moment.epoch()
+const day = time.date(noon)
+const an_entry = Entry { at: noon, event: :party_left(9), steward: none }
 const a_pair = Needs { people: 2, trip: :sunset }
 
 fn captain(id: Str, seats: Int = 8) -> Captain {
@@ -18,11 +20,12 @@ fn sample_state() -> State {
   for _ in 0..2 { _ = sample.dock.add_party(a_pair, noon) }
   sample.dock.make_offers(noon)
   sample.dock.accept("omar", noon)
+  sample.logbook.insert((day, "1"), an_entry)
   sample
 }
 
 // Samira is a steward, Mal is a newcomer, and anyone else is a captain.
-fn is_allowed<E>(user_id: Str, make_edit: fn(edit State) fails E) -> Bool {
+fn is_allowed<E>(user_id: Str, is_logged: Bool = true, make_edit: fn(edit State) fails E) -> Bool {
   role: Role = match user_id {
     "samira" => :steward
     "mal" => :newcomer
@@ -32,6 +35,7 @@ fn is_allowed<E>(user_id: Str, make_edit: fn(edit State) fails E) -> Bool {
   before = sample_state()
   var after = copy before, tx = saved_state.fake_tx(user_id, noon, role.rank())
   make_edit(edit after)
+  if is_logged { after.logbook.insert((day, "2"), an_entry) }
   saved_state.run_rules(before, after, edit tx)
   tx.broken_rule is none
 }
@@ -78,6 +82,19 @@ test "only a steward can enter, change or remove a party" {
 test "only a steward can write a party's name and note" {
   expect is_allowed("samira", current => current.guests.put(2, Private("dock", Guests {})))
   expect not is_allowed("nour", current => current.guests.put(2, Private("dock", Guests {})))
+}
+
+test "the logbook is never rewritten" {
+  expect not is_allowed("samira", current => current.logbook.remove((day, "1")))
+  expect not is_allowed("samira", current => current.logbook.put((day, "1"), Entry {
+    ..an_entry,
+    steward: "Mona",
+  }))
+}
+
+test "every change at the dock is logged" {
+  expect not is_allowed("samira", is_logged: false, current => current.dock.leave("bakri"))
+  expect not is_allowed("samira", is_logged: false, current => current.dock.remove_party(2))
 }
 
 test "a listing doesn't change while its boat is in the line or out" {

@@ -6,6 +6,7 @@ import ./account_screen
 import ./board_screen
 import ./boat_screen
 import ./fleet_screen
+import ./logbook_screen
 import ./offer_alert { Buzzer, PhoneBuzzer }
 import ./people_screen
 import ./reset_screens

@@ -75,6 +75,9 @@ view Navigation(me: Me) {
     <ScreenLink href="/fleet" segment="fleet" icon={icons.sailboat}>
       {translate("Fleet")}
     </ScreenLink>
+    <ScreenLink href="/logbook" segment="logbook" icon={icons.book_open}>
+      {translate("Logbook")}
+    </ScreenLink>
     if me.is_steward {
       <ScreenLink href="/people" segment="people" icon={icons.users}>
         {translate("People")}

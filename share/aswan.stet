@@ -1,0 +1,2 @@
+// The dock keeps Aswan's time, wherever the server or a reader is.
+pub const time_zone = "Africa/Cairo"

@@ -1,0 +1,93 @@
+// The logbook's entries, as sentences.
+import icons { Icon }
+import locale
+import messages { translate }
+import ../../share/aswan
+import ../../src/events { Event }
+import ../../src/logbook { ShownEntry }
+import ./party_parts { NeedsLine, SkipList }
+
+table Say                            | text: Literal? {
+  joined(name: Text)                 | `{name} joined the line`
+  went_ashore(name: Text)            | `{name} went ashore`
+  came_back(name: Text)              | `{name} came back, and rejoined at the end`
+  arrived(party: Int)                | `Party {party} arrived`
+  needs_changed(party: Int)          | `The needs of party {party} were corrected`
+  asked_again(party: Int)            | `Those who declined party {party} can be asked again`
+  party_left(party: Int)             | `Party {party} left without a boat`
+  offered(name: Text, party: Int)    | `Party {party} was offered to {name}`
+  accepted(name: Text, party: Int)   | `{name} accepted party {party}`
+  declined(name: Text, party: Int)   | `{name} declined party {party}, and went to the back`
+  called_off(name: Text, party: Int) | `Party {party} never sailed, so {name} got their place back`
+  entered_by(steward: Text)          | `Entered by {steward}`
+}
+
+Say is translated
+
+pub view EntryList(entries: List<ShownEntry>) {
+  if entries.is_empty() { <p class="empty">{translate("Nothing was logged.")}</p> }
+  <ol class="entries">
+    for entry in entries { <EntryRow entry={entry}/> }
+  </ol>
+}
+
+view EntryRow(entry: ShownEntry) {
+  <li>
+    <time>{locale.moment_time(entry.at, zone: aswan.time_zone)}</time>
+    <span class="mark {tone(entry.event)}"><Icon name={icon(entry.event)}/></span>
+    <div class="details">
+      <p class="names">
+        <span class="sentence">{sentence(entry.event)}</span>
+        if entry.steward is some(steward) {
+          <small class="muted">{say(:entered_by(steward))}</small>
+        }
+      </p>
+      match entry.event {
+        :arrived(_, needs) | :needs_changed(_, needs) => <NeedsLine needs={needs}/>
+        :offered(_, _, needs, skipped) => if not skipped.is_empty() {
+          <NeedsLine needs={needs}/>
+          <SkipList title={translate("Skipped for this party")} skipped={skipped}/>
+        }
+        else => {}
+      }
+    </div>
+  </li>
+}
+
+fn sentence(event: Event) -> Text {
+  match event {
+    :joined(captain) => say(:joined(captain.name))
+    :went_ashore(captain) => say(:went_ashore(captain.name))
+    :came_back(captain) => say(:came_back(captain.name))
+    :arrived(party, _) => say(:arrived(party))
+    :needs_changed(party, _) => say(:needs_changed(party))
+    :asked_again(party) => say(:asked_again(party))
+    :party_left(party) => say(:party_left(party))
+    :offered(captain, party, _, _) => say(:offered(captain.name, party))
+    :accepted(captain, party, _) => say(:accepted(captain.name, party))
+    :declined(captain, party) => say(:declined(captain.name, party))
+    :called_off(captain, party) => say(:called_off(captain.name, party))
+  }
+}
+
+fn icon(event: Event) -> icons.Drawing {
+  match event {
+    :joined(_) | :came_back(_) => icons.anchor
+    :went_ashore(_) | :party_left(_) => icons.footprints
+    :arrived(_, _) => icons.users
+    :needs_changed(_, _) => icons.pencil
+    :asked_again(_) | :called_off(_, _) => icons.undo_2
+    :offered(_, _, _, _) => icons.bell
+    :accepted(_, _, _) => icons.sailboat
+    :declined(_, _) => icons.x
+  }
+}
+
+fn tone(event: Event) -> Literal {
+  match event {
+    :offered(_, _, _, _) => "mark-offer"
+    :accepted(_, _, _) => "mark-sail"
+    :declined(_, _) => "mark-decline"
+    else => ""
+  }
+}

@@ -1,0 +1,53 @@
+// What the logbook records. Names are copied in, so an entry still makes sense once a boat is gone.
+import json { Json }
+import time
+import tzdata
+import ../share/aswan
+import ./captains { Captain }
+import ./dock { Skip }
+import ./fit { Needs }
+
+pub data Named { id: Text, name: Text }
+
+pub Named is Json
+
+pub fn Named.new(captain: Captain) -> Named {
+  Named { id: captain.id, name: captain.listing.captain_name }
+}
+
+pub type Event =
+  | joined(captain: Named)
+  | went_ashore(captain: Named)
+  | came_back(captain: Named)
+  | arrived(party: Int, needs: Needs)
+  | needs_changed(party: Int, needs: Needs)
+  | asked_again(party: Int)
+  | party_left(party: Int)
+  | offered(captain: Named, party: Int, needs: Needs, skipped: List<Skip>)
+  | accepted(captain: Named, party: Int, people: Int)
+  | declined(captain: Named, party: Int)
+  | called_off(captain: Named, party: Int)
+
+pub Event is Json
+
+// `steward` is the name of the steward who did it, if one did.
+pub data Entry { at: Moment, event: Event, steward: Text? }
+
+pub fn Event.captain(self) -> Named? {
+  match self {
+    :joined(captain) | :went_ashore(captain) | :came_back(captain) => captain
+    :offered(captain, _, _, _) | :accepted(captain, _, _) => captain
+    :declined(captain, _) | :called_off(captain, _) => captain
+    :arrived(_, _) | :needs_changed(_, _) | :asked_again(_) | :party_left(_) => none
+  }
+}
+
+pub fn Event.concerns(self, captain_id: Str) -> Bool {
+  @captain()?.id == captain_id
+    or (self is :offered(_, _, _, skipped) and skipped.any(skip => skip.captain_id == captain_id))
+}
+
+pub fn day_in_aswan(moment: Moment) -> time.Date {
+  zone = tzdata.load(aswan.time_zone) else panic("Egypt's time zone is built in")
+  zone.to_local(moment).date
+}

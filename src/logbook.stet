@@ -1,0 +1,57 @@
+// The record of all that has happened at the dock, a day at a time.
+import time
+import server/backend { Now, Tx, User }
+import ./access
+import ./dock { Dock }
+import ./events { Entry, Event, Named, day_in_aswan }
+import ./roles { Role }
+import ./state { State }
+
+// For something that the caller has done.
+pub fn record(edit db: State, edit tx: Tx, take event: Event) {
+  steward = if tx.role >= Role.steward.rank() { db.names.get(tx.user_id) } else { none }
+  add(edit db, edit tx, Entry { at: tx.now, event, steward })
+}
+
+// Records the offers that have been made since `before`. Nobody chooses those, so they name no
+// steward.
+pub fn record_offers(edit db: State, edit tx: Tx, before: Dock) {
+  for party in copy db.dock.parties {
+    offer = party.offer else continue
+    if before.parties.any(earlier => earlier.offer?.id == offer.id) { continue }
+    captain = Named(db.dock.holder_of(offer))
+    event = Event.offered(captain, party.number, party.needs, offer.skipped)
+    add(edit db, edit tx, Entry { at: tx.now, event, steward: none })
+  }
+}
+
+fn add(edit db: State, edit tx: Tx, take entry: Entry) {
+  db.logbook.insert((day_in_aswan(entry.at), tx.new_id()), entry)
+}
+
+pub data ShownEntry { key id: Text, at: Moment, event: Event, steward: Text? }
+
+// `next` is what to pass as `before` for the earlier entries, if there are any.
+pub data EntryPage { entries: List<ShownEntry>, next: Text? }
+
+const page_size = 40
+
+// Gives a day's entries, newest first. With no `day` that's today, and with a `captain_id` it's
+// only those in which that captain moved, answered or was skipped.
+export query entries(
+  user: User,
+  db: State,
+  now: Now,
+  day: time.Date?,
+  captain_id: Text?,
+  before: Text?,
+) -> EntryPage {
+  access.check_let_in(user)
+  newest_first = db.logbook.all().under(day else day_in_aswan(now)).reversed()
+  page = newest_first.page(before else "", page_size, (key, entry) => {
+    if captain_id is some(id) and not entry.event.concerns(id) { return none }
+    ShownEntry { id: key.1, at: entry.at, event: entry.event, steward: entry.steward }
+  })
+
+  EntryPage { entries: page.items, next: page.next }
+}
