@@ -141,3 +141,5 @@ fieldset[name=code] { display: contents }
 .mark-offer { background: var(--sunlight); color: var(--sun) }
 .mark-sail { background: var(--primary); color: var(--primary-foreground) }
 .mark-decline { color: var(--destructive) }
+.earlier { justify-self: start }
+.pointer:dir(rtl) { scale: -1 1 }

@@ -6,6 +6,7 @@ import ./dock { Dock }
 import ./events { Entry, Event, Named, day_in_aswan }
 import ./roles { Role }
 import ./state { State }
+import ./tally { DayTotals }
 
 // For something that the caller has done.
 pub fn record(edit db: State, edit tx: Tx, take event: Event) {
@@ -54,4 +55,26 @@ export query entries(
   })
 
   EntryPage { entries: page.items, next: page.next }
+}
+
+pub data DaySummary { day: time.Date, today: time.Date, totals: DayTotals }
+
+export query summary(user: User, db: State, now: Now, day: time.Date?) -> DaySummary {
+  access.check_let_in(user)
+  today = day_in_aswan(now)
+  chosen = day else today
+  happened = db.logbook.all().under(chosen).map(row => row.value().event)
+  DaySummary { day: chosen, today, totals: tally.add_up(happened, called_off(db, happened)) }
+}
+
+// This goes by an index, since a trip may be called off just after midnight.
+fn called_off(db: State, happened: [Event]) -> List<Int> {
+  var parties = List<Int>()
+  for event in happened {
+    if event is :accepted(_, party, _) and db.logbook.count_by(it => it.called_off, party) > 0 {
+      parties.push(party)
+    }
+  }
+
+  parties
 }

@@ -1,6 +1,6 @@
 import calls { Edit }
 import test_tabs { css }
-import server/scenarios { anonymous }
+import server/scenarios { anonymous, wait }
 import ./account { joined, signed_in }
 import ./fleet { listing_for, steward }
 import ./line { lined_up, standing }
@@ -55,6 +55,84 @@ test "the logbook is only for those who have been let in" with scenarios {
   play(() => {
     reading = Server.logbook.entries(none, none, none)
     expect joined("mal").send(reading) fails e and e.kind is :forbidden
+    expect joined("eve").send(Server.logbook.summary(none)) fails e and e.kind is :forbidden
     expect anonymous().send(reading) fails e and e.kind is :signed_out
+  })
+}
+
+test "the day's totals leave out a trip that was called off, and count a skipped party once"
+    with scenarios, test_tabs {
+  play(() => {
+    (omar, _) = lined_up(listing_for("Omar", seats: 4))
+    ((nour, _), (bakri, _)) = (lined_up(listing_for("Nour")), lined_up(listing_for("Bakri")))
+    samira = steward()
+    for people in [6, 30] { _ = samira.send(Server.parties.add(party_of(people))) }
+    nour.send(Server.line.decline(standing(nour)))
+    bakri.send(Server.line.accept(standing(bakri)))
+    bakri.send(Server.line.come_back(standing(bakri)))
+    samira.send(Server.parties.remove(2))
+    for people in [7, 5, 3] { _ = samira.send(Server.parties.add(party_of(people))) }
+    for captain in [copy nour, copy bakri, copy omar] {
+      captain.send(Server.line.accept(standing(captain)))
+    }
+
+    samira.send(Server.line.call_off(standing(nour)))
+    omar.send(Server.line.come_back(standing(omar)))
+
+    tab = omar.open_tab("/logbook")
+    expect tab.texts(css(".stats div"))
+      == ["Parties 5", "Trips taken 3", "Passengers 14", "Left without a boat 2"]
+    expect tab.texts(css("#shares tbody tr")) == ["Bakri 2 11 0 0", "Omar 1 3 3 0", "Nour 0 0 1 1"]
+  })
+}
+
+test "a captain can look up why they were skipped" with scenarios, test_tabs {
+  play(() => {
+    ((omar, _), (nour, _)) =
+      (lined_up(listing_for("Omar", seats: 4)), lined_up(listing_for("Nour")))
+    _ = steward().send(Server.parties.add(party_of(6)))
+    nour.send(Server.line.accept(standing(nour)))
+    phone = omar.open_tab("/")
+    phone.click("Was I skipped today?")
+    expect phone.is_visible("What happened to Omar")
+    expect phone.texts(css(".sentence")) == ["Party 1 was offered to Nour", "Omar joined the line"]
+    expect phone.texts(css(".skips li")) == ["Omar: only 4 seats"]
+    phone.click("Show everyone")
+    expect phone.count(css(".sentence")) == 5
+  })
+}
+
+test "a day ends at midnight in Aswan, and a trip can be called off across it"
+    with scenarios, test_tabs {
+  play(() => {
+    ((omar, _), samira) = (lined_up(listing_for("Omar")), steward())
+    wait(12h + 55m)  // to 23:55 in Aswan, which is 21:55 in UTC
+    _ = samira.send(Server.parties.add(party_of(2)))
+    omar.send(Server.line.accept(standing(omar)))
+    wait(10m)
+    samira.send(Server.line.call_off(standing(omar)))
+
+    tab = samira.open_tab("/logbook")
+    expect tab.texts(css("#day")) == ["Tuesday, March 2, 2027"] and not tab.is_visible("Day after")
+    expect tab.texts(css(".stats dd")) == ["0", "0", "0", "1"]
+    tab.click("Day before")
+    expect tab.texts(css(".stats dd")) == ["1", "0", "0", "0"] and tab.count(css(".sentence")) == 4
+    tab.click("Day before")
+    expect tab.is_visible("Nothing was logged.") and tab.is_visible("No captain was at the dock.")
+    tab.visit("/logbook?day=9999-12-31")
+    tab.click("Today")
+    expect tab.texts(css("#day")) == ["Tuesday, March 2, 2027"]
+  })
+}
+
+test "a long day is read a page at a time, with nothing missed" with scenarios, test_tabs {
+  play(() => {
+    samira = steward()
+    for _ in 0..42 { _ = samira.send(Server.parties.add(party_of(2))) }
+    tab = samira.open_tab("/logbook")
+    expect tab.texts(css(".sentence")).last() == "Party 3 arrived"
+    tab.click("Earlier that day")
+    expect tab.texts(css(".sentence")) == ["Party 2 arrived", "Party 1 arrived"]
+    expect tab.texts(css(".stats dd"))[0] == "42"
   })
 }

@@ -25,6 +25,14 @@ pub CaptainIndexes is store.Indexes<Text, Captain> {
   }
 }
 
+pub data EntryIndexes { called_off: store.Index<Int> }
+
+pub EntryIndexes is store.Indexes<(time.Date, Text), Entry> {
+  fn add_keys(edit self, _key: (time.Date, Text), entry: Entry) {
+    if entry.event is :called_off(_, party) { @called_off.add(party) }
+  }
+}
+
 pub type State {
   // By user id. Show these to others, and not email addresses.
   pub names: store.Table<Text, UserName> = store.Table(),
@@ -35,7 +43,7 @@ pub type State {
   pub guests: store.Table<Int, Private<Guests>> = store.Table(),  // by the party's number
 
   // By the day in Aswan, and then in order. It grows for ever, so it's on disk.
-  pub logbook: store.Table<(time.Date, Text), Entry, store.OnDisk> = store.Table(),
+  pub logbook: store.Table<(time.Date, Text), Entry, store.OnDisk, EntryIndexes> = store.Table(),
 }
 
 pub State is store.Tables
