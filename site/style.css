@@ -52,7 +52,7 @@ fieldset[name=code] { display: contents }
 
 /* ## The board */
 
-.board { display: grid; grid-template-columns: repeat(auto-fit, minmax(min(24rem, 100%), 1fr)); gap: 2rem; align-items: start }
+.board { display: grid; grid-template-columns: repeat(auto-fit, minmax(min(24rem, 100%), 1fr)); gap: 2rem; align-items: start; margin-block-start: 1.5rem }
 .panel { display: grid; gap: 0.75rem; min-width: 0 }
 .panel > *, .my-turn > * { margin: 0 }
 .panel > header { display: flex; align-items: center; justify-content: space-between; gap: 1rem; min-height: 2.25rem }
@@ -127,6 +127,10 @@ fieldset[name=code] { display: contents }
   .my-turn h2 { font-size: 1.35rem }
   .my-turn > :is(button, .button, .answers), .my-turn .answers > * { flex: 1 1 auto }
 }
+
+.how { display: grid; grid-template-columns: repeat(auto-fit, minmax(15rem, 1fr)); gap: 1rem 2rem; padding-block-start: 1.25rem; border-block-start: 1px solid var(--border) }
+.how > div, .how h3 { margin: 0 }
+.how p { margin: 0.2rem 0 0; color: var(--muted-foreground) }
 
 /* ## The logbook */
 

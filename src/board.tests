@@ -45,6 +45,10 @@ test "a steward enters a party, and a visitor sees who was skipped and why"
       == ["Omar: only 4 seats, doesn't offer this trip", "Nour: no language in common"]
     expect screen.texts(css("#line strong")) == ["Omar", "Nour", "Bakri"]
     expect screen.texts(css("#line .asked :is(strong, .badge)")) == ["Bakri", "Offered party 1"]
+    expect screen.texts(css(".river h1")) == ["Omar is first in line"]
+    expect screen.texts(css(".river text")) == ["1", "2", "3"]
+    expect screen.texts(css(".river bdi")) == ["Omar", "Nour", "Bakri"]
+    expect screen.texts(css(".river .asked bdi")) == ["Bakri"]
     expect not screen.received_text().contains("Dubois")
   })
 }

@@ -97,7 +97,7 @@ view Shares(summary: DaySummary) {
     summary.totals.captains,
     tally => tally.captain_id,
     @columns,
-    default_sort: "-trips,name",
+    default_sort: "-trips",
   )
 
   <section id="shares" class="panel">

@@ -58,11 +58,8 @@ view InLine(place: ShownPlace) {
 
   <hgroup>
     <h2>{say(:position(place.position))}</h2>
-    <p>
-      <span>{say(:ahead(place.position - 1))}</span>
-      " "
-      <a href="/logbook?captain={place.standing.captain_id}">{translate("Was I skipped today?")}</a>
-    </p>
+    <p>{say(:ahead(place.position - 1))}</p>
+    <p><a href="/logbook?captain={place.standing.captain_id}">{translate("Was I skipped today?")}</a></p>
   </hgroup>
   <button
     on.click={
