@@ -2,7 +2,7 @@
 import test_tabs { becomes_true, css, open_tab }
 import server/scenarios
 import ./fleet { listing_for, steward }
-import ./line { lined_up }
+import ./line { lined_up, names_in_line, standing }
 import ./main { play }
 import ./parties { holders, party_of }
 import ../site/src/offer_alert { Buzzer }
@@ -153,6 +153,7 @@ test "a steward answers for captains, asks again, and calls a trip off" with sce
     desk.click("Manage party 1")
     desk.click("Ask those who declined again")
     desk.click("Nour accepts")
+    desk.click("Yes, accept")
     _ = lined_up(listing_for("Idris"))
     desk.click("Manage the trip of Nour")
     desk.click("The party never sailed")
@@ -166,9 +167,14 @@ test "a steward marks one boat back in the line, and another done" with scenario
     (_, samira) = (line_up_three(), steward())
     for _ in 0..2 { _ = samira.send(Server.parties.add(party_of(6))) }
     desk = samira.open_tab("/")
-    for name in ["Nour", "Bakri"] { desk.click("{name} accepts") }
+    for name in ["Nour", "Bakri"] {
+      desk.click("{name} accepts")
+      desk.click("Yes, accept")
+    }
+
     expect desk.texts(css("#voyages strong")) == ["Nour", "Bakri"]
     desk.click("Bakri is back")
+    desk.click("Rejoin the line")
     desk.click("Manage the trip of Nour")
     desk.click("Back, and done for now")
     expect desk.texts(css("#line strong")) == ["Omar", "Bakri"]
@@ -200,5 +206,19 @@ test "a captain who is on another screen is told that it's their turn" with scen
     phone.set_network(:lost_reply(1))
     phone.click("Accept")
     expect becomes_true(45s, () => phone.is_visible("You're out with party 1"))
+  })
+}
+
+test "a steward's answer for one captain never lands on the next" with scenarios, test_tabs {
+  play(() => {
+    (captains, samira) = (line_up_three(), steward())
+    _ = samira.send(Server.parties.add(party_of(6)))
+    (desk, verb) = (samira.open_tab("/"), each("accept", "decline"))
+    desk.click("Nour {verb}s")
+    captains[1].send(Server.line.decline(standing(captains[1])))
+    expect becomes_true(5s, () => desk.has_text(css("#parties"), "Offered to Bakri"))
+    desk.click("Yes, {verb}")
+    expect holders() == ["Bakri"] and names_in_line() == ["Omar", "Bakri", "Nour"]
+    expect desk.has_text(css("body"), "That wasn't saved, because this has changed")
   })
 }

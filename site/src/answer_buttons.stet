@@ -9,28 +9,36 @@ import ../../src/line
 table Say                  | text: Literal? {
   accepts(name: Text)      | `{name} accepts`
   declines(name: Text)     | `{name} declines`
+  does_accept(name: Text)  | `Does {name} accept?`
   does_decline(name: Text) | `Does {name} decline?`
 }
 
 Say is translated
 
-// Declining can't be undone, so it asks first.
+// Declining can't be undone, so it asks first, and so does answering for someone else. The offer
+// may pass to another captain while the question is open, so `seen` is taken before it's asked.
 pub view AnswerButtons(offer: ShownOffer, is_mine: Bool) {
   live decision = calls.deciding_on(offer.standing)
   live name = offer.captain_name
 
-  action decline() {
-    skip if running
+  fn accept() {
+    seen = @decision.seen
+    if is_mine or await dialog.confirm(say(:does_accept(@name)), accept: translate("Yes, accept")) {
+      await Server.line.accept(seen)
+    }
+  }
 
+  fn decline() {
+    seen = @decision.seen
     (question, detail) = if is_mine {
       (translate("Decline this party?"), translate("You'll go to the back of the line."))
     } else {
       (say(:does_decline(@name)), translate("They'll go to the back of the line."))
     }
 
-    accept = translate("Yes, decline")
-    if await dialog.confirm(question, detail: detail, accept: accept, is_destructive: true) {
-      await Server.line.decline(@decision.seen)
+    yes = translate("Yes, decline")
+    if await dialog.confirm(question, detail: detail, accept: yes, is_destructive: true) {
+      await Server.line.decline(seen)
     }
   }
 
@@ -38,7 +46,7 @@ pub view AnswerButtons(offer: ShownOffer, is_mine: Bool) {
     <button
       class={if is_mine { "primary" } else { "small" }}
       aria-label={if not is_mine { say(:accepts(@name)) }}
-      on.click={await Server.line.accept(@decision.seen)}
+      on.click={await accept()}
     >
       <Icon name={icons.check}/>
       {if is_mine { translate("Accept") } else { translate("Accepts") }}
@@ -46,7 +54,7 @@ pub view AnswerButtons(offer: ShownOffer, is_mine: Bool) {
     <button
       class.small={not is_mine}
       aria-label={if not is_mine { say(:declines(@name)) }}
-      on.click={decline()}
+      on.click={await decline()}
     >
       {if is_mine { translate("Decline") } else { translate("Declines") }}
     </button>

@@ -59,7 +59,9 @@ view InLine(place: ShownPlace) {
   <hgroup>
     <h2>{say(:position(place.position))}</h2>
     <p>{say(:ahead(place.position - 1))}</p>
-    <p><a href="/logbook?captain={place.standing.captain_id}">{translate("Was I skipped today?")}</a></p>
+    <p>
+      <a href="/logbook?captain={place.standing.captain_id}">{translate("Was I skipped today?")}</a>
+    </p>
   </hgroup>
   <button
     on.click={

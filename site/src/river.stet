@@ -2,7 +2,7 @@
 import messages { translate }
 import ../../src/board { ShownPlace }
 
-table Say | text: Literal? {
+table Say           | text: Literal? {
   first(name: Text) | `{name} is first in line`
 }
 
@@ -15,13 +15,22 @@ pub view River(line: List<ShownPlace>, my_id: Str) {
   <div class="river">
     <Scenery/>
     <h1>
-      {if line.first() is some(place) { say(:first(place.listing.captain_name)) } else { translate("The line is empty") }}
+      {
+        if line.first() is some(place) {
+          say(:first(place.listing.captain_name))
+        } else {
+          translate("The line is empty")
+        }
+      }
     </h1>
 
     // A screen reader gets all of this from the list below.
     <ol aria-hidden="true">
       for place in line[..min(line.size, most_boats)] {
-        <li class.asked={place.offered_party is not none} class.mine={place.standing.captain_id == my_id}>
+        <li
+          class.asked={place.offered_party is not none}
+          class.mine={place.standing.captain_id == my_id}
+        >
           <Felucca position={place.position}/>
           <bdi>{place.listing.captain_name}</bdi>
         </li>
@@ -41,12 +50,23 @@ view Felucca(position: Int) {
 }
 
 view Scenery() {
-  <svg class="scenery" viewBox="0 0 1200 180" preserveAspectRatio="xMaxYMax slice" aria-hidden="true">
+  <svg
+    class="scenery"
+    viewBox="0 0 1200 180"
+    preserveAspectRatio="xMaxYMax slice"
+    aria-hidden="true"
+  >
     <circle class="sun" cx="1135" cy="44" r="24"/>
-    <path class="far-dune" d="M0 112 C160 84 300 104 470 88 S800 76 940 52 S1110 70 1200 62 V140 H0 Z"/>
+    <path
+      class="far-dune"
+      d="M0 112 C160 84 300 104 470 88 S800 76 940 52 S1110 70 1200 62 V140 H0 Z"
+    />
     <path class="far-dune" d="M968 52 V38 h3 a8 9 0 0 1 16 0 h3 V52 Z"/>
     <path class="near-dune" d="M0 122 C200 108 380 122 600 108 S980 84 1200 102 V140 H0 Z"/>
-    <path class="bank" d="M0 128 Q60 120 130 126 T290 124 T470 125 T660 122 T850 124 T1030 120 T1200 123 V140 H0 Z"/>
+    <path
+      class="bank"
+      d="M0 128 Q60 120 130 126 T290 124 T470 125 T660 122 T850 124 T1030 120 T1200 123 V140 H0 Z"
+    />
     <rect class="water" y="131" width="1200" height="49"/>
   </svg>
 }

@@ -55,6 +55,20 @@ view VoyageActions(voyage: ShownVoyage) {
   live decision = calls.deciding_on(voyage.standing)
   live name = voyage.captain_name
 
+  // The next boat's button moves into this one's place, so a double click mustn't be enough.
+  action come_back() {
+    skip if running
+
+    detail = translate("They'll rejoin at the end of the line.")
+    if await dialog.confirm(
+      say(:is_back(@name)),
+      detail: detail,
+      accept: translate("Rejoin the line"),
+    ) {
+      await Server.line.come_back(@decision.seen)
+    }
+  }
+
   action call_off() {
     skip if running
 
@@ -65,11 +79,7 @@ view VoyageActions(voyage: ShownVoyage) {
   }
 
   <div class="row-actions">
-    <button
-      class="small"
-      aria-label={say(:is_back(@name))}
-      on.click={await Server.line.come_back(@decision.seen)}
-    >
+    <button class="small" aria-label={say(:is_back(@name))} on.click={come_back()}>
       {translate("Is back")}
     </button>
     <menus.Menu class="ghost icon small" aria-label={say(:manage(@name))}>
