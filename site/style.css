@@ -42,6 +42,8 @@ fieldset.bare { display: grid; gap: 1rem; padding: 0; border: 0 }
   font-size: 1.4rem; color: inherit; text-decoration: none;
 }
 
+.doorway > .language { display: flex; width: fit-content; margin-inline: auto }
+.sign-in button { width: 100%; min-height: 2.5rem }
 .sign-in { width: 100%; max-width: 24rem; margin-inline: auto }
 .signed-out { visibility: hidden }
 .sign-in-again { width: 26rem; border: 0; background: none; box-shadow: none }

@@ -222,3 +222,21 @@ test "a steward's answer for one captain never lands on the next" with scenarios
     expect desk.has_text(css("body"), "That wasn't saved, because this has changed")
   })
 }
+
+test "a captain reads the board in Arabic, and is refused in Arabic" with scenarios, test_tabs {
+  play(() => {
+    (captains, samira) = (line_up_three(), steward())
+    _ = samira.send(Server.parties.add(party_of(6)))
+    phone = captains[1].open_tab("/")
+    phone.click("العربية")
+    expect phone.attribute(css("html"), "dir") == "rtl"
+    expect phone.is_visible("جاء دورك! هل تأخذ المجموعة 1؟")
+    expect phone.texts(css("#parties .skips li")) == ["Omar: 4 مقاعد فقط، لا يقدّم هذه الرحلة"]
+
+    phone.set_network(:late_request(2s))
+    phone.click("أقبل")
+    samira.send(Server.parties.remove(1))
+    refusal = "تغيّر الوضع منذ رأيت هذا، فلم يُنفّذ شيء. راجع اللوحة."
+    expect becomes_true(10s, () => phone.has_text(css("body"), refusal))
+  })
+}

@@ -1,5 +1,6 @@
 // The page. Each screen is a view with an address. Their files are imported here.
 import calls { CallError }
+import messages { translate }
 import site
 import ./layout { Doorway }
 import ./account_screen
@@ -24,6 +25,6 @@ view ErrorPage(error: CallError) at else in Doorway {
     <SignInForm/>
   } else {
     <h1>{error.message}</h1>
-    <a href="/">"Go to the board"</a>
+    <a href="/">{translate("Go to the board")}</a>
   }
 }

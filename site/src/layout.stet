@@ -1,6 +1,7 @@
 // What the screens share.
 import avatar { Avatar }
 import icons { Icon }
+import locale
 import messages { translate }
 import router
 import widgets/dialog
@@ -35,6 +36,7 @@ pub view Shell(children: view()) in Layout {
       <Brand/>
       if @me is some(me) and me.is_let_in { <Navigation me={me}/> }
       <div class="row end">
+        <LanguageSwitch/>
         if @me is some(me) {
           <AccountMenu name={me.name}/>
         } else {
@@ -54,6 +56,7 @@ pub view Doorway(children: view()) in Layout {
   <main class="flow narrow doorway">
     <Brand/>
     children()
+    <LanguageSwitch/>
   </main>
 }
 
@@ -62,6 +65,15 @@ view Brand() {
     <Icon name={icons.sailboat}/>
     <span>{translate("Next Felucca in Line")}</span>
   </a>
+}
+
+// Each language is named in its own script, for someone who can't read the other.
+view LanguageSwitch() {
+  if locale.language().starts_with("ar") {
+    <a class="button ghost language" href="?lang=en" lang="en">"English"</a>
+  } else {
+    <a class="button ghost language" href="?lang=ar" lang="ar">"العربية"</a>
+  }
 }
 
 view Navigation(me: Me) {
