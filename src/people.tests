@@ -40,6 +40,8 @@ test "an admin invites someone as a steward, demotes them, and disables them"
     expect ann.send(Server.people.list()) fails e and e.kind is :forbidden
     office.click("Manage ann@example.com")
     office.click("Disable")
+    expect office.is_visible("Their boat will be taken out of the line and the fleet.")
+    office.click("OK")
     expect ann.send(Server.people.list()) fails e and e.kind is :signed_out
   })
 }

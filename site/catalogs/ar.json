@@ -69,6 +69,7 @@
   "site/src/people_screen.Say.change_role: Change role to {role}": "تغيير الصفة إلى {role}",
   "site/src/people_screen.Say.let_in: Let {name} in": "قبول {name}",
   "site/src/people_screen.Say.manage: Manage {email}": "إدارة {email}",
+  "site/src/people_screen.Say.stop: Stop {name} from working as a captain?": "إيقاف {name} عن العمل كريّس؟",
   "site/src/river.Say.first: {name} is first in line": "{name} هو الأول في الدور",
   "site/src/voyage_list.Say.gets_place_back: The party is taken off the board, and {name} gets their old place back.": "تُحذف المجموعة من اللوحة، ويستعيد {name} مكانه السابق.",
   "site/src/voyage_list.Say.is_back: {name} is back": "عاد {name}",
@@ -300,6 +301,7 @@
   "text: The server isn't answering, so your change may not have been saved. This page will keep checking.": "الخادم لا يرد، فربما لم يُحفظ تغييرك. ستواصل الصفحة التحقّق.",
   "text: The server refused that.": "رفض الخادم ذلك.",
   "text: The server refused to sign you out, so you may still be signed in.": "رفض الخادم تسجيل خروجك، فربما ما زلت داخل حسابك.",
+  "text: Their boat will be taken out of the line and the fleet.": "سيخرج مركبه من الدور ويُحذف من المراكب.",
   "text: Their email": "بريده الإلكتروني",
   "text: Their name": "اسمه",
   "text: Their role": "صفته",

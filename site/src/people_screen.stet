@@ -15,6 +15,7 @@ import ./words
 table Say                 | text: Literal? {
   let_in(name: Text)      | `Let {name} in`
   manage(email: Text)     | `Manage {email}`
+  stop(name: Text)        | `Stop {name} from working as a captain?`
   change_role(role: Text) | `Change role to {role}`
 }
 
@@ -74,6 +75,13 @@ view RoleBadges(person: Person) {
 }
 
 view PersonActions(person: Person, roles_to_give: List<Role>) {
+  // A captain who is disabled or given another role loses their listing, and their place.
+  fn is_sure() -> Bool {
+    if person.role is not :captain or person.is_disabled { return true }
+    detail = translate("Their boat will be taken out of the line and the fleet.")
+    await dialog.confirm(say(:stop(person.name)), detail: detail, is_destructive: true)
+  }
+
   <div class="row-actions">
     if person.may_let_in {
       <button
@@ -88,12 +96,17 @@ view PersonActions(person: Person, roles_to_give: List<Role>) {
       <menus.Menu class="ghost icon small" aria-label={say(:manage(person.email))}>
         view label() { <Icon name={icons.ellipsis}/> }
         for role in roles_to_give if person.may_set_role and role != person.role {
-          <menus.MenuItem on.click={await Server.people.set_role(person.id, role)}>
+          <menus.MenuItem
+            on.click={if await is_sure() { await Server.people.set_role(person.id, role) }}
+          >
             {say(:change_role(words.role(role)))}
           </menus.MenuItem>
         }
         <menus.MenuItem
-          on.click={await Server.people.set_disabled(person.id, not person.is_disabled)}
+          on.click={
+            disables = not person.is_disabled
+            if await is_sure() { await Server.people.set_disabled(person.id, disables) }
+          }
         >
           {if person.is_disabled { translate("Enable") } else { translate("Disable") }}
         </menus.MenuItem>
