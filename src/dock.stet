@@ -8,6 +8,7 @@ import calls
 import json { Json }
 import server/store
 import ./captains { Captain }
+import ./dock_rules
 import ./fit { Needs, Reason, fits, mismatches }
 
 // `turn` is like a number from a ticket machine, so no two places ever have the same one.

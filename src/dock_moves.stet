@@ -21,7 +21,7 @@ pub fn Dock.join(edit self, captain: Captain, now: Moment) {
 pub fn Dock.leave(edit self, captain_id: Str) {
   claim @line == without(old @line, captain_id)
   claim @parties == (old @parties).map(party => party.taken_back_from(captain_id))
-  claim not @is_sailing(captain_id)
+  claim @voyages == (old @voyages).filter(voyage => voyage.place.captain.id != captain_id)
 
   @parties = @parties.map(party => party.taken_back_from(captain_id))
   @line.retain(place => place.captain.id != captain_id)
@@ -91,6 +91,9 @@ pub fn Dock.come_back(edit self, captain_id: Str, now: Moment) {
 // For a party that walks away after the captain has accepted. The captain never sailed, so they get
 // their old place back, behind only those who were ahead of them.
 pub fn Dock.call_off(edit self, captain_id: Str, now: Moment) -> ignorable Party {
+  claim succeeds == (old @voyages).any(
+    voyage => voyage.place.captain.id == captain_id and now - voyage.left <= 15m
+  )
   claim if succeeds {
     without(@line, captain_id) == old @line and any voyage in old @voyages {
       voyage.place.captain.id == captain_id and @line.has(voyage.place) and now - voyage.left <= 15m

@@ -47,6 +47,9 @@ pub fn Dock.make_offers(edit self, now: Moment) {
   claim @parties.size == old @parties.size
   claim every i in 0..@parties.size { is_served_fairly(old self, self, i) }
 
+  // Nobody is left standing on the dock beside a free boat that suits them.
+  claim dock_rules.leaves_nobody_waiting(self)
+
   for index in 0..@parties.size { @offer_party(index, now) }
 }
 

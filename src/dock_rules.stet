@@ -1,6 +1,7 @@
 // What `State.rules` asks of any change to the dock. These compare it before and after, and use
 // none of its methods, so that a mistake in one of those isn't repeated here.
-import ./dock { Dock }
+import ./dock { Dock, Party, Place }
+import ./fit { fits }
 
 // Everyone else's place, and trip, is as it was.
 pub fn moves_only(before: Dock, after: Dock, captain_id: Str) -> Bool {
@@ -29,6 +30,19 @@ pub fn has_no_queue_jumper(before: Dock, after: Dock, may_restore: Bool) -> Bool
       or before.line.all(other => other.turn < place.turn)
       or (may_restore and before.voyages.any(voyage => voyage.place == place))
   })
+}
+
+// A party is only left without an offer if nobody in the line is free to take it.
+pub fn leaves_nobody_waiting(dock: Dock) -> Bool {
+  dock.parties.all(
+    party => party.offer is not none or dock.line.all(place => not could_take(dock, place, party))
+  )
+}
+
+fn could_take(dock: Dock, place: Place, party: Party) -> Bool {
+  fits(place.captain.listing, party.needs)
+    and not party.declined_by.has(place.captain.id)
+    and dock.parties.all(other => other.offer?.captain_id != place.captain.id)
 }
 
 pub fn is_unchanged(before: Dock, after: Dock) -> Bool {

@@ -3,10 +3,8 @@
 import calls { Edit, Seen }
 import server/scenarios { TestClient }
 import ./account { signed_in }
-import ./board
 import ./captains { Listing }
 import ./dock { Standing }
-import ./fit { Needs }
 import ./fleet { listing_for }
 import ./line { names_in_line }
 import ./main { play }

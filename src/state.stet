@@ -105,6 +105,12 @@ pub State is saved_state.Stored {
     )
     proved require kept_order
 
+    kept_moving = tx.keeps_rule(
+      "no party waits while a free captain could take it",
+      dock_rules.leaves_nobody_waiting(dock),
+    )
+    proved require kept_moving
+
     kept_parties = tx.keeps_rule(
       "only a steward can enter, change or remove a party",
       is_steward or dock_rules.keeps_parties(before.dock, dock, tx.user_id),

@@ -79,6 +79,15 @@ test "only a steward can enter, change or remove a party" {
   }))
 }
 
+// `is_allowed` makes the offers before it runs the rules, so this asks the rule itself.
+test "no party waits while a free captain could take it" {
+  var current = sample_state()
+  _ = current.dock.add_party(Needs { ..a_pair, people: 9 }, noon)
+  expect dock_rules.leaves_nobody_waiting(current.dock)
+  _ = current.dock.add_party(a_pair, noon)
+  expect not dock_rules.leaves_nobody_waiting(current.dock)
+}
+
 test "only a steward can write a party's name and note" {
   expect is_allowed("samira", current => current.guests.put(2, Private("dock", Guests {})))
   expect not is_allowed("nour", current => current.guests.put(2, Private("dock", Guests {})))
