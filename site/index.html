@@ -4,6 +4,7 @@
   <meta charset="utf-8">
   <meta name="viewport" content="width=device-width, initial-scale=1">
   <title>Next Felucca in Line</title>
+  <link rel="icon" href="/felucca.svg">
   %SCRIPTS%
   %STYLES%
 </head>

@@ -3,7 +3,7 @@ import test_tabs { becomes_true, css, open_tab }
 import server/scenarios
 import ./fleet { listing_for, steward }
 import ./line { lined_up, names_in_line, standing }
-import ./main { play }
+import ./main { busy_afternoon, play }
 import ./parties { holders, party_of }
 import ../site/src/offer_alert { Buzzer }
 
@@ -238,5 +238,56 @@ test "a captain reads the board in Arabic, and is refused in Arabic" with scenar
     samira.send(Server.parties.remove(1))
     refusal = "تغيّر الوضع منذ رأيت هذا، فلم يُنفّذ شيء. راجع اللوحة."
     expect becomes_true(10s, () => phone.has_text(css("body"), refusal))
+  })
+}
+
+// ## A busy afternoon
+
+test "a waiting captain sees every figure, but no guest's name and no steward's button"
+    with scenarios, test_tabs {
+  play(() => {
+    phone = busy_afternoon().2.open_tab("/")
+    expect phone.texts(css(".count")) == ["2", "1", "7"]
+    expect phone.texts(css("#line time"))
+      == [44, 30, 23, 19, 15, 11, 2].map(minutes => "{minutes} minutes ago")
+    expect phone.texts(css("#parties .needs"))
+      == ["7 people Sunset sail French or German", "3 people Elephantine Island Japanese"]
+    expect phone.texts(css(".band small")) == ["Nefertari · 2 minutes ago"]
+    expect phone.is_visible("no language in common, busy answering party 2")
+    expect phone.texts(css("#voyages .names")) == ["Nour Eldin Nubian Moon 11 minutes ago"]
+    expect phone.texts(css("main button")) == ["Leave the line"]
+    expect not phone.received_text().contains("Dubois")
+
+    phone.click("Fleet")
+    expect phone.texts(css("tr:has(.status:not(.success)) :is(td:first-child, .status)"))
+      == ["Nour Eldin", "On the water"]
+  })
+}
+
+test "a trip is no longer offered for calling off once it's too late" with scenarios, test_tabs {
+  play(() => {
+    (samira, _, _) = busy_afternoon()
+    test_tabs.wait(5m)
+    desk = samira.open_tab("/")
+    desk.click("Manage the trip of Nour Eldin")
+    expect desk.texts(test_tabs.role(:menuitem)) == ["Back, and done for now"]
+  })
+}
+
+test "a captain who is done for the day goes ashore, and can then change their listing"
+    with scenarios, test_tabs {
+  play(() => {
+    phone = busy_afternoon().1.open_tab("/")
+    phone.click("Accept")
+    expect phone.has_text(css("#my-turn"), "Dubois")
+    phone.click("Back, and done for now")
+    phone.click("Yes, I'm back")
+    expect phone.is_visible("You aren't in the line") and not phone.has_text(css("main"), "Dubois")
+
+    phone.click("My boat")
+    phone.click("Japanese")
+    phone.click("Save")
+    phone.click("Join the line")
+    expect phone.is_visible("Your turn! Will you take party 3?")
   })
 }

@@ -21,9 +21,9 @@ pub fn play(scene: fn()) {
   scenarios.run(main, settings: settings, scene)
 }
 
-// An afternoon with a bit of everything, to look at with `stet eval`. It returns the steward, a
+// An afternoon with a bit of everything, to test or to look at with `stet eval`. It returns the steward, a
 // captain who holds an offer, and one who is waiting.
-fn busy_afternoon() -> (TestClient, TestClient, TestClient) {
+pub fn busy_afternoon() -> (TestClient, TestClient, TestClient) {
   samira = steward()
   near: List<Trip> = [:short_sail, :sunset, :elephantine, :botanical_garden]
   (omar, _) = lined_up(boat("Omar", "Lotus", 4, [:arabic, :english], near))
