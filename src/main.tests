@@ -21,8 +21,8 @@ pub fn play(scene: fn()) {
   scenarios.run(main, settings: settings, scene)
 }
 
-// An afternoon with a bit of everything, to test or to look at with `stet eval`. It returns the steward, a
-// captain who holds an offer, and one who is waiting.
+// An afternoon with a bit of everything, to test or to look at with `stet eval`. It returns the
+// steward, a captain who holds an offer, and one who is waiting.
 pub fn busy_afternoon() -> (TestClient, TestClient, TestClient) {
   samira = steward()
   near: List<Trip> = [:short_sail, :sunset, :elephantine, :botanical_garden]

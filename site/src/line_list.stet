@@ -67,7 +67,7 @@ view TakeOutButton(place: ShownPlace) {
   <button
     class="ghost icon small"
     aria-label={@label}
-    title={@label}
+    data-tip={@label}
     on.click={
       detail = translate("They'll lose their place, and start from the back when they join again.")
       if await dialog.confirm(
