@@ -42,7 +42,9 @@ pub fn captain(db: State, user: User, id: Str) -> Captain {
 // Returns a party's name and note, or none if the user may not see them.
 pub fn guests(db: State, user: User, number: Int) -> Guests? {
   claim if result is not none {
-    user.role >= Role.steward.rank() or db.dock.is_serving(user.id, number)
+    user.role >= Role.steward.rank()
+      or db.dock.parties.any(party => party.number == number and party.offer?.captain_id == user.id)
+      or db.dock.voyages.any(it => it.party.number == number and it.place.captain.id == user.id)
   }
 
   if not is_steward(user) and not db.dock.is_serving(user.id, number) { return none }

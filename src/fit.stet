@@ -20,7 +20,8 @@ pub type Reason =
 
 pub Reason is Json
 
-// What it means to fit, in the words of NOTES.md. Only claims use this.
+// What it means to fit, in the words of NOTES.md. Offers are made by `mismatches`,
+// and the claims and rules hold them to this.
 pub fn fits(listing: Listing, needs: Needs) -> Bool {
   needs.people <= listing.seats
     and listing.trips.has(needs.trip)
