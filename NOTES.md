@@ -29,7 +29,7 @@ The brief is silent on these. Each has the answer that the app gives today.
 |-|-|-|
 | A visitor, or a newcomer who hasn't been let in | The board: the line, each party's number and needs, and why captains were skipped | Nothing |
 | A captain | That, the fleet and the logbook. Also the name of the party that they're offered or are carrying, and the note about it | Lists their own boat, joins and leaves the line, answers their own offer, and says when they're back |
-| A steward | All of that for every party, and people's email addresses | Enters, corrects and removes parties. Lets newcomers in as captains. Does for any captain what they could do themselves, and the logbook says who did it |
+| A steward | All of that for every party, and people's email addresses | Enters, corrects and removes parties. Lets newcomers in as captains, and invites or disables captains. Does for any captain what they could do themselves, and the logbook says who did it |
 | An admin | The same | The same, and gives roles |
 
 ## Other rules that people will notice
@@ -41,4 +41,7 @@ The brief is silent on these. Each has the answer that the app gives today.
 - No two boats are listed under one name, so that a boat can't get two places by being listed twice.
 - A captain whose account is disabled, or is given another role, is taken out of the fleet and the line. So a steward never has a boat in the line under their own account.
 - A party's name and note are dropped when it leaves or its trip ends. The logbook has only its number and needs.
-- Days and times are Aswan's, whatever a device is set to.
+- The logbook's days and times are Aswan's, whatever a device is set to.
+- In a day's totals, a trip counts on the day that it was accepted, unless it was called off. A captain counts as skipped once for each party that was offered to someone behind them.
+- The languages and the trips are fixed lists, and a boat or a party has 1 to 99 people.
+- An offer isn't taken back if a captain further ahead becomes free while it's open.
