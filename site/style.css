@@ -17,6 +17,13 @@
 
 .wide-form { width: min(100%, 46rem) }
 dialog.wide-form { width: 46rem }
+
+/* A phone has to scroll these forms, so their buttons stay in view. */
+@media (width < 40rem) {
+  dialog.wide-form { padding: 1rem 1rem 0 }
+  dialog.wide-form footer { position: sticky; inset-block-end: 0; padding-block: 0.75rem; background: var(--popover) }
+}
+
 fieldset.bare { display: grid; gap: 1rem; padding: 0; border: 0 }
 .hinted { display: grid; gap: 0.3rem }
 .forecast { min-height: 1.5em; margin: 0 }
@@ -56,7 +63,8 @@ fieldset[name=code] { display: contents }
 
 .board { display: grid; grid-template-columns: repeat(auto-fit, minmax(min(24rem, 100%), 1fr)); gap: 2rem; align-items: start; margin-block-start: 1.5rem }
 .panel { display: grid; gap: 0.75rem; min-width: 0 }
-.panel > *, .my-turn > * { margin: 0 }
+.panel > :not(dialog), .my-turn > * { margin: 0 }
+.panel > .empty { padding: 1.5rem 1rem; border: 1px dashed var(--border); border-radius: var(--radius) }
 .panel > header { display: flex; align-items: center; justify-content: space-between; gap: 1rem; min-height: 2.25rem }
 .panel h2 { display: flex; align-items: center; gap: 0.5rem; margin: 0; font-size: 1.45rem }
 .count {
