@@ -28,7 +28,7 @@ That each button and mutation makes the right move is only tested. But these are
 
 It's also proved that the only function that can read a party's name and note gives them just to stewards, and to the captain who is offered or is carrying the party. That no reply gives them away otherwise is tested.
 
-These are checked as each change is saved, and aren't proved: the logbook is never rewritten, every change at the dock adds to it, a listing doesn't change while its boat is in the line or out, and only a steward writes a party's name.
+These are checked as each change is saved, and aren't proved: the logbook is never rewritten, every change at the dock adds to it, a listing doesn't change while its boat is in the line or out, only a steward writes a party's name, and the name is dropped once the party has gone.
 
 Everything else is only tested, including the whole page, the accounts, and the logbook's wording and totals. `stet test` plays scenes with several people at once, stale screens, lost replies and crashes, and compares the server with a plain model on generated days. `stet test --scripts` also runs the built server with 300 boats.
 

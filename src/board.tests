@@ -252,6 +252,7 @@ test "a waiting captain sees every figure, but no guest's name and no steward's 
       == [44, 30, 23, 19, 15, 11, 2].map(minutes => "{minutes} minutes ago")
     expect phone.texts(css("#parties .needs"))
       == ["7 people Sunset sail French or German", "3 people Elephantine Island Japanese"]
+    expect phone.texts(css(".party > header time")) == ["2 minutes ago", "2 minutes ago"]
     expect phone.texts(css(".band small")) == ["Nefertari · 2 minutes ago"]
     expect phone.is_visible("no language in common, busy answering party 2")
     expect phone.texts(css("#voyages .names")) == ["Nour Eldin Nubian Moon 11 minutes ago"]

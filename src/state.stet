@@ -131,11 +131,14 @@ pub State is saved_state.Stored {
   }
 
   fn invariants(_before: State, after: State, edit checks: saved_state.Checks) {
-    State { captains, dock, .. } = after
+    State { captains, dock, guests, .. } = after
 
     is_as_listed = dock.line.all(place => captains.get(place.captain.id) == place.captain)
       and dock.voyages.all(voyage => captains.get(voyage.place.captain.id) == voyage.place.captain)
     checks.guard_rule("a listing doesn't change while its boat is in the line or out", is_as_listed)
+
+    are_current = guests.all().keys().all(number => dock.has_party(number))
+    checks.guard_rule("a party's name isn't kept once it has gone", are_current)
   }
 }
 
