@@ -88,6 +88,8 @@ fn share_captain(a: Party, b: Party) -> Bool {
 }
 
 pub fn Party.is_offered_to(self, captain_id: Str) -> Bool {
+  claim result == (@offer?.captain_id == captain_id)
+
   @offer is some(offer) and offer.captain_id == captain_id
 }
 

@@ -1,5 +1,5 @@
 // What a captain does. These are the only methods that change the line, and each claims exactly
-// what becomes of it.
+// what becomes of the line, the parties and the trips.
 part of dock
 
 pub fn Dock.join(edit self, captain: Captain, now: Moment) {
@@ -21,7 +21,7 @@ pub fn Dock.join(edit self, captain: Captain, now: Moment) {
 pub fn Dock.leave(edit self, captain_id: Str) {
   claim @line == without(old @line, captain_id)
   claim @parties == (old @parties).map(party => party.taken_back_from(captain_id))
-  claim @voyages == (old @voyages).filter(voyage => voyage.place.captain.id != captain_id)
+  claim @voyages == other_trips(old @voyages, captain_id)
 
   @parties = @parties.map(party => party.taken_back_from(captain_id))
   @line.retain(place => place.captain.id != captain_id)
@@ -29,6 +29,9 @@ pub fn Dock.leave(edit self, captain_id: Str) {
 }
 
 fn Party.taken_back_from(self, captain_id: Str) -> Party {
+  claim result == Party { ..self, offer: result.offer }
+  claim if @offer?.captain_id == captain_id { result.offer is none } else { result.offer == @offer }
+
   if @is_offered_to(captain_id) { Party { ..self, offer: none } } else { self }
 }
 
@@ -36,9 +39,20 @@ fn Party.taken_back_from(self, captain_id: Str) -> Party {
 pub fn Dock.accept(edit self, captain_id: Str, now: Moment) -> ignorable Party {
   claim succeeds == (old @parties).any(party => party.is_offered_to(captain_id))
   claim if succeeds {
+    (old @parties).has(result) and result.is_offered_to(captain_id)
+  }
+
+  claim if succeeds {
     @line == without(old @line, captain_id)
       and @parties == (old @parties).filter(party => not party.is_offered_to(captain_id))
-      and @is_sailing(captain_id)
+  }
+
+  // The trip holds that party and the place that was given up, which `call_off` gives back.
+  claim if succeeds {
+    any given_up in old @line {
+      given_up.captain.id == captain_id
+        and @voyages == old @voyages + [Voyage { place: given_up, party: result, left: now }]
+    }
   }
 
   (place, party) = @offer_to(captain_id)
@@ -51,10 +65,21 @@ pub fn Dock.accept(edit self, captain_id: Str, now: Moment) -> ignorable Party {
 // The captain goes to the back, and won't be asked again about the party, which this returns.
 pub fn Dock.decline(edit self, captain_id: Str, now: Moment) -> ignorable Party {
   claim succeeds == (old @parties).any(party => party.is_offered_to(captain_id))
-  claim if succeeds { is_sent_to_back(old @line, @line, captain_id) }
+  claim if succeeds {
+    (old @parties).has(result) and result.is_offered_to(captain_id)
+  }
+
+  claim if succeeds {
+    any given_up in old @line {
+      given_up.captain.id == captain_id and is_sent_to_back(old @line, @line, given_up.captain, now)
+    }
+  }
+
   claim if succeeds {
     @parties == (old @parties).map(it => it.declined(captain_id))
   }
+
+  claim @voyages == old @voyages
 
   (place, party) = @offer_to(captain_id)
   @record_decline(captain_id)
@@ -68,9 +93,9 @@ fn Dock.record_decline(edit self, captain_id: Str) {
 }
 
 fn Party.declined(self, captain_id: Str) -> Party {
-  claim result.number == @number and result.needs == @needs
-  claim if @is_offered_to(captain_id) {
-    result.offer is none and result.declined_by.has(captain_id)
+  claim result.number == @number and result.needs == @needs and result.arrived == @arrived
+  claim if @offer is some(offer) and offer.captain_id == captain_id {
+    result.offer is none and result.declined_by == @declined_by + [offer.captain_id]
   } else {
     result == self
   }
@@ -81,7 +106,15 @@ fn Party.declined(self, captain_id: Str) -> Party {
 
 pub fn Dock.come_back(edit self, captain_id: Str, now: Moment) {
   claim succeeds == old @is_sailing(captain_id)
-  claim if succeeds { is_sent_to_back(old @line, @line, captain_id) }
+  claim if succeeds {
+    any ended in old @voyages {
+      ended.place.captain.id == captain_id
+        and is_sent_to_back(old @line, @line, ended.place.captain, now)
+    }
+  }
+
+  claim if succeeds { @voyages == other_trips(old @voyages, captain_id) }
+  claim @parties == old @parties
 
   voyage = copy @voyage_of(captain_id)
   @voyages.retain(other => other.place.captain.id != captain_id)
@@ -96,9 +129,16 @@ pub fn Dock.call_off(edit self, captain_id: Str, now: Moment) -> ignorable Party
   )
   claim if succeeds {
     without(@line, captain_id) == old @line and any voyage in old @voyages {
-      voyage.place.captain.id == captain_id and @line.has(voyage.place) and now - voyage.left <= 15m
+      voyage.place.captain.id == captain_id
+        and @line.has(voyage.place)
+        and now - voyage.left <= 15m
+        and result == voyage.party
     }
   }
+
+  // The party has gone, so it doesn't wait again.
+  claim if succeeds { @voyages == other_trips(old @voyages, captain_id) }
+  claim @parties == old @parties
 
   voyage = copy @voyage_of(captain_id)
   if not voyage.may_call_off(now) {
@@ -131,9 +171,14 @@ spec fn without(line: [Place], captain_id: Str) -> [Place] {
   line.filter(place => place.captain.id != captain_id)
 }
 
-// The captain is last, and everyone else is as they were.
-spec fn is_sent_to_back(before: [Place], after: [Place], captain_id: Str) -> Bool {
+spec fn other_trips(voyages: [Voyage], captain_id: Str) -> [Voyage] {
+  voyages.filter(voyage => voyage.place.captain.id != captain_id)
+}
+
+// The captain is last, with the same listing, and everyone else is as they were.
+spec fn is_sent_to_back(before: [Place], after: [Place], captain: Captain, now: Moment) -> Bool {
   after.last() is some(last)
-    and last.captain.id == captain_id
-    and after == without(before, captain_id) + [last]
+    and last.captain == captain
+    and last.since == now
+    and after == without(before, captain.id) + [last]
 }

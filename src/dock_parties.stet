@@ -3,7 +3,7 @@ part of dock
 
 // Returns the party's number.
 pub fn Dock.add_party(edit self, needs: Needs, now: Moment) -> Int {
-  claim @line == old @line
+  claim @line == old @line and @voyages == old @voyages
   claim @parties == old @parties + [Party { number: result, needs, arrived: now }]
 
   @last_party += 1
@@ -20,7 +20,16 @@ pub fn Dock.waiting_party(self, number: Int) -> read Party { @parties[@index_of_
 
 // The party keeps its turn among the others, and is matched again from the front of the line.
 pub fn Dock.change_needs(edit self, number: Int, needs: Needs) {
-  claim @line == old @line
+  claim succeeds == (old @parties).any(party => party.number == number)
+  claim @line == old @line and @voyages == old @voyages
+  claim @parties.size == old @parties.size and every i, was in old @parties {
+    @parties[i]
+      == if was.number == number {
+        Party { ..was, needs, offer: none, declined_by: [] }
+      } else {
+        was
+      }
+  }
 
   index = @index_of_party(number)
   @parties[index] = Party { number, needs, arrived: @parties[index].arrived }
@@ -28,14 +37,19 @@ pub fn Dock.change_needs(edit self, number: Int, needs: Needs) {
 
 // Lets the captains who declined the party be offered it again. They stay where they now are.
 pub fn Dock.ask_again(edit self, number: Int) {
-  claim @line == old @line
+  claim succeeds == (old @parties).any(party => party.number == number)
+  claim @line == old @line and @voyages == old @voyages
+  claim @parties.size == old @parties.size and every i, was in old @parties {
+    @parties[i] == if was.number == number { Party { ..was, declined_by: [] } } else { was }
+  }
 
   index = @index_of_party(number)
   @parties[index].declined_by = []
 }
 
 pub fn Dock.remove_party(edit self, number: Int) {
-  claim @line == old @line
+  claim succeeds == (old @parties).any(party => party.number == number)
+  claim @line == old @line and @voyages == old @voyages
   claim if succeeds {
     @parties == (old @parties).filter(party => party.number != number)
   }
