@@ -58,6 +58,15 @@ pub type Dock {
     }
   }
   claim every party in @parties { party.number <= @last_party }
+  // No two offers have the same id. The logbook tells which offers are new by that, and a captain's
+  // answer says which one it's for.
+  claim every party in @parties { party.offer is not some(offer) or offer.id <= @last_offer }
+  // allow(slow-guard): it's only tested as the server starts, on one dock's parties.
+  claim every i in 0..@parties.size {
+    every j in 0..i {
+      @parties[j].offer is none or @parties[j].offer?.id != @parties[i].offer?.id
+    }
+  }
   // Whoever holds an offer is in the line, with a boat that fits the party.
   // allow(slow-guard): it's only tested as the server starts, on one dock's boats.
   claim every party in @parties {
@@ -75,6 +84,18 @@ pub type Dock {
   // allow(slow-guard): it's only tested as the server starts, on one dock's boats.
   claim every i in 0..@voyages.size {
     every j in 0..i { are_distinct(@voyages[j].place, @voyages[i].place) }
+  }
+  // A party that has sailed isn't also waiting, or on another boat. Its name is kept under its
+  // number, so that is never given to another party.
+  // allow(slow-guard): it's only tested as the server starts, on one dock's boats.
+  claim every voyage in @voyages {
+    voyage.party.number <= @last_party
+      and voyage.party.is_offered_to(voyage.place.captain.id)
+      and every party in @parties { party.number != voyage.party.number }
+  }
+  // allow(slow-guard): it's only tested as the server starts, on one dock's boats.
+  claim every i in 0..@voyages.size {
+    every j in 0..i { @voyages[j].party.number != @voyages[i].party.number }
   }
 
 pub Dock is store.Row
