@@ -9,7 +9,7 @@ import json { Json }
 import server/store
 import ./captains { Captain }
 import ./dock_rules
-import ./fit { Needs, Reason, fits, mismatches }
+import ./fit { Needs, Reason, fits, is_mismatch, mismatches }
 
 // `turn` is like a number from a ticket machine, so no two places ever have the same one.
 pub data Place { captain: Captain, turn: Int, since: Moment }

@@ -4,7 +4,9 @@ part of dock
 // This is empty if the captain can be offered the party now.
 fn Dock.reasons_to_skip(self, captain: Captain, party: Party) -> List<Reason> {
   claim result.is_empty() == @can_take(captain, party)
-  claim every reason in result { @is_true_of(captain, party, reason) }
+  claim every reason: Reason {
+    result.has(reason) == @is_true_of(captain, party, reason, @last_offer + 1)
+  }
 
   var reasons = mismatches(captain.listing, party.needs)
   if party.declined_by.has(captain.id) { reasons.push(:declined) }
@@ -17,10 +19,8 @@ fn Dock.reasons_to_skip(self, captain: Captain, party: Party) -> List<Reason> {
 pub fn Dock.skips_for(self, party: Party) -> List<Skip> {
   claim result.size <= @line.size
   claim every i in 0..result.size {
-    result[i].captain_id == @line[i].captain.id
-      and not result[i].reasons.is_empty()
+    @explains(result[i], @line[i].captain, party, @last_offer + 1)
       and not @can_take(@line[i].captain, party)
-      and every reason in result[i].reasons { @is_true_of(@line[i].captain, party, reason) }
   }
 
   claim if result.size < @line.size { @can_take(@line[result.size].captain, party) }
@@ -46,6 +46,13 @@ pub fn Dock.make_offers(edit self, now: Moment) {
   claim @line == old @line and @voyages == old @voyages
   claim @parties.size == old @parties.size
   claim every i in 0..@parties.size { is_served_fairly(old self, self, i) }
+
+  // Each offer that's saved says why each captain ahead was skipped.
+  claim every i, party in @parties {
+    if (old @parties)[i].offer is none and party.offer is some(offer) {
+      offer.id > old @last_offer and offer.made == now and @is_explained(party, offer)
+    }
+  }
 
   // Nobody is left standing on the dock beside a free boat that suits them.
   claim dock_rules.leaves_nobody_waiting(self)
@@ -74,14 +81,42 @@ spec fn is_suitable(captain: Captain, party: Party) -> Bool {
   fits(captain.listing, party.needs) and not party.declined_by.has(captain.id)
 }
 
-spec fn Dock.is_true_of(self, captain: Captain, party: Party, reason: Reason) -> Bool {
+// Offers' ids count up, so when one was made, only those with lower ids were being answered.
+spec fn Dock.is_true_of(
+  self,
+  captain: Captain,
+  party: Party,
+  reason: Reason,
+  offer_id: Int,
+) -> Bool {
   match reason {
     :declined => party.declined_by.has(captain.id)
     :answering(number) => any other in @parties {
-      other.number == number and other.is_offered_to(captain.id)
+      other.number == number
+        and other.offer is some(held)
+        and held.captain_id == captain.id
+        and held.id < offer_id
     }
-    else => mismatches(captain.listing, party.needs).has(reason)
+    else => is_mismatch(captain.listing, party.needs, reason)
   }
+}
+
+// The skip names the captain, and gives every reason that's true and no other. There is at least
+// one.
+spec fn Dock.explains(self, skip: Skip, captain: Captain, party: Party, offer_id: Int) -> Bool {
+  skip.captain_id == captain.id
+    and skip.captain_name == captain.listing.captain_name
+    and not skip.reasons.is_empty()
+    and every reason: Reason {
+      skip.reasons.has(reason) == @is_true_of(captain, party, reason, offer_id)
+    }
+}
+
+// The offer lists just those who are ahead of its captain, front first.
+spec fn Dock.is_explained(self, party: Party, offer: Offer) -> Bool {
+  offer.skipped.size < @line.size
+    and @line[offer.skipped.size].captain.id == offer.captain_id
+    and every i, skip in offer.skipped { @explains(skip, @line[i].captain, party, offer.id) }
 }
 
 spec fn Dock.can_take(self, captain: Captain, party: Party) -> Bool {

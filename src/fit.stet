@@ -32,17 +32,8 @@ pub fn fits(listing: Listing, needs: Needs) -> Bool {
 pub fn mismatches(listing: Listing, needs: Needs) -> List<Reason> {
   claim result.is_empty() == fits(listing, needs)
 
-  // Nobody is given a reason that isn't true.
-  claim every reason in result {
-    match reason {
-      :too_few_seats(seats) => seats == listing.seats and seats < needs.people
-      :trip_not_offered => not listing.trips.has(needs.trip)
-      :no_shared_language => every language in needs.languages {
-        not listing.languages.has(language)
-      }
-      else => false
-    }
-  }
+  // Nobody is given a reason that isn't true, and none that's true is left out.
+  claim every reason: Reason { result.has(reason) == is_mismatch(listing, needs, reason) }
 
   var reasons = List<Reason>()
   if listing.seats < needs.people { reasons.push(:too_few_seats(listing.seats)) }
@@ -50,4 +41,14 @@ pub fn mismatches(listing: Listing, needs: Needs) -> List<Reason> {
   shares_language = needs.languages.any(language => listing.languages.has(language))
   if not needs.languages.is_empty() and not shares_language { reasons.push(:no_shared_language) }
   reasons
+}
+
+pub spec fn is_mismatch(listing: Listing, needs: Needs, reason: Reason) -> Bool {
+  match reason {
+    :too_few_seats(seats) => seats == listing.seats and seats < needs.people
+    :trip_not_offered => not listing.trips.has(needs.trip)
+    :no_shared_language => not needs.languages.is_empty()
+      and every language in needs.languages { not listing.languages.has(language) }
+    :answering(_) | :declined => false
+  }
 }
