@@ -3,6 +3,7 @@ import server/backend { Now, User }
 import ./access
 import ./captains { Listing }
 import ./dock { Dock, Offer, Party, Skip, Standing, Voyage }
+import ./dock_rules
 import ./fit { Needs }
 import ./guests { Guests }
 import ./state { State }
@@ -45,6 +46,15 @@ pub data ShownVoyage {
 pub data Board { line: List<ShownPlace>, parties: List<ShownParty>, voyages: List<ShownVoyage> }
 
 export query show(user: User?, db: State, now: Now) -> Board by anyone {
+  // The board leaves nobody out, and has the order, the offers and the reasons that are saved.
+  claim succeeds and shows_line(result.line, db.dock)
+  claim succeeds
+    and result.parties.size == db.dock.parties.size
+    and every i, party in db.dock.parties { shows_party(result.parties[i], db.dock, party) }
+  claim succeeds
+    and result.voyages.size == db.dock.voyages.size
+    and every i, voyage in db.dock.voyages { shows_voyage(result.voyages[i], voyage) }
+
   Board {
     line: shown_line(db.dock),
     parties: db.dock.parties.map(party => shown_party(db, user, party)),
@@ -107,4 +117,39 @@ fn shown_voyage(db: State, user: User?, voyage: Voyage, now: Moment) -> ShownVoy
 
 fn shown_guests(db: State, user: User?, party: Party) -> Guests? {
   access.guests(db, try user, party.number)
+}
+
+// ## What the claims mean
+
+spec fn shows_line(shown: [ShownPlace], dock: Dock) -> Bool {
+  shown.size == dock.line.size and every i, place in dock.line {
+    shown[i].position == i + 1
+      and shown[i].standing.captain_id == place.captain.id
+      and shown[i].listing == place.captain.listing
+  }
+}
+
+// After any change, `leaves_nobody_waiting` is true. So a party with no offer has a reason for
+// every captain in the line.
+spec fn shows_party(shown: ShownParty, dock: Dock, party: Party) -> Bool {
+  if shown.number != party.number or shown.needs != party.needs { return false }
+  offer = party.offer else {
+    return shown.offer is none
+      and dock.are_true_now(shown.skipped, party)
+      and if dock_rules.leaves_nobody_waiting(dock) { shown.skipped.size == dock.line.size }
+  }
+
+  shown.skipped == offer.skipped and any place in dock.line {
+    place.captain.id == offer.captain_id
+      and shown.offer?.standing
+        == Standing { captain_id: offer.captain_id, whereabouts: :offered(offer.id) }
+      and shown.offer?.captain_name == place.captain.listing.captain_name
+  }
+}
+
+spec fn shows_voyage(shown: ShownVoyage, voyage: Voyage) -> Bool {
+  shown.party == voyage.party.number
+    and shown.needs == voyage.party.needs
+    and shown.captain_name == voyage.place.captain.listing.captain_name
+    and voyage.party.offer?.skipped == shown.skipped
 }

@@ -17,12 +17,8 @@ fn Dock.reasons_to_skip(self, captain: Captain, party: Party) -> List<Reason> {
 // Everyone who is ahead of the first captain who can take the party. If nobody can, that's the
 // whole line.
 pub fn Dock.skips_for(self, party: Party) -> List<Skip> {
-  claim result.size <= @line.size
-  claim every i in 0..result.size {
-    @explains(result[i], @line[i].captain, party, @last_offer + 1)
-      and not @can_take(@line[i].captain, party)
-  }
-
+  claim @are_true_now(result, party)
+  claim every i in 0..result.size { not @can_take(@line[i].captain, party) }
   claim if result.size < @line.size { @can_take(@line[result.size].captain, party) }
 
   var skipped = List<Skip>()
@@ -110,6 +106,12 @@ spec fn Dock.explains(self, skip: Skip, captain: Captain, party: Party, offer_id
     and every reason: Reason {
       skip.reasons.has(reason) == @is_true_of(captain, party, reason, offer_id)
     }
+}
+
+// The skips are for the front of the line, in order, with the reasons that hold at this moment.
+pub spec fn Dock.are_true_now(self, skipped: [Skip], party: Party) -> Bool {
+  skipped.size <= @line.size
+    and every i, skip in skipped { @explains(skip, @line[i].captain, party, @last_offer + 1) }
 }
 
 // The offer lists just those who are ahead of its captain, front first.
