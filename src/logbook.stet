@@ -17,6 +17,11 @@ pub fn record(edit db: State, edit tx: Tx, take event: Event) {
 // Records the offers that have been made since `before`. Nobody chooses those, so they name no
 // steward.
 pub fn record_offers(edit db: State, edit tx: Tx, before: Dock) {
+  claim db.dock == old db.dock
+  claim every key: (time.Date, Text) {
+    (old db).logbook.row(key) is none or db.logbook.row(key) == (old db).logbook.row(key)
+  }
+
   for party in copy db.dock.parties {
     offer = party.offer else continue
     if before.parties.any(earlier => earlier.offer?.id == offer.id) { continue }

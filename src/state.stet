@@ -118,10 +118,13 @@ pub State is saved_state.Stored {
     proved require kept_parties
 
     no_new_guests = guests.all_changes(before.guests, (_, _, row) => row is none)
-    tx.guard_rule("only a steward can write a party's name and note", is_steward or no_new_guests)
+    kept_guests =
+      tx.keeps_rule("only a steward can write a party's name and note", is_steward or no_new_guests)
+    proved require kept_guests
 
     only_added_to = entries.all_old_rows(before.logbook, _ => false)
-    tx.guard_rule("the logbook is never rewritten", only_added_to)
+    kept_logbook = tx.keeps_rule("the logbook is never rewritten", only_added_to)
+    proved require kept_logbook
 
     is_logged = not entries.all_changes(before.logbook, (_, _, _) => false)
     tx.guard_rule(
@@ -143,6 +146,12 @@ pub State is saved_state.Stored {
 }
 
 fn forget_past_guests(edit db: State) {
+  claim identical(db, State { ..old db, guests: db.guests })
+  claim every number: Int {
+    db.guests.row(number)
+      == if db.dock.has_party(number) { (old db).guests.row(number) } else { none }
+  }
+
   for number in db.guests.all().keys() {
     if not db.dock.has_party(number) { db.guests.remove(number) }
   }
