@@ -4,6 +4,7 @@ import server/backend { Now, Tx, User }
 import ./access
 import ./dock { Dock }
 import ./events { Entry, Event, Named, day_in_aswan }
+import ./logbook_rules { Key, added, has_new_offer, reports_offer }
 import ./roles { Role }
 import ./state { State }
 import ./tally { DayTotals }
@@ -18,8 +19,22 @@ pub fn record(edit db: State, edit tx: Tx, take event: Event) {
 // steward.
 pub fn record_offers(edit db: State, edit tx: Tx, before: Dock) {
   claim db.dock == old db.dock
-  claim every key: (time.Date, Text) {
+  claim every key: Key {
     (old db).logbook.row(key) is none or db.logbook.row(key) == (old db).logbook.row(key)
+  }
+
+  claim every party in db.dock.parties {
+    not has_new_offer(before, party) or any key: Key {
+      added(old db, db, key) is some(event) and reports_offer(event, db.dock, party)
+    }
+  }
+
+  claim every key: Key {
+    if added(old db, db, key) is some(event) {
+      any party in db.dock.parties {
+        has_new_offer(before, party) and reports_offer(event, db.dock, party)
+      }
+    }
   }
 
   for party in copy db.dock.parties {

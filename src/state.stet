@@ -11,6 +11,7 @@ import ./dock_rules
 import ./events { Entry }
 import ./guests { Guests }
 import ./logbook
+import ./logbook_rules
 import ./roles { Role }
 
 // A form shows the message that follows each `where`.
@@ -131,6 +132,13 @@ pub State is saved_state.Stored {
       "every change at the dock is logged",
       is_logged or dock_rules.is_unchanged(before.dock, dock),
     )
+
+    // These are proved, and never run. The `if` lets off the tests that break a rule on purpose.
+    if not tx.skips_proof {
+      proved require logbook_rules.logs_any_change(before, after)
+      proved require logbook_rules.logs_each_offer(before, after)
+      proved require logbook_rules.logs_no_false_offer(before, after)
+    }
   }
 
   fn invariants(_before: State, after: State, edit checks: saved_state.Checks) {
