@@ -55,6 +55,8 @@ pub fn Dock.accept(edit self, captain_id: Str, now: Moment) -> ignorable Party {
     }
   }
 
+  claim dock_rules.keeps_parties(old self, self)
+
   (place, party) = @offer_to(captain_id)
   @parties.retain(other => not other.is_offered_to(captain_id))
   @line.retain(other => other.captain.id != captain_id)
@@ -80,6 +82,7 @@ pub fn Dock.decline(edit self, captain_id: Str, now: Moment) -> ignorable Party 
   }
 
   claim @voyages == old @voyages
+  claim dock_rules.keeps_parties(old self, self)
 
   (place, party) = @offer_to(captain_id)
   @record_decline(captain_id)

@@ -11,15 +11,44 @@ pub fn moves_only(before: Dock, after: Dock, captain_id: Str) -> Bool {
     and after.voyages.all(it => it.place.captain.id == captain_id or before.voyages.has(it))
 }
 
-// No party has come or been changed, and none has gone unless it was this captain's to take.
-pub fn keeps_parties(before: Dock, after: Dock, captain_id: Str) -> Bool {
-  after.parties.all(
-    party => before.parties.any(it => it.number == party.number and it.needs == party.needs)
-  )
+// No party has come, been changed or had a decline forgotten, and none has gone except on a trip.
+pub fn keeps_parties(before: Dock, after: Dock) -> Bool {
+  after.parties.all(party => before.parties.any(was => continues(was, party)))
     and before.parties.all(
-      party => party.offer?.captain_id == captain_id
-        or after.parties.any(it => it.number == party.number)
+      party => after.parties.any(it => it.number == party.number)
+        or after.voyages.any(voyage => voyage.party == party)
     )
+}
+
+fn continues(was: Party, party: Party) -> Bool {
+  was.number == party.number
+    and was.needs == party.needs
+    and was.declined_by.all(id => party.declined_by.has(id))
+}
+
+// A captain only loses their place by answering an offer or by going ashore.
+pub fn keeps_places(before: Dock, after: Dock) -> Bool {
+  before.line.all(place => {
+    after.line.has(place)
+      or has_answered(before, after, place)
+      or is_ashore(after, place.captain.id)
+  })
+}
+
+// The captain had an offer, and has either sailed with that party, or declined it and is now last.
+fn has_answered(before: Dock, after: Dock, place: Place) -> Bool {
+  id = place.captain.id
+  before.parties.any(party => {
+    has_sailed = after.voyages.any(voyage => voyage.place == place and voyage.party == party)
+    has_declined = after.parties.any(it => it.number == party.number and it.declined_by.has(id))
+      and after.line.last()?.captain == place.captain
+    party.offer?.captain_id == id and (has_sailed or has_declined)
+  })
+}
+
+fn is_ashore(dock: Dock, captain_id: Str) -> Bool {
+  dock.line.all(place => place.captain.id != captain_id)
+    and dock.voyages.all(voyage => voyage.place.captain.id != captain_id)
 }
 
 // The line is in the order of its turns, so a new place is at the back if its turn is the latest.

@@ -36,6 +36,37 @@ pub spec fn logs_no_false_offer(before: State, after: State) -> Bool {
   }
 }
 
+// Whoever loses their place can look up whether they accepted, declined or were sent ashore.
+pub spec fn logs_each_lost_place(before: State, after: State) -> Bool {
+  every place in before.dock.line {
+    after.dock.line.has(place) or any key: Key {
+      added(before, after, key) is some(event)
+        and reports_loss(event, before.dock, after.dock, place.captain.id)
+    }
+  }
+}
+
+spec fn reports_loss(event: Event, before: Dock, after: Dock, captain_id: Str) -> Bool {
+  is_in_line = any place in after.line { place.captain.id == captain_id }
+  is_out = any voyage in after.voyages { voyage.place.captain.id == captain_id }
+  match event {
+    :went_ashore(captain) => captain.id == captain_id and not is_in_line and not is_out
+    :declined(captain, number) => captain.id == captain_id
+      and is_in_line
+      and any party in before.parties {
+        party.number == number and party.offer?.captain_id == captain_id
+      }
+    :accepted(captain, number, people) => captain.id == captain_id
+      and is_out
+      and any party in before.parties {
+        party.number == number
+          and party.offer?.captain_id == captain_id
+          and party.needs.people == people
+      }
+    else => false
+  }
+}
+
 pub spec fn has_new_offer(before: Dock, party: Party) -> Bool {
   party.offer is some(offer) and every was in before.parties { was.offer?.id != offer.id }
 }

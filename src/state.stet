@@ -100,6 +100,13 @@ pub State is saved_state.Stored {
     )
     proved require kept_places
 
+    // This binds stewards too.
+    kept_skipped = tx.keeps_rule(
+      "a captain who is skipped keeps their place",
+      dock_rules.keeps_places(before.dock, dock),
+    )
+    proved require kept_skipped
+
     kept_order = tx.keeps_rule(
       "nobody jumps the line",
       dock_rules.has_no_queue_jumper(before.dock, dock, may_restore: is_steward),
@@ -112,9 +119,10 @@ pub State is saved_state.Stored {
     )
     proved require kept_moving
 
+    same_parties = dock_rules.keeps_parties(before.dock, dock)
     kept_parties = tx.keeps_rule(
       "only a steward can enter, change or remove a party",
-      is_steward or dock_rules.keeps_parties(before.dock, dock, tx.user_id),
+      is_steward or same_parties,
     )
     proved require kept_parties
 
@@ -122,6 +130,13 @@ pub State is saved_state.Stored {
     kept_guests =
       tx.keeps_rule("only a steward can write a party's name and note", is_steward or no_new_guests)
     proved require kept_guests
+
+    kept_still = tx.keeps_rule(
+      "entering, changing or removing a party moves no captain",
+      (same_parties and no_new_guests)
+        or (dock.line == before.dock.line and dock.voyages == before.dock.voyages),
+    )
+    proved require kept_still
 
     only_added_to = entries.all_old_rows(before.logbook, _ => false)
     kept_logbook = tx.keeps_rule("the logbook is never rewritten", only_added_to)
@@ -138,6 +153,7 @@ pub State is saved_state.Stored {
       proved require logbook_rules.logs_any_change(before, after)
       proved require logbook_rules.logs_each_offer(before, after)
       proved require logbook_rules.logs_no_false_offer(before, after)
+      proved require logbook_rules.logs_each_lost_place(before, after)
     }
   }
 

@@ -24,8 +24,9 @@ fn sample_state() -> State {
   sample
 }
 
-// Samira is a steward, Mal is a newcomer, and anyone else is a captain.
-fn is_allowed<E>(user_id: Str, is_logged: Bool = true, make_edit: fn(edit State) fails E) -> Bool {
+// Returns the first rule that the change breaks, so that one rule can't cover for another. Samira
+// is a steward, Mal is a newcomer, and anyone else is a captain.
+fn broken_by<E>(user_id: Str, is_logged: Bool = true, make_edit: fn(edit State) fails E) -> Text? {
   role: Role = match user_id {
     "samira" => :steward
     "mal" => :newcomer
@@ -37,49 +38,94 @@ fn is_allowed<E>(user_id: Str, is_logged: Bool = true, make_edit: fn(edit State)
   make_edit(edit after)
   if is_logged { after.logbook.insert((day, "2"), an_entry) }
   saved_state.run_rules(before, after, edit tx)
-  tx.broken_rule is none
+  "{try tx.broken_rule?.reason}"
 }
 
 test "only a steward can set someone else's name" {
-  expect is_allowed(each("omar", "samira"), current => current.names.put("omar", "Omar"))
-  expect not is_allowed("nour", current => current.names.put("omar", "Omar"))
+  rule = "only a steward can set someone else's name"
+  expect broken_by(each("omar", "samira"), db => db.names.put("omar", "Omar")) is none
+  expect broken_by("nour", db => db.names.put("omar", "Omar")) == rule
 }
 
 test "only its captain or a steward can change a listing" {
+  rule = "only its captain or a steward can change a listing"
   smaller = captain("idris", seats: 2)
-  expect is_allowed(each("idris", "samira"), current => current.captains.put("idris", smaller))
-  expect not is_allowed("nour", current => current.captains.put("idris", smaller))
-  expect not is_allowed("mal", current => current.captains.put("mal", captain("mal")))
+  expect broken_by(each("idris", "samira"), db => db.captains.put("idris", smaller)) is none
+  expect broken_by("nour", db => db.captains.put("idris", smaller)) == rule
+  expect broken_by("mal", db => db.captains.put("mal", captain("mal"))) == rule
 }
 
 test "only a steward can move another captain" {
-  expect is_allowed(each("bakri", "samira"), current => current.dock.leave("bakri"))
-  expect not is_allowed("idris", current => current.dock.leave(each("omar", "bakri")))
-  expect not is_allowed("bakri", current => current.dock.decline("nour", noon))
-  expect not is_allowed("bakri", current => current.dock.join(captain("idris"), noon))
+  rule = "only a steward can move another captain"
+  expect broken_by(each("bakri", "samira"), db => db.dock.leave("bakri")) is none
+  expect broken_by("idris", db => db.dock.leave(each("omar", "bakri"))) == rule
+  expect broken_by("bakri", db => db.dock.decline("nour", noon)) == rule
+  expect broken_by("bakri", db => db.dock.join(captain("idris"), noon)) == rule
+}
+
+test "not even a steward can send a captain to the back, unless they decline" {
+  rule = "a captain who is skipped keeps their place"
+  expect broken_by(each("nour", "samira"), db => db.dock.decline("nour", noon)) is none
+  id = each("nour", "bakri")
+  expect broken_by("samira", db => {
+    db.dock.leave(id)
+    db.dock.join(captain(id), noon)
+  }) == rule
+
+  // Bakri is never shown this offer, since it's made and declined in one change.
+  expect broken_by("samira", db => {
+    _ = db.dock.add_party(a_pair, noon)
+    db.dock.make_offers(noon)
+    db.dock.decline("bakri", noon)
+  }) == rule
+
+  expect broken_by("samira", db => {
+    db.dock = Dock()
+    for other in ["bakri", "nour"] { db.dock.join(captain(other), noon) }
+  }) == rule
+}
+
+type PartyChange = enter | correct | rename | remove
+
+fn change_party(edit db: State, change: PartyChange) {
+  match change {
+    :enter => _ = db.dock.add_party(a_pair, noon)
+    :correct => db.dock.change_needs(2, Needs { ..a_pair, people: 50 })
+    :rename => db.guests.put(2, Private("dock", Guests { name: "Dubois" }))
+    :remove => db.dock.remove_party(2)
+  }
+}
+
+test "entering, changing or removing a party moves no captain" {
+  rule = "entering, changing or removing a party moves no captain"
+  change = PartyChange.all[each(0..4)]
+  expect broken_by("samira", db => change_party(edit db, change)) is none
+  expect broken_by("samira", db => {
+    change_party(edit db, change)
+    db.dock.leave(each("omar", "nour", "bakri"))
+  }) == rule
 }
 
 test "nobody jumps the line" {
-  expect is_allowed("samira", current => current.dock.call_off("omar", noon))
-  expect not is_allowed("omar", current => current.dock.call_off("omar", noon))
-  expect not is_allowed("samira", current => {
-    current.dock = Dock()
-    for id in ["bakri", "nour"] { current.dock.join(captain(id), noon) }
-  })
+  rule = "nobody jumps the line"
+  expect broken_by("samira", db => db.dock.call_off("omar", noon)) is none
+  expect broken_by("omar", db => db.dock.call_off("omar", noon)) == rule
+
+  // Nour and Bakri have the same turns as before, and Idris has taken Omar's.
+  expect broken_by("samira", db => {
+    db.dock = Dock()
+    for id in ["idris", "nour", "bakri"] { db.dock.join(captain(id), noon) }
+  }) == rule
 }
 
 test "only a steward can enter, change or remove a party" {
-  expect is_allowed("nour", current => current.dock.accept("nour", noon))
-  expect is_allowed("samira", current => current.dock.remove_party(2))
-  expect not is_allowed("bakri", current => current.dock.remove_party(2))
-  expect not is_allowed("nour", current => { _ = current.dock.add_party(a_pair, noon) })
-  expect not is_allowed("nour", current => current.dock.change_needs(2, Needs {
-    ..a_pair,
-    people: 50,
-  }))
+  rule = "only a steward can enter, change or remove a party"
+  expect broken_by("nour", db => db.dock.accept("nour", noon)) is none
+  change: PartyChange = each(:enter, :correct, :remove)
+  expect broken_by(each("nour", "bakri"), db => change_party(edit db, change)) == rule
 }
 
-// `is_allowed` makes the offers before it runs the rules, so this asks the rule itself.
+// `broken_by` makes the offers before it runs the rules, so this asks the rule itself.
 test "no party waits while a free captain could take it" {
   var current = sample_state()
   _ = current.dock.add_party(Needs { ..a_pair, people: 9 }, noon)
@@ -89,27 +135,28 @@ test "no party waits while a free captain could take it" {
 }
 
 test "only a steward can write a party's name and note" {
-  expect is_allowed("samira", current => current.guests.put(2, Private("dock", Guests {})))
-  expect not is_allowed("nour", current => current.guests.put(2, Private("dock", Guests {})))
+  rule = "only a steward can write a party's name and note"
+  expect broken_by("nour", db => change_party(edit db, :rename)) == rule
 }
 
 test "the logbook is never rewritten" {
-  expect not is_allowed("samira", current => current.logbook.remove((day, "1")))
-  expect not is_allowed("samira", current => current.logbook.put((day, "1"), Entry {
-    ..an_entry,
-    steward: "Mona",
-  }))
+  rule = "the logbook is never rewritten"
+  reworded = Entry { ..an_entry, steward: "Mona" }
+  expect broken_by("samira", db => db.logbook.remove((day, "1"))) == rule
+  expect broken_by("samira", db => db.logbook.put((day, "1"), reworded)) == rule
 }
 
 test "every change at the dock is logged" {
-  expect not is_allowed("samira", is_logged: false, current => current.dock.leave("bakri"))
-  expect not is_allowed("samira", is_logged: false, current => current.dock.remove_party(2))
+  rule = "every change at the dock is logged"
+  expect broken_by("samira", is_logged: false, db => db.dock.leave("bakri")) == rule
+  expect broken_by("samira", is_logged: false, db => db.dock.remove_party(2)) == rule
 }
 
 test "a listing doesn't change while its boat is in the line or out" {
+  rule = "a listing doesn't change while its boat is in the line or out"
   id = each("omar", "nour")
-  expect not is_allowed("samira", current => current.captains.put(id, captain(id, seats: 2)))
-  expect not is_allowed("samira", current => current.captains.remove(id))
+  expect broken_by("samira", db => db.captains.put(id, captain(id, seats: 2))) == rule
+  expect broken_by("samira", db => db.captains.remove(id)) == rule
 }
 
 test "a party's name is dropped once its trip is over, and no sooner" {
