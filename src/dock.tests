@@ -117,3 +117,14 @@ test "trips that are called off put their captains back in their old order" {
   for name in each(["Nour", "Bakri"], ["Bakri", "Nour"]) { dock.call_off(name, noon + 15m) }
   expect names(dock) == ["Omar", "Nour", "Bakri", "Idris"]
 }
+
+// These reach inside the dock, to make changes that none of its methods would.
+test "the rules notice a decline that costs nothing, or that's forgotten" {
+  var before = dock_with([captain("Omar"), captain("Nour")])
+  arrive(edit before, 2)
+  var unmoved = copy before
+  unmoved.record_decline("Omar")
+  expect not dock_rules.sends_decliners_back(before, unmoved)
+  expect not dock_rules.keeps_offers(before, unmoved)
+  expect dock_rules.keeps_parties(before, unmoved) and not dock_rules.keeps_parties(unmoved, before)
+}

@@ -43,12 +43,14 @@ pub fn Dock.make_offers(edit self, now: Moment) {
   claim @parties.size == old @parties.size
   claim every i in 0..@parties.size { is_served_fairly(old self, self, i) }
 
-  // Each offer that's saved says why each captain ahead was skipped.
+  // Each offer that's saved is fair, and says why each captain ahead was skipped.
   claim every i, party in @parties {
     if (old @parties)[i].offer is none and party.offer is some(offer) {
-      offer.id > old @last_offer and offer.made == now and @is_explained(party, offer)
+      offer.id > old @last_offer and offer.made == now and @is_fair(party, offer)
     }
   }
+
+  claim @has_fair_offers_since(old self)
 
   // Nobody is left standing on the dock beside a free boat that suits them.
   claim dock_rules.leaves_nobody_waiting(self)
@@ -114,11 +116,29 @@ pub spec fn Dock.are_true_now(self, skipped: [Skip], party: Party) -> Bool {
     and every i, skip in skipped { @explains(skip, @line[i].captain, party, @last_offer + 1) }
 }
 
-// The offer lists just those who are ahead of its captain, front first.
-spec fn Dock.is_explained(self, party: Party, offer: Offer) -> Bool {
-  offer.skipped.size < @line.size
-    and @line[offer.skipped.size].captain.id == offer.captain_id
+// The offer's captain suits the party, and it explains just those who are ahead of them. Any party
+// that came earlier already had an offer, or doesn't suit that captain.
+spec fn Dock.is_fair(self, party: Party, offer: Offer) -> Bool {
+  captain = @line.get(offer.skipped.size)?.captain else return false
+  captain.id == offer.captain_id
+    and is_suitable(captain, party)
     and every i, skip in offer.skipped { @explains(skip, @line[i].captain, party, offer.id) }
+    and every other in @parties {
+      other.number >= party.number
+        or (other.offer is some(held) and held.id < offer.id)
+        or not is_suitable(captain, other)
+    }
+}
+
+// Each offer is either one that the same party already had, or a fair one with a new id.
+pub spec fn Dock.has_fair_offers_since(self, before: Dock) -> Bool {
+  @last_offer >= before.last_offer and every party in @parties {
+    party.offer is not some(offer)
+      or (offer.id > before.last_offer and @is_fair(party, offer))
+      or any was in before.parties {
+        was.number == party.number and was.needs == party.needs and was.offer == offer
+      }
+  }
 }
 
 spec fn Dock.can_take(self, captain: Captain, party: Party) -> Bool {

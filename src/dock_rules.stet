@@ -51,13 +51,35 @@ fn is_ashore(dock: Dock, captain_id: Str) -> Bool {
     and dock.voyages.all(voyage => voyage.place.captain.id != captain_id)
 }
 
+// Whoever has just declined a party has a new place, which is the last.
+pub fn sends_decliners_back(before: Dock, after: Dock) -> Bool {
+  after.parties.all(party => party.declined_by.all(id => {
+    before.parties.any(was => was.number == party.number and was.declined_by.has(id))
+      or (after.line.last() is some(last) and last.captain.id == id and not before.line.has(last))
+  }))
+}
+
+// A captain can't be rid of an offer and keep their place, unless the party has gone or changed.
+pub fn keeps_offers(before: Dock, after: Dock) -> Bool {
+  before.parties.all(was => {
+    was.offer is none
+      or after.parties.all(
+        it => it.number != was.number or it.needs != was.needs or it.offer == was.offer
+      )
+      or after.line.all(
+        place => place.captain.id != was.offer?.captain_id or not before.line.has(place)
+      )
+  })
+}
+
 // The line is in the order of its turns, so a new place is at the back if its turn is the latest.
-// If `may_restore` is true, a captain may also have back the place that they sailed from.
-pub fn has_no_queue_jumper(before: Dock, after: Dock, may_restore: Bool) -> Bool {
+// If `may_restore` is true, a captain may also have back the place that they sailed from in the
+// last 15 minutes.
+pub fn has_no_queue_jumper(before: Dock, after: Dock, now: Moment, may_restore: Bool) -> Bool {
   after.line.all(place => {
     before.line.has(place)
       or before.line.all(other => other.turn < place.turn)
-      or (may_restore and before.voyages.any(voyage => voyage.place == place))
+      or (may_restore and before.voyages.any(it => it.place == place and now - it.left <= 15m))
   })
 }
 

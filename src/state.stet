@@ -107,9 +107,21 @@ pub State is saved_state.Stored {
     )
     proved require kept_skipped
 
+    kept_declines = tx.keeps_rule(
+      "a captain who declines goes to the back",
+      dock_rules.sends_decliners_back(before.dock, dock),
+    )
+    proved require kept_declines
+
+    kept_offers = tx.keeps_rule(
+      "an offer stands until its captain moves or its party changes",
+      dock_rules.keeps_offers(before.dock, dock),
+    )
+    proved require kept_offers
+
     kept_order = tx.keeps_rule(
       "nobody jumps the line",
-      dock_rules.has_no_queue_jumper(before.dock, dock, may_restore: is_steward),
+      dock_rules.has_no_queue_jumper(before.dock, dock, tx.now, may_restore: is_steward),
     )
     proved require kept_order
 
@@ -150,6 +162,7 @@ pub State is saved_state.Stored {
 
     // These are proved, and never run. The `if` lets off the tests that break a rule on purpose.
     if not tx.skips_proof {
+      proved require dock.has_fair_offers_since(before.dock)
       proved require logbook_rules.logs_any_change(before, after)
       proved require logbook_rules.logs_each_offer(before, after)
       proved require logbook_rules.logs_no_false_offer(before, after)

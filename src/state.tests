@@ -26,7 +26,12 @@ fn sample_state() -> State {
 
 // Returns the first rule that the change breaks, so that one rule can't cover for another. Samira
 // is a steward, Mal is a newcomer, and anyone else is a captain.
-fn broken_by<E>(user_id: Str, is_logged: Bool = true, make_edit: fn(edit State) fails E) -> Text? {
+fn broken_by<E>(
+  user_id: Str,
+  is_logged: Bool = true,
+  now: Moment = noon,
+  make_edit: fn(edit State) fails E,
+) -> Text? {
   role: Role = match user_id {
     "samira" => :steward
     "mal" => :newcomer
@@ -34,7 +39,7 @@ fn broken_by<E>(user_id: Str, is_logged: Bool = true, make_edit: fn(edit State) 
   }
 
   before = sample_state()
-  var after = copy before, tx = saved_state.fake_tx(user_id, noon, role.rank())
+  var after = copy before, tx = saved_state.fake_tx(user_id, now, role.rank())
   make_edit(edit after)
   if is_logged { after.logbook.insert((day, "2"), an_entry) }
   saved_state.run_rules(before, after, edit tx)
@@ -85,6 +90,18 @@ test "not even a steward can send a captain to the back, unless they decline" {
   }) == rule
 }
 
+test "a captain who declines goes to the back, and nowhere else" {
+  expect broken_by("samira", db => {
+    db.dock.decline("nour", noon)
+    db.dock.leave("nour")
+  }) == "a captain who declines goes to the back"
+}
+
+test "an offer isn't withdrawn from a party that still needs the same" {
+  rule = "an offer stands until its captain moves or its party changes"
+  expect broken_by(each("nour", "samira"), db => db.dock.change_needs(2, a_pair)) == rule
+}
+
 type PartyChange = enter | correct | rename | remove
 
 fn change_party(edit db: State, change: PartyChange) {
@@ -108,7 +125,8 @@ test "entering, changing or removing a party moves no captain" {
 
 test "nobody jumps the line" {
   rule = "nobody jumps the line"
-  expect broken_by("samira", db => db.dock.call_off("omar", noon)) is none
+  expect broken_by("samira", now: noon + 15m, db => db.dock.call_off("omar", noon)) is none
+  expect broken_by("samira", now: noon + 15m + 1ms, db => db.dock.call_off("omar", noon)) == rule
   expect broken_by("omar", db => db.dock.call_off("omar", noon)) == rule
 
   // Nour and Bakri have the same turns as before, and Idris has taken Omar's.
