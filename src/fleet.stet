@@ -34,6 +34,7 @@ export mutation add_mine(user: User, edit db: State, listing: Listing) {
 // Lists a captain who has no phone, and returns their id.
 export mutation add(_: Staff, edit db: State, edit tx: Tx, listing: Listing) -> Text {
   id = tx.new_id()
+  if db.captains.has(id) { panic("a new id isn't in use") }
   save(edit db, Captain { id, listing })
   id
 }

@@ -162,6 +162,8 @@ pub State is saved_state.Stored {
 
     // These are proved, and never run. The `if` lets off the tests that break a rule on purpose.
     if not tx.skips_proof {
+      proved require if has_listings_as_saved(before) { has_listings_as_saved(after) }
+      proved require has_only_current_guests(after)
       proved require dock.has_fair_offers_since(before.dock)
       proved require logbook_rules.logs_any_change(before, after)
       proved require logbook_rules.logs_each_offer(before, after)
@@ -191,5 +193,20 @@ fn forget_past_guests(edit db: State) {
 
   for number in db.guests.all().keys() {
     if not db.dock.has_party(number) { db.guests.remove(number) }
+  }
+}
+
+// ## What the claims mean
+
+spec fn has_listings_as_saved(db: State) -> Bool {
+  (every place in db.dock.line { db.captains.row(place.captain.id) == place.captain })
+    and every it in db.dock.voyages { db.captains.row(it.place.captain.id) == it.place.captain }
+}
+
+spec fn has_only_current_guests(db: State) -> Bool {
+  every number: Int {
+    db.guests.row(number) is none
+      or (any party in db.dock.parties { party.number == number })
+      or any voyage in db.dock.voyages { voyage.party.number == number }
   }
 }
