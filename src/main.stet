@@ -14,12 +14,18 @@ import server/private_rows
 import server/saved_state
 import server/saved_state_disk
 import ./access
+import ./board
+import ./parties
 import ./people
+import ./privacy
 import ./routes
 import ./state { database }
 
 // Only access.guests can look at a party's name and note.
 claim never uses private_rows.read_as except [access.guests]
+
+// src/privacy.stet proves that these two give nothing away, so add a proof there for any other.
+claim never uses access.guests except [board.show, parties.update]
 
 fn main() {
   system.private_file_modes()  // so that this machine's other users can't read what it saves

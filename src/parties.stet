@@ -4,9 +4,11 @@ import server/backend { Staff, Tx, User }
 import server/private_rows { Private }
 import ./access
 import ./dock { Party }
+import ./events { Event }
 import ./fit { Needs }
 import ./guests { Guests }
 import ./logbook { record }
+import ./logbook_rules { Key, added }
 import ./state { State }
 
 pub data PartyDetails { guests: Guests, needs: Needs }
@@ -14,6 +16,12 @@ pub data PartyDetails { guests: Guests, needs: Needs }
 // Returns the party's number.
 // allow(mass-assignment): a steward sets all that's saved about the guests.
 export mutation add(_: Staff, edit db: State, edit tx: Tx, details: PartyDetails) -> Int {
+  claim if succeeds {
+    db.dock.parties
+        == old db.dock.parties + [Party { number: result, needs: details.needs, arrived: tx.now }]
+      and keeps_name_apart(old db, db, tx, :arrived(result, details.needs))
+  }
+
   number = db.dock.add_party(details.needs, tx.now)
   db.guests.insert(number, Private(guests.owner, details.guests))
   record(edit db, edit tx, :arrived(number, details.needs))
@@ -28,6 +36,11 @@ export mutation update(
   number: Int,
   details: Edit<PartyDetails>,
 ) -> PartyDetails {
+  claim if succeeds {
+    (any party in db.dock.parties { party.number == number and party.needs == result.needs })
+      and keeps_name_apart(old db, db, tx, :needs_changed(number, result.needs))
+  }
+
   access.check_steward(user)
   saved = PartyDetails {
     needs: db.dock.waiting_party(number).needs,
@@ -64,4 +77,25 @@ pub data Forecast { captain_name: Text?, skipped: Int }
 export query forecast(_: Staff, db: State, needs: Needs) -> Forecast {
   skipped = db.dock.skips_for(Party { number: 0, needs, arrived: Moment.epoch() }).size
   Forecast { captain_name: db.dock.line.get(skipped)?.captain.listing.captain_name, skipped }
+}
+
+// ## What the claims mean
+
+// A party's name isn't copied to where others could read it. The logbook gets at most this event,
+// under the steward's own name.
+spec fn keeps_name_apart(before: State, after: State, tx: Tx, event: Event) -> Bool {
+  identical(after, State {
+    ..before,
+    dock: after.dock,
+    guests: after.guests,
+    logbook: after.logbook,
+  })
+    and after.dock.line == before.dock.line
+    and after.dock.voyages == before.dock.voyages
+    and every key: Key {
+      added(before, after, key) is none
+        or (after.logbook.row(key) is some(entry)
+          and entry.event == event
+          and (entry.steward is none or entry.steward == before.names.row(tx.user_id)))
+    }
 }
