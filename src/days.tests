@@ -1,0 +1,153 @@
+// Plays generated days through the real server and through the model in src/model.tests.
+import calls { Edit, Seen }
+import server/scenarios { TestClient, anonymous, move_clock }
+import ./account { signed_in }
+import ./board { Board }
+import ./dock { Skip, Standing }
+import ./fleet { listed }
+import ./guests { Guests }
+import ./line
+import ./main { play }
+import ./model { By, Model, Passed, Step, Who, listing_of, needs_of }
+import ./parties { PartyDetails }
+
+// `phones` and `ids` are in the order of `Who`.
+data Cast { desk: TestClient, phones: List<TestClient>, ids: List<Text>, signed_in_at: Int = 0 }
+
+fn Cast.new() -> Cast {
+  captains = Who.all.map(who => listed(listing_of(who)))
+  Cast {
+    desk: signed_in("admin"),
+    phones: captains.map(it => copy it.0),
+    ids: captains.map(it => copy it.1),
+  }
+}
+
+// A session lasts 30 days, and a generated run may be longer.
+fn Cast.stay_signed_in(edit self, minute: Int) {
+  if minute - @signed_in_at < 25 * 24 * 60 { return }
+  @desk = signed_in("admin")
+  @phones = Who.all.map(who => signed_in(who.name))
+  @signed_in_at = minute
+}
+
+fn Cast.id(self, who: Who) -> Text { @ids[Int(who)] }
+fn Cast.board(self) -> Board { @desk.send(Server.board.show()) }
+
+// Whoever the step says takes it.
+fn Cast.actor(self, step: Step) -> TestClient {
+  if step.mover() is some((who, :captain)) { @phones[Int(who)] } else { @desk }
+}
+
+// Someone who has no right to take the step: another captain, or for a steward's step, any captain.
+fn Cast.meddler(self, step: Step) -> TestClient {
+  match step {
+    :call_off(who) => @phones[Int(who)]
+    else => @phones[if step.mover() is some((:nour, _)) { 0 } else { 1 }]
+  }
+}
+
+// Takes the step as someone would who is looking at this board.
+fn Cast.send(self, client: TestClient, board: Board, step: Step) {
+  match step {
+    :join(who, _) => client.send(Server.line.join(@id(who)))
+    :leave(who, _) => client.send(Server.line.leave(@seen(board, who)))
+    :accept(who, _) => client.send(Server.line.accept(@seen(board, who)))
+    :decline(who, _) => client.send(Server.line.decline(@seen(board, who)))
+    :come_back(who, _) => client.send(Server.line.come_back(@seen(board, who)))
+    :call_off(who) => client.send(Server.line.call_off(@seen(board, who)))
+    :arrive(group) =>
+      _ = client.send(Server.parties.add(PartyDetails { guests: dubois, needs: needs_of(group) }))
+    :correct(nth, group) => {
+      edited = PartyDetails { guests: dubois, needs: needs_of(group) }
+      was = PartyDetails { guests: dubois, needs: board.parties.get(nth)?.needs else edited.needs }
+      _ = client.send(Server.parties.update(number(board, nth), Edit.of(was, edited)))
+    }
+    :ask_again(nth) => client.send(Server.parties.ask_again(number(board, nth)))
+    :give_up(nth) => client.send(Server.parties.remove(number(board, nth)))
+    :pause(length) => move_clock(1m * length.minutes())
+  }
+}
+
+const dubois = Guests { name: "Dubois" }
+
+fn Cast.seen(self, board: Board, who: Who) -> Seen<Standing> {
+  shown = board.line.map(it => copy it.standing) + board.voyages.map(it => copy it.standing)
+  ashore = Standing { captain_id: @id(who), whereabouts: :ashore }
+  Seen.of(shown.first_where(it => it.captain_id == @id(who)) else ashore)
+}
+
+// No party has the number 0.
+fn number(board: Board, nth: Int) -> Int { board.parties.get(nth)?.number else 0 }
+
+fn Cast.skips(self, passed: [Passed]) -> List<Skip> {
+  passed.map(it => Skip { captain_id: @id(it.who), captain_name: it.who.name, reasons: it.reasons })
+}
+
+// `may_know` says whether the viewer may see the name of the party that a captain has, if any does.
+fn Cast.check_board(self, board: Board, model: Model, may_know: fn(Who?) -> Bool) {
+  expect board.line.map(place => copy place.listing) == model.line().map(listing_of)
+  for position, who in model.line() {
+    expect board.line[position].offered_party
+      == model.offer_of(who).map(nth => model.parties[nth].number)
+  }
+
+  expect board.parties.size == model.parties.size
+  for nth, party in model.parties {
+    shown = board.parties[nth]
+    expect shown.number == party.number and shown.needs == needs_of(party.group)
+    expect shown.offer?.captain_name == party.asked.map(who => Text(who.name))
+    expect shown.skipped
+      == @skips(if party.asked is none { model.passed_for(party) } else { party.passed })
+    expect shown.declined_by == party.said_no.map(who => Text(who.name))
+    expect (shown.guests == dubois) == may_know(party.asked)
+  }
+
+  expect board.voyages.size == model.sailing.size
+  for nth, trip in model.sailing {
+    shown = board.voyages[nth]
+    expect shown.captain_name == trip.who.name and shown.party == trip.party.number
+    expect shown.needs == needs_of(trip.party.group) and shown.skipped == @skips(trip.party.passed)
+    expect shown.may_call_off == model.may_call_off(trip)
+    expect (shown.guests == dubois) == may_know(trip.who)
+  }
+}
+
+// Starting with a full line, a trip and some offers lets even a short day reach the later moves.
+fn opening() -> List<Step> {
+  Who.all.map(who => Step.join(who, :captain))
+    + [:arrive(:french), :accept(:omar, :captain), :arrive(:crowd), :arrive(:pair)]
+}
+
+// After each step, this compares the board as the steward sees it, and as one captain does in turn.
+fn play_day(steps: [Step]) {
+  play(() => {
+    var cast = Cast(), model = Model {}, board = cast.board()
+    for count, step in opening() + steps {
+      if step is not :pause(_) {
+        expect cast.send(cast.meddler(step), board, step) fails e and e.kind is :forbidden
+      }
+
+      if model.apply(step) {
+        cast.send(cast.actor(step), board, step)
+      } else {
+        expect cast.send(cast.actor(step), board, step) fails e and e.kind is :invalid
+      }
+
+      cast.stay_signed_in(model.minute)
+      board = cast.board()
+      cast.check_board(board, model, _ => true)
+      viewer = Who.all[count % 4]
+      on_phone = cast.phones[Int(viewer)].send(Server.board.show())
+      cast.check_board(on_phone, model, holder => holder == viewer)
+    }
+
+    cast.check_board(anonymous().send(Server.board.show()), model, _ => false)
+  })
+}
+
+test "the server agrees with a plain model, whatever happens at the dock" (steps: List<Step>)
+    with scenarios {
+  set_time_limit(5m)
+  play_day(steps)
+}
