@@ -1,20 +1,25 @@
 // Plays generated days through the real server and through the model in src/model.tests.
 import calls { Edit, Seen }
+import json
+import time
 import server/scenarios { TestClient, anonymous, move_clock }
 import ./account { signed_in }
 import ./board { Board }
-import ./dock { Skip, Standing }
+import ./dock { Standing }
 import ./fleet { listed }
 import ./guests { Guests }
 import ./line
+import ./logbook { ShownEntry }
 import ./main { play }
-import ./model { By, Model, Passed, Step, Who, listing_of, needs_of }
+import ./model { By, Model, Step, Who, listing_of, needs_of }
 import ./parties { PartyDetails }
+import ./tally { Tally }
 
 // `phones` and `ids` are in the order of `Who`.
 data Cast { desk: TestClient, phones: List<TestClient>, ids: List<Text>, signed_in_at: Int = 0 }
 
 fn Cast.new() -> Cast {
+  move_clock(12h + 45m)  // to where the model's time begins
   captains = Who.all.map(who => listed(listing_of(who)))
   Cast {
     desk: signed_in("admin"),
@@ -80,12 +85,8 @@ fn Cast.seen(self, board: Board, who: Who) -> Seen<Standing> {
 // No party has the number 0.
 fn number(board: Board, nth: Int) -> Int { board.parties.get(nth)?.number else 0 }
 
-fn Cast.skips(self, passed: [Passed]) -> List<Skip> {
-  passed.map(it => Skip { captain_id: @id(it.who), captain_name: it.who.name, reasons: it.reasons })
-}
-
 // `may_know` says whether the viewer may see the name of the party that a captain has, if any does.
-fn Cast.check_board(self, board: Board, model: Model, may_know: fn(Who?) -> Bool) {
+fn check_board(board: Board, model: Model, may_know: fn(Who?) -> Bool) {
   expect board.line.map(place => copy place.listing) == model.line().map(listing_of)
   for position, who in model.line() {
     expect board.line[position].offered_party
@@ -97,8 +98,7 @@ fn Cast.check_board(self, board: Board, model: Model, may_know: fn(Who?) -> Bool
     shown = board.parties[nth]
     expect shown.number == party.number and shown.needs == needs_of(party.group)
     expect shown.offer?.captain_name == party.asked.map(who => Text(who.name))
-    expect shown.skipped
-      == @skips(if party.asked is none { model.passed_for(party) } else { party.passed })
+    expect shown.skipped == if party.asked is none { model.passed_for(party) } else { party.passed }
     expect shown.declined_by == party.said_no.map(who => Text(who.name))
     expect (shown.guests == dubois) == may_know(party.asked)
   }
@@ -107,9 +107,57 @@ fn Cast.check_board(self, board: Board, model: Model, may_know: fn(Who?) -> Bool
   for nth, trip in model.sailing {
     shown = board.voyages[nth]
     expect shown.captain_name == trip.who.name and shown.party == trip.party.number
-    expect shown.needs == needs_of(trip.party.group) and shown.skipped == @skips(trip.party.passed)
+    expect shown.needs == needs_of(trip.party.group) and shown.skipped == trip.party.passed
     expect shown.may_call_off == model.may_call_off(trip)
     expect (shown.guests == dubois) == may_know(trip.who)
+  }
+}
+
+fn date_of(day: Int) -> time.Date? { time.Date.parse("2027-03-01")?.plus_days(day) }
+
+// Reads every page of the day, and returns it oldest first.
+fn Cast.entries(self, day: Int, captain_id: Text?) -> List<ShownEntry> {
+  var entries = List<ShownEntry>(), before: Text? = none
+  loop {
+    page = @phones[0].send(Server.logbook.entries(date_of(day), captain_id, before))
+    entries += page.entries
+    before = page.next else return entries.reversed()
+  }
+}
+
+fn Cast.check_entries(self, model: Model, day: Int) {
+  (entries, logged) = (@entries(day, none), model.log.filter(it => it.day == day))
+  expect entries.map(entry => copy entry.event) == logged.map(it => copy it.event)
+  start = time.parse("2027-03-01T21:45:00Z") else panic("that's a time")
+  for nth, entry in entries {
+    expect (entry.at - start).ms() / 60_000 == logged[nth].minute
+    expect entry.steward
+      == if logged[nth].by is some(:steward) { some(Text("Admin")) } else { none }
+  }
+
+  // A captain's own page has each entry in which their id appears at all.
+  id = @id(Who.all[(day + model.log.size) % 4])
+  expect @entries(day, id) == entries.filter(entry => json.encode(entry.event).contains(id))
+}
+
+fn Cast.check_totals(self, model: Model, day: Int) {
+  totals = @phones[0].send(Server.logbook.summary(date_of(day))).totals
+  deeds = model.counted.filter(it => it.day == day).map(it => copy it.deed)
+  trips =
+    deeds.filter_map(deed => if deed is :carried(who, people) { some((who, people)) } else { none })
+  expect totals.parties == deeds.count(deed => deed is :arrived)
+  expect totals.left_without_boat == deeds.count(deed => deed is :left)
+  expect totals.trips == trips.size and totals.passengers == trips.sum(trip => trip.1)
+  for who in Who.all {
+    idle = Tally { captain_id: @id(who), name: who.name }
+    own = trips.filter(trip => trip.0 == who)
+    expect (totals.captains.first_where(it => it.captain_id == @id(who)) else idle) == Tally {
+      ..idle,
+      trips: own.size,
+      passengers: own.sum(trip => trip.1),
+      skipped: deeds.count(deed => deed == :skipped(@id(who))),
+      declined: deeds.count(deed => deed == :declined(who)),
+    }
   }
 }
 
@@ -120,9 +168,11 @@ fn opening() -> List<Step> {
 }
 
 // After each step, this compares the board as the steward sees it, and as one captain does in turn.
+// At the end, it compares each day of the logbook.
 fn play_day(steps: [Step]) {
   play(() => {
-    var cast = Cast(), model = Model {}, board = cast.board()
+    var cast = Cast(), board = cast.board()
+    var model = Model { ids: cast.ids }
     for count, step in opening() + steps {
       if step is not :pause(_) {
         expect cast.send(cast.meddler(step), board, step) fails e and e.kind is :forbidden
@@ -136,13 +186,17 @@ fn play_day(steps: [Step]) {
 
       cast.stay_signed_in(model.minute)
       board = cast.board()
-      cast.check_board(board, model, _ => true)
+      check_board(board, model, _ => true)
       viewer = Who.all[count % 4]
       on_phone = cast.phones[Int(viewer)].send(Server.board.show())
-      cast.check_board(on_phone, model, holder => holder == viewer)
+      check_board(on_phone, model, holder => holder == viewer)
     }
 
-    cast.check_board(anonymous().send(Server.board.show()), model, _ => false)
+    check_board(anonymous().send(Server.board.show()), model, _ => false)
+    for day in 0..=model.day() {
+      cast.check_entries(model, day)
+      cast.check_totals(model, day)
+    }
   })
 }
 
@@ -150,4 +204,16 @@ test "the server agrees with a plain model, whatever happens at the dock" (steps
     with scenarios {
   set_time_limit(5m)
   play_day(steps)
+}
+
+test "the server agrees with the model on a day that fills several pages of the logbook"
+    with scenarios {
+  set_time_limit(5m)
+  round: List<Step> = [
+    :pause(:seven_minutes), :decline(:nour, :steward), :accept(:bakri, :captain), :arrive(:crowd),
+    :pause(:seven_minutes), :call_off(:bakri), :ask_again(0), :accept(:nour, :captain),
+    :come_back(:nour, :captain), :give_up(0), :arrive(:pair), :arrive(:french),
+  ]
+
+  play_day(List.filled(10, round).flat_map(it => copy it))
 }

@@ -125,6 +125,11 @@ test "a day ends at midnight in Aswan, and a trip can be called off across it"
   })
 }
 
+test "in summer, the day ends an hour sooner" {
+  midnight = time.parse("2027-06-01T21:00:00Z") else panic("that's a time")
+  expect day_in_aswan(midnight - 1ms).day == 1 and day_in_aswan(midnight).day == 2
+}
+
 test "a long day is read a page at a time, with nothing missed" with scenarios, test_tabs {
   play(() => {
     samira = steward()

@@ -1,6 +1,8 @@
 // A plain model of NOTES.md, which src/days.tests compares the server with. It shares no code with
 // the server, only the types of its replies.
 import ./captains { Listing }
+import ./dock { Skip }
+import ./events { Event, Named }
 import ./fit { Needs, Reason }
 import ./fleet { listing_for }
 import ./parties { party_of }
@@ -70,26 +72,51 @@ table misfits(group: Group, who: Who) -> List<Reason> {
   _          | _               => []
 }
 
-pub data Passed { who: Who, reasons: List<Reason> }
-
 // `passed` has those who were ahead of the captain who is `asked`.
 pub data Waiting {
   number: Int,
   group: Group,
   asked: Who? = none,
-  passed: List<Passed> = [],
+  passed: List<Skip> = [],
   said_no: List<Who> = [],
 }
 
 pub data Sailing { who: Who, party: Waiting, minute: Int }
 
+pub data Logged { minute: Int, day: Int, event: Event, by: By? }
+
+// Something that counts towards a day's totals. These are kept apart from the log, which is what the
+// server adds up.
+pub type Deed = arrived | left | carried(Who, people: Int) | declined(Who) | skipped(Text)
+pub data Counted { day: Int, party: Int, deed: Deed }
+
 // `order` has everyone who is in the line or out, so a trip that's called off just ends.
 pub data Model {
+  ids: List<Text>,  // in the order of `Who`
   order: List<Who> = [],
   sailing: List<Sailing> = [],
   parties: List<Waiting> = [],
   arrivals: Int = 0,
   minute: Int = 0,
+  log: List<Logged> = [],
+  counted: List<Counted> = [],
+}
+
+// Minute 0 is a quarter to midnight in Aswan on 1 March, which is day 0. The clocks go forward as day
+// 60 begins.
+pub fn Model.day(self) -> Int {
+  since_midnight = 23 * 60 + 45 + @minute
+  (since_midnight + if since_midnight >= 60 * 1440 { 60 } else { 0 }) / 1440
+}
+
+fn Model.named(self, who: Who) -> Named { Named { id: @ids[Int(who)], name: who.name } }
+
+fn Model.write(edit self, by: By?, event: Event) {
+  @log.push(Logged { minute: @minute, day: @day(), event, by })
+}
+
+fn Model.count(edit self, party: Int, deed: Deed) {
+  @counted.push(Counted { day: @day(), party, deed })
 }
 
 pub fn Model.line(self) -> List<Who> { @order.filter(who => @trip_of(who) is none) }
@@ -98,14 +125,14 @@ pub fn Model.offer_of(self, who: Who) -> Int? { @parties.find_where(party => par
 fn Model.trip_of(self, who: Who) -> Int? { @sailing.find_where(trip => trip.who == who) }
 
 // Everyone in the line who is ahead of the first captain who can take the party.
-pub fn Model.passed_for(self, party: Waiting) -> List<Passed> {
-  var passed = List<Passed>()
+pub fn Model.passed_for(self, party: Waiting) -> List<Skip> {
+  var passed = List<Skip>()
   for who in @line() {
     var reasons = misfits(party.group, who)
     if party.said_no.has(who) { reasons.push(:declined) }
     if @offer_of(who) is some(nth) { reasons.push(:answering(@parties[nth].number)) }
     if reasons.is_empty() { break }
-    passed.push(Passed { who, reasons })
+    passed.push(Skip { captain_id: @ids[Int(who)], captain_name: who.name, reasons })
   }
 
   passed
@@ -114,40 +141,64 @@ pub fn Model.passed_for(self, party: Waiting) -> List<Passed> {
 // Returns whether the step is allowed.
 pub fn Model.apply(edit self, step: Step) -> Bool {
   match step {
-    :join(who, _) => {
+    :join(who, by) => {
       if @order.has(who) { return false }
       @order.push(who)
+      @write(by, :joined(@named(who)))
     }
-    :leave(who, _) => @send_ashore(who)
-    :accept(who, _) => {
+    :leave(who, by) => if @order.has(who) {
+      @send_ashore(who)
+      @write(by, :went_ashore(@named(who)))
+    }
+    :accept(who, by) => {
       party = @parties.remove(@offer_of(who) else return false)
+      people = needs_of(party.group).people
+      @write(by, :accepted(@named(who), party.number, people))
+      @count(party.number, :carried(who, people))
       @sailing.push(Sailing { who, party, minute: @minute })
     }
-    :decline(who, _) => {
-      @parties[@offer_of(who) else return false].said_no.push(who)
+    :decline(who, by) => {
+      nth = @offer_of(who) else return false
+      @parties[nth].said_no.push(who)
       @send_ashore(who)
       @order.push(who)
+      @write(by, :declined(@named(who), @parties[nth].number))
+      @count(@parties[nth].number, :declined(who))
     }
-    :come_back(who, _) => {
+    :come_back(who, by) => {
       if @trip_of(who) is none { return false }
       @send_ashore(who)
       @order.push(who)
+      @write(by, :came_back(@named(who)))
     }
     :call_off(who) => {
       nth = @trip_of(who) else return false
       if not @may_call_off(@sailing[nth]) { return false }
-      @sailing.remove(nth)
+      number = @sailing.remove(nth).party.number
+      @write(By.steward, :called_off(@named(who), number))
+      @counted.retain(it => it.party != number or it.deed is not :carried(_, _))
+      @count(number, :left)
     }
     :arrive(group) => {
       @arrivals += 1
       @parties.push(Waiting { number: @arrivals, group })
+      @write(By.steward, :arrived(@arrivals, needs_of(group)))
+      @count(@arrivals, :arrived)
     }
     :correct(nth, _) | :ask_again(nth) | :give_up(nth) if nth >= @parties.size => return false
     :correct(nth, group) => if group != @parties[nth].group {
       @parties[nth] = Waiting { number: @parties[nth].number, group }
+      @write(By.steward, :needs_changed(@parties[nth].number, needs_of(group)))
     }
-    :ask_again(nth) => @parties[nth].said_no = []
-    :give_up(nth) => @parties.remove(nth)
+    :ask_again(nth) => {
+      @parties[nth].said_no = []
+      @write(By.steward, :asked_again(@parties[nth].number))
+    }
+    :give_up(nth) => {
+      number = @parties.remove(nth).number
+      @write(By.steward, :party_left(number))
+      @count(number, :left)
+    }
     :pause(length) => @minute += length.minutes()
   }
 
@@ -166,6 +217,12 @@ fn Model.make_offers(edit self) {
     if @parties[nth].asked is not none { continue }
     passed = @passed_for(@parties[nth])
     who = @line().get(passed.size) else continue
-    @parties[nth] = Waiting { ..@parties[nth], asked: who, passed }
+    party = Waiting { ..@parties[nth], asked: who, passed }
+    @parties[nth] = party
+    @write(none, :offered(@named(who), party.number, needs_of(party.group), passed))
+    for skip in passed {
+      skipped = Counted { day: @day(), party: party.number, deed: :skipped(skip.captain_id) }
+      if not @counted.has(skipped) { @counted.push(skipped) }
+    }
   }
 }
