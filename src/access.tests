@@ -3,6 +3,7 @@ import server/access_test { Customer }
 import server/scenarios { anonymous }
 import server/two_worlds
 import ./account { joined, signed_in }
+import ./captains { Trip }
 import ./fleet { listing_for }
 import ./line { lined_up, standing }
 import ./main { play }
@@ -81,6 +82,12 @@ fn set_up_users(name: Str) -> Customer {
   user.send(Server.line.leave(standing(user)))
   number = clerk.send(Server.parties.add(party_of(50)))
   _ = clerk.send(Server.parties.update(number, Edit.of(party_of(50), party_of(60, [:french]))))
+  var details = party_of(60, [:french])
+  for trip in Trip.all {
+    edited = party_of(60, [:french], trip: trip)
+    details = clerk.send(Server.parties.update(number, Edit.of(details, edited)))
+  }
+
   Customer {
     people: [user],
     staff: [copy admin, copy clerk],  // They may see every user's data.
