@@ -1,6 +1,7 @@
 // Plays generated days through the real server and through the model in src/model.tests.
 import calls { Edit, Seen }
 import json
+import tasks
 import time
 import server/scenarios { TestClient, anonymous, move_clock }
 import ./account { signed_in }
@@ -11,7 +12,7 @@ import ./guests { Guests }
 import ./line
 import ./logbook { ShownEntry }
 import ./main { play }
-import ./model { By, Model, Step, Who, listing_of, needs_of }
+import ./model { By, Group, Model, Step, Who, listing_of, needs_of }
 import ./parties { PartyDetails }
 import ./tally { Tally }
 
@@ -216,4 +217,85 @@ test "the server agrees with the model on a day that fills several pages of the 
   ]
 
   play_day(List.filled(10, round).flat_map(it => copy it))
+}
+
+// ## At the same time
+
+// Takes the steps in turn, and then sends the racers together, all from the same board. The
+// replies, the board and the logbook have to be what the model gives for one order of them.
+fn race(steps: [Step], racers: [Step]) {
+  play(() => {
+    cast = Cast()
+    var seen = Model { ids: cast.ids }
+    for step in opening() + steps {
+      if seen.apply(step) { cast.send(cast.actor(step), cast.board(), step) }
+    }
+
+    board = cast.board()
+    simulate(only: [], () => {
+      were_taken = tasks.map_index(racers.size, i => cast.is_taken(board, racers[i]))
+      logged = cast.entries(0, none).map(entry => (copy entry.event, entry.steward is not none))
+      model = outcomes(seen, racers, were_taken).first_where(
+        it => it.log.map(one => (copy one.event, one.by is some(:steward))) == logged
+      ) else panic("no order of the racers explains the replies and the logbook")
+      check_board(cast.board(), model, _ => true)
+    })
+  })
+}
+
+fn Cast.is_taken(self, board: Board, step: Step) -> Bool {
+  @send(@actor(step), board, step) catch refusal {
+    expect refusal.kind is :invalid or refusal.code == "changed_elsewhere"
+    return false
+  }
+
+  true
+}
+
+// The model after each order of the three racers in which just those that `were_taken` are allowed.
+fn outcomes(seen: Model, racers: [Step], were_taken: [Bool]) -> List<Model> {
+  orders = [[0, 1, 2], [0, 2, 1], [1, 0, 2], [1, 2, 0], [2, 0, 1], [2, 1, 0]]
+  orders.filter_map(order => {
+    var model = copy seen
+    for i in order {
+      if model.apply_late(seen, racers[i]) != were_taken[i] { return none }
+    }
+
+    some(model)
+  })
+}
+
+// A race is over within a moment, so a party arrives in place of each pause.
+fn timeless(step: Step) -> Step {
+  if step is :pause(_) { :arrive(:pair) } else { step }
+}
+
+type FewSteps = List<Step> where it.size <= 6
+
+test "any three steps at once have the effect of some order of them" (
+  steps: FewSteps,
+  a: Step,
+  b: Step,
+  c: Step,
+) with scenarios {
+  set_time_limit(5m)
+  race(steps.map(timeless), [a, b, c].map(timeless))
+}
+
+// After the opening, Omar is out, Nour is offered the first party, and Bakri the second.
+const rivalries: List<List<Step>> = [
+  [:accept(:nour, :captain), :decline(:nour, :steward), :leave(:nour, :steward)],
+  [:accept(:nour, :captain), :accept(:nour, :steward), :give_up(0)],
+  [:accept(:bakri, :captain), :correct(1, :crowd), :correct(1, :islanders)],
+  [:decline(:nour, :captain), :decline(:bakri, :captain), :ask_again(0)],
+  [:come_back(:omar, :captain), :call_off(:omar), :arrive(:french)],
+]
+
+type Rivalry = Int where 0 <= it < 5
+
+// Generated steps are seldom all about the same offer or trip.
+test "so do three steps that are about the same offer or trip" (which: Rivalry, later: List<Group>)
+    with scenarios {
+  set_time_limit(5m)
+  race(later[..min(later.size, 3)].map(group => Step.arrive(group)), rivalries[which])
 }

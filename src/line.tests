@@ -6,8 +6,9 @@ import ./account { signed_in }
 import ./board
 import ./captains { Listing }
 import ./fleet { listed, listing_for, steward }
+import ./guests { Guests }
 import ./main { play }
-import ./parties { holders, party_of }
+import ./parties { PartyDetails, holders, party_of }
 import ./people
 
 // Returns a captain who has joined the line with this boat, and their id.
@@ -181,12 +182,17 @@ test "a trip can be called off for 15 minutes, and no longer" with scenarios {
 
 // ## At the same time, and after a crash
 
-test "if a captain accepts just as a steward declines for them, only one answer counts"
-    with scenarios {
+// Each generated input runs in another order. A scene with none is only tried in five or six.
+type SmallParty = Int where 1 <= it <= 8
+
+test "if a captain accepts just as a steward declines for them, only one answer counts" (
+  people: SmallParty,
+  who: Guests,
+) with scenarios {
   play(() => {
     ((omar, _), _) = (lined_up(listing_for("Omar")), lined_up(listing_for("Nour")))
     samira = steward()
-    _ = samira.send(Server.parties.add(party_of(2)))
+    _ = samira.send(Server.parties.add(PartyDetails { ..party_of(people), guests: who }))
     offer = standing(omar)
     simulate(only: [], () => {
       replies = tasks.map_index(2, i => {
@@ -207,13 +213,15 @@ test "if a captain accepts just as a steward declines for them, only one answer 
   })
 }
 
-test "five parties that are entered at once go to three different captains, in order"
-    with scenarios {
+test "five parties that are entered at once go to three different captains, in order" (
+  sizes: [SmallParty; 5],
+) with scenarios {
   play(() => {
     for name in ["Omar", "Nour", "Bakri"] { _ = lined_up(listing_for(name)) }
     desks = [steward(), signed_in("admin")]
     simulate(only: [], () => {
-      _ = tasks.map_index(5, i => desks[i % 2].send(Server.parties.add(party_of(i + 1))))
+      numbers = tasks.map_index(5, i => desks[i % 2].send(Server.parties.add(party_of(sizes[i]))))
+      expect numbers.sorted() == [1, 2, 3, 4, 5]
       expect holders() == ["Omar", "Nour", "Bakri", "", ""]
     })
   })

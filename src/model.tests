@@ -206,6 +206,38 @@ pub fn Model.apply(edit self, step: Step) -> Bool {
   true
 }
 
+// The same, for a step that was chosen when the dock was as `seen`. It's refused if the captain or the
+// party that it's about has changed since.
+pub fn Model.apply_late(edit self, seen: Model, step: Step) -> Bool {
+  match step {
+    :join(_, _) | :arrive(_) | :pause(_) => @apply(step)
+    :leave(who, _) | :accept(who, _) | :decline(who, _) | :come_back(who, _) | :call_off(who) =>
+      @standing(who) == seen.standing(who) and @apply(step)
+    :correct(was, group) => {
+      nth = @position_now(seen, was) else return false
+      @parties[nth].group == seen.parties[was].group and @apply(:correct(nth, group))
+    }
+    :ask_again(was) => @apply(:ask_again(@position_now(seen, was) else return false))
+    :give_up(was) => @apply(:give_up(@position_now(seen, was) else return false))
+  }
+}
+
+fn Model.position_now(self, seen: Model, was: Nth) -> Nth? {
+  number = try seen.parties.get(was)?.number
+  Nth.of(try @parties.find_where(party => party.number == number))
+}
+
+// The entry in the log that gave the captain their present offer, trip or place.
+fn Model.standing(self, who: Who) -> Int? {
+  if not @order.has(who) { return none }
+  @log.find_last_where(it => match it.event {
+    :offered(captain, _, _, _) => captain == @named(who) and @offer_of(who) is not none
+    :accepted(captain, _, _) => captain == @named(who) and @trip_of(who) is not none
+    :joined(captain) | :came_back(captain) | :declined(captain, _) => captain == @named(who)
+    else => false
+  })
+}
+
 fn Model.send_ashore(edit self, who: Who) {
   @order.retain(other => other != who)
   @sailing.retain(trip => trip.who != who)
