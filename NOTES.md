@@ -34,7 +34,7 @@ The brief is silent on these. Each has the answer that the app gives today.
 
 ## Other rules that people will notice
 - A captain who declines a party isn't offered it again, unless a steward asks everyone again or changes what the party needs.
-- If a party leaves, or its needs change, its offer is withdrawn and the captain keeps their place.
+- If a party leaves, or its needs change, its offer is withdrawn and the captain keeps their place. The same languages in another order aren't a change.
 - A captain who leaves the line gives up their place, and any offer that they hold.
 - A party that nobody fits waits, and doesn't hold up those behind it. A party is never split between boats, so a steward enters a large group as several.
 - A steward can list a captain who has no phone, and act for them.

@@ -10,6 +10,19 @@ pub data Needs { people: Headcount, trip: Trip, languages: WantedLanguages = [] 
 
 pub Needs is Json
 
+// A form lists the languages in the order that they were ticked, which means nothing.
+pub fn Needs.is_same_as(self, other: Needs) -> Bool {
+  claim result
+    == (@people == other.people
+      and @trip == other.trip
+      and every language: Language { @languages.has(language) == other.languages.has(language) })
+
+  @people == other.people
+    and @trip == other.trip
+    and @languages.all(language => other.languages.has(language))
+    and other.languages.all(language => @languages.has(language))
+}
+
 // Why a captain wasn't offered a party.
 pub type Reason =
   | too_few_seats(seats: Int)

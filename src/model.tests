@@ -85,8 +85,8 @@ pub data Sailing { who: Who, party: Waiting, minute: Int }
 
 pub data Logged { minute: Int, day: Int, event: Event, by: By? }
 
-// Something that counts towards a day's totals. These are kept apart from the log, which is what the
-// server adds up.
+// Something that counts towards a day's totals. These are kept apart from the log, which is what
+// the server adds up.
 pub type Deed = arrived | left | carried(Who, people: Int) | declined(Who) | skipped(Text)
 pub data Counted { day: Int, party: Int, deed: Deed }
 
@@ -102,8 +102,8 @@ pub data Model {
   counted: List<Counted> = [],
 }
 
-// Minute 0 is a quarter to midnight in Aswan on 1 March, which is day 0. The clocks go forward as day
-// 60 begins.
+// Minute 0 is a quarter to midnight in Aswan on 1 March, which is day 0. The clocks go forward as
+// day 60 begins.
 pub fn Model.day(self) -> Int {
   since_midnight = 23 * 60 + 45 + @minute
   (since_midnight + if since_midnight >= 60 * 1440 { 60 } else { 0 }) / 1440
@@ -206,8 +206,8 @@ pub fn Model.apply(edit self, step: Step) -> Bool {
   true
 }
 
-// The same, for a step that was chosen when the dock was as `seen`. It's refused if the captain or the
-// party that it's about has changed since.
+// The same, for a step that was chosen when the dock was as `seen`. It's refused if the captain or
+// the party that it's about has changed since.
 pub fn Model.apply_late(edit self, seen: Model, step: Step) -> Bool {
   match step {
     :join(_, _) | :arrive(_) | :pause(_) => @apply(step)

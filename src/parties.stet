@@ -41,13 +41,21 @@ export mutation update(
       and keeps_name_apart(old db, db, tx, :needs_changed(number, result.needs))
   }
 
+  // Unless the party needs something else, its offer and its declines stand.
+  claim if succeeds {
+    identical(db.dock, old db.dock) or every party in old db.dock.parties {
+      party.number != number or not party.needs.is_same_as(result.needs)
+    }
+  }
+
   access.check_steward(user)
   saved = PartyDetails {
     needs: db.dock.waiting_party(number).needs,
     guests: access.guests(db, user, number) else panic("a steward sees every party's name"),
   }
 
-  edited = details.over(saved)
+  var edited = details.over(saved)
+  if edited.needs.is_same_as(saved.needs) { edited.needs = saved.needs }
 
   // Correcting only a name mustn't take the offer out of a captain's hands.
   if edited.needs != saved.needs {

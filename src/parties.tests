@@ -1,3 +1,4 @@
+import test_tabs
 import server/scenarios { TestClient, anonymous }
 import ./board { ShownParty }
 import ./captains { Language, Trip }
@@ -45,6 +46,29 @@ test "new needs start the offer again, but a new name doesn't" with scenarios {
       and e.code == "changed_elsewhere"
     _ = samira.send(Server.parties.update(number, Edit.of(renamed, party_of(5))))
     expect holders() == ["Nour"] and names_in_line() == ["Omar", "Nour"]
+  })
+}
+
+test "unticking a language and ticking it again isn't a change of needs" with scenarios, test_tabs {
+  play(() => {
+    ((omar, _), (nour, _)) = (lined_up(listing_for("Omar")), lined_up(listing_for("Nour")))
+    samira = steward()
+    _ = samira.send(Server.parties.add(party_of(2, [:english, :french])))
+    omar.send(Server.line.decline(standing(omar)))
+    (desk, as_offered) = (samira.open_tab("/"), standing(nour).value)
+    desk.click("Manage party 1")
+    desk.click("Correct the details")
+    for _ in 0..2 { desk.click("English") }
+    desk.type("Name (optional)", "Dupont")
+    desk.click("Save")
+    expect waiting(samira)[0].guests?.name == "Dupont" and not desk.is_visible("Correct party 1")
+    expect standing(nour).value == as_offered and waiting(samira)[0].declined_by == ["Omar"]
+
+    desk.click("Manage party 1")
+    desk.click("Correct the details")
+    desk.click("French")
+    desk.click("Save")
+    expect standing(nour).value != as_offered and waiting(samira)[0].declined_by.is_empty()
   })
 }
 
