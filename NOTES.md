@@ -40,7 +40,7 @@ The brief is silent on these. Each has the answer that the app gives today.
 - A steward can list a captain who has no phone, and act for them.
 - No two boats are listed under one name, so that a boat can't get two places by being listed twice.
 - A captain whose account is disabled, or is given another role, is taken out of the fleet and the line. So a steward never has a boat in the line under their own account.
-- A party's name and note are dropped when it leaves or its trip ends. The logbook has only its number and needs.
+- A party's name and note are dropped when it leaves or its trip ends. The logbook has only its number and needs. They can stay in the server's files for up to two days more.
 - The logbook's days and times are Aswan's, whatever a device is set to.
 - In a day's totals, a trip counts on the day that it was accepted, unless it was called off. A captain counts as skipped once for each party that was offered to someone behind them.
 - The languages and the trips are fixed lists, and a boat or a party has 1 to 99 people.

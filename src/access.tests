@@ -58,6 +58,26 @@ test "a party's name and note reach no captain who wasn't offered it, and no vis
   })
 }
 
+test "a corrected name doesn't reach a captain who has declined the party" with scenarios {
+  set_time_limit(5m)
+  two_worlds.run(play, worlds => {
+    ((omar, _), (nour, _)) = (lined_up(listing_for("Omar")), lined_up(listing_for("Nour")))
+    admin = signed_in("admin")
+    number = admin.send(Server.parties.add(party_of(2)))
+    omar.send(Server.line.decline(standing(omar)))
+    named =
+      ["Tanaka", "Okafor"].map(name => PartyDetails { ..party_of(2), guests: Guests { name } })
+    _ = worlds.secretly_either(
+      owner: admin,
+      outsiders: [omar, anonymous()],
+      () => admin.post_call(Server.parties.update(number, Edit.of(party_of(2), named[0]))),
+      () => admin.post_call(Server.parties.update(number, Edit.of(party_of(2), named[1]))),
+    )
+
+    nour.send(Server.line.accept(standing(nour)))
+  })
+}
+
 // List what a lower role may use after `except`, so that a route that's added later is refused too.
 const only_for_admins = """
   /_calls/people/* except /_calls/people/list /_calls/people/invite /_calls/people/withdraw

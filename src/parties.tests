@@ -1,5 +1,5 @@
 import test_tabs
-import server/scenarios { TestClient, anonymous }
+import server/scenarios { TestClient, anonymous, checkpoint, count_files_containing, wait }
 import ./board { ShownParty }
 import ./captains { Language, Trip }
 import ./fleet { listing_for, steward }
@@ -106,5 +106,26 @@ test "a captain can't enter, change or remove a party" with scenarios {
     expect omar.send(Server.parties.add(party_of(2))) fails e and e.kind is :forbidden
     expect omar.send(Server.parties.update(number, change)) fails e and e.kind is :forbidden
     expect omar.send(Server.parties.remove(number)) fails e and e.kind is :forbidden
+  })
+}
+
+// The store keeps a mutation's reply for a day, in case it's sent again, and takes up to another to
+// erase what has been removed.
+test "a party's name is never logged or mailed, and is off the disk two days after it has gone"
+    with scenarios {
+  play(() => {
+    ((omar, _), samira, since) = (lined_up(listing_for("Omar")), steward(), checkpoint())
+    number = samira.send(Server.parties.add(party_of(2)))
+    correction = Server.parties.update(number, Edit.of(party_of(2), party_of(3)))
+    _ = samira.send(correction)
+    expect samira.send(correction) fails _
+    expect omar.send(correction) fails _
+    omar.send(Server.line.accept(standing(omar)))
+    expect count_files_containing("Dubois") > 0
+
+    omar.send(Server.line.come_back(standing(omar)))
+    wait(48h)
+    expect count_files_containing("Dubois") == 0 and count_files_containing("wheelchair") == 0
+    expect since.places_reached("Dubois").is_empty()
   })
 }
