@@ -20,7 +20,7 @@ import ./tally { Tally }
 data Cast { desk: TestClient, phones: List<TestClient>, ids: List<Text>, signed_in_at: Int = 0 }
 
 fn Cast.new() -> Cast {
-  move_clock(12h + 45m)  // to where the model's time begins
+  move_clock(12h + 55m)  // to where the model's time begins
   captains = Who.all.map(who => listed(listing_of(who)))
   Cast {
     desk: signed_in("admin"),
@@ -129,7 +129,7 @@ fn Cast.entries(self, day: Int, captain_id: Text?) -> List<ShownEntry> {
 fn Cast.check_entries(self, model: Model, day: Int) {
   (entries, logged) = (@entries(day, none), model.log.filter(it => it.day == day))
   expect entries.map(entry => copy entry.event) == logged.map(it => copy it.event)
-  start = time.parse("2027-03-01T21:45:00Z") else panic("that's a time")
+  start = time.parse("2027-03-01T21:55:00Z") else panic("that's a time")
   for nth, entry in entries {
     expect (entry.at - start).ms() / 60_000 == logged[nth].minute
     expect entry.steward

@@ -102,10 +102,10 @@ pub data Model {
   counted: List<Counted> = [],
 }
 
-// Minute 0 is a quarter to midnight in Aswan on 1 March, which is day 0. The clocks go forward as
+// Minute 0 is five to midnight in Aswan on 1 March, which is day 0. The clocks go forward as
 // day 60 begins.
 pub fn Model.day(self) -> Int {
-  since_midnight = 23 * 60 + 45 + @minute
+  since_midnight = 23 * 60 + 55 + @minute
   (since_midnight + if since_midnight >= 60 * 1440 { 60 } else { 0 }) / 1440
 }
 
