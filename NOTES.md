@@ -13,14 +13,14 @@ The brief is silent on these. Each has the answer that the app gives today.
 ### Taking turns
 1. A party is offered to the first captain in the line who fits it, isn't answering another party, and hasn't already declined it.
 2. A captain fits if the boat has room for the whole party, the captain offers their trip, and they share a language. A party that names no language suits any captain.
-3. A captain who is skipped keeps their place.
+3. A captain who is skipped keeps their place. A place is only lost by accepting, declining or going ashore, and nothing that a steward does to a party moves a captain.
 4. A captain who declines goes to the back.
 5. A captain who joins, or comes back from a trip, goes to the back.
 6. A party is offered to one captain at a time.
 7. No captain holds two offers at once.
 8. No captain has two places, or a place while they're out on a trip.
 9. No party waits while a free captain could take it, and the party that came first is served first.
-10. Every offer says why each captain ahead was skipped.
+10. Every offer says why each captain ahead was skipped, with every reason that's true and no other.
 11. Nobody changes a boat's listing while it's in the line or on a trip, so nobody can dodge a party that way.
 12. The logbook is never rewritten.
 

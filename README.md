@@ -14,32 +14,42 @@ A captain has to keep the page open to hear of an offer, since there are no push
 
 ## What's proved and what's tested
 
-`stet prove` proves these of the dock's own moves, for any line and any parties:
-- A party is offered to the first captain who fits, hasn't declined it and isn't answering another. Earlier parties are served first.
-- Making offers, or entering, correcting or removing a party, never changes the line. So a skipped captain keeps their place.
-- An offer lists each captain who was ahead, with a reason. The function that works out the reasons never gives a false one.
-- A captain who joins, declines or comes back ends up last, and everyone else stays in order.
-- A party has one offer at most, and so has a captain. Nobody has two places, or a place while they're out.
+`stet prove` proves these of every change that the server can save, whoever makes it:
+- A party is offered to the first captain who fits, hasn't declined it and isn't answering another. Earlier parties are served first, and none is left waiting while a free captain could take it.
+- An offer lists each captain who was ahead, with every reason that was true when it was made, and no other.
+- A captain only loses their place by accepting or declining their own offer, or by going ashore, and the logbook says which. Entering, correcting or removing a party moves nobody. So a skipped captain keeps their place.
+- A captain who declines ends up last, and can't be rid of an offer and keep their place unless its party leaves or needs something else.
+- Nobody enters the line ahead of someone who is already in it, unless a steward gives them back the place that they sailed from in the last 15 minutes.
+- A party has one offer at most, and so has a captain. A party that has sailed isn't also waiting, or on a second boat. Nobody has two places, or a place while they're out.
+- A listing doesn't change while its boat is in the line or out.
+- Only a steward can move another captain or change another's listing. Only a steward can enter, correct or remove a party, or have those who declined it asked again.
+- The logbook is never rewritten, and every change at the dock adds to it. It has each offer with the reasons that were saved, and no offer that wasn't made.
 
-That each button and mutation makes the right move is only tested. But these are proved of every mutation:
-- No party is left waiting while a free captain could take it.
-- Nobody enters the line ahead of someone who is already in it, unless a steward gives them back the place that they sailed from.
-- Only a steward can move another captain, change another's listing, or add a party or change its needs.
+It also proves these:
+- Each of the dock's moves is refused just when it should be, and otherwise does exactly its job to the line, the parties and the trips. A trip holds the party that was offered and the place that was given up, and calling it off gives that place back.
+- The board's reply has the whole line in order, and each party and trip with its saved reasons. For a party with no offer, it has the true reasons of every captain in the line.
+- A party's name and note make no difference to the board's reply, except for a steward and for the captain who is offered or is carrying the party. Nor do they to the refusal that anyone but a steward gets for a correction. No other query or mutation opens them, entering or correcting a party doesn't copy them into another table, and their row is removed once the party has gone.
 
-It's also proved that the only function that can read a party's name and note gives them just to stewards, and to the captain who is offered or is carrying the party. That no reply gives them away otherwise is tested.
+**Where the proofs stop.**
+- They end at the reply. The page, and how it words a reason, are only tested.
+- A steward may take any captain out of the line, so the proofs allow a change that does that, logs it and leaves the parties alone. That each button and mutation makes the right move, and accepts a fair request, is only tested.
+- The logbook's other entries, the times and stewards' names on them, reading it back and its totals are only tested. So is the forecast in the New party form.
+- They trust Stet's store, and its word for who is calling and in what role. They say nothing of timing, or of a call that panics, which saves nothing.
+- They're about this build's changes. In data that another release saved, a start only checks the rules about double places and offers, listings and names that should have gone.
 
-These are checked as each change is saved, and aren't proved: the logbook is never rewritten, every change at the dock adds to it, a listing doesn't change while its boat is in the line or out, only a steward writes a party's name, and the name is dropped once the party has gone.
+One rule is checked as each change is saved, and isn't proved: only a steward can set someone else's account name.
 
-Everything else is only tested, including the whole page, the accounts, and the logbook's wording and totals. `stet test` plays scenes with several people at once, stale screens, lost replies and crashes, and compares the server with a plain model on generated days. `stet test --scripts` also runs the built server with 300 boats.
+Everything else is only tested, including the accounts, who sees an email address, refusing a move from a stale screen, and erasing a name from the disk. `stet test` plays scenes with several people at once, stale screens, lost replies and crashes. It plays generated days against a plain model, in which captains and a steward act and time passes, and compares the board, the reasons, the trips, the logbook and its totals. It also sends three steps at once, and expects the result of some order of them. `stet test --scripts` runs the built server with 300 boats.
 
 ## Finding your way
 
 | Where | What |
 |-|-|
 | src/fit.stet, src/dock.stet and its parts | Who fits, the line and the offers, with their claims. Start here |
-| src/state.stet, src/dock_rules.stet | What's saved, and the rules that every change has to pass |
-| src/access.stet | Who may see and do what |
+| src/state.stet, src/dock_rules.stet, src/logbook_rules.stet | What's saved, and the rules that every change has to pass |
+| src/access.stet, src/privacy.stet | Who may see and do what, and the proof that names stay private |
 | src/board, line, parties, fleet, logbook and people.stet | What the page calls |
+| src/model.tests, src/days.tests | A plain model of the dock, and the days and races that are played against it |
 | site/src/ | The page, which starts in app.stet |
 | site/catalogs/ar.json | The Arabic. `stet build` lists any sentence that it lacks |
 
