@@ -18,7 +18,7 @@ A captain has to keep the page open to hear of an offer, since there are no push
 - A party is offered to the first captain who fits, hasn't declined it and isn't answering another. Earlier parties are served first, and none is left waiting while a free captain could take it.
 - An offer lists each captain who was ahead, with every reason that was true when it was made, and no other.
 - A captain only loses their place by accepting or declining their own offer, or by going ashore, and the logbook says which. Entering, correcting or removing a party moves nobody. So a skipped captain keeps their place.
-- A captain who declines ends up last, and can't be rid of an offer and keep their place unless its party leaves or needs something else.
+- A captain who declines ends up last. No captain can be rid of an offer and keep their place unless its party leaves or needs something else.
 - Nobody enters the line ahead of someone who is already in it, unless a steward gives them back the place that they sailed from in the last 15 minutes.
 - A party has one offer at most, and so has a captain. A party that has sailed isn't also waiting, or on a second boat. Nobody has two places, or a place while they're out.
 - A listing doesn't change while its boat is in the line or out.
