@@ -1,7 +1,8 @@
 // Scenes run the real main on a simulated network, disk and clock.
 import calls { Seen }
+import test_tabs { css }
 import server/scenarios { TestClient, wait }
-import ./account { joined }  // so that stet eval has it
+import ./account { joined, signed_in }  // `joined` is for stet eval.
 import ./captains { Language, Listing, Trip }
 import ./dock { Standing }
 import ./fleet { steward }
@@ -68,4 +69,33 @@ fn boat(
 
 fn first_offer(viewer: TestClient) -> Seen<Standing> {
   Seen.of(waiting(viewer)[0].offer?.standing else panic("there's no offer"))
+}
+
+// An address's path, each parameter but the language, and its fragment.
+fn parts_of(address: Str) -> (Text, List<Text>, Text?) {
+  (location, fragment) = address.cut('#')
+  (path, query) = location.cut('?')
+  parameters = (query else "").split('&').list().map(it => Text(it))
+  (
+    path,
+    parameters.filter(it => it != "" and not it.starts_with("lang=")),
+    fragment.map(it => Text(it)),
+  )
+}
+
+// A screen's address may hold a mailed code, a day, a captain or a page of entries.
+test "changing the language changes nothing else, on any screen" with scenarios, test_tabs {
+  play(() => {
+    path = each("/", "/fleet", "/people", "/account", "/logbook", "/reset", "/forgot-password")
+    address: Text = "{path}{each("", "?day=2027-02-01&captain=a&before=b")}{each("", "#a-code")}"
+    tab = signed_in("admin").open_tab(address)
+    in_english = tab.texts(css("main"))
+    for (label, direction) in [("العربية", "rtl"), ("English", "ltr")] {
+      tab.click(label)
+      expect tab.attribute(css("html"), "dir") == direction
+      expect parts_of(tab.address()) == parts_of(address)
+    }
+
+    expect tab.texts(css("main")) == in_english
+  })
 }
