@@ -72,10 +72,16 @@ view Brand() {
 // Each language is named in its own script, for someone who can't read the other.
 view LanguageSwitch() {
   if locale.language().starts_with("ar") {
-    <a class="button ghost language" href="?lang=en" lang="en">"English"</a>
+    <a class="button ghost language" href={this_screen_in("en")} lang="en">"English"</a>
   } else {
-    <a class="button ghost language" href="?lang=ar" lang="ar">"العربية"</a>
+    <a class="button ghost language" href={this_screen_in("ar")} lang="ar">"العربية"</a>
   }
+}
+
+// The query may hold the logbook's day, and the fragment an invitation's code.
+fn this_screen_in(language: Str) -> Href {
+  address = router.with_current_query("?lang={language}")
+  if router.fragment().is_empty() { address } else { "{address}#{router.fragment()}" }
 }
 
 view Navigation(me: Me) {
