@@ -80,6 +80,21 @@ test "a boat can't be listed twice, however its name is spelled" with scenarios 
   })
 }
 
+fn boat_named(boat_name: Str) -> Listing { Listing { ..listing_for("Idris"), boat_name } }
+
+test "nor can one whose name is typed another way in Arabic" with scenarios {
+  play(() => {
+    samira = steward()
+    _ = samira.send(Server.fleet.add(boat_named("أمل النيل")))
+
+    // Text that's pasted from a message often ends with an invisible direction mark.
+    twin = boat_named(
+      each("أمل النيل\u{200f}", "أمل\u{a0}النيل", "امل النيل", "أمـل النيل", "أَمل النيل")
+    )
+    expect samira.send(Server.fleet.add(twin)) fails e and e.message.contains("already listed")
+  })
+}
+
 test "a captain changes only their own listing, and a steward has none" with scenarios {
   play(() => {
     ((omar, omar_id), (nour, _)) = (listed(listing_for("Omar")), listed(listing_for("Nour")))
