@@ -80,7 +80,7 @@ test "a boat can't be listed twice, however its name is spelled" with scenarios 
   })
 }
 
-fn boat_named(boat_name: Str) -> Listing { Listing { ..listing_for("Idris"), boat_name } }
+pub fn boat_named(boat_name: Str) -> Listing { Listing { ..listing_for("Idris"), boat_name } }
 
 test "nor can one whose name is typed another way in Arabic" with scenarios {
   play(() => {
