@@ -46,8 +46,26 @@ pub data Listing {
 // All of a listing is public, and all of it is for its captain to set.
 pub Listing is Json
 
-// Two boats have the same name if this is the same for both.
-pub fn Listing.boat_key(self) -> Text { unicode.name_key(@boat_name).replace(" ", "") }
+// Two boats have the same name if this is the same for both. It leaves out case, spaces, accents
+// and vowel marks, and `nfkd` makes a mark of the hamza on a letter.
+pub fn Listing.boat_key(self) -> Text {
+  var key = ""
+  for char in unicode.words(unicode.nfkd(unicode.name_key(@boat_name))).join("").chars {
+    if unicode.mark_category(char) is not none or unicode.is_default_ignorable(char) { continue }
+    match char {
+      'ـ' => {}            // This only stretches a word.
+      'ة' => key.add("ه")  // In Egypt, these two and the next are written with or without dots.
+      'ى' | 'ی' => key.add("ي")
+      else => if unicode.digit_value(char) is some(digit) {
+        key.add("{digit}")
+      } else {
+        key.push_char(char)
+      }
+    }
+  }
+
+  key
+}
 
 // `id` is the id of their account, if they have one. A steward acts for a captain who doesn't.
 pub data Captain { id: Text, listing: Listing }

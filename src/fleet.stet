@@ -69,8 +69,8 @@ fn check_ashore(dock: Dock, captain_id: Str) {
 }
 
 fn save(edit db: State, captain: Captain) {
-  namesake = db.captains.find(it => it.boat_name, captain.listing.boat_key())
-  if namesake is some((id, _)) and id != captain.id {
+  namesakes = db.captains.all_with_key(it => it.boat_name, captain.listing.boat_key()).keys()
+  if namesakes.any(id => id != captain.id) {
     fail calls.invalid(
       "A boat with that name is already listed. If it's another boat, add a word to tell them apart.",
       field: "boat_name",

@@ -18,12 +18,12 @@ import ./roles { Role }
 pub type UserName = Text
   where not it.is_blank() and it.char_count() <= 100, "Enter a name of up to 100 characters."
 
+// The names are kept apart by a rule, and not by `add_unique`. With that, the server wouldn't start
+// if an earlier release had told two names apart and this one doesn't.
 pub data CaptainIndexes { boat_name: store.Index<Text> }
 
 pub CaptainIndexes is store.Indexes<Text, Captain> {
-  fn add_keys(edit self, _id: Text, captain: Captain) {
-    @boat_name.add_unique(captain.listing.boat_key())
-  }
+  fn add_keys(edit self, _id: Text, captain: Captain) { @boat_name.add(captain.listing.boat_key()) }
 }
 
 pub data EntryIndexes { called_off: store.Index<Int> }
@@ -93,6 +93,13 @@ pub State is saved_state.Stored {
       is_steward or only_own_listing,
     )
     proved require kept_listings
+
+    has_own_name = captains.all_new_values(
+      before.captains,
+      captain => captain.listing.boat_key(),
+      key => captains.count_by(it => it.boat_name, key) == 1,
+    )
+    tx.guard_rule("no two boats are listed under one name", has_own_name)
 
     kept_places = tx.keeps_rule(
       "only a steward can move another captain",

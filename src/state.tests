@@ -60,6 +60,12 @@ test "only its captain or a steward can change a listing" {
   expect broken_by("mal", db => db.captains.put("mal", captain("mal"))) == rule
 }
 
+test "no two boats are listed under one name" {
+  twin = Captain { ..captain("omar"), id: each("idris", "new") }
+  expect broken_by("samira", db => db.captains.put(twin.id, twin))
+    == "no two boats are listed under one name"
+}
+
 test "only a steward can move another captain" {
   rule = "only a steward can move another captain"
   expect broken_by(each("bakri", "samira"), db => db.dock.leave("bakri")) is none
