@@ -1,7 +1,10 @@
+import tasks
 import test_tabs { css }
-import server/scenarios { TestClient }
+import server/scenarios { TestClient, wait }
+import ./account { signed_in }
 import ./captains { Language, Trip }
 import ./main { play }
+import ./people
 import ./people { invited }
 
 // A captain's boat is named after them, unless a test needs otherwise.
@@ -106,5 +109,24 @@ test "a captain changes only their own listing, and a steward has none" with sce
 
     expect omar.send(Server.fleet.update(omar_id, change)).seats == 2
     expect omar.send(Server.fleet.update(omar_id, change)) fails e and e.code == "changed_elsewhere"
+  })
+}
+
+// The server learns who is calling from a request's headers, and its body may come much later.
+test "a captain who is made a steward while their listing is on its way gets no boat"
+    with scenarios {
+  play(() => {
+    ((omar, omar_id), admin) = (invited("Omar"), signed_in("admin"))
+    replies = tasks.map_index(2, i => {
+      if i == 0 {
+        return omar.with_slow_body(4s).post_call(Server.fleet.add_mine(listing_for("Omar")))
+      }
+
+      wait(2s)
+      admin.post_call(Server.people.set_role(omar_id, :steward))
+    })
+
+    expect admin.send(Server.fleet.list()).is_empty()
+    expect replies.map(reply => reply.status()) == [403, 200]
   })
 }
