@@ -94,6 +94,12 @@ pub State is saved_state.Stored {
     )
     proved require kept_listings
 
+    only_captains = captains.all_changes(before.captains, (id, was, listed) => {
+      was is not none or listed is none or may_have_boat(tx, id)
+    }) and tx.members.new_roles().all(it => not captains.has(it.id) or may_have_boat(tx, it.id))
+
+    tx.guard_rule("only a captain's account has a boat", only_captains)
+
     has_own_name = captains.all_new_values(
       before.captains,
       captain => captain.listing.boat_key(),
@@ -189,6 +195,12 @@ pub State is saved_state.Stored {
     are_current = guests.all().keys().all(number => dock.has_party(number))
     checks.guard_rule("a party's name isn't kept once it has gone", are_current)
   }
+}
+
+// A captain who has no phone has no account either.
+fn may_have_boat(tx: saved_state.Tx, id: Str) -> Bool {
+  member = tx.members.get(id) else return true
+  member.role == Role.captain.rank()
 }
 
 fn forget_past_guests(edit db: State) {

@@ -60,6 +60,24 @@ test "only its captain or a steward can change a listing" {
   expect broken_by("mal", db => db.captains.put("mal", captain("mal"))) == rule
 }
 
+test "only a captain's account has a boat" {
+  var tx = saved_state.fake_tx("samira", noon, Role.steward.rank())
+  id = members.add_account(edit tx, "ann@example.com", members.no_password(), database).id
+  var with_boat = State {}
+  with_boat.captains.put(id, captain(id))
+
+  // Either the boat is new or the role is. A new account is a newcomer's.
+  role = Role.all.get(each(0..=4))
+  if role is some(given) {
+    members.set_role(edit tx, id, given.rank(), members.allowed_by_app(), database)
+  }
+
+  before = if role is none { State {} } else { copy with_boat }
+  saved_state.run_rules(before, with_boat, edit tx)
+  expect tx.broken_rule.map(it => Text("{it.reason}"))
+    == if role is some(:captain) { none } else { some(Text("only a captain's account has a boat")) }
+}
+
 test "no two boats are listed under one name" {
   twin = Captain { ..captain("omar"), id: each("idris", "new") }
   expect broken_by("samira", db => db.captains.put(twin.id, twin))
