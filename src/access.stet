@@ -1,7 +1,7 @@
 // Who may see and do what. Queries and mutations ask these functions, and don't test the user
 // themselves. An export that's only for stewards may take `Staff` instead.
 import calls
-import server/backend { User }
+import server/backend { Tx, User }
 import server/private_rows
 import ./captains { Captain }
 import ./guests { Guests }
@@ -24,8 +24,17 @@ pub fn check_steward(user: User) {
 // A steward can't have a boat, since they decide what each party is said to need.
 pub fn check_may_own_boat(user: User) {
   check_let_in(user)
-  if not is_captain(user) { fail calls.forbidden("Only a captain can have a boat.") }
+  if not is_captain(user) { fail not_a_captain() }
 }
+
+// `user` has the role from when the request began. Stet refuses a change if that has since been
+// lowered, but not if it has been raised.
+pub fn check_may_list_boat(user: User, tx: Tx) {
+  check_may_own_boat(user)
+  if tx.members.get(user.id)?.role != Role.captain.rank() { fail not_a_captain() }
+}
+
+fn not_a_captain() -> calls.CallError { calls.forbidden("Only a captain can have a boat.") }
 
 // Returns the captain, if the user is that captain or is a steward, who may act for any.
 pub fn captain(db: State, user: User, id: Str) -> Captain {

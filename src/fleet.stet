@@ -25,8 +25,8 @@ export query mine(user: User, db: State) -> ListedCaptain? {
   db.captains.get(user.id).map(captain => shown(db.dock, captain))
 }
 
-export mutation add_mine(user: User, edit db: State, listing: Listing) {
-  access.check_may_own_boat(user)
+export mutation add_mine(user: User, edit db: State, edit tx: Tx, listing: Listing) {
+  access.check_may_list_boat(user, tx)
   if db.captains.has(user.id) { fail calls.invalid("You've already listed your boat.") }
   save(edit db, Captain { id: user.id, listing })
 }
