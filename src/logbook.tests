@@ -2,7 +2,7 @@ import calls { Edit }
 import test_tabs { css }
 import server/scenarios { anonymous, wait }
 import ./account { joined, signed_in }
-import ./fleet { listing_for, steward }
+import ./fleet { listed, listing_for, steward }
 import ./line { lined_up, standing }
 import ./main { play }
 import ./parties { party_of }
@@ -48,6 +48,16 @@ test "the logbook tells the day's story, and says when a steward acted" with sce
     expect tab.texts(css(".entries .skips li")) == ["Omar: only 4 seats", "Omar: only 4 seats"]
     expect tab.texts(css(".entries time"))[0] == "11:00 AM"  // It's 09:00 in UTC.
     expect not tab.received_text().contains("Dubois")
+  })
+}
+
+test "a captain can look up which steward changed their listing" with scenarios {
+  play(() => {
+    (omar, omar_id) = listed(listing_for("Omar"))
+    smaller = Edit.of(listing_for("Omar"), listing_for("Omar", seats: 2))
+    _ = steward().send(Server.fleet.update(omar_id, smaller))
+    expect omar.send(Server.logbook.entries(none, omar_id, none)).entries.first()?.steward
+      == "Samira"
   })
 }
 
