@@ -3,7 +3,7 @@ import json { Json }
 import time
 import tzdata
 import ../share/aswan
-import ./captains { Captain }
+import ./captains { Captain, Listing }
 import ./dock { Skip }
 import ./fit { Needs }
 
@@ -27,6 +27,8 @@ pub type Event =
   | accepted(captain: Named, party: Int, people: Int)
   | declined(captain: Named, party: Int)
   | called_off(captain: Named, party: Int)
+  | listed(captain: Named, listing: Listing)
+  | unlisted(captain: Named)
 
 pub Event is Json
 
@@ -38,6 +40,7 @@ pub fn Event.captain(self) -> Named? {
     :joined(captain) | :went_ashore(captain) | :came_back(captain) => captain
     :offered(captain, _, _, _) | :accepted(captain, _, _) => captain
     :declined(captain, _) | :called_off(captain, _) => captain
+    :listed(captain, _) | :unlisted(captain) => captain
     :arrived(_, _) | :needs_changed(_, _) | :asked_again(_) | :party_left(_) => none
   }
 }

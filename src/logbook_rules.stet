@@ -36,6 +36,24 @@ pub spec fn logs_no_false_offer(before: State, after: State) -> Bool {
   }
 }
 
+// A listing decides who is skipped, so the logbook has each one as it was saved.
+pub spec fn logs_each_listing(before: State, after: State) -> Bool {
+  every id: Text {
+    identical(before.captains.row(id), after.captains.row(id)) or any key: Key {
+      added(before, after, key) is some(event) and reports_listing(event, after, id)
+    }
+  }
+}
+
+spec fn reports_listing(event: Event, after: State, captain_id: Text) -> Bool {
+  match event {
+    :listed(captain, listing) =>
+      captain.id == captain_id and after.captains.row(captain_id)?.listing == listing
+    :unlisted(captain) => captain.id == captain_id and after.captains.row(captain_id) is none
+    else => false
+  }
+}
+
 // Whoever loses their place can look up whether they accepted, declined or were sent ashore.
 pub spec fn logs_each_lost_place(before: State, after: State) -> Bool {
   every place in before.dock.line {

@@ -182,6 +182,7 @@ pub State is saved_state.Stored {
       proved require logbook_rules.logs_each_offer(before, after)
       proved require logbook_rules.logs_no_false_offer(before, after)
       proved require logbook_rules.logs_each_lost_place(before, after)
+      proved require logbook_rules.logs_each_listing(before, after)
     }
   }
 

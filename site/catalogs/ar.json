@@ -44,9 +44,11 @@
   "site/src/entry_list.Say.declined: {name} declined party {party}, and went to the back": "رفض {name} المجموعة {party} ورجع إلى آخر الدور",
   "site/src/entry_list.Say.entered_by: Entered by {steward}": "بواسطة {steward}",
   "site/src/entry_list.Say.joined: {name} joined the line": "دخل {name} الدور",
+  "site/src/entry_list.Say.listed: The listing of {name} was saved": "حُفظت بيانات مركب {name}",
   "site/src/entry_list.Say.needs_changed: The needs of party {party} were corrected": "صُحّحت طلبات المجموعة {party}",
   "site/src/entry_list.Say.offered: Party {party} was offered to {name}": "عُرضت المجموعة {party} على {name}",
   "site/src/entry_list.Say.party_left: Party {party} left without a boat": "غادرت المجموعة {party} دون مركب",
+  "site/src/entry_list.Say.unlisted: {name} was removed from the fleet": "حُذف مركب {name} من المراكب",
   "site/src/entry_list.Say.went_ashore: {name} went ashore": "خرج {name} إلى البر",
   "site/src/fleet_screen.Say.line_up: Put {name} in the line": "إدخال {name} في الدور",
   "site/src/fleet_screen.Say.manage: Manage {boat}": "إدارة {boat}",

@@ -5,6 +5,7 @@ import messages { translate }
 import ../../share/aswan
 import ../../src/events { Event }
 import ../../src/logbook { ShownEntry }
+import ./line_list { ListingFacts }
 import ./party_parts { NeedsLine, SkipList }
 
 table Say                            | text: Literal? {
@@ -19,6 +20,8 @@ table Say                            | text: Literal? {
   accepted(name: Text, party: Int)   | `{name} accepted party {party}`
   declined(name: Text, party: Int)   | `{name} declined party {party}, and went to the back`
   called_off(name: Text, party: Int) | `Party {party} never sailed, so {name} got their place back`
+  listed(name: Text)                 | `The listing of {name} was saved`
+  unlisted(name: Text)               | `{name} was removed from the fleet`
   entered_by(steward: Text)          | `Entered by {steward}`
 }
 
@@ -48,6 +51,10 @@ view EntryRow(entry: ShownEntry) {
           <NeedsLine needs={needs}/>
           <SkipList title={translate("Skipped for this party")} skipped={skipped}/>
         }
+        :listed(_, listing) => {
+          <p><bdi class="muted">{listing.boat_name}</bdi></p>
+          <ListingFacts listing={listing}/>
+        }
         else => {}
       }
     </div>
@@ -67,15 +74,17 @@ fn sentence(event: Event) -> Text {
     :accepted(captain, party, _) => say(:accepted(captain.name, party))
     :declined(captain, party) => say(:declined(captain.name, party))
     :called_off(captain, party) => say(:called_off(captain.name, party))
+    :listed(captain, _) => say(:listed(captain.name))
+    :unlisted(captain) => say(:unlisted(captain.name))
   }
 }
 
 fn icon(event: Event) -> icons.Drawing {
   match event {
     :joined(_) | :came_back(_) => icons.anchor
-    :went_ashore(_) | :party_left(_) => icons.footprints
+    :went_ashore(_) | :party_left(_) | :unlisted(_) => icons.footprints
     :arrived(_, _) => icons.users
-    :needs_changed(_, _) => icons.pencil
+    :needs_changed(_, _) | :listed(_, _) => icons.pencil
     :asked_again(_) | :called_off(_, _) => icons.undo_2
     :offered(_, _, _, _) => icons.bell
     :accepted(_, _, _) => icons.sailboat

@@ -5,6 +5,7 @@ import messages { translate }
 import widgets/dialog
 import widgets/relative_time { RelativeTime }
 import ../../src/board { ShownPlace }
+import ../../src/captains { Listing }
 import ../../src/line
 import ./words
 
@@ -50,14 +51,18 @@ view PlaceRow(place: ShownPlace, is_mine: Bool, is_steward: Bool) {
         }
         <RelativeTime at={place.since} is_past={true}/>
       </p>
-      <p class="facts">
-        <span><Icon name={icons.users}/>{words.seats(@listing.seats)}</span>
-        <span><Icon name={icons.messages_square}/>{words.languages(@listing.languages)}</span>
-      </p>
-      <p class="facts"><span><Icon name={icons.map_pin}/>{words.trips(@listing.trips)}</span></p>
+      <ListingFacts listing={@listing}/>
     </div>
     if is_steward { <TakeOutButton place={place}/> }
   </li>
+}
+
+pub view ListingFacts(listing: Listing) {
+  <p class="facts">
+    <span><Icon name={icons.users}/>{words.seats(listing.seats)}</span>
+    <span><Icon name={icons.messages_square}/>{words.languages(listing.languages)}</span>
+  </p>
+  <p class="facts"><span><Icon name={icons.map_pin}/>{words.trips(listing.trips)}</span></p>
 }
 
 view TakeOutButton(place: ShownPlace) {
