@@ -41,6 +41,7 @@ The brief is silent on these. Each has the answer that the app gives today.
 - No two boats are listed under one name, so that a boat can't get two places by being listed twice. Names count as one if they differ only in case, spaces, accents, vowel marks, a hamza on a letter, ة and ه, ى and ي, the script of a digit, or characters that can't be seen. Two such boats that an earlier release listed go on working, but one has to be renamed before either listing can be edited.
 - A captain whose account is disabled, or is given another role, is taken out of the fleet and the line. So a steward never has a boat in the line under their own account.
 - A party's name and note are dropped when it leaves or its trip ends. The logbook has only its number and needs. They can stay in the server's files for up to two days more.
+- The logbook has each listing as it was saved, and each boat that's removed from the fleet. A captain who did nothing else that day isn't in its totals.
 - The logbook's days and times are Aswan's, whatever a device is set to.
 - In a day's totals, a trip counts on the day that it was accepted, unless it was called off. A captain counts as skipped once for each party that was offered to someone behind them.
 - The languages and the trips are fixed lists, and a boat or a party has 1 to 99 people.

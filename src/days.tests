@@ -173,7 +173,7 @@ fn opening() -> List<Step> {
 fn play_day(steps: [Step]) {
   play(() => {
     var cast = Cast(), board = cast.board()
-    var model = Model { ids: cast.ids }
+    var model = Model(cast.ids)
     for count, step in opening() + steps {
       if step is not :pause(_) {
         expect cast.send(cast.meddler(step), board, step) fails e and e.kind is :forbidden
@@ -226,7 +226,7 @@ test "the server agrees with the model on a day that fills several pages of the 
 fn race(steps: [Step], racers: [Step]) {
   play(() => {
     cast = Cast()
-    var seen = Model { ids: cast.ids }
+    var seen = Model(cast.ids)
     for step in opening() + steps {
       if seen.apply(step) { cast.send(cast.actor(step), cast.board(), step) }
     }

@@ -4,7 +4,9 @@ import server/backend { Staff, Tx, User }
 import ./access
 import ./captains { Captain, Listing }
 import ./dock { Dock, Whereabouts }
+import ./events { Named }
 import ./line
+import ./logbook { record }
 import ./state { State }
 
 pub data ListedCaptain { key id: Text, listing: Listing, whereabouts: Whereabouts }
@@ -28,37 +30,43 @@ export query mine(user: User, db: State) -> ListedCaptain? {
 export mutation add_mine(user: User, edit db: State, edit tx: Tx, listing: Listing) {
   access.check_may_list_boat(user, tx)
   if db.captains.has(user.id) { fail calls.invalid("You've already listed your boat.") }
-  save(edit db, Captain { id: user.id, listing })
+  save(edit db, edit tx, Captain { id: user.id, listing })
 }
 
 // Lists a captain who has no phone, and returns their id.
 export mutation add(_: Staff, edit db: State, edit tx: Tx, listing: Listing) -> Text {
   id = tx.new_id()
   if db.captains.has(id) { panic("a new id isn't in use") }
-  save(edit db, Captain { id, listing })
+  save(edit db, edit tx, Captain { id, listing })
   id
 }
 
-export mutation update(user: User, edit db: State, id: Text, listing: Edit<Listing>) -> Listing {
+export mutation update(
+  user: User,
+  edit db: State,
+  edit tx: Tx,
+  id: Text,
+  listing: Edit<Listing>,
+) -> Listing {
   captain = access.captain(db, user, id)
   check_ashore(db.dock, id)
   edited = listing.over(captain.listing)
-  save(edit db, Captain { ..captain, listing: edited })
+  save(edit db, edit tx, Captain { ..captain, listing: edited })
   edited
 }
 
-export mutation remove(_: Staff, edit db: State, seen: Seen<ListedCaptain>) {
+export mutation remove(_: Staff, edit db: State, edit tx: Tx, seen: Seen<ListedCaptain>) {
   captain = db.captains.get(seen.value.id) else return
   seen.check_unchanged(shown(db.dock, captain))
   check_ashore(db.dock, captain.id)
-  db.captains.remove(captain.id)
+  unlist(edit db, edit tx, captain)
 }
 
 // For someone who is no longer a captain, so that no party is left waiting for their answer.
 pub fn strike_off(edit db: State, edit tx: Tx, captain_id: Str) {
   captain = db.captains.get(captain_id) else return
   line.send_ashore(edit db, edit tx, captain)
-  db.captains.remove(captain_id)
+  unlist(edit db, edit tx, captain)
 }
 
 // Otherwise a captain could dodge a party by changing their listing, and keep their place.
@@ -68,7 +76,7 @@ fn check_ashore(dock: Dock, captain_id: Str) {
   }
 }
 
-fn save(edit db: State, captain: Captain) {
+fn save(edit db: State, edit tx: Tx, captain: Captain) {
   namesakes = db.captains.all_with_key(it => it.boat_name, captain.listing.boat_key()).keys()
   if namesakes.any(id => id != captain.id) {
     fail calls.invalid(
@@ -78,4 +86,10 @@ fn save(edit db: State, captain: Captain) {
   }
 
   db.captains.put(captain.id, captain)
+  record(edit db, edit tx, :listed(Named(captain), captain.listing))
+}
+
+fn unlist(edit db: State, edit tx: Tx, captain: Captain) {
+  db.captains.remove(captain.id)
+  record(edit db, edit tx, :unlisted(Named(captain)))
 }

@@ -27,7 +27,9 @@ test "the logbook tells the day's story, and says when a steward acted" with sce
 
     tab = omar.open_tab("/logbook")
     expect tab.texts(css(".entries .names")).reversed() == [
+      "The listing of Omar was saved",
       "Omar joined the line",
+      "The listing of Nour was saved",
       "Nour joined the line",
       "Party 1 arrived Entered by Samira",
       "Party 1 was offered to Nour",
@@ -44,6 +46,7 @@ test "the logbook tells the day's story, and says when a steward acted" with sce
       "Party 3 arrived Entered by Samira",
       "Party 3 left without a boat Entered by Samira",
       "Nour went ashore Entered by Admin",
+      "Nour was removed from the fleet Entered by Admin",
     ]
     expect tab.texts(css(".entries .skips li")) == ["Omar: only 4 seats", "Omar: only 4 seats"]
     expect tab.texts(css(".entries time"))[0] == "11:00 AM"  // It's 09:00 in UTC.
@@ -51,13 +54,22 @@ test "the logbook tells the day's story, and says when a steward acted" with sce
   })
 }
 
-test "a captain can look up which steward changed their listing" with scenarios {
+test "a captain can look up which steward changed their listing" with scenarios, test_tabs {
   play(() => {
     (omar, omar_id) = listed(listing_for("Omar"))
     smaller = Edit.of(listing_for("Omar"), listing_for("Omar", seats: 2))
     _ = steward().send(Server.fleet.update(omar_id, smaller))
     expect omar.send(Server.logbook.entries(none, omar_id, none)).entries.first()?.steward
       == "Samira"
+
+    phone = omar.open_tab("/logbook?captain={omar_id}")
+    expect phone.texts(css(".entries li:first-child .details p")) == [
+      "The listing of Omar was saved Entered by Samira",
+      "Omar's Star",
+      "2 seats Arabic, English",
+      "One-hour sail, Sunset sail",
+    ]
+    expect phone.is_visible("No captain was at the dock.")
   })
 }
 
@@ -105,10 +117,11 @@ test "a captain can look up why they were skipped" with scenarios, test_tabs {
     phone = omar.open_tab("/")
     phone.click("Was I skipped today?")
     expect phone.is_visible("What happened to Omar")
-    expect phone.texts(css(".sentence")) == ["Party 1 was offered to Nour", "Omar joined the line"]
+    expect phone.texts(css(".sentence"))
+      == ["Party 1 was offered to Nour", "Omar joined the line", "The listing of Omar was saved"]
     expect phone.texts(css(".skips li")) == ["Omar: only 4 seats"]
     phone.click("Show everyone")
-    expect phone.count(css(".sentence")) == 5
+    expect phone.count(css(".sentence")) == 7
   })
 }
 
@@ -126,7 +139,7 @@ test "a day ends at midnight in Aswan, and a trip can be called off across it"
     expect tab.texts(css("#day")) == ["Tuesday, March 2, 2027"] and not tab.is_visible("Day after")
     expect tab.texts(css(".stats dd")) == ["0", "0", "0", "1"]
     tab.click("Day before")
-    expect tab.texts(css(".stats dd")) == ["1", "0", "0", "0"] and tab.count(css(".sentence")) == 4
+    expect tab.texts(css(".stats dd")) == ["1", "0", "0", "0"] and tab.count(css(".sentence")) == 5
     tab.click("Day before")
     expect tab.is_visible("Nothing was logged.") and tab.is_visible("No captain was at the dock.")
     tab.visit("/logbook?day=9999-12-31")

@@ -102,6 +102,16 @@ pub data Model {
   counted: List<Counted> = [],
 }
 
+// A day begins with each captain listing their own boat.
+pub fn Model.new(ids: List<Text>) -> Model {
+  var model = Model { ids }
+  for who in Who.all {
+    model.write(By.captain, :listed(model.named(who), listing_of(who)))
+  }
+
+  model
+}
+
 // Minute 0 is five to midnight in Aswan on 1 March, which is day 0. The clocks go forward as
 // day 60 begins.
 pub fn Model.day(self) -> Int {

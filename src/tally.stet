@@ -27,6 +27,7 @@ pub data DayTotals {
 pub fn add_up(events: [Event], called_off: [Int]) -> DayTotals {
   var tallies = Map<Text, Tally>(), skips = Set<(Text, Int)>()
   for event in events {
+    if event is :listed(_, _) | :unlisted(_) { continue }  // They needn't have come to the dock.
     if event.captain() is some(captain) { _ = tally_of(edit tallies, captain) }
     match event {
       :accepted(captain, party, people) if not called_off.has(party) => {
