@@ -1,6 +1,7 @@
 #!/usr/bin/env python3
 # Runs the built server with far more boats than one dock has: 300 in the line, 30 parties that
-# nobody fits, and 300 trips. Then it kills the server, and checks that the board comes back.
+# nobody fits, and 300 trips. Then it kills the server, and checks that the board comes back. Last,
+# it fills the day's logbook with more than one request could hold in memory, and reads it.
 import http.cookiejar, json, os, subprocess, time, urllib.request, uuid
 
 URL = os.environ["URL"]
@@ -28,37 +29,57 @@ def start():
     raise SystemExit("the server didn't start")
 
 
+def party_of(people):
+    return {"guests": {}, "needs": {"people": people, "trip": "sunset"}}
+
+
 def add_party(people):
-    call("parties/add", details={"guests": {}, "needs": {"people": people, "trip": "sunset"}})
+    return call("parties/add", details=party_of(people))
+
+
+def captain_name(number):
+    return f"Captain {number} ".ljust(60, "𞸀")  # as many bytes as a name can have
 
 
 def work_a_day():
     # Only every tenth boat has room for the parties that sail.
     for number in range(BOATS):
-        listing = {"captain_name": f"Captain {number}", "boat_name": f"Boat {number}",
+        listing = {"captain_name": captain_name(number), "boat_name": f"Boat {number}",
                    "seats": 12 if number % 10 == 9 else 4, "languages": ["arabic"], "trips": ["sunset"]}
         call("line/join", captain_id=call("fleet/add", listing=listing))
     for trip in range(300):
         add_party(10)
         offer = call("board/show")["parties"][0]["offer"]
-        assert offer["captain_name"] == f"Captain {(trip * 10 + 9) % BOATS}", offer
+        assert offer["captain_name"] == captain_name((trip * 10 + 9) % BOATS), offer
         call("line/accept", seen=offer["standing"])
         call("line/come_back", seen=call("board/show")["voyages"][0]["standing"])
     for _ in range(30):
         add_party(50)
 
 
+# Each correction makes a new offer, which skips the 270 small boats.
+def fill_the_logbook():
+    for party in call("board/show")["parties"]:
+        call("parties/remove", number=party["number"])
+    number = add_party(10)
+    for count in range(3000):
+        change = {"was": party_of(10 + count % 2), "now": party_of(11 - count % 2)}
+        call("parties/update", number=number, details=change)
+
+
 server = start()
 try:
     work_a_day()
     board = call("board/show")
-    small_boats = [f"Captain {number}" for number in range(BOATS) if number % 10 != 9]
+    small_boats = [captain_name(number) for number in range(BOATS) if number % 10 != 9]
     assert [place["listing"]["captain_name"] for place in board["line"][:270]] == small_boats
     assert [len(party["skipped"]) for party in board["parties"]] == [BOATS] * 30
     server.kill()
     server.wait()
     server = start()
     assert call("board/show") == board
+    fill_the_logbook()
+    call("logbook/summary")
 finally:
     server.kill()
     server.wait()
