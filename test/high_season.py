@@ -2,7 +2,7 @@
 # Runs the built server with far more boats than one dock has: 300 in the line, 30 parties that
 # nobody fits, and 300 trips. Then it kills the server, and checks that the board comes back. Last,
 # it fills the day's logbook with more than one request could hold in memory, and reads it.
-import http.cookiejar, json, os, subprocess, time, urllib.request, uuid
+import datetime, http.cookiejar, json, os, subprocess, time, urllib.request, uuid
 
 URL = os.environ["URL"]
 BOATS = 300
@@ -67,6 +67,22 @@ def fill_the_logbook():
         call("parties/update", number=number, details=change)
 
 
+# Makes each query that a steward's screens do. The script may run past midnight in Aswan.
+def read_everything():
+    for query in ["account/me", "board/show", "fleet/list", "line/my_standing", "people/list"]:
+        call(query)
+    call("parties/forecast", needs=party_of(10)["needs"])
+    today = datetime.date.fromisoformat(call("logbook/summary")["today"])
+    days = [str(today - datetime.timedelta(days=1)), str(today)]
+    totals = [call("logbook/summary", day=day)["totals"] for day in days]
+    sums = [sum(day[figure] for day in totals) for figure in ["parties", "trips", "passengers"]]
+    assert sums == [331, 300, 3000], sums
+    for captain_id in [None, call("fleet/list")[0]["id"]]:
+        pages = [call("logbook/entries", day=day, captain_id=captain_id) for day in days]
+        assert max(len(page["entries"]) for page in pages) > 0
+    assert call("logbook/entries", captain_id="nobody")["entries"] == []
+
+
 server = start()
 try:
     work_a_day()
@@ -79,7 +95,7 @@ try:
     server = start()
     assert call("board/show") == board
     fill_the_logbook()
-    call("logbook/summary")
+    read_everything()
 finally:
     server.kill()
     server.wait()
