@@ -83,18 +83,11 @@ export query summary(user: User, db: State, now: Now, day: time.Date?) -> DaySum
   access.check_let_in(user)
   today = day_in_aswan(now)
   chosen = day else today
-  happened = db.logbook.all().under(chosen).map(row => row.value().event)
-  DaySummary { day: chosen, today, totals: tally.add_up(happened, called_off(db, happened)) }
-}
-
-// This goes by an index, since a trip may be called off just after midnight.
-fn called_off(db: State, happened: [Event]) -> List<Int> {
-  var parties = List<Int>()
-  for event in happened {
-    if event is :accepted(_, party, _) and db.logbook.count_by(it => it.called_off, party) > 0 {
-      parties.push(party)
-    }
+  var counter = tally.Counter()
+  for row in db.logbook.all().under(chosen) {
+    // This goes by an index, since a trip may be called off just after midnight.
+    counter.add(row.value().event, party => db.logbook.count_by(it => it.called_off, party) > 0)
   }
 
-  parties
+  DaySummary { day: chosen, today, totals: counter.totals() }
 }

@@ -23,37 +23,48 @@ pub data DayTotals {
   captains: List<Tally>,
 }
 
-// A trip counts on the day that it was accepted, unless its party is among `called_off`.
-pub fn add_up(events: [Event], called_off: [Int]) -> DayTotals {
-  var tallies = Map<Text, Tally>(), skips = Set<(Text, Int)>()
-  for event in events {
-    if event is :listed(_, _) | :unlisted(_) { continue }  // They needn't have come to the dock.
-    if event.captain() is some(captain) { _ = tally_of(edit tallies, captain) }
-    match event {
-      :accepted(captain, party, people) if not called_off.has(party) => {
-        edit tally = tally_of(edit tallies, captain)
-        tally.trips += 1
-        tally.passengers += people
-      }
-      :declined(captain, _) => tally_of(edit tallies, captain).declined += 1
-      :offered(_, party, _, skipped) => for skip in skipped {
-        if not skips.add((skip.captain_id, party)) { continue }
-        tally_of(edit tallies, Named { id: skip.captain_id, name: skip.captain_name }).skipped += 1
-      }
-      else => {}
-    }
-  }
+// This is given a day's events one at a time, since they may not all fit in memory.
+pub type Counter {
+  tallies: Map<Text, Tally> = Map(),
+  skips: Set<(Text, Int)> = Set(),
+  parties: Int = 0,
+  left_without_boat: Int = 0,
+}
 
-  captains = tallies.values()
+pub fn Counter.new() -> Counter { Counter {} }
+
+// A trip counts on the day that it was accepted, unless it was called off.
+pub fn Counter.add(edit self, event: Event, was_called_off: fn(Int) -> Bool) {
+  if event is :listed(_, _) | :unlisted(_) { return }  // They needn't have come to the dock.
+  if event.captain() is some(captain) { _ = @tally_of(captain) }
+  match event {
+    :arrived(_, _) => @parties += 1
+    :party_left(_) | :called_off(_, _) => @left_without_boat += 1
+    :accepted(captain, party, people) if not was_called_off(party) => {
+      edit tally = @tally_of(captain)
+      tally.trips += 1
+      tally.passengers += people
+    }
+    :declined(captain, _) => @tally_of(captain).declined += 1
+    :offered(_, party, _, skipped) => for skip in skipped {
+      if not @skips.add((skip.captain_id, party)) { continue }
+      @tally_of(Named { id: skip.captain_id, name: skip.captain_name }).skipped += 1
+    }
+    else => {}
+  }
+}
+
+pub fn Counter.totals(self) -> DayTotals {
+  captains = @tallies.values()
   DayTotals {
-    parties: events.count(event => event is :arrived(_, _)),
+    parties: @parties,
     trips: captains.sum(tally => tally.trips),
     passengers: captains.sum(tally => tally.passengers),
-    left_without_boat: events.count(event => event is :party_left(_) | :called_off(_, _)),
+    left_without_boat: @left_without_boat,
     captains,
   }
 }
 
-fn tally_of(edit tallies: Map<Text, Tally>, captain: Named) -> edit Tally {
-  tallies.get_or_insert(captain.id, Tally { captain_id: captain.id, name: captain.name })
+fn Counter.tally_of(edit self, captain: Named) -> edit Tally {
+  @tallies.get_or_insert(captain.id, Tally { captain_id: captain.id, name: captain.name })
 }
