@@ -164,3 +164,20 @@ test "a long day is read a page at a time, with nothing missed" with scenarios, 
     expect tab.texts(css(".stats dd"))[0] == "42"
   })
 }
+
+// ## How much one captain can write
+
+test "a captain can't join and leave without end" with scenarios {
+  set_time_limit(2m)
+  play(() => {
+    (omar, omar_id) = listed(listing_for("Omar"))
+    expect for_a_thousand_rounds(() => {
+      omar.send(Server.line.join(omar_id))
+      omar.send(Server.line.leave(standing(omar)))
+    }) fails _
+  })
+}
+
+fn for_a_thousand_rounds<E>(round: fn() fails E) {
+  for _ in 0..1000 { round() }
+}
