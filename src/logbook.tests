@@ -1,11 +1,12 @@
-import calls { Edit }
+import calls { Edit, Seen }
 import test_tabs { css }
-import server/scenarios { anonymous, wait }
+import server/scenarios { TestClient, anonymous, wait }
 import ./account { joined, signed_in }
+import ./dock { Standing }
 import ./fleet { listed, listing_for, steward }
 import ./line { lined_up, standing }
 import ./main { play }
-import ./parties { party_of }
+import ./parties { party_of, waiting }
 import ./people
 
 test "the logbook tells the day's story, and says when a steward acted" with scenarios, test_tabs {
@@ -180,4 +181,46 @@ test "a captain can't join and leave without end" with scenarios {
 
 fn for_a_thousand_rounds<E>(round: fn() fails E) {
   for _ in 0..1000 { round() }
+}
+
+// Between them, these have every move that a captain can repeat.
+type Habit = dithering | relisting | declining | sailing
+
+// Makes the captain's next move. A steward enters a party when one is needed.
+fn Habit.move(self, captain: TestClient, steward: TestClient) {
+  mine = captain.send(Server.fleet.mine()) else panic("they have a boat")
+  seen = Seen.of(Standing { captain_id: mine.id, whereabouts: mine.whereabouts })
+  match (self, mine.whereabouts) {
+    (:relisting, _) =>
+      _ = captain.send(Server.fleet.update(mine.id, Edit.of(mine.listing, mine.listing)))
+    (_, :ashore) => captain.send(Server.line.join(mine.id))
+    (:dithering, _) => captain.send(Server.line.leave(seen))
+    (_, :in_line(_)) => {
+      for party in waiting(steward) { steward.send(Server.parties.remove(party.number)) }
+      _ = steward.send(Server.parties.add(party_of(2)))
+      @move(captain, steward)
+    }
+    (:declining, _) => captain.send(Server.line.decline(seen))
+    (_, :offered(_)) => captain.send(Server.line.accept(seen))
+    (_, :sailing(_)) => captain.send(Server.line.come_back(seen))
+  }
+}
+
+// A very busy captain might sail 24 times and decline 300 parties, which is 372 moves.
+test "a captain can make 500 moves a day, of whatever kind, and no more" with scenarios {
+  set_time_limit(5m)
+  play(() => {
+    ((omar, omar_id), samira) = (listed(listing_for("Omar")), steward())
+    habit = Habit.all[each(0..4)]
+    for _ in 1..500 { habit.move(omar, samira) }  // Listing the boat was the first.
+    expect habit.move(omar, samira) fails e
+      and e.message == "That's too many moves for one day. Ask a steward to act for you."
+
+    // It holds up nobody else, and ends at midnight.
+    _ = listed(listing_for("Nour"))
+    samira.send(Server.line.leave(standing(signed_in("Omar"))))
+    samira.send(Server.line.join(omar_id))
+    wait(13h)
+    omar.send(Server.line.leave(standing(omar)))
+  })
 }
