@@ -37,6 +37,7 @@ The brief is silent on these. Each has the answer that the app gives today.
 - If a party leaves, or its needs change, its offer is withdrawn and the captain keeps their place. The same languages in another order aren't a change.
 - A captain who leaves the line gives up their place, and any offer that they hold.
 - A party that nobody fits waits, and doesn't hold up those behind it. A party is never split between boats, so a steward enters a large group as several.
+- A captain can make 500 moves in a day, counting each time that they save their listing. After that a steward has to act for them until midnight. This keeps one account from filling the disk.
 - A steward can list a captain who has no phone, and act for them.
 - No two boats are listed under one name, so that a boat can't get two places by being listed twice. Names count as one if they differ only in case, spaces, accents, vowel marks, a hamza on a letter, ة and ه, ى and ي, the script of a digit, or characters that can't be seen. Two such boats that an earlier release listed go on working, but one has to be renamed before either listing can be edited.
 - A captain whose account is disabled, or is given another role, is taken out of the fleet and the line. So a steward never has a boat in the line under their own account.

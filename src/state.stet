@@ -8,11 +8,13 @@ import server/store
 import ./captains { Captain }
 import ./dock { Dock }
 import ./dock_rules
-import ./events { Entry }
+import ./events { Entry, day_in_aswan }
 import ./guests { Guests }
 import ./logbook
 import ./logbook_rules
 import ./roles { Role }
+
+const max_daily_moves = 500
 
 // A form shows the message that follows each `where`.
 pub type UserName = Text
@@ -26,11 +28,14 @@ pub CaptainIndexes is store.Indexes<Text, Captain> {
   fn add_keys(edit self, _id: Text, captain: Captain) { @boat_name.add(captain.listing.boat_key()) }
 }
 
-pub data EntryIndexes { called_off: store.Index<Int> }
+// `own_moves` has what each captain did for themselves on each day.
+pub data EntryIndexes { called_off: store.Index<Int>, own_moves: store.Index<(time.Date, Text)> }
 
 pub EntryIndexes is store.Indexes<(time.Date, Text), Entry> {
-  fn add_keys(edit self, _key: (time.Date, Text), entry: Entry) {
+  fn add_keys(edit self, key: (time.Date, Text), entry: Entry) {
     if entry.event is :called_off(_, party) { @called_off.add(party) }
+    if entry.steward is not none or entry.event is :offered(_, _, _, _) { return }
+    if entry.event.captain() is some(captain) { @own_moves.add((key.0, captain.id)) }
   }
 }
 
@@ -171,6 +176,16 @@ pub State is saved_state.Stored {
     tx.guard_rule(
       "every change at the dock is logged",
       is_logged or dock_rules.is_unchanged(before.dock, dock),
+    )
+
+    // The logbook is never trimmed, so without this one captain could fill the disk.
+    is_within_limit = is_steward
+      or not is_logged
+      or entries.count_by(it => it.own_moves, (day_in_aswan(tx.now), tx.user_id)) <= max_daily_moves
+    tx.guard_rule(
+      "a captain makes only so many moves in a day",
+      is_within_limit,
+      message: "That's too many moves for one day. Ask a steward to act for you.",
     )
 
     // These are proved, and never run. The `if` lets off the tests that break a rule on purpose.

@@ -283,6 +283,7 @@
   "text: That was the same as your earlier try, so it's been saved only once.": "هذا مثل محاولتك السابقة، فحُفظ مرة واحدة.",
   "text: That wasn't saved, because the server can't be reached. Please try again.": "لم يُحفظ ذلك لتعذّر الاتصال بالخادم. حاول مرة أخرى.",
   "text: That wasn't saved, because this has changed since you opened it. Please check it and try again.": "لم يُحفظ ذلك لأنه تغيّر منذ فتحته. راجعه وحاول مرة أخرى.",
+  "text: That's too many moves for one day. Ask a steward to act for you.": "هذه حركات كثيرة ليوم واحد. اطلب من المشرف أن ينوب عنك.",
   "text: The captain should speak one of these (optional)": "يجب أن يتحدث الريّس إحدى هذه اللغات (اختياري)",
   "text: The change that this page was checking on was saved after all.": "تبيّن أن التغيير قد حُفظ.",
   "text: The first boat that fits is asked": "يُسأل أول مركب مناسب",
