@@ -3,7 +3,8 @@ import calls { Seen }
 import server/backend { Tx, User }
 import ./access
 import ./captains { Captain }
-import ./dock { Standing }
+import ./dock { Dock, Party, Standing }
+import ./dock_rules
 import ./events { Named }
 import ./logbook { record }
 import ./state { State }
@@ -15,29 +16,63 @@ export query my_standing(user: User?, db: State) -> Standing? by anyone {
 }
 
 export mutation join(user: User, edit db: State, edit tx: Tx, captain_id: Text) {
+  claim if succeeds {
+    db.dock.line.last() is some(last)
+      and last.captain.id == captain_id
+      and db.dock.line == old db.dock.line + [last]
+  }
+
   captain = access.captain(db, user, captain_id)
   db.dock.join(captain, tx.now)
   record(edit db, edit tx, :joined(Named(captain)))
 }
 
 export mutation leave(user: User, edit db: State, edit tx: Tx, seen: Seen<Standing>) {
+  claim if succeeds {
+    moves_as_seen(old db.dock, db.dock, seen.value)
+      and not db.dock.is_in_line(seen.value.captain_id)
+      and not db.dock.is_sailing(seen.value.captain_id)
+  }
+
   captain = captain_as_seen(db, user, seen)
   send_ashore(edit db, edit tx, captain)
 }
 
 export mutation accept(user: User, edit db: State, edit tx: Tx, seen: Seen<Standing>) {
+  claim if succeeds {
+    moves_as_seen(old db.dock, db.dock, seen.value)
+      and any voyage in db.dock.voyages { holds_offer(seen.value, voyage.party) }
+  }
+
   captain = captain_as_seen(db, user, seen)
   party = db.dock.accept(captain.id, tx.now)
   record(edit db, edit tx, :accepted(Named(captain), party.number, party.needs.people))
 }
 
 export mutation decline(user: User, edit db: State, edit tx: Tx, seen: Seen<Standing>) {
+  claim if succeeds {
+    moves_as_seen(old db.dock, db.dock, seen.value)
+      and has_new_last_place(old db.dock, db.dock, seen.value.captain_id)
+      and any i, was in old db.dock.parties {
+        holds_offer(seen.value, was)
+          and db.dock.parties.get(i) is some(party)
+          and party.number == was.number
+          and party.declined_by.has(seen.value.captain_id)
+      }
+  }
+
   captain = captain_as_seen(db, user, seen)
   party = db.dock.decline(captain.id, tx.now)
   record(edit db, edit tx, :declined(Named(captain), party.number))
 }
 
 export mutation come_back(user: User, edit db: State, edit tx: Tx, seen: Seen<Standing>) {
+  claim if succeeds {
+    moves_as_seen(old db.dock, db.dock, seen.value)
+      and (old db.dock).is_sailing(seen.value.captain_id)
+      and has_new_last_place(old db.dock, db.dock, seen.value.captain_id)
+  }
+
   captain = captain_as_seen(db, user, seen)
   db.dock.come_back(captain.id, tx.now)
   record(edit db, edit tx, :came_back(Named(captain)))
@@ -46,6 +81,12 @@ export mutation come_back(user: User, edit db: State, edit tx: Tx, seen: Seen<St
 // A captain can't do this themselves, or they could accept a party and call it off, in place of
 // declining it.
 export mutation call_off(user: User, edit db: State, edit tx: Tx, seen: Seen<Standing>) {
+  claim if succeeds {
+    moves_as_seen(old db.dock, db.dock, seen.value) and any voyage in old db.dock.voyages {
+      voyage.place.captain.id == seen.value.captain_id and db.dock.line.has(voyage.place)
+    }
+  }
+
   access.check_steward(user)
   captain = captain_as_seen(db, user, seen)
   party = db.dock.call_off(captain.id, tx.now)
@@ -67,4 +108,22 @@ fn captain_as_seen(db: State, user: User, seen: Seen<Standing>) -> Captain {
     message: "Things have moved on since you saw this, so nothing was done. Check the board.",
   )
   captain
+}
+
+// ## What the claims mean
+
+// The captain stood where the screen showed them, and nobody else has moved.
+spec fn moves_as_seen(before: Dock, after: Dock, seen: Standing) -> Bool {
+  before.standing_of(seen.captain_id) == seen
+    and dock_rules.moves_only(before, after, seen.captain_id)
+}
+
+spec fn holds_offer(seen: Standing, party: Party) -> Bool {
+  party.offer is some(offer)
+    and offer.captain_id == seen.captain_id
+    and seen.whereabouts == :offered(offer.id)
+}
+
+spec fn has_new_last_place(before: Dock, after: Dock, captain_id: Str) -> Bool {
+  after.line.last() is some(last) and last.captain.id == captain_id and not before.line.has(last)
 }

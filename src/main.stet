@@ -15,6 +15,8 @@ import server/saved_state
 import server/saved_state_disk
 import ./access
 import ./board
+import ./dock
+import ./line
 import ./parties
 import ./people
 import ./privacy
@@ -26,6 +28,10 @@ claim never uses private_rows.read_as except [access.guests]
 
 // src/privacy.stet proves that these two give nothing away, so add a proof there for any other.
 claim never uses access.guests except [board.show, parties.update]
+
+// The rules let a steward's change send any captain ashore. Only these can, so no other mutation
+// or job costs a captain their place that way.
+claim never uses dock.Dock.leave except [line.leave, people.set_role, people.set_disabled]
 
 fn main() {
   system.private_file_modes()  // so that this machine's other users can't read what it saves
