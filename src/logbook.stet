@@ -37,6 +37,12 @@ pub fn record_offers(edit db: State, edit tx: Tx, before: Dock) {
     }
   }
 
+  claim every key: Key {
+    if (old db).logbook.row(key) is none and db.logbook.row(key) is some(entry) {
+      entry.at == tx.now and entry.steward is none
+    }
+  }
+
   for party in copy db.dock.parties {
     offer = party.offer else continue
     if before.parties.any(earlier => earlier.offer?.id == offer.id) { continue }

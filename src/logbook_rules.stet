@@ -54,6 +54,30 @@ spec fn reports_listing(event: Event, after: State, captain_id: Text) -> Bool {
   }
 }
 
+// Each new entry has the change's time. Apart from offers, which nobody chooses, it also has the
+// name of the steward who made the change, if one did.
+pub spec fn signs_each_entry(before: State, after: State, now: Moment, steward: Text?) -> Bool {
+  every key: Key {
+    if before.logbook.row(key) is none and after.logbook.row(key) is some(entry) {
+      entry.at == now
+        and entry.steward == if entry.event is :offered(_, _, _, _) { none } else { steward }
+    }
+  }
+}
+
+// Only a trip that the logbook shows as called off gives a captain an earlier place. Anyone else
+// who enters the line, such as a captain who comes back, is behind all who were in it.
+pub spec fn logs_each_earlier_place(before: State, after: State) -> Bool {
+  every place in after.dock.line {
+    before.dock.line.has(place)
+      or (every other in before.dock.line { other.turn < place.turn })
+      or any key: Key {
+        added(before, after, key) is some(:called_off(captain, _))
+          and captain.id == place.captain.id
+      }
+  }
+}
+
 // Whoever loses their place can look up whether they accepted, declined or were sent ashore.
 pub spec fn logs_each_lost_place(before: State, after: State) -> Bool {
   every place in before.dock.line {

@@ -197,7 +197,9 @@ pub State is saved_state.Stored {
       proved require logbook_rules.logs_each_offer(before, after)
       proved require logbook_rules.logs_no_false_offer(before, after)
       proved require logbook_rules.logs_each_lost_place(before, after)
+      proved require logbook_rules.logs_each_earlier_place(before, after)
       proved require logbook_rules.logs_each_listing(before, after)
+      proved require logbook_rules.signs_each_entry(before, after, tx.now, if is_steward { before.names.row(tx.user_id) } else { none })
     }
   }
 
