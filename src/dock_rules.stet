@@ -64,7 +64,7 @@ pub fn keeps_offers(before: Dock, after: Dock) -> Bool {
   before.parties.all(was => {
     was.offer is none
       or after.parties.all(
-        it => it.number != was.number or it.needs != was.needs or it.offer == was.offer
+        it => it.number != was.number or not it.needs.is_same_as(was.needs) or it.offer == was.offer
       )
       or after.line.all(
         place => place.captain.id != was.offer?.captain_id or not before.line.has(place)

@@ -87,7 +87,9 @@ pub State is saved_state.Stored {
     is_steward = tx.role >= Role.steward.rank()
 
     only_own_name = names.all_changes(before.names, (member_id, _, _) => member_id == tx.user_id)
-    tx.guard_rule("only a steward can set someone else's name", only_own_name or is_steward)
+    kept_names =
+      tx.keeps_rule("only a steward can set someone else's name", only_own_name or is_steward)
+    proved require kept_names
 
     only_own_listing = captains.all_changes(before.captains, (id, _, _) => {
       id == tx.user_id and tx.role == Role.captain.rank()
@@ -199,7 +201,12 @@ pub State is saved_state.Stored {
       proved require logbook_rules.logs_each_lost_place(before, after)
       proved require logbook_rules.logs_each_earlier_place(before, after)
       proved require logbook_rules.logs_each_listing(before, after)
-      proved require logbook_rules.signs_each_entry(before, after, tx.now, if is_steward { before.names.row(tx.user_id) } else { none })
+      proved require logbook_rules.signs_each_entry(
+        before,
+        after,
+        tx.now,
+        if is_steward { before.names.row(tx.user_id) } else { none },
+      )
     }
   }
 

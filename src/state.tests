@@ -6,7 +6,7 @@ import ./fleet { listing_for }
 const noon = Moment.epoch()
 const day = time.date(noon)
 const an_entry = Entry { at: noon, event: :party_left(9), steward: none }
-const a_pair = Needs { people: 2, trip: :sunset }
+const a_pair = Needs { people: 2, trip: :sunset, languages: [:arabic, :english] }
 
 fn captain(id: Str, seats: Int = 8) -> Captain {
   Captain { id, listing: listing_for(id, seats: seats) }
@@ -124,6 +124,8 @@ test "a captain who declines goes to the back, and nowhere else" {
 test "an offer isn't withdrawn from a party that still needs the same" {
   rule = "an offer stands until its captain moves or its party changes"
   expect broken_by(each("nour", "samira"), db => db.dock.change_needs(2, a_pair)) == rule
+  reordered = Needs { ..a_pair, languages: a_pair.languages.reversed() }
+  expect broken_by("samira", db => db.dock.change_needs(2, reordered)) == rule
 }
 
 type PartyChange = enter | correct | rename | remove
