@@ -1,17 +1,7 @@
 # Notes
 
 ## Open questions
-The brief is silent on these. Each has the answer that the app gives today.
-
-1. **What if a captain never answers?** Nothing happens by itself, since a flat battery shouldn't cost anyone their turn. The board shows how long the offer has been open, and a steward can answer for the captain or take them out of the line.
-2. **Does the line start afresh each morning?** No. Whoever was first at dusk is first at dawn.
-3. **What if a party walks away after a captain has accepted?** For 15 minutes, a steward can call the trip off, and the captain gets their old place back. After that it counts as a trip.
-4. **Does "everyone can see" include people with no account?** Yes. The board is public, so that it can hang on the dock and visitors can check it.
-5. **Should anything restrain a steward?** Only the logbook does. A steward can take a captain out of the line, decline for them, change their listing while they're ashore, or list a boat of their own as a captain with no phone. The alternative is to have the captain or a second steward agree.
-6. **What if a captain accepts and at once says that they're back?** It counts as a trip, they go to the back, and the party leaves the board. If it's still on the dock, a steward has to enter it again, behind any others. The alternative is a shortest trip, or a way to put the party back.
-7. **What if two captains have the same name?** That's allowed. The line and an offer show the boat too, but the list of who was skipped and the logbook's sentences don't, so two Mahmouds look alike there. The alternative is to add the boat's name, or to refuse the second.
-8. **How soon must a party's name be gone?** It leaves the board at once, and the server's files within two days. One that a steward typed and never saved stays in their browser until they sign out or come back, so that it isn't lost. The alternative is not to take names, or not to keep unsaved typing.
-9. **Is 500 moves a day enough for a captain?** The brief has no limit, but without one a single account can fill the disk. Stewards have none.
+None.
 
 ## Rules that always hold
 
@@ -37,16 +27,24 @@ The brief is silent on these. Each has the answer that the app gives today.
 | A steward | All of that for every party, and people's email addresses | Enters, corrects and removes parties. Lets newcomers in as captains, and invites or disables captains. Does for any captain what they could do themselves, and the logbook says who did it |
 | An admin | The same | The same, and gives roles |
 
+The board is public, so that it can hang on the dock and visitors can check it.
+
+Only the logbook restrains a steward. They need nobody's agreement to take a captain out of the line, decline for them, change their listing while they're ashore, or list a boat of their own as a captain with no phone.
+
 ## Other rules that people will notice
+- An offer never times out, since a flat battery shouldn't cost anyone their turn. The board shows how long it has been open, and a steward can answer for the captain or take them out of the line.
+- The line carries over the night, so whoever was first at dusk is first at dawn.
+- For 15 minutes after a captain accepts, a steward may call the trip off, and the captain gets their old place back.
+- A trip counts however soon the captain is back. They go to the back, and if the party is still on the dock, a steward has to enter it again, behind any others.
 - A captain who declines a party isn't offered it again, unless a steward asks everyone again or changes what the party needs.
 - If a party leaves, or its needs change, its offer is withdrawn and the captain keeps their place. The same languages in another order aren't a change.
 - A captain who leaves the line gives up their place, and any offer that they hold.
 - A party that nobody fits waits, and doesn't hold up those behind it. A party is never split between boats, so a steward enters a large group as several.
-- A captain can make 500 moves in a day, counting each time that they save their listing. After that a steward has to act for them until midnight.
+- A captain can make 500 moves in a day, counting each time that they save their listing. After that a steward has to act for them until midnight. Stewards have no limit.
 - A steward can list a captain who has no phone, and act for them.
 - No two boats are listed under one name, so that a boat can't get two places by being listed twice. Names count as one if they differ only in case, spaces, accents, vowel marks, a hamza on a letter, ة and ه, ى and ي, the script of a digit, or characters that can't be seen. Two such boats that an earlier release listed go on working, but one has to be renamed before either listing can be edited.
 - A captain whose account is disabled, or is given another role, is taken out of the fleet and the line. So a steward never has a boat in the line under their own account.
-- A party's name and note are dropped when it leaves or its trip ends. The logbook has only its number and needs. They can stay in the server's files for up to two days more.
+- A party's name and note are dropped when it leaves or its trip ends. The logbook has only its number and needs. They can stay in the server's files for up to two days more. What a steward typed and never saved stays in their browser until they sign out or come back to it.
 - The logbook has each listing as it was saved, and each boat that's removed from the fleet. A captain who did nothing else that day isn't in its totals.
 - The logbook's days and times are Aswan's, whatever a device is set to.
 - In a day's totals, a trip counts on the day that it was accepted, unless it was called off. A captain counts as skipped once for each party that was offered to someone behind them.
