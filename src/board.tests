@@ -1,6 +1,7 @@
 // These read the board back as people would see it.
 import test_tabs { becomes_true, css, open_tab }
 import server/scenarios
+import ./captains { Listing }
 import ./fleet { listing_for, steward }
 import ./line { lined_up, names_in_line, standing }
 import ./main { busy_afternoon, play }
@@ -290,5 +291,96 @@ test "a captain who is done for the day goes ashore, and can then change their l
     phone.click("Save")
     phone.click("Join the line")
     expect phone.is_visible("Your turn! Will you take party 3?")
+  })
+}
+
+// ## Captains with one name
+
+pub fn sailor(captain_name: Str, boat_name: Str, seats: Int) -> Listing {
+  Listing { ..listing_for(captain_name, seats: seats), boat_name }
+}
+
+// The steward lists these boats and puts them in the line.
+pub fn line_up(samira: scenarios.TestClient, listings: [Listing]) {
+  for listing in listings {
+    samira.send(Server.line.join(samira.send(Server.fleet.add(listing))))
+  }
+}
+
+fn three_mahmouds() -> List<Listing> {
+  [sailor("Mahmoud", "Lotus", 4), sailor("Mahmoud", "Ibis", 8), sailor("Mahmoud", "Amun", 10)]
+}
+
+test "three Mahmouds are told apart by their boats, even once those are renamed or removed"
+    with scenarios, test_tabs {
+  play(() => {
+    samira = steward()
+    line_up(samira, three_mahmouds())
+    desk = samira.open_tab("/")
+    desk.click("New party")
+    desk.type("How many people", "6")
+    desk.click("Sunset sail")
+    expect desk.texts(css(".forecast"))
+      == ["Mahmoud (Ibis) is the first who fits, after 1 captain who is skipped."]
+    desk.click("Find a boat")
+    desk.click("Mahmoud (Ibis) declines")
+    expect desk.is_visible("Does Mahmoud (Ibis) decline?")
+    desk.click("Yes, decline")
+
+    screen = open_tab("/", browser: "dock")
+    expect screen.texts(css(".river h1")) == ["Mahmoud (Lotus) is first in line"]
+    expect screen.texts(css(".river bdi")) == ["Mahmoud", "Mahmoud", "Mahmoud"]
+    expect screen.texts(css(".band :is(strong, small bdi)")) == ["Offered to Mahmoud", "Amun"]
+    expect screen.texts(css(".skips li")) == ["Mahmoud (Lotus): only 4 seats"]
+    expect screen.is_visible("Declined by Mahmoud (Ibis), who went to the back.")
+
+    desk.click("Mahmoud (Amun) accepts")
+    desk.click("Yes, accept")
+    desk.click("Logbook")
+    earlier = desk.texts(css(".sentence"))
+    expect earlier[..4] == [
+      "Mahmoud (Amun) accepted party 1",
+      "Party 1 was offered to Mahmoud (Amun)",
+      "Mahmoud (Ibis) declined party 1, and went to the back",
+      "Party 1 was offered to Mahmoud (Ibis)",
+    ]
+    totals: List<Text> = [
+      "Mahmoud (Amun) 1 6 0 0",
+      "Mahmoud (Lotus) 0 0 1 0",
+      "Mahmoud (Ibis) 0 0 0 1",
+    ]
+    expect desk.texts(css("#shares tbody tr")) == totals
+
+    desk.click("Board")
+    for boat in ["Lotus", "Ibis"] {
+      desk.click("Take Mahmoud ({boat}) out of the line")
+      desk.click("Take out")
+    }
+
+    desk.click("Fleet")
+    desk.click("Manage Lotus")
+    desk.click("Edit the listing")
+    desk.type("Boat's name", "Papyrus")
+    desk.click("Save")
+    desk.click("Put Mahmoud (Papyrus) in the line")
+    desk.click("Manage Ibis")
+    desk.click("Remove from the fleet")
+    desk.click("Remove")
+
+    desk.click("Logbook")
+    expect desk.texts(css(".sentence"))[..5] == [
+      "Mahmoud (Ibis) was removed from the fleet",
+      "Mahmoud (Papyrus) joined the line",
+      "The listing of Mahmoud (Papyrus) was saved",
+      "Mahmoud (Ibis) went ashore",
+      "Mahmoud (Lotus) went ashore",
+    ]
+    expect desk.texts(css(".sentence"))[5..] == earlier
+    expect desk.texts(css(".skips b")) == ["Mahmoud (Lotus)", "Mahmoud (Lotus)"]
+    expect desk.texts(css("#shares tbody tr")) == totals
+    desk.click("Mahmoud (Lotus)")
+    expect desk.is_visible("What happened to Mahmoud (Lotus)")
+    screen.reload()
+    expect screen.texts(css("#voyages .skips li")) == ["Mahmoud (Lotus): only 4 seats"]
   })
 }
