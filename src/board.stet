@@ -144,6 +144,7 @@ spec fn shows_party(shown: ShownParty, dock: Dock, party: Party) -> Bool {
       and shown.offer?.standing
         == Standing { captain_id: offer.captain_id, whereabouts: :offered(offer.id) }
       and shown.offer?.captain_name == place.captain.listing.captain_name
+      and shown.offer?.boat_name == place.captain.listing.boat_name
   }
 }
 
@@ -151,5 +152,6 @@ spec fn shows_voyage(shown: ShownVoyage, voyage: Voyage) -> Bool {
   shown.party == voyage.party.number
     and shown.needs == voyage.party.needs
     and shown.captain_name == voyage.place.captain.listing.captain_name
+    and shown.boat_name == voyage.place.captain.listing.boat_name
     and voyage.party.offer?.skipped == shown.skipped
 }

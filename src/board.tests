@@ -1,10 +1,12 @@
 // These read the board back as people would see it.
+import calls { Seen }
 import test_tabs { becomes_true, css, open_tab }
+import unicode
 import server/scenarios
 import ./captains { Listing }
 import ./fleet { listing_for, steward }
 import ./line { lined_up, names_in_line, standing }
-import ./main { busy_afternoon, play }
+import ./main { busy_afternoon, first_offer, play }
 import ./parties { holders, party_of }
 import ../site/src/offer_alert { Buzzer }
 
@@ -382,5 +384,70 @@ test "three Mahmouds are told apart by their boats, even once those are renamed 
     expect desk.is_visible("What happened to Mahmoud (Lotus)")
     screen.reload()
     expect screen.texts(css("#voyages .skips li")) == ["Mahmoud (Lotus): only 4 seats"]
+  })
+}
+
+// Each row leads to a screen, or to a question on one, in either language.
+table Tour | path: Str  | clicks: [Str] {
+  board    | "/"        | []
+  accept   | "/"        | [".answers button:first-child"]
+  decline  | "/"        | [".answers button:last-child"]
+  take_out | "/"        | ["#line li:first-child button"]
+  is_back  | "/"        | ["#voyages .row-actions > button:first-child"]
+  call_off | "/"        | ["#voyages [aria-haspopup]", "#voyages [role=menuitem]:last-child"]
+  fleet    | "/fleet"   | []
+  logbook  | "/logbook" | []
+  own_day  | "/logbook" | ["#shares tbody tr:first-child a"]
+  disable  | "/people"  | ["tr:last-child [aria-haspopup]", "tr:last-child [role=menuitem]"]
+}
+
+// Lists six Mahmouds, and has them make every kind of move. It ends with one in each state.
+fn day_of_mahmouds(samira: scenarios.TestClient) {
+  line_up(samira, three_mahmouds())
+  (horus, _) = lined_up(sailor("Mahmoud", "Horus", 12))
+  line_up(samira, [sailor("Mahmoud", "Karnak", 2)])
+  horus.send(Server.line.leave(standing(horus)))
+  gone = samira.send(Server.fleet.add(sailor("Mahmoud", "Philae", 2)))
+  for captain in samira.send(Server.fleet.list()) {
+    if captain.id == gone { samira.send(Server.fleet.remove(Seen.of(captain))) }
+  }
+
+  for round in 0..3 {
+    _ = samira.send(Server.parties.add(party_of(6)))
+    samira.send(Server.line.accept(first_offer(samira)))
+    trip = Seen.of(samira.send(Server.board.show()).voyages[0].standing)
+    if round == 0 { samira.send(Server.line.call_off(trip)) }
+    if round == 1 { samira.send(Server.line.come_back(trip)) }
+  }
+
+  _ = samira.send(Server.parties.add(party_of(2)))
+  samira.send(Server.line.decline(first_offer(samira)))
+  _ = samira.send(Server.parties.add(party_of(50)))
+}
+
+fn letters_of(text: Str) -> Text {
+  unicode.split_where(text, char => not unicode.is_letter(char)).join("")
+}
+
+// `screen` has the buttons' labels for a screen reader too.
+test "wherever a captain is named, the next word is their boat, and it's said once"
+    with scenarios, test_tabs {
+  set_time_limit(2m)
+  play(() => {
+    (samira, tour) = (steward(), Tour.all[each(0..10)])
+    day_of_mahmouds(samira)
+    desk = samira.open_tab("{tour.path}?lang={each("en", "ar")}")
+    for target in tour.clicks { desk.click(css(target)) }
+
+    // The river's small boats have only the captain's name, and an account is told by its address.
+    small_boats = desk.texts(css(".river li")).map(it => letters_of(it))
+    lines = desk.screen().lines().map(letters_of)
+    words = lines.filter(it => not small_boats.has(it) and not it.contains("examplecom")).join("")
+    mentions = words.split_text("Mahmoud").list()[1..]
+    expect not mentions.is_empty()
+    for rest in mentions {
+      boats = ["Lotus", "Ibis", "Amun", "Horus", "Karnak", "Philae"]
+      expect boats.any(boat => rest.starts_with(boat) and not rest[boat.size..].starts_with(boat))
+    }
   })
 }

@@ -14,8 +14,9 @@ import ./fit { Needs, Reason, fits, is_mismatch, mismatches }
 // `turn` is like a number from a ticket machine, so no two places ever have the same one.
 pub data Place { captain: Captain, turn: Int, since: Moment }
 
-// A captain who was passed over. Their name is kept, since the reason outlasts their listing.
-pub data Skip { captain_id: Text, captain_name: Text, reasons: List<Reason> }
+// A captain who was passed over. The names are kept, since the reason outlasts their listing.
+// `boat_name` is none only if an earlier release saved this.
+pub data Skip { captain_id: Text, captain_name: Text, reasons: List<Reason>, boat_name: Text? = none }
 
 pub Skip is Json
 

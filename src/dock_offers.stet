@@ -99,11 +99,12 @@ spec fn Dock.is_true_of(
   }
 }
 
-// The skip names the captain, and gives every reason that's true and no other. There is at least
-// one.
+// The skip names the captain and their boat, and gives every reason that's true and no other. There
+// is at least one.
 spec fn Dock.explains(self, skip: Skip, captain: Captain, party: Party, offer_id: Int) -> Bool {
   skip.captain_id == captain.id
     and skip.captain_name == captain.listing.captain_name
+    and skip.boat_name == captain.listing.boat_name
     and not skip.reasons.is_empty()
     and every reason: Reason {
       skip.reasons.has(reason) == @is_true_of(captain, party, reason, offer_id)

@@ -7,7 +7,9 @@ import ./captains { Captain, Listing }
 import ./dock { Skip }
 import ./fit { Needs }
 
-pub data Named { id: Text, name: Text }
+// Captains may share a name, so it takes the boat's to say which is meant. `boat_name` is none only
+// if an earlier release saved this.
+pub data Named { id: Text, name: Text, boat_name: Text? = none }
 
 pub Named is Json
 

@@ -1,9 +1,10 @@
 // What `State.rules` asks of the entries that a change writes in the logbook. These are proved for
 // every change, and never run.
 import time
+import ./captains { Captain }
 import ./dock { Dock, Party }
 import ./dock_rules
-import ./events { Event }
+import ./events { Event, Named }
 import ./state { State }
 
 pub type Key = (time.Date, Text)
@@ -65,6 +66,24 @@ pub spec fn signs_each_entry(before: State, after: State, now: Moment, steward: 
   }
 }
 
+// A new entry calls a captain and their boat what the fleet does, or did until this change removed
+// them. An offer's names are those in the line, as `reports_offer` says.
+pub spec fn names_each_boat(before: State, after: State) -> Bool {
+  every key: Key {
+    if added(before, after, key) is some(event) and event.captain() is some(named) {
+      event is :offered(_, _, _, _)
+        or ((after.captains.row(named.id) else before.captains.row(named.id)) is some(captain)
+          and is_name_of(named, captain))
+    }
+  }
+}
+
+pub spec fn is_name_of(named: Named, captain: Captain) -> Bool {
+  named.id == captain.id
+    and named.name == captain.listing.captain_name
+    and named.boat_name == captain.listing.boat_name
+}
+
 // Only a trip that the logbook shows as called off gives a captain an earlier place. Anyone else
 // who enters the line, such as a captain who comes back, is behind all who were in it.
 pub spec fn logs_each_earlier_place(before: State, after: State) -> Bool {
@@ -121,7 +140,5 @@ pub spec fn reports_offer(event: Event, dock: Dock, party: Party) -> Bool {
     and needs == party.needs
     and skipped == offer.skipped
     and captain.id == offer.captain_id
-    and any place in dock.line {
-      place.captain.id == captain.id and place.captain.listing.captain_name == captain.name
-    }
+    and any place in dock.line { is_name_of(captain, place.captain) }
 }

@@ -67,7 +67,7 @@ fn boat(
   Listing { captain_name: name, boat_name, seats, languages, trips }
 }
 
-fn first_offer(viewer: TestClient) -> Seen<Standing> {
+pub fn first_offer(viewer: TestClient) -> Seen<Standing> {
   Seen.of(waiting(viewer)[0].offer?.standing else panic("there's no offer"))
 }
 

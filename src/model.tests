@@ -119,7 +119,9 @@ pub fn Model.day(self) -> Int {
   (since_midnight + if since_midnight >= 60 * 1440 { 60 } else { 0 }) / 1440
 }
 
-fn Model.named(self, who: Who) -> Named { Named { id: @ids[Int(who)], name: who.name } }
+pub fn Model.named(self, who: Who) -> Named {
+  Named { id: @ids[Int(who)], name: who.name, boat_name: listing_of(who).boat_name }
+}
 
 fn Model.write(edit self, by: By?, event: Event) {
   @log.push(Logged { minute: @minute, day: @day(), event, by })
@@ -142,7 +144,8 @@ pub fn Model.passed_for(self, party: Waiting) -> List<Skip> {
     if party.said_no.has(who) { reasons.push(:declined) }
     if @offer_of(who) is some(nth) { reasons.push(:answering(@parties[nth].number)) }
     if reasons.is_empty() { break }
-    passed.push(Skip { captain_id: @ids[Int(who)], captain_name: who.name, reasons })
+    boat_name = listing_of(who).boat_name
+    passed.push(Skip { captain_id: @ids[Int(who)], captain_name: who.name, boat_name, reasons })
   }
 
   passed
