@@ -150,7 +150,7 @@ fn Cast.check_totals(self, model: Model, day: Int) {
   expect totals.left_without_boat == deeds.count(deed => deed is :left)
   expect totals.trips == trips.size and totals.passengers == trips.sum(trip => trip.1)
   for who in Who.all {
-    idle = Tally { captain_id: @id(who), name: who.name }
+    idle = Tally { captain_id: @id(who), name: who.name, boat_name: listing_of(who).boat_name }
     own = trips.filter(trip => trip.0 == who)
     expect (totals.captains.first_where(it => it.captain_id == @id(who)) else idle) == Tally {
       ..idle,

@@ -16,7 +16,12 @@ pub data Place { captain: Captain, turn: Int, since: Moment }
 
 // A captain who was passed over. The names are kept, since the reason outlasts their listing.
 // `boat_name` is none only if an earlier release saved this.
-pub data Skip { captain_id: Text, captain_name: Text, reasons: List<Reason>, boat_name: Text? = none }
+pub data Skip {
+  captain_id: Text,
+  captain_name: Text,
+  reasons: List<Reason>,
+  boat_name: Text? = none,
+}
 
 pub Skip is Json
 

@@ -29,6 +29,7 @@ pub fn Dock.skips_for(self, party: Party) -> List<Skip> {
     skipped.push(Skip {
       captain_id: captain.id,
       captain_name: captain.listing.captain_name,
+      boat_name: captain.listing.boat_name,
       reasons,
     })
   }

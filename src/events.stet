@@ -14,7 +14,7 @@ pub data Named { id: Text, name: Text, boat_name: Text? = none }
 pub Named is Json
 
 pub fn Named.new(captain: Captain) -> Named {
-  Named { id: captain.id, name: captain.listing.captain_name }
+  Named { id: captain.id, name: captain.listing.captain_name, boat_name: captain.listing.boat_name }
 }
 
 pub type Event =

@@ -2,10 +2,12 @@
 import fields
 import ./events { Event, Named }
 
-// `skipped` counts parties, and not offers, since one party may be offered several times.
+// The names are those in the day's first entry that counts the captain. `skipped` counts parties,
+// and not offers, since one party may be offered several times.
 pub data Tally {
   captain_id: Text,
   name: Text,
+  boat_name: Text?,
   trips: Int = 0,
   passengers: Int = 0,
   skipped: Int = 0,
@@ -48,7 +50,8 @@ pub fn Counter.add(edit self, event: Event, was_called_off: fn(Int) -> Bool) {
     :declined(captain, _) => @tally_of(captain).declined += 1
     :offered(_, party, _, skipped) => for skip in skipped {
       if not @skips.add((skip.captain_id, party)) { continue }
-      @tally_of(Named { id: skip.captain_id, name: skip.captain_name }).skipped += 1
+      captain = Named { id: skip.captain_id, name: skip.captain_name, boat_name: skip.boat_name }
+      @tally_of(captain).skipped += 1
     }
     else => {}
   }
@@ -66,5 +69,6 @@ pub fn Counter.totals(self) -> DayTotals {
 }
 
 fn Counter.tally_of(edit self, captain: Named) -> edit Tally {
-  @tallies.get_or_insert(captain.id, Tally { captain_id: captain.id, name: captain.name })
+  first = Tally { captain_id: captain.id, name: captain.name, boat_name: captain.boat_name }
+  @tallies.get_or_insert(captain.id, first)
 }
