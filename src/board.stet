@@ -4,6 +4,7 @@ import ./access
 import ./captains { Listing }
 import ./dock { Dock, Offer, Party, Skip, Standing, Voyage }
 import ./dock_rules
+import ./events { Named }
 import ./fit { Needs }
 import ./guests { Guests }
 import ./state { State }
@@ -28,7 +29,7 @@ pub data ShownParty {
   guests: Guests?,
   offer: ShownOffer?,
   skipped: List<Skip>,
-  declined_by: List<Text>,  // their names
+  declined_by: List<Named>,
 }
 
 pub data ShownVoyage {
@@ -86,7 +87,7 @@ fn shown_party(db: State, user: User?, party: Party) -> ShownParty {
     guests: shown_guests(db, user, party),
     offer: party.offer.map(offer => shown_offer(db.dock, offer)),
     skipped: party.offer?.skipped else db.dock.skips_for(party),
-    declined_by: party.declined_by.filter_map(id => db.captains.get(id)?.listing.captain_name),
+    declined_by: party.declined_by.filter_map(id => Named(try db.captains.get(id))),
   }
 }
 

@@ -36,19 +36,25 @@ test "a steward enters a party, and a visitor sees who was skipped and why"
     desk.type("How many people", "6")
     desk.type("Name (optional)", "Dubois")
     desk.click("Sunset sail")
-    expect desk.is_visible("Nour is the first who fits, after 1 captain who is skipped.")
+    expect desk.is_visible(
+      "Nour (Nour's Star) is the first who fits, after 1 captain who is skipped."
+    )
     desk.click("French")
-    expect desk.is_visible("Bakri is the first who fits, after 2 captains who are skipped.")
+    expect desk.is_visible(
+      "Bakri (Bakri's Star) is the first who fits, after 2 captains who are skipped."
+    )
     desk.click("Find a boat")
     expect desk.is_visible("Party 1 is on the board.") and desk.is_visible("Dubois")
 
     expect becomes_true(5s, () => screen.is_visible("Offered to Bakri"))
     expect screen.texts(css("#parties .needs span")) == ["6 people", "Sunset sail", "French"]
-    expect screen.texts(css("#parties .skips li"))
-      == ["Omar: only 4 seats, doesn't offer this trip", "Nour: no language in common"]
+    expect screen.texts(css("#parties .skips li")) == [
+      "Omar (Omar's Star): only 4 seats, doesn't offer this trip",
+      "Nour (Nour's Star): no language in common",
+    ]
     expect screen.texts(css("#line strong")) == ["Omar", "Nour", "Bakri"]
     expect screen.texts(css("#line .asked :is(strong, .badge)")) == ["Bakri", "Offered party 1"]
-    expect screen.texts(css(".river h1")) == ["Omar is first in line"]
+    expect screen.texts(css(".river h1")) == ["Omar (Omar's Star) is first in line"]
     expect screen.texts(css(".river text")) == ["1", "2", "3"]
     expect screen.texts(css(".river bdi")) == ["Omar", "Nour", "Bakri"]
     expect screen.texts(css(".river .asked bdi")) == ["Bakri"]
@@ -68,7 +74,7 @@ test "a party that nobody fits is shown waiting, until it's corrected" with scen
     expect desk.is_visible("No free boat fits just now, so they would wait.")
     desk.click("Find a boat")
     expect desk.is_visible("Waiting for a free boat that fits")
-    expect desk.texts(css("#parties .skips li")) == ["Omar: only 8 seats"]
+    expect desk.texts(css("#parties .skips li")) == ["Omar (Omar's Star): only 8 seats"]
 
     desk.click("Manage party 1")
     desk.click("Correct the details")
@@ -95,9 +101,10 @@ test "a long list of skipped captains is folded, and none is left out" with scen
 
     _ = samira.send(Server.parties.add(party_of(7)))
     screen = open_tab("/")
-    expect screen.texts(css("#parties .skips b")) == ["C1", "C2", "C3", "C4"]
+    names = ["C1", "C2", "C3", "C4", "C5", "C6"].map(name => "{name} ({name}'s Star)")
+    expect screen.texts(css("#parties .skips b")) == names[..4]
     screen.click(css("#parties summary", text: "2 more"))
-    expect screen.texts(css("#parties .skips b")) == ["C1", "C2", "C3", "C4", "C5", "C6"]
+    expect screen.texts(css("#parties .skips b")) == names
   })
 }
 
@@ -129,12 +136,13 @@ test "one captain declines and the next accepts, sails and comes back" with scen
     nour.click("Decline")
     nour.click("Yes, decline")
     expect nour.is_visible("You're number 3 in line")
-    expect nour.is_visible("Declined by Nour, who went to the back.")
+    expect nour.is_visible("Declined by Nour (Nour's Star), who went to the back.")
     expect becomes_true(5s, () => bakri.is_visible("Accept"))
     bakri.click("Accept")
     expect bakri.is_visible("You're out with party 1")
     expect bakri.texts(css("#voyages .facts span")) == ["Party 1", "6 people", "Sunset sail"]
-    expect bakri.texts(css("#voyages .skips li")) == ["Omar: only 4 seats, doesn't offer this trip"]
+    expect bakri.texts(css("#voyages .skips li"))
+      == ["Omar (Omar's Star): only 4 seats, doesn't offer this trip"]
     expect bakri.texts(css(".count")) == ["0", "1", "2"]
 
     bakri.click("I'm back: rejoin the line")
@@ -149,16 +157,16 @@ test "a steward answers for captains, asks again, and calls a trip off" with sce
     (_, samira) = (line_up_three(), steward())
     _ = samira.send(Server.parties.add(party_of(6, [:english])))
     desk = samira.open_tab("/")
-    desk.click("Nour declines")
+    desk.click("Nour (Nour's Star) declines")
     desk.click("Yes, decline")
     expect desk.texts(css("#parties .skips span")).last() == "declined this party"
 
     desk.click("Manage party 1")
     desk.click("Ask those who declined again")
-    desk.click("Nour accepts")
+    desk.click("Nour (Nour's Star) accepts")
     desk.click("Yes, accept")
     _ = lined_up(listing_for("Idris"))
-    desk.click("Manage the trip of Nour")
+    desk.click("Manage the trip of Nour (Nour's Star)")
     desk.click("The party never sailed")
     desk.click("Call it off")
     expect desk.texts(css("#line strong")) == ["Omar", "Bakri", "Nour", "Idris"]
@@ -171,14 +179,14 @@ test "a steward marks one boat back in the line, and another done" with scenario
     for _ in 0..2 { _ = samira.send(Server.parties.add(party_of(6))) }
     desk = samira.open_tab("/")
     for name in ["Nour", "Bakri"] {
-      desk.click("{name} accepts")
+      desk.click("{name} ({name}'s Star) accepts")
       desk.click("Yes, accept")
     }
 
     expect desk.texts(css("#voyages strong")) == ["Nour", "Bakri"]
-    desk.click("Bakri is back")
+    desk.click("Bakri (Bakri's Star) is back")
     desk.click("Rejoin the line")
-    desk.click("Manage the trip of Nour")
+    desk.click("Manage the trip of Nour (Nour's Star)")
     desk.click("Back, and done for now")
     expect desk.texts(css("#line strong")) == ["Omar", "Bakri"]
       and desk.is_visible("No boats are out.")
@@ -217,7 +225,7 @@ test "a steward's answer for one captain never lands on the next" with scenarios
     (captains, samira) = (line_up_three(), steward())
     _ = samira.send(Server.parties.add(party_of(6)))
     (desk, verb) = (samira.open_tab("/"), each("accept", "decline"))
-    desk.click("Nour {verb}s")
+    desk.click("Nour (Nour's Star) {verb}s")
     captains[1].send(Server.line.decline(standing(captains[1])))
     expect becomes_true(5s, () => desk.has_text(css("#parties"), "Offered to Bakri"))
     desk.click("Yes, {verb}")
@@ -234,7 +242,8 @@ test "a captain reads the board in Arabic, and is refused in Arabic" with scenar
     phone.click("العربية")
     expect phone.attribute(css("html"), "dir") == "rtl"
     expect phone.is_visible("جاء دورك! هل تأخذ المجموعة 1؟")
-    expect phone.texts(css("#parties .skips li")) == ["Omar: 4 مقاعد فقط، لا يقدّم هذه الرحلة"]
+    expect phone.texts(css("#parties .skips li"))
+      == ["Omar (Omar's Star): 4 مقاعد فقط، لا يقدّم هذه الرحلة"]
 
     phone.set_network(:late_request(2s))
     phone.click("أقبل")
@@ -273,7 +282,7 @@ test "a trip is no longer offered for calling off once it's too late" with scena
     (samira, _, _) = busy_afternoon()
     test_tabs.wait(5m)
     desk = samira.open_tab("/")
-    desk.click("Manage the trip of Nour Eldin")
+    desk.click("Manage the trip of Nour Eldin (Nubian Moon)")
     expect desk.texts(test_tabs.role(:menuitem)) == ["Back, and done for now"]
   })
 }

@@ -100,7 +100,7 @@ fn check_board(board: Board, model: Model, may_know: fn(Who?) -> Bool) {
     expect shown.number == party.number and shown.needs == needs_of(party.group)
     expect shown.offer?.captain_name == party.asked.map(who => Text(who.name))
     expect shown.skipped == if party.asked is none { model.passed_for(party) } else { party.passed }
-    expect shown.declined_by == party.said_no.map(who => Text(who.name))
+    expect shown.declined_by == party.said_no.map(who => model.named(who))
     expect (shown.guests == dubois) == may_know(party.asked)
   }
 

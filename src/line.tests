@@ -53,11 +53,11 @@ test "a steward puts a captain who has no phone in the line, and takes them out"
     samira = steward()
     _ = samira.send(Server.fleet.add(listing_for("Idris", seats: 6, trips: [:sehel])))
     desk = samira.open_tab("/fleet")
-    desk.click("Put Idris in the line")
+    desk.click("Put Idris (Idris's Star) in the line")
     expect desk.is_visible("In the line")
     desk.click("Board")
     expect desk.texts(css("#line .facts span")) == ["6 seats", "Arabic, English", "Sehel Island"]
-    desk.click("Take Idris out of the line")
+    desk.click("Take Idris (Idris's Star) out of the line")
     desk.click("Take out")
     expect desk.is_visible("Nobody is in the line yet.")
   })

@@ -28,28 +28,29 @@ test "the logbook tells the day's story, and says when a steward acted" with sce
 
     tab = omar.open_tab("/logbook")
     expect tab.texts(css(".entries .names")).reversed() == [
-      "The listing of Omar was saved",
-      "Omar joined the line",
-      "The listing of Nour was saved",
-      "Nour joined the line",
+      "The listing of Omar (Omar's Star) was saved",
+      "Omar (Omar's Star) joined the line",
+      "The listing of Nour (Nour's Star) was saved",
+      "Nour (Nour's Star) joined the line",
       "Party 1 arrived Entered by Samira",
-      "Party 1 was offered to Nour",
-      "Nour declined party 1, and went to the back",
+      "Party 1 was offered to Nour (Nour's Star)",
+      "Nour (Nour's Star) declined party 1, and went to the back",
       "Those who declined party 1 can be asked again Entered by Samira",
-      "Party 1 was offered to Nour",
-      "Nour accepted party 1 Entered by Samira",
-      "Party 1 never sailed, so Nour got their place back Entered by Samira",
+      "Party 1 was offered to Nour (Nour's Star)",
+      "Nour (Nour's Star) accepted party 1 Entered by Samira",
+      "Party 1 never sailed, so Nour (Nour's Star) got their place back Entered by Samira",
       "Party 2 arrived Entered by Samira",
       "The needs of party 2 were corrected Entered by Samira",
-      "Party 2 was offered to Omar",
-      "Omar accepted party 2",
-      "Omar came back, and rejoined at the end",
+      "Party 2 was offered to Omar (Omar's Star)",
+      "Omar (Omar's Star) accepted party 2",
+      "Omar (Omar's Star) came back, and rejoined at the end",
       "Party 3 arrived Entered by Samira",
       "Party 3 left without a boat Entered by Samira",
-      "Nour went ashore Entered by Admin",
-      "Nour was removed from the fleet Entered by Admin",
+      "Nour (Nour's Star) went ashore Entered by Admin",
+      "Nour (Nour's Star) was removed from the fleet Entered by Admin",
     ]
-    expect tab.texts(css(".entries .skips li")) == ["Omar: only 4 seats", "Omar: only 4 seats"]
+    expect tab.texts(css(".entries .skips li"))
+      == ["Omar (Omar's Star): only 4 seats", "Omar (Omar's Star): only 4 seats"]
     expect tab.texts(css(".entries time"))[0] == "11:00 AM"  // It's 09:00 in UTC.
     expect not tab.received_text().contains("Dubois")
   })
@@ -65,8 +66,7 @@ test "a captain can look up which steward changed their listing" with scenarios,
 
     phone = omar.open_tab("/logbook?captain={omar_id}")
     expect phone.texts(css(".entries li:first-child .details p")) == [
-      "The listing of Omar was saved Entered by Samira",
-      "Omar's Star",
+      "The listing of Omar (Omar's Star) was saved Entered by Samira",
       "2 seats Arabic, English",
       "One-hour sail, Sunset sail",
     ]
@@ -105,7 +105,11 @@ test "the day's totals leave out a trip that was called off, and count a skipped
     tab = omar.open_tab("/logbook")
     expect tab.texts(css(".stats div"))
       == ["Parties 5", "Trips taken 3", "Passengers 14", "Left without a boat 2"]
-    expect tab.texts(css("#shares tbody tr")) == ["Bakri 2 11 0 0", "Omar 1 3 3 0", "Nour 0 0 1 1"]
+    expect tab.texts(css("#shares tbody tr")) == [
+      "Bakri (Bakri's Star) 2 11 0 0",
+      "Omar (Omar's Star) 1 3 3 0",
+      "Nour (Nour's Star) 0 0 1 1",
+    ]
   })
 }
 
@@ -117,10 +121,13 @@ test "a captain can look up why they were skipped" with scenarios, test_tabs {
     nour.send(Server.line.accept(standing(nour)))
     phone = omar.open_tab("/")
     phone.click("Was I skipped today?")
-    expect phone.is_visible("What happened to Omar")
-    expect phone.texts(css(".sentence"))
-      == ["Party 1 was offered to Nour", "Omar joined the line", "The listing of Omar was saved"]
-    expect phone.texts(css(".skips li")) == ["Omar: only 4 seats"]
+    expect phone.is_visible("What happened to Omar (Omar's Star)")
+    expect phone.texts(css(".sentence")) == [
+      "Party 1 was offered to Nour (Nour's Star)",
+      "Omar (Omar's Star) joined the line",
+      "The listing of Omar (Omar's Star) was saved",
+    ]
+    expect phone.texts(css(".skips li")) == ["Omar (Omar's Star): only 4 seats"]
     phone.click("Show everyone")
     expect phone.count(css(".sentence")) == 7
   })

@@ -4,7 +4,7 @@ import server/backend { Staff, Tx, User }
 import server/private_rows { Private }
 import ./access
 import ./dock { Party }
-import ./events { Event }
+import ./events { Event, Named }
 import ./fit { Needs }
 import ./guests { Guests }
 import ./logbook { record }
@@ -78,13 +78,13 @@ export mutation remove(_: Staff, edit db: State, edit tx: Tx, number: Int) {
   record(edit db, edit tx, :party_left(number))
 }
 
-// `captain_name` is none if the party would have to wait.
-pub data Forecast { captain_name: Text?, skipped: Int }
+// `captain` is none if the party would have to wait.
+pub data Forecast { captain: Named?, skipped: Int }
 
 // Says who would be offered a party with these needs, so that a steward can tell them at once.
 export query forecast(_: Staff, db: State, needs: Needs) -> Forecast {
   skipped = db.dock.skips_for(Party { number: 0, needs, arrived: Moment.epoch() }).size
-  Forecast { captain_name: db.dock.line.get(skipped)?.captain.listing.captain_name, skipped }
+  Forecast { captain: db.dock.line.get(skipped).map(place => Named(place.captain)), skipped }
 }
 
 // ## What the claims mean

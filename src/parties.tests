@@ -62,7 +62,8 @@ test "unticking a language and ticking it again isn't a change of needs" with sc
     desk.type("Name (optional)", "Dupont")
     desk.click("Save")
     expect waiting(samira)[0].guests?.name == "Dupont" and not desk.is_visible("Correct party 1")
-    expect standing(nour).value == as_offered and waiting(samira)[0].declined_by == ["Omar"]
+    expect standing(nour).value == as_offered
+    expect waiting(samira)[0].declined_by.map(captain => copy captain.name) == ["Omar"]
 
     desk.click("Manage party 1")
     desk.click("Correct the details")

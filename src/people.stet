@@ -31,6 +31,7 @@ pub fn add_first_admin() {
 pub data Person {
   key id: Text,
   name: Text,
+  boat_name: Text?,
   email: Text,
   role: Role,
   is_invited: Bool,
@@ -44,6 +45,7 @@ export query list(staff: Staff) -> List<Person> {
   database.members().list().items.map(member => Person {
     id: member.id,
     name: account.name_of(database.state(), member.id),
+    boat_name: database.state().captains.get(member.id)?.listing.boat_name,
     email: member.name,
     role: roles.with_rank(member.role),
     is_invited: member.invited,

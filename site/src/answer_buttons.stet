@@ -5,6 +5,7 @@ import messages { translate }
 import widgets/dialog
 import ../../src/board { ShownOffer }
 import ../../src/line
+import ./words
 
 table Say                  | text: Literal? {
   accepts(name: Text)      | `{name} accepts`
@@ -19,7 +20,7 @@ Say is translated
 // may pass to another captain while the question is open, so `seen` is taken before it's asked.
 pub view AnswerButtons(offer: ShownOffer, is_mine: Bool) {
   live decision = calls.deciding_on(offer.standing)
-  live name = offer.captain_name
+  live name = words.captain(offer.captain_name, offer.boat_name)
 
   fn accept() {
     seen = @decision.seen

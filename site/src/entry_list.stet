@@ -3,10 +3,11 @@ import icons { Icon }
 import locale
 import messages { translate }
 import ../../share/aswan
-import ../../src/events { Event }
+import ../../src/events { Event, Named }
 import ../../src/logbook { ShownEntry }
 import ./line_list { ListingFacts }
 import ./party_parts { NeedsLine, SkipList }
+import ./words
 
 table Say                            | text: Literal? {
   joined(name: Text)                 | `{name} joined the line`
@@ -51,10 +52,7 @@ view EntryRow(entry: ShownEntry) {
           <NeedsLine needs={needs}/>
           <SkipList title={translate("Skipped for this party")} skipped={skipped}/>
         }
-        :listed(_, listing) => {
-          <p><bdi class="muted">{listing.boat_name}</bdi></p>
-          <ListingFacts listing={listing}/>
-        }
+        :listed(_, listing) => <ListingFacts listing={listing}/>
         else => {}
       }
     </div>
@@ -63,21 +61,23 @@ view EntryRow(entry: ShownEntry) {
 
 fn sentence(event: Event) -> Text {
   match event {
-    :joined(captain) => say(:joined(captain.name))
-    :went_ashore(captain) => say(:went_ashore(captain.name))
-    :came_back(captain) => say(:came_back(captain.name))
+    :joined(captain) => say(:joined(named(captain)))
+    :went_ashore(captain) => say(:went_ashore(named(captain)))
+    :came_back(captain) => say(:came_back(named(captain)))
     :arrived(party, _) => say(:arrived(party))
     :needs_changed(party, _) => say(:needs_changed(party))
     :asked_again(party) => say(:asked_again(party))
     :party_left(party) => say(:party_left(party))
-    :offered(captain, party, _, _) => say(:offered(captain.name, party))
-    :accepted(captain, party, _) => say(:accepted(captain.name, party))
-    :declined(captain, party) => say(:declined(captain.name, party))
-    :called_off(captain, party) => say(:called_off(captain.name, party))
-    :listed(captain, _) => say(:listed(captain.name))
-    :unlisted(captain) => say(:unlisted(captain.name))
+    :offered(captain, party, _, _) => say(:offered(named(captain), party))
+    :accepted(captain, party, _) => say(:accepted(named(captain), party))
+    :declined(captain, party) => say(:declined(named(captain), party))
+    :called_off(captain, party) => say(:called_off(named(captain), party))
+    :listed(captain, listing) => say(:listed(words.captain(captain.name, listing.boat_name)))
+    :unlisted(captain) => say(:unlisted(named(captain)))
   }
 }
+
+fn named(captain: Named) -> Text { words.captain(captain.name, captain.boat_name) }
 
 fn icon(event: Event) -> icons.Drawing {
   match event {

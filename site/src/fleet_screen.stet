@@ -125,7 +125,7 @@ view CaptainActions(captain: ListedCaptain, on.change) {
   <div class="row-actions">
     <button
       class="small"
-      aria-label={say(:line_up(captain.listing.captain_name))}
+      aria-label={say(:line_up(words.captain(captain.listing.captain_name, @boat)))}
       on.click={await Server.line.join(captain.id)}
     >
       {translate("Put in line")}

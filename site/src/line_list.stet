@@ -67,7 +67,7 @@ pub view ListingFacts(listing: Listing) {
 
 view TakeOutButton(place: ShownPlace) {
   live decision = calls.deciding_on(place.standing)
-  live label = say(:take_out(place.listing.captain_name))
+  live label = say(:take_out(words.captain(place.listing.captain_name, place.listing.boat_name)))
 
   <button
     class="ghost icon small"

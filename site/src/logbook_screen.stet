@@ -5,9 +5,10 @@ import messages { translate }
 import time
 import extra/data_table
 import ../../src/logbook { DaySummary }
-import ../../src/tally { DayTotals }
+import ../../src/tally { DayTotals, Tally }
 import ./entry_list { EntryList }
 import ./layout { Shell }
+import ./words
 
 table Say          | text: Literal? {
   only(name: Text) | `What happened to {name}`
@@ -38,7 +39,13 @@ view LogbookScreen(
     <section class="panel">
       <header>
         <h2>
-          {if @chosen is some(tally) { say(:only(tally.name)) } else { translate("What happened") }}
+          {
+            if @chosen is some(tally) {
+              say(:only(name_of(tally)))
+            } else {
+              translate("What happened")
+            }
+          }
         </h2>
         if captain != "" {
           <a href="/logbook?day={@summary.day}">{translate("Show everyone")}</a>
@@ -57,6 +64,8 @@ view LogbookScreen(
     <Shares summary={@summary}/>
   </div>
 }
+
+fn name_of(tally: Tally) -> Text { words.captain(tally.name, tally.boat_name) }
 
 view DayLinks(summary: DaySummary) {
   <nav class="row" aria-label={translate("Other days")}>
@@ -110,7 +119,9 @@ view Shares(summary: DaySummary) {
     >
       view cell(tally, field) {
         match field {
-          "name" => <a href="/logbook?day={summary.day}&captain={tally.captain_id}">{tally.name}</a>
+          "name" => <a href="/logbook?day={summary.day}&captain={tally.captain_id}">
+            {name_of(tally)}
+          </a>
           else => "{@table.cell_text(tally, field)}"
         }
       }

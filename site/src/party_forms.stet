@@ -111,7 +111,8 @@ view Forecast(needs: Needs) {
   live forecast = Server.parties.forecast(needs)
 
   if @forecast is some(found) {
-    if found.captain_name is some(name) {
+    if found.captain is some(captain) {
+      name = words.captain(captain.name, captain.boat_name)
       <span class="status success">{say(:forecast(name, found.skipped))}</span>
     } else {
       <span class="status warning">

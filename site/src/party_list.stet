@@ -63,7 +63,8 @@ view PartyCard(party: ShownParty, is_steward: Bool) {
       <SkipList title={translate("Why not these captains")} skipped={party.skipped}/>
     }
     if not party.declined_by.is_empty() {
-      <p class="declined">{say(:declined_by(locale.list(party.declined_by)))}</p>
+      names = party.declined_by.map(captain => words.captain(captain.name, captain.boat_name))
+      <p class="declined">{say(:declined_by(locale.list(names)))}</p>
     }
   </article>
 }

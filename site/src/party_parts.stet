@@ -50,7 +50,8 @@ pub view SkipList(title: Str, skipped: List<Skip>) {
 view SkipRows(skipped: List<Skip>) {
   <ul>
     for skip in skipped key skip.captain_id {
-      <li><b><bdi>{skip.captain_name}</bdi></b> ": " <span>{words.reasons(skip.reasons)}</span></li>
+      name = words.captain(skip.captain_name, skip.boat_name)
+      <li><b>{name}</b> ": " <span>{words.reasons(skip.reasons)}</span></li>
     }
   </ul>
 }

@@ -79,7 +79,8 @@ view PersonActions(person: Person, roles_to_give: List<Role>) {
   fn is_sure() -> Bool {
     if person.role is not :captain or person.is_disabled { return true }
     detail = translate("Their boat will be taken out of the line and the fleet.")
-    await dialog.confirm(say(:stop(person.name)), detail: detail, is_destructive: true)
+    name = words.captain(person.name, person.boat_name)
+    await dialog.confirm(say(:stop(name)), detail: detail, is_destructive: true)
   }
 
   <div class="row-actions">

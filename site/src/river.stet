@@ -1,6 +1,7 @@
 // The front of the line, drawn as feluccas moored opposite the dunes of the west bank.
 import messages { translate }
 import ../../src/board { ShownPlace }
+import ./words
 
 table Say           | text: Literal? {
   first(name: Text) | `{name} is first in line`
@@ -17,7 +18,7 @@ pub view River(line: List<ShownPlace>, my_id: Str) {
     <h1>
       {
         if line.first() is some(place) {
-          say(:first(place.listing.captain_name))
+          say(:first(words.captain(place.listing.captain_name, place.listing.boat_name)))
         } else {
           translate("The line is empty")
         }

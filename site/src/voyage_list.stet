@@ -53,7 +53,7 @@ view VoyageRow(voyage: ShownVoyage, is_steward: Bool) {
 
 view VoyageActions(voyage: ShownVoyage) {
   live decision = calls.deciding_on(voyage.standing)
-  live name = voyage.captain_name
+  live name = words.captain(voyage.captain_name, voyage.boat_name)
 
   // The next boat's button moves into this one's place, so a double click mustn't be enough.
   action come_back() {

@@ -1,4 +1,4 @@
-// What the page calls each of the server's cases.
+// What the page calls a captain, and each of the server's cases.
 import locale
 import messages { translate }
 import ../../src/captains { Language, Trip }
@@ -19,6 +19,12 @@ Say is translated
 pub fn seats(count: Int) -> Text { say(:seats(count)) }
 pub fn people(count: Int) -> Text { say(:people(count)) }
 pub fn party(number: Int) -> Text { say(:party(number)) }
+
+// Captains may share a name, so use this wherever the boat isn't shown beside it. What an earlier
+// release saved may have no boat.
+pub fn captain(name: Str, boat_name: Text?) -> Text {
+  if boat_name is some(boat) { "{name} ({boat})" } else { name }
+}
 
 // These follow a captain's name.
 pub fn reasons(all: [Reason]) -> Text { all.map(reason).join(translate(", ")) }
