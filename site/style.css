@@ -13,6 +13,7 @@
 .brand, .panel h2, .party h3, .my-turn h2 { font-family: var(--font-heading) }
 .chips { display: flex; flex-wrap: wrap; gap: 0.3rem }
 .row-actions { display: flex; align-items: center; justify-content: end; gap: 0.4rem }
+.whole-name { display: inline-block; max-width: 100%; text-decoration: inherit }
 .narrow-form { max-width: 28rem }
 
 .wide-form { width: min(100%, 46rem) }
@@ -155,5 +156,6 @@ fieldset[name=code] { display: contents }
 .mark-offer { background: var(--sunlight); color: var(--sun) }
 .mark-sail { background: var(--primary); color: var(--primary-foreground) }
 .mark-decline { color: var(--destructive) }
+#shares .wrap { min-width: 7rem }
 .earlier { justify-self: start }
 .pointer:dir(rtl) { scale: -1 1 }

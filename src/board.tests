@@ -308,7 +308,7 @@ test "a captain who is done for the day goes ashore, and can then change their l
 // ## Captains with one name
 
 pub fn sailor(captain_name: Str, boat_name: Str, seats: Int) -> Listing {
-  Listing { ..listing_for(captain_name, seats: seats), boat_name }
+  Listing { ..listing_for("Idris", seats: seats), captain_name, boat_name }
 }
 
 // The steward lists these boats and puts them in the line.
@@ -458,5 +458,50 @@ test "wherever a captain is named, the next word is their boat, and it's said on
       boats = ["Lotus", "Ibis", "Amun", "Horus", "Karnak", "Philae"]
       expect boats.any(boat => rest.starts_with(boat) and not rest[boat.size..].starts_with(boat))
     }
+  })
+}
+
+test "a boat's whole name is in its brackets, beside its captain, in any mix of scripts"
+    with scenarios, test_tabs {
+  play(() => {
+    samira = steward()
+    line_up(samira, [sailor("محمود", "Bob Marley 2", 4), sailor("Omar", "أمل", 4)])
+    _ = samira.send(Server.parties.add(party_of(6)))
+    screen = open_tab("/")
+    skipped: List<Text> = ["محمود (Bob Marley 2)", "Omar (أمل)"]
+    expect screen.texts(css(".skips b")) == skipped
+    expect screen.texts(css(".skips bdi")) == ["محمود", "(أمل)"]
+    screen.click("العربية")
+    expect screen.texts(css(".skips b")) == skipped
+    expect screen.texts(css(".skips bdi")) == ["محمود", "(Bob Marley 2)", "Omar", "(أمل)"]
+    for pair in screen.bounding_boxes(css(".skips bdi")).chunks(2) {
+      expect 0.0 < pair[0].x - (pair[1].x + pair[1].width) < 10.0  // The boat is just to the left.
+    }
+  })
+}
+
+// A question is plain text. A browser lays out what's between these two marks by itself.
+fn apart(name: Str) -> Text { "\u{2068}{name}\u{2069}" }
+
+test "marks that were pasted with a name can't disturb the question around it"
+    with scenarios, test_tabs {
+  play(() => {
+    samira = steward()
+    line_up(samira, [sailor("\u{2069}علي\u{2029}حسن", "\u{2067}\u{202d}3 نجوم!", 4)])
+    desk = samira.open_tab("/")
+    desk.click(css("#line button"))
+    expect desk.is_visible("Take {apart("علي حسن")} {apart("(3 نجوم!)")} out of the line")
+  })
+}
+
+test "on a phone, the heading has room for the longest names" with scenarios, test_tabs {
+  play(() => {
+    line_up(steward(), [sailor("Mahmoud ".repeat(7) + "Awad", "W".repeat(60), 4)])
+    phone = open_tab("/?lang={each("en", "ar")}")
+    phone.resize(360, 700)
+    expect not phone.overflows_horizontally(css(".river h1"))
+    (river, boat) = (phone.bounding_box(css(".river")), phone.bounding_box(css(".river li")))
+    expect boat.y + boat.height <= river.y + river.height
+    expect not phone.bounding_box(css(".river h1")).overlaps(boat)
   })
 }

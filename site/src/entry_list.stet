@@ -41,7 +41,7 @@ view EntryRow(entry: ShownEntry) {
     <span class="mark {tone(entry.event)}"><Icon name={icon(entry.event)}/></span>
     <div class="details">
       <p class="names">
-        <span class="sentence">{sentence(entry.event)}</span>
+        <span class="sentence"><words.WithNames text={sentence(entry.event)}/></span>
         if entry.steward is some(steward) {
           <small class="muted">{say(:entered_by(steward))}</small>
         }

@@ -39,12 +39,10 @@ view LogbookScreen(
     <section class="panel">
       <header>
         <h2>
-          {
-            if @chosen is some(tally) {
-              say(:only(name_of(tally)))
-            } else {
-              translate("What happened")
-            }
+          if @chosen is some(tally) {
+            <span><words.WithNames text={say(:only(name_of(tally)))}/></span>
+          } else {
+            {translate("What happened")}
           }
         </h2>
         if captain != "" {
@@ -96,7 +94,7 @@ view Totals(totals: DayTotals) {
 
 view Shares(summary: DaySummary) {
   live columns = [
-    data_table.column("name", translate("Captain")),
+    data_table.column("name", translate("Captain"), cell_class: "wrap"),
     data_table.column("trips", translate("Trips")),
     data_table.column("passengers", translate("Passengers")),
     data_table.column("skipped", translate("Skipped")),
@@ -120,7 +118,7 @@ view Shares(summary: DaySummary) {
       view cell(tally, field) {
         match field {
           "name" => <a href="/logbook?day={summary.day}&captain={tally.captain_id}">
-            {name_of(tally)}
+            <words.WithNames text={name_of(tally)}/>
           </a>
           else => "{@table.cell_text(tally, field)}"
         }

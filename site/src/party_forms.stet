@@ -113,7 +113,9 @@ view Forecast(needs: Needs) {
   if @forecast is some(found) {
     if found.captain is some(captain) {
       name = words.captain(captain.name, captain.boat_name)
-      <span class="status success">{say(:forecast(name, found.skipped))}</span>
+      <span class="status success">
+        <span><words.WithNames text={say(:forecast(name, found.skipped))}/></span>
+      </span>
     } else {
       <span class="status warning">
         {translate("No free boat fits just now, so they would wait.")}

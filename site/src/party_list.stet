@@ -64,7 +64,7 @@ view PartyCard(party: ShownParty, is_steward: Bool) {
     }
     if not party.declined_by.is_empty() {
       names = party.declined_by.map(captain => words.captain(captain.name, captain.boat_name))
-      <p class="declined">{say(:declined_by(locale.list(names)))}</p>
+      <p class="declined"><words.WithNames text={say(:declined_by(locale.list(names)))}/></p>
     }
   </article>
 }

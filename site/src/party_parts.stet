@@ -51,7 +51,7 @@ view SkipRows(skipped: List<Skip>) {
   <ul>
     for skip in skipped key skip.captain_id {
       name = words.captain(skip.captain_name, skip.boat_name)
-      <li><b>{name}</b> ": " <span>{words.reasons(skip.reasons)}</span></li>
+      <li><b><words.WithNames text={name}/></b> ": " <span>{words.reasons(skip.reasons)}</span></li>
     }
   </ul>
 }

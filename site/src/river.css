@@ -11,12 +11,12 @@
 }
 
 .river {
-  position: relative; display: grid; align-content: space-between; height: 180px; overflow: hidden;
+  position: relative; display: grid; align-content: space-between; min-height: 180px; overflow: hidden;
   border-radius: var(--radius);
   background: linear-gradient(var(--sky), var(--haze) 70%);
 }
 .river > :not(.scenery) { position: relative }
-h1 { margin: 0; padding: 0.8rem 1.2rem 0; overflow: hidden; font-size: 1.6rem; text-overflow: ellipsis; white-space: nowrap }
+h1 { margin: 0; padding: 0.8rem 1.2rem 0; font-size: 1.6rem; overflow-wrap: anywhere }
 
 .scenery { position: absolute; inset: 0; width: 100%; height: 100% }
 .scenery:dir(rtl), li svg:dir(rtl), li svg:dir(rtl) text { scale: -1 1 }

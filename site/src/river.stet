@@ -16,12 +16,11 @@ pub view River(line: List<ShownPlace>, my_id: Str) {
   <div class="river">
     <Scenery/>
     <h1>
-      {
-        if line.first() is some(place) {
-          say(:first(words.captain(place.listing.captain_name, place.listing.boat_name)))
-        } else {
-          translate("The line is empty")
-        }
+      if line.first() is some(place) {
+        name = words.captain(place.listing.captain_name, place.listing.boat_name)
+        <words.WithNames text={say(:first(name))}/>
+      } else {
+        {translate("The line is empty")}
       }
     </h1>
 

@@ -23,7 +23,40 @@ pub fn party(number: Int) -> Text { say(:party(number)) }
 // Captains may share a name, so use this wherever the boat isn't shown beside it. What an earlier
 // release saved may have no boat.
 pub fn captain(name: Str, boat_name: Text?) -> Text {
-  if boat_name is some(boat) { "{name} ({boat})" } else { name }
+  boat = boat_name else return isolated(name)
+  "{isolated(name)} {isolated("({boat})")}"
+}
+
+// Draws text that has names from `captain`. If a line broke inside one that runs against the page,
+// the captain could end up inside the boat's brackets, so each gets a box of its own.
+pub view WithNames(text: Str) {
+  for i, piece in text.split_text("\u{2068}").list() key i {
+    match piece.cut_text("\u{2069}") {
+      (name, some(rest)) => {
+        <bdi class="whole-name">{name}</bdi>
+        {rest}
+      }
+      else => "{piece}"
+    }
+  }
+}
+
+// These marks do what <bdi> does, but also in a question or a label. The name is laid out in
+// its own direction, and moves nothing around it.
+fn isolated(name: Str) -> Text {
+  // Plain letters in an English sentence are in no danger, and copy better without the marks.
+  if locale.language().starts_with("en") and name.bytes.all(byte => byte < 128) { return name }
+  var inside = ""
+  for char in name.chars {
+    match char {
+      // Pasted text may have these, which could reach past the end of the name.
+      '\u{202a}'..='\u{202e}' | '\u{2066}'..='\u{2069}' => {}
+      '\n' | '\r' | '\u{1c}'..='\u{1e}' | '\u{85}' | '\u{2029}' => inside.add(" ")
+      else => inside.push_char(char)
+    }
+  }
+
+  "\u{2068}{inside}\u{2069}"
 }
 
 // These follow a captain's name.
