@@ -1,0 +1,87 @@
+// What may be a name, in each form that takes one.
+import test_tabs { BrowserTab, css, open_tab }
+import server/scenarios { TestClient, checkpoint }
+import ./account { mailed_code, signed_in }
+import ./main { play }
+import ./fleet
+import ./people
+import ./logbook
+
+table NameField | label: Str {
+  captain       | "Captain's name"
+  boat          | "Boat's name"
+  invited       | "Their name"
+  joining       | "Name"
+}
+
+// Sends the field's form, with that name in it and nothing else wrong.
+fn NameField.submit(self, admin: TestClient, name: Str) -> BrowserTab {
+  tab = match self {
+    :captain | :boat => admin.open_tab("/fleet")
+    :invited => admin.open_tab("/people")
+    :joining => open_tab("/sign-in")
+  }
+
+  match self {
+    :captain | :boat => {
+      tab.click("Add a captain")
+      tab.type("Captain's name", "Omar")
+      tab.type("Boat's name", "Ibis")
+      tab.type("Passenger limit", "6")
+      for choice in ["Arabic", "Sunset sail"] { tab.click(choice) }
+    }
+    :invited => {
+      tab.click("Invite someone")
+      tab.type("Their email", "ann@example.com")
+    }
+    :joining => {
+      tab.click("Create an account")
+      tab.type("Email", "ann@example.com")
+      tab.type("Password", "a-password")
+    }
+  }
+
+  tab.type(@label, name)
+  tab.click(css("form button.primary"))
+  tab
+}
+
+// Each name of a captain, a boat or an account, apart from the admin's.
+fn saved_names(admin: TestClient) -> List<Text> {
+  listings = admin.send(Server.fleet.list()).map(captain => copy captain.listing)
+  accounts = admin.send(Server.people.list()).filter(person => person.role is not :admin)
+  listings.flat_map(it => [copy it.captain_name, copy it.boat_name])
+    + accounts.map(person => copy person.name)
+}
+
+test "a name with no letter or digit is refused at its field, and nothing is saved"
+    with scenarios, test_tabs {
+  set_time_limit(2m)
+  play(() => {
+    (admin, field, since) = (signed_in("admin"), NameField.all[each(0..4)], checkpoint())
+    name = each("\u{200f}", " \u{200f} ", "\u{ad}", "\u{3164}", "\u{640}", "...", "  ")
+    tab = field.submit(admin, name)
+    expect saved_names(admin).is_empty()
+    expect admin.send(Server.logbook.entries(none, none, none)).entries.is_empty()
+    expect tab.texts(css(".field-error")) == ["A name needs at least one letter or digit."]
+    expect tab.attribute(field.label, "aria-invalid") == "true"
+    scenarios.wait(20s)
+    expect since.outgoing_calls("MAIL").is_empty()
+  })
+}
+
+test "one letter or digit is enough, and the name is saved as it was typed"
+    with scenarios, test_tabs {
+  set_time_limit(2m)
+  play(() => {
+    (admin, field, since) = (signed_in("admin"), NameField.all[each(0..4)], checkpoint())
+    name = each("7", "Lotus ⛵", "\u{200f}محمود")
+    tab = field.submit(admin, name)
+    if field is :joining {
+      tab.type("Code", mailed_code("ann", since))
+      tab.click("Join")
+    }
+
+    expect saved_names(admin).has(name)
+  })
+}
