@@ -85,3 +85,34 @@ test "one letter or digit is enough, and the name is saved as it was typed"
     expect saved_names(admin).has(name)
   })
 }
+
+// ## The rule itself
+
+// Spaces, direction marks, joiners, fillers, blanks, the tatweel, vowel marks, signs and pictures.
+const not_enough: [Str] = [
+  " ", "\t", "\u{a0}", "\u{3000}", "\u{200e}", "\u{200f}", "\u{61c}", "\u{202b}", "\u{2068}",
+  "\u{200b}", "\u{200d}", "\u{feff}", "\u{ad}", "\u{115f}", "\u{1160}", "\u{3164}", "\u{ffa0}",
+  "\u{2800}", "\u{13441}", "\u{13442}", "ـ", "\u{64e}", "\u{301}", ".", "_", "؟", "™", "⛵",
+]
+
+// Nubian is written with the Coptic letter.
+const enough: [Str] = ["a", "É", "م", "ء", "\u{fedf}", "ⲛ", "я", "船", "한", "𓅞", "0", "٧", "७"]
+
+fn filler(picks: [u8]) -> Text { picks.map(it => not_enough[it % not_enough.size]).join("") }
+
+test "a name is proper just when it has a letter or a digit, wherever that is" (
+  before: List<u8>,
+  after: List<u8>,
+) {
+  expect not is_proper(filler(before + after))
+  for char in enough { expect is_proper(filler(before) + char + filler(after)) }
+}
+
+test "no invisible character is a name" {
+  for code in 0..0xf0000 {
+    char = Char.of(code) else continue
+    if unicode.is_default_ignorable(char) or unicode.trim("{char}").is_empty() {
+      expect not is_proper("{char}")
+    }
+  }
+}

@@ -12,6 +12,7 @@ import ./events { Entry, day_in_aswan }
 import ./guests { Guests }
 import ./logbook
 import ./logbook_rules
+import ./names { is_proper }
 import ./roles { Role }
 
 const max_daily_moves = 500
@@ -90,6 +91,19 @@ pub State is saved_state.Stored {
     kept_names =
       tx.keeps_rule("only a steward can set someone else's name", only_own_name or is_steward)
     proved require kept_names
+
+    // A listing that's edited is tested whole, so an old one can't keep a name that isn't proper.
+    are_proper = names.all_changes(
+      before.names,
+      (_, _, row) => row is not some(name) or is_proper(name),
+    )
+      and captains.all_changes(before.captains, (_, _, row) => {
+        row is not some(it)
+          or (is_proper(it.listing.captain_name) and is_proper(it.listing.boat_name))
+      })
+
+    kept_proper = tx.keeps_rule("a name that's saved has a letter or a digit", are_proper)
+    proved require kept_proper
 
     only_own_listing = captains.all_changes(before.captains, (id, _, _) => {
       id == tx.user_id and tx.role == Role.captain.rank()

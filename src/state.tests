@@ -52,6 +52,18 @@ test "only a steward can set someone else's name" {
   expect broken_by("nour", db => db.names.put("omar", "Omar")) == rule
 }
 
+test "a name that's saved has a letter or a digit" {
+  (rule, unseen) = ("a name that's saved has a letter or a digit", "\u{200f}")
+  expect broken_by("samira", db => db.names.put("omar", unseen)) == rule
+  for id in ["idris", "new"] {
+    var (nameless, boatless) = (captain(id), captain(id))
+    nameless.listing.captain_name = unseen
+    boatless.listing.boat_name = unseen
+    expect broken_by("samira", db => db.captains.put(id, nameless)) == rule
+    expect broken_by("samira", db => db.captains.put(id, boatless)) == rule
+  }
+}
+
 test "only its captain or a steward can change a listing" {
   rule = "only its captain or a steward can change a listing"
   smaller = captain("idris", seats: 2)

@@ -1,0 +1,12 @@
+// The one rule for the name of a captain, a boat and an account. It isn't a `where` on their types,
+// since names that an earlier release saved have to go on working.
+import unicode
+
+pub fn is_proper(name: Str) -> Bool { name.chars.any(is_letter_or_digit) }
+
+// Unicode counts the tatweel as a letter, and a few blanks too, such as these two hieroglyphs.
+fn is_letter_or_digit(char: Char) -> Bool {
+  (unicode.is_letter(char) or unicode.is_digit(char))
+    and not unicode.is_default_ignorable(char)
+    and char is not 'ـ' | '\u{13441}' | '\u{13442}'
+}
