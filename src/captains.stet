@@ -26,7 +26,8 @@ pub type Trip =
 
 // A form shows the message that follows each `where`.
 pub type Name = Text
-  where not it.is_blank() and it.char_count() <= 60, "Enter a name of up to 60 characters."
+  where not it.is_blank(), "A name needs at least one letter or digit.",
+    it.char_count() <= 60, "Enter a name of up to 60 characters."
 
 pub type Headcount = Int where 1 <= it <= 99, "Enter a number from 1 to 99."
 

@@ -1,6 +1,16 @@
 // The one rule for the name of a captain, a boat and an account. It isn't a `where` on their types,
 // since names that an earlier release saved have to go on working.
+import calls
 import unicode
+
+// Refuses the call, at the form's field, unless the name is proper.
+pub fn check(name: Str, field: Str) {
+  claim succeeds == is_proper(name)
+
+  if not is_proper(name) {
+    fail calls.invalid("A name needs at least one letter or digit.", field: field)
+  }
+}
 
 pub fn is_proper(name: Str) -> Bool { name.chars.any(is_letter_or_digit) }
 

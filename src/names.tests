@@ -3,7 +3,7 @@ import test_tabs { BrowserTab, css, open_tab }
 import server/scenarios { TestClient, checkpoint }
 import ./account { mailed_code, signed_in }
 import ./main { play }
-import ./fleet
+import ./fleet { listed, listing_for }
 import ./people
 import ./logbook
 
@@ -83,6 +83,17 @@ test "one letter or digit is enough, and the name is saved as it was typed"
     }
 
     expect saved_names(admin).has(name)
+  })
+}
+
+test "a captain can't rename their own boat to nothing, and is told so in Arabic"
+    with scenarios, test_tabs {
+  play(() => {
+    phone = listed(listing_for("Omar")).0.open_tab("/boat?lang=ar")
+    phone.type("اسم المركب", "\u{200f}")
+    phone.click(css("form button.primary"))
+    expect phone.texts(css(".field-error")) == ["يجب أن يحتوي الاسم على حرف أو رقم واحد على الأقل."]
+    expect phone.attribute("اسم المركب", "aria-invalid") == "true"
   })
 }
 

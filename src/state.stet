@@ -19,7 +19,8 @@ const max_daily_moves = 500
 
 // A form shows the message that follows each `where`.
 pub type UserName = Text
-  where not it.is_blank() and it.char_count() <= 100, "Enter a name of up to 100 characters."
+  where not it.is_blank(), "A name needs at least one letter or digit.",
+    it.char_count() <= 100, "Enter a name of up to 100 characters."
 
 // The names are kept apart by a rule, and not by `add_unique`. With that, the server wouldn't start
 // if an earlier release had told two names apart and this one doesn't.

@@ -87,6 +87,7 @@
   "text: A boat's listing can't change while it's in the line or on a trip.": "لا يمكن تغيير بيانات المركب وهو في الدور أو في رحلة.",
   "text: A change made by the previous account may or may not have been saved.": "لا نعرف هل حُفظ تغيير أجراه الحساب السابق.",
   "text: A change wasn't kept, because its item has been closed, replaced or removed.": "لم يُحفظ أحد التغييرات لأن ما يخصّه أُغلق أو استُبدل أو حُذف.",
+  "text: A name needs at least one letter or digit.": "يجب أن يحتوي الاسم على حرف أو رقم واحد على الأقل.",
   "text: A password has to be 1 to 4,096 bytes.": "يجب أن تكون كلمة المرور من 1 إلى 4096 بايت.",
   "text: A service that this site needs isn't available. Please try again.": "إحدى الخدمات التي يحتاجها الموقع غير متاحة. حاول مرة أخرى.",
   "text: A trip can only be called off in its first 15 minutes.": "لا يمكن إلغاء الرحلة إلا في أول 15 دقيقة منها.",
