@@ -66,6 +66,7 @@ export mutation remove(_: Staff, edit db: State, edit tx: Tx, seen: Seen<ListedC
 // For someone who is no longer a captain, so that no party is left waiting for their answer.
 pub fn strike_off(edit db: State, edit tx: Tx, captain_id: Str) {
   captain = db.captains.get(captain_id) else return
+  if captain.id != captain_id { panic("a captain is saved under their own id") }
   line.send_ashore(edit db, edit tx, captain)
   unlist(edit db, edit tx, captain)
 }
