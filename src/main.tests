@@ -99,3 +99,56 @@ test "changing the language changes nothing else, on any screen" with scenarios,
     expect tab.texts(css("main")) == in_english
   })
 }
+
+// ## Old data
+
+// These were saved on 8 January 2027 by the last release that kept no boat's name with a skip or an
+// entry, and that took any name. Don't make them again with a later one. The Ibis has declined
+// party 1, and the Amun has carried it. Party 2 is offered to the Horus, whose captain's name is
+// U+200F.
+const old_data = embed "../test/old_data/"
+
+test "an earlier release's data opens, and a captain with no proper name can go on working"
+    with scenarios, test_tabs {
+  settings: [Str] = ["ADMIN_EMAIL=mona@example.com", "ADMIN_PASSWORD=a-password"]
+  scenarios.run(main, autostart: false, settings: settings, () => {
+    for (name, contents) in old_data { scenarios.write_file("data/{name}", contents) }
+    scenarios.start([])
+    mona = signed_in("mona")
+    desk = mona.open_tab("/")
+    expect desk.texts(css("#line .muted")) == ["Lotus", "Horus", "Ibis", "Amun"]
+    expect desk.texts(css(".band small bdi")) == ["Horus"]
+    expect desk.texts(css(".skips li")) == ["Mahmoud: only 4 seats"]
+
+    desk.visit("/logbook?day=2027-01-08")
+    (entries, totals) = (desk.texts(css(".entries li")), desk.texts(css("#shares tbody tr")))
+    expect desk.is_visible("Mahmoud declined party 1, and went to the back")
+    expect desk.is_visible("The listing of Mahmoud (Ibis) was saved")
+    expect desk.texts(css(".stats dd")) == ["2", "1", "6", "0"]
+    expect totals == ["Mahmoud 1 6 0 0", "Mahmoud 0 0 2 0", "Mahmoud 0 0 0 1", "\u{200f} 0 0 0 0"]
+
+    // The Horus takes the old offer, and then a new one.
+    for _ in 0..2 {
+      expect waiting(mona)[0].offer?.boat_name == "Horus"
+      mona.send(Server.line.accept(first_offer(mona)))
+      mona.send(Server.line.come_back(Seen.of(mona.send(Server.board.show()).voyages[0].standing)))
+      _ = mona.send(Server.parties.add(party_of(12)))
+    }
+
+    mona.send(Server.line.leave(first_offer(mona)))
+    desk.click("Fleet")
+    desk.click("Manage Horus")
+    desk.click("Edit the listing")
+    desk.type("Passenger limit", "9")
+    desk.click("Save")
+    expect desk.texts(css(".field-error")) == ["A name needs at least one letter or digit."]
+    expect desk.attribute("Captain's name", "aria-invalid") == "true"
+    desk.type("Captain's name", "Nour")
+    desk.click("Save")
+    expect desk.texts(css("tbody tr", showing: "Horus"))[0].starts_with("Nour Horus 9")
+
+    desk.visit("/logbook?day=2027-01-08")
+    expect desk.texts(css(".entries li")) == entries
+    expect desk.texts(css("#shares tbody tr")) == totals
+  })
+}
