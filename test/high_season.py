@@ -37,14 +37,18 @@ def add_party(people):
     return call("parties/add", details=party_of(people))
 
 
+def longest(name):
+    return name.ljust(60, "𞸀")  # as many bytes as a name can have
+
+
 def captain_name(number):
-    return f"Captain {number} ".ljust(60, "𞸀")  # as many bytes as a name can have
+    return longest(f"Captain {number} ")
 
 
 def work_a_day():
     # Only every tenth boat has room for the parties that sail.
     for number in range(BOATS):
-        listing = {"captain_name": captain_name(number), "boat_name": f"Boat {number}",
+        listing = {"captain_name": captain_name(number), "boat_name": longest(f"Boat {number} "),
                    "seats": 12 if number % 10 == 9 else 4, "languages": ["arabic"], "trips": ["sunset"]}
         call("line/join", captain_id=call("fleet/add", listing=listing))
     for trip in range(300):
