@@ -17,7 +17,12 @@ None.
 9. No party waits while a free captain could take it, and the party that came first is served first.
 10. Every offer says why each captain ahead was skipped, with every reason that's true and no other.
 11. Nobody changes a boat's listing while it's in the line or on a trip, so nobody can dodge a party that way.
-12. The logbook is never rewritten.
+12. The logbook is never rewritten, and whatever an earlier release saved still opens.
+
+### Names
+13. Captains may share a name. Wherever the board or a new logbook entry names a captain in words, a reader can tell which boat is meant.
+14. A logbook entry, and an offer's list of who was skipped, keep the names of that moment, even if the boat is later renamed or removed.
+15. A name that's given to a captain, a boat or an account has at least one letter or digit, in any script. Invisible characters and the tatweel don't count. Any other is refused at its field, and nothing is saved.
 
 ### Who may see and do what
 | Who | Sees | Does |
@@ -42,11 +47,15 @@ Only the logbook restrains a steward. They need nobody's agreement to take a cap
 - A party that nobody fits waits, and doesn't hold up those behind it. A party is never split between boats, so a steward enters a large group as several.
 - A captain can make 500 moves in a day, counting each time that they save their listing. After that a steward has to act for them until midnight. Stewards have no limit.
 - A steward can list a captain who has no phone, and act for them.
+- A captain is called "Mahmoud (Lotus)", whether or not anyone shares the name. The boat isn't repeated where it's already beside the name, as in the line, an offer, a trip and the fleet. The river's small boats and the list of accounts have the name alone, and so do the skips and entries that were saved without a boat.
+- A party's "Declined by" has the names that are in the fleet now, and leaves out a boat that has been removed.
+- A name with no letter or digit that an earlier release saved goes on working, but such a listing needs a proper name when it's next edited. A party's name is optional, and needn't have a letter.
 - No two boats are listed under one name, so that a boat can't get two places by being listed twice. Names count as one if they differ only in case, spaces, accents, vowel marks, a hamza on a letter, ة and ه, ى and ي, the script of a digit, or characters that can't be seen. Two such boats that an earlier release listed go on working, but one has to be renamed before either listing can be edited.
 - A captain whose account is disabled, or is given another role, is taken out of the fleet and the line. So a steward never has a boat in the line under their own account.
 - A party's name and note are dropped when it leaves or its trip ends. The logbook has only its number and needs. They can stay in the server's files for up to two days more. What a steward typed and never saved stays in their browser until they sign out or come back to it.
 - The logbook has each listing as it was saved, and each boat that's removed from the fleet. A captain who did nothing else that day isn't in its totals.
 - The logbook's days and times are Aswan's, whatever a device is set to.
+- A captain has one row in a day's totals, with the names from the first entry that puts them there.
 - In a day's totals, a trip counts on the day that it was accepted, unless it was called off. A captain counts as skipped once for each party that was offered to someone behind them.
 - The languages and the trips are fixed lists, and a boat or a party has 1 to 99 people.
 - An offer isn't taken back if a captain further ahead becomes free while it's open.

@@ -16,14 +16,15 @@ A captain has to keep the page open to hear of an offer, since there are no push
 
 `stet prove` proves these of every change that the server can save, whoever makes it:
 - A party is offered to the first captain who fits, hasn't declined it and isn't answering another. Earlier parties are served first, and none is left waiting while a free captain could take it.
-- An offer lists each captain who was ahead, with every reason that was true when it was made, and no other.
+- An offer lists each captain who was ahead, by their name and their boat's, with every reason that was true when it was made, and no other.
 - A captain only loses their place by accepting or declining their own offer, or by going ashore, and the logbook says which. Entering, correcting or removing a party moves nobody. So a skipped captain keeps their place.
 - A captain who declines ends up last. No captain can be rid of an offer and keep their place unless its party leaves or needs something else.
 - Nobody enters the line ahead of someone who is already in it, unless a steward gives them back the place that they sailed from in the last 15 minutes, and the logbook shows the trip as called off.
 - A party has one offer at most, and so has a captain. A party that has sailed isn't also waiting, or on a second boat. Nobody has two places, or a place while they're out.
 - A listing doesn't change while its boat is in the line or out.
 - Only a steward can move another captain or change another's listing or account name. Only a steward can enter, correct or remove a party, or have those who declined it asked again.
-- The logbook is never rewritten, and every change at the dock adds to it. It has each offer with the reasons that were saved, and no offer that wasn't made. It has each listing that's changed or removed. Each entry has the time of its change, and each but an offer has the account name of the steward who made it, if one did.
+- The logbook is never rewritten, and every change at the dock adds to it. It has each offer with the reasons that were saved, and no offer that wasn't made. It has each listing that's changed or removed. Each entry has the time of its change, and each but an offer has the account name of the steward who made it, if one did. An entry about a captain has their name and their boat's, as they were then.
+- No account is given a name that fails the test for a letter or a digit, and no listing is added or changed with one. Which characters pass is only tested.
 
 It also proves these:
 - Each of the dock's moves is refused just when it should be, and otherwise does exactly its job to the line, the parties and the trips. A trip holds the party that was offered and the place that was given up, and calling it off gives that place back.
@@ -32,10 +33,10 @@ It also proves these:
 - A party's name and note make no difference to the board's reply, except for a steward and for the captain who is offered or is carrying the party. Nor do they to the refusal that anyone but a steward gets for a correction. No other query or mutation opens them, entering or correcting a party doesn't copy them into another table, and their row is removed once the party has gone.
 
 **Where the proofs stop.**
-- They end at the reply. The page, and how it words a reason, are only tested.
+- They end at the reply. The page, and how it words a reason or names a captain, are only tested.
 - A steward may take any captain out of the line, so the rules allow a change that does that, logs it and leaves the parties alone. Only leaving, disabling an account and giving a role can call the move that does it. Whom the last two take out is only tested.
 - That each button sends the right request, and that a fair request is accepted, is only tested. So is which party a steward's request removes or asks about again.
-- The logbook's other entries, the day that each is filed under, reading it back and its totals are only tested. So is the forecast in the New party form.
+- The logbook's other entries, the day that each is filed under, reading it back and its totals are only tested. So are the forecast in the New party form, and the names of those who declined a party.
 - They trust Stet's store, and its word for who is calling and in what role. They say nothing of timing, or of a call that panics, which saves nothing.
 - They're about this build's changes. In data that another release saved, a start only checks the rules about double places and offers, listings and names that should have gone.
 
@@ -44,7 +45,7 @@ Three rules are checked as each change is saved, and aren't proved:
 - No boat is listed under an account that isn't a captain's, and no account keeps its boat when it's given another role.
 - A captain makes at most 500 moves a day.
 
-Everything else is only tested, including the accounts, who sees an email address, refusing a correction from a stale screen, and erasing a name from the disk. `stet test` plays scenes with several people at once, stale screens, lost replies and crashes. It plays generated days against a plain model, in which captains and a steward act and time passes, and compares the board, the reasons, the trips, the logbook and its totals. It also sends three steps at once, and expects the result of some order of them. `stet test --scripts` runs the built server with 300 boats, and reads a day of the logbook that's too long to hold in memory.
+Everything else is only tested, including the accounts, who sees an email address, refusing a correction from a stale screen, and erasing a name from the disk. `stet test` plays scenes with several people at once, stale screens, lost replies and crashes. It plays generated days against a plain model, in which captains and a steward act and time passes, and compares the board, the reasons, the trips, the logbook and its totals. It also sends three steps at once, and expects the result of some order of them. It reads each screen, in both languages, for a captain who is named without their boat, and starts the server on the data in test/old_data, which an earlier release saved. Two scenes measure the page, and need Chromium. `stet test --scripts` runs the built server with 300 boats, and reads a day of the logbook that's too long to hold in memory.
 
 ## Finding your way
 
@@ -52,6 +53,7 @@ Everything else is only tested, including the accounts, who sees an email addres
 |-|-|
 | src/fit.stet, src/dock.stet and its parts | Who fits, the line and the offers, with their claims. Start here |
 | src/state.stet, src/dock_rules.stet, src/logbook_rules.stet | What's saved, and the rules that every change has to pass |
+| src/names.stet | What may be the name of a captain, a boat or an account |
 | src/access.stet, src/privacy.stet | Who may see and do what, and the proof that names stay private |
 | src/board, line, parties, fleet, logbook and people.stet | What the page calls |
 | src/model.tests, src/days.tests | A plain model of the dock, and the days and races that are played against it |
