@@ -93,17 +93,16 @@ pub State is saved_state.Stored {
       tx.keeps_rule("only a steward can set someone else's name", only_own_name or is_steward)
     proved require kept_names
 
-    // A listing that's edited is tested whole, so an old one can't keep a name that isn't proper.
-    are_proper = names.all_changes(
-      before.names,
-      (_, _, row) => row is not some(name) or is_proper(name),
-    )
-      and captains.all_changes(before.captains, (_, _, row) => {
-        row is not some(it)
-          or (is_proper(it.listing.captain_name) and is_proper(it.listing.boat_name))
-      })
+    proper_names = names.all_new_values(before.names, name => name, name => is_proper(name))
 
-    kept_proper = tx.keeps_rule("a name that's saved has a letter or a digit", are_proper)
+    // An edited listing is tested whole, so an old one can't keep a name that isn't proper.
+    proper_listings = captains.all_changes(before.captains, (_, _, row) => {
+      listing = row?.listing else return true
+      is_proper(listing.captain_name) and is_proper(listing.boat_name)
+    })
+
+    kept_proper =
+      tx.keeps_rule("a name that's saved has a letter or a digit", proper_names and proper_listings)
     proved require kept_proper
 
     only_own_listing = captains.all_changes(before.captains, (id, _, _) => {
