@@ -142,6 +142,7 @@ pub fn Dock.call_off(edit self, captain_id: Str, now: Moment) -> ignorable Party
   // The party has gone, so it doesn't wait again.
   claim if succeeds { @voyages == other_trips(old @voyages, captain_id) }
   claim @parties == old @parties
+  claim dock_rules.keeps_parties(old self, self)
 
   voyage = copy @voyage_of(captain_id)
   if not voyage.may_call_off(now) {
