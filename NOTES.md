@@ -6,16 +6,16 @@ None.
 ## Rules that always hold
 
 ### Taking turns
-1. A party is offered to the first captain in the line who fits it, isn't answering another party, and hasn't already declined it.
-2. A captain fits if the boat has room for the whole party, the captain offers their trip, and they share a language. A party that names no language suits any captain.
+1. A party, or a boatload of a group, is offered to the first captain in the line who fits it, holds no offer, and hasn't already declined that party.
+2. A captain fits if the boat has room for the whole party, or for a boatload if it's a group, the captain offers their trip, and they share a language. A party that names no language suits any captain.
 3. A captain who is skipped keeps their place. A place is only lost by accepting, declining or going ashore, and nothing that a steward does to a party moves a captain.
 4. A captain who declines goes to the back.
 5. A captain who joins, or comes back from a trip, goes to the back.
-6. A party is offered to one captain at a time.
+6. An ordinary party is never split, and is offered to one captain at a time.
 7. No captain holds two offers at once.
 8. No captain has two places, or a place while they're out on a trip.
-9. No party waits while a free captain could take it, and the party that came first is served first.
-10. Every offer says why each captain ahead was skipped, with every reason that's true and no other.
+9. Nobody waits while a free captain could take them, and the party that came first is served first.
+10. Every offer says why each captain ahead was skipped, with every reason that's true and no other. Holding another boatload of the same group isn't a skip.
 11. Nobody changes a boat's listing while it's in the line or on a trip, so nobody can dodge a party that way.
 12. The logbook is never rewritten, and whatever an earlier release saved still opens.
 
@@ -24,11 +24,20 @@ None.
 14. A logbook entry, and an offer's list of who was skipped, keep the names of that moment, even if the boat is later renamed or removed.
 15. A name that's given to a captain, a boat or an account has at least one letter or digit, in any script. Invisible characters and the tatweel don't count. Any other is refused at its field, and nothing is saved.
 
+### Groups
+A group is a party that may be split, so the rules about parties are about groups too.
+
+16. A group has 2 to 300 people. Its smallest boatload is 1 to 99, and no more than the group. Other numbers are refused at their field.
+17. A boatload is the largest number that fits the boat's seats, is at least the smallest boatload, and leaves either nobody or at least the smallest boatload without an offer. If there's none, the captain is skipped for too few seats.
+18. Everyone in a group is in just one place: waiting, offered to one captain, sailed or left. These always add up to its size.
+19. An open offer never changes size, and nothing that happens to one boatload affects another.
+20. A correction has to leave at least the smallest boatload on the dock. Once a boatload has been accepted, the group can't become an ordinary party.
+
 ### Who may see and do what
 | Who | Sees | Does |
 |-|-|-|
 | A visitor, or a newcomer who hasn't been let in | The board: the line, each party's number and needs, and why captains were skipped | Nothing |
-| A captain | That, the fleet and the logbook. Also the name of the party that they're offered or are carrying, and the note about it | Lists their own boat, joins and leaves the line, answers their own offer, and says when they're back |
+| A captain | That, the fleet and the logbook. Also the name of the party that they're offered or are carrying, or a boatload of it, and the note about it | Lists their own boat, joins and leaves the line, answers their own offer, and says when they're back |
 | A steward | All of that for every party, and people's email addresses | Enters, corrects and removes parties. Lets newcomers in as captains, and invites or disables captains. Does for any captain what they could do themselves, and the logbook says who did it |
 | An admin | The same | The same, and gives roles |
 
@@ -42,9 +51,14 @@ Only the logbook restrains a steward. They need nobody's agreement to take a cap
 - For 15 minutes after a captain accepts, a steward may call the trip off, and the captain gets their old place back.
 - A trip counts however soon the captain is back. They go to the back, and if the party is still on the dock, a steward has to enter it again, behind any others.
 - A captain who declines a party isn't offered it again, unless a steward asks everyone again or changes what the party needs.
-- If a party leaves, or its needs change, its offer is withdrawn and the captain keeps their place. The same languages in another order aren't a change.
+- If a party leaves, or its needs change, its offers are withdrawn and the captains keep their places. A group's smallest boatload is one of its needs, and so is being a group. The same languages in another order aren't a change.
 - A captain who leaves the line gives up their place, and any offer that they hold.
-- A party that nobody fits waits, and doesn't hold up those behind it. A party is never split between boats, so a steward enters a large group as several.
+- A party that nobody fits waits, and doesn't hold up those behind it. So do those of a group whom no free boat can take.
+- A group's smallest boatload is 2 unless it's changed. Its size includes those who have sailed or left.
+- A captain who accepts a boatload sails at once, and may be offered another when they're back. After a decline, or if the captain goes ashore, its people are shared out afresh with any who were waiting.
+- The people of a boatload whose trip is called off have left, and so have those on the dock when a group is removed.
+- A group has one card until nobody is on the dock. It names each captain who was skipped for an open boatload once, with their latest reasons, unless they now hold one themselves. Each boatload's own list is in the logbook, and on its trip. If some are waiting, the card also says why nobody else can take them.
+- The New party form forecasts each boatload, and how many would wait. A correction has no forecast.
 - A captain can make 500 moves in a day, counting each time that they save their listing. After that a steward has to act for them until midnight. Stewards have no limit.
 - A steward can list a captain who has no phone, and act for them.
 - A captain is called "Mahmoud (Lotus)", whether or not anyone shares the name. The boat isn't repeated where it's already beside the name, as in the line, an offer, a trip and the fleet. The river's small boats and the list of accounts have the name alone, and so do the skips and entries that were saved without a boat.
@@ -52,10 +66,11 @@ Only the logbook restrains a steward. They need nobody's agreement to take a cap
 - A name with no letter or digit that an earlier release saved goes on working, but such a listing needs a proper name when it's next edited. A party's name is optional, and needn't have a letter.
 - No two boats are listed under one name, so that a boat can't get two places by being listed twice. Names count as one if they differ only in case, spaces, accents, vowel marks, a hamza on a letter, ة and ه, ى and ي, the script of a digit, or characters that can't be seen. Two such boats that an earlier release listed go on working, but one has to be renamed before either listing can be edited.
 - A captain whose account is disabled, or is given another role, is taken out of the fleet and the line. So a steward never has a boat in the line under their own account.
-- A party's name and note are dropped when it leaves or its trip ends. The logbook has only its number and needs. They can stay in the server's files for up to two days more. What a steward typed and never saved stays in their browser until they sign out or come back to it.
+- A party's name and note are dropped once none of it is on the dock or out. The logbook has only its number and needs. They can stay in the server's files for up to two days more. What a steward typed and never saved stays in their browser until they sign out or come back to it.
 - The logbook has each listing as it was saved, and each boat that's removed from the fleet. A captain who did nothing else that day isn't in its totals.
 - The logbook's days and times are Aswan's, whatever a device is set to.
 - A captain has one row in a day's totals, with the names from the first entry that puts them there.
 - In a day's totals, a trip counts on the day that it was accepted, unless it was called off. A captain counts as skipped once for each party that was offered to someone behind them.
-- The languages and the trips are fixed lists, and a boat or a party has 1 to 99 people.
+- In a day's totals, a group is one party and each boatload is a trip. A group counts at most once as leaving without a boat, and once as skipping each captain. One that's there past midnight can count so on both days.
+- The languages and the trips are fixed lists, and a boat or an ordinary party has 1 to 99 people.
 - An offer isn't taken back if a captain further ahead becomes free while it's open.
