@@ -152,3 +152,52 @@ test "an earlier release's data opens, and a captain with no proper name can go 
     expect desk.texts(css("#shares tbody tr")) == totals
   })
 }
+
+// These were saved on 8 January 2027 by the last release that had no groups, and the figures below
+// are the ones that it showed. Party 1's trip was called off, party 2 is out, party 3 has left,
+// party 4 has an offer, and party 5 is waiting.
+const before_groups = embed "../test/before_groups/"
+
+test "data from before there were groups gives the same board and totals"
+    with scenarios, test_tabs {
+  settings: [Str] = ["ADMIN_EMAIL=admin@example.com", "ADMIN_PASSWORD=a-password"]
+  scenarios.run(main, autostart: false, settings: settings, () => {
+    for (name, contents) in before_groups { scenarios.write_file("data/{name}", contents) }
+    scenarios.start([])
+    admin = signed_in("admin")
+    desk = admin.open_tab("/")
+    expect desk.texts(css("#line strong")) == ["Ali", "Nour", "Bakri"]
+    expect desk.texts(css("#parties :is(h3, .needs, .guests, .band strong, .skips li)")) == [
+      "Party 4",
+      "7 people Sunset sail Any language",
+      "Tanaka",
+      "Offered to Nour",
+      "Ali (Lotus): only 4 seats",
+      "Party 5",
+      "30 people Sunset sail Any language",
+      "Okafor",
+      "Ali (Lotus): only 4 seats",
+      "Nour (Horus): only 10 seats, busy answering party 4",
+      "Bakri (Ibis): only 12 seats",
+    ]
+    expect desk.texts(css("#voyages :is(strong, .facts span, .guests, .skips li)"))
+      == ["Hassan", "Party 2", "6 people", "Sunset sail", "Dubois", "Ali (Lotus): only 4 seats"]
+
+    // The old offer is taken, and the old trip ends.
+    admin.send(Server.line.accept(first_offer(admin)))
+    admin.send(Server.line.come_back(Seen.of(admin.send(Server.board.show()).voyages[0].standing)))
+    desk.reload()
+    expect desk.texts(css("#voyages .facts span")) == ["Party 4", "7 people", "Sunset sail"]
+
+    desk.visit("/logbook?day=2027-01-08")
+    expect desk.is_visible("Party 1 never sailed, so Bakri (Ibis) got their place back")
+    expect desk.is_visible("Party 3 left without a boat")
+    expect desk.texts(css(".stats dd")) == ["5", "1", "6", "2"]
+    expect desk.texts(css("#shares tbody tr")) == [
+      "Hassan (Amun) 1 6 0 0",
+      "Ali (Lotus) 0 0 3 0",
+      "Bakri (Ibis) 0 0 0 1",
+      "Nour (Horus) 0 0 0 0",
+    ]
+  })
+}
