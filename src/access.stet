@@ -52,8 +52,10 @@ pub fn captain(db: State, user: User, id: Str) -> Captain {
 pub fn guests(db: State, user: User, number: Int) -> Guests? {
   claim if result is not none {
     user.role >= Role.steward.rank()
-      or db.dock.parties.any(party => party.number == number and party.offer?.captain_id == user.id)
-      or db.dock.voyages.any(it => it.party.number == number and it.place.captain.id == user.id)
+      or db.dock.parties.any(
+        party => party.number == number and party.offers.any(it => it.captain_id == user.id)
+      )
+      or db.dock.voyages.any(it => it.party == number and it.place.captain.id == user.id)
   }
 
   if not is_steward(user) and not db.dock.is_serving(user.id, number) { return none }

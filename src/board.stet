@@ -84,9 +84,9 @@ fn shown_party(db: State, user: User?, party: Party) -> ShownParty {
     number: party.number,
     needs: party.needs,
     arrived: party.arrived,
-    guests: shown_guests(db, user, party),
-    offer: party.offer.map(offer => shown_offer(db.dock, offer)),
-    skipped: party.offer?.skipped else db.dock.skips_for(party),
+    guests: shown_guests(db, user, party.number),
+    offer: party.offers.first().map(offer => shown_offer(db.dock, offer)),
+    skipped: party.offers.first()?.skipped else db.dock.skips_for(party),
     declined_by: party.declined_by.filter_map(id => Named(try db.captains.get(id))),
   }
 }
@@ -104,20 +104,20 @@ fn shown_offer(dock: Dock, offer: Offer) -> ShownOffer {
 fn shown_voyage(db: State, user: User?, voyage: Voyage, now: Moment) -> ShownVoyage {
   captain = voyage.place.captain
   ShownVoyage {
-    party: voyage.party.number,
+    party: voyage.party,
     standing: db.dock.standing_of(captain.id),
     captain_name: captain.listing.captain_name,
     boat_name: captain.listing.boat_name,
-    needs: voyage.party.needs,
+    needs: voyage.needs,
     guests: shown_guests(db, user, voyage.party),
     left: voyage.left,
-    skipped: voyage.party.offer?.skipped else [],
+    skipped: voyage.offer.skipped,
     may_call_off: voyage.may_call_off(now),
   }
 }
 
-fn shown_guests(db: State, user: User?, party: Party) -> Guests? {
-  access.guests(db, try user, party.number)
+fn shown_guests(db: State, user: User?, number: Int) -> Guests? {
+  access.guests(db, try user, number)
 }
 
 // ## What the claims mean
@@ -134,7 +134,7 @@ spec fn shows_line(shown: [ShownPlace], dock: Dock) -> Bool {
 // every captain in the line.
 spec fn shows_party(shown: ShownParty, dock: Dock, party: Party) -> Bool {
   if shown.number != party.number or shown.needs != party.needs { return false }
-  offer = party.offer else {
+  offer = party.offers.first() else {
     return shown.offer is none
       and dock.are_true_now(shown.skipped, party)
       and if dock_rules.leaves_nobody_waiting(dock) { shown.skipped.size == dock.line.size }
@@ -150,9 +150,9 @@ spec fn shows_party(shown: ShownParty, dock: Dock, party: Party) -> Bool {
 }
 
 spec fn shows_voyage(shown: ShownVoyage, voyage: Voyage) -> Bool {
-  shown.party == voyage.party.number
-    and shown.needs == voyage.party.needs
+  shown.party == voyage.party
+    and shown.needs == voyage.needs
     and shown.captain_name == voyage.place.captain.listing.captain_name
     and shown.boat_name == voyage.place.captain.listing.boat_name
-    and voyage.party.offer?.skipped == shown.skipped
+    and voyage.offer.skipped == shown.skipped
 }

@@ -3,11 +3,12 @@
 part dock_moves
 part dock_offers
 part dock_parties
+part dock_upgrades
 
 import calls
 import json { Json }
 import server/store
-import ./captains { Captain }
+import ./captains { Captain, Headcount }
 import ./dock_rules
 import ./fit { Needs, Reason, fits, is_mismatch, mismatches }
 
@@ -26,19 +27,20 @@ pub data Skip {
 pub Skip is Json
 
 // `skipped` has everyone who was ahead of the captain when the offer was made, front first.
-pub data Offer { id: Int, captain_id: Text, made: Moment, skipped: List<Skip> }
+pub data Offer { id: Int, captain_id: Text, people: Headcount, made: Moment, skipped: List<Skip> }
 
-// A party has room for one offer, so it can't be offered to two captains at once.
+// `offers` has those that are open, oldest first.
 pub data Party {
   number: Int,
   needs: Needs,
   arrived: Moment,
-  offer: Offer? = none,
+  offers: List<Offer> = [],
   declined_by: List<Text> = [],
 }
 
-// A trip that's under way. `place` is the one that the captain gave up for it.
-pub data Voyage { place: Place, party: Party, left: Moment }
+// A trip that's under way. `place` is the one that the captain gave up for it, and `needs` is
+// what the party needed when they accepted the offer.
+pub data Voyage { place: Place, party: Int, needs: Needs, offer: Offer, left: Moment }
 
 pub type Dock {
   pub readonly line: List<Place> = [],
@@ -56,35 +58,38 @@ pub type Dock {
     }
   }
   claim every place in @line { place.turn <= @last_turn }
-  // No captain holds two offers at once, and no two parties have the same number.
+  // No two parties have the same number, and no two offers the same captain or the same id. The
+  // logbook tells which offers are new by that id, and a captain's answer says which one it's for.
   // allow(slow-guard): it's only tested as the server starts, on one dock's parties.
   claim every i in 0..@parties.size {
     every j in 0..i {
-      @parties[j].number < @parties[i].number and not share_captain(@parties[j], @parties[i])
+      @parties[j].number < @parties[i].number and have_separate_offers(@parties[j], @parties[i])
     }
   }
-  claim every party in @parties { party.number <= @last_party }
-  // No two offers have the same id. The logbook tells which offers are new by that, and a captain's
-  // answer says which one it's for.
-  claim every party in @parties { party.offer is not some(offer) or offer.id <= @last_offer }
   // allow(slow-guard): it's only tested as the server starts, on one dock's parties.
-  claim every i in 0..@parties.size {
-    every j in 0..i {
-      @parties[j].offer is none or @parties[j].offer?.id != @parties[i].offer?.id
+  claim every party in @parties {
+    every i in 0..party.offers.size {
+      every j in 0..i { are_separate(party.offers[j], party.offers[i]) }
     }
   }
-  // Whoever holds an offer is in the line, with a boat that fits the party.
+  // allow(slow-guard): it's only tested as the server starts, on one dock's parties.
+  claim every party in @parties {
+    party.number <= @last_party and every offer in party.offers { offer.id <= @last_offer }
+  }
+  // A party is offered to one captain at a time.
+  claim every party in @parties { party.offers.size <= 1 }
+  // Whoever holds an offer is in the line, with a boat that can carry it.
   // allow(slow-guard): it's only tested as the server starts, on one dock's boats.
   claim every party in @parties {
-    party.offer is none or any place in @line {
-      party.is_offered_to(place.captain.id) and fits(place.captain.listing, party.needs)
+    every offer in party.offers {
+      any place in @line { can_carry(place.captain, offer, party.needs) }
     }
   }
   // A boat that's out has no place in the line, and carries one party, which fits it.
   // allow(slow-guard): it's only tested as the server starts, on one dock's boats.
   claim every voyage in @voyages {
     voyage.place.turn <= @last_turn
-      and fits(voyage.place.captain.listing, voyage.party.needs)
+      and can_carry(voyage.place.captain, voyage.offer, voyage.needs)
       and every place in @line { are_distinct(place, voyage.place) }
   }
   // allow(slow-guard): it's only tested as the server starts, on one dock's boats.
@@ -95,13 +100,11 @@ pub type Dock {
   // number, so that is never given to another party.
   // allow(slow-guard): it's only tested as the server starts, on one dock's boats.
   claim every voyage in @voyages {
-    voyage.party.number <= @last_party
-      and voyage.party.is_offered_to(voyage.place.captain.id)
-      and every party in @parties { party.number != voyage.party.number }
+    voyage.party <= @last_party and every party in @parties { party.number != voyage.party }
   }
   // allow(slow-guard): it's only tested as the server starts, on one dock's boats.
   claim every i in 0..@voyages.size {
-    every j in 0..i { @voyages[j].party.number != @voyages[i].party.number }
+    every j in 0..i { @voyages[j].party != @voyages[i].party }
   }
 
 pub Dock is store.Row
@@ -110,14 +113,24 @@ pub fn Dock.new() -> Dock { Dock {} }
 
 fn are_distinct(a: Place, b: Place) -> Bool { a.captain.id != b.captain.id and a.turn != b.turn }
 
-fn share_captain(a: Party, b: Party) -> Bool {
-  a.offer is some(offer) and b.is_offered_to(offer.captain_id)
+fn are_separate(a: Offer, b: Offer) -> Bool { a.captain_id != b.captain_id and a.id != b.id }
+
+fn have_separate_offers(a: Party, b: Party) -> Bool {
+  a.offers.all(one => b.offers.all(other => are_separate(one, other)))
+}
+
+fn can_carry(captain: Captain, offer: Offer, needs: Needs) -> Bool {
+  offer.captain_id == captain.id and offer.people == needs.people and fits(captain.listing, needs)
 }
 
 pub fn Party.is_offered_to(self, captain_id: Str) -> Bool {
-  claim result == (@offer?.captain_id == captain_id)
+  claim result == any offer in @offers { offer.captain_id == captain_id }
 
-  @offer is some(offer) and offer.captain_id == captain_id
+  @offers.any(offer => offer.captain_id == captain_id)
+}
+
+pub fn Party.offer_to(self, captain_id: Str) -> read Offer? {
+  @offers.first_where(offer => offer.captain_id == captain_id)
 }
 
 pub fn Dock.is_in_line(self, captain_id: Str) -> Bool {
@@ -140,27 +153,27 @@ pub fn Dock.holder_of(self, offer: Offer) -> read Captain {
 
 // Whether the party is still the dock's business.
 pub fn Dock.has_party(self, number: Int) -> Bool {
-  @parties.any(party => party.number == number)
-    or @voyages.any(voyage => voyage.party.number == number)
+  @parties.any(party => party.number == number) or @voyages.any(voyage => voyage.party == number)
 }
 
 // Whether the captain has a reason to know who the party is.
 pub fn Dock.is_serving(self, captain_id: Str, number: Int) -> Bool {
   @parties.any(party => party.number == number and party.is_offered_to(captain_id))
-    or @voyages.any(
-      voyage => voyage.party.number == number and voyage.place.captain.id == captain_id
-    )
+    or @voyages.any(voyage => voyage.party == number and voyage.place.captain.id == captain_id)
 }
 
 // An offer never changes, and its id is never used again. So a captain whose whereabouts are the
 // same as before is deciding on the same thing.
-pub type Whereabouts = ashore | in_line(turn: Int) | offered(offer_id: Int) | sailing(party: Int)
+pub type Whereabouts = ashore | in_line(turn: Int) | offered(offer_id: Int) | sailing(offer_id: Int)
 pub data Standing { captain_id: Text, whereabouts: Whereabouts }
 
 pub fn Dock.whereabouts_of(self, captain_id: Str) -> Whereabouts {
-  if @party_offered_to(captain_id)?.offer is some(offer) { return :offered(offer.id) }
+  if @party_offered_to(captain_id)?.offer_to(captain_id) is some(offer) {
+    return :offered(offer.id)
+  }
+
   voyage = @voyages.first_where(it => it.place.captain.id == captain_id)
-  if voyage is some(found) { return :sailing(found.party.number) }
+  if voyage is some(found) { return :sailing(found.offer.id) }
   place = @line.first_where(it => it.captain.id == captain_id) else return :ashore
   :in_line(place.turn)
 }

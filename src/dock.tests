@@ -21,12 +21,12 @@ fn arrive(edit dock: Dock, people: Int, languages: List<Language> = []) {
 fn names(dock: Dock) -> List<Text> { dock.line.map(place => place.captain.id) }
 
 // Who holds each party's offer, or "" for nobody.
-fn holders(dock: Dock) -> List<Text> { dock.parties.map(party => party.offer?.captain_id else "") }
+fn holders(dock: Dock) -> List<Text> {
+  dock.parties.map(party => party.offers.map(it => it.captain_id).join(" "))
+}
 
 fn skips(party: Party) -> List<(Text, List<Reason>)> {
-  (party.offer else panic("no offer")).skipped.map(
-    skip => (copy skip.captain_name, copy skip.reasons)
-  )
+  party.offers[0].skipped.map(skip => (copy skip.captain_name, copy skip.reasons))
 }
 
 test "the first captain who fits is offered the party, and those ahead keep their places" {

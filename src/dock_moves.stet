@@ -29,39 +29,35 @@ pub fn Dock.leave(edit self, captain_id: Str) {
 }
 
 fn Party.taken_back_from(self, captain_id: Str) -> Party {
-  claim result == Party { ..self, offer: result.offer }
-  claim if @offer?.captain_id == captain_id { result.offer is none } else { result.offer == @offer }
-
-  if @is_offered_to(captain_id) { Party { ..self, offer: none } } else { self }
+  Party { ..self, offers: @offers.filter(offer => offer.captain_id != captain_id) }
 }
 
-// The captain sails with the party that they were offered, which this returns.
-pub fn Dock.accept(edit self, captain_id: Str, now: Moment) -> ignorable Party {
+// The captain sails with those whom they were offered. This returns the trip.
+pub fn Dock.accept(edit self, captain_id: Str, now: Moment) -> ignorable Voyage {
   claim succeeds == (old @parties).any(party => party.is_offered_to(captain_id))
-  claim if succeeds {
-    (old @parties).has(result) and result.is_offered_to(captain_id)
-  }
-
   claim if succeeds {
     @line == without(old @line, captain_id)
       and @parties == (old @parties).filter(party => not party.is_offered_to(captain_id))
+      and @voyages == old @voyages + [result]
   }
 
-  // The trip holds that party and the place that was given up, which `call_off` gives back.
+  // The trip holds their offer and the place that was given up, which `call_off` gives back.
   claim if succeeds {
-    any given_up in old @line {
-      given_up.captain.id == captain_id
-        and @voyages == old @voyages + [Voyage { place: given_up, party: result, left: now }]
-    }
+    (old @line).has(result.place)
+      and result.place.captain.id == captain_id
+      and result.offer.captain_id == captain_id
+      and result.left == now
+      and any party in old @parties { result.is_from(party) }
   }
 
   claim dock_rules.keeps_parties(old self, self)
 
-  (place, party) = @offer_to(captain_id)
+  (place, party, offer) = @offer_to(captain_id)
+  voyage = Voyage { place, party: party.number, needs: party.needs, offer, left: now }
   @parties.retain(other => not other.is_offered_to(captain_id))
   @line.retain(other => other.captain.id != captain_id)
-  @voyages.push(Voyage { place, party, left: now })
-  party
+  @voyages.push(voyage)
+  voyage
 }
 
 // The captain goes to the back, and won't be asked again about the party, which this returns.
@@ -84,7 +80,7 @@ pub fn Dock.decline(edit self, captain_id: Str, now: Moment) -> ignorable Party 
   claim @voyages == old @voyages
   claim dock_rules.keeps_parties(old self, self)
 
-  (place, party) = @offer_to(captain_id)
+  (place, party, _) = @offer_to(captain_id)
   @record_decline(captain_id)
   @line.retain(other => other.captain.id != captain_id)
   @join(place.captain, now)
@@ -96,15 +92,16 @@ fn Dock.record_decline(edit self, captain_id: Str) {
 }
 
 fn Party.declined(self, captain_id: Str) -> Party {
-  claim result.number == @number and result.needs == @needs and result.arrived == @arrived
-  claim if @offer is some(offer) and offer.captain_id == captain_id {
-    result.offer is none and result.declined_by == @declined_by + [offer.captain_id]
+  claim if any offer in @offers { offer.captain_id == captain_id } {
+    result == Party { ..@taken_back_from(captain_id), declined_by: result.declined_by }
+      and result.declined_by.last() == captain_id
+      and result.declined_by[..result.declined_by.size - 1] == @declined_by
   } else {
     result == self
   }
 
   if not @is_offered_to(captain_id) { return self }
-  Party { ..self, offer: none, declined_by: @declined_by + [Text(captain_id)] }
+  Party { ..@taken_back_from(captain_id), declined_by: @declined_by + [Text(captain_id)] }
 }
 
 pub fn Dock.come_back(edit self, captain_id: Str, now: Moment) {
@@ -125,8 +122,8 @@ pub fn Dock.come_back(edit self, captain_id: Str, now: Moment) {
 }
 
 // For a party that walks away after the captain has accepted. The captain never sailed, so they get
-// their old place back, behind only those who were ahead of them.
-pub fn Dock.call_off(edit self, captain_id: Str, now: Moment) -> ignorable Party {
+// their old place back, behind only those who were ahead of them. This returns the trip.
+pub fn Dock.call_off(edit self, captain_id: Str, now: Moment) -> ignorable Voyage {
   claim succeeds == (old @voyages).any(
     voyage => voyage.place.captain.id == captain_id and now - voyage.left <= 15m
   )
@@ -135,7 +132,7 @@ pub fn Dock.call_off(edit self, captain_id: Str, now: Moment) -> ignorable Party
       voyage.place.captain.id == captain_id
         and @line.has(voyage.place)
         and now - voyage.left <= 15m
-        and result == voyage.party
+        and result == voyage
     }
   }
 
@@ -152,16 +149,16 @@ pub fn Dock.call_off(edit self, captain_id: Str, now: Moment) -> ignorable Party
   @voyages.retain(other => other.place.captain.id != captain_id)
   position = @line.find_where(other => other.turn > voyage.place.turn) else @line.size
   @line.insert(position, voyage.place)
-  voyage.party
+  voyage
 }
 
 pub fn Voyage.may_call_off(self, now: Moment) -> Bool { now <= @left + 15m }
 
-fn Dock.offer_to(self, captain_id: Str) -> (Place, Party) {
+fn Dock.offer_to(self, captain_id: Str) -> (Place, Party, Offer) {
   party = @party_offered_to(captain_id) else fail calls.invalid("There's no offer to answer.")
   place = @line.first_where(it => it.captain.id == captain_id)
     else panic("whoever holds an offer is in the line")
-  (place, party)
+  (place, party, party.offer_to(captain_id) else panic("the party is offered to them"))
 }
 
 pub fn Dock.voyage_of(self, captain_id: Str) -> read Voyage {
@@ -170,6 +167,11 @@ pub fn Dock.voyage_of(self, captain_id: Str) -> read Voyage {
 }
 
 // ## What the claims mean
+
+// The trip is for one of the party's open offers.
+pub spec fn Voyage.is_from(self, party: Party) -> Bool {
+  @party == party.number and @needs == party.needs and party.offers.has(@offer)
+}
 
 spec fn without(line: [Place], captain_id: Str) -> [Place] {
   line.filter(place => place.captain.id != captain_id)

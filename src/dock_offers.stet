@@ -46,8 +46,9 @@ pub fn Dock.make_offers(edit self, now: Moment) {
 
   // Each offer that's saved is fair, and says why each captain ahead was skipped.
   claim every i, party in @parties {
-    if (old @parties)[i].offer is none and party.offer is some(offer) {
-      offer.id > old @last_offer and offer.made == now and @is_fair(party, offer)
+    every offer in party.offers {
+      (old @parties)[i].offers.has(offer)
+        or (offer.id > old @last_offer and offer.made == now and @is_fair(party, offer))
     }
   }
 
@@ -62,16 +63,17 @@ pub fn Dock.make_offers(edit self, now: Moment) {
 fn Dock.offer_party(edit self, index: Int, now: Moment) {
   require 0 <= index < @parties.size
 
-  if @parties[index].offer is not none { return }
+  if not @parties[index].offers.is_empty() { return }
   skipped = @skips_for(@parties[index])
   place = @line.get(skipped.size) else return
   @last_offer += 1
-  @parties[index].offer = Offer {
+  @parties[index].offers.push(Offer {
     id: @last_offer,
     captain_id: place.captain.id,
+    people: @parties[index].needs.people,
     made: now,
     skipped,
-  }
+  })
 }
 
 // ## What the claims mean
@@ -81,6 +83,10 @@ spec fn is_suitable(captain: Captain, party: Party) -> Bool {
 }
 
 // Offers' ids count up, so when one was made, only those with lower ids were being answered.
+spec fn Party.was_offered_to(self, captain_id: Str, offer_id: Int) -> Bool {
+  any held in @offers { held.captain_id == captain_id and held.id < offer_id }
+}
+
 spec fn Dock.is_true_of(
   self,
   captain: Captain,
@@ -91,10 +97,7 @@ spec fn Dock.is_true_of(
   match reason {
     :declined => party.declined_by.has(captain.id)
     :answering(number) => any other in @parties {
-      other.number == number
-        and other.offer is some(held)
-        and held.captain_id == captain.id
-        and held.id < offer_id
+      other.number == number and other.was_offered_to(captain.id, offer_id)
     }
     else => is_mismatch(captain.listing, party.needs, reason)
   }
@@ -127,7 +130,7 @@ spec fn Dock.is_fair(self, party: Party, offer: Offer) -> Bool {
     and every i, skip in offer.skipped { @explains(skip, @line[i].captain, party, offer.id) }
     and every other in @parties {
       other.number >= party.number
-        or (other.offer is some(held) and held.id < offer.id)
+        or (any held in other.offers { held.id < offer.id })
         or not is_suitable(captain, other)
     }
 }
@@ -135,11 +138,11 @@ spec fn Dock.is_fair(self, party: Party, offer: Offer) -> Bool {
 // Each offer is either one that the same party already had, or a fair one with a new id.
 pub spec fn Dock.has_fair_offers_since(self, before: Dock) -> Bool {
   @last_offer >= before.last_offer and every party in @parties {
-    party.offer is not some(offer)
-      or (offer.id > before.last_offer and @is_fair(party, offer))
-      or any was in before.parties {
-        was.number == party.number and was.needs == party.needs and was.offer == offer
+    every offer in party.offers {
+      (offer.id > before.last_offer and @is_fair(party, offer)) or any was in before.parties {
+        was.number == party.number and was.needs == party.needs and was.offers.has(offer)
       }
+    }
   }
 }
 
@@ -151,9 +154,9 @@ spec fn Dock.can_take(self, captain: Captain, party: Party) -> Bool {
 // each one ahead, or else goes on waiting. Either way, nobody is passed over unfairly.
 spec fn is_served_fairly(before: Dock, after: Dock, index: Int) -> Bool {
   (was, party) = (before.parties[index], after.parties[index])
-  if was.offer is not none { return party == was }
-  if Party { ..party, offer: none } != was { return false }
-  offer = party.offer
+  if not was.offers.is_empty() { return party == was }
+  if Party { ..party, offers: [] } != was { return false }
+  offer = party.offers.first()
     else return every place in after.line { may_pass_over(before, after, index, place.captain) }
 
   position = offer.skipped.size

@@ -25,7 +25,7 @@ pub fn Dock.change_needs(edit self, number: Int, needs: Needs) {
   claim @parties.size == old @parties.size and every i, was in old @parties {
     @parties[i]
       == if was.number == number {
-        Party { ..was, needs, offer: none, declined_by: [] }
+        Party { ..was, needs, offers: [], declined_by: [] }
       } else {
         was
       }

@@ -1,6 +1,6 @@
 // What `State.rules` asks of any change to the dock. These compare it before and after, and use
 // none of its methods, so that a mistake in one of those isn't repeated here.
-import ./dock { Dock, Party, Place }
+import ./dock { Dock, Party, Place, Voyage }
 import ./fit { fits }
 
 // Everyone else's place, and trip, is as it was.
@@ -16,8 +16,12 @@ pub fn keeps_parties(before: Dock, after: Dock) -> Bool {
   after.parties.all(party => before.parties.any(was => continues(was, party)))
     and before.parties.all(
       party => after.parties.any(it => it.number == party.number)
-        or after.voyages.any(voyage => voyage.party == party)
+        or after.voyages.any(voyage => is_for_offer(voyage, party))
     )
+}
+
+fn is_for_offer(voyage: Voyage, party: Party) -> Bool {
+  voyage.party == party.number and voyage.needs == party.needs and party.offers.has(voyage.offer)
 }
 
 fn continues(was: Party, party: Party) -> Bool {
@@ -39,10 +43,10 @@ pub fn keeps_places(before: Dock, after: Dock) -> Bool {
 fn has_answered(before: Dock, after: Dock, place: Place) -> Bool {
   id = place.captain.id
   before.parties.any(party => {
-    has_sailed = after.voyages.any(voyage => voyage.place == place and voyage.party == party)
+    has_sailed = after.voyages.any(voyage => voyage.place == place and is_for_offer(voyage, party))
     has_declined = after.parties.any(it => it.number == party.number and it.declined_by.has(id))
       and after.line.last()?.captain == place.captain
-    party.offer?.captain_id == id and (has_sailed or has_declined)
+    party.offers.any(offer => offer.captain_id == id) and (has_sailed or has_declined)
   })
 }
 
@@ -61,15 +65,11 @@ pub fn sends_decliners_back(before: Dock, after: Dock) -> Bool {
 
 // A captain can't be rid of an offer and keep their place, unless the party has gone or changed.
 pub fn keeps_offers(before: Dock, after: Dock) -> Bool {
-  before.parties.all(was => {
-    was.offer is none
-      or after.parties.all(
-        it => it.number != was.number or not it.needs.is_same_as(was.needs) or it.offer == was.offer
-      )
-      or after.line.all(
-        place => place.captain.id != was.offer?.captain_id or not before.line.has(place)
-      )
-  })
+  before.parties.all(was => was.offers.all(offer => {
+    after.parties.all(
+      it => it.number != was.number or not it.needs.is_same_as(was.needs) or it.offers.has(offer)
+    ) or after.line.all(place => place.captain.id != offer.captain_id or not before.line.has(place))
+  }))
 }
 
 // The line is in the order of its turns, so a new place is at the back if its turn is the latest.
@@ -86,14 +86,15 @@ pub fn has_no_queue_jumper(before: Dock, after: Dock, now: Moment, may_restore: 
 // A party is only left without an offer if nobody in the line is free to take it.
 pub fn leaves_nobody_waiting(dock: Dock) -> Bool {
   dock.parties.all(
-    party => party.offer is not none or dock.line.all(place => not could_take(dock, place, party))
+    party => not party.offers.is_empty()
+      or dock.line.all(place => not could_take(dock, place, party))
   )
 }
 
 fn could_take(dock: Dock, place: Place, party: Party) -> Bool {
   fits(place.captain.listing, party.needs)
     and not party.declined_by.has(place.captain.id)
-    and dock.parties.all(other => other.offer?.captain_id != place.captain.id)
+    and dock.parties.all(other => other.offers.all(offer => offer.captain_id != place.captain.id))
 }
 
 pub fn is_unchanged(before: Dock, after: Dock) -> Bool {

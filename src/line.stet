@@ -3,7 +3,7 @@ import calls { Seen }
 import server/backend { Tx, User }
 import ./access
 import ./captains { Captain }
-import ./dock { Dock, Party, Standing }
+import ./dock { Dock, Offer, Standing }
 import ./dock_rules
 import ./events { Named }
 import ./logbook { record }
@@ -41,12 +41,12 @@ export mutation leave(user: User, edit db: State, edit tx: Tx, seen: Seen<Standi
 export mutation accept(user: User, edit db: State, edit tx: Tx, seen: Seen<Standing>) {
   claim if succeeds {
     moves_as_seen(old db.dock, db.dock, seen.value)
-      and any voyage in db.dock.voyages { holds_offer(seen.value, voyage.party) }
+      and any voyage in db.dock.voyages { holds_offer(seen.value, voyage.offer) }
   }
 
   captain = captain_as_seen(db, user, seen)
-  party = db.dock.accept(captain.id, tx.now)
-  record(edit db, edit tx, :accepted(Named(captain), party.number, party.needs.people))
+  voyage = db.dock.accept(captain.id, tx.now)
+  record(edit db, edit tx, :accepted(Named(captain), voyage.party, voyage.offer.people))
 }
 
 export mutation decline(user: User, edit db: State, edit tx: Tx, seen: Seen<Standing>) {
@@ -54,7 +54,7 @@ export mutation decline(user: User, edit db: State, edit tx: Tx, seen: Seen<Stan
     moves_as_seen(old db.dock, db.dock, seen.value)
       and has_new_last_place(old db.dock, db.dock, seen.value.captain_id)
       and any i, was in old db.dock.parties {
-        holds_offer(seen.value, was)
+        (any offer in was.offers { holds_offer(seen.value, offer) })
           and db.dock.parties.get(i) is some(party)
           and party.number == was.number
           and party.declined_by.has(seen.value.captain_id)
@@ -89,8 +89,8 @@ export mutation call_off(user: User, edit db: State, edit tx: Tx, seen: Seen<Sta
 
   access.check_steward(user)
   captain = captain_as_seen(db, user, seen)
-  party = db.dock.call_off(captain.id, tx.now)
-  record(edit db, edit tx, :called_off(Named(captain), party.number))
+  voyage = db.dock.call_off(captain.id, tx.now)
+  record(edit db, edit tx, :called_off(Named(captain), voyage.party))
 }
 
 pub fn send_ashore(edit db: State, edit tx: Tx, captain: Captain) {
@@ -118,10 +118,8 @@ spec fn moves_as_seen(before: Dock, after: Dock, seen: Standing) -> Bool {
     and dock_rules.moves_only(before, after, seen.captain_id)
 }
 
-spec fn holds_offer(seen: Standing, party: Party) -> Bool {
-  party.offer is some(offer)
-    and offer.captain_id == seen.captain_id
-    and seen.whereabouts == :offered(offer.id)
+spec fn holds_offer(seen: Standing, offer: Offer) -> Bool {
+  offer.captain_id == seen.captain_id and seen.whereabouts == :offered(offer.id)
 }
 
 spec fn has_new_last_place(before: Dock, after: Dock, captain_id: Str) -> Bool {

@@ -4,7 +4,7 @@ import server/backend { Now, Tx, User }
 import ./access
 import ./dock { Dock }
 import ./events { Entry, Event, Named, day_in_aswan }
-import ./logbook_rules { Key, added, has_new_offer, reports_offer }
+import ./logbook_rules { Key, added, is_new, reports_new_offer, reports_offer }
 import ./roles { Role }
 import ./state { State }
 import ./tally { DayTotals }
@@ -24,17 +24,15 @@ pub fn record_offers(edit db: State, edit tx: Tx, before: Dock) {
   }
 
   claim every party in db.dock.parties {
-    not has_new_offer(before, party) or any key: Key {
-      added(old db, db, key) is some(event) and reports_offer(event, db.dock, party)
+    every offer in party.offers {
+      not is_new(offer, before) or any key: Key {
+        added(old db, db, key) is some(event) and reports_offer(event, db.dock, party, offer)
+      }
     }
   }
 
   claim every key: Key {
-    if added(old db, db, key) is some(event) {
-      any party in db.dock.parties {
-        has_new_offer(before, party) and reports_offer(event, db.dock, party)
-      }
-    }
+    if added(old db, db, key) is some(event) { reports_new_offer(event, before, db.dock) }
   }
 
   claim every key: Key {
@@ -44,11 +42,12 @@ pub fn record_offers(edit db: State, edit tx: Tx, before: Dock) {
   }
 
   for party in copy db.dock.parties {
-    offer = party.offer else continue
-    if before.parties.any(earlier => earlier.offer?.id == offer.id) { continue }
-    captain = Named(db.dock.holder_of(offer))
-    event = Event.offered(captain, party.number, party.needs, offer.skipped)
-    add(edit db, edit tx, Entry { at: tx.now, event, steward: none })
+    for offer in party.offers {
+      if before.parties.any(was => was.offers.any(earlier => earlier.id == offer.id)) { continue }
+      captain = Named(db.dock.holder_of(offer))
+      event = Event.offered(captain, party.number, party.needs, offer.skipped)
+      add(edit db, edit tx, Entry { at: tx.now, event, steward: none })
+    }
   }
 }
 

@@ -2,7 +2,7 @@
 // every change, and never run.
 import time
 import ./captains { Captain }
-import ./dock { Dock, Party }
+import ./dock { Dock, Offer, Party }
 import ./dock_rules
 import ./events { Event, Named }
 import ./state { State }
@@ -21,8 +21,10 @@ pub spec fn logs_any_change(before: State, after: State) -> Bool {
 
 pub spec fn logs_each_offer(before: State, after: State) -> Bool {
   every party in after.dock.parties {
-    not has_new_offer(before.dock, party) or any key: Key {
-      added(before, after, key) is some(event) and reports_offer(event, after.dock, party)
+    every offer in party.offers {
+      not is_new(offer, before.dock) or any key: Key {
+        added(before, after, key) is some(event) and reports_offer(event, after.dock, party, offer)
+      }
     }
   }
 }
@@ -30,9 +32,7 @@ pub spec fn logs_each_offer(before: State, after: State) -> Bool {
 pub spec fn logs_no_false_offer(before: State, after: State) -> Bool {
   every key: Key {
     if added(before, after, key) is some(event) and event is :offered(_, _, _, _) {
-      any party in after.dock.parties {
-        has_new_offer(before.dock, party) and reports_offer(event, after.dock, party)
-      }
+      reports_new_offer(event, before.dock, after.dock)
     }
   }
 }
@@ -115,27 +115,36 @@ spec fn reports_loss(event: Event, before: Dock, after: Dock, captain_id: Str) -
     :declined(captain, number) => captain.id == captain_id
       and is_in_line
       and any party in before.parties {
-        party.number == number and party.offer?.captain_id == captain_id
+        party.number == number and any offer in party.offers { offer.captain_id == captain_id }
       }
     :accepted(captain, number, people) => captain.id == captain_id
       and is_out
       and any party in before.parties {
-        party.number == number
-          and party.offer?.captain_id == captain_id
-          and party.needs.people == people
+        party.number == number and any offer in party.offers {
+          offer.captain_id == captain_id and offer.people == people
+        }
       }
     else => false
   }
 }
 
-pub spec fn has_new_offer(before: Dock, party: Party) -> Bool {
-  party.offer is some(offer) and every was in before.parties { was.offer?.id != offer.id }
+pub spec fn is_new(offer: Offer, before: Dock) -> Bool {
+  every was in before.parties {
+    every earlier in was.offers { earlier.id != offer.id }
+  }
 }
 
-// The event says who holds the party's offer, what the party needs, and who was skipped and why.
-pub spec fn reports_offer(event: Event, dock: Dock, party: Party) -> Bool {
+pub spec fn reports_new_offer(event: Event, before: Dock, after: Dock) -> Bool {
+  any party in after.parties {
+    any offer in party.offers {
+      is_new(offer, before) and reports_offer(event, after, party, offer)
+    }
+  }
+}
+
+// The event says who holds the offer, what the party needs, and who was skipped and why.
+pub spec fn reports_offer(event: Event, dock: Dock, party: Party, offer: Offer) -> Bool {
   :offered(captain, number, needs, skipped) = event else return false
-  offer = party.offer else return false
   number == party.number
     and needs == party.needs
     and skipped == offer.skipped

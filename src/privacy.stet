@@ -19,8 +19,10 @@ fn outcome<T, E>(call: fn() -> T fails E) -> Outcome<T, E> {
 fn may_know(db: State, viewer: User?, number: Int) -> Bool {
   user = viewer else return false
   user.role >= Role.steward.rank()
-    or db.dock.parties.any(party => party.number == number and party.offer?.captain_id == user.id)
-    or db.dock.voyages.any(it => it.party.number == number and it.place.captain.id == user.id)
+    or db.dock.parties.any(
+      party => party.number == number and party.offers.any(it => it.captain_id == user.id)
+    )
+    or db.dock.voyages.any(it => it.party == number and it.place.captain.id == user.id)
 }
 
 // Whatever a party's name and note are, the board is the same for anyone else.

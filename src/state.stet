@@ -266,6 +266,6 @@ spec fn has_only_current_guests(db: State) -> Bool {
   every number: Int {
     db.guests.row(number) is none
       or (any party in db.dock.parties { party.number == number })
-      or any voyage in db.dock.voyages { voyage.party.number == number }
+      or any voyage in db.dock.voyages { voyage.party == number }
   }
 }
