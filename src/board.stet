@@ -86,7 +86,7 @@ fn shown_party(db: State, user: User?, party: Party) -> ShownParty {
     arrived: party.arrived,
     guests: shown_guests(db, user, party.number),
     offer: party.offers.first().map(offer => shown_offer(db.dock, offer)),
-    skipped: party.offers.first()?.skipped else db.dock.skips_for(party),
+    skipped: party.offers.first()?.skipped else db.dock.search_for(party).1,
     declined_by: party.declined_by.filter_map(id => Named(try db.captains.get(id))),
   }
 }
@@ -136,7 +136,7 @@ spec fn shows_party(shown: ShownParty, dock: Dock, party: Party) -> Bool {
   if shown.number != party.number or shown.needs != party.needs { return false }
   offer = party.offers.first() else {
     return shown.offer is none
-      and dock.are_true_now(shown.skipped, party)
+      and (any position in 0..=dock.line.size { dock.are_true_now(shown.skipped, position, party) })
       and if dock_rules.leaves_nobody_waiting(dock) { shown.skipped.size == dock.line.size }
   }
 

@@ -10,7 +10,7 @@ import json { Json }
 import server/store
 import ./captains { Captain, Headcount }
 import ./dock_rules
-import ./fit { Needs, Reason, fits, is_mismatch, mismatches }
+import ./fit { Needs, Reason, boatload, fits, is_boatload, is_mismatch, mismatches, suits }
 
 // `turn` is like a number from a ticket machine, so no two places ever have the same one.
 pub data Place { captain: Captain, turn: Int, since: Moment }
@@ -26,17 +26,27 @@ pub data Skip {
 
 pub Skip is Json
 
-// `skipped` has everyone who was ahead of the captain when the offer was made, front first.
+// `skipped` has everyone who was ahead of the captain when the offer was made, front first, apart
+// from those who held another boatload of the same group.
 pub data Offer { id: Int, captain_id: Text, people: Headcount, made: Moment, skipped: List<Skip> }
 
-// `offers` has those that are open, oldest first.
+pub type Count = Int where 0 <= it <= 300
+
+// `offers` has those that are open, oldest first. `sailed` and `left` count a group's people who
+// are no longer on the dock.
 pub data Party {
   number: Int,
   needs: Needs,
   arrived: Moment,
   offers: List<Offer> = [],
   declined_by: List<Text> = [],
+  sailed: Count = 0,
+  left: Count = 0,
 }
+
+pub fn Party.on_dock(self) -> Int { @needs.people - @sailed - @left }
+pub fn Party.offered(self) -> Int { @offers.sum(offer => Int(offer.people)) }
+pub fn Party.waiting(self) -> Int { @on_dock() - @offered() }
 
 // A trip that's under way. `place` is the one that the captain gave up for it, and `needs` is
 // what the party needed when they accepted the offer.
@@ -76,8 +86,19 @@ pub type Dock {
   claim every party in @parties {
     party.number <= @last_party and every offer in party.offers { offer.id <= @last_offer }
   }
-  // A party is offered to one captain at a time.
-  claim every party in @parties { party.offers.size <= 1 }
+  // Nobody is counted twice, and those who are waiting are enough for a boatload. A party is only
+  // here while some of it is on the dock.
+  // allow(slow-guard): it's only tested as the server starts, on one dock's parties.
+  claim every party in @parties {
+    party.needs.is_valid()
+      and party.on_dock() > 0
+      and (party.waiting() == 0 or party.waiting() >= party.needs.smallest_boatload())
+  }
+  // An ordinary party is never split, and is offered to one captain at a time.
+  claim every party in @parties {
+    party.needs.group is not none
+      or (party.offers.size <= 1 and party.sailed == 0 and party.left == 0)
+  }
   // Whoever holds an offer is in the line, with a boat that can carry it.
   // allow(slow-guard): it's only tested as the server starts, on one dock's boats.
   claim every party in @parties {
@@ -85,7 +106,7 @@ pub type Dock {
       any place in @line { can_carry(place.captain, offer, party.needs) }
     }
   }
-  // A boat that's out has no place in the line, and carries one party, which fits it.
+  // A boat that's out has no place in the line, and carries one offer, which fits it.
   // allow(slow-guard): it's only tested as the server starts, on one dock's boats.
   claim every voyage in @voyages {
     voyage.place.turn <= @last_turn
@@ -96,15 +117,21 @@ pub type Dock {
   claim every i in 0..@voyages.size {
     every j in 0..i { are_distinct(@voyages[j].place, @voyages[i].place) }
   }
-  // A party that has sailed isn't also waiting, or on another boat. Its name is kept under its
-  // number, so that is never given to another party.
+  // A party's name is kept under its number, so that is never given to another party.
+  claim every voyage in @voyages { voyage.party <= @last_party }
+  // Those who are out aren't also on the dock, and only a group is on more than one boat.
+  // allow(slow-guard): it's only tested as the server starts, on one dock's boats.
+  claim every party in @parties { people_out(@voyages, party.number) <= party.sailed }
   // allow(slow-guard): it's only tested as the server starts, on one dock's boats.
   claim every voyage in @voyages {
-    voyage.party <= @last_party and every party in @parties { party.number != voyage.party }
+    voyage.needs.group is not none or every party in @parties { party.number != voyage.party }
   }
   // allow(slow-guard): it's only tested as the server starts, on one dock's boats.
   claim every i in 0..@voyages.size {
-    every j in 0..i { @voyages[j].party != @voyages[i].party }
+    every j in 0..i {
+      @voyages[j].party != @voyages[i].party
+        or (@voyages[j].needs.group is not none and @voyages[i].needs.group is not none)
+    }
   }
 
 pub Dock is store.Row
@@ -120,7 +147,13 @@ fn have_separate_offers(a: Party, b: Party) -> Bool {
 }
 
 fn can_carry(captain: Captain, offer: Offer, needs: Needs) -> Bool {
-  offer.captain_id == captain.id and offer.people == needs.people and fits(captain.listing, needs)
+  offer.captain_id == captain.id
+    and needs.smallest_boatload() <= offer.people <= min(captain.listing.seats, needs.people)
+    and suits(captain.listing, needs)
+}
+
+fn people_out(voyages: [Voyage], number: Int) -> Int {
+  voyages.sum(voyage => if voyage.party == number { Int(voyage.offer.people) } else { 0 })
 }
 
 pub fn Party.is_offered_to(self, captain_id: Str) -> Bool {

@@ -1,4 +1,5 @@
 import ./captains { Language, Trip }
+import ./fit { Group }
 import ./fleet { listing_for }
 
 const noon = Moment.epoch()
@@ -70,7 +71,7 @@ test "when a captain leaves, their party goes to the next who fits" {
 test "a party waits at an empty dock" {
   var dock = Dock()
   arrive(edit dock, 1)
-  expect holders(dock) == [""] and dock.skips_for(dock.parties[0]).is_empty()
+  expect holders(dock) == [""] and dock.search_for(dock.parties[0]).1.is_empty()
 }
 
 test "a captain who declines goes to the back, and the party goes on from the front" {
@@ -86,7 +87,7 @@ test "a party that everyone has declined waits until they're asked again" {
   arrive(edit dock, 4)
   dock.decline("Omar", noon)
   dock.make_offers(noon)
-  expect holders(dock) == [""] and dock.skips_for(dock.parties[0])[0].reasons == [:declined]
+  expect holders(dock) == [""] and dock.search_for(dock.parties[0]).1[0].reasons == [:declined]
 
   dock.ask_again(1)
   dock.make_offers(noon)
@@ -116,6 +117,67 @@ test "trips that are called off put their captains back in their old order" {
   expect dock.call_off("Nour", noon + 15m + 1ms) fails _
   for name in each(["Nour", "Bakri"], ["Bakri", "Nour"]) { dock.call_off(name, noon + 15m) }
   expect names(dock) == ["Omar", "Nour", "Bakri", "Idris"]
+}
+
+// ## Groups
+
+fn coach(people: Int, smallest: Int = 2) -> Needs {
+  Needs { people, trip: :sunset, group: Group { smallest_boatload: smallest } }
+}
+
+fn boatloads(party: Party) -> List<Text> { party.offers.map(it => "{it.captain_id} {it.people}") }
+fn counts(party: Party) -> [Int; 4] { [party.sailed, party.offered(), party.waiting(), party.left] }
+
+// Omar is offered 4, Nour 7 and Bakri 2.
+fn dock_with_coach() -> Dock {
+  var dock = dock_with([captain("Omar", seats: 4), captain("Nour"), captain("Bakri")])
+  _ = dock.add_party(coach(13), noon)
+  dock.make_offers(noon)
+  dock
+}
+
+test "a group is shared among several captains at once, and none of them is skipped" {
+  party = dock_with_coach().parties[0]
+  expect boatloads(party) == ["Omar 4", "Nour 7", "Bakri 2"] and counts(party) == [0, 13, 0, 0]
+  expect party.offers.all(offer => offer.skipped.is_empty())
+}
+
+test "a boatload that's given up is shared out afresh, and the open offers don't grow" {
+  var dock = dock_with_coach()
+  if each(true, false) { dock.decline("Nour", noon) } else { dock.leave("Nour") }
+  dock.join(captain("Idris", seats: 6), noon)
+  dock.make_offers(noon)
+  expect boatloads(dock.parties[0]) == ["Omar 4", "Bakri 2", "Idris 5"]
+  expect counts(dock.parties[0]) == [0, 11, 2, 0]
+}
+
+test "a group is on the dock until its last boatload sails, and one that's called off has left" {
+  var dock = dock_with_coach()
+  for name in ["Nour", "Omar"] { dock.accept(name, noon) }
+  dock.call_off("Omar", noon)
+  dock.make_offers(noon)
+  expect counts(dock.parties[0]) == [7, 2, 0, 4] and names(dock) == ["Omar", "Bakri"]
+
+  dock.accept("Bakri", noon)
+  dock.call_off("Nour", noon)
+  expect dock.parties.is_empty() and dock.has_party(1) and names(dock) == ["Omar", "Nour"]
+}
+
+test "a correction counts those who have sailed or left, and keeps a group that has begun a group" {
+  var dock = dock_with_coach()
+  dock.accept("Omar", noon)
+  if each(true, false) { dock.call_off("Omar", noon) }
+  before = copy dock
+  for needs in [coach(3), coach(4), coach(5), coach(13, smallest: 10)] {
+    expect dock.change_needs(1, needs) fails e and e.field == "needs.people"
+  }
+
+  expect dock.change_needs(1, Needs { people: 13, trip: :sunset }) fails e
+    and e.field == "needs.group"
+  expect dock == before
+
+  dock.change_needs(1, coach(13, smallest: 9))
+  expect dock.parties[0].waiting() == 9 and dock.voyages == before.voyages
 }
 
 // These reach inside the dock, to make changes that none of its methods would.

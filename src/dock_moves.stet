@@ -16,7 +16,7 @@ pub fn Dock.join(edit self, captain: Captain, now: Moment) {
   @line.push(Place { captain, turn: @last_turn, since: now })
 }
 
-// The captain goes ashore, from the line or from a trip. A party that they were offered waits
+// The captain goes ashore, from the line or from a trip. Anyone whom they were offered waits
 // again.
 pub fn Dock.leave(edit self, captain_id: Str) {
   claim @line == without(old @line, captain_id)
@@ -36,9 +36,7 @@ fn Party.taken_back_from(self, captain_id: Str) -> Party {
 pub fn Dock.accept(edit self, captain_id: Str, now: Moment) -> ignorable Voyage {
   claim succeeds == (old @parties).any(party => party.is_offered_to(captain_id))
   claim if succeeds {
-    @line == without(old @line, captain_id)
-      and @parties == (old @parties).filter(party => not party.is_offered_to(captain_id))
-      and @voyages == old @voyages + [result]
+    @line == without(old @line, captain_id) and @voyages == old @voyages + [result]
   }
 
   // The trip holds their offer and the place that was given up, which `call_off` gives back.
@@ -47,17 +45,38 @@ pub fn Dock.accept(edit self, captain_id: Str, now: Moment) -> ignorable Voyage 
       and result.place.captain.id == captain_id
       and result.offer.captain_id == captain_id
       and result.left == now
-      and any party in old @parties { result.is_from(party) }
+  }
+
+  // Those people have sailed, and the party is gone from the dock if they were the last.
+  claim if succeeds {
+    any i, was in old @parties {
+      result.is_from(was)
+        and if result.offer.people == was.on_dock() {
+          @parties == (old @parties).without(i)
+        } else {
+          @parties == (old @parties).with_item_at(i, was.after_sailing(result.offer))
+        }
+    }
   }
 
   claim dock_rules.keeps_parties(old self, self)
 
   (place, party, offer) = @offer_to(captain_id)
   voyage = Voyage { place, party: party.number, needs: party.needs, offer, left: now }
-  @parties.retain(other => not other.is_offered_to(captain_id))
+  index = @index_of_party(party.number)
+  if offer.people == party.on_dock() {
+    _ = @parties.remove(index)
+  } else {
+    @parties[index] = party.after_sailing(offer)
+  }
+
   @line.retain(other => other.captain.id != captain_id)
   @voyages.push(voyage)
   voyage
+}
+
+fn Party.after_sailing(self, offer: Offer) -> Party {
+  Party { ..@taken_back_from(offer.captain_id), sailed: @sailed + offer.people }
 }
 
 // The captain goes to the back, and won't be asked again about the party, which this returns.
@@ -136,9 +155,18 @@ pub fn Dock.call_off(edit self, captain_id: Str, now: Moment) -> ignorable Voyag
     }
   }
 
-  // The party has gone, so it doesn't wait again.
+  // Its people have left, so they don't wait again.
   claim if succeeds { @voyages == other_trips(old @voyages, captain_id) }
-  claim @parties == old @parties
+  claim @parties.size == old @parties.size and every i, was in old @parties {
+    if succeeds and was.number == result.party {
+      @parties[i] == Party { ..was, sailed: @parties[i].sailed, left: @parties[i].left }
+        and @parties[i].sailed == was.sailed - result.offer.people
+        and @parties[i].left == was.left + result.offer.people
+    } else {
+      @parties[i] == was
+    }
+  }
+
   claim dock_rules.keeps_parties(old self, self)
 
   voyage = copy @voyage_of(captain_id)
@@ -149,6 +177,11 @@ pub fn Dock.call_off(edit self, captain_id: Str, now: Moment) -> ignorable Voyag
   @voyages.retain(other => other.place.captain.id != captain_id)
   position = @line.find_where(other => other.turn > voyage.place.turn) else @line.size
   @line.insert(position, voyage.place)
+  if @parties.find_where(party => party.number == voyage.party) is some(index) {
+    @parties[index].sailed -= voyage.offer.people
+    @parties[index].left += voyage.offer.people
+  }
+
   voyage
 }
 

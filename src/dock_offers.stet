@@ -1,31 +1,39 @@
-// Offering each waiting party to the first captain who can take it.
+// Offering those who are waiting to the first captain who can take them. An ordinary party is
+// offered as a group would be whose smallest boatload is all of it.
 part of dock
 
-// This is empty if the captain can be offered the party now.
+// This is empty if the captain can be offered some of the party now.
 fn Dock.reasons_to_skip(self, captain: Captain, party: Party) -> List<Reason> {
   claim result.is_empty() == @can_take(captain, party)
   claim every reason: Reason {
-    result.has(reason) == @is_true_of(captain, party, reason, @last_offer + 1)
+    result.has(reason) == @is_true_of(captain, party, party.waiting(), reason, @last_offer + 1)
   }
 
-  var reasons = mismatches(captain.listing, party.needs)
+  var reasons = mismatches(captain.listing, party.needs, party.waiting())
   if party.declined_by.has(captain.id) { reasons.push(:declined) }
   if @party_offered_to(captain.id) is some(other) { reasons.push(:answering(other.number)) }
   reasons
 }
 
-// Everyone who is ahead of the first captain who can take the party. If nobody can, that's the
-// whole line.
-pub fn Dock.skips_for(self, party: Party) -> List<Skip> {
-  claim @are_true_now(result, party)
-  claim every i in 0..result.size { not @can_take(@line[i].captain, party) }
-  claim if result.size < @line.size { @can_take(@line[result.size].captain, party) }
+// Returns the position of the first captain who can take some of the party, and those ahead who are
+// skipped. If nobody can, that's the size of the line.
+pub fn Dock.search_for(self, party: Party) -> (Int, List<Skip>) {
+  claim @are_true_now(result.1, result.0, party)
+  claim if result.0 < @line.size {
+    @can_take(@line[result.0].captain, party)
+      and not party.is_offered_to(@line[result.0].captain.id)
+  }
+
+  claim every i in 0..result.0 {
+    party.is_offered_to(@line[i].captain.id) or not @can_take(@line[i].captain, party)
+  }
 
   var skipped = List<Skip>()
-  for place in @line {
-    reasons = @reasons_to_skip(place.captain, party)
-    if reasons.is_empty() { break }
+  for position, place in @line {
     captain = place.captain
+    if party.is_offered_to(captain.id) { continue }  // Holding another boatload isn't a skip.
+    reasons = @reasons_to_skip(captain, party)
+    if reasons.is_empty() { return (position, skipped) }
     skipped.push(Skip {
       captain_id: captain.id,
       captain_name: captain.listing.captain_name,
@@ -34,7 +42,17 @@ pub fn Dock.skips_for(self, party: Party) -> List<Skip> {
     })
   }
 
-  skipped
+  (@line.size, skipped)
+}
+
+// The offer that's due to those of the party who are waiting, if a captain can take any of them.
+pub fn Dock.next_offer(self, party: Party, now: Moment) -> Offer? {
+  if party.waiting() == 0 { return none }
+  (position, skipped) = @search_for(party)
+  captain = (try @line.get(position)).captain
+  people = boatload(captain.listing.seats, party.needs, party.waiting())
+    else panic("a captain who isn't skipped has room")
+  Offer { id: @last_offer + 1, captain_id: captain.id, people, made: now, skipped }
 }
 
 // The server calls this at the end of every change.
@@ -57,29 +75,23 @@ pub fn Dock.make_offers(edit self, now: Moment) {
   // Nobody is left standing on the dock beside a free boat that suits them.
   claim dock_rules.leaves_nobody_waiting(self)
 
-  for index in 0..@parties.size { @offer_party(index, now) }
-}
-
-fn Dock.offer_party(edit self, index: Int, now: Moment) {
-  require 0 <= index < @parties.size
-
-  if not @parties[index].offers.is_empty() { return }
-  skipped = @skips_for(@parties[index])
-  place = @line.get(skipped.size) else return
-  @last_offer += 1
-  @parties[index].offers.push(Offer {
-    id: @last_offer,
-    captain_id: place.captain.id,
-    people: @parties[index].needs.people,
-    made: now,
-    skipped,
-  })
+  for index in 0..@parties.size {
+    while @next_offer(@parties[index], now) is some(offer) {
+      @last_offer = offer.id
+      @parties[index].offers.push(offer)
+    }
+  }
 }
 
 // ## What the claims mean
 
-spec fn is_suitable(captain: Captain, party: Party) -> Bool {
-  fits(captain.listing, party.needs) and not party.declined_by.has(captain.id)
+spec fn is_suitable(captain: Captain, party: Party, waiting: Int) -> Bool {
+  fits(captain.listing, party.needs, waiting) and not party.declined_by.has(captain.id)
+}
+
+spec fn Dock.can_take(self, captain: Captain, party: Party) -> Bool {
+  is_suitable(captain, party, party.waiting())
+    and every other in @parties { not other.is_offered_to(captain.id) }
 }
 
 // Offers' ids count up, so when one was made, only those with lower ids were being answered.
@@ -87,10 +99,15 @@ spec fn Party.was_offered_to(self, captain_id: Str, offer_id: Int) -> Bool {
   any held in @offers { held.captain_id == captain_id and held.id < offer_id }
 }
 
+spec fn Party.waiting_before(self, offer_id: Int) -> Int {
+  @on_dock() - @offers.sum(held => if held.id < offer_id { Int(held.people) } else { 0 })
+}
+
 spec fn Dock.is_true_of(
   self,
   captain: Captain,
   party: Party,
+  waiting: Int,
   reason: Reason,
   offer_id: Int,
 ) -> Bool {
@@ -99,40 +116,59 @@ spec fn Dock.is_true_of(
     :answering(number) => any other in @parties {
       other.number == number and other.was_offered_to(captain.id, offer_id)
     }
-    else => is_mismatch(captain.listing, party.needs, reason)
+    else => is_mismatch(captain.listing, party.needs, waiting, reason)
   }
 }
 
 // The skip names the captain and their boat, and gives every reason that's true and no other. There
 // is at least one.
-spec fn Dock.explains(self, skip: Skip, captain: Captain, party: Party, offer_id: Int) -> Bool {
+spec fn Dock.explains(
+  self,
+  skip: Skip,
+  captain: Captain,
+  party: Party,
+  waiting: Int,
+  offer_id: Int,
+) -> Bool {
   skip.captain_id == captain.id
     and skip.captain_name == captain.listing.captain_name
     and skip.boat_name == captain.listing.boat_name
     and not skip.reasons.is_empty()
     and every reason: Reason {
-      skip.reasons.has(reason) == @is_true_of(captain, party, reason, offer_id)
+      skip.reasons.has(reason) == @is_true_of(captain, party, waiting, reason, offer_id)
     }
 }
 
-// The skips are for the front of the line, in order, with the reasons that hold at this moment.
-pub spec fn Dock.are_true_now(self, skipped: [Skip], party: Party) -> Bool {
-  skipped.size <= @line.size
-    and every i, skip in skipped { @explains(skip, @line[i].captain, party, @last_offer + 1) }
+// There's a skip for each captain ahead of `position` who holds none of the party, in order, with
+// the reasons that hold at this moment.
+pub spec fn Dock.are_true_now(self, skipped: [Skip], position: Int, party: Party) -> Bool {
+  if position < 0 or position > @line.size { return false }
+  passed = @line[..position].filter(place => not party.is_offered_to(place.captain.id))
+  skipped.size == passed.size and every i, skip in skipped {
+    @explains(skip, passed[i].captain, party, party.waiting(), @last_offer + 1)
+  }
 }
 
-// The offer's captain suits the party, and it explains just those who are ahead of them. Any party
-// that came earlier already had an offer, or doesn't suit that captain.
+// The offer is for the largest boatload that its captain could take, and explains just those who
+// are ahead of them. Any party that came earlier had been offered all that it could be.
 spec fn Dock.is_fair(self, party: Party, offer: Offer) -> Bool {
-  captain = @line.get(offer.skipped.size)?.captain else return false
-  captain.id == offer.captain_id
-    and is_suitable(captain, party)
-    and every i, skip in offer.skipped { @explains(skip, @line[i].captain, party, offer.id) }
-    and every other in @parties {
-      other.number >= party.number
-        or (any held in other.offers { held.id < offer.id })
-        or not is_suitable(captain, other)
-    }
+  waiting = party.waiting_before(offer.id)
+  any position, place in @line {
+    captain = place.captain
+    passed = @line[..position].filter(it => not party.was_offered_to(it.captain.id, offer.id))
+    captain.id == offer.captain_id
+      and is_suitable(captain, party, waiting)
+      and boatload(captain.listing.seats, party.needs, waiting) == offer.people
+      and offer.skipped.size == passed.size
+      and every i, skip in offer.skipped {
+        @explains(skip, passed[i].captain, party, waiting, offer.id)
+      }
+      and every other in @parties {
+        other.number >= party.number
+          or ((every held in other.offers { held.id < offer.id })
+            and not is_suitable(captain, other, other.waiting()))
+      }
+  }
 }
 
 // Each offer is either one that the same party already had, or a fair one with a new id.
@@ -146,34 +182,35 @@ pub spec fn Dock.has_fair_offers_since(self, before: Dock) -> Bool {
   }
 }
 
-spec fn Dock.can_take(self, captain: Captain, party: Party) -> Bool {
-  is_suitable(captain, party) and every other in @parties { not other.is_offered_to(captain.id) }
-}
-
-// A party that had an offer keeps it. Any other is offered to a suitable captain, with a reason for
-// each one ahead, or else goes on waiting. Either way, nobody is passed over unfairly.
+// A party keeps the offers that it had, and nothing else about it changes. Nobody is passed over
+// unfairly, whether for a new offer or for those who go on waiting.
 spec fn is_served_fairly(before: Dock, after: Dock, index: Int) -> Bool {
   (was, party) = (before.parties[index], after.parties[index])
-  if not was.offers.is_empty() { return party == was }
-  if Party { ..party, offers: [] } != was { return false }
-  offer = party.offers.first()
-    else return every place in after.line { may_pass_over(before, after, index, place.captain) }
-
-  position = offer.skipped.size
-  position < after.line.size
-    and after.line[position].captain.id == offer.captain_id
-    and is_suitable(after.line[position].captain, was)
-    and every i in 0..position {
-      offer.skipped[i].captain_id == after.line[i].captain.id
-        and not offer.skipped[i].reasons.is_empty()
-        and may_pass_over(before, after, index, after.line[i].captain)
+  Party { ..party, offers: was.offers } == was
+    and was.offers.size <= party.offers.size
+    and party.offers[..was.offers.size] == was.offers
+    and every place in after.line {
+      may_pass_over(before, after, index, place.captain, party.waiting())
+    }
+    and every offer in party.offers {
+      was.offers.has(offer) or every position, place in after.line {
+        place.captain.id != offer.captain_id or every i in 0..position {
+          may_pass_over(before, after, index, after.line[i].captain, party.waiting_before(offer.id))
+        }
+      }
     }
 }
 
-// A suitable captain is only passed over if they already held an offer, or have just been offered a
-// party that came earlier.
-spec fn may_pass_over(before: Dock, after: Dock, index: Int, captain: Captain) -> Bool {
-  not is_suitable(captain, before.parties[index])
+// A suitable captain is only passed over if they already held an offer, or have just been offered
+// some of this party or of one that came earlier.
+spec fn may_pass_over(
+  before: Dock,
+  after: Dock,
+  index: Int,
+  captain: Captain,
+  waiting: Int,
+) -> Bool {
+  not is_suitable(captain, before.parties[index], waiting)
     or any other in before.parties { other.is_offered_to(captain.id) }
-    or any earlier in 0..index { after.parties[earlier].is_offered_to(captain.id) }
+    or any earlier in 0..=index { after.parties[earlier].is_offered_to(captain.id) }
 }

@@ -11,13 +11,20 @@ pub fn moves_only(before: Dock, after: Dock, captain_id: Str) -> Bool {
     and after.voyages.all(it => it.place.captain.id == captain_id or before.voyages.has(it))
 }
 
-// No party has come, been changed or had a decline forgotten, and none has gone except on a trip.
+// No party has come, been changed or had a decline forgotten, and nobody has gone except on a trip.
 pub fn keeps_parties(before: Dock, after: Dock) -> Bool {
   after.parties.all(party => before.parties.any(was => continues(was, party)))
     and before.parties.all(
-      party => after.parties.any(it => it.number == party.number)
-        or after.voyages.any(voyage => is_for_offer(voyage, party))
+      was => is_on_dock(after, was.number, was.on_dock()) or after.voyages.any(voyage => {
+        is_for_offer(voyage, was)
+          and is_on_dock(after, was.number, was.on_dock() - voyage.offer.people)
+      })
     )
+}
+
+fn is_on_dock(dock: Dock, number: Int, people: Int) -> Bool {
+  if people == 0 { return dock.parties.all(party => party.number != number) }
+  dock.parties.any(party => party.number == number and party.on_dock() == people)
 }
 
 fn is_for_offer(voyage: Voyage, party: Party) -> Bool {
@@ -64,6 +71,7 @@ pub fn sends_decliners_back(before: Dock, after: Dock) -> Bool {
 }
 
 // A captain can't be rid of an offer and keep their place, unless the party has gone or changed.
+// So an open offer never changes size.
 pub fn keeps_offers(before: Dock, after: Dock) -> Bool {
   before.parties.all(was => was.offers.all(offer => {
     after.parties.all(
@@ -83,16 +91,16 @@ pub fn has_no_queue_jumper(before: Dock, after: Dock, now: Moment, may_restore: 
   })
 }
 
-// A party is only left without an offer if nobody in the line is free to take it.
+// Nobody is left without an offer if a captain in the line is free to take them.
 pub fn leaves_nobody_waiting(dock: Dock) -> Bool {
-  dock.parties.all(
-    party => not party.offers.is_empty()
-      or dock.line.all(place => not could_take(dock, place, party))
-  )
+  dock.parties.all(party => {
+    waiting = party.waiting()
+    waiting == 0 or dock.line.all(place => not could_take(dock, place, party, waiting))
+  })
 }
 
-fn could_take(dock: Dock, place: Place, party: Party) -> Bool {
-  fits(place.captain.listing, party.needs)
+fn could_take(dock: Dock, place: Place, party: Party, waiting: Int) -> Bool {
+  fits(place.captain.listing, party.needs, waiting)
     and not party.declined_by.has(place.captain.id)
     and dock.parties.all(other => other.offers.all(offer => offer.captain_id != place.captain.id))
 }

@@ -9,7 +9,7 @@ data PartyV1 {
   arrived: Moment,
   offer: OfferV1? = none,
   declined_by: List<Text> = [],
-}
+} where needs.people <= 99
 
 pub PartyV1 is store.Row
 

@@ -83,7 +83,7 @@ pub data Forecast { captain: Named?, skipped: Int }
 
 // Says who would be offered a party with these needs, so that a steward can tell them at once.
 export query forecast(_: Staff, db: State, needs: Needs) -> Forecast {
-  skipped = db.dock.skips_for(Party { number: 0, needs, arrived: Moment.epoch() }).size
+  (skipped, _) = db.dock.search_for(Party { number: 0, needs, arrived: Moment.epoch() })
   Forecast { captain: db.dock.line.get(skipped).map(place => Named(place.captain)), skipped }
 }
 
