@@ -7,7 +7,7 @@ import ./captains { Trip }
 import ./fleet { listing_for }
 import ./line { lined_up, standing }
 import ./main { play }
-import ./parties { PartyDetails, party_of }
+import ./parties { PartyDetails, group_of, party_of }
 import ./people { invited }
 
 // This fails if a user can see or change what's another's, or use what's only for staff. It finds
@@ -107,6 +107,10 @@ fn set_up_users(name: Str) -> Customer {
     edited = party_of(60, [:french], trip: trip)
     details = clerk.send(Server.parties.update(number, Edit.of(details, edited)))
   }
+
+  _ = clerk.send(Server.parties.update(number, Edit.of(details, group_of(120, smallest: 50))))
+  _ = clerk.send(Server.parties.update(number, Edit.of(group_of(120, smallest: 50), details)))
+  clerk.send(Server.parties.remove(clerk.send(Server.parties.add(group_of(120, smallest: 50)))))
 
   Customer {
     people: [user],

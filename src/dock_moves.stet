@@ -79,11 +79,14 @@ fn Party.after_sailing(self, offer: Offer) -> Party {
   Party { ..@taken_back_from(offer.captain_id), sailed: @sailed + offer.people }
 }
 
-// The captain goes to the back, and won't be asked again about the party, which this returns.
-pub fn Dock.decline(edit self, captain_id: Str, now: Moment) -> ignorable Party {
+// The captain goes to the back, and won't be asked again about the party. This returns it, and the
+// offer that they held.
+pub fn Dock.decline(edit self, captain_id: Str, now: Moment) -> ignorable (Party, Offer) {
   claim succeeds == (old @parties).any(party => party.is_offered_to(captain_id))
   claim if succeeds {
-    (old @parties).has(result) and result.is_offered_to(captain_id)
+    (old @parties).has(result.0)
+      and result.0.offers.has(result.1)
+      and result.1.captain_id == captain_id
   }
 
   claim if succeeds {
@@ -99,11 +102,11 @@ pub fn Dock.decline(edit self, captain_id: Str, now: Moment) -> ignorable Party 
   claim @voyages == old @voyages
   claim dock_rules.keeps_parties(old self, self)
 
-  (place, party, _) = @offer_to(captain_id)
+  (place, party, offer) = @offer_to(captain_id)
   @record_decline(captain_id)
   @line.retain(other => other.captain.id != captain_id)
   @join(place.captain, now)
-  party
+  (party, offer)
 }
 
 fn Dock.record_decline(edit self, captain_id: Str) {

@@ -4,7 +4,7 @@ import time
 import tzdata
 import ../share/aswan
 import ./captains { Captain, Listing }
-import ./dock { Skip }
+import ./dock { Offer, Skip }
 import ./fit { Needs }
 
 // Captains may share a name, so it takes the boat's to say which is meant. `boat_name` is none only
@@ -34,8 +34,18 @@ pub type Event =
 
 pub Event is Json
 
+// The people of a group whom an entry is about. A captain may carry several boatloads of one group,
+// so it takes the offer's id to say which. Those who leave from the dock have none.
+pub data Portion { people: Int, offer_id: Int? }
+
+// This is none for an ordinary party.
+pub fn portion_of(needs: Needs, offer: Offer) -> Portion? {
+  if needs.group is none { return none }
+  Portion { people: offer.people, offer_id: offer.id }
+}
+
 // `steward` is the name of the steward who did it, if one did.
-pub data Entry { at: Moment, event: Event, steward: Text? }
+pub data Entry { at: Moment, event: Event, steward: Text?, portion: Portion? = none }
 
 pub fn Event.captain(self) -> Named? {
   match self {

@@ -5,7 +5,7 @@ import ./access
 import ./captains { Captain }
 import ./dock { Dock, Offer, Standing }
 import ./dock_rules
-import ./events { Named }
+import ./events { Named, portion_of }
 import ./logbook { record }
 import ./state { State }
 
@@ -46,7 +46,13 @@ export mutation accept(user: User, edit db: State, edit tx: Tx, seen: Seen<Stand
 
   captain = captain_as_seen(db, user, seen)
   voyage = db.dock.accept(captain.id, tx.now)
-  record(edit db, edit tx, :accepted(Named(captain), voyage.party, voyage.offer.people))
+  portion = portion_of(voyage.needs, voyage.offer)
+  record(
+    edit db,
+    edit tx,
+    :accepted(Named(captain), voyage.party, voyage.offer.people),
+    portion: portion,
+  )
 }
 
 export mutation decline(user: User, edit db: State, edit tx: Tx, seen: Seen<Standing>) {
@@ -62,8 +68,9 @@ export mutation decline(user: User, edit db: State, edit tx: Tx, seen: Seen<Stan
   }
 
   captain = captain_as_seen(db, user, seen)
-  party = db.dock.decline(captain.id, tx.now)
-  record(edit db, edit tx, :declined(Named(captain), party.number))
+  (party, offer) = db.dock.decline(captain.id, tx.now)
+  portion = portion_of(party.needs, offer)
+  record(edit db, edit tx, :declined(Named(captain), party.number), portion: portion)
 }
 
 export mutation come_back(user: User, edit db: State, edit tx: Tx, seen: Seen<Standing>) {
@@ -90,7 +97,8 @@ export mutation call_off(user: User, edit db: State, edit tx: Tx, seen: Seen<Sta
   access.check_steward(user)
   captain = captain_as_seen(db, user, seen)
   voyage = db.dock.call_off(captain.id, tx.now)
-  record(edit db, edit tx, :called_off(Named(captain), voyage.party))
+  portion = portion_of(voyage.needs, voyage.offer)
+  record(edit db, edit tx, :called_off(Named(captain), voyage.party), portion: portion)
 }
 
 pub fn send_ashore(edit db: State, edit tx: Tx, captain: Captain) {

@@ -3,16 +3,16 @@ import time
 import server/backend { Now, Tx, User }
 import ./access
 import ./dock { Dock }
-import ./events { Entry, Event, Named, day_in_aswan }
+import ./events { Entry, Event, Named, Portion, day_in_aswan, portion_of }
 import ./logbook_rules { Key, added, is_new, reports_new_offer, reports_offer }
 import ./roles { Role }
 import ./state { State }
 import ./tally { DayTotals }
 
 // For something that the caller has done.
-pub fn record(edit db: State, edit tx: Tx, take event: Event) {
+pub fn record(edit db: State, edit tx: Tx, take event: Event, portion: Portion? = none) {
   steward = if tx.role >= Role.steward.rank() { db.names.get(tx.user_id) } else { none }
-  add(edit db, edit tx, Entry { at: tx.now, event, steward })
+  add(edit db, edit tx, Entry { at: tx.now, event, steward, portion })
 }
 
 // Records the offers that have been made since `before`. Nobody chooses those, so they name no
@@ -26,13 +26,13 @@ pub fn record_offers(edit db: State, edit tx: Tx, before: Dock) {
   claim every party in db.dock.parties {
     every offer in party.offers {
       not is_new(offer, before) or any key: Key {
-        added(old db, db, key) is some(event) and reports_offer(event, db.dock, party, offer)
+        added(old db, db, key) is some(entry) and reports_offer(entry, db.dock, party, offer)
       }
     }
   }
 
   claim every key: Key {
-    if added(old db, db, key) is some(event) { reports_new_offer(event, before, db.dock) }
+    if added(old db, db, key) is some(entry) { reports_new_offer(entry, before, db.dock) }
   }
 
   claim every key: Key {
@@ -46,7 +46,8 @@ pub fn record_offers(edit db: State, edit tx: Tx, before: Dock) {
       if before.parties.any(was => was.offers.any(earlier => earlier.id == offer.id)) { continue }
       captain = Named(db.dock.holder_of(offer))
       event = Event.offered(captain, party.number, party.needs, offer.skipped)
-      add(edit db, edit tx, Entry { at: tx.now, event, steward: none })
+      portion = portion_of(party.needs, offer)
+      add(edit db, edit tx, Entry { at: tx.now, event, steward: none, portion })
     }
   }
 }
@@ -55,7 +56,7 @@ fn add(edit db: State, edit tx: Tx, take entry: Entry) {
   db.logbook.insert((day_in_aswan(entry.at), tx.new_id()), entry)
 }
 
-pub data ShownEntry { key id: Text, at: Moment, event: Event, steward: Text? }
+pub data ShownEntry { key id: Text, at: Moment, event: Event, steward: Text?, portion: Portion? }
 
 // `next` is what to pass as `before` for the earlier entries, if there are any.
 pub data EntryPage { entries: List<ShownEntry>, next: Text? }
@@ -76,7 +77,13 @@ export query entries(
   newest_first = db.logbook.all().under(day else day_in_aswan(now)).reversed()
   page = newest_first.page(before else "", page_size, (key, entry) => {
     if captain_id is some(id) and not entry.event.concerns(id) { return none }
-    ShownEntry { id: key.1, at: entry.at, event: entry.event, steward: entry.steward }
+    ShownEntry {
+      id: key.1,
+      at: entry.at,
+      event: entry.event,
+      steward: entry.steward,
+      portion: entry.portion,
+    }
   })
 
   EntryPage { entries: page.items, next: page.next }
@@ -90,9 +97,18 @@ export query summary(user: User, db: State, now: Now, day: time.Date?) -> DaySum
   chosen = day else today
   var counter = tally.Counter()
   for row in db.logbook.all().under(chosen) {
-    // This goes by an index, since a trip may be called off just after midnight.
-    counter.add(row.value().event, party => db.logbook.count_by(it => it.called_off, party) > 0)
+    entry = row.value()
+    counter.add(entry.event, party => was_called_off(db, party, entry.portion))
   }
 
   DaySummary { day: chosen, today, totals: counter.totals() }
+}
+
+// This goes by an index, since a trip may be called off just after midnight.
+fn was_called_off(db: State, party: Int, portion: Portion?) -> Bool {
+  if portion?.offer_id is some(id) {
+    return db.logbook.count_by(it => it.boatload_called_off, id) > 0
+  }
+
+  db.logbook.count_by(it => it.called_off, party) > 0
 }

@@ -6,7 +6,7 @@ import ./dock { Standing }
 import ./fleet { listed, listing_for, steward }
 import ./line { lined_up, standing }
 import ./main { play }
-import ./parties { party_of, waiting }
+import ./parties { group_of, party_of, waiting }
 import ./people
 
 test "the logbook tells the day's story, and says when a steward acted" with scenarios, test_tabs {
@@ -110,6 +110,47 @@ test "the day's totals leave out a trip that was called off, and count a skipped
       "Omar (Omar's Star) 1 3 3 0",
       "Nour (Nour's Star) 0 0 1 1",
     ]
+  })
+}
+
+test "a group's entries give each boatload, and only the trip that was called off isn't counted"
+    with scenarios, test_tabs {
+  play(() => {
+    ((omar, _), samira) = (lined_up(listing_for("Omar")), steward())
+    _ = samira.send(Server.parties.add(group_of(30)))
+    omar.send(Server.line.accept(standing(omar)))
+    first_trip = standing(omar)
+    omar.send(Server.line.come_back(first_trip))
+    omar.send(Server.line.accept(standing(omar)))
+
+    // His second trip is with the same group, and mustn't be taken for the first.
+    expect samira.send(Server.line.call_off(first_trip)) fails e and e.code == "changed_elsewhere"
+    samira.send(Server.line.call_off(standing(omar)))
+    _ = samira.send(Server.parties.update(1, Edit.of(group_of(30), group_of(17, smallest: 1))))
+    omar.send(Server.line.decline(standing(omar)))
+    samira.send(Server.parties.remove(1))
+
+    tab = omar.open_tab("/logbook")
+    expect tab.texts(css(".sentence")).reversed()[2..] == [
+      "Group 1 arrived",
+      "Omar (Omar's Star) was offered 8 people of group 1",
+      "Omar (Omar's Star) accepted 8 people of group 1",
+      "Omar (Omar's Star) came back, and rejoined at the end",
+      "Omar (Omar's Star) was offered 8 people of group 1",
+      "Omar (Omar's Star) accepted 8 people of group 1",
+      "8 people of group 1 never sailed, so Omar (Omar's Star) got their place back",
+      "Omar (Omar's Star) was offered 8 people of group 1",
+      "The needs of group 1 were corrected",
+      "Omar (Omar's Star) was offered 1 person of group 1",
+      "Omar (Omar's Star) declined 1 person of group 1, and went to the back",
+      "1 person of group 1 left without a boat",
+    ]
+    expect tab.texts(css(".entries .needs")) == [
+      "17 people Sunset sail Any language At least 1 to a boat",
+      "30 people Sunset sail Any language At least 2 to a boat",
+    ]
+    expect tab.texts(css(".stats dd")) == ["1", "1", "8", "1"]
+    expect tab.texts(css("#shares tbody tr")) == ["Omar (Omar's Star) 1 8 0 1"]
   })
 }
 

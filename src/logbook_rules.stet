@@ -4,14 +4,14 @@ import time
 import ./captains { Captain }
 import ./dock { Dock, Offer, Party }
 import ./dock_rules
-import ./events { Event, Named }
+import ./events { Entry, Event, Named }
 import ./state { State }
 
 pub type Key = (time.Date, Text)
 
 // This is none unless the change added an entry under that key.
-pub spec fn added(before: State, after: State, key: Key) -> Event? {
-  if before.logbook.row(key) is none { after.logbook.row(key)?.event } else { none }
+pub spec fn added(before: State, after: State, key: Key) -> Entry? {
+  if before.logbook.row(key) is none { after.logbook.row(key) } else { none }
 }
 
 pub spec fn logs_any_change(before: State, after: State) -> Bool {
@@ -23,7 +23,7 @@ pub spec fn logs_each_offer(before: State, after: State) -> Bool {
   every party in after.dock.parties {
     every offer in party.offers {
       not is_new(offer, before.dock) or any key: Key {
-        added(before, after, key) is some(event) and reports_offer(event, after.dock, party, offer)
+        added(before, after, key) is some(entry) and reports_offer(entry, after.dock, party, offer)
       }
     }
   }
@@ -31,8 +31,8 @@ pub spec fn logs_each_offer(before: State, after: State) -> Bool {
 
 pub spec fn logs_no_false_offer(before: State, after: State) -> Bool {
   every key: Key {
-    if added(before, after, key) is some(event) and event is :offered(_, _, _, _) {
-      reports_new_offer(event, before.dock, after.dock)
+    if added(before, after, key) is some(entry) and entry.event is :offered(_, _, _, _) {
+      reports_new_offer(entry, before.dock, after.dock)
     }
   }
 }
@@ -41,7 +41,7 @@ pub spec fn logs_no_false_offer(before: State, after: State) -> Bool {
 pub spec fn logs_each_listing(before: State, after: State) -> Bool {
   every id: Text {
     identical(before.captains.row(id), after.captains.row(id)) or any key: Key {
-      added(before, after, key) is some(event) and reports_listing(event, after, id)
+      added(before, after, key)?.event is some(event) and reports_listing(event, after, id)
     }
   }
 }
@@ -70,7 +70,7 @@ pub spec fn signs_each_entry(before: State, after: State, now: Moment, steward: 
 // them. An offer's names are those in the line, as `reports_offer` says.
 pub spec fn names_each_boat(before: State, after: State) -> Bool {
   every key: Key {
-    if added(before, after, key) is some(event) and event.captain() is some(named) {
+    if added(before, after, key)?.event is some(event) and event.captain() is some(named) {
       event is :offered(_, _, _, _)
         or ((after.captains.row(named.id) else before.captains.row(named.id)) is some(captain)
           and is_name_of(named, captain))
@@ -91,7 +91,7 @@ pub spec fn logs_each_earlier_place(before: State, after: State) -> Bool {
     before.dock.line.has(place)
       or (every other in before.dock.line { other.turn < place.turn })
       or any key: Key {
-        added(before, after, key) is some(:called_off(captain, _))
+        added(before, after, key)?.event is some(:called_off(captain, _))
           and captain.id == place.captain.id
       }
   }
@@ -101,31 +101,40 @@ pub spec fn logs_each_earlier_place(before: State, after: State) -> Bool {
 pub spec fn logs_each_lost_place(before: State, after: State) -> Bool {
   every place in before.dock.line {
     after.dock.line.has(place) or any key: Key {
-      added(before, after, key) is some(event)
-        and reports_loss(event, before.dock, after.dock, place.captain.id)
+      added(before, after, key) is some(entry)
+        and reports_loss(entry, before.dock, after.dock, place.captain.id)
     }
   }
 }
 
-spec fn reports_loss(event: Event, before: Dock, after: Dock, captain_id: Str) -> Bool {
+spec fn reports_loss(entry: Entry, before: Dock, after: Dock, captain_id: Str) -> Bool {
   is_in_line = any place in after.line { place.captain.id == captain_id }
   is_out = any voyage in after.voyages { voyage.place.captain.id == captain_id }
-  match event {
+  match entry.event {
     :went_ashore(captain) => captain.id == captain_id and not is_in_line and not is_out
     :declined(captain, number) => captain.id == captain_id
       and is_in_line
       and any party in before.parties {
-        party.number == number and any offer in party.offers { offer.captain_id == captain_id }
+        party.number == number and any offer in party.offers {
+          offer.captain_id == captain_id and gives_boatload(entry, party, offer)
+        }
       }
     :accepted(captain, number, people) => captain.id == captain_id
       and is_out
       and any party in before.parties {
         party.number == number and any offer in party.offers {
-          offer.captain_id == captain_id and offer.people == people
+          offer.captain_id == captain_id
+            and offer.people == people
+            and gives_boatload(entry, party, offer)
         }
       }
     else => false
   }
+}
+
+spec fn gives_boatload(entry: Entry, party: Party, offer: Offer) -> Bool {
+  portion = entry.portion else return party.needs.group is none
+  party.needs.group is not none and portion.offer_id == offer.id and portion.people == offer.people
 }
 
 pub spec fn is_new(offer: Offer, before: Dock) -> Bool {
@@ -134,20 +143,21 @@ pub spec fn is_new(offer: Offer, before: Dock) -> Bool {
   }
 }
 
-pub spec fn reports_new_offer(event: Event, before: Dock, after: Dock) -> Bool {
+pub spec fn reports_new_offer(entry: Entry, before: Dock, after: Dock) -> Bool {
   any party in after.parties {
     any offer in party.offers {
-      is_new(offer, before) and reports_offer(event, after, party, offer)
+      is_new(offer, before) and reports_offer(entry, after, party, offer)
     }
   }
 }
 
-// The event says who holds the offer, what the party needs, and who was skipped and why.
-pub spec fn reports_offer(event: Event, dock: Dock, party: Party, offer: Offer) -> Bool {
-  :offered(captain, number, needs, skipped) = event else return false
+// The entry says who holds the offer, what the party needs, and who was skipped and why.
+pub spec fn reports_offer(entry: Entry, dock: Dock, party: Party, offer: Offer) -> Bool {
+  :offered(captain, number, needs, skipped) = entry.event else return false
   number == party.number
     and needs == party.needs
     and skipped == offer.skipped
+    and gives_boatload(entry, party, offer)
     and captain.id == offer.captain_id
     and any place in dock.line { is_name_of(captain, place.captain) }
 }

@@ -4,7 +4,7 @@ import server/backend { Staff, Tx, User }
 import server/private_rows { Private }
 import ./access
 import ./dock { Party }
-import ./events { Event, Named }
+import ./events { Event, Named, Portion }
 import ./fit { Needs }
 import ./guests { Guests }
 import ./logbook { record }
@@ -72,10 +72,12 @@ export mutation ask_again(_: Staff, edit db: State, edit tx: Tx, number: Int) {
   record(edit db, edit tx, :asked_again(number))
 }
 
-// For a party that has given up waiting.
+// For a party that has given up waiting. A group's boats that are out aren't affected.
 export mutation remove(_: Staff, edit db: State, edit tx: Tx, number: Int) {
+  party = db.dock.waiting_party(number)
+  portion = party.needs.group.map(_ => Portion { people: party.on_dock(), offer_id: none })
   db.dock.remove_party(number)
-  record(edit db, edit tx, :party_left(number))
+  record(edit db, edit tx, :party_left(number), portion: portion)
 }
 
 // `captain` is none if the party would have to wait.
@@ -104,6 +106,7 @@ spec fn keeps_name_apart(before: State, after: State, tx: Tx, event: Event) -> B
       added(before, after, key) is none
         or (after.logbook.row(key) is some(entry)
           and entry.event == event
+          and entry.portion is none
           and (entry.steward is none or entry.steward == before.names.row(tx.user_id)))
     }
 }

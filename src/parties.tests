@@ -2,6 +2,7 @@ import test_tabs
 import server/scenarios { TestClient, anonymous, checkpoint, count_files_containing, wait }
 import ./board { ShownParty }
 import ./captains { Language, Trip }
+import ./fit { Group }
 import ./fleet { listing_for, steward }
 import ./line { lined_up, names_in_line, standing }
 import ./main { play }
@@ -11,6 +12,12 @@ pub fn party_of(people: Int, languages: List<Language> = [], trip: Trip = :sunse
     guests: Guests { name: "Dubois", note: "One uses a wheelchair" },
     needs: Needs { people, trip, languages },
   }
+}
+
+pub fn group_of(people: Int, smallest: Int = 2) -> PartyDetails {
+  var details = party_of(people)
+  details.needs.group = Group { smallest_boatload: smallest }
+  details
 }
 
 pub fn waiting(viewer: TestClient) -> List<ShownParty> { viewer.send(Server.board.show()).parties }

@@ -30,12 +30,23 @@ pub CaptainIndexes is store.Indexes<Text, Captain> {
   fn add_keys(edit self, _id: Text, captain: Captain) { @boat_name.add(captain.listing.boat_key()) }
 }
 
+// A trip that was called off is found by its party's number, or a boatload's by its offer's id.
 // `own_moves` has what each captain did for themselves on each day.
-pub data EntryIndexes { called_off: store.Index<Int>, own_moves: store.Index<(time.Date, Text)> }
+pub data EntryIndexes {
+  called_off: store.Index<Int>,
+  boatload_called_off: store.Index<Int>,
+  own_moves: store.Index<(time.Date, Text)>,
+}
 
 pub EntryIndexes is store.Indexes<(time.Date, Text), Entry> {
   fn add_keys(edit self, key: (time.Date, Text), entry: Entry) {
-    if entry.event is :called_off(_, party) { @called_off.add(party) }
+    if entry.event is :called_off(_, party) {
+      match entry.portion?.offer_id {
+        some(id) => @boatload_called_off.add(id)
+        none => @called_off.add(party)
+      }
+    }
+
     if entry.steward is not none or entry.event is :offered(_, _, _, _) { return }
     if entry.event.captain() is some(captain) { @own_moves.add((key.0, captain.id)) }
   }

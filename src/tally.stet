@@ -16,7 +16,7 @@ pub data Tally {
 
 pub Tally is fields.Fields
 
-// `left_without_boat` includes the parties whose trips were called off.
+// `left_without_boat` includes the parties whose trips were called off, and counts a group once.
 pub data DayTotals {
   parties: Int,
   trips: Int,
@@ -30,7 +30,7 @@ pub type Counter {
   tallies: Map<Text, Tally> = Map(),
   skips: Set<(Text, Int)> = Set(),
   parties: Int = 0,
-  left_without_boat: Int = 0,
+  left_without_boat: Set<Int> = Set(),
 }
 
 pub fn Counter.new() -> Counter { Counter {} }
@@ -41,7 +41,7 @@ pub fn Counter.add(edit self, event: Event, was_called_off: fn(Int) -> Bool) {
   if event.captain() is some(captain) { _ = @tally_of(captain) }
   match event {
     :arrived(_, _) => @parties += 1
-    :party_left(_) | :called_off(_, _) => @left_without_boat += 1
+    :party_left(party) | :called_off(_, party) => _ = @left_without_boat.add(party)
     :accepted(captain, party, people) if not was_called_off(party) => {
       edit tally = @tally_of(captain)
       tally.trips += 1
@@ -63,7 +63,7 @@ pub fn Counter.totals(self) -> DayTotals {
     parties: @parties,
     trips: captains.sum(tally => tally.trips),
     passengers: captains.sum(tally => tally.passengers),
-    left_without_boat: @left_without_boat,
+    left_without_boat: @left_without_boat.size,
     captains,
   }
 }

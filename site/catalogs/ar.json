@@ -37,17 +37,24 @@
   "site/src/answer_buttons.Say.does_accept: Does {name} accept?": "هل يقبل {name}؟",
   "site/src/answer_buttons.Say.does_decline: Does {name} decline?": "هل يرفض {name}؟",
   "site/src/entry_list.Say.accepted: {name} accepted party {party}": "قبل {name} المجموعة {party}",
+  "site/src/entry_list.Say.accepted_boatload: {name} accepted {boatload}": "قبل {name} حمولة: {boatload}",
   "site/src/entry_list.Say.arrived: Party {party} arrived": "وصلت المجموعة {party}",
   "site/src/entry_list.Say.asked_again: Those who declined party {party} can be asked again": "يمكن سؤال من رفضوا المجموعة {party} مرة أخرى",
   "site/src/entry_list.Say.called_off: Party {party} never sailed, so {name} got their place back": "لم تُبحر المجموعة {party}، فاستعاد {name} مكانه",
+  "site/src/entry_list.Say.called_off_boatload: {boatload} never sailed, so {name} got their place back": "لم تُبحر الحمولة ({boatload})، فاستعاد {name} مكانه",
   "site/src/entry_list.Say.came_back: {name} came back, and rejoined at the end": "عاد {name} ودخل في آخر الدور",
   "site/src/entry_list.Say.declined: {name} declined party {party}, and went to the back": "رفض {name} المجموعة {party} ورجع إلى آخر الدور",
+  "site/src/entry_list.Say.declined_boatload: {name} declined {boatload}, and went to the back": "رفض {name} حمولة ({boatload}) ورجع إلى آخر الدور",
   "site/src/entry_list.Say.entered_by: Entered by {steward}": "بواسطة {steward}",
+  "site/src/entry_list.Say.group_arrived: Group {group} arrived": "وصل الفوج {group}",
+  "site/src/entry_list.Say.group_changed: The needs of group {group} were corrected": "صُحّحت طلبات الفوج {group}",
   "site/src/entry_list.Say.joined: {name} joined the line": "دخل {name} الدور",
   "site/src/entry_list.Say.listed: The listing of {name} was saved": "حُفظت بيانات مركب {name}",
   "site/src/entry_list.Say.needs_changed: The needs of party {party} were corrected": "صُحّحت طلبات المجموعة {party}",
   "site/src/entry_list.Say.offered: Party {party} was offered to {name}": "عُرضت المجموعة {party} على {name}",
+  "site/src/entry_list.Say.offered_boatload: {name} was offered {boatload}": "عُرضت على {name} حمولة: {boatload}",
   "site/src/entry_list.Say.party_left: Party {party} left without a boat": "غادرت المجموعة {party} دون مركب",
+  "site/src/entry_list.Say.rest_left: {boatload} left without a boat": "غادر دون مركب: {boatload}",
   "site/src/entry_list.Say.unlisted: {name} was removed from the fleet": "حُذف مركب {name} من المراكب",
   "site/src/entry_list.Say.went_ashore: {name} went ashore": "خرج {name} إلى البر",
   "site/src/fleet_screen.Say.line_up: Put {name} in the line": "إدخال {name} في الدور",
@@ -68,6 +75,7 @@
   "site/src/party_list.Say.manage: Manage party {number}": "إدارة المجموعة {number}",
   "site/src/party_list.Say.offered_to: Offered to {name}": "معروضة على {name}",
   "site/src/party_parts.Say.more: {count, plural, other {# more}}": "{count, plural, other {المزيد (#)}}",
+  "site/src/party_parts.Say.smallest: At least {count} to a boat": "{count} على الأقل في كل مركب",
   "site/src/people_screen.Say.change_role: Change role to {role}": "تغيير الصفة إلى {role}",
   "site/src/people_screen.Say.let_in: Let {name} in": "قبول {name}",
   "site/src/people_screen.Say.manage: Manage {email}": "إدارة {email}",
@@ -77,6 +85,8 @@
   "site/src/voyage_list.Say.is_back: {name} is back": "عاد {name}",
   "site/src/voyage_list.Say.manage: Manage the trip of {name}": "إدارة رحلة {name}",
   "site/src/words.Say.answering: busy answering party {party}": "مشغول بالرد على المجموعة {party}",
+  "site/src/words.Say.boatload: {people, plural, one {# person} other {# people}} of group {group}": "{people, plural, zero {# شخص} one {شخص واحد} two {شخصان} few {# أشخاص} many {# شخصًا} other {# شخص}} من الفوج {group}",
+  "site/src/words.Say.group: Group {number}": "الفوج {number}",
   "site/src/words.Say.party: Party {number}": "المجموعة {number}",
   "site/src/words.Say.people: {count, plural, one {# person} other {# people}}": "{count, plural, zero {# شخص} one {شخص واحد} two {شخصان} few {# أشخاص} many {# شخصًا} other {# شخص}}",
   "site/src/words.Say.seats: {count, plural, one {# seat} other {# seats}}": "{count, plural, zero {# مقعد} one {مقعد واحد} two {مقعدان} few {# مقاعد} many {# مقعدًا} other {# مقعد}}",
@@ -85,9 +95,12 @@
   "text: , ": "، ",
   "text: A boat with that name is already listed. If it's another boat, add a word to tell them apart.": "يوجد مركب مسجّل بهذا الاسم. إن كان مركبًا آخر، فأضف كلمة تميّزه.",
   "text: A boat's listing can't change while it's in the line or on a trip.": "لا يمكن تغيير بيانات المركب وهو في الدور أو في رحلة.",
+  "text: A boatload has been accepted, so this has to stay a group.": "قُبلت حمولة من هذا الفوج، فيجب أن يبقى فوجًا.",
   "text: A change made by the previous account may or may not have been saved.": "لا نعرف هل حُفظ تغيير أجراه الحساب السابق.",
   "text: A change wasn't kept, because its item has been closed, replaced or removed.": "لم يُحفظ أحد التغييرات لأن ما يخصّه أُغلق أو استُبدل أو حُذف.",
+  "text: A group has at least 2 people.": "يتكوّن الفوج من شخصين على الأقل.",
   "text: A name needs at least one letter or digit.": "يجب أن يحتوي الاسم على حرف أو رقم واحد على الأقل.",
+  "text: A party of more than 99 has to be a group.": "المجموعة التي تزيد على 99 شخصًا يجب أن تُسجَّل فوجًا.",
   "text: A password has to be 1 to 4,096 bytes.": "يجب أن تكون كلمة المرور من 1 إلى 4096 بايت.",
   "text: A service that this site needs isn't available. Please try again.": "إحدى الخدمات التي يحتاجها الموقع غير متاحة. حاول مرة أخرى.",
   "text: A trip can only be called off in its first 15 minutes.": "لا يمكن إلغاء الرحلة إلا في أول 15 دقيقة منها.",
@@ -148,6 +161,7 @@
   "text: English": "الإنجليزية",
   "text: Enter a name of up to 100 characters.": "أدخل اسمًا لا يزيد على 100 حرف.",
   "text: Enter a name of up to 60 characters.": "أدخل اسمًا لا يزيد على 60 حرفًا.",
+  "text: Enter a number from 1 to 99, or from 2 to 300 for a group.": "أدخل عددًا من 1 إلى 99، أو من 2 إلى 300 للفوج.",
   "text: Enter a number from 1 to 99.": "أدخل عددًا من 1 إلى 99.",
   "text: Enter a whole number.": "أدخل عددًا صحيحًا.",
   "text: Find a boat": "ابحث عن مركب",
@@ -274,6 +288,7 @@
   "text: That isn't a valid name or email address.": "هذا ليس اسمًا أو بريدًا صحيحًا.",
   "text: That isn't your current password.": "هذه ليست كلمة مرورك الحالية.",
   "text: That isn't your password.": "هذه ليست كلمة مرورك.",
+  "text: That leaves less than the smallest boatload on the dock. Count those who have sailed or left too.": "هذا يترك على المرسى أقل من أصغر حمولة. احسب أيضًا من أبحروا أو غادروا.",
   "text: That name or email address already has an account.": "لهذا الاسم أو البريد حساب بالفعل.",
   "text: That name or email address already has an account. If it's yours, sign in.": "لهذا الاسم أو البريد حساب بالفعل. إن كان لك، فسجّل الدخول.",
   "text: That party is no longer waiting.": "لم تعد هذه المجموعة تنتظر.",
@@ -305,6 +320,7 @@
   "text: The server isn't answering, so your change may not have been saved. This page will keep checking.": "الخادم لا يرد، فربما لم يُحفظ تغييرك. ستواصل الصفحة التحقّق.",
   "text: The server refused that.": "رفض الخادم ذلك.",
   "text: The server refused to sign you out, so you may still be signed in.": "رفض الخادم تسجيل خروجك، فربما ما زلت داخل حسابك.",
+  "text: The smallest boatload can't be more than the group.": "لا يمكن أن تزيد أصغر حمولة على عدد الفوج.",
   "text: Their boat will be taken out of the line and the fleet.": "سيخرج مركبه من الدور ويُحذف من المراكب.",
   "text: Their email": "بريده الإلكتروني",
   "text: Their name": "اسمه",

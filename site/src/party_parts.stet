@@ -6,8 +6,9 @@ import ../../src/fit { Needs }
 import ../../src/guests { Guests }
 import ./words
 
-table Say          | text: Literal? {
-  more(count: Int) | `{count, plural, other {# more}}`
+table Say              | text: Literal? {
+  more(count: Int)     | `{count, plural, other {# more}}`
+  smallest(count: Int) | `At least {count} to a boat`
 }
 
 Say is translated
@@ -17,6 +18,9 @@ pub view NeedsLine(needs: Needs) {
     <span><Icon name={icons.users}/>{words.people(needs.people)}</span>
     <span><Icon name={icons.map_pin}/>{words.trip(needs.trip)}</span>
     <span><Icon name={icons.messages_square}/>{words.wanted_languages(needs.languages)}</span>
+    if needs.group is some(group) {
+      <span><Icon name={icons.sailboat}/>{say(:smallest(group.smallest_boatload))}</span>
+    }
   </p>
 }
 
