@@ -113,6 +113,20 @@ fieldset[name=code] { display: contents }
 .band .details { flex-basis: 10rem; gap: 0 }
 .band.waiting { background: var(--muted); color: var(--muted-foreground) }
 
+.headcounts { display: grid; grid-template-columns: repeat(4, 1fr); gap: 0.4rem; text-align: center }
+.headcounts > div { padding: 0.3rem 0.2rem; border-radius: calc(var(--radius) - 2px); background: var(--muted) }
+.headcounts dt { margin: 0; color: var(--muted-foreground); font-size: 0.78rem; font-weight: 400 }
+.headcounts dd { margin: 0; font-size: 1.15rem; font-weight: 700 }
+.boatloads { display: grid; gap: 0.25rem; padding: 0; list-style: none }
+.boatloads:empty { display: none }
+.boatloads > .band { gap: 0.1rem 0.5rem; margin: 0; padding: 0.4rem 0.6rem }
+.boatloads strong { flex-basis: 100%; min-width: 0; overflow-wrap: anywhere }
+.boatloads small { flex: 1 1 5rem }
+.boatloads .answers { gap: 0.3rem }
+.boatloads .answers svg { display: none }
+.boatloads ~ .waiting { flex-wrap: nowrap }
+.boatloads ~ .waiting > svg { flex: none }
+
 .skips { display: grid; gap: 0.2rem; font-size: 0.875rem; overflow-wrap: anywhere }
 .caption { margin: 0; color: var(--muted-foreground); font-size: 0.78rem; font-weight: 600 }
 .skips ul { margin: 0; padding: 0; padding-inline-start: 0.7rem; border-inline-start: 2px solid var(--border); list-style: none }

@@ -1,7 +1,7 @@
 // The board, which anyone may read. Only a party's name and note depend on who is asking.
 import server/backend { Now, User }
 import ./access
-import ./captains { Listing }
+import ./captains { Headcount, Listing }
 import ./dock { Dock, Offer, Party, Skip, Standing, Voyage }
 import ./dock_rules
 import ./events { Named }
@@ -9,7 +9,7 @@ import ./fit { Needs }
 import ./guests { Guests }
 import ./state { State }
 
-// `position` is 1 at the front.
+// `position` is 1 at the front. `boatload` is how many they're offered, if the party is a group.
 pub data ShownPlace {
   key turn: Int,
   position: Int,
@@ -17,11 +17,30 @@ pub data ShownPlace {
   listing: Listing,
   since: Moment,
   offered_party: Int?,
+  boatload: Int?,
 }
 
-pub data ShownOffer { standing: Standing, captain_name: Text, boat_name: Text, made: Moment }
+pub data ShownOffer {
+  standing: Standing,
+  captain_name: Text,
+  boat_name: Text,
+  people: Headcount,
+  made: Moment,
+}
 
-// If there's no offer, `skipped` says why each captain in the line can't take the party now.
+// `unable` says why each captain who holds no boatload can't take those who are waiting, if any
+// are.
+pub data ShownGroup {
+  sailed: Int,
+  offered: Int,
+  waiting: Int,
+  left: Int,
+  boatloads: List<ShownOffer>,
+  unable: List<Skip>,
+}
+
+// If there's no offer, `skipped` says why each captain in the line can't take the party now. A
+// group's offers are in `group`, and its `skipped` has those who were skipped for any of them.
 pub data ShownParty {
   key number: Int,
   needs: Needs,
@@ -30,10 +49,13 @@ pub data ShownParty {
   offer: ShownOffer?,
   skipped: List<Skip>,
   declined_by: List<Named>,
+  group: ShownGroup?,
 }
 
 pub data ShownVoyage {
-  key party: Int,
+  key offer_id: Int,
+  party: Int,
+  people: Headcount,
   standing: Standing,
   captain_name: Text,
   boat_name: Text,
@@ -66,13 +88,19 @@ export query show(user: User?, db: State, now: Now) -> Board by anyone {
 fn shown_line(dock: Dock) -> List<ShownPlace> {
   var line = List<ShownPlace>()
   for index, place in dock.line {
+    party = dock.party_offered_to(place.captain.id)
     line.push(ShownPlace {
       turn: place.turn,
       position: index + 1,
       standing: dock.standing_of(place.captain.id),
       listing: place.captain.listing,
       since: place.since,
-      offered_party: dock.party_offered_to(place.captain.id)?.number,
+      offered_party: party?.number,
+      boatload: if party?.needs.group is none {
+        none
+      } else {
+        party?.offer_to(place.captain.id)?.people
+      },
     })
   }
 
@@ -80,14 +108,45 @@ fn shown_line(dock: Dock) -> List<ShownPlace> {
 }
 
 fn shown_party(db: State, user: User?, party: Party) -> ShownParty {
+  is_group = party.needs.group is not none
   ShownParty {
     number: party.number,
     needs: party.needs,
     arrived: party.arrived,
     guests: shown_guests(db, user, party.number),
-    offer: party.offers.first().map(offer => shown_offer(db.dock, offer)),
-    skipped: party.offers.first()?.skipped else db.dock.search_for(party).1,
+    offer: if is_group { none } else { party.offers.first().map(it => shown_offer(db.dock, it)) },
+    skipped: if is_group { skipped_for_group(party) } else { skipped_for_party(db.dock, party) },
     declined_by: party.declined_by.filter_map(id => Named(try db.captains.get(id))),
+    group: if is_group { some(shown_group(db.dock, party)) } else { none },
+  }
+}
+
+fn skipped_for_party(dock: Dock, party: Party) -> List<Skip> {
+  party.offers.first()?.skipped else dock.search_for(party).1
+}
+
+// Ten boatloads may all have skipped the same captain, so each is named once, with their latest
+// reasons. One who has since been offered a boatload is left out.
+fn skipped_for_group(party: Party) -> List<Skip> {
+  var skipped = List<Skip>(), named = Set<Text>()
+  for offer in party.offers { _ = named.add(offer.captain_id) }
+  for offer in reverse party.offers {
+    for skip in offer.skipped {
+      if named.add(skip.captain_id) { skipped.push(skip) }
+    }
+  }
+
+  skipped
+}
+
+fn shown_group(dock: Dock, party: Party) -> ShownGroup {
+  ShownGroup {
+    sailed: party.sailed,
+    offered: party.offered(),
+    waiting: party.waiting(),
+    left: party.left,
+    boatloads: party.offers.map(offer => shown_offer(dock, offer)),
+    unable: if party.waiting() == 0 { [] } else { dock.search_for(party).1 },
   }
 }
 
@@ -97,6 +156,7 @@ fn shown_offer(dock: Dock, offer: Offer) -> ShownOffer {
     standing: dock.standing_of(offer.captain_id),
     captain_name: listing.captain_name,
     boat_name: listing.boat_name,
+    people: offer.people,
     made: offer.made,
   }
 }
@@ -104,7 +164,9 @@ fn shown_offer(dock: Dock, offer: Offer) -> ShownOffer {
 fn shown_voyage(db: State, user: User?, voyage: Voyage, now: Moment) -> ShownVoyage {
   captain = voyage.place.captain
   ShownVoyage {
+    offer_id: voyage.offer.id,
     party: voyage.party,
+    people: voyage.offer.people,
     standing: db.dock.standing_of(captain.id),
     captain_name: captain.listing.captain_name,
     boat_name: captain.listing.boat_name,
@@ -130,27 +192,51 @@ spec fn shows_line(shown: [ShownPlace], dock: Dock) -> Bool {
   }
 }
 
-// After any change, `leaves_nobody_waiting` is true. So a party with no offer has a reason for
-// every captain in the line.
 spec fn shows_party(shown: ShownParty, dock: Dock, party: Party) -> Bool {
   if shown.number != party.number or shown.needs != party.needs { return false }
-  offer = party.offers.first() else {
-    return shown.offer is none
-      and (any position in 0..=dock.line.size { dock.are_true_now(shown.skipped, position, party) })
-      and if dock_rules.leaves_nobody_waiting(dock) { shown.skipped.size == dock.line.size }
+  if party.needs.group is not none {
+    return shown.offer is none and shown.group is some(group) and shows_group(group, dock, party)
   }
 
-  shown.skipped == offer.skipped and any place in dock.line {
-    place.captain.id == offer.captain_id
-      and shown.offer?.standing
-        == Standing { captain_id: offer.captain_id, whereabouts: :offered(offer.id) }
-      and shown.offer?.captain_name == place.captain.listing.captain_name
-      and shown.offer?.boat_name == place.captain.listing.boat_name
+  if shown.group is not none { return false }
+  offer = party.offers.first()
+    else return shown.offer is none and shows_why_waiting(shown.skipped, dock, party)
+  shown.skipped == offer.skipped and shown.offer is some(it) and shows_offer(it, dock, offer)
+}
+
+spec fn shows_group(shown: ShownGroup, dock: Dock, party: Party) -> Bool {
+  shown.sailed == party.sailed
+    and shown.left == party.left
+    and shown.offered == party.offers.sum(offer => Int(offer.people))
+    and shown.waiting >= 0
+    and shown.sailed + shown.offered + shown.waiting + shown.left == party.needs.people
+    and shown.boatloads.size == party.offers.size
+    and (every i, offer in party.offers { shows_offer(shown.boatloads[i], dock, offer) })
+    and (shown.waiting == 0 or shows_why_waiting(shown.unable, dock, party))
+}
+
+// After any change, `leaves_nobody_waiting` is true. So those who wait have a reason for every
+// captain in the line who holds none of their party.
+spec fn shows_why_waiting(skipped: [Skip], dock: Dock, party: Party) -> Bool {
+  any position in 0..=dock.line.size {
+    dock.are_true_now(skipped, position, party)
+      and if dock_rules.leaves_nobody_waiting(dock) { position == dock.line.size }
   }
+}
+
+spec fn shows_offer(shown: ShownOffer, dock: Dock, offer: Offer) -> Bool {
+  shown.people == offer.people
+    and shown.standing == Standing { captain_id: offer.captain_id, whereabouts: :offered(offer.id) }
+    and any place in dock.line {
+      place.captain.id == offer.captain_id
+        and shown.captain_name == place.captain.listing.captain_name
+        and shown.boat_name == place.captain.listing.boat_name
+    }
 }
 
 spec fn shows_voyage(shown: ShownVoyage, voyage: Voyage) -> Bool {
   shown.party == voyage.party
+    and shown.people == voyage.offer.people
     and shown.needs == voyage.needs
     and shown.captain_name == voyage.place.captain.listing.captain_name
     and shown.boat_name == voyage.place.captain.listing.boat_name

@@ -7,12 +7,12 @@ import ./captains { Listing }
 import ./fleet { listing_for, steward }
 import ./line { lined_up, names_in_line, standing }
 import ./main { busy_afternoon, first_offer, play }
-import ./parties { holders, party_of }
+import ./parties { group_of, holders, party_of }
 import ../site/src/offer_alert { Buzzer }
 
-data QuietBuzzer {}
+pub data QuietBuzzer {}
 
-QuietBuzzer is Buzzer {
+pub QuietBuzzer is Buzzer {
   fn buzz(self) {}
 }
 
@@ -397,17 +397,21 @@ test "three Mahmouds are told apart by their boats, even once those are renamed 
 }
 
 // Each row leads to a screen, or to a question on one, in either language.
-table Tour | path: Str  | clicks: [Str] {
-  board    | "/"        | []
-  accept   | "/"        | [".answers button:first-child"]
-  decline  | "/"        | [".answers button:last-child"]
-  take_out | "/"        | ["#line li:first-child button"]
-  is_back  | "/"        | ["#voyages .row-actions > button:first-child"]
-  call_off | "/"        | ["#voyages [aria-haspopup]", "#voyages [role=menuitem]:last-child"]
-  fleet    | "/fleet"   | []
-  logbook  | "/logbook" | []
-  own_day  | "/logbook" | ["#shares tbody tr:first-child a"]
-  disable  | "/people"  | ["tr:last-child [aria-haspopup]", "tr:last-child [role=menuitem]"]
+table Tour       | has_group: Bool | path: Str  | clicks: [Str] {
+  board          | false           | "/"        | []
+  accept         | false           | "/"        | [".answers button:first-child"]
+  decline        | false           | "/"        | [".answers button:last-child"]
+  take_out       | false           | "/"        | ["#line li:first-child button"]
+  is_back        | false           | "/"        | ["#voyages .row-actions > button:first-child"]
+  call_off       | false           | "/"        | ["#voyages [aria-haspopup]", "#voyages [role=menuitem]:last-child"]
+  fleet          | false           | "/fleet"   | []
+  logbook        | false           | "/logbook" | []
+  own_day        | false           | "/logbook" | ["#shares tbody tr:first-child a"]
+  disable        | false           | "/people"  | ["tr:last-child [aria-haspopup]", "tr:last-child [role=menuitem]"]
+  group          | true            | "/"        | []
+  group_accept   | true            | "/"        | [".boatloads li:first-child .answers button:first-child"]
+  group_call_off | true            | "/"        | ["#voyages [aria-haspopup]", "#voyages [role=menuitem]:last-child"]
+  group_logbook  | true            | "/logbook" | []
 }
 
 // Lists six Mahmouds, and has them make every kind of move. It ends with one in each state.
@@ -434,6 +438,22 @@ fn day_of_mahmouds(samira: scenarios.TestClient) {
   _ = samira.send(Server.parties.add(party_of(50)))
 }
 
+// The same for a group, which ends with boatloads offered and out, and some people waiting.
+fn coach_for_mahmouds(samira: scenarios.TestClient) {
+  line_up(
+    samira,
+    [sailor("Mahmoud", "Karnak", 2), sailor("Mahmoud", "Horus", 12)] + three_mahmouds(),
+  )
+  _ = samira.send(Server.parties.add(group_of(60, smallest: 3)))
+  for round in 0..3 {
+    boatloads = samira.send(Server.board.show()).parties[0].group?.boatloads else []
+    seen = Seen.of(boatloads[0].standing)
+    samira.send(if round == 0 { Server.line.decline(seen) } else { Server.line.accept(seen) })
+  }
+
+  samira.send(Server.line.call_off(Seen.of(samira.send(Server.board.show()).voyages[0].standing)))
+}
+
 fn letters_of(text: Str) -> Text {
   unicode.split_where(text, char => not unicode.is_letter(char)).join("")
 }
@@ -443,8 +463,8 @@ test "wherever a captain is named, the next word is their boat, and it's said on
     with scenarios, test_tabs {
   set_time_limit(2m)
   play(() => {
-    (samira, tour) = (steward(), Tour.all[each(0..10)])
-    day_of_mahmouds(samira)
+    (samira, tour) = (steward(), Tour.all[each(0..14)])
+    if tour.has_group { coach_for_mahmouds(samira) } else { day_of_mahmouds(samira) }
     desk = samira.open_tab("{tour.path}?lang={each("en", "ar")}")
     for target in tour.clicks { desk.click(css(target)) }
 

@@ -61,12 +61,15 @@
   "site/src/fleet_screen.Say.manage: Manage {boat}": "إدارة {boat}",
   "site/src/fleet_screen.Say.remove: Remove {boat} from the fleet?": "حذف {boat} من المراكب؟",
   "site/src/line_list.Say.offered: Offered party {party}": "معروض عليه المجموعة {party}",
+  "site/src/line_list.Say.offered_boatload: Offered {boatload}": "معروض عليه {boatload}",
   "site/src/line_list.Say.take_out: Take {name} out of the line": "إخراج {name} من الدور",
   "site/src/logbook_screen.Say.only: What happened to {name}": "ما حدث مع {name}",
   "site/src/my_turn.Say.ahead: {count, plural, =0 {The next party that fits your boat is yours.} one {# boat is ahead of you.} other {# boats are ahead of you.}}": "{count, plural, zero {أول مجموعة تناسب مركبك ستكون لك.} one {أمامك مركب واحد.} two {أمامك مركبان.} few {أمامك # مراكب.} many {أمامك # مركبًا.} other {أمامك # مركب.}}",
   "site/src/my_turn.Say.offered: Your turn! Will you take party {party}?": "جاء دورك! هل تأخذ المجموعة {party}؟",
+  "site/src/my_turn.Say.offered_boatload: Your turn! Will you take {boatload}?": "جاء دورك! هل تأخذ هذه الحمولة: {boatload}؟",
   "site/src/my_turn.Say.position: {position, plural, =1 {You're first in line} other {You're number # in line}}": "{position, plural, =1 {أنت الأول في الدور} other {رقمك في الدور #}}",
   "site/src/my_turn.Say.sailing: You're out with party {party}": "أنت في رحلة مع المجموعة {party}",
+  "site/src/my_turn.Say.sailing_boatload: You're out with {boatload}": "أنت في رحلة ومعك {boatload}",
   "site/src/party_forms.Say.added: Party {number} is on the board.": "أُضيفت المجموعة {number} إلى اللوحة.",
   "site/src/party_forms.Say.correct: Correct party {number}": "تصحيح المجموعة {number}",
   "site/src/party_forms.Say.forecast: {skipped, plural, =0 {{name} is first in line, and fits.} one {{name} is the first who fits, after # captain who is skipped.} other {{name} is the first who fits, after # captains who are skipped.}}": "{skipped, plural, =0 {{name} هو الأول في الدور، ومركبه مناسب.} other {{name} هو أول من يناسبهم، بعد تخطّي # ممن أمامه.}}",
@@ -74,6 +77,7 @@
   "site/src/party_list.Say.has_left: Has party {number} left?": "هل غادرت المجموعة {number}؟",
   "site/src/party_list.Say.manage: Manage party {number}": "إدارة المجموعة {number}",
   "site/src/party_list.Say.offered_to: Offered to {name}": "معروضة على {name}",
+  "site/src/party_list.Say.rest_waiting: Waiting for a free boat that fits: {people}": "في انتظار مركب شاغر مناسب: {people}",
   "site/src/party_parts.Say.more: {count, plural, other {# more}}": "{count, plural, other {المزيد (#)}}",
   "site/src/party_parts.Say.smallest: At least {count} to a boat": "{count} على الأقل في كل مركب",
   "site/src/people_screen.Say.change_role: Change role to {role}": "تغيير الصفة إلى {role}",
@@ -81,6 +85,7 @@
   "site/src/people_screen.Say.manage: Manage {email}": "إدارة {email}",
   "site/src/people_screen.Say.stop: Stop {name} from working as a captain?": "إيقاف {name} عن العمل كريّس؟",
   "site/src/river.Say.first: {name} is first in line": "{name} هو الأول في الدور",
+  "site/src/voyage_list.Say.boatload_leaves: {boatload} will count as having left, and {name} gets their old place back.": "تُحسب الحمولة ({boatload}) ممن غادروا، ويستعيد {name} مكانه السابق.",
   "site/src/voyage_list.Say.gets_place_back: The party is taken off the board, and {name} gets their old place back.": "تُحذف المجموعة من اللوحة، ويستعيد {name} مكانه السابق.",
   "site/src/voyage_list.Say.is_back: {name} is back": "عاد {name}",
   "site/src/voyage_list.Say.manage: Manage the trip of {name}": "إدارة رحلة {name}",
@@ -171,6 +176,7 @@
   "text: German": "الألمانية",
   "text: Get a new link": "اطلب رابطًا جديدًا",
   "text: Go to the board": "اذهب إلى اللوحة",
+  "text: Have left": "غادروا",
   "text: How many people": "عدد الأشخاص",
   "text: How turns work": "كيف يسير الدور",
   "text: I'm back: rejoin the line": "عدت، أدخلني الدور",
@@ -222,6 +228,7 @@
   "text: Nubian": "النوبية",
   "text: Nubian village": "القرية النوبية",
   "text: OK": "حسنًا",
+  "text: Offered": "معروضون",
   "text: On the water": "في النيل",
   "text: One-hour sail": "جولة ساعة",
   "text: Only a captain can have a boat.": "لا يسجّل مركبًا إلا الريّس.",
@@ -247,6 +254,7 @@
   "text: Remove from the fleet": "حذف من المراكب",
   "text: Role": "الصفة",
   "text: Russian": "الروسية",
+  "text: Sailed": "أبحروا",
   "text: Save": "حفظ",
   "text: Seats": "المقاعد",
   "text: Sehel Island": "جزيرة سهيل",
@@ -335,6 +343,7 @@
   "text: They'll rejoin at the end of the line.": "سيدخل في آخر الدور.",
   "text: They've already been let in.": "تم قبوله بالفعل.",
   "text: Things have moved on since you saw this, so nothing was done. Check the board.": "تغيّر الوضع منذ رأيت هذا، فلم يُنفّذ شيء. راجع اللوحة.",
+  "text: This boatload never sailed": "لم تُبحر هذه الحمولة",
   "text: This browser is too old for this page, so parts of it may not work.": "هذا المتصفح قديم، وقد لا تعمل بعض أجزاء الصفحة.",
   "text: This changed to “{text}” while you were editing.": "تغيّر هذا إلى «{text}» أثناء تعديلك.",
   "text: This changed while you were editing.": "تغيّر هذا أثناء تعديلك.",
@@ -353,11 +362,13 @@
   "text: This site can't send email yet.": "لا يستطيع الموقع إرسال البريد بعد.",
   "text: This site has no room to save that. Please try again later.": "لا توجد مساحة للحفظ في الموقع. حاول لاحقًا.",
   "text: Those details don't match an account.": "هذه البيانات لا تطابق أي حساب.",
+  "text: Those on the dock will be taken off the board. Boats that are out aren't affected, and no captain loses their place.": "سيُحذف من في المرسى من اللوحة. لا تتأثر المراكب التي أبحرت، ولا يخسر أي ريّس مكانه.",
   "text: Today": "اليوم",
   "text: Trip": "الرحلة",
   "text: Trips": "الرحلات",
   "text: Trips taken": "الرحلات التي خرجت",
   "text: Use theirs": "استخدم تعديلهم",
+  "text: Waiting": "ينتظرون",
   "text: Waiting for a free boat that fits": "في انتظار مركب متاح ومناسب",
   "text: Waiting for the server. Please keep this page open.": "في انتظار الخادم. اترك الصفحة مفتوحة.",
   "text: Was I skipped today?": "هل تخطّاني الدور اليوم؟",

@@ -9,9 +9,10 @@ import ../../src/captains { Listing }
 import ../../src/line
 import ./words
 
-table Say              | text: Literal? {
-  offered(party: Int)  | `Offered party {party}`
-  take_out(name: Text) | `Take {name} out of the line`
+table Say                          | text: Literal? {
+  offered(party: Int)              | `Offered party {party}`
+  offered_boatload(boatload: Text) | `Offered {boatload}`
+  take_out(name: Text)             | `Take {name} out of the line`
 }
 
 Say is translated
@@ -47,7 +48,12 @@ view PlaceRow(place: ShownPlace, is_mine: Bool, is_steward: Bool) {
         <bdi class="muted">{@listing.boat_name}</bdi>
         if is_mine { <span class="badge primary">{translate("You")}</span> }
         if place.offered_party is some(party) {
-          <span class="badge warning">{say(:offered(party))}</span>
+          <span class="badge warning">
+            match place.boatload {
+              some(people) => "{say(:offered_boatload(words.boatload(people, party)))}"
+              none => "{say(:offered(party))}"
+            }
+          </span>
         }
         <RelativeTime at={place.since} is_past={true}/>
       </p>

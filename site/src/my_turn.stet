@@ -2,16 +2,19 @@
 import calls
 import messages { translate }
 import widgets/dialog
-import ../../src/board { Board, ShownParty, ShownPlace, ShownVoyage }
+import ../../src/board { Board, ShownOffer, ShownParty, ShownPlace, ShownVoyage }
 import ../../src/line
 import ./answer_buttons { AnswerButtons }
-import ./party_parts { GuestsLine, NeedsLine }
+import ./party_parts { GuestsLine, LoadLine }
+import ./words
 
-table Say                 | text: Literal? {
-  offered(party: Int)     | `Your turn! Will you take party {party}?`
-  sailing(party: Int)     | `You're out with party {party}`
-  position(position: Int) | `{position, plural, =1 {You're first in line} other {You're number # in line}}`
-  ahead(count: Int)       | `{count, plural, =0 {The next party that fits your boat is yours.} one {# boat is ahead of you.} other {# boats are ahead of you.}}`
+table Say                          | text: Literal? {
+  offered(party: Int)              | `Your turn! Will you take party {party}?`
+  sailing(party: Int)              | `You're out with party {party}`
+  offered_boatload(boatload: Text) | `Your turn! Will you take {boatload}?`
+  sailing_boatload(boatload: Text) | `You're out with {boatload}`
+  position(position: Int)          | `{position, plural, =1 {You're first in line} other {You're number # in line}}`
+  ahead(count: Int)                | `{count, plural, =0 {The next party that fits your boat is yours.} one {# boat is ahead of you.} other {# boats are ahead of you.}}`
 }
 
 Say is translated
@@ -23,8 +26,8 @@ pub view MyTurn(captain_id: Text?, board: Board) {
     id = captain_id else ""
     if captain_id is none {
       <NoBoat/>
-    } else if board.parties.first_where(it => it.offer?.standing.captain_id == id) is some(party) {
-      <Offered party={party}/>
+    } else if offer_to(board, id) is some((party, offer)) {
+      <Offered party={party} offer={offer}/>
     } else if board.voyages.first_where(it => it.standing.captain_id == id) is some(voyage) {
       <Sailing voyage={voyage}/>
     } else if board.line.first_where(it => it.standing.captain_id == id) is some(place) {
@@ -33,6 +36,20 @@ pub view MyTurn(captain_id: Text?, board: Board) {
       <Ashore captain_id={id}/>
     }
   </section>
+}
+
+fn offer_to(board: Board, captain_id: Str) -> (ShownParty, ShownOffer)? {
+  for party in board.parties {
+    if party.offer is some(offer) and offer.standing.captain_id == captain_id {
+      return (party, offer)
+    }
+
+    group = party.group else continue
+    offer = group.boatloads.first_where(it => it.standing.captain_id == captain_id) else continue
+    return (party, offer)
+  }
+
+  none
 }
 
 view NoBoat() {
@@ -81,13 +98,19 @@ view InLine(place: ShownPlace) {
   </button>
 }
 
-view Offered(party: ShownParty) {
+view Offered(party: ShownParty, offer: ShownOffer) {
   <div class="details my-offer">
-    <h2>{say(:offered(party.number))}</h2>
-    <NeedsLine needs={party.needs}/>
+    <h2>
+      if party.group is none {
+        {say(:offered(party.number))}
+      } else {
+        {say(:offered_boatload(words.boatload(offer.people, party.number)))}
+      }
+    </h2>
+    <LoadLine needs={party.needs} people={offer.people}/>
     <GuestsLine guests={party.guests}/>
   </div>
-  if party.offer is some(offer) { <AnswerButtons offer={offer} is_mine={true}/> }
+  <AnswerButtons offer={offer} is_mine={true}/>
 }
 
 view Sailing(voyage: ShownVoyage) {
@@ -102,8 +125,14 @@ view Sailing(voyage: ShownVoyage) {
   }
 
   <div class="details">
-    <h2>{say(:sailing(voyage.party))}</h2>
-    <NeedsLine needs={voyage.needs}/>
+    <h2>
+      if voyage.needs.group is none {
+        {say(:sailing(voyage.party))}
+      } else {
+        {say(:sailing_boatload(words.boatload(voyage.people, voyage.party)))}
+      }
+    </h2>
+    <LoadLine needs={voyage.needs} people={voyage.people}/>
     <GuestsLine guests={voyage.guests}/>
   </div>
   <div class="answers">

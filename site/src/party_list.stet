@@ -6,18 +6,19 @@ import messages { translate }
 import widgets/dialog
 import widgets/menus
 import widgets/relative_time { RelativeTime }
-import ../../src/board { ShownOffer, ShownParty }
+import ../../src/board { ShownGroup, ShownOffer, ShownParty }
 import ../../src/parties { PartyDetails }
 import ./answer_buttons { AnswerButtons }
 import ./party_forms { EditPartyDialog, NewPartyDialog }
 import ./party_parts { GuestsLine, NeedsLine, SkipList }
 import ./words
 
-table Say                  | text: Literal? {
-  manage(number: Int)      | `Manage party {number}`
-  has_left(number: Int)    | `Has party {number} left?`
-  declined_by(names: Text) | `Declined by {names}, who went to the back.`
-  offered_to(name: Text)   | `Offered to {name}`
+table Say                    | text: Literal? {
+  manage(number: Int)        | `Manage party {number}`
+  has_left(number: Int)      | `Has party {number} left?`
+  declined_by(names: Text)   | `Declined by {names}, who went to the back.`
+  offered_to(name: Text)     | `Offered to {name}`
+  rest_waiting(people: Text) | `Waiting for a free boat that fits: {people}`
 }
 
 Say is translated
@@ -46,13 +47,17 @@ pub view PartyList(parties: List<ShownParty>, is_steward: Bool) {
 view PartyCard(party: ShownParty, is_steward: Bool) {
   <article class="card party">
     <header>
-      <h3>{words.party(party.number)}</h3>
+      <h3>
+        {if party.group is none { words.party(party.number) } else { words.group(party.number) }}
+      </h3>
       <RelativeTime class="muted" at={party.arrived} is_past={true}/>
       if is_steward { <PartyMenu party={party}/> }
     </header>
     <NeedsLine needs={party.needs}/>
     <GuestsLine guests={party.guests}/>
-    if party.offer is some(offer) {
+    if party.group is some(group) {
+      <GroupShares party={party} group={group} is_steward={is_steward}/>
+    } else if party.offer is some(offer) {
       <OfferBand offer={offer} is_steward={is_steward}/>
       <SkipList title={translate("Skipped, and keeping their place")} skipped={party.skipped}/>
     } else {
@@ -82,13 +87,55 @@ view OfferBand(offer: ShownOffer, is_steward: Bool) {
   </div>
 }
 
+view GroupShares(party: ShownParty, group: ShownGroup, is_steward: Bool) {
+  <dl class="headcounts">
+    <div><dt>{translate("Sailed")}</dt><dd>"{group.sailed}"</dd></div>
+    <div><dt>{translate("Offered")}</dt><dd>"{group.offered}"</dd></div>
+    <div><dt>{translate("Waiting")}</dt><dd>"{group.waiting}"</dd></div>
+    <div><dt>{translate("Have left")}</dt><dd>"{group.left}"</dd></div>
+  </dl>
+  <ul class="boatloads">
+    for offer in group.boatloads key offer.standing.captain_id {
+      <BoatloadRow offer={offer} is_steward={is_steward}/>
+    }
+  </ul>
+  <SkipList title={translate("Skipped, and keeping their place")} skipped={party.skipped}/>
+  if group.waiting > 0 {
+    <p class="band waiting">
+      <Icon name={icons.hourglass}/>
+      {say(:rest_waiting(words.people(group.waiting)))}
+    </p>
+
+    // A line that's just above isn't repeated.
+    unable = group.unable.filter(skip => not party.skipped.has(skip))
+    <SkipList title={translate("Why not these captains")} skipped={unable}/>
+  }
+}
+
+view BoatloadRow(offer: ShownOffer, is_steward: Bool) {
+  <li class="band offer">
+    <strong><words.WithNames text={words.captain(offer.captain_name, offer.boat_name)}/></strong>
+    <small>
+      <b>{words.people(offer.people)}</b> " · " <RelativeTime at={offer.made} is_past={true}/>
+    </small>
+    if is_steward { <AnswerButtons offer={offer} is_mine={false}/> }
+  </li>
+}
+
 view PartyMenu(party: ShownParty) {
   var is_editing = false
 
   action remove() {
     skip if running
 
-    detail = translate("They'll be taken off the board. No captain loses their place.")
+    detail = if party.group is none {
+      translate("They'll be taken off the board. No captain loses their place.")
+    } else {
+      translate(
+        "Those on the dock will be taken off the board. Boats that are out aren't affected, and no captain loses their place."
+      )
+    }
+
     if await dialog.confirm(
       say(:has_left(party.number)),
       detail: detail,

@@ -2,7 +2,7 @@
 import icons { Icon }
 import messages { translate }
 import ../../src/dock { Skip }
-import ../../src/fit { Needs }
+import ../../src/fit { Needs, PartySize }
 import ../../src/guests { Guests }
 import ./words
 
@@ -22,6 +22,11 @@ pub view NeedsLine(needs: Needs) {
       <span><Icon name={icons.sailboat}/>{say(:smallest(group.smallest_boatload))}</span>
     }
   </p>
+}
+
+// What a captain is offered, or is carrying. That's `people` of the party.
+pub view LoadLine(needs: Needs, people: PartySize) {
+  <NeedsLine needs={Needs { ..needs, people, group: none }}/>
 }
 
 pub view GuestsLine(guests: Guests?) {

@@ -10,10 +10,11 @@ import ../../src/line
 import ./party_parts { GuestsLine, SkipList }
 import ./words
 
-table Say                     | text: Literal? {
-  is_back(name: Text)         | `{name} is back`
-  manage(name: Text)          | `Manage the trip of {name}`
-  gets_place_back(name: Text) | `The party is taken off the board, and {name} gets their old place back.`
+table Say                                     | text: Literal? {
+  is_back(name: Text)                         | `{name} is back`
+  manage(name: Text)                          | `Manage the trip of {name}`
+  gets_place_back(name: Text)                 | `The party is taken off the board, and {name} gets their old place back.`
+  boatload_leaves(name: Text, boatload: Text) | `{boatload} will count as having left, and {name} gets their old place back.`
 }
 
 Say is translated
@@ -40,8 +41,12 @@ view VoyageRow(voyage: ShownVoyage, is_steward: Bool) {
         <RelativeTime at={voyage.left} is_past={true}/>
       </p>
       <p class="facts">
-        <span>{words.party(voyage.party)}</span>
-        <span><Icon name={icons.users}/>{words.people(voyage.needs.people)}</span>
+        if voyage.needs.group is none {
+          <span>{words.party(voyage.party)}</span>
+          <span><Icon name={icons.users}/>{words.people(voyage.people)}</span>
+        } else {
+          <span><Icon name={icons.users}/>{words.boatload(voyage.people, voyage.party)}</span>
+        }
         <span><Icon name={icons.map_pin}/>{words.trip(voyage.needs.trip)}</span>
       </p>
       <GuestsLine guests={voyage.guests}/>
@@ -72,7 +77,13 @@ view VoyageActions(voyage: ShownVoyage) {
   action call_off() {
     skip if running
 
-    (question, detail) = (translate("Call off this trip?"), say(:gets_place_back(@name)))
+    question = translate("Call off this trip?")
+    detail = if voyage.needs.group is none {
+      say(:gets_place_back(@name))
+    } else {
+      say(:boatload_leaves(@name, words.boatload(voyage.people, voyage.party)))
+    }
+
     if await dialog.confirm(question, detail: detail, accept: translate("Call it off")) {
       await Server.line.call_off(@decision.seen)
     }
@@ -88,7 +99,13 @@ view VoyageActions(voyage: ShownVoyage) {
         {translate("Back, and done for now")}
       </menus.MenuItem>
       if voyage.may_call_off {
-        <menus.MenuItem on.click={call_off()}>{translate("The party never sailed")}</menus.MenuItem>
+        <menus.MenuItem on.click={call_off()}>
+          if voyage.needs.group is none {
+            {translate("The party never sailed")}
+          } else {
+            {translate("This boatload never sailed")}
+          }
+        </menus.MenuItem>
       }
     </menus.Menu>
   </div>
