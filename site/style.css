@@ -28,6 +28,8 @@ dialog.wide-form { width: 46rem }
 fieldset.bare { display: grid; gap: 1rem; padding: 0; border: 0 }
 .hinted { display: grid; gap: 0.3rem }
 .forecast { min-height: 1.5em; margin: 0 }
+.forecast ul { columns: 15rem; margin: 0 0 0.4rem; padding: 0; list-style: none; overflow-wrap: anywhere }
+.forecast li { margin: 0; break-inside: avoid }
 .forecast .status { white-space: normal }
 .field-row { display: grid; grid-template-columns: repeat(auto-fit, minmax(11rem, 1fr)); gap: 1rem }
 

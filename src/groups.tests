@@ -1,5 +1,5 @@
 // A coach group's afternoon, as the steward, the captains and a visitor see it.
-import calls { Edit, Seen }
+import calls { Seen }
 import tasks
 import test_tabs { css, open_tab }
 import server/scenarios { TestClient, anonymous, kill, start }
@@ -35,6 +35,8 @@ pub fn Crew.new() -> Crew {
     samira: steward(),
   }
 }
+
+const group_box = "A group, which may be split among boats"
 
 fn accept(captain: TestClient) { captain.send(Server.line.accept(standing(captain))) }
 
@@ -125,7 +127,23 @@ test "a group of 25 is shared out as captains answer, until the rest of it leave
     with scenarios, test_tabs {
   play(() => {
     crew = Crew()
-    _ = crew.samira.send(Server.parties.add(group_of(25)))
+    desk = crew.samira.open_tab("/")
+    desk.click("New party")
+    desk.type("How many people", "45")
+    desk.type("Name (optional)", "Dubois")
+    desk.click("Sunset sail")
+    desk.click(group_box)
+    expect desk.value("Smallest boatload") == "2" and desk.is_visible("5 people would wait.")
+    desk.type("How many people", "25")
+    expect desk.texts(css(".forecast :is(li, .status)")) == [
+      "Ali (Ali's Star): 4 people",
+      "Bakri (Bakri's Star): 12 people",
+      "Hassan (Hassan's Star): 7 people",
+      "Nour (Nour's Star): 2 people",
+      "Nobody would wait.",
+    ]
+
+    desk.click("Find a boat")
     crew.check_first_offers()
     crew.answer_and_come_back()
     crew.call_off_and_remove()
@@ -163,6 +181,95 @@ test "a boat that can't take a smallest boatload, or would leave too few, has to
         == skipped
           + ["Omar (Omar's Star): doesn't offer this trip", "Hassan (Hassan's Star): only 8 seats"]
     }
+  })
+}
+
+test "a party becomes a group, which is corrected after a boatload has sailed"
+    with scenarios, test_tabs {
+  play(() => {
+    crew = Crew()
+    _ = crew.samira.send(Server.parties.add(party_of(30)))
+    expect holders() == [""]
+    desk = crew.samira.open_tab("/")
+    desk.click("Manage party 1")
+    desk.click("Correct the details")
+    desk.click(group_box)
+    desk.click("Save")
+    expect desk.texts(css(".party h3")) == ["Group 1"]
+    expect boatloads() == ["Ali 4", "Bakri 12", "Hassan 8", "Nour 6"]
+
+    desk.click("Bakri (Bakri's Star) accepts")
+    desk.click("Yes, accept")
+    desk.click("Manage party 1")
+    desk.click("Correct the details")
+    desk.type("How many people", "13")
+    desk.click("Save")
+    expect desk.attribute("How many people", "aria-invalid") == "true"
+    expect desk.has_text(css(".field-error"), "less than the smallest boatload on the dock")
+
+    desk.type("How many people", "30")
+    desk.click(group_box)
+    desk.click("Save")
+    expect desk.attribute(group_box, "aria-invalid") == "true"
+    expect desk.texts(css(".field-error"))
+      == ["A boatload has been accepted, so this has to stay a group."]
+    expect boatloads() == ["Ali 4", "Hassan 8", "Nour 6"]
+
+    desk.click(group_box)
+    desk.type("How many people", "20")
+    desk.click("Save")
+    expect boatloads() == ["Ali 4", "Hassan 4"]
+    expect names_in_line() == ["Ali", "Omar", "Hassan", "Nour", "Salah"]
+    expect desk.texts(css("#voyages .facts")) == ["12 people of group 1 Sunset sail"]
+  })
+}
+
+test "a group becomes an ordinary party, and keeps its turn" with scenarios, test_tabs {
+  play(() => {
+    samira = steward()
+    line_up(samira, [listing_for("Ali", seats: 4), listing_for("Bakri", seats: 12)])
+    for details in [group_of(10), party_of(11)] { _ = samira.send(Server.parties.add(details)) }
+    desk = samira.open_tab("/")
+    desk.click("Manage party 1")
+    desk.click("Correct the details")
+    desk.click(group_box)
+    desk.click("Save")
+    expect desk.texts(css(".party h3")) == ["Party 1", "Party 2"] and holders() == ["Bakri", ""]
+  })
+}
+
+// `smallest` is "" for an ordinary party.
+table Mistake      | people: Str | smallest: Str | field: Str {
+  alone            | "1"         | "1"           | "How many people"
+  alone_by_default | "1"         | "2"           | "How many people"
+  too_large        | "301"       | "2"           | "How many people"
+  no_smallest      | "200"       | "0"           | "Smallest boatload"
+  large_smallest   | "200"       | "100"         | "Smallest boatload"
+  over_the_group   | "6"         | "7"           | "Smallest boatload"
+  large_party      | "100"       | ""            | "How many people"
+}
+
+test "a number that's out of range is refused at its field, when entering or correcting"
+    with scenarios, test_tabs {
+  set_time_limit(2m)
+  play(() => {
+    (samira, mistake, is_new) = (steward(), Mistake.all[each(0..7)], each(true, false))
+    _ = samira.send(Server.parties.add(party_of(5)))
+    (desk, before) = (samira.open_tab("/"), waiting(samira))
+    if not is_new { desk.click("Manage party 1") }
+    desk.click(if is_new { "New party" } else { "Correct the details" })
+    desk.type("How many people", mistake.people)
+    desk.click("Sunset sail")
+    if mistake.smallest != "" {
+      desk.click(group_box)
+      desk.type("Smallest boatload", mistake.smallest)
+    }
+
+    expect desk.count(css(".forecast .status")) == 0
+    desk.click(if is_new { "Find a boat" } else { "Save" })
+    expect desk.attribute(mistake.field, "aria-invalid") == "true"
+    expect desk.count(css(".field-error")) == 1 and waiting(samira) == before
+    expect samira.send(Server.logbook.entries(none, none, none)).entries.size == 1
   })
 }
 

@@ -80,13 +80,28 @@ export mutation remove(_: Staff, edit db: State, edit tx: Tx, number: Int) {
   record(edit db, edit tx, :party_left(number), portion: portion)
 }
 
-// `captain` is none if the party would have to wait.
-pub data Forecast { captain: Named?, skipped: Int }
+pub data ForecastBoatload { captain: Named, people: Int }
 
-// Says who would be offered a party with these needs, so that a steward can tell them at once.
-export query forecast(_: Staff, db: State, needs: Needs) -> Forecast {
-  (skipped, _) = db.dock.search_for(Party { number: 0, needs, arrived: Moment.epoch() })
-  Forecast { captain: db.dock.line.get(skipped).map(place => Named(place.captain)), skipped }
+// `captain` is the first who would be asked, and is none if the whole party would have to wait.
+pub data Forecast { captain: Named?, skipped: Int, boatloads: List<ForecastBoatload>, waiting: Int }
+
+// Says who would be offered a party with these needs, so that a steward can tell them at once. It's
+// none if the party would be refused.
+export query forecast(_: Staff, db: State, needs: Needs) -> Forecast? {
+  if not needs.is_valid() { return none }
+  var party = Party { number: 0, needs, arrived: Moment.epoch() }
+  while db.dock.next_offer(party, party.arrived) is some(offer) { party.offers.push(offer) }
+  boatloads = party.offers.map(offer => ForecastBoatload {
+    captain: Named(db.dock.holder_of(offer)),
+    people: offer.people,
+  })
+
+  Forecast {
+    captain: boatloads.first()?.captain,
+    skipped: party.offers.first()?.skipped.size else db.dock.line.size,
+    boatloads,
+    waiting: party.waiting(),
+  }
 }
 
 // ## What the claims mean

@@ -73,6 +73,7 @@
   "site/src/party_forms.Say.added: Party {number} is on the board.": "أُضيفت المجموعة {number} إلى اللوحة.",
   "site/src/party_forms.Say.correct: Correct party {number}": "تصحيح المجموعة {number}",
   "site/src/party_forms.Say.forecast: {skipped, plural, =0 {{name} is first in line, and fits.} one {{name} is the first who fits, after # captain who is skipped.} other {{name} is the first who fits, after # captains who are skipped.}}": "{skipped, plural, =0 {{name} هو الأول في الدور، ومركبه مناسب.} other {{name} هو أول من يناسبهم، بعد تخطّي # ممن أمامه.}}",
+  "site/src/party_forms.Say.would_wait: {count, plural, =0 {Nobody would wait.} one {# person would wait.} other {# people would wait.}}": "{count, plural, zero {لن ينتظر أحد.} one {سينتظر شخص واحد.} two {سينتظر شخصان.} few {سينتظر # أشخاص.} many {سينتظر # شخصًا.} other {سينتظر # شخص.}}",
   "site/src/party_list.Say.declined_by: Declined by {names}, who went to the back.": "رفضها {names}، ومن يرفض يرجع إلى آخر الدور.",
   "site/src/party_list.Say.has_left: Has party {number} left?": "هل غادرت المجموعة {number}؟",
   "site/src/party_list.Say.manage: Manage party {number}": "إدارة المجموعة {number}",
@@ -104,6 +105,8 @@
   "text: A change made by the previous account may or may not have been saved.": "لا نعرف هل حُفظ تغيير أجراه الحساب السابق.",
   "text: A change wasn't kept, because its item has been closed, replaced or removed.": "لم يُحفظ أحد التغييرات لأن ما يخصّه أُغلق أو استُبدل أو حُذف.",
   "text: A group has at least 2 people.": "يتكوّن الفوج من شخصين على الأقل.",
+  "text: A group's size includes those who have sailed or left.": "يشمل عدد الفوج من أبحروا أو غادروا.",
+  "text: A group, which may be split among boats": "فوج يمكن توزيعه على عدة مراكب",
   "text: A name needs at least one letter or digit.": "يجب أن يحتوي الاسم على حرف أو رقم واحد على الأقل.",
   "text: A party of more than 99 has to be a group.": "المجموعة التي تزيد على 99 شخصًا يجب أن تُسجَّل فوجًا.",
   "text: A password has to be 1 to 4,096 bytes.": "يجب أن تكون كلمة المرور من 1 إلى 4096 بايت.",
@@ -271,6 +274,7 @@
   "text: Skipped for this party": "من تخطّاهم الدور لهذه المجموعة",
   "text: Skipped, and keeping their place": "تخطّاهم الدور، وأماكنهم محفوظة",
   "text: Skipped? You keep your place": "تخطّاك الدور؟ مكانك محفوظ",
+  "text: Smallest boatload": "أصغر حمولة",
   "text: Some changes haven't been saved. Sign out anyway?": "لم تُحفظ بعض التغييرات. هل تخرج رغم ذلك؟",
   "text: Some of what you typed was missed while the form was busy. Please check the form before you send it.": "ضاع بعض ما كتبته أثناء انشغال النموذج. راجعه قبل الإرسال.",
   "text: Something wasn't saved, because you were being signed in or out. Please try again.": "لم يُحفظ شيء ما أثناء تسجيل الدخول أو الخروج. حاول مرة أخرى.",

@@ -5,13 +5,14 @@ import widgets/dialog
 import widgets/toasts
 import ../../src/captains { Language, Trip }
 import ../../src/fit { Needs }
-import ../../src/parties { PartyDetails }
+import ../../src/parties { ForecastBoatload, PartyDetails }
 import ./layout { Field }
 import ./words
 
 table Say                            | text: Literal? {
   added(number: Int)                 | `Party {number} is on the board.`
   correct(number: Int)               | `Correct party {number}`
+  would_wait(count: Int) | `{count, plural, =0 {Nobody would wait.} one {# person would wait.} other {# people would wait.}}`
   forecast(name: Text, skipped: Int) | `{skipped, plural, =0 {{name} is first in line, and fits.} one {{name} is the first who fits, after # captain who is skipped.} other {{name} is the first who fits, after # captains who are skipped.}}`
 }
 
@@ -32,9 +33,9 @@ pub view NewPartyDialog(on.close) {
     >
       <h2>{translate("New party")}</h2>
       <PartyFields party={edit @draft}/>
-      <p class="forecast" role="status">
+      <div class="forecast" role="status">
         if @draft.needs.value() is some(needs) { <Forecast needs={needs}/> }
-      </p>
+      </div>
       <footer>
         <button class="primary">{translate("Find a boat")}</button>
         <button type="button" on.click={on.close()}>{translate("Cancel")}</button>
@@ -60,6 +61,9 @@ pub view EditPartyDialog(number: Int, details: PartyDetails, on.close) {
         <p>
           {translate("If their needs change, they're matched again from the front of the line.")}
         </p>
+        if details.needs.group is not none {
+          <p>{translate("A group's size includes those who have sailed or left.")}</p>
+        }
       </hgroup>
       <PartyFields party={edit @draft}/>
       <footer>
@@ -80,6 +84,20 @@ view PartyFields(edit party: Draft<PartyDetails>) {
       autofocus
     />
     <Field label={translate("Name (optional)")} value={edit @party.guests.name} autocomplete="off"/>
+  </div>
+  <div class="field-row">
+    <label>
+      <input type="checkbox" checked={edit @party.needs.group}/>
+      {translate("A group, which may be split among boats")}
+    </label>
+    if @party.needs.group.is_on() {
+      <Field
+        label={translate("Smallest boatload")}
+        type="number"
+        value={edit @party.needs.group.smallest_boatload}
+        required
+      />
+    }
   </div>
   <fieldset class="choices">
     <legend>{translate("Trip")}</legend>
@@ -110,8 +128,10 @@ view PartyFields(edit party: Draft<PartyDetails>) {
 view Forecast(needs: Needs) {
   live forecast = Server.parties.forecast(needs)
 
-  if @forecast is some(found) {
-    if found.captain is some(captain) {
+  if @forecast is some(some(found)) {
+    if needs.group is not none {
+      <GroupForecast boatloads={found.boatloads} waiting={found.waiting}/>
+    } else if found.captain is some(captain) {
       name = words.captain(captain.name, captain.boat_name)
       <span class="status success">
         <span><words.WithNames text={say(:forecast(name, found.skipped))}/></span>
@@ -122,4 +142,16 @@ view Forecast(needs: Needs) {
       </span>
     }
   }
+}
+
+view GroupForecast(boatloads: List<ForecastBoatload>, waiting: Int) {
+  <ul>
+    for boatload in boatloads key boatload.captain.id {
+      name = words.captain(boatload.captain.name, boatload.captain.boat_name)
+      <li><words.WithNames text={name}/> ": " <b>{words.people(boatload.people)}</b></li>
+    }
+  </ul>
+  <span class="status {if waiting == 0 { "success" } else { "warning" }}">
+    {say(:would_wait(waiting))}
+  </span>
 }
