@@ -5,14 +5,14 @@ import tasks
 import time
 import server/scenarios { TestClient, anonymous, move_clock }
 import ./account { signed_in }
-import ./board { Board }
+import ./board { Board, ShownParty }
 import ./dock { Standing }
 import ./fleet { listed }
 import ./guests { Guests }
 import ./line
 import ./logbook { ShownEntry }
 import ./main { play }
-import ./model { By, Group, Model, Step, Who, listing_of, needs_of }
+import ./model { By, Kind, Model, Step, Waiting, Who, listing_of, needs_of }
 import ./parties { PartyDetails }
 import ./tally { Tally }
 
@@ -62,10 +62,10 @@ fn Cast.send(self, client: TestClient, board: Board, step: Step) {
     :decline(who, _) => client.send(Server.line.decline(@seen(board, who)))
     :come_back(who, _) => client.send(Server.line.come_back(@seen(board, who)))
     :call_off(who) => client.send(Server.line.call_off(@seen(board, who)))
-    :arrive(group) =>
-      _ = client.send(Server.parties.add(PartyDetails { guests: dubois, needs: needs_of(group) }))
-    :correct(nth, group) => {
-      edited = PartyDetails { guests: dubois, needs: needs_of(group) }
+    :arrive(kind) =>
+      _ = client.send(Server.parties.add(PartyDetails { guests: dubois, needs: needs_of(kind) }))
+    :correct(nth, kind) => {
+      edited = PartyDetails { guests: dubois, needs: needs_of(kind) }
       was = PartyDetails { guests: dubois, needs: board.parties.get(nth)?.needs else edited.needs }
       _ = client.send(Server.parties.update(number(board, nth), Edit.of(was, edited)))
     }
@@ -86,31 +86,56 @@ fn Cast.seen(self, board: Board, who: Who) -> Seen<Standing> {
 // No party has the number 0.
 fn number(board: Board, nth: Int) -> Int { board.parties.get(nth)?.number else 0 }
 
-// `may_know` says whether the viewer may see the name of the party that a captain has, if any does.
-fn check_board(board: Board, model: Model, may_know: fn(Who?) -> Bool) {
+// `may_know` says whether the viewer may see the name of the party that these captains have.
+fn check_board(board: Board, model: Model, may_know: fn([Who]) -> Bool) {
   expect board.line.map(place => copy place.listing) == model.line().map(listing_of)
   for position, who in model.line() {
     expect board.line[position].offered_party
       == model.offer_of(who).map(nth => model.parties[nth].number)
+    group = model.parties.first_where(it => it.is_group() and it.ask_of(who) is not none)
+    expect board.line[position].boatload == group?.ask_of(who)?.people
   }
 
   expect board.parties.size == model.parties.size
   for nth, party in model.parties {
     shown = board.parties[nth]
-    expect shown.number == party.number and shown.needs == needs_of(party.group)
-    expect shown.offer?.captain_name == party.asked.map(who => Text(who.name))
-    expect shown.skipped == if party.asked is none { model.passed_for(party) } else { party.passed }
+    expect shown.number == party.number and shown.needs == needs_of(party.kind)
+    if party.is_group() {
+      check_group(shown, model, party)
+    } else {
+      ask = party.asks.first()
+      expect shown.group is none and shown.offer?.captain_name == ask.map(it => Text(it.who.name))
+      expect shown.skipped == (ask?.passed else model.passed_for(party))
+    }
+
     expect shown.declined_by == party.said_no.map(who => model.named(who))
-    expect (shown.guests == dubois) == may_know(party.asked)
+    expect (shown.guests == dubois) == may_know(model.serving(party.number))
   }
 
   expect board.voyages.size == model.sailing.size
   for nth, trip in model.sailing {
     shown = board.voyages[nth]
     expect shown.captain_name == trip.who.name and shown.party == trip.party.number
-    expect shown.needs == needs_of(trip.party.group) and shown.skipped == trip.party.passed
+    expect shown.needs == needs_of(trip.party.kind) and shown.skipped == trip.ask.passed
+    expect shown.people == trip.ask.people
     expect shown.may_call_off == model.may_call_off(trip)
-    expect (shown.guests == dubois) == may_know(trip.who)
+    expect (shown.guests == dubois) == may_know(model.serving(trip.party.number))
+  }
+}
+
+fn check_group(shown: ShownParty, model: Model, party: Waiting) {
+  group = shown.group else panic("it's shown as a group")
+  expect shown.offer is none
+  expect group.boatloads.map(it => "{it.captain_name} {it.people}")
+    == party.asks.map(ask => "{ask.who.name} {ask.people}")
+  expect (group.sailed, group.offered, group.waiting, group.left)
+    == (party.sailed, party.asks.sum(ask => ask.people), party.unoffered, party.left)
+  expect group.unable == if party.unoffered > 0 { model.passed_for(party) } else { [] }
+  skips = party.asks.flat_map(ask => copy ask.passed)
+  for who in Who.all {
+    latest = skips.last_where(it => it.captain_name == who.name and party.ask_of(who) is none)
+    expect shown.skipped.filter(it => it.captain_name == who.name)
+      == if latest is some(skip) { [skip] } else { [] }
   }
 }
 
@@ -132,6 +157,7 @@ fn Cast.check_entries(self, model: Model, day: Int) {
   start = time.parse("2027-03-01T21:55:00Z") else panic("that's a time")
   for nth, entry in entries {
     expect (entry.at - start).ms() / 60_000 == logged[nth].minute
+      and entry.portion == logged[nth].portion
     expect entry.steward
       == if logged[nth].by is some(:steward) { some(Text("Admin")) } else { none }
   }
@@ -144,8 +170,12 @@ fn Cast.check_entries(self, model: Model, day: Int) {
 fn Cast.check_totals(self, model: Model, day: Int) {
   totals = @phones[0].send(Server.logbook.summary(date_of(day))).totals
   deeds = model.counted.filter(it => it.day == day).map(it => copy it.deed)
-  trips =
-    deeds.filter_map(deed => if deed is :carried(who, people) { some((who, people)) } else { none })
+  trips = deeds.filter_map(deed => if deed is :carried(who, people, _) {
+    some((who, people))
+  } else {
+    none
+  })
+
   expect totals.parties == deeds.count(deed => deed is :arrived)
   expect totals.left_without_boat == deeds.count(deed => deed is :left)
   expect totals.trips == trips.size and totals.passengers == trips.sum(trip => trip.1)
@@ -190,7 +220,7 @@ fn play_day(steps: [Step]) {
       check_board(board, model, _ => true)
       viewer = Who.all[count % 4]
       on_phone = cast.phones[Int(viewer)].send(Server.board.show())
-      check_board(on_phone, model, holder => holder == viewer)
+      check_board(on_phone, model, holders => holders.has(viewer))
     }
 
     check_board(anonymous().send(Server.board.show()), model, _ => false)
@@ -205,6 +235,17 @@ test "the server agrees with a plain model, whatever happens at the dock" (steps
     with scenarios {
   set_time_limit(5m)
   play_day(steps)
+}
+
+// Omar is out with one of a coach's boatloads, Nour and Bakri are each offered one, and 5 wait.
+const coach_opening: List<Step> = [
+  :give_up(0), :give_up(0), :come_back(:omar, :captain), :arrive(:coach), :accept(:omar, :captain),
+]
+
+test "the server agrees with the model while a group is being shared out" (steps: List<Step>)
+    with scenarios {
+  set_time_limit(5m)
+  play_day(coach_opening + steps)
 }
 
 test "the server agrees with the model on a day that fills several pages of the logbook"
@@ -294,8 +335,21 @@ const rivalries: List<List<Step>> = [
 type Rivalry = Int where 0 <= it < 5
 
 // Generated steps are seldom all about the same offer or trip.
-test "so do three steps that are about the same offer or trip" (which: Rivalry, later: List<Group>)
+test "so do three steps that are about the same offer or trip" (which: Rivalry, later: List<Kind>)
     with scenarios {
   set_time_limit(5m)
-  race(later[..min(later.size, 3)].map(group => Step.arrive(group)), rivalries[which])
+  race(later[..min(later.size, 3)].map(kind => Step.arrive(kind)), rivalries[which])
+}
+
+const coach_rivalries: List<List<Step>> = [
+  [:accept(:nour, :captain), :accept(:bakri, :captain), :come_back(:omar, :captain)],
+  [:accept(:nour, :captain), :decline(:bakri, :captain), :give_up(0)],
+  [:accept(:bakri, :captain), :correct(0, :minibus), :call_off(:omar)],
+  [:decline(:nour, :captain), :leave(:bakri, :captain), :ask_again(0)],
+  [:call_off(:omar), :correct(0, :crowd), :arrive(:minibus)],
+]
+
+test "so do three steps that are about the same group" (which: Rivalry) with scenarios {
+  set_time_limit(5m)
+  race(coach_opening, coach_rivalries[which])
 }

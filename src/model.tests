@@ -2,14 +2,14 @@
 // the server, only the types of its replies.
 import ./captains { Listing }
 import ./dock { Skip }
-import ./events { Event, Named }
+import ./events { Event, Named, Portion }
 import ./fit { Needs, Reason }
 import ./fleet { listing_for }
-import ./parties { party_of }
+import ./parties { group_of, party_of }
 
 // There are few of each, so that steps often meet.
 pub type Who = omar | nour | bakri | idris
-pub type Group = pair | crowd | french | islanders
+pub type Kind = pair | crowd | french | islanders | coach | minibus
 pub type Nth = Int where 0 <= it <= 2
 pub type By = captain | steward
 pub type Pause = seven_minutes | ten_hours
@@ -22,8 +22,8 @@ pub type Step =
   | decline(Who, By)
   | come_back(Who, By)
   | call_off(Who)
-  | arrive(Group)
-  | correct(Nth, Group)
+  | arrive(Kind)
+  | correct(Nth, Kind)
   | ask_again(Nth)
   | give_up(Nth)
   | pause(Pause)
@@ -52,42 +52,73 @@ pub fn listing_of(who: Who) -> Listing {
   }
 }
 
-pub fn needs_of(group: Group) -> Needs {
-  match group {
+pub fn needs_of(kind: Kind) -> Needs {
+  match kind {
     :pair => party_of(2).needs
     :crowd => party_of(10).needs
     :french => party_of(4, [:german, :french]).needs
     :islanders => party_of(3, trip: :sehel).needs
+    :coach => group_of(31).needs
+    :minibus => group_of(13, smallest: 5).needs
   }
 }
 
-// This is worked out by hand from the two functions above.
-table misfits(group: Group, who: Who) -> List<Reason> {
-  :pair      | :idris          => [:trip_not_offered]
-  :crowd     | :omar           => [:too_few_seats(4)]
-  :crowd     | :idris          => [:too_few_seats(9), :trip_not_offered]
-  :french    | :nour           => [:no_shared_language]
-  :french    | :idris          => [:trip_not_offered, :no_shared_language]
-  :islanders | :nour or :bakri => [:trip_not_offered]
-  _          | _               => []
+// This is worked out by hand from the two functions above. It leaves out a group's seats.
+table misfits(kind: Kind, who: Who) -> List<Reason> {
+  :coach or :minibus | :idris          => [:trip_not_offered]
+  :pair              | :idris          => [:trip_not_offered]
+  :crowd             | :omar           => [:too_few_seats(4)]
+  :crowd             | :idris          => [:too_few_seats(9), :trip_not_offered]
+  :french            | :nour           => [:no_shared_language]
+  :french            | :idris          => [:trip_not_offered, :no_shared_language]
+  :islanders         | :nour or :bakri => [:trip_not_offered]
+  _                  | _               => []
 }
 
-// `passed` has those who were ahead of the captain who is `asked`.
+// Tries every number, from the boat's seats down.
+fn largest_boatload(who: Who, smallest: Int, unoffered: Int) -> Int? {
+  for people in reverse 1..=Int(listing_of(who).seats) {
+    rest = unoffered - people
+    if people >= smallest and (rest == 0 or rest >= smallest) { return people }
+  }
+
+  none
+}
+
+// `passed` has those who were skipped for it.
+pub data Ask { id: Int, who: Who, people: Int, passed: List<Skip> }
+
 pub data Waiting {
   number: Int,
-  group: Group,
-  asked: Who? = none,
-  passed: List<Skip> = [],
+  kind: Kind,
+  unoffered: Int,
+  asks: List<Ask> = [],
   said_no: List<Who> = [],
+  sailed: Int = 0,
+  left: Int = 0,
 }
 
-pub data Sailing { who: Who, party: Waiting, minute: Int }
+pub fn Waiting.ask_of(self, who: Who) -> Ask? { @asks.first_where(ask => ask.who == who) }
+pub fn Waiting.is_group(self) -> Bool { @kind is :coach | :minibus }
 
-pub data Logged { minute: Int, day: Int, event: Event, by: By? }
+// How many the captain would be offered, if their boat has room.
+fn Waiting.load_for(self, who: Who) -> Int? {
+  group = needs_of(@kind).group else return @unoffered
+  largest_boatload(who, group.smallest_boatload, @unoffered)
+}
+
+fn Waiting.portion(self, ask: Ask) -> Portion? {
+  if @is_group() { Portion { people: ask.people, offer_id: ask.id } } else { none }
+}
+
+// `party` is as it was when the captain accepted.
+pub data Sailing { who: Who, party: Waiting, ask: Ask, minute: Int }
+
+pub data Logged { minute: Int, day: Int, event: Event, by: By?, portion: Portion? }
 
 // Something that counts towards a day's totals. These are kept apart from the log, which is what
 // the server adds up.
-pub type Deed = arrived | left | carried(Who, people: Int) | declined(Who) | skipped(Text)
+pub type Deed = arrived | left | carried(Who, people: Int, ask: Int) | declined(Who) | skipped(Text)
 pub data Counted { day: Int, party: Int, deed: Deed }
 
 // `order` has everyone who is in the line or out, so a trip that's called off just ends.
@@ -97,6 +128,7 @@ pub data Model {
   sailing: List<Sailing> = [],
   parties: List<Waiting> = [],
   arrivals: Int = 0,
+  asks: Int = 0,
   minute: Int = 0,
   log: List<Logged> = [],
   counted: List<Counted> = [],
@@ -123,24 +155,45 @@ pub fn Model.named(self, who: Who) -> Named {
   Named { id: @ids[Int(who)], name: who.name, boat_name: listing_of(who).boat_name }
 }
 
-fn Model.write(edit self, by: By?, event: Event) {
-  @log.push(Logged { minute: @minute, day: @day(), event, by })
+fn Model.write(edit self, by: By?, event: Event, portion: Portion? = none) {
+  @log.push(Logged { minute: @minute, day: @day(), event, by, portion })
 }
 
 fn Model.count(edit self, party: Int, deed: Deed) {
   @counted.push(Counted { day: @day(), party, deed })
 }
 
+fn Model.count_once(edit self, party: Int, deed: Deed) {
+  if not @counted.has(Counted { day: @day(), party, deed }) { @count(party, deed) }
+}
+
 pub fn Model.line(self) -> List<Who> { @order.filter(who => @trip_of(who) is none) }
 pub fn Model.may_call_off(self, trip: Sailing) -> Bool { @minute - trip.minute <= 15 }
-pub fn Model.offer_of(self, who: Who) -> Int? { @parties.find_where(party => party.asked == who) }
+
+pub fn Model.offer_of(self, who: Who) -> Int? {
+  @parties.find_where(party => party.ask_of(who) is not none)
+}
+
 fn Model.trip_of(self, who: Who) -> Int? { @sailing.find_where(trip => trip.who == who) }
 
-// Everyone in the line who is ahead of the first captain who can take the party.
+// The captains who are offered or are carrying some of the party.
+pub fn Model.serving(self, number: Int) -> List<Who> {
+  Who.all.filter(who => {
+    @parties.any(party => party.number == number and party.ask_of(who) is not none)
+      or @sailing.any(trip => trip.party.number == number and trip.who == who)
+  })
+}
+
+fn Model.rivals_for(self, party: Waiting) -> List<Who> {
+  @line().filter(who => party.ask_of(who) is none)
+}
+
+// Everyone who is skipped before the first captain who can take some of the party.
 pub fn Model.passed_for(self, party: Waiting) -> List<Skip> {
   var passed = List<Skip>()
-  for who in @line() {
-    var reasons = misfits(party.group, who)
+  for who in @rivals_for(party) {
+    var reasons = misfits(party.kind, who)
+    if party.load_for(who) is none { reasons.insert(0, :too_few_seats(listing_of(who).seats)) }
     if party.said_no.has(who) { reasons.push(:declined) }
     if @offer_of(who) is some(nth) { reasons.push(:answering(@parties[nth].number)) }
     if reasons.is_empty() { break }
@@ -164,18 +217,23 @@ pub fn Model.apply(edit self, step: Step) -> Bool {
       @write(by, :went_ashore(@named(who)))
     }
     :accept(who, by) => {
-      party = @parties.remove(@offer_of(who) else return false)
-      people = needs_of(party.group).people
-      @write(by, :accepted(@named(who), party.number, people))
-      @count(party.number, :carried(who, people))
-      @sailing.push(Sailing { who, party, minute: @minute })
+      nth = @offer_of(who) else return false
+      party = copy @parties[nth]
+      ask = party.ask_of(who) else panic("they were asked")
+      @parties[nth].asks.retain(other => other != ask)
+      @parties[nth].sailed += ask.people
+      @parties.retain(it => it.unoffered > 0 or not it.asks.is_empty())
+      @write(by, :accepted(@named(who), party.number, ask.people), portion: party.portion(ask))
+      @count(party.number, :carried(who, ask.people, ask.id))
+      @sailing.push(Sailing { who, party, ask, minute: @minute })
     }
     :decline(who, by) => {
       nth = @offer_of(who) else return false
+      portion = @parties[nth].portion(@parties[nth].ask_of(who) else panic("they were asked"))
       @parties[nth].said_no.push(who)
       @send_ashore(who)
       @order.push(who)
-      @write(by, :declined(@named(who), @parties[nth].number))
+      @write(by, :declined(@named(who), @parties[nth].number), portion: portion)
       @count(@parties[nth].number, :declined(who))
     }
     :come_back(who, by) => {
@@ -187,30 +245,48 @@ pub fn Model.apply(edit self, step: Step) -> Bool {
     :call_off(who) => {
       nth = @trip_of(who) else return false
       if not @may_call_off(@sailing[nth]) { return false }
-      number = @sailing.remove(nth).party.number
-      @write(By.steward, :called_off(@named(who), number))
-      @counted.retain(it => it.party != number or it.deed is not :carried(_, _))
-      @count(number, :left)
+      Sailing { party, ask, .. } = @sailing.remove(nth)
+      for edit it in @parties {
+        if it.number != party.number { continue }
+        it.sailed -= ask.people
+        it.left += ask.people
+      }
+
+      @write(By.steward, :called_off(@named(who), party.number), portion: party.portion(ask))
+      @counted.retain(it => it.deed != :carried(who, ask.people, ask.id))
+      @count_once(party.number, :left)
     }
-    :arrive(group) => {
+    :arrive(kind) => {
       @arrivals += 1
-      @parties.push(Waiting { number: @arrivals, group })
-      @write(By.steward, :arrived(@arrivals, needs_of(group)))
+      @parties.push(Waiting { number: @arrivals, kind, unoffered: needs_of(kind).people })
+      @write(By.steward, :arrived(@arrivals, needs_of(kind)))
       @count(@arrivals, :arrived)
     }
     :correct(nth, _) | :ask_again(nth) | :give_up(nth) if nth >= @parties.size => return false
-    :correct(nth, group) => if group != @parties[nth].group {
-      @parties[nth] = Waiting { number: @parties[nth].number, group }
-      @write(By.steward, :needs_changed(@parties[nth].number, needs_of(group)))
+    :correct(nth, kind) => if kind != @parties[nth].kind {
+      gone = @parties[nth].sailed + @parties[nth].left
+      unoffered = needs_of(kind).people - gone
+      match needs_of(kind).group {
+        some(group) => if unoffered < group.smallest_boatload { return false }
+        none => if gone > 0 { return false }
+      }
+
+      @parties[nth] = Waiting { ..@parties[nth], kind, unoffered, asks: [], said_no: [] }
+      @write(By.steward, :needs_changed(@parties[nth].number, needs_of(kind)))
     }
     :ask_again(nth) => {
       @parties[nth].said_no = []
       @write(By.steward, :asked_again(@parties[nth].number))
     }
     :give_up(nth) => {
-      number = @parties.remove(nth).number
-      @write(By.steward, :party_left(number))
-      @count(number, :left)
+      party = @parties.remove(nth)
+      rest = Portion { people: party.unoffered + party.asks.sum(ask => ask.people), offer_id: none }
+      @write(
+        By.steward,
+        :party_left(party.number),
+        portion: if party.is_group() { some(rest) } else { none },
+      )
+      @count_once(party.number, :left)
     }
     :pause(length) => @minute += length.minutes()
   }
@@ -226,9 +302,9 @@ pub fn Model.apply_late(edit self, seen: Model, step: Step) -> Bool {
     :join(_, _) | :arrive(_) | :pause(_) => @apply(step)
     :leave(who, _) | :accept(who, _) | :decline(who, _) | :come_back(who, _) | :call_off(who) =>
       @standing(who) == seen.standing(who) and @apply(step)
-    :correct(was, group) => {
+    :correct(was, kind) => {
       nth = @position_now(seen, was) else return false
-      @parties[nth].group == seen.parties[was].group and @apply(:correct(nth, group))
+      @parties[nth].kind == seen.parties[was].kind and @apply(:correct(nth, kind))
     }
     :ask_again(was) => @apply(:ask_again(@position_now(seen, was) else return false))
     :give_up(was) => @apply(:give_up(@position_now(seen, was) else return false))
@@ -254,20 +330,25 @@ fn Model.standing(self, who: Who) -> Int? {
 fn Model.send_ashore(edit self, who: Who) {
   @order.retain(other => other != who)
   @sailing.retain(trip => trip.who != who)
-  if @offer_of(who) is some(nth) { @parties[nth].asked = none }
+  for edit party in @parties {
+    party.unoffered += party.ask_of(who)?.people else 0
+    party.asks.retain(ask => ask.who != who)
+  }
 }
 
 fn Model.make_offers(edit self) {
   for nth in 0..@parties.size {
-    if @parties[nth].asked is not none { continue }
-    passed = @passed_for(@parties[nth])
-    who = @line().get(passed.size) else continue
-    party = Waiting { ..@parties[nth], asked: who, passed }
-    @parties[nth] = party
-    @write(none, :offered(@named(who), party.number, needs_of(party.group), passed))
-    for skip in passed {
-      skipped = Counted { day: @day(), party: party.number, deed: :skipped(skip.captain_id) }
-      if not @counted.has(skipped) { @counted.push(skipped) }
+    while @parties[nth].unoffered > 0 {
+      party = copy @parties[nth]
+      passed = @passed_for(party)
+      who = @rivals_for(party).get(passed.size) else break
+      @asks += 1
+      ask = Ask { id: @asks, who, people: party.load_for(who) else panic("there's room"), passed }
+      @parties[nth].asks.push(ask)
+      @parties[nth].unoffered -= ask.people
+      event = Event.offered(@named(who), party.number, needs_of(party.kind), passed)
+      @write(none, event, portion: party.portion(ask))
+      for skip in passed { @count_once(party.number, :skipped(skip.captain_id)) }
     }
   }
 }

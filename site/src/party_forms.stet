@@ -12,7 +12,7 @@ import ./words
 table Say                            | text: Literal? {
   added(number: Int)                 | `Party {number} is on the board.`
   correct(number: Int)               | `Correct party {number}`
-  would_wait(count: Int) | `{count, plural, =0 {Nobody would wait.} one {# person would wait.} other {# people would wait.}}`
+  would_wait(count: Int)             | `{count, plural, =0 {Nobody would wait.} one {# person would wait.} other {# people would wait.}}`
   forecast(name: Text, skipped: Int) | `{skipped, plural, =0 {{name} is first in line, and fits.} one {{name} is the first who fits, after # captain who is skipped.} other {{name} is the first who fits, after # captains who are skipped.}}`
 }
 
