@@ -108,6 +108,8 @@ fn shown_line(dock: Dock) -> List<ShownPlace> {
 }
 
 fn shown_party(db: State, user: User?, party: Party) -> ShownParty {
+  claim if db.dock.parties.has(party) { shows_party(result, db.dock, party) }
+
   is_group = party.needs.group is not none
   ShownParty {
     number: party.number,
@@ -128,11 +130,21 @@ fn skipped_for_party(dock: Dock, party: Party) -> List<Skip> {
 // Ten boatloads may all have skipped the same captain, so each is named once, with their latest
 // reasons. One who has since been offered a boatload is left out.
 fn skipped_for_group(party: Party) -> List<Skip> {
+  claim shows_skips(result, party)
+
   var skipped = List<Skip>(), named = Set<Text>()
-  for offer in party.offers { _ = named.add(offer.captain_id) }
-  for offer in reverse party.offers {
-    for skip in offer.skipped {
-      if named.add(skip.captain_id) { skipped.push(skip) }
+  for at, offer in reverse party.offers {
+    invariant has_skips_of(skipped, named, party)
+    invariant every i in at..party.offers.size { are_named(party.offers[i].skipped, named) }
+
+    for done, skip in offer.skipped {
+      invariant has_skips_of(skipped, named, party)
+      invariant every i in at + 1..party.offers.size { are_named(party.offers[i].skipped, named) }
+      invariant every i in 0..done { named.has(offer.skipped[i].captain_id) }
+
+      if named.add(skip.captain_id) and not party.is_offered_to(skip.captain_id) {
+        skipped.push(skip)
+      }
     }
   }
 
@@ -140,6 +152,8 @@ fn skipped_for_group(party: Party) -> List<Skip> {
 }
 
 fn shown_group(dock: Dock, party: Party) -> ShownGroup {
+  claim if dock.parties.has(party) { shows_group(result, dock, party) }
+
   ShownGroup {
     sailed: party.sailed,
     offered: party.offered(),
@@ -151,6 +165,8 @@ fn shown_group(dock: Dock, party: Party) -> ShownGroup {
 }
 
 fn shown_offer(dock: Dock, offer: Offer) -> ShownOffer {
+  claim if dock.parties.any(party => party.offers.has(offer)) { shows_offer(result, dock, offer) }
+
   listing = dock.holder_of(offer).listing
   ShownOffer {
     standing: dock.standing_of(offer.captain_id),
@@ -195,7 +211,10 @@ spec fn shows_line(shown: [ShownPlace], dock: Dock) -> Bool {
 spec fn shows_party(shown: ShownParty, dock: Dock, party: Party) -> Bool {
   if shown.number != party.number or shown.needs != party.needs { return false }
   if party.needs.group is not none {
-    return shown.offer is none and shown.group is some(group) and shows_group(group, dock, party)
+    return shown.offer is none
+      and shown.group is some(group)
+      and shows_group(group, dock, party)
+      and shows_skips(shown.skipped, party)
   }
 
   if shown.group is not none { return false }
@@ -213,6 +232,32 @@ spec fn shows_group(shown: ShownGroup, dock: Dock, party: Party) -> Bool {
     and shown.boatloads.size == party.offers.size
     and (every i, offer in party.offers { shows_offer(shown.boatloads[i], dock, offer) })
     and (shown.waiting == 0 or shows_why_waiting(shown.unable, dock, party))
+}
+
+// Each skip is one that's saved, and only those who hold a boatload are left out.
+spec fn shows_skips(shown: [Skip], party: Party) -> Bool {
+  (every skip in shown {
+    any offer in party.offers { offer.skipped.has(skip) }
+  })
+    and every offer in party.offers {
+      every skip in offer.skipped {
+        party.is_offered_to(skip.captain_id) != any it in shown { it.captain_id == skip.captain_id }
+      }
+    }
+}
+
+spec fn are_named(skipped: [Skip], named: Set<Text>) -> Bool {
+  every skip in skipped { named.has(skip.captain_id) }
+}
+
+spec fn has_skips_of(shown: [Skip], named: Set<Text>, party: Party) -> Bool {
+  (every skip in shown {
+    not party.is_offered_to(skip.captain_id)
+      and any offer in party.offers { offer.skipped.has(skip) }
+  })
+    and every id: Text {
+      not named.has(id) or party.is_offered_to(id) or any it in shown { it.captain_id == id }
+    }
 }
 
 // After any change, `leaves_nobody_waiting` is true. So those who wait have a reason for every

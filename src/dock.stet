@@ -1,5 +1,6 @@
 // The line of captains, the parties that are waiting, and the boats that are out. Only this module
 // and its parts can change those, and each method has to keep the claims below the type.
+part dock_lemmas
 part dock_moves
 part dock_offers
 part dock_parties

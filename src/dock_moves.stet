@@ -22,6 +22,8 @@ pub fn Dock.leave(edit self, captain_id: Str) {
   claim @line == without(old @line, captain_id)
   claim @parties == (old @parties).map(party => party.taken_back_from(captain_id))
   claim @voyages == other_trips(old @voyages, captain_id)
+  claim dock_rules.keeps_parties(old self, self)
+  claim dock_rules.keeps_offers(old self, self)
 
   @parties = @parties.map(party => party.taken_back_from(captain_id))
   @line.retain(place => place.captain.id != captain_id)
@@ -29,6 +31,18 @@ pub fn Dock.leave(edit self, captain_id: Str) {
 }
 
 fn Party.taken_back_from(self, captain_id: Str) -> Party {
+  claim is_same_but_for_offers(self, result)
+  claim every offer in @offers { offer.captain_id == captain_id or result.offers.has(offer) }
+  claim every offer in result.offers { offer.captain_id != captain_id and @offers.has(offer) }
+  claim @is_offered_to(captain_id) or result == self
+
+  // Those whom the captain was offered are waiting again.
+  claim if are_all_separate(@offers) {
+    are_all_separate(result.offers) and every offer in @offers {
+      offer.captain_id != captain_id or result.waiting() == @waiting() + offer.people
+    }
+  }
+
   Party { ..self, offers: @offers.filter(offer => offer.captain_id != captain_id) }
 }
 
@@ -60,6 +74,9 @@ pub fn Dock.accept(edit self, captain_id: Str, now: Moment) -> ignorable Voyage 
   }
 
   claim dock_rules.keeps_parties(old self, self)
+  claim dock_rules.keeps_offers(old self, self)
+  claim dock_rules.sends_decliners_back(old self, self)
+  claim @has_no_new_offers_since(old self)
 
   (place, party, offer) = @offer_to(captain_id)
   voyage = Voyage { place, party: party.number, needs: party.needs, offer, left: now }
@@ -76,6 +93,9 @@ pub fn Dock.accept(edit self, captain_id: Str, now: Moment) -> ignorable Voyage 
 }
 
 fn Party.after_sailing(self, offer: Offer) -> Party {
+  claim result.sailed == @sailed + offer.people
+  claim Party { ..result, sailed: @sailed } == @taken_back_from(offer.captain_id)
+
   Party { ..@taken_back_from(offer.captain_id), sailed: @sailed + offer.people }
 }
 
@@ -101,6 +121,10 @@ pub fn Dock.decline(edit self, captain_id: Str, now: Moment) -> ignorable (Party
 
   claim @voyages == old @voyages
   claim dock_rules.keeps_parties(old self, self)
+  claim dock_rules.keeps_offers(old self, self)
+  claim dock_rules.sends_decliners_back(old self, self)
+  claim @has_no_new_offers_since(old self)
+  claim dock_rules.has_no_queue_jumper(old self, self, now, false)
 
   (place, party, offer) = @offer_to(captain_id)
   @record_decline(captain_id)
@@ -191,6 +215,15 @@ pub fn Dock.call_off(edit self, captain_id: Str, now: Moment) -> ignorable Voyag
 pub fn Voyage.may_call_off(self, now: Moment) -> Bool { now <= @left + 15m }
 
 fn Dock.offer_to(self, captain_id: Str) -> (Place, Party, Offer) {
+  claim succeeds == @parties.any(party => party.is_offered_to(captain_id))
+  claim if succeeds {
+    @line.has(result.0)
+      and result.0.captain.id == captain_id
+      and @parties.has(result.1)
+      and result.1.offers.has(result.2)
+      and result.2.captain_id == captain_id
+  }
+
   party = @party_offered_to(captain_id) else fail calls.invalid("There's no offer to answer.")
   place = @line.first_where(it => it.captain.id == captain_id)
     else panic("whoever holds an offer is in the line")
@@ -207,6 +240,12 @@ pub fn Dock.voyage_of(self, captain_id: Str) -> read Voyage {
 // The trip is for one of the party's open offers.
 pub spec fn Voyage.is_from(self, party: Party) -> Bool {
   @party == party.number and @needs == party.needs and party.offers.has(@offer)
+}
+
+spec fn are_all_separate(offers: [Offer]) -> Bool {
+  every i in 0..offers.size {
+    every j in 0..i { are_separate(offers[j], offers[i]) }
+  }
 }
 
 spec fn without(line: [Place], captain_id: Str) -> [Place] {

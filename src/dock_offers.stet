@@ -47,6 +47,13 @@ pub fn Dock.search_for(self, party: Party) -> (Int, List<Skip>) {
 
 // The offer that's due to those of the party who are waiting, if a captain can take any of them.
 pub fn Dock.next_offer(self, party: Party, now: Moment) -> Offer? {
+  claim match result {
+    some(offer) => offer.made == now and @is_due(party, offer)
+    none => every place in @line {
+      party.is_offered_to(place.captain.id) or not @can_take(place.captain, party)
+    }
+  }
+
   if party.waiting() == 0 { return none }
   (position, skipped) = @search_for(party)
   captain = (try @line.get(position)).captain
@@ -60,7 +67,9 @@ pub fn Dock.make_offers(edit self, now: Moment) {
   // A captain who is skipped keeps their place.
   claim @line == old @line and @voyages == old @voyages
   claim @parties.size == old @parties.size
+  claim every i, was in old @parties { keeps_its_offers(was, @parties[i]) }
   claim every i in 0..@parties.size { is_served_fairly(old self, self, i) }
+  claim @parties == old @parties or @has_offer_after(old @last_offer)
 
   // Each offer that's saved is fair, and says why each captain ahead was skipped.
   claim every i, party in @parties {
@@ -75,12 +84,73 @@ pub fn Dock.make_offers(edit self, now: Moment) {
   // Nobody is left standing on the dock beside a free boat that suits them.
   claim dock_rules.leaves_nobody_waiting(self)
 
+  // If the change has kept these rules so far, it still does.
+  claim every start: Dock {
+    if dock_rules.keeps_parties(start, old self) { dock_rules.keeps_parties(start, self) }
+  }
+
+  claim every start: Dock {
+    if dock_rules.keeps_offers(start, old self) { dock_rules.keeps_offers(start, self) }
+  }
+
+  claim every start: Dock {
+    if (old self).has_no_new_offers_since(start) { @has_fair_offers_since(start) }
+  }
+
   for index in 0..@parties.size {
-    while @next_offer(@parties[index], now) is some(offer) {
-      @last_offer = offer.id
-      @parties[index].offers.push(offer)
+    invariant @is_part_way(old self, index, now)
+    invariant every i in index..@parties.size { @parties[i] == (old @parties)[i] }
+
+    while @offer_boatload(index, now) {
+      invariant @is_part_way(old self, index, now)
+      invariant every i in index + 1..@parties.size { @parties[i] == (old @parties)[i] }
     }
   }
+
+  prove every i in 0..@parties.size { is_served_fairly(old self, self, i) } by {
+    nobody_is_passed_over(old self, self, i, now)
+  }
+}
+
+// Returns false if there's no offer to make.
+fn Dock.offer_boatload(edit self, index: Int, now: Moment) -> Bool {
+  proved require 0 <= index < @parties.size
+  proved require every i in 0..index { @is_settled(@parties[i]) }
+  claim @voyages == old @voyages
+  claim if result {
+    @parties[index].offers.last() is some(offer)
+      and has_offer_added(old self, self, index, offer)
+      and offer.id == @last_offer
+      and offer.made == now
+      and @is_fair(@parties[index], offer)
+  } else {
+    self == old self and @is_settled(@parties[index])
+  }
+
+  claim every i in 0..=index {
+    every offer in (old @parties)[i].offers {
+      not (old self).is_fair((old @parties)[i], offer) or @is_fair(@parties[i], offer)
+    }
+  }
+
+  claim every i in 0..index { @is_settled(@parties[i]) }
+
+  spec before = self
+  offer = @next_offer(@parties[index], now) else return false
+  proof due_offer_is_fair(self, index, offer)
+  spec added = offer
+  @last_offer = offer.id
+  @parties[index].offers.push(offer)
+  proof fairness_lasts(before, self, index, added, index, added)
+  prove every i in 0..=index {
+    every held in before.parties[i].offers {
+      if before.is_fair(before.parties[i], held) { @is_fair(@parties[i], held) }
+    }
+  } by {
+    fairness_lasts(before, self, index, added, i, held)
+  }
+
+  true
 }
 
 // ## What the claims mean
@@ -149,13 +219,33 @@ pub spec fn Dock.are_true_now(self, skipped: [Skip], position: Int, party: Party
   }
 }
 
+// The offer is for the largest boatload that the first captain who can take one has room for.
+spec fn Dock.is_due(self, party: Party, offer: Offer) -> Bool {
+  offer.id == @last_offer + 1 and any position, place in @line {
+    place.captain.id == offer.captain_id
+      and @can_take(place.captain, party)
+      and boatload(place.captain.listing.seats, party.needs, party.waiting()) == offer.people
+      and @are_true_now(offer.skipped, position, party)
+  }
+}
+
+spec fn Dock.is_settled(self, party: Party) -> Bool {
+  every place in @line { not @can_take(place.captain, party) }
+}
+
+// Those ahead of `position` who held none of the party when that offer was made.
+spec fn Dock.passed(self, position: Int, party: Party, offer_id: Int) -> [Place] {
+  @line[..position].filter(it => not party.was_offered_to(it.captain.id, offer_id))
+}
+
 // The offer is for the largest boatload that its captain could take, and explains just those who
 // are ahead of them. Any party that came earlier had been offered all that it could be.
 spec fn Dock.is_fair(self, party: Party, offer: Offer) -> Bool {
+  opaque
   waiting = party.waiting_before(offer.id)
   any position, place in @line {
     captain = place.captain
-    passed = @line[..position].filter(it => not party.was_offered_to(it.captain.id, offer.id))
+    passed = @passed(position, party, offer.id)
     captain.id == offer.captain_id
       and is_suitable(captain, party, waiting)
       and boatload(captain.listing.seats, party.needs, waiting) == offer.people
@@ -182,23 +272,54 @@ pub spec fn Dock.has_fair_offers_since(self, before: Dock) -> Bool {
   }
 }
 
-// A party keeps the offers that it had, and nothing else about it changes. Nobody is passed over
-// unfairly, whether for a new offer or for those who go on waiting.
-spec fn is_served_fairly(before: Dock, after: Dock, index: Int) -> Bool {
-  (was, party) = (before.parties[index], after.parties[index])
-  Party { ..party, offers: was.offers } == was
-    and was.offers.size <= party.offers.size
-    and party.offers[..was.offers.size] == was.offers
-    and every place in after.line {
-      may_pass_over(before, after, index, place.captain, party.waiting())
-    }
-    and every offer in party.offers {
-      was.offers.has(offer) or every position, place in after.line {
-        place.captain.id != offer.captain_id or every i in 0..position {
-          may_pass_over(before, after, index, after.line[i].captain, party.waiting_before(offer.id))
-        }
+spec fn Dock.has_no_new_offers_since(self, before: Dock) -> Bool {
+  @last_offer >= before.last_offer and every party in @parties {
+    every offer in party.offers {
+      any was in before.parties {
+        was.number == party.number and was.needs == party.needs and was.offers.has(offer)
       }
     }
+  }
+}
+
+spec fn is_same_but_for_offers(was: Party, party: Party) -> Bool {
+  party.number == was.number
+    and party.needs == was.needs
+    and party.arrived == was.arrived
+    and party.declined_by == was.declined_by
+    and party.sailed == was.sailed
+    and party.left == was.left
+}
+
+spec fn keeps_its_offers(was: Party, party: Party) -> Bool {
+  is_same_but_for_offers(was, party) and every offer in was.offers { party.offers.has(offer) }
+}
+
+spec fn Dock.has_offer_after(self, offer_id: Int) -> Bool {
+  any party in @parties {
+    any offer in party.offers { offer.id > offer_id }
+  }
+}
+
+// Nobody is passed over unfairly, whether for a new offer or for those who go on waiting.
+spec fn is_served_fairly(before: Dock, after: Dock, index: Int) -> Bool {
+  opaque
+  (was, party) = (before.parties[index], after.parties[index])
+  (every place in after.line {
+    may_pass_over(before, after, index, place.captain, party.waiting())
+  })
+    and every offer in party.offers {
+      was.offers.has(offer) or passes_over_fairly(before, after, index, offer)
+    }
+}
+
+spec fn passes_over_fairly(before: Dock, after: Dock, index: Int, offer: Offer) -> Bool {
+  waiting = after.parties[index].waiting_before(offer.id)
+  every position, place in after.line {
+    place.captain.id != offer.captain_id or every i in 0..position {
+      may_pass_over(before, after, index, after.line[i].captain, waiting)
+    }
+  }
 }
 
 // A suitable captain is only passed over if they already held an offer, or have just been offered
