@@ -18,7 +18,7 @@ spec fn Dock.is_part_way(self, before: Dock, index: Int, now: Moment) -> Bool {
     and @voyages == before.voyages
     and @last_offer >= before.last_offer
     and @parties.size == before.parties.size
-    and (@parties == before.parties or @has_offer_after(before.last_offer))
+    and (@parties == before.parties or @has_new_offer_since(before))
     and (every i in 0..index { @is_settled(@parties[i]) })
     and every i, party in @parties {
       keeps_its_offers(before.parties[i], party) and every offer in party.offers {

@@ -9,6 +9,7 @@ pub fn Dock.join(edit self, captain: Captain, now: Moment) {
   }
 
   claim @parties == old @parties and @voyages == old @voyages
+  claim dock_rules.keeps_parties(old self, self)
 
   if @is_in_line(captain.id) { fail calls.invalid("That boat is already in the line.") }
   if @is_sailing(captain.id) { fail calls.invalid("That boat is still out on a trip.") }
@@ -116,7 +117,24 @@ pub fn Dock.decline(edit self, captain_id: Str, now: Moment) -> ignorable (Party
   }
 
   claim if succeeds {
+    @line.last() is some(last) and last.captain.id == captain_id and last.turn > old @last_turn
+  }
+
+  claim if succeeds {
+    (old self).whereabouts_of(captain_id) == :offered(result.1.id)
+  }
+
+  claim if succeeds {
     @parties == (old @parties).map(it => it.declined(captain_id))
+  }
+
+  claim if succeeds {
+    any i, was in old @parties {
+      was.offers.has(result.1)
+        and @parties.get(i) is some(party)
+        and party.number == was.number
+        and party.declined_by.has(captain_id)
+    }
   }
 
   claim @voyages == old @voyages
@@ -161,6 +179,7 @@ pub fn Dock.come_back(edit self, captain_id: Str, now: Moment) {
 
   claim if succeeds { @voyages == other_trips(old @voyages, captain_id) }
   claim @parties == old @parties
+  claim dock_rules.keeps_parties(old self, self)
 
   voyage = copy @voyage_of(captain_id)
   @voyages.retain(other => other.place.captain.id != captain_id)

@@ -69,7 +69,7 @@ pub fn Dock.make_offers(edit self, now: Moment) {
   claim @parties.size == old @parties.size
   claim every i, was in old @parties { keeps_its_offers(was, @parties[i]) }
   claim every i in 0..@parties.size { is_served_fairly(old self, self, i) }
-  claim @parties == old @parties or @has_offer_after(old @last_offer)
+  claim dock_rules.is_unchanged(old self, self) or @has_new_offer_since(old self)
 
   // Each offer that's saved is fair, and says why each captain ahead was skipped.
   claim every i, party in @parties {
@@ -295,9 +295,9 @@ spec fn keeps_its_offers(was: Party, party: Party) -> Bool {
   is_same_but_for_offers(was, party) and every offer in was.offers { party.offers.has(offer) }
 }
 
-spec fn Dock.has_offer_after(self, offer_id: Int) -> Bool {
+pub spec fn Dock.has_new_offer_since(self, before: Dock) -> Bool {
   any party in @parties {
-    any offer in party.offers { offer.id > offer_id }
+    any offer in party.offers { offer.id > before.last_offer }
   }
 }
 

@@ -69,6 +69,7 @@ export mutation decline(user: User, edit db: State, edit tx: Tx, seen: Seen<Stan
 
   captain = captain_as_seen(db, user, seen)
   (party, offer) = db.dock.decline(captain.id, tx.now)
+  prove holds_offer(seen.value, offer)
   portion = portion_of(party.needs, offer)
   record(edit db, edit tx, :declined(Named(captain), party.number), portion: portion)
 }

@@ -31,6 +31,9 @@ pub fn record_offers(edit db: State, edit tx: Tx, before: Dock) {
     }
   }
 
+  claim not db.dock.has_new_offer_since(before)
+    or any key: Key { added(old db, db, key) is not none }
+
   claim every key: Key {
     if added(old db, db, key) is some(entry) { reports_new_offer(entry, before, db.dock) }
   }
