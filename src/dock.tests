@@ -190,3 +190,14 @@ test "the rules notice a decline that costs nothing, or that's forgotten" {
   expect not dock_rules.keeps_offers(before, unmoved)
   expect dock_rules.keeps_parties(before, unmoved) and not dock_rules.keeps_parties(unmoved, before)
 }
+
+test "the rules notice a boatload that changes size, and people who go without a boat" {
+  before = dock_with_coach()
+  var resized = copy before, thinned = copy before
+  resized.parties[0].offers[1].people = 5
+  expect not dock_rules.keeps_offers(before, resized)
+
+  thinned.parties[0] = Party { ..before.parties[0], offers: [], left: 4 }
+  expect not dock_rules.keeps_parties(before, thinned)
+  expect not dock_rules.leaves_nobody_waiting(thinned)
+}
