@@ -1,7 +1,8 @@
 #!/usr/bin/env python3
 # Runs the built server with far more boats than one dock has: 300 in the line, 30 parties that
 # nobody fits, and 300 trips. Then it kills the server, and checks that the board comes back. Last,
-# it fills the day's logbook with more than one request could hold in memory, and reads it.
+# it fills the day's logbook with more than one request could hold in memory, and reads it,
+# and shares out the largest group among 150 more boats, behind the 300 that are skipped.
 import datetime, http.cookiejar, json, os, subprocess, time, urllib.request, uuid
 
 URL = os.environ["URL"]
@@ -45,12 +46,16 @@ def captain_name(number):
     return longest(f"Captain {number} ")
 
 
+def line_up(number, seats, trip):
+    listing = {"captain_name": captain_name(number), "boat_name": longest(f"Boat {number} "),
+               "seats": seats, "languages": ["arabic"], "trips": [trip]}
+    call("line/join", captain_id=call("fleet/add", listing=listing))
+
+
 def work_a_day():
     # Only every tenth boat has room for the parties that sail.
     for number in range(BOATS):
-        listing = {"captain_name": captain_name(number), "boat_name": longest(f"Boat {number} "),
-                   "seats": 12 if number % 10 == 9 else 4, "languages": ["arabic"], "trips": ["sunset"]}
-        call("line/join", captain_id=call("fleet/add", listing=listing))
+        line_up(number, 12 if number % 10 == 9 else 4, "sunset")
     for trip in range(300):
         add_party(10)
         offer = call("board/show")["parties"][0]["offer"]
@@ -87,6 +92,24 @@ def read_everything():
     assert call("logbook/entries", captain_id="nobody")["entries"] == []
 
 
+# Returns the board once a few of the boatloads have sailed, and one has been called off.
+def share_out_a_group():
+    for number in range(BOATS, BOATS + 150):
+        line_up(number, 2, "sehel")
+    needs = {"people": 300, "trip": "sehel", "group": {"smallest_boatload": 2}}
+    assert [load["people"] for load in call("parties/forecast", needs=needs)["boatloads"]] == [2] * 150
+    call("parties/add", details={"guests": {}, "needs": needs})
+    for boatload in call("board/show")["parties"][-1]["group"]["boatloads"][:10]:
+        call("line/accept", seen=boatload["standing"])
+    call("line/call_off", seen=call("board/show")["voyages"][0]["standing"])
+    board = call("board/show")
+    card = board["parties"][-1]
+    assert [card["group"][place] for place in ["sailed", "offered", "waiting", "left"]] == [18, 280, 0, 2]
+    assert len(card["skipped"]) == BOATS
+    assert len(call("logbook/entries")["entries"]) > 0
+    return board
+
+
 server = start()
 try:
     work_a_day()
@@ -100,6 +123,11 @@ try:
     assert call("board/show") == board
     fill_the_logbook()
     read_everything()
+    board = share_out_a_group()
+    server.kill()
+    server.wait()
+    server = start()
+    assert call("board/show") == board
 finally:
     server.kill()
     server.wait()
