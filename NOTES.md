@@ -49,7 +49,7 @@ Only the logbook restrains a steward. They need nobody's agreement to take a cap
 - An offer never times out, since a flat battery shouldn't cost anyone their turn. The board shows how long it has been open, and a steward can answer for the captain or take them out of the line.
 - The line carries over the night, so whoever was first at dusk is first at dawn.
 - For 15 minutes after a captain accepts, a steward may call the trip off, and the captain gets their old place back.
-- A trip counts however soon the captain is back. They go to the back, and if the party is still on the dock, a steward has to enter it again, behind any others.
+- A trip counts however soon the captain is back. They go to the back, and if the party or boatload is still on the dock, a steward has to enter it again, behind any others.
 - A captain who declines a party isn't offered it again, unless a steward asks everyone again or changes what the party needs.
 - If a party leaves, or its needs change, its offers are withdrawn and the captains keep their places. A group's smallest boatload is one of its needs, and so is being a group. The same languages in another order aren't a change.
 - A captain who leaves the line gives up their place, and any offer that they hold.
@@ -62,6 +62,7 @@ Only the logbook restrains a steward. They need nobody's agreement to take a cap
 - A captain can make 500 moves in a day, counting each time that they save their listing. After that a steward has to act for them until midnight. Stewards have no limit.
 - A steward can list a captain who has no phone, and act for them.
 - A captain is called "Mahmoud (Lotus)", whether or not anyone shares the name. The boat isn't repeated where it's already beside the name, as in the line, an offer, a trip and the fleet. The river's small boats and the list of accounts have the name alone, and so do the skips and entries that were saved without a boat.
+- In Arabic a party is مجموعة, so a group is فوج, and a boatload is حمولة.
 - A party's "Declined by" has the names that are in the fleet now, and leaves out a boat that has been removed.
 - A name with no letter or digit that an earlier release saved goes on working, but such a listing needs a proper name when it's next edited. A party's name is optional, and needn't have a letter.
 - No two boats are listed under one name, so that a boat can't get two places by being listed twice. Names count as one if they differ only in case, spaces, accents, vowel marks, a hamza on a letter, ة and ه, ى and ي, the script of a digit, or characters that can't be seen. Two such boats that an earlier release listed go on working, but one has to be renamed before either listing can be edited.
