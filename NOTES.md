@@ -1,20 +1,21 @@
 # Notes
 
 ## Open questions
-None.
+- **May a captain step away while they hold an offer?** The ticket says that any captain in the line can. But passing the offer on would be a decline that costs nothing, against rule 4, and leaving it open would keep visitors waiting for someone who has gone. So it's refused, for a steward too, until the offer is answered.
+- **Should a captain be able to choose their party by stepping away?** Waiting parties are on the public board, so a captain who is away can let some pass and return for a better one. The ticket sets no limit, so only the logbook shows it.
 
 ## Rules that always hold
 
 ### Taking turns
-1. A party, or a boatload of a group, is offered to the first captain in the line who fits it, holds no offer, and hasn't already declined that party.
+1. A party, or a boatload of a group, is offered to the first captain in the line who fits it, isn't away, holds no offer, and hasn't already declined that party.
 2. A captain fits if the boat has room for the whole party, or for a boatload if it's a group, the captain offers their trip, and they share a language. A party that names no language suits any captain.
-3. A captain who is skipped keeps their place. A place is only lost by accepting, declining or going ashore, and nothing that a steward does to a party moves a captain.
+3. A captain who is skipped keeps their place, even while they're away. A place is only lost by accepting, declining or going ashore, and nothing that a steward does to a party moves a captain.
 4. A captain who declines goes to the back.
 5. A captain who joins, or comes back from a trip, goes to the back.
 6. An ordinary party is never split, and is offered to one captain at a time.
 7. No captain holds two offers at once.
 8. No captain has two places, or a place while they're out on a trip.
-9. Nobody waits while a free captain could take them, and the party that came first is served first.
+9. Nobody waits while a free captain could take them, and the party that came first is served first. A captain who is away isn't free.
 10. Every offer says why each captain ahead was skipped, with every reason that's true and no other. Holding another boatload of the same group isn't a skip.
 11. Nobody changes a boat's listing while it's in the line or on a trip, so nobody can dodge a party that way.
 12. The logbook is never rewritten, and whatever an earlier release saved still opens.
@@ -33,21 +34,27 @@ A group is a party that may be split, so the rules about parties are about group
 19. An open offer never changes size, and nothing that happens to one boatload affects another.
 20. A correction has to leave at least the smallest boatload on the dock. Once a boatload has been accepted, the group can't become an ordinary party.
 
+### Stepping away
+21. No offer is made to a captain who is away, and nobody is away while they hold one.
+22. A captain who is away keeps their place, and moves up as those ahead go. They're skipped with "stepped away", beside any other reasons that are true.
+23. Being away has no time limit. It ends only when the captain returns or leaves the line.
+24. Only a captain who is in the line, isn't away and holds no offer can step away. Only one who is away can return. A refusal says why, and saves nothing.
+
 ### Who may see and do what
 | Who | Sees | Does |
 |-|-|-|
-| A visitor, or a newcomer who hasn't been let in | The board: the line, each party's number and needs, and why captains were skipped | Nothing |
-| A captain | That, the fleet and the logbook. Also the name of the party that they're offered or are carrying, or a boatload of it, and the note about it | Lists their own boat, joins and leaves the line, answers their own offer, and says when they're back |
+| A visitor, or a newcomer who hasn't been let in | The board: the line, who is away and for how long, each party's number and needs, and why captains were skipped | Nothing |
+| A captain | That, the fleet and the logbook. Also the name of the party that they're offered or are carrying, or a boatload of it, and the note about it | Lists their own boat, joins and leaves the line, steps away and returns, answers their own offer, and says when they're back |
 | A steward | All of that for every party, and people's email addresses | Enters, corrects and removes parties. Lets newcomers in as captains, and invites or disables captains. Does for any captain what they could do themselves, and the logbook says who did it |
 | An admin | The same | The same, and gives roles |
 
 The board is public, so that it can hang on the dock and visitors can check it.
 
-Only the logbook restrains a steward. They need nobody's agreement to take a captain out of the line, decline for them, change their listing while they're ashore, or list a boat of their own as a captain with no phone.
+Only the logbook restrains a steward. They need nobody's agreement to take a captain out of the line, mark them as away, decline for them, change their listing while they're ashore, or list a boat of their own as a captain with no phone.
 
 ## Other rules that people will notice
 - An offer never times out, since a flat battery shouldn't cost anyone their turn. The board shows how long it has been open, and a steward can answer for the captain or take them out of the line.
-- The line carries over the night, so whoever was first at dusk is first at dawn.
+- The line carries over the night, so whoever was first at dusk is first at dawn, and whoever was away still is.
 - For 15 minutes after a captain accepts, a steward may call the trip off, and the captain gets their old place back.
 - A trip counts however soon the captain is back. They go to the back, and if the party or boatload is still on the dock, a steward has to enter it again, behind any others.
 - A captain who declines a party isn't offered it again, unless a steward asks everyone again or changes what the party needs.
@@ -59,7 +66,7 @@ Only the logbook restrains a steward. They need nobody's agreement to take a cap
 - The people of a boatload whose trip is called off have left, and so have those on the dock when a group is removed.
 - A group has one card until nobody is on the dock. It names each captain who was skipped for an open boatload once, with their latest reasons, unless they now hold one themselves. Each boatload's own list is in the logbook, and on its trip. If some are waiting, the card also says why nobody else can take them.
 - The New party form forecasts each boatload, and how many would wait. A correction has no forecast.
-- A captain can make 500 moves in a day, counting each time that they save their listing. After that a steward has to act for them until midnight. Stewards have no limit.
+- A captain can make 500 moves in a day, counting each time that they save their listing, step away or return. After that a steward has to act for them until midnight. Stewards have no limit.
 - A steward can list a captain who has no phone, and act for them.
 - A captain is called "Mahmoud (Lotus)", whether or not anyone shares the name. The boat isn't repeated where it's already beside the name, as in the line, an offer, a trip and the fleet. The river's small boats and the list of accounts have the name alone, and so do the skips and entries that were saved without a boat.
 - In Arabic a party is مجموعة, so a group is فوج, and a boatload is حمولة.
@@ -74,4 +81,5 @@ Only the logbook restrains a steward. They need nobody's agreement to take a cap
 - In a day's totals, a trip counts on the day that it was accepted, unless it was called off. A captain counts as skipped once for each party that was offered to someone behind them.
 - In a day's totals, a group is one party and each boatload is a trip. A group counts at most once as leaving without a boat, and once as skipping each captain. One that's there past midnight can count so on both days.
 - The languages and the trips are fixed lists, and a boat or an ordinary party has 1 to 99 people.
-- An offer isn't taken back if a captain further ahead becomes free while it's open.
+- An offer isn't taken back if a captain further ahead becomes free, or returns, while it's open. A captain who returns can be offered whoever is waiting, at once.
+- The logbook has each time that a captain steps away or returns. A skip for being away counts like any other, in the forecast and the day's totals.
