@@ -201,3 +201,38 @@ test "data from before there were groups gives the same board and totals"
     ]
   })
 }
+
+// These were saved on 9 January 2027 by the last release in which nobody could step away, and the
+// figures below are the ones that it showed. Bakri declined party 1, and Hassan is out with it.
+// Group 2 has one boatload out, two that are open, and some people waiting.
+const before_away = embed "../test/before_away/"
+
+test "data from before captains could step away gives the same board and totals"
+    with scenarios, test_tabs {
+  settings: [Str] = ["ADMIN_EMAIL=mona@example.com", "ADMIN_PASSWORD=a-password"]
+  scenarios.run(main, autostart: false, settings: settings, () => {
+    for (name, contents) in before_away { scenarios.write_file("data/{name}", contents) }
+    scenarios.start([])
+    desk = signed_in("mona").open_tab("/")
+    expect desk.texts(css("#line :is(strong, .badge)"))
+      == ["Ali", "Salah", "Offered 6 people of group 2", "Bakri", "Offered 12 people of group 2"]
+    expect desk.texts(css(".headcounts dd")) == ["10", "18", "12", "0"]
+    expect desk.texts(css("#parties :is(.guests, .skips li)"))
+      == ["Tanaka", "Ali (Lotus): only 4 seats"]
+    expect desk.texts(css("#voyages :is(strong, .facts, .guests)")) == [
+      "Hassan", "Party 1 6 people Sunset sail", "Dubois",
+      "Nour", "10 people of group 2 Sunset sail", "Tanaka",
+    ]
+
+    desk.visit("/logbook?day=2027-01-09")
+    expect desk.count(css(".entries > li")) == 20
+    expect desk.texts(css(".stats dd")) == ["2", "2", "16", "0"]
+    expect desk.texts(css("#shares tbody tr")) == [
+      "Hassan (Amun) 1 6 0 0",
+      "Nour (Horus) 1 10 0 0",
+      "Ali (Lotus) 0 0 2 0",
+      "Bakri (Ibis) 0 0 0 1",
+      "Salah (Karnak) 0 0 0 0",
+    ]
+  })
+}
