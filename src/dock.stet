@@ -14,7 +14,10 @@ import ./dock_rules
 import ./fit { Needs, Reason, boatload, fits, is_boatload, is_mismatch, mismatches, suits }
 
 // `turn` is like a number from a ticket machine, so no two places ever have the same one.
-pub data Place { captain: Captain, turn: Int, since: Moment }
+// `away_since` is none unless the captain has stepped away.
+pub data Place { captain: Captain, turn: Int, since: Moment, away_since: Moment? = none }
+
+pub fn Place.is_away(self) -> Bool { @away_since is not none }
 
 // A captain who was passed over. The names are kept, since the reason outlasts their listing.
 // `boat_name` is none only if an earlier release saved this.
@@ -100,18 +103,18 @@ pub type Dock {
     party.needs.group is not none
       or (party.offers.size <= 1 and party.sailed == 0 and party.left == 0)
   }
-  // Whoever holds an offer is in the line, with a boat that can carry it.
+  // Whoever holds an offer is in the line and isn't away, and has a boat that can carry it.
   // allow(slow-guard): it's only tested as the server starts, on one dock's boats.
   claim every party in @parties {
     every offer in party.offers {
-      any place in @line { can_carry(place.captain, offer, party.needs) }
+      any place in @line { can_carry(place, offer, party.needs) }
     }
   }
   // A boat that's out has no place in the line, and carries one offer, which fits it.
   // allow(slow-guard): it's only tested as the server starts, on one dock's boats.
   claim every voyage in @voyages {
     voyage.place.turn <= @last_turn
-      and can_carry(voyage.place.captain, voyage.offer, voyage.needs)
+      and can_carry(voyage.place, voyage.offer, voyage.needs)
       and every place in @line { are_distinct(place, voyage.place) }
   }
   // allow(slow-guard): it's only tested as the server starts, on one dock's boats.
@@ -147,8 +150,10 @@ fn have_separate_offers(a: Party, b: Party) -> Bool {
   a.offers.all(one => b.offers.all(other => are_separate(one, other)))
 }
 
-fn can_carry(captain: Captain, offer: Offer, needs: Needs) -> Bool {
+fn can_carry(place: Place, offer: Offer, needs: Needs) -> Bool {
+  captain = place.captain
   offer.captain_id == captain.id
+    and not place.is_away()
     and needs.smallest_boatload() <= offer.people <= min(captain.listing.seats, needs.people)
     and suits(captain.listing, needs)
 }
@@ -197,8 +202,14 @@ pub fn Dock.is_serving(self, captain_id: Str, number: Int) -> Bool {
 }
 
 // An offer never changes, and its id is never used again. So a captain whose whereabouts are the
-// same as before is deciding on the same thing.
-pub type Whereabouts = ashore | in_line(turn: Int) | offered(offer_id: Int) | sailing(offer_id: Int)
+// same as before is deciding on the same thing. `since` tells one absence from the next.
+pub type Whereabouts =
+  | ashore
+  | in_line(turn: Int)
+  | away(turn: Int, since: Moment)
+  | offered(offer_id: Int)
+  | sailing(offer_id: Int)
+
 pub data Standing { captain_id: Text, whereabouts: Whereabouts }
 
 pub fn Dock.whereabouts_of(self, captain_id: Str) -> Whereabouts {
@@ -209,6 +220,7 @@ pub fn Dock.whereabouts_of(self, captain_id: Str) -> Whereabouts {
   voyage = @voyages.first_where(it => it.place.captain.id == captain_id)
   if voyage is some(found) { return :sailing(found.offer.id) }
   place = @line.first_where(it => it.captain.id == captain_id) else return :ashore
+  if place.away_since is some(since) { return :away(place.turn, since) }
   :in_line(place.turn)
 }
 

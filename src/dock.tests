@@ -180,6 +180,39 @@ test "a correction counts those who have sailed or left, and keeps a group that 
   expect dock.parties[0].waiting() == 9 and dock.voyages == before.voyages
 }
 
+// ## Stepping away
+
+test "a captain who is away is skipped with every reason that's true, and moves up" {
+  var dock = dock_with([captain("Omar"), captain("Nour", seats: 4), captain("Bakri")])
+  dock.step_away("Nour", noon)
+  for people in [2, 6, 2] { arrive(edit dock, people) }
+  expect holders(dock) == ["Omar", "Bakri", ""]
+  expect skips(dock.parties[1])
+    == [("Omar", [:answering(1)]), ("Nour", [:too_few_seats(4), :stepped_away])]
+
+  dock.accept("Omar", noon)
+  expect names(dock) == ["Nour", "Bakri"] and dock.whereabouts_of("Nour") == :away(2, noon)
+  dock.return_to_place("Nour")
+  dock.make_offers(noon)
+  expect holders(dock) == ["Bakri", "Nour"] and names(dock) == ["Nour", "Bakri"]
+}
+
+test "a captain can't step away from an offer or a boatload, but can once they've declined it" {
+  var dock = dock_with([captain("Omar"), captain("Nour")])
+  _ = dock.add_party(each(Needs { people: 2, trip: :sunset }, coach(20)), noon)
+  dock.make_offers(noon)
+  before = copy dock
+  expect dock.step_away("Omar", noon) fails e and e.message.starts_with("Accept or decline")
+  expect dock == before
+
+  dock.decline("Omar", noon)
+  dock.step_away("Omar", noon)
+  expect names(dock) == ["Nour", "Omar"]
+  expect dock.search_for(dock.parties[0]).1.all(it => it.reasons == [:declined, :stepped_away])
+}
+
+// ## The rules
+
 // These reach inside the dock, to make changes that none of its methods would.
 test "the rules notice a decline that costs nothing, or that's forgotten" {
   var before = dock_with([captain("Omar"), captain("Nour")])
@@ -200,4 +233,13 @@ test "the rules notice a boatload that changes size, and people who go without a
   thinned.parties[0] = Party { ..before.parties[0], offers: [], left: 4 }
   expect not dock_rules.keeps_parties(before, thinned)
   expect not dock_rules.leaves_nobody_waiting(thinned)
+}
+
+test "the rules notice an offer that's dropped by stepping away" {
+  var before = dock_with([captain("Omar"), captain("Nour")])
+  arrive(edit before, 2)
+  var dodged = copy before
+  dodged.parties[0].offers = []
+  dodged.line[0].away_since = noon
+  expect not dock_rules.keeps_offers(before, dodged)
 }

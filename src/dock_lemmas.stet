@@ -36,11 +36,11 @@ proof fn reasons_last(before: Dock, after: Dock, index: Int, added: Offer, at: I
     after.passed(position, after.parties[at], id) == before.passed(position, before.parties[at], id)
   }
 
-  claim every captain: Captain {
+  claim every place: Place {
     every waiting: Int {
       every skip: Skip {
-        after.explains(skip, captain, after.parties[at], waiting, id)
-          == before.explains(skip, captain, before.parties[at], waiting, id)
+        after.explains(skip, place, after.parties[at], waiting, id)
+          == before.explains(skip, place, before.parties[at], waiting, id)
       }
     }
   }
@@ -111,7 +111,7 @@ proof fn due_offer_is_fair(dock: Dock, index: Int, offer: Offer) {
 proof fn came_first(dock: Dock, index: Int, later: Int, offer: Offer, place: Place) {
   require 0 <= index < later < dock.parties.size, dock.is_fair(dock.parties[later], offer)
   require dock.line.has(place), place.captain.id == offer.captain_id
-  claim not is_suitable(place.captain, dock.parties[index], dock.parties[index].waiting())
+  claim not is_suitable(place, dock.parties[index], dock.parties[index].waiting())
 }
 
 proof fn nobody_is_passed_over(before: Dock, after: Dock, index: Int, now: Moment) {
@@ -120,9 +120,9 @@ proof fn nobody_is_passed_over(before: Dock, after: Dock, index: Int, now: Momen
 
   party = after.parties[index]
   prove every place in after.line {
-    may_pass_over(before, after, index, place.captain, party.waiting())
+    may_pass_over(before, after, index, place, party.waiting())
   } by {
-    prove not after.can_take(place.captain, party)
+    prove not after.can_take(place, party)
     if after.parties.find_where(it => it.is_offered_to(place.captain.id)) is some(later) {
       if later > index and after.parties[later].offer_to(place.captain.id) is some(held) {
         if not before.parties[later].offers.has(held) {
@@ -156,7 +156,7 @@ proof fn offer_passes_nobody_over(
   prove every position, place in after.line {
     every i in 0..position {
       if place.captain.id == offer.captain_id {
-        may_pass_over(before, after, index, after.line[i].captain, party.waiting_before(offer.id))
+        may_pass_over(before, after, index, after.line[i], party.waiting_before(offer.id))
       }
     }
   } by {
@@ -171,17 +171,17 @@ proof fn was_unsuitable_or_busy(dock: Dock, party: Party, offer: Offer, position
     0 <= ahead < position < dock.line.size
   require dock.line[position].captain.id == offer.captain_id
 
-  spec captain = dock.line[ahead].captain
-  claim not is_suitable(captain, party, party.waiting_before(offer.id))
-    or any other in dock.parties { other.was_offered_to(captain.id, offer.id) }
+  spec place = dock.line[ahead]
+  claim not is_suitable(place, party, party.waiting_before(offer.id))
+    or any other in dock.parties { other.was_offered_to(place.captain.id, offer.id) }
 
-  if party.was_offered_to(captain.id, offer.id) { return }
+  if party.was_offered_to(place.captain.id, offer.id) { return }
   passed = dock.passed(position, party, offer.id)
   prove dock.line[..position][ahead] == dock.line[ahead]
   prove passed.has(dock.line[ahead])
   if passed.find(dock.line[ahead]) is some(i) {
     prove offer.skipped.size == passed.size
-    prove dock.explains(offer.skipped[i], captain, party, party.waiting_before(offer.id), offer.id)
+    prove dock.explains(offer.skipped[i], place, party, party.waiting_before(offer.id), offer.id)
     prove offer.skipped[i].reasons.has(offer.skipped[i].reasons[0])
   }
 }

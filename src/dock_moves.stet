@@ -47,6 +47,38 @@ fn Party.taken_back_from(self, captain_id: Str) -> Party {
   Party { ..self, offers: @offers.filter(offer => offer.captain_id != captain_id) }
 }
 
+// The captain keeps their place, and is skipped until they return. One who holds an offer has to
+// answer it first, or stepping away would be a decline that costs nothing.
+pub fn Dock.step_away(edit self, captain_id: Str, now: Moment) {
+  claim succeeds
+    == ((old @line).any(place => place.captain.id == captain_id and not place.is_away())
+      and not (old @parties).any(party => party.is_offered_to(captain_id)))
+  claim if succeeds { is_marked(old @line, @line, captain_id, now) } else { @line == old @line }
+  claim @parties == old @parties and @voyages == old @voyages
+  claim dock_rules.keeps_parties(old self, self)
+
+  if @is_sailing(captain_id) { fail calls.invalid("That boat is still out on a trip.") }
+  index = @line.find_where(place => place.captain.id == captain_id)
+    else fail calls.invalid("That boat isn't in the line.")
+  if @line[index].is_away() { fail calls.invalid("That captain has already stepped away.") }
+  if @party_offered_to(captain_id) is not none {
+    fail calls.invalid("Accept or decline the offer before stepping away.")
+  }
+
+  @line[index].away_since = now
+}
+
+pub fn Dock.return_to_place(edit self, captain_id: Str) {
+  claim succeeds == (old @line).any(place => place.captain.id == captain_id and place.is_away())
+  claim if succeeds { is_marked(old @line, @line, captain_id, none) } else { @line == old @line }
+  claim @parties == old @parties and @voyages == old @voyages
+  claim dock_rules.keeps_parties(old self, self)
+
+  index = @line.find_where(place => place.captain.id == captain_id and place.is_away())
+    else fail calls.invalid("That captain hasn't stepped away.")
+  @line[index].away_since = none
+}
+
 // The captain sails with those whom they were offered. This returns the trip.
 pub fn Dock.accept(edit self, captain_id: Str, now: Moment) -> ignorable Voyage {
   claim succeeds == (old @parties).any(party => party.is_offered_to(captain_id))
@@ -275,10 +307,23 @@ spec fn other_trips(voyages: [Voyage], captain_id: Str) -> [Voyage] {
   voyages.filter(voyage => voyage.place.captain.id != captain_id)
 }
 
+// Everyone is where they were, and all that has changed is whether this captain is away.
+pub spec fn is_marked(
+  before: [Place],
+  after: [Place],
+  captain_id: Str,
+  away_since: Moment?,
+) -> Bool {
+  after.size == before.size and every i, was in before {
+    after[i] == if was.captain.id == captain_id { Place { ..was, away_since } } else { was }
+  }
+}
+
 // The captain is last, with the same listing, and everyone else is as they were.
 spec fn is_sent_to_back(before: [Place], after: [Place], captain: Captain, now: Moment) -> Bool {
   after.last() is some(last)
     and last.captain == captain
     and last.since == now
+    and not last.is_away()
     and after == without(before, captain.id) + [last]
 }

@@ -3,15 +3,17 @@
 part of dock
 
 // This is empty if the captain can be offered some of the party now.
-fn Dock.reasons_to_skip(self, captain: Captain, party: Party) -> List<Reason> {
-  claim result.is_empty() == @can_take(captain, party)
+fn Dock.reasons_to_skip(self, place: Place, party: Party) -> List<Reason> {
+  claim result.is_empty() == @can_take(place, party)
   claim every reason: Reason {
-    result.has(reason) == @is_true_of(captain, party, party.waiting(), reason, @last_offer + 1)
+    result.has(reason) == @is_true_of(place, party, party.waiting(), reason, @last_offer + 1)
   }
 
+  captain = place.captain
   var reasons = mismatches(captain.listing, party.needs, party.waiting())
   if party.declined_by.has(captain.id) { reasons.push(:declined) }
   if @party_offered_to(captain.id) is some(other) { reasons.push(:answering(other.number)) }
+  if place.is_away() { reasons.push(:stepped_away) }
   reasons
 }
 
@@ -20,19 +22,18 @@ fn Dock.reasons_to_skip(self, captain: Captain, party: Party) -> List<Reason> {
 pub fn Dock.search_for(self, party: Party) -> (Int, List<Skip>) {
   claim @are_true_now(result.1, result.0, party)
   claim if result.0 < @line.size {
-    @can_take(@line[result.0].captain, party)
-      and not party.is_offered_to(@line[result.0].captain.id)
+    @can_take(@line[result.0], party) and not party.is_offered_to(@line[result.0].captain.id)
   }
 
   claim every i in 0..result.0 {
-    party.is_offered_to(@line[i].captain.id) or not @can_take(@line[i].captain, party)
+    party.is_offered_to(@line[i].captain.id) or not @can_take(@line[i], party)
   }
 
   var skipped = List<Skip>()
   for position, place in @line {
     captain = place.captain
     if party.is_offered_to(captain.id) { continue }  // Holding another boatload isn't a skip.
-    reasons = @reasons_to_skip(captain, party)
+    reasons = @reasons_to_skip(place, party)
     if reasons.is_empty() { return (position, skipped) }
     skipped.push(Skip {
       captain_id: captain.id,
@@ -50,7 +51,7 @@ pub fn Dock.next_offer(self, party: Party, now: Moment) -> Offer? {
   claim match result {
     some(offer) => offer.made == now and @is_due(party, offer)
     none => every place in @line {
-      party.is_offered_to(place.captain.id) or not @can_take(place.captain, party)
+      party.is_offered_to(place.captain.id) or not @can_take(place, party)
     }
   }
 
@@ -155,13 +156,15 @@ fn Dock.offer_boatload(edit self, index: Int, now: Moment) -> Bool {
 
 // ## What the claims mean
 
-spec fn is_suitable(captain: Captain, party: Party, waiting: Int) -> Bool {
-  fits(captain.listing, party.needs, waiting) and not party.declined_by.has(captain.id)
+spec fn is_suitable(place: Place, party: Party, waiting: Int) -> Bool {
+  fits(place.captain.listing, party.needs, waiting)
+    and not party.declined_by.has(place.captain.id)
+    and place.away_since is none
 }
 
-spec fn Dock.can_take(self, captain: Captain, party: Party) -> Bool {
-  is_suitable(captain, party, party.waiting())
-    and every other in @parties { not other.is_offered_to(captain.id) }
+spec fn Dock.can_take(self, place: Place, party: Party) -> Bool {
+  is_suitable(place, party, party.waiting())
+    and every other in @parties { not other.is_offered_to(place.captain.id) }
 }
 
 // Offers' ids count up, so when one was made, only those with lower ids were being answered.
@@ -175,13 +178,15 @@ spec fn Party.waiting_before(self, offer_id: Int) -> Int {
 
 spec fn Dock.is_true_of(
   self,
-  captain: Captain,
+  place: Place,
   party: Party,
   waiting: Int,
   reason: Reason,
   offer_id: Int,
 ) -> Bool {
+  captain = place.captain
   match reason {
+    :stepped_away => place.away_since is not none
     :declined => party.declined_by.has(captain.id)
     :answering(number) => any other in @parties {
       other.number == number and other.was_offered_to(captain.id, offer_id)
@@ -195,17 +200,18 @@ spec fn Dock.is_true_of(
 spec fn Dock.explains(
   self,
   skip: Skip,
-  captain: Captain,
+  place: Place,
   party: Party,
   waiting: Int,
   offer_id: Int,
 ) -> Bool {
+  captain = place.captain
   skip.captain_id == captain.id
     and skip.captain_name == captain.listing.captain_name
     and skip.boat_name == captain.listing.boat_name
     and not skip.reasons.is_empty()
     and every reason: Reason {
-      skip.reasons.has(reason) == @is_true_of(captain, party, waiting, reason, offer_id)
+      skip.reasons.has(reason) == @is_true_of(place, party, waiting, reason, offer_id)
     }
 }
 
@@ -215,7 +221,7 @@ pub spec fn Dock.are_true_now(self, skipped: [Skip], position: Int, party: Party
   if position < 0 or position > @line.size { return false }
   passed = @line[..position].filter(place => not party.is_offered_to(place.captain.id))
   skipped.size == passed.size and every i, skip in skipped {
-    @explains(skip, passed[i].captain, party, party.waiting(), @last_offer + 1)
+    @explains(skip, passed[i], party, party.waiting(), @last_offer + 1)
   }
 }
 
@@ -223,14 +229,14 @@ pub spec fn Dock.are_true_now(self, skipped: [Skip], position: Int, party: Party
 spec fn Dock.is_due(self, party: Party, offer: Offer) -> Bool {
   offer.id == @last_offer + 1 and any position, place in @line {
     place.captain.id == offer.captain_id
-      and @can_take(place.captain, party)
+      and @can_take(place, party)
       and boatload(place.captain.listing.seats, party.needs, party.waiting()) == offer.people
       and @are_true_now(offer.skipped, position, party)
   }
 }
 
 spec fn Dock.is_settled(self, party: Party) -> Bool {
-  every place in @line { not @can_take(place.captain, party) }
+  every place in @line { not @can_take(place, party) }
 }
 
 // Those ahead of `position` who held none of the party when that offer was made.
@@ -247,16 +253,14 @@ spec fn Dock.is_fair(self, party: Party, offer: Offer) -> Bool {
     captain = place.captain
     passed = @passed(position, party, offer.id)
     captain.id == offer.captain_id
-      and is_suitable(captain, party, waiting)
+      and is_suitable(place, party, waiting)
       and boatload(captain.listing.seats, party.needs, waiting) == offer.people
       and offer.skipped.size == passed.size
-      and every i, skip in offer.skipped {
-        @explains(skip, passed[i].captain, party, waiting, offer.id)
-      }
+      and every i, skip in offer.skipped { @explains(skip, passed[i], party, waiting, offer.id) }
       and every other in @parties {
         other.number >= party.number
           or ((every held in other.offers { held.id < offer.id })
-            and not is_suitable(captain, other, other.waiting()))
+            and not is_suitable(place, other, other.waiting()))
       }
   }
 }
@@ -305,9 +309,7 @@ pub spec fn Dock.has_new_offer_since(self, before: Dock) -> Bool {
 spec fn is_served_fairly(before: Dock, after: Dock, index: Int) -> Bool {
   opaque
   (was, party) = (before.parties[index], after.parties[index])
-  (every place in after.line {
-    may_pass_over(before, after, index, place.captain, party.waiting())
-  })
+  (every place in after.line { may_pass_over(before, after, index, place, party.waiting()) })
     and every offer in party.offers {
       was.offers.has(offer) or passes_over_fairly(before, after, index, offer)
     }
@@ -316,22 +318,15 @@ spec fn is_served_fairly(before: Dock, after: Dock, index: Int) -> Bool {
 spec fn passes_over_fairly(before: Dock, after: Dock, index: Int, offer: Offer) -> Bool {
   waiting = after.parties[index].waiting_before(offer.id)
   every position, place in after.line {
-    place.captain.id != offer.captain_id or every i in 0..position {
-      may_pass_over(before, after, index, after.line[i].captain, waiting)
-    }
+    place.captain.id != offer.captain_id
+      or every i in 0..position { may_pass_over(before, after, index, after.line[i], waiting) }
   }
 }
 
 // A suitable captain is only passed over if they already held an offer, or have just been offered
 // some of this party or of one that came earlier.
-spec fn may_pass_over(
-  before: Dock,
-  after: Dock,
-  index: Int,
-  captain: Captain,
-  waiting: Int,
-) -> Bool {
-  not is_suitable(captain, before.parties[index], waiting)
-    or any other in before.parties { other.is_offered_to(captain.id) }
-    or any earlier in 0..=index { after.parties[earlier].is_offered_to(captain.id) }
+spec fn may_pass_over(before: Dock, after: Dock, index: Int, place: Place, waiting: Int) -> Bool {
+  not is_suitable(place, before.parties[index], waiting)
+    or any other in before.parties { other.is_offered_to(place.captain.id) }
+    or any earlier in 0..=index { after.parties[earlier].is_offered_to(place.captain.id) }
 }

@@ -3,7 +3,14 @@
 import ./dock { Dock, Party, Place, Voyage }
 import ./fit { fits }
 
-// Everyone else's place, and trip, is as it was.
+// A place is the same one whether or not its captain is away.
+pub fn has_place(dock: Dock, place: Place) -> Bool {
+  dock.line.any(
+    it => it.turn == place.turn and it.captain == place.captain and it.since == place.since
+  )
+}
+
+// Everyone else's place, and trip, is as it was, and so is whether they're away.
 pub fn moves_only(before: Dock, after: Dock, captain_id: Str) -> Bool {
   before.line.all(place => place.captain.id == captain_id or after.line.has(place))
     and after.line.all(place => place.captain.id == captain_id or before.line.has(place))
@@ -40,7 +47,7 @@ fn continues(was: Party, party: Party) -> Bool {
 // A captain only loses their place by answering an offer or by going ashore.
 pub fn keeps_places(before: Dock, after: Dock) -> Bool {
   before.line.all(place => {
-    after.line.has(place)
+    has_place(after, place)
       or has_answered(before, after, place)
       or is_ashore(after, place.captain.id)
   })
@@ -66,7 +73,7 @@ fn is_ashore(dock: Dock, captain_id: Str) -> Bool {
 pub fn sends_decliners_back(before: Dock, after: Dock) -> Bool {
   after.parties.all(party => party.declined_by.all(id => {
     before.parties.any(was => was.number == party.number and was.declined_by.has(id))
-      or (after.line.last() is some(last) and last.captain.id == id and not before.line.has(last))
+      or (after.line.last() is some(last) and last.captain.id == id and not has_place(before, last))
   }))
 }
 
@@ -76,7 +83,10 @@ pub fn keeps_offers(before: Dock, after: Dock) -> Bool {
   before.parties.all(was => was.offers.all(offer => {
     after.parties.all(
       it => it.number != was.number or not it.needs.is_same_as(was.needs) or it.offers.has(offer)
-    ) or after.line.all(place => place.captain.id != offer.captain_id or not before.line.has(place))
+    )
+      or after.line.all(
+        place => place.captain.id != offer.captain_id or not has_place(before, place)
+      )
   }))
 }
 
@@ -85,7 +95,7 @@ pub fn keeps_offers(before: Dock, after: Dock) -> Bool {
 // last 15 minutes.
 pub fn has_no_queue_jumper(before: Dock, after: Dock, now: Moment, may_restore: Bool) -> Bool {
   after.line.all(place => {
-    before.line.has(place)
+    has_place(before, place)
       or before.line.all(other => other.turn < place.turn)
       or (may_restore and before.voyages.any(it => it.place == place and now - it.left <= 15m))
   })
@@ -101,6 +111,7 @@ pub fn leaves_nobody_waiting(dock: Dock) -> Bool {
 
 fn could_take(dock: Dock, place: Place, party: Party, waiting: Int) -> Bool {
   fits(place.captain.listing, party.needs, waiting)
+    and place.away_since is none
     and not party.declined_by.has(place.captain.id)
     and dock.parties.all(other => other.offers.all(offer => offer.captain_id != place.captain.id))
 }

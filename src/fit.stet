@@ -73,6 +73,7 @@ pub type Reason =
   | no_shared_language
   | answering(party: Int)
   | declined
+  | stepped_away
 
 pub Reason is Json
 
@@ -136,6 +137,6 @@ pub spec fn is_mismatch(listing: Listing, needs: Needs, waiting: Int, reason: Re
     :trip_not_offered => not listing.trips.has(needs.trip)
     :no_shared_language => not needs.languages.is_empty()
       and every language in needs.languages { not listing.languages.has(language) }
-    :answering(_) | :declined => false
+    :answering(_) | :declined | :stepped_away => false
   }
 }

@@ -132,5 +132,7 @@ spec fn holds_offer(seen: Standing, offer: Offer) -> Bool {
 }
 
 spec fn has_new_last_place(before: Dock, after: Dock, captain_id: Str) -> Bool {
-  after.line.last() is some(last) and last.captain.id == captain_id and not before.line.has(last)
+  after.line.last() is some(last)
+    and last.captain.id == captain_id
+    and not dock_rules.has_place(before, last)
 }

@@ -251,6 +251,7 @@ fn Habit.move(self, captain: TestClient, steward: TestClient) {
     (:declining, _) => captain.send(Server.line.decline(seen))
     (_, :offered(_)) => captain.send(Server.line.accept(seen))
     (_, :sailing(_)) => captain.send(Server.line.come_back(seen))
+    (_, :away(_, _)) => panic("no habit steps away")
   }
 }
 

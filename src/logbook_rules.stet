@@ -88,7 +88,7 @@ pub spec fn is_name_of(named: Named, captain: Captain) -> Bool {
 // who enters the line, such as a captain who comes back, is behind all who were in it.
 pub spec fn logs_each_earlier_place(before: State, after: State) -> Bool {
   every place in after.dock.line {
-    before.dock.line.has(place)
+    dock_rules.has_place(before.dock, place)
       or (every other in before.dock.line { other.turn < place.turn })
       or any key: Key {
         added(before, after, key)?.event is some(:called_off(captain, _))
@@ -100,7 +100,7 @@ pub spec fn logs_each_earlier_place(before: State, after: State) -> Bool {
 // Whoever loses their place can look up whether they accepted, declined or were sent ashore.
 pub spec fn logs_each_lost_place(before: State, after: State) -> Bool {
   every place in before.dock.line {
-    after.dock.line.has(place) or any key: Key {
+    dock_rules.has_place(after.dock, place) or any key: Key {
       added(before, after, key) is some(entry)
         and reports_loss(entry, before.dock, after.dock, place.captain.id)
     }

@@ -99,6 +99,8 @@ test "no two boats are listed under one name" {
 test "only a steward can move another captain" {
   rule = "only a steward can move another captain"
   expect broken_by(each("bakri", "samira"), db => db.dock.leave("bakri")) is none
+  expect broken_by(each("bakri", "samira"), db => db.dock.step_away("bakri", noon)) is none
+  expect broken_by("nour", db => db.dock.step_away("bakri", noon)) == rule
   expect broken_by("idris", db => db.dock.leave(each("omar", "bakri"))) == rule
   expect broken_by("bakri", db => db.dock.decline("nour", noon)) == rule
   expect broken_by("bakri", db => db.dock.join(captain("idris"), noon)) == rule
@@ -206,6 +208,7 @@ test "every change at the dock is logged" {
   rule = "every change at the dock is logged"
   expect broken_by("samira", is_logged: false, db => db.dock.leave("bakri")) == rule
   expect broken_by("samira", is_logged: false, db => db.dock.remove_party(2)) == rule
+  expect broken_by("bakri", is_logged: false, db => db.dock.step_away("bakri", noon)) == rule
 }
 
 test "a listing doesn't change while its boat is in the line or out" {

@@ -113,6 +113,7 @@
   "text: A service that this site needs isn't available. Please try again.": "إحدى الخدمات التي يحتاجها الموقع غير متاحة. حاول مرة أخرى.",
   "text: A trip can only be called off in its first 15 minutes.": "لا يمكن إلغاء الرحلة إلا في أول 15 دقيقة منها.",
   "text: Accept": "أقبل",
+  "text: Accept or decline the offer before stepping away.": "يجب قبول العرض أو رفضه قبل الغياب.",
   "text: Accepts": "يقبل",
   "text: Actions": "إجراءات",
   "text: Add a captain": "إضافة ريّس",
@@ -288,8 +289,11 @@
   "text: That account no longer exists.": "لم يعد هذا الحساب موجودًا.",
   "text: That boat is already in the line.": "هذا المركب في الدور بالفعل.",
   "text: That boat is still out on a trip.": "هذا المركب ما زال في رحلة.",
+  "text: That boat isn't in the line.": "هذا المركب ليس في الدور.",
   "text: That boat isn't listed.": "هذا المركب غير مسجّل.",
   "text: That boat isn't out on a trip.": "هذا المركب ليس في رحلة.",
+  "text: That captain has already stepped away.": "هذا الريّس غائب مؤقتًا بالفعل.",
+  "text: That captain hasn't stepped away.": "هذا الريّس ليس غائبًا.",
   "text: That changed just as you pressed it, so nothing was done. Please check it and press again.": "تغيّر هذا لحظة ضغطك، فلم يُنفّذ شيء. راجعه واضغط مرة أخرى.",
   "text: That code is wrong or has expired.": "الرمز خاطئ أو انتهت صلاحيته.",
   "text: That could be two numbers. Write {whole} or {decimal}.": "قد يعني هذا عددين. اكتب {whole} أو {decimal}.",
@@ -419,5 +423,6 @@
   "text: declined this party": "رفض هذه المجموعة",
   "text: doesn't offer this trip": "لا يقدّم هذه الرحلة",
   "text: no language in common": "لا توجد لغة مشتركة",
+  "text: stepped away": "غائب مؤقتًا",
   "text: {reason} An earlier try may have been saved, so please check.": "{reason} ربما حُفظت محاولة سابقة، فتحقّق من ذلك."
 }

@@ -63,7 +63,7 @@ view FleetScreen() at "/fleet" in Shell {
       match field {
         "whereabouts" => <span
           class="status"
-          class.success={row.captain.whereabouts is :in_line(_) | :offered(_)}
+          class.success={row.captain.whereabouts is :in_line(_) | :away(_, _) | :offered(_)}
         >
           {row.whereabouts}
         </span>

@@ -73,13 +73,14 @@ fn reason(which: Reason) -> Text {
     :no_shared_language => translate("no language in common")
     :answering(number) => say(:answering(number))
     :declined => translate("declined this party")
+    :stepped_away => translate("stepped away")
   }
 }
 
 pub fn whereabouts(which: Whereabouts) -> Text {
   match which {
     :ashore => translate("Ashore")
-    :in_line(_) | :offered(_) => translate("In the line")
+    :in_line(_) | :away(_, _) | :offered(_) => translate("In the line")
     :sailing(_) => translate("On the water")
   }
 }
