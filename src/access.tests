@@ -100,6 +100,9 @@ fn set_up_users(name: Str) -> Customer {
   user.send(Server.line.accept(standing(user)))
   user.send(Server.line.come_back(standing(user)))
   user.send(Server.line.leave(standing(user)))
+  (idler, _) = lined_up(listing_for("idle-{name}", trips: [:sehel]))  // He's offered nobody.
+  idler.send(Server.line.step_away(standing(idler)))
+  idler.send(Server.line.return_to_place(standing(idler)))
   number = clerk.send(Server.parties.add(party_of(50)))
   _ = clerk.send(Server.parties.update(number, Edit.of(party_of(50), party_of(60, [:french]))))
   var details = party_of(60, [:french])
@@ -113,7 +116,7 @@ fn set_up_users(name: Str) -> Customer {
   clerk.send(Server.parties.remove(clerk.send(Server.parties.add(group_of(120, smallest: 50)))))
 
   Customer {
-    people: [user],
+    people: [user, idler],
     staff: [copy admin, copy clerk],  // They may see every user's data.
     staff_only: [
       "/_calls/people/*", "/_calls/parties/*", "/_calls/line/call_off", "/_calls/fleet/add",

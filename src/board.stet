@@ -16,6 +16,7 @@ pub data ShownPlace {
   standing: Standing,
   listing: Listing,
   since: Moment,
+  away_since: Moment?,
   offered_party: Int?,
   boatload: Int?,
 }
@@ -95,6 +96,7 @@ fn shown_line(dock: Dock) -> List<ShownPlace> {
       standing: dock.standing_of(place.captain.id),
       listing: place.captain.listing,
       since: place.since,
+      away_since: place.away_since,
       offered_party: party?.number,
       boatload: if party?.needs.group is none {
         none
@@ -205,6 +207,7 @@ spec fn shows_line(shown: [ShownPlace], dock: Dock) -> Bool {
     shown[i].position == i + 1
       and shown[i].standing.captain_id == place.captain.id
       and shown[i].listing == place.captain.listing
+      and shown[i].away_since == place.away_since
   }
 }
 

@@ -31,6 +31,8 @@ pub type Event =
   | called_off(captain: Named, party: Int)
   | listed(captain: Named, listing: Listing)
   | unlisted(captain: Named)
+  | stepped_away(captain: Named)
+  | returned_to_place(captain: Named)
 
 pub Event is Json
 
@@ -53,6 +55,7 @@ pub fn Event.captain(self) -> Named? {
     :offered(captain, _, _, _) | :accepted(captain, _, _) => captain
     :declined(captain, _) | :called_off(captain, _) => captain
     :listed(captain, _) | :unlisted(captain) => captain
+    :stepped_away(captain) | :returned_to_place(captain) => captain
     :arrived(_, _) | :needs_changed(_, _) | :asked_again(_) | :party_left(_) => none
   }
 }

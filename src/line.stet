@@ -3,7 +3,7 @@ import calls { Seen }
 import server/backend { Tx, User }
 import ./access
 import ./captains { Captain }
-import ./dock { Dock, Offer, Standing }
+import ./dock { Dock, Offer, Standing, is_marked }
 import ./dock_rules
 import ./events { Named, portion_of }
 import ./logbook { record }
@@ -36,6 +36,28 @@ export mutation leave(user: User, edit db: State, edit tx: Tx, seen: Seen<Standi
 
   captain = captain_as_seen(db, user, seen)
   send_ashore(edit db, edit tx, captain)
+}
+
+export mutation step_away(user: User, edit db: State, edit tx: Tx, seen: Seen<Standing>) {
+  claim if succeeds {
+    moves_as_seen(old db.dock, db.dock, seen.value)
+      and is_marked(old db.dock.line, db.dock.line, seen.value.captain_id, tx.now)
+  }
+
+  captain = captain_as_seen(db, user, seen)
+  db.dock.step_away(captain.id, tx.now)
+  record(edit db, edit tx, :stepped_away(Named(captain)))
+}
+
+export mutation return_to_place(user: User, edit db: State, edit tx: Tx, seen: Seen<Standing>) {
+  claim if succeeds {
+    moves_as_seen(old db.dock, db.dock, seen.value)
+      and is_marked(old db.dock.line, db.dock.line, seen.value.captain_id, none)
+  }
+
+  captain = captain_as_seen(db, user, seen)
+  db.dock.return_to_place(captain.id)
+  record(edit db, edit tx, :returned_to_place(Named(captain)))
 }
 
 export mutation accept(user: User, edit db: State, edit tx: Tx, seen: Seen<Standing>) {

@@ -232,7 +232,7 @@ fn for_a_thousand_rounds<E>(round: fn() fails E) {
 }
 
 // Between them, these have every move that a captain can repeat.
-type Habit = dithering | relisting | declining | sailing
+type Habit = dithering | relisting | declining | sailing | wandering
 
 // Makes the captain's next move. A steward enters a party when one is needed.
 fn Habit.move(self, captain: TestClient, steward: TestClient) {
@@ -243,6 +243,8 @@ fn Habit.move(self, captain: TestClient, steward: TestClient) {
       _ = captain.send(Server.fleet.update(mine.id, Edit.of(mine.listing, mine.listing)))
     (_, :ashore) => captain.send(Server.line.join(mine.id))
     (:dithering, _) => captain.send(Server.line.leave(seen))
+    (_, :away(_, _)) => captain.send(Server.line.return_to_place(seen))
+    (:wandering, _) => captain.send(Server.line.step_away(seen))
     (_, :in_line(_)) => {
       for party in waiting(steward) { steward.send(Server.parties.remove(party.number)) }
       _ = steward.send(Server.parties.add(party_of(2)))
@@ -251,7 +253,6 @@ fn Habit.move(self, captain: TestClient, steward: TestClient) {
     (:declining, _) => captain.send(Server.line.decline(seen))
     (_, :offered(_)) => captain.send(Server.line.accept(seen))
     (_, :sailing(_)) => captain.send(Server.line.come_back(seen))
-    (_, :away(_, _)) => panic("no habit steps away")
   }
 }
 
@@ -260,7 +261,7 @@ test "a captain can make 500 moves a day, of whatever kind, and no more" with sc
   set_time_limit(5m)
   play(() => {
     ((omar, omar_id), samira) = (listed(listing_for("Omar")), steward())
-    habit = Habit.all[each(0..4)]
+    habit = Habit.all[each(0..5)]
     for _ in 1..500 { habit.move(omar, samira) }  // Listing the boat was the first.
     expect habit.move(omar, samira) fails e
       and e.message == "That's too many moves for one day. Ask a steward to act for you."

@@ -2,7 +2,7 @@
 // every change, and never run.
 import time
 import ./captains { Captain }
-import ./dock { Dock, Offer, Party }
+import ./dock { Dock, Offer, Party, Place }
 import ./dock_rules
 import ./events { Entry, Event, Named }
 import ./state { State }
@@ -128,6 +128,29 @@ spec fn reports_loss(entry: Entry, before: Dock, after: Dock, captain_id: Str) -
             and gives_boatload(entry, party, offer)
         }
       }
+    else => false
+  }
+}
+
+// A captain in the line only becomes away, or stops being away, by a move that the logbook has. So
+// nobody joins as away, and an absence never runs out or starts again by itself.
+pub spec fn logs_each_absence(before: State, after: State) -> Bool {
+  every place in after.dock.line {
+    before.dock.line.has(place) or was_never_away(place, before.dock) or any key: Key {
+      added(before, after, key) is some(entry) and reports_absence(entry, place)
+    }
+  }
+}
+
+spec fn was_never_away(place: Place, before: Dock) -> Bool {
+  place.away_since is none
+    and every was in before.line { was.captain.id != place.captain.id or was.away_since is none }
+}
+
+spec fn reports_absence(entry: Entry, place: Place) -> Bool {
+  match entry.event {
+    :stepped_away(captain) => captain.id == place.captain.id and place.away_since == entry.at
+    :returned_to_place(captain) => captain.id == place.captain.id and place.away_since is none
     else => false
   }
 }

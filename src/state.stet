@@ -225,6 +225,7 @@ pub State is saved_state.Stored {
       proved require logbook_rules.logs_no_false_offer(before, after)
       proved require logbook_rules.logs_each_lost_place(before, after)
       proved require logbook_rules.logs_each_earlier_place(before, after)
+      proved require logbook_rules.logs_each_absence(before, after)
       proved require logbook_rules.logs_each_listing(before, after)
       proved require logbook_rules.names_each_boat(before, after)
       proved require logbook_rules.signs_each_entry(

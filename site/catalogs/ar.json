@@ -55,6 +55,8 @@
   "site/src/entry_list.Say.offered_boatload: {name} was offered {boatload}": "عُرضت على {name} حمولة: {boatload}",
   "site/src/entry_list.Say.party_left: Party {party} left without a boat": "غادرت المجموعة {party} دون مركب",
   "site/src/entry_list.Say.rest_left: {boatload} left without a boat": "غادر دون مركب: {boatload}",
+  "site/src/entry_list.Say.returned_to_place: {name} returned to their place": "عاد {name} إلى مكانه",
+  "site/src/entry_list.Say.stepped_away: {name} stepped away, and kept their place": "غاب {name} مؤقتًا واحتفظ بمكانه",
   "site/src/entry_list.Say.unlisted: {name} was removed from the fleet": "حُذف مركب {name} من المراكب",
   "site/src/entry_list.Say.went_ashore: {name} went ashore": "خرج {name} إلى البر",
   "site/src/fleet_screen.Say.line_up: Put {name} in the line": "إدخال {name} في الدور",

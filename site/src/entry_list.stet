@@ -13,6 +13,8 @@ table Say                                         | text: Literal? {
   joined(name: Text)                              | `{name} joined the line`
   went_ashore(name: Text)                         | `{name} went ashore`
   came_back(name: Text)                           | `{name} came back, and rejoined at the end`
+  stepped_away(name: Text) | `{name} stepped away, and kept their place`
+  returned_to_place(name: Text) | `{name} returned to their place`
   arrived(party: Int)                             | `Party {party} arrived`
   needs_changed(party: Int)                       | `The needs of party {party} were corrected`
   asked_again(party: Int)                         | `Those who declined party {party} can be asked again`
@@ -73,6 +75,8 @@ fn sentence(event: Event) -> Text {
     :joined(captain) => say(:joined(named(captain)))
     :went_ashore(captain) => say(:went_ashore(named(captain)))
     :came_back(captain) => say(:came_back(named(captain)))
+    :stepped_away(captain) => say(:stepped_away(named(captain)))
+    :returned_to_place(captain) => say(:returned_to_place(named(captain)))
     :arrived(party, _) => say(:arrived(party))
     :needs_changed(party, _) => say(:needs_changed(party))
     :asked_again(party) => say(:asked_again(party))
@@ -115,6 +119,8 @@ fn icon(event: Event) -> icons.Drawing {
   match event {
     :joined(_) | :came_back(_) => icons.anchor
     :went_ashore(_) | :party_left(_) | :unlisted(_) => icons.footprints
+    :stepped_away(_) => icons.pause
+    :returned_to_place(_) => icons.play
     :arrived(_, _) => icons.users
     :needs_changed(_, _) | :listed(_, _) => icons.pencil
     :asked_again(_) | :called_off(_, _) => icons.undo_2
