@@ -98,6 +98,10 @@ fieldset[name=code] { display: contents }
 .my-turn :is(button, .button) { min-height: 3rem; padding-inline: 1.4rem; font-size: 1rem }
 
 .places > .asked .position { background: var(--sun); color: var(--background) }
+.places > .away .position { border: 2px dashed var(--muted-foreground); background: none; color: var(--foreground) }
+.away-mark { display: flex; align-items: center; gap: 0.35rem; width: fit-content; padding: 0.1rem 0.6rem; border-radius: 1rem; background: var(--foreground); color: var(--background); font-size: 0.85rem; font-weight: 600 }
+.away-mark time { white-space: nowrap }
+.away-mark svg { flex: none; width: 1em; height: 1em }
 
 .party { display: grid; border-radius: var(--radius); gap: 0.6rem; padding: 1rem }
 .party > * { margin: 0 }
@@ -148,6 +152,7 @@ fieldset[name=code] { display: contents }
 .my-turn .details { flex-basis: 18rem; gap: 0.4rem }
 .my-turn .details h2 { margin: 0 }
 .my-turn:has(.my-offer) { border-color: var(--sun); background: var(--sunlight) }
+.my-turn:has(.my-absence) { border: 2px dashed var(--muted-foreground); background: var(--muted) }
 .offer-alert { position: sticky; inset-block-end: 5rem; border: 1px solid var(--sun); box-shadow: 0 4px 16px #0003; font-weight: 600 }
 @media (width < 40rem) {
   .my-turn { padding: 1rem }

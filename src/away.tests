@@ -1,6 +1,6 @@
 // Captains who step away and return, as they, the steward and a visitor see it.
 import calls { Seen }
-import test_tabs { css, open_tab }
+import test_tabs { becomes_true, css, open_tab }
 import server/scenarios { TestClient, anonymous, kill, start, wait }
 import ./board { QuietBuzzer }
 import ./fleet { listing_for, steward }
@@ -49,6 +49,137 @@ fn shown(selector: Str) -> List<Text> {
   texts = screen.texts(css(selector))
   screen.close()
   texts
+}
+
+test "parties pass a captain by until he returns, and the offers behind him stand"
+    with scenarios, test_tabs {
+  set_time_limit(2m)
+  play(() => {
+    quay = Quay()
+    wait(1h)  // so that the time in the line differs from the time away
+    (phone, desk) = (quay.ali.open_tab("/"), quay.samira.open_tab("/"))
+    screen = open_tab("/", browser: "dock")
+    phone.click("Step away")
+    expect phone.texts(css("#my-turn :is(h2, p, button)")) == [
+      "Parties are passing you by",
+      "Stepped away now",
+      "You're still number 1 in line, but nobody is offered to you until you return.",
+      "Was I skipped today?",
+      "I'm here",
+      "Leave the line",
+    ]
+    expect becomes_true(
+      5s,
+      () => screen.texts(css("#line .away :is(.position, strong)")) == ["1", "Ali"],
+    )
+    expect screen.texts(css(".river .away bdi")) == ["Ali"]
+      and screen.count(css("main button")) == 0
+
+    desk.click("New party")
+    desk.type("How many people", "2")
+    desk.click("Sunset sail")
+    expect desk.texts(css(".forecast"))
+      == ["Bakri (Bakri's Star) is the first who fits, after 1 captain who is skipped."]
+    desk.click("Find a boat")
+    quay.arrive(6)
+    expect holders() == ["Bakri", "Hassan"]
+    skips: List<Text> = [
+      "Ali (Ali's Star): stepped away",
+      "Ali (Ali's Star): only 4 seats, stepped away",
+      "Bakri (Bakri's Star): busy answering party 1",
+    ]
+    expect becomes_true(5s, () => screen.texts(css(".skips li")) == skips)
+
+    test_tabs.wait(20m + 5s)
+    expect screen.texts(css("#line .away-mark")) == ["Stepped away 20 minutes ago"]
+    phone.click("I'm here")
+    expect phone.is_visible("You're first in line") and holders() == ["Bakri", "Hassan"]
+    expect becomes_true(5s, () => screen.count(css(".away, .away-mark")) == 0)
+    quay.arrive(2)
+    expect holders() == ["Bakri", "Hassan", "Ali"]
+
+    phone.click("Logbook")
+    expect phone.texts(css("#shares tbody tr")) == [
+      "Ali (Ali's Star) 0 0 2 0",
+      "Bakri (Bakri's Star) 0 0 1 0",
+      "Hassan (Hassan's Star) 0 0 0 0",
+      "Nour (Nour's Star) 0 0 0 0",
+    ]
+    expect phone.texts(css(".skips li")) == skips[1..] + skips[..1]
+    expect phone.is_visible("Ali (Ali's Star) stepped away, and kept their place")
+    expect phone.is_visible("Ali (Ali's Star) returned to their place")
+    expect phone.texts(css(".entries small")) == List.filled(3, Text("Entered by Samira"))
+  })
+}
+
+test "a group passes by a captain whom the steward marked away, and he gets the rest on his return"
+    with scenarios, test_tabs {
+  play(() => {
+    quay = Quay()
+    (desk, phone) = (quay.samira.open_tab("/"), quay.bakri.open_tab("/"))
+    desk.click("Bakri (Bakri's Star) steps away")
+    desk.click("Logbook")
+    expect desk.texts(css(".entries .names"))[0]
+      == "Bakri (Bakri's Star) stepped away, and kept their place Entered by Samira"
+
+    forecast =
+      quay.samira.send(Server.parties.forecast(group_of(30).needs)) else panic("it's valid")
+    expect forecast.boatloads.map(it => "{it.captain.name} {it.people}")
+      == ["Ali 4", "Hassan 8", "Nour 10"]
+    _ = quay.samira.send(Server.parties.add(group_of(30)))
+    expect shown(".boatloads :is(strong, b)") == [
+      "Ali (Ali's Star)",
+      "4 people",
+      "Hassan (Hassan's Star)",
+      "8 people",
+      "Nour (Nour's Star)",
+      "10 people",
+    ]
+    expect shown(".headcounts dd") == ["0", "22", "8", "0"]
+    expect shown(".skips li") == ["Bakri (Bakri's Star): stepped away"]
+
+    quay.ali.send(Server.line.accept(standing(quay.ali)))
+    expect shown("#line .away :is(.position, strong)") == ["1", "Bakri"]
+    expect becomes_true(5s, () => phone.has_text(css("#my-turn"), "You're still number 1 in line"))
+    phone.click("I'm here")
+    expect phone.is_visible("Your turn! Will you take 8 people of group 1?")
+  })
+}
+
+test "a steward brings a captain back, and nobody is shown a way to step away from an offer"
+    with scenarios, test_tabs {
+  play(() => {
+    quay = Quay()
+    (desk, phone) = (quay.samira.open_tab("/"), quay.ali.open_tab("/"))
+    phone.click("Step away")
+    expect becomes_true(5s, () => desk.is_visible("Ali (Ali's Star) is here"))
+    desk.click("Ali (Ali's Star) is here")
+    quay.arrive(2)
+    expect becomes_true(5s, () => phone.texts(css("#my-turn button")) == ["Accept", "Decline"])
+    expect desk.texts(css("#line li:has(.row-actions) strong")) == ["Bakri", "Hassan", "Nour"]
+    desk.click("Logbook")
+    expect desk.texts(css(".entries .names"))[2]
+      == "Ali (Ali's Star) returned to their place Entered by Samira"
+  })
+}
+
+test "a captain steps away in Arabic, on a phone, and leaves the line" with scenarios, test_tabs {
+  play(() => {
+    quay = Quay()
+    phone = quay.ali.open_tab("/?lang=ar")
+    phone.resize(360, 700)
+    phone.click("أغيب مؤقتًا")
+    quay.arrive(6)
+    test_tabs.wait(20m + 5s)
+    expect phone.texts(css("#my-turn h2")) == ["المجموعات تتخطّاك الآن"]
+    expect phone.texts(css("#line .away-mark")) == ["غاب مؤقتًا قبل 20 دقيقة"]
+    expect phone.texts(css(".skips li")) == ["Ali (Ali's Star): 4 مقاعد فقط، غائب مؤقتًا"]
+
+    phone.click("English")
+    phone.click("Leave the line")
+    phone.click("Leave")
+    expect phone.is_visible("You aren't in the line") and who_is_away().is_empty()
+  })
 }
 
 test "a party waits while everyone is away, and stays with the first who returns"

@@ -268,7 +268,7 @@ test "a waiting captain sees every figure, but no guest's name and no steward's 
     expect phone.texts(css(".band small")) == ["Nefertari · 2 minutes ago"]
     expect phone.is_visible("no language in common, busy answering party 2")
     expect phone.texts(css("#voyages .names")) == ["Nour Eldin Nubian Moon 11 minutes ago"]
-    expect phone.texts(css("main button")) == ["Leave the line"]
+    expect phone.texts(css("main button")) == ["Step away", "Leave the line"]
     expect not phone.received_text().contains("Dubois")
 
     phone.click("Fleet")
@@ -401,7 +401,7 @@ table Tour       | has_group: Bool | path: Str  | clicks: [Str] {
   board          | false           | "/"        | []
   accept         | false           | "/"        | [".answers button:first-child"]
   decline        | false           | "/"        | [".answers button:last-child"]
-  take_out       | false           | "/"        | ["#line li:first-child button"]
+  take_out       | false           | "/"        | ["#line li:first-child > button"]
   is_back        | false           | "/"        | ["#voyages .row-actions > button:first-child"]
   call_off       | false           | "/"        | ["#voyages [aria-haspopup]", "#voyages [role=menuitem]:last-child"]
   fleet          | false           | "/fleet"   | []
@@ -412,6 +412,7 @@ table Tour       | has_group: Bool | path: Str  | clicks: [Str] {
   group_accept   | true            | "/"        | [".boatloads li:first-child .answers button:first-child"]
   group_call_off | true            | "/"        | ["#voyages [aria-haspopup]", "#voyages [role=menuitem]:last-child"]
   group_logbook  | true            | "/logbook" | []
+  step_away      | false           | "/"        | ["#line li:last-child .row-actions button"]
 }
 
 // Lists six Mahmouds, and has them make every kind of move. It ends with one in each state.
@@ -419,6 +420,8 @@ fn day_of_mahmouds(samira: scenarios.TestClient) {
   line_up(samira, three_mahmouds())
   (horus, _) = lined_up(sailor("Mahmoud", "Horus", 12))
   line_up(samira, [sailor("Mahmoud", "Karnak", 2)])
+  horus.send(Server.line.step_away(standing(horus)))
+  horus.send(Server.line.return_to_place(standing(horus)))
   horus.send(Server.line.leave(standing(horus)))
   gone = samira.send(Server.fleet.add(sailor("Mahmoud", "Philae", 2)))
   for captain in samira.send(Server.fleet.list()) {
@@ -463,7 +466,7 @@ test "wherever a captain is named, the next word is their boat, and it's said on
     with scenarios, test_tabs {
   set_time_limit(2m)
   play(() => {
-    (samira, tour) = (steward(), Tour.all[each(0..14)])
+    (samira, tour) = (steward(), Tour.all[each(0..15)])
     if tour.has_group { coach_for_mahmouds(samira) } else { day_of_mahmouds(samira) }
     desk = samira.open_tab("{tour.path}?lang={each("en", "ar")}")
     for target in tour.clicks { desk.click(css(target)) }
@@ -509,7 +512,7 @@ test "marks that were pasted with a name can't disturb the question around it"
     samira = steward()
     line_up(samira, [sailor("\u{2069}علي\u{2029}حسن", "\u{2067}\u{202d}3 نجوم!", 4)])
     desk = samira.open_tab("/")
-    desk.click(css("#line button"))
+    desk.click(css("#line li > button"))
     expect desk.is_visible("Take {apart("علي حسن")} {apart("(3 نجوم!)")} out of the line")
   })
 }

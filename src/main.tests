@@ -216,6 +216,7 @@ test "data from before captains could step away gives the same board and totals"
     desk = signed_in("mona").open_tab("/")
     expect desk.texts(css("#line :is(strong, .badge)"))
       == ["Ali", "Salah", "Offered 6 people of group 2", "Bakri", "Offered 12 people of group 2"]
+    expect desk.count(css(".away")) == 0
     expect desk.texts(css(".headcounts dd")) == ["10", "18", "12", "0"]
     expect desk.texts(css("#parties :is(.guests, .skips li)"))
       == ["Tanaka", "Ali (Lotus): only 4 seats"]

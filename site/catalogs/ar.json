@@ -62,11 +62,14 @@
   "site/src/fleet_screen.Say.line_up: Put {name} in the line": "إدخال {name} في الدور",
   "site/src/fleet_screen.Say.manage: Manage {boat}": "إدارة {boat}",
   "site/src/fleet_screen.Say.remove: Remove {boat} from the fleet?": "حذف {boat} من المراكب؟",
+  "site/src/line_list.Say.is_here: {name} is here": "{name} موجود",
   "site/src/line_list.Say.offered: Offered party {party}": "معروض عليه المجموعة {party}",
   "site/src/line_list.Say.offered_boatload: Offered {boatload}": "معروض عليه {boatload}",
+  "site/src/line_list.Say.steps_away: {name} steps away": "{name} يغيب مؤقتًا",
   "site/src/line_list.Say.take_out: Take {name} out of the line": "إخراج {name} من الدور",
   "site/src/logbook_screen.Say.only: What happened to {name}": "ما حدث مع {name}",
   "site/src/my_turn.Say.ahead: {count, plural, =0 {The next party that fits your boat is yours.} one {# boat is ahead of you.} other {# boats are ahead of you.}}": "{count, plural, zero {أول مجموعة تناسب مركبك ستكون لك.} one {أمامك مركب واحد.} two {أمامك مركبان.} few {أمامك # مراكب.} many {أمامك # مركبًا.} other {أمامك # مركب.}}",
+  "site/src/my_turn.Say.kept_place: You're still number {position} in line, but nobody is offered to you until you return.": "ما زال رقمك في الدور {position}، لكن لن تُعرض عليك أي مجموعة حتى تعود.",
   "site/src/my_turn.Say.offered: Your turn! Will you take party {party}?": "جاء دورك! هل تأخذ المجموعة {party}؟",
   "site/src/my_turn.Say.offered_boatload: Your turn! Will you take {boatload}?": "جاء دورك! هل تأخذ هذه الحمولة: {boatload}؟",
   "site/src/my_turn.Say.position: {position, plural, =1 {You're first in line} other {You're number # in line}}": "{position, plural, =1 {أنت الأول في الدور} other {رقمك في الدور #}}",
@@ -186,6 +189,7 @@
   "text: How many people": "عدد الأشخاص",
   "text: How turns work": "كيف يسير الدور",
   "text: I'm back: rejoin the line": "عدت، أدخلني الدور",
+  "text: I'm here": "أنا هنا",
   "text: If that address has an account, a link is on its way. We send at most one every ten minutes. If your invitation has expired, ask to be invited again.": "إن كان لهذا العنوان حساب، فالرابط في الطريق. لا نرسل أكثر من رابط كل عشر دقائق. وإن انتهت صلاحية دعوتك، فاطلب دعوة جديدة.",
   "text: If their needs change, they're matched again from the front of the line.": "إذا تغيّرت طلباتهم، يبدأ البحث من أول الدور مرة أخرى.",
   "text: In the line": "في الدور",
@@ -193,6 +197,7 @@
   "text: Invite someone": "دعوة شخص",
   "text: Invited": "مدعو",
   "text: Is back": "عاد",
+  "text: Is here": "موجود",
   "text: It needs enough seats, the right trip and a language in common.": "يلزم أن تكفي المقاعد، وأن يقدّم الرحلة المطلوبة، وأن توجد لغة مشتركة.",
   "text: It will keep trying.": "ستستمر المحاولة.",
   "text: Italian": "الإيطالية",
@@ -247,6 +252,7 @@
   "text: Part of this form may not have loaded. Continue anyway?": "ربما لم يُحمَّل جزء من النموذج. هل تتابع؟",
   "text: Parties": "المجموعات",
   "text: Parties are matched with what each captain has listed.": "تُوزَّع المجموعات حسب ما سجّله كل ريّس.",
+  "text: Parties are passing you by": "المجموعات تتخطّاك الآن",
   "text: Parties waiting": "المجموعات المنتظرة",
   "text: Passenger limit": "أقصى عدد للركاب",
   "text: Passengers": "الركاب",
@@ -283,6 +289,9 @@
   "text: Something wasn't saved, because you were being signed in or out. Please try again.": "لم يُحفظ شيء ما أثناء تسجيل الدخول أو الخروج. حاول مرة أخرى.",
   "text: Something went wrong.": "حدث خطأ ما.",
   "text: Spanish": "الإسبانية",
+  "text: Step away": "أغيب مؤقتًا",
+  "text: Stepped away": "غاب مؤقتًا",
+  "text: Steps away": "يغيب مؤقتًا",
   "text: Steward": "مشرف",
   "text: Sunset sail": "جولة الغروب",
   "text: Take out": "إخراج",

@@ -12,6 +12,8 @@ import ./words
 table Say                          | text: Literal? {
   offered(party: Int)              | `Offered party {party}`
   offered_boatload(boatload: Text) | `Offered {boatload}`
+  steps_away(name: Text) | `{name} steps away`
+  is_here(name: Text) | `{name} is here`
   take_out(name: Text)             | `Take {name} out of the line`
 }
 
@@ -40,7 +42,7 @@ pub view LineList(line: List<ShownPlace>, my_id: Str, is_steward: Bool) {
 view PlaceRow(place: ShownPlace, is_mine: Bool, is_steward: Bool) {
   live listing = place.listing
 
-  <li class.mine={is_mine} class.asked={place.offered_party is not none}>
+  <li class.mine={is_mine} class.asked={place.offered_party is not none} class.away={place.away_since is not none}>
     <span class="position">"{place.position}"</span>
     <div class="details">
       <p class="names">
@@ -57,7 +59,13 @@ view PlaceRow(place: ShownPlace, is_mine: Bool, is_steward: Bool) {
         }
         <RelativeTime at={place.since} is_past={true}/>
       </p>
+      if place.away_since is some(since) { <AwayMark since={since}/> }
       <ListingFacts listing={@listing}/>
+
+      // An offer has to be answered first.
+      if is_steward and place.offered_party is none {
+        <AwayButton place={place} key={place.away_since is none}/>
+      }
     </div>
     if is_steward { <TakeOutButton place={place}/> }
   </li>
@@ -69,6 +77,30 @@ pub view ListingFacts(listing: Listing) {
     <span><Icon name={icons.messages_square}/>{words.languages(listing.languages)}</span>
   </p>
   <p class="facts"><span><Icon name={icons.map_pin}/>{words.trips(listing.trips)}</span></p>
+}
+
+pub view AwayMark(since: Moment) {
+  <p class="away-mark">
+    <Icon name={icons.pause}/>
+    <span>{translate("Stepped away")} " " <RelativeTime at={since} is_past={true}/></span>
+  </p>
+}
+
+view AwayButton(place: ShownPlace) {
+  live decision = calls.deciding_on(place.standing)
+  live name = words.captain(place.listing.captain_name, place.listing.boat_name)
+
+  <div class="row-actions">
+    if place.away_since is none {
+      <button class="small" aria-label={say(:steps_away(@name))} on.click={await Server.line.step_away(@decision.seen)}>
+        {translate("Steps away")}
+      </button>
+    } else {
+      <button class="small" aria-label={say(:is_here(@name))} on.click={await Server.line.return_to_place(@decision.seen)}>
+        {translate("Is here")}
+      </button>
+    }
+  </div>
 }
 
 view TakeOutButton(place: ShownPlace) {

@@ -5,6 +5,7 @@ import widgets/dialog
 import ../../src/board { Board, ShownOffer, ShownParty, ShownPlace, ShownVoyage }
 import ../../src/line
 import ./answer_buttons { AnswerButtons }
+import ./line_list { AwayMark }
 import ./party_parts { GuestsLine, LoadLine }
 import ./words
 
@@ -14,6 +15,7 @@ table Say                          | text: Literal? {
   offered_boatload(boatload: Text) | `Your turn! Will you take {boatload}?`
   sailing_boatload(boatload: Text) | `You're out with {boatload}`
   position(position: Int)          | `{position, plural, =1 {You're first in line} other {You're number # in line}}`
+  kept_place(position: Int) | `You're still number {position} in line, but nobody is offered to you until you return.`
   ahead(count: Int)                | `{count, plural, =0 {The next party that fits your boat is yours.} one {# boat is ahead of you.} other {# boats are ahead of you.}}`
 }
 
@@ -31,7 +33,11 @@ pub view MyTurn(captain_id: Text?, board: Board) {
     } else if board.voyages.first_where(it => it.standing.captain_id == id) is some(voyage) {
       <Sailing voyage={voyage}/>
     } else if board.line.first_where(it => it.standing.captain_id == id) is some(place) {
-      <InLine place={place} key={place.turn}/>
+      if place.away_since is some(since) {
+        <Away place={place} since={since}/>
+      } else {
+        <InLine place={place} key={place.turn}/>
+      }
     } else {
       <Ashore captain_id={id}/>
     }
@@ -76,10 +82,40 @@ view InLine(place: ShownPlace) {
   <hgroup>
     <h2>{say(:position(place.position))}</h2>
     <p>{say(:ahead(place.position - 1))}</p>
-    <p>
-      <a href="/logbook?captain={place.standing.captain_id}">{translate("Was I skipped today?")}</a>
-    </p>
+    <SkipsLink place={place}/>
   </hgroup>
+  <div class="answers">
+    <button on.click={await Server.line.step_away(@decision.seen)}>{translate("Step away")}</button>
+    <LeaveButton place={place}/>
+  </div>
+}
+
+view Away(place: ShownPlace, since: Moment) {
+  live decision = calls.deciding_on(place.standing)
+
+  <div class="details my-absence">
+    <h2>{translate("Parties are passing you by")}</h2>
+    <AwayMark since={since}/>
+    <p>{say(:kept_place(place.position))}</p>
+    <SkipsLink place={place}/>
+  </div>
+  <div class="answers">
+    <button class="primary" on.click={await Server.line.return_to_place(@decision.seen)}>
+      {translate("I'm here")}
+    </button>
+    <LeaveButton place={place}/>
+  </div>
+}
+
+view SkipsLink(place: ShownPlace) {
+  <p>
+    <a href="/logbook?captain={place.standing.captain_id}">{translate("Was I skipped today?")}</a>
+  </p>
+}
+
+view LeaveButton(place: ShownPlace) {
+  live decision = calls.deciding_on(place.standing)
+
   <button
     on.click={
       question = translate("Leave the line?")

@@ -34,6 +34,7 @@ li bdi { max-width: 100%; padding-inline: 0.35rem; overflow: hidden; border-radi
 
 .sail { fill: #fffdf6; stroke: #00000026 }
 .asked .sail { fill: #fbb03b }
+.away svg { opacity: 0.45 }
 .spar { fill: none; stroke: var(--wood); stroke-width: 1.6; stroke-linecap: round }
 .hull { fill: #fffdf6 }
 .stripe { fill: none; stroke: #c8452d; stroke-width: 2.5 }

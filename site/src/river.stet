@@ -29,6 +29,7 @@ pub view River(line: List<ShownPlace>, my_id: Str) {
       for place in line[..min(line.size, most_boats)] {
         <li
           class.asked={place.offered_party is not none}
+          class.away={place.away_since is not none}
           class.mine={place.standing.captain_id == my_id}
         >
           <Felucca position={place.position}/>
