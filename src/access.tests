@@ -94,15 +94,20 @@ fn set_up_users(name: Str) -> Customer {
   ((clerk, _), (leaver, leaver_id)) =
     (invited("clerk-{name}", :steward), invited("left-{name}", :steward))
   newcomer = joined("new-{name}")
-  (user, _) = lined_up(listing_for(name))
+
+  // No party wants this trip, so there's no offer to answer before stepping away.
+  idle = listing_for(name, trips: [:sehel])
+  (user, user_id) = lined_up(idle)
+  user.send(Server.line.step_away(standing(user)))
+  user.send(Server.line.return_to_place(standing(user)))
+  user.send(Server.line.leave(standing(user)))
+  _ = user.send(Server.fleet.update(user_id, Edit.of(idle, listing_for(name))))
+  user.send(Server.line.join(user_id))
   for _ in 0..3 { _ = clerk.send(Server.parties.add(party_of(2))) }
   user.send(Server.line.decline(standing(user)))
   user.send(Server.line.accept(standing(user)))
   user.send(Server.line.come_back(standing(user)))
   user.send(Server.line.leave(standing(user)))
-  (idler, _) = lined_up(listing_for("idle-{name}", trips: [:sehel]))  // He's offered nobody.
-  idler.send(Server.line.step_away(standing(idler)))
-  idler.send(Server.line.return_to_place(standing(idler)))
   number = clerk.send(Server.parties.add(party_of(50)))
   _ = clerk.send(Server.parties.update(number, Edit.of(party_of(50), party_of(60, [:french]))))
   var details = party_of(60, [:french])
@@ -116,7 +121,7 @@ fn set_up_users(name: Str) -> Customer {
   clerk.send(Server.parties.remove(clerk.send(Server.parties.add(group_of(120, smallest: 50)))))
 
   Customer {
-    people: [user, idler],
+    people: [user],
     staff: [copy admin, copy clerk],  // They may see every user's data.
     staff_only: [
       "/_calls/people/*", "/_calls/parties/*", "/_calls/line/call_off", "/_calls/fleet/add",
