@@ -61,6 +61,8 @@ fn Cast.send(self, client: TestClient, board: Board, step: Step) {
     :accept(who, _) => client.send(Server.line.accept(@seen(board, who)))
     :decline(who, _) => client.send(Server.line.decline(@seen(board, who)))
     :come_back(who, _) => client.send(Server.line.come_back(@seen(board, who)))
+    :step_away(who, _) => client.send(Server.line.step_away(@seen(board, who)))
+    :return_to_place(who, _) => client.send(Server.line.return_to_place(@seen(board, who)))
     :call_off(who) => client.send(Server.line.call_off(@seen(board, who)))
     :arrive(kind) =>
       _ = client.send(Server.parties.add(PartyDetails { guests: dubois, needs: needs_of(kind) }))
@@ -94,6 +96,7 @@ fn check_board(board: Board, model: Model, may_know: fn([Who]) -> Bool) {
       == model.offer_of(who).map(nth => model.parties[nth].number)
     group = model.parties.first_where(it => it.is_group() and it.ask_of(who) is not none)
     expect board.line[position].boatload == group?.ask_of(who)?.people
+    expect board.line[position].away_since.map(minute_of) == model.away.get(who)
   }
 
   expect board.parties.size == model.parties.size
@@ -139,6 +142,11 @@ fn check_group(shown: ShownParty, model: Model, party: Waiting) {
   }
 }
 
+fn minute_of(moment: Moment) -> Int {
+  start = time.parse("2027-03-01T21:55:00Z") else panic("that's a time")
+  (moment - start).ms() / 60_000
+}
+
 fn date_of(day: Int) -> time.Date? { time.Date.parse("2027-03-01")?.plus_days(day) }
 
 // Reads every page of the day, and returns it oldest first.
@@ -154,10 +162,8 @@ fn Cast.entries(self, day: Int, captain_id: Text?) -> List<ShownEntry> {
 fn Cast.check_entries(self, model: Model, day: Int) {
   (entries, logged) = (@entries(day, none), model.log.filter(it => it.day == day))
   expect entries.map(entry => copy entry.event) == logged.map(it => copy it.event)
-  start = time.parse("2027-03-01T21:55:00Z") else panic("that's a time")
   for nth, entry in entries {
-    expect (entry.at - start).ms() / 60_000 == logged[nth].minute
-      and entry.portion == logged[nth].portion
+    expect minute_of(entry.at) == logged[nth].minute and entry.portion == logged[nth].portion
     expect entry.steward
       == if logged[nth].by is some(:steward) { some(Text("Admin")) } else { none }
   }
@@ -246,6 +252,17 @@ test "the server agrees with the model while a group is being shared out" (steps
     with scenarios {
   set_time_limit(5m)
   play_day(coach_opening + steps)
+}
+
+// Nour and Bakri are away, Omar is offered 4 of a coach, and the rest of it and a pair wait.
+const away_opening: List<Step> = [
+  :give_up(0), :give_up(0), :come_back(:omar, :captain), :step_away(:nour, :captain),
+  :step_away(:bakri, :steward), :arrive(:coach), :arrive(:pair),
+]
+
+test "the server agrees with the model while captains are away" (steps: List<Step>) with scenarios {
+  set_time_limit(5m)
+  play_day(away_opening + steps)
 }
 
 test "the server agrees with the model on a day that fills several pages of the logbook"
@@ -352,4 +369,31 @@ const coach_rivalries: List<List<Step>> = [
 test "so do three steps that are about the same group" (which: Rivalry) with scenarios {
   set_time_limit(5m)
   race(coach_opening, coach_rivalries[which])
+}
+
+// These start with nobody away, and with Nour's and Bakri's offers still open.
+const leaving_rivalries: List<List<Step>> = [
+  [:step_away(:idris, :captain), :arrive(:islanders), :step_away(:idris, :steward)],
+  [:step_away(:idris, :captain), :correct(0, :islanders), :step_away(:nour, :captain)],
+  [:step_away(:bakri, :captain), :give_up(1), :decline(:bakri, :steward)],
+]
+
+const returning_rivalries: List<List<Step>> = [
+  [:return_to_place(:nour, :captain), :return_to_place(:bakri, :captain), :give_up(0)],
+  [:return_to_place(:nour, :captain), :return_to_place(:nour, :steward), :leave(:nour, :steward)],
+  [:return_to_place(:bakri, :steward), :decline(:omar, :captain), :step_away(:bakri, :captain)],
+]
+
+type AwayRivalry = Int where 0 <= it < 3
+
+test "so do three steps in which a captain steps away or returns" (
+  which: AwayRivalry,
+  is_leaving: Bool,
+) with scenarios {
+  set_time_limit(5m)
+  if is_leaving {
+    race([], leaving_rivalries[which])
+  } else {
+    race(away_opening, returning_rivalries[which])
+  }
 }

@@ -21,6 +21,8 @@ pub type Step =
   | accept(Who, By)
   | decline(Who, By)
   | come_back(Who, By)
+  | step_away(Who, By)
+  | return_to_place(Who, By)
   | call_off(Who)
   | arrive(Kind)
   | correct(Nth, Kind)
@@ -33,6 +35,7 @@ pub fn Step.mover(self) -> (Who, By)? {
   match self {
     :join(who, by) | :leave(who, by) | :come_back(who, by) => (who, by)
     :accept(who, by) | :decline(who, by) => (who, by)
+    :step_away(who, by) | :return_to_place(who, by) => (who, by)
     :call_off(who) => (who, By.steward)
     else => none
   }
@@ -125,6 +128,7 @@ pub data Counted { day: Int, party: Int, deed: Deed }
 pub data Model {
   ids: List<Text>,  // in the order of `Who`
   order: List<Who> = [],
+  away: Map<Who, Int> = Map(),  // the minute that each stepped away
   sailing: List<Sailing> = [],
   parties: List<Waiting> = [],
   arrivals: Int = 0,
@@ -196,6 +200,7 @@ pub fn Model.passed_for(self, party: Waiting) -> List<Skip> {
     if party.load_for(who) is none { reasons.insert(0, :too_few_seats(listing_of(who).seats)) }
     if party.said_no.has(who) { reasons.push(:declined) }
     if @offer_of(who) is some(nth) { reasons.push(:answering(@parties[nth].number)) }
+    if @away.has(who) { reasons.push(:stepped_away) }
     if reasons.is_empty() { break }
     boat_name = listing_of(who).boat_name
     passed.push(Skip { captain_id: @ids[Int(who)], captain_name: who.name, boat_name, reasons })
@@ -241,6 +246,15 @@ pub fn Model.apply(edit self, step: Step) -> Bool {
       @send_ashore(who)
       @order.push(who)
       @write(by, :came_back(@named(who)))
+    }
+    :step_away(who, by) => {
+      if not @line().has(who) or @away.has(who) or @offer_of(who) is not none { return false }
+      @away[who] = @minute
+      @write(by, :stepped_away(@named(who)))
+    }
+    :return_to_place(who, by) => {
+      if @away.swap_remove(who) is none { return false }
+      @write(by, :returned_to_place(@named(who)))
     }
     :call_off(who) => {
       nth = @trip_of(who) else return false
@@ -302,6 +316,8 @@ pub fn Model.apply_late(edit self, seen: Model, step: Step) -> Bool {
     :join(_, _) | :arrive(_) | :pause(_) => @apply(step)
     :leave(who, _) | :accept(who, _) | :decline(who, _) | :come_back(who, _) | :call_off(who) =>
       @standing(who) == seen.standing(who) and @apply(step)
+    :step_away(who, _) | :return_to_place(who, _) =>
+      @standing(who) == seen.standing(who) and @apply(step)
     :correct(was, kind) => {
       nth = @position_now(seen, was) else return false
       @parties[nth].kind == seen.parties[was].kind and @apply(:correct(nth, kind))
@@ -316,12 +332,13 @@ fn Model.position_now(self, seen: Model, was: Nth) -> Nth? {
   Nth.of(try @parties.find_where(party => party.number == number))
 }
 
-// The entry in the log that gave the captain their present offer, trip or place.
+// The entry in the log that gave the captain their present offer, trip, absence or place.
 fn Model.standing(self, who: Who) -> Int? {
   if not @order.has(who) { return none }
   @log.find_last_where(it => match it.event {
     :offered(captain, _, _, _) => captain == @named(who) and @offer_of(who) is not none
     :accepted(captain, _, _) => captain == @named(who) and @trip_of(who) is not none
+    :stepped_away(captain) => captain == @named(who) and @away.has(who)
     :joined(captain) | :came_back(captain) | :declined(captain, _) => captain == @named(who)
     else => false
   })
@@ -329,6 +346,7 @@ fn Model.standing(self, who: Who) -> Int? {
 
 fn Model.send_ashore(edit self, who: Who) {
   @order.retain(other => other != who)
+  _ = @away.swap_remove(who)
   @sailing.retain(trip => trip.who != who)
   for edit party in @parties {
     party.unoffered += party.ask_of(who)?.people else 0
