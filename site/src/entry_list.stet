@@ -13,8 +13,8 @@ table Say                                         | text: Literal? {
   joined(name: Text)                              | `{name} joined the line`
   went_ashore(name: Text)                         | `{name} went ashore`
   came_back(name: Text)                           | `{name} came back, and rejoined at the end`
-  stepped_away(name: Text) | `{name} stepped away, and kept their place`
-  returned_to_place(name: Text) | `{name} returned to their place`
+  stepped_away(name: Text)                        | `{name} stepped away, and kept their place`
+  returned_to_place(name: Text)                   | `{name} returned to their place`
   arrived(party: Int)                             | `Party {party} arrived`
   needs_changed(party: Int)                       | `The needs of party {party} were corrected`
   asked_again(party: Int)                         | `Those who declined party {party} can be asked again`

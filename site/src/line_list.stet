@@ -12,8 +12,8 @@ import ./words
 table Say                          | text: Literal? {
   offered(party: Int)              | `Offered party {party}`
   offered_boatload(boatload: Text) | `Offered {boatload}`
-  steps_away(name: Text) | `{name} steps away`
-  is_here(name: Text) | `{name} is here`
+  steps_away(name: Text)           | `{name} steps away`
+  is_here(name: Text)              | `{name} is here`
   take_out(name: Text)             | `Take {name} out of the line`
 }
 
@@ -42,7 +42,11 @@ pub view LineList(line: List<ShownPlace>, my_id: Str, is_steward: Bool) {
 view PlaceRow(place: ShownPlace, is_mine: Bool, is_steward: Bool) {
   live listing = place.listing
 
-  <li class.mine={is_mine} class.asked={place.offered_party is not none} class.away={place.away_since is not none}>
+  <li
+    class.mine={is_mine}
+    class.asked={place.offered_party is not none}
+    class.away={place.away_since is not none}
+  >
     <span class="position">"{place.position}"</span>
     <div class="details">
       <p class="names">
@@ -92,11 +96,19 @@ view AwayButton(place: ShownPlace) {
 
   <div class="row-actions">
     if place.away_since is none {
-      <button class="small" aria-label={say(:steps_away(@name))} on.click={await Server.line.step_away(@decision.seen)}>
+      <button
+        class="small"
+        aria-label={say(:steps_away(@name))}
+        on.click={await Server.line.step_away(@decision.seen)}
+      >
         {translate("Steps away")}
       </button>
     } else {
-      <button class="small" aria-label={say(:is_here(@name))} on.click={await Server.line.return_to_place(@decision.seen)}>
+      <button
+        class="small"
+        aria-label={say(:is_here(@name))}
+        on.click={await Server.line.return_to_place(@decision.seen)}
+      >
         {translate("Is here")}
       </button>
     }

@@ -15,7 +15,7 @@ table Say                          | text: Literal? {
   offered_boatload(boatload: Text) | `Your turn! Will you take {boatload}?`
   sailing_boatload(boatload: Text) | `You're out with {boatload}`
   position(position: Int)          | `{position, plural, =1 {You're first in line} other {You're number # in line}}`
-  kept_place(position: Int) | `You're still number {position} in line, but nobody is offered to you until you return.`
+  kept_place(position: Int)        | `You're still number {position} in line, but nobody is offered to you until you return.`
   ahead(count: Int)                | `{count, plural, =0 {The next party that fits your boat is yours.} one {# boat is ahead of you.} other {# boats are ahead of you.}}`
 }
 
