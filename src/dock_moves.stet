@@ -152,6 +152,14 @@ pub fn Dock.decline(edit self, captain_id: Str, now: Moment) -> ignorable (Party
     @line.last() is some(last) and last.captain.id == captain_id and last.turn > old @last_turn
   }
 
+  // They weren't away, and still aren't, so declining neither ends an absence nor starts one.
+  claim if succeeds {
+    (every was in old @line { was.captain.id != captain_id or not was.is_away() })
+      and every place in @line {
+        (old @line).has(place) or (place.captain.id == captain_id and not place.is_away())
+      }
+  }
+
   claim if succeeds {
     (old self).whereabouts_of(captain_id) == :offered(result.1.id)
   }

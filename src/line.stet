@@ -41,6 +41,7 @@ export mutation leave(user: User, edit db: State, edit tx: Tx, seen: Seen<Standi
 export mutation step_away(user: User, edit db: State, edit tx: Tx, seen: Seen<Standing>) {
   claim if succeeds {
     moves_as_seen(old db.dock, db.dock, seen.value)
+      and db.dock.is_in_line(seen.value.captain_id)
       and is_marked(old db.dock.line, db.dock.line, seen.value.captain_id, tx.now)
   }
 
@@ -52,6 +53,7 @@ export mutation step_away(user: User, edit db: State, edit tx: Tx, seen: Seen<St
 export mutation return_to_place(user: User, edit db: State, edit tx: Tx, seen: Seen<Standing>) {
   claim if succeeds {
     moves_as_seen(old db.dock, db.dock, seen.value)
+      and db.dock.is_in_line(seen.value.captain_id)
       and is_marked(old db.dock.line, db.dock.line, seen.value.captain_id, none)
   }
 
