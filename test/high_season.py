@@ -3,6 +3,7 @@
 # nobody fits, and 300 trips. Then it kills the server, and checks that the board comes back. Last,
 # it fills the day's logbook with more than one request could hold in memory, and reads it,
 # and shares out the largest group among 150 more boats, behind the 300 that are skipped.
+# By then all but one of those have stepped away, and they return after another restart.
 import datetime, http.cookiejar, json, os, subprocess, time, urllib.request, uuid
 
 URL = os.environ["URL"]
@@ -92,6 +93,13 @@ def read_everything():
     assert call("logbook/entries", captain_id="nobody")["entries"] == []
 
 
+# One captain holds an offer, and so has to stay.
+def step_everyone_away():
+    for place in call("board/show")["line"]:
+        if "offered_party" not in place:
+            call("line/step_away", seen=place["standing"])
+
+
 # Returns the board once a few of the boatloads have sailed, and one has been called off.
 def share_out_a_group():
     for number in range(BOATS, BOATS + 150):
@@ -106,8 +114,19 @@ def share_out_a_group():
     card = board["parties"][-1]
     assert [card["group"][place] for place in ["sailed", "offered", "waiting", "left"]] == [18, 280, 0, 2]
     assert len(card["skipped"]) == BOATS
+    assert sum("stepped_away" in skip["reasons"] for skip in card["skipped"]) == BOATS - 1
     assert len(call("logbook/entries")["entries"]) > 0
     return board
+
+
+def return_everyone(board):
+    call("parties/remove", number=board["parties"][-1]["number"])
+    for place in board["line"]:
+        if "away_since" in place:
+            call("line/return_to_place", seen=place["standing"])
+    line = call("board/show")["line"]
+    assert [place["turn"] for place in line] == [place["turn"] for place in board["line"]]
+    assert not any("away_since" in place for place in line)
 
 
 server = start()
@@ -123,11 +142,13 @@ try:
     assert call("board/show") == board
     fill_the_logbook()
     read_everything()
+    step_everyone_away()
     board = share_out_a_group()
     server.kill()
     server.wait()
     server = start()
     assert call("board/show") == board
+    return_everyone(board)
 finally:
     server.kill()
     server.wait()
