@@ -82,4 +82,5 @@ Only the logbook restrains a steward. They need nobody's agreement to take a cap
 - In a day's totals, a group is one party and each boatload is a trip. A group counts at most once as leaving without a boat, and once as skipping each captain. One that's there past midnight can count so on both days.
 - The languages and the trips are fixed lists, and a boat or an ordinary party has 1 to 99 people.
 - An offer isn't taken back if a captain further ahead becomes free, or returns, while it's open. A captain who returns can be offered whoever is waiting, at once.
+- The fleet lists a captain who is away as in the line. A captain who holds an offer has no Step away button, and a steward has none for them.
 - The logbook has each time that a captain steps away or returns. A skip for being away counts like any other, in the forecast and the day's totals.
