@@ -14,42 +14,67 @@ A captain has to keep the page open to hear of an offer, since there are no push
 
 ## What's proved and what's tested
 
-`stet prove` proves these of every change that the server can save, whoever makes it:
-- A party, or a boatload of a group, is offered to the first captain who fits, isn't away, hasn't declined it and holds no offer. Earlier parties are served first, and nobody is left waiting while a free captain could take them.
-- A boatload is the largest number that fits the seats, is at least the smallest boatload, and leaves nobody or at least that many without an offer. No offer or trip is for more than its boat's seats, and an open offer never changes size.
-- A group's offers never come to more than are on the dock, and its boats that are out never carry more than it counts as sailed. Those who are waiting are the rest of its size.
-- An offer lists each captain who was ahead and held no boatload of the same group, by their name and their boat's, with every reason that was true when it was made, and no other.
-- A captain only loses their place by accepting or declining their own offer, or by going ashore, and the logbook says which. Entering, correcting or removing a party moves nobody. So a skipped captain keeps their place, even while they're away.
-- No captain who is away holds an offer or is made one. A skip says "stepped away" just when that was true.
-- A captain in the line only becomes away, or stops being away, by a move that the logbook has, and an absence is timed from that entry. So it never runs out, and nobody joins the line as away.
-- A captain who declines ends up last. No captain can be rid of an offer and keep their place unless its party leaves or needs something else.
-- Nobody enters the line ahead of someone who is already in it, unless a steward gives them back the place that they sailed from in the last 15 minutes, and the logbook shows the trip as called off.
-- A captain has one offer at most. So has an ordinary party, which is never split, and once it has sailed isn't also waiting or on a second boat. Nobody has two places, or a place while they're out.
+`stet prove` proves the rules under the next five headings. Those under the first three hold for every change that the server can save, whoever makes it.
+
+### Proved: offers
+- A party, or a boatload of a group, is offered to the first captain who fits, isn't away, hasn't declined it and holds no offer.
+- Earlier parties are served first, and nobody is left waiting while a free captain could take them.
+- An offer names each captain who was skipped, and their boat. It gives every reason that was true when it was made, such as "stepped away", and no other. Holding another boatload of the same group isn't a skip.
+- A captain has one offer at most, and none while they're away.
+- An ordinary party is never split. It has one offer at most, and once it has sailed it isn't also waiting or on a second boat.
+- A boatload is as large as the boat's seats allow. But it's never less than the group's smallest boatload, and never leaves fewer than that waiting, unless it leaves nobody.
+- No offer or trip is for more than its boat's seats, and an open offer never changes size.
+- Nobody in a group is counted twice. Its offers never come to more people than are on the dock, and its boats never carry more than it counts as sailed.
+
+### Proved: places in the line
+- A captain only loses their place by accepting or declining their own offer, or by going ashore. So a skipped captain keeps their place, even while they're away. Entering, correcting or removing a party moves nobody.
+- A captain who declines ends up last. No captain can be rid of an offer and keep their place, unless its party leaves or needs something else.
+- Nobody enters the line ahead of someone who is already in it, unless a steward calls off their trip in its first 15 minutes and gives them their old place back.
+- Nobody has two places, or a place while they're out.
 - A listing doesn't change while its boat is in the line or out.
-- Only a steward can move another captain, mark them as away or here, or change another's listing or account name. Only a steward can enter, correct or remove a party, or have those who declined it asked again.
-- The logbook is never rewritten, and every change at the dock adds to it. It has each offer with the reasons that were saved, and no offer that wasn't made. An offer, an acceptance or a decline for a group gives the boatload. It has each listing that's changed or removed. Each entry has the time of its change, and each but an offer has the account name of the steward who made it, if one did. An entry about a captain has their name and their boat's, as they were then.
-- No account is given a name that fails the test for a letter or a digit, and no listing is added or changed with one. Which characters pass is only tested.
+- Only a steward can move another captain, mark them as away or here, or change another's listing or account name.
+- Only a steward can enter, correct or remove a party, or have those who declined it asked again.
 
-It also proves these:
-- Each of the dock's moves is refused just when it should be, and otherwise does exactly its job to the line, the parties and the trips. A trip holds the offer that was accepted and the place that was given up, and calling it off gives that place back. Accepting a boatload counts just its people as sailed, and calling it off counts just them as having left. Stepping away is refused just when the captain isn't in the line, is already away or holds an offer, and returning just when they aren't away. Neither changes the order, an offer or a trip. The dock refuses a correction just when its numbers are out of range, it leaves less than the smallest boatload on the dock, or it makes an ordinary party of a group that has had a boatload accepted.
-- When a request to join, leave, step away, return, accept, decline, come back or call off succeeds, it has made that move for that captain, and moved nobody else. Except for joining, the captain stood where the screen showed them, so an answer never lands on another offer.
-- The board's reply has the whole line in order, with who is away and since when, and each party and trip with its saved reasons. For a party with no offer, it has the true reasons of every captain in the line. For a group, it has four counts that add up to its size, each open boatload with its captain, and a saved skip for each captain who was skipped for one and holds none. That this is their latest is only tested.
-- A party's name and note make no difference to the board's reply, except for a steward and for the captains who are offered or are carrying the party, or a boatload of it. Nor do they to the refusal that anyone but a steward gets for a correction. No other query or mutation opens them, entering or correcting a party doesn't copy them into another table, and their row is removed once the party has gone.
+### Proved: the logbook and names
+- The logbook is never rewritten, and every change to the line, the offers, the trips or what a party needs adds to it.
+- It has each offer with its reasons, and no offer that wasn't made. It has each listing that's changed or removed.
+- It says whether a captain who lost their place accepted, declined or went ashore, and it has each place that's given back. For a group, an offer, an acceptance or a decline gives the boatload.
+- It has each time that a captain in the line becomes away or stops being away, and an absence is timed from that entry. So none starts or runs out unseen.
+- Each entry has its time, and calls a captain and their boat by the names that they had then. Each but an offer names the steward who acted, if one did.
+- A name that's saved for an account, a captain or a boat has a letter or a digit. Which characters count as those is only tested.
 
-**Where the proofs stop.**
-- They end at the reply. The page, and how it words a reason or names a captain, are only tested.
-- A steward may take any captain out of the line, so the rules allow a change that does that, logs it and leaves the parties alone. Only leaving, disabling an account and giving a role can call the move that does it. Whom the last two take out is only tested.
-- That each button sends the right request, and that a fair request is accepted, is only tested. So is which party a steward's request removes or asks about again.
-- The logbook's other entries, the day that each is filed under, reading it back and its totals are only tested. So are the forecast in the New party form, what a refusal says and the field that it's shown at, and the names of those who declined a party.
-- They trust Stet's store, and its word for who is calling and in what role. They say nothing of timing, or of a call that panics, which saves nothing.
+### Proved: each move
+- When a request to join, leave, step away, return, accept, decline, come back or call off succeeds, it has made that move for that captain, and moved nobody else.
+- An answer never lands on any offer but the one that the screen showed. That the other moves are refused from an out-of-date screen is only tested.
+- Joining is refused just when the boat is in the line or out, answering just when there's no offer, and coming back just when the boat isn't out. Calling off is refused just when the boat isn't in a trip's first 15 minutes.
+- Stepping away is refused just when the captain isn't in the line, is already away or holds an offer, and returning just when they aren't away. Neither changes the order, an open offer or a trip.
+- A trip is for the offer that was accepted, and calling it off gives back the place that was given up. Accepting a boatload counts just its people as sailed, and calling it off counts just them as having left.
+- A correction is refused just when the party is no longer waiting, its numbers are out of range, it leaves less than the smallest boatload on the dock, or it makes an ordinary party of a group that has had a boatload accepted.
+
+### Proved: what the server sends to the board
+- It has the whole line in order, with who is away and since when, and each party and trip with its saved reasons. For a party with no offer, it has the true reasons of every captain in the line.
+- For a group, it has four counts that add up to its size, and each open boatload with its captain. It has reasons for each captain who was skipped for one of those and holds none. That they're the latest reasons is only tested.
+- A party's name and note go only to stewards, and to the captains who are offered or are carrying the party, or a boatload of it. Nobody else can learn them from the board, or by trying to correct the party, and no other request reads them.
+- Entering or correcting a party doesn't copy its name or note into the logbook or the app's other records, and they're dropped once the party has gone. Erasing them from the disk is only tested.
+
+### Where the proofs stop
+- They end at the server. The page is only tested, including what each button sends, and how it words a reason or names a captain.
+- The refusals above are the dock's own. A request can also be refused for who sent it, for an out-of-date screen or for the daily limit. That a fair one gets through is only tested, and so is what a refusal says.
+- That a listing or a correction is saved as it was typed is only tested. So is which party a steward's request removes or asks about again.
+- Disabling an account or giving it a role can also take a captain out of the line. That it's the right captain is only tested.
+- The rest of the logbook is only tested: its other entries, the day that each is filed under, reading it back, and its totals. So are the forecast in the New party form, and the names of those who declined a party.
+- They trust Stet's store, and its word for who is calling and in what role. They say nothing of speed, or of a request that panics, which saves nothing.
 - They're about this build's changes. In data that another release saved, a start only checks the rules about double places and offers, offers to those who are away, a group's counts, listings and names that should have gone.
 
+### Checked or tested
 Three rules are checked as each change is saved, and aren't proved:
-- No boat is given another's name. Which spellings count as one name is only tested.
+- No boat is given another's name. Which spellings count as one name is only tested, and REVIEWS.md has some that get through.
 - No boat is listed under an account that isn't a captain's, and no account keeps its boat when it's given another role.
 - A captain makes at most 500 moves a day.
 
-Everything else is only tested, including the accounts, who sees an email address, refusing a correction from a stale screen, and erasing a name from the disk. `stet test` plays scenes with several people at once, stale screens, lost replies and crashes. It plays generated days against a plain model, in which captains and a steward act and time passes, and compares the board, the reasons, the trips, the logbook and its totals. It also sends three steps at once, and expects the result of some order of them. It reads each screen, in both languages, for a captain who is named without their boat, and starts the server on the data in test/old_data, test/before_groups and test/before_away, which earlier releases saved. Three scenes measure the page, and need Chromium. `stet test --scripts` runs the built server with 300 boats, reads a day of the logbook that's too long to hold in memory, has all but one of them step away, and shares a group of 300 among 150 more boats.
+Everything else is only tested, including the accounts, who sees an email address, and refusing a correction from an out-of-date screen.
+
+`stet test` plays scenes with several people at once, stale screens, lost replies and crashes. It plays generated days against a plain model, in which captains and a steward act and time passes, and compares the board, the reasons, the trips, the logbook and its totals. It also sends three steps at once, and expects the result of some order of them. It reads each screen, in both languages, for a captain who is named without their boat, and starts the server on the data in test/old_data, test/before_groups and test/before_away, which earlier releases saved. Three scenes measure the page, and need Chromium. `stet test --scripts` runs the built server with 300 boats, reads a day of the logbook that's too long to hold in memory, has all but one of them step away, and shares a group of 300 among 150 more boats.
 
 ## Finding your way
 
