@@ -1,8 +1,7 @@
 # Notes
 
 ## Open questions
-- **May a captain step away while they hold an offer?** The ticket says that any captain in the line can. But passing the offer on would be a decline that costs nothing, against rule 4, and leaving it open would keep visitors waiting for someone who has gone. So it's refused, for a steward too, until the offer is answered.
-- **Should a captain be able to choose their party by stepping away?** Waiting parties are on the public board, so a captain who is away can let some pass and return for a better one. The ticket sets no limit, so only the logbook shows it.
+None.
 
 ## Rules that always hold
 
@@ -38,7 +37,7 @@ A group is a party that may be split, so the rules about parties are about group
 21. No offer is made to a captain who is away, and nobody is away while they hold one.
 22. A captain who is away keeps their place, and moves up as those ahead go. They're skipped with "stepped away", beside any other reasons that are true.
 23. Being away has no time limit. It ends only when the captain returns or leaves the line.
-24. Only a captain who is in the line, isn't away and holds no offer can step away. Only one who is away can return. A refusal says why, and saves nothing.
+24. Only a captain who is in the line, isn't away and holds no offer or boatload can step away, or be marked as away by a steward. Only one who is away can return. A refusal says why, and saves nothing.
 
 ### Who may see and do what
 | Who | Sees | Does |
@@ -82,5 +81,6 @@ Only the logbook restrains a steward. They need nobody's agreement to take a cap
 - In a day's totals, a group is one party and each boatload is a trip. A group counts at most once as leaving without a boat, and once as skipping each captain. One that's there past midnight can count so on both days.
 - The languages and the trips are fixed lists, and a boat or an ordinary party has 1 to 99 people.
 - An offer isn't taken back if a captain further ahead becomes free, or returns, while it's open. A captain who returns can be offered whoever is waiting, at once.
+- A captain may step away to wait for a better party, as often as they like. Only the logbook shows it.
 - The fleet lists a captain who is away as in the line. A captain who holds an offer has no Step away button, and a steward has none for them.
 - The logbook has each time that a captain steps away or returns. A skip for being away counts like any other, in the forecast and the day's totals.
