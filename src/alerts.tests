@@ -1,0 +1,77 @@
+// A captain whose page is running is told of their offer, or that they have to sign in.
+import test_tabs { BrowserTab, becomes_true, css, open_tab }
+import server/scenarios { consistently, wait }
+import ./account { sign_in_by_form, signed_in }
+import ./board { QuietBuzzer }
+import ./fleet { listing_for, steward }
+import ./line { lined_up, names_in_line }
+import ./main { play }
+import ./parties { holders, party_of }
+import ../site/src/offer_alert { Buzzer }
+
+with Buzzer = QuietBuzzer {}
+
+fn change_password_elsewhere(name: Str) {
+  signed_in(name).send(Server.account.change_password("a-password", "another-password"))
+}
+
+// An open page calls the server at each jump, so this makes few.
+fn let_sessions_expire() { wait(720h, jumps: 10) }
+
+fn asks_to_sign_in(tab: BrowserTab) -> Bool {
+  tab.title() == "Sign in again" and tab.is_visible("Your session has ended.")
+}
+
+fn is_public_board(tab: BrowserTab) -> Bool {
+  tab.title() == "Next Felucca in Line"
+    and tab.texts(css(".shell > header a.button")) == ["العربية", "Sign in"]
+    and tab.count(css("dialog, [role=alert]")) == 0
+}
+
+// ## A session that ends
+
+test "a captain whose session ends is asked to sign in, and still has his place and his offer"
+    with scenarios, test_tabs {
+  set_time_limit(2m)
+  play(() => {
+    ((omar, _), _) = (lined_up(listing_for("Omar")), lined_up(listing_for("Bakri")))
+    (phone, desk) = (omar.open_tab("/"), steward().open_tab("/"))
+    screen = open_tab("/", browser: "dock")
+    has_expired = each(false, true)
+    if has_expired {
+      let_sessions_expire()
+    } else {
+      for name in ["Omar", "Samira"] { change_password_elsewhere(name) }
+    }
+
+    expect becomes_true(1m, () => asks_to_sign_in(phone) and asks_to_sign_in(desk))
+    _ = signed_in("admin").send(Server.parties.add(party_of(2)))
+    expect consistently(1m, () => asks_to_sign_in(phone) and is_public_board(screen))
+    expect names_in_line() == ["Omar", "Bakri"] and holders() == ["Omar"]
+
+    sign_in_by_form(phone, "Omar", if has_expired { "a-password" } else { "another-password" })
+    expect becomes_true(5s, () => phone.title() == "Your turn!")
+    phone.click("Accept")
+    expect phone.is_visible("You're out with party 1")
+  })
+}
+
+test "he's asked in Arabic on the Arabic page" with scenarios, test_tabs {
+  play(() => {
+    phone = lined_up(listing_for("Omar")).0.open_tab("/?lang=ar")
+    change_password_elsewhere("Omar")
+    expect becomes_true(1m, () => phone.is_visible("انتهت جلستك."))
+    expect phone.title() == "سجّل الدخول مرة أخرى"
+  })
+}
+
+test "someone who signs out gets the public board with no notice, in every tab"
+    with scenarios, test_tabs {
+  play(() => {
+    (bakri, _) = lined_up(listing_for("Bakri"))
+    (phone, other) = (bakri.open_tab("/"), bakri.open_tab("/"))
+    phone.click("Your account")
+    phone.click("Sign out")
+    expect consistently(2m, () => is_public_board(phone) and is_public_board(other))
+  })
+}
