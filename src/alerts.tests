@@ -1,12 +1,14 @@
 // A captain whose page is running is told of their offer, or that they have to sign in.
 import test_tabs { BrowserTab, becomes_true, css, open_tab }
-import server/scenarios { consistently, wait }
-import ./account { sign_in_by_form, signed_in }
+import server/scenarios { checkpoint, consistently, wait }
+import ./account { mailed_code, sign_in_by_form, signed_in }
 import ./board { QuietBuzzer }
 import ./fleet { listing_for, steward }
 import ./line { lined_up, names_in_line }
 import ./main { play }
 import ./parties { holders, party_of }
+import ./people
+import ./reset
 import ../site/src/offer_alert { Buzzer }
 
 with Buzzer = QuietBuzzer {}
@@ -73,5 +75,76 @@ test "someone who signs out gets the public board with no notice, in every tab"
     phone.click("Your account")
     phone.click("Sign out")
     expect consistently(2m, () => is_public_board(phone) and is_public_board(other))
+  })
+}
+
+// Every screen, and an address that has none. A captain is refused at /people.
+const addresses: [Str] = [
+  "/", "/boat", "/fleet", "/logbook", "/people", "/account", "/sign-in", "/forgot-password",
+  "/reset#a-code", "/nowhere",
+]
+
+type Ending = new_password | expiry | disabling
+
+test "every screen asks for a sign-in when its session ends, and not before"
+    with scenarios, test_tabs {
+  set_time_limit(2m)
+  play(() => {
+    (omar, omar_id) = lined_up(listing_for("Omar"))
+    address = addresses[each(0..addresses.size)]
+    (phone, screen) = (omar.open_tab(address), open_tab(address, browser: "dock"))
+    expect consistently(1m, () => not phone.is_visible("Your session has ended."))
+    match Ending.all[each(0..3)] {
+      :new_password => change_password_elsewhere("Omar")
+      :expiry => let_sessions_expire()
+      :disabling => signed_in("admin").send(Server.people.set_disabled(omar_id, true))
+    }
+
+    expect becomes_true(1m, () => asks_to_sign_in(phone))
+    expect not screen.is_visible("Your session has ended.")
+  })
+}
+
+test "a session is seen to end on a quiet dock, and so is the next one" with scenarios, test_tabs {
+  play(() => {
+    (omar, _) = lined_up(listing_for("Omar"))
+    wait(720h - 3m)
+    phone = omar.open_tab("/")
+    expect consistently(2m, () => not asks_to_sign_in(phone))
+    expect becomes_true(2m, () => asks_to_sign_in(phone))
+    sign_in_by_form(phone, "Omar", "a-password")
+    expect becomes_true(5s, () => phone.is_visible("You're first in line"))
+    change_password_elsewhere("Omar")
+    expect becomes_true(1m, () => asks_to_sign_in(phone))
+  })
+}
+
+test "a captain who changes his password on this phone stays signed in, in every tab"
+    with scenarios, test_tabs {
+  play(() => {
+    (omar, _) = lined_up(listing_for("Omar"))
+    (phone, other) = (omar.open_tab("/account"), omar.open_tab("/"))
+    phone.type("Current password", "a-password")
+    phone.type("New password", "another-password")
+    phone.click("Change password")
+    wait(1m)
+    expect phone.is_visible("Your password has been changed.")
+    expect other.is_visible("You're first in line")
+  })
+}
+
+test "one who resets it there is told that it's set, though that ends his session"
+    with scenarios, test_tabs {
+  play(() => {
+    (omar, _) = lined_up(listing_for("Omar"))
+    since = checkpoint()
+    omar.send(Server.reset.send_link("omar@example.com"))
+    phone = omar.open_tab("/reset#{mailed_code("Omar", since)}")
+    phone.type("Password", "another-password")
+    phone.click("Set password")
+    expect consistently(1m, () => phone.is_visible("Your password has been set."))
+    phone.click("Sign in with it")
+    sign_in_by_form(phone, "Omar", "another-password")
+    expect phone.is_visible("You're first in line")
   })
 }
