@@ -39,6 +39,10 @@ A group is a party that may be split, so the rules about parties are about group
 23. Being away has no time limit. It ends only when the captain returns or leaves the line.
 24. Only a captain who is in the line, isn't away and holds no offer or boatload can step away, or be marked as away by a steward. Only one who is away can return. A refusal says why, and saves nothing.
 
+### Hearing of an offer
+25. A captain whose page is running and connected is told of their offer, or that they have to sign in.
+26. Within a minute of a session's end, any screen that it was signed in to says so and asks for a sign-in, in its title too. A captain keeps their place and any offer. A visitor, or someone who chose to sign out, gets no notice.
+
 ### Who may see and do what
 | Who | Sees | Does |
 |-|-|-|
@@ -53,6 +57,7 @@ Only the logbook restrains a steward. They need nobody's agreement to take a cap
 
 ## Other rules that people will notice
 - An offer never times out, since a flat battery shouldn't cost anyone their turn. The board shows how long it has been open, and a steward can answer for the captain or take them out of the line.
+- A session ends 30 days after signing in, when the password is changed elsewhere or reset, or when the account is disabled. Someone who resets it on the page that they're signed in to is told that it's set, and is asked to sign in with it.
 - The line carries over the night, so whoever was first at dusk is first at dawn, and whoever was away still is.
 - For 15 minutes after a captain accepts, a steward may call the trip off, and the captain gets their old place back.
 - A trip counts however soon the captain is back. They go to the back, and if the party or boatload is still on the dock, a steward has to enter it again, behind any others.

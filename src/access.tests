@@ -16,6 +16,7 @@ test "each route keeps users apart" with scenarios {
   set_time_limit(5m)
   access_test.run(play, set_up_users, [
     :shared("/_calls/account/join"),
+    :shared("/_calls/account/check_session"),  // It sends nothing.
     :shared("/_calls/reset/*"),
     :shared("/_calls/board/show"),
     :shared("/_calls/fleet/list"),

@@ -25,6 +25,10 @@ export query me(user: User?, db: State) -> Me? by anyone {
   }
 }
 
+// This only serves to be refused once the session has ended. Taking the store has it run after each
+// save, and not every two seconds.
+export query check_session(_: User, _db: State) {}
+
 // The page calls this twice: the first call mails a code, and the second brings it. Without that, a
 // stranger could take someone's address, and be given their records by staff who go by it. The
 // function that's passed last runs in the transaction that adds the user. It can refuse them or

@@ -10,28 +10,34 @@ import widgets/toasts
 import widgets/tooltips
 import ../../src/account { Me }
 import ./offer_alert { OfferAlert }
+import ./reset_screens
+import ./session_watch { SessionWatch }
 import ./sign_in { SignInAgain }
 
 // Goes around every screen.
 pub view Layout(children: view()) {
+  // Resetting one's own password ends the session, but that screen asks for a sign-in itself.
+  live must_sign_in = Server.session_ended and not reset_screens.says_password_is_set
+
+  task live { await Server.follow_changes() }
+
+  <SessionWatch/>
   <title>{translate("Next Felucca in Line")}</title>
-  if Server.session_ended { <SignInAgain/> }
+  if @must_sign_in { <SignInAgain/> }
 
   // An invisible screen keeps its typing and its scroll position.
-  <div class.signed-out={Server.session_ended}>children()</div>
+  <div class.signed-out={@must_sign_in}>children()</div>
   <dialog.ConfirmDialog/>
   <toasts.ToastList/>
   <tooltips.Tooltips/>
 
   // The last title wins, and the screen's may be private.
-  if Server.session_ended { <title>{translate("Sign in again")}</title> }
+  if @must_sign_in { <title>{translate("Sign in again")}</title> }
 }
 
 // The app's frame, which shows each person the screens that are for them.
 pub view Shell(children: view()) in Layout {
   live me = await Server.account.me()
-
-  task live { await Server.follow_changes() }
 
   <div class="shell">
     <header>

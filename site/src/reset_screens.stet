@@ -41,13 +41,16 @@ view ForgotPassword() at "/forgot-password" in Doorway {
   </form>
 }
 
-// The mailed link is /reset#CODE. Opening a second one in the same tab changes only the code.
-view ChoosePassword() at "/reset" in Doorway {
-  var is_set = false
+var is_set = false
 
+// The mailed link is /reset#CODE. Opening a second one in the same tab changes only the code.
+pub live says_password_is_set =
+  @is_set and router.segments() == ["reset"] and router.fragment().is_empty()
+
+view ChoosePassword() at "/reset" in Doorway {
   <title>{translate("Choose a password")}</title>
   <h1>{translate("Choose a password")}</h1>
-  if @is_set and router.fragment().is_empty() {
+  if @says_password_is_set {
     <p role="status">{translate("Your password has been set.")}</p>
     // Someone else may be signed in on this browser.
     <button class="primary" autofocus on.click={Server.sign_out("/sign-in")}>

@@ -1,0 +1,23 @@
+// Finds out that a session has ended. A page only learns of that when a call is refused, and the
+// board's queries aren't, since they answer visitors too.
+import ../../src/account
+
+pub view SessionWatch() {
+  live me = Server.account.me()
+
+  // This stays true when `me` turns into a visitor. Signing out loads the page afresh.
+  var was_signed_in = false
+
+  task note_sign_in {
+    run while @me is some(some(_))
+
+    @was_signed_in = true
+  }
+
+  if @was_signed_in { <SignedInWatch/> }
+}
+
+view SignedInWatch() {
+  // Once this is refused, `Server.session_ended` is true.
+  live _checked = Server.account.check_session()
+}
