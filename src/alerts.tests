@@ -148,3 +148,19 @@ test "one who resets it there is told that it's set, though that ends his sessio
     expect phone.is_visible("You're first in line")
   })
 }
+
+// ## A page in the background
+
+test "a hidden page's title says when an offer comes and goes, and when the session ends"
+    with scenarios, test_tabs {
+  play(() => {
+    (phone, samira) = (lined_up(listing_for("Omar")).0.open_tab("/"), steward())
+    phone.hide()
+    number = samira.send(Server.parties.add(party_of(2)))
+    expect becomes_true(90s, () => phone.title() == "Your turn!")
+    samira.send(Server.parties.remove(number))
+    expect becomes_true(90s, () => phone.title() == "Next Felucca in Line")
+    change_password_elsewhere("Omar")
+    expect becomes_true(90s, () => phone.title() == "Sign in again")
+  })
+}
