@@ -164,3 +164,42 @@ test "a hidden page's title says when an offer comes and goes, and when the sess
     expect becomes_true(90s, () => phone.title() == "Sign in again")
   })
 }
+
+type Happening = party_comes_or_goes | hidden_or_shown | outage
+type Afternoon = List<Happening> where it.size <= 6
+
+test "on any screen, hidden or not, the title says whether it's the captain's turn" (
+  screen: u8,
+  afternoon: Afternoon,
+) with scenarios, test_tabs {
+  set_time_limit(2m)
+  play(() => {
+    ((omar, _), samira) = (lined_up(listing_for("Omar")), steward())
+    phone = omar.open_tab(addresses[screen % addresses.size])
+    usual_title = phone.title()
+    var party: Int? = none, is_hidden = false
+    for happening in afternoon + [:party_comes_or_goes] {
+      match happening {
+        :party_comes_or_goes => match party.take() {
+          some(number) => samira.send(Server.parties.remove(number))
+          none => party = samira.send(Server.parties.add(party_of(2)))
+        }
+        :hidden_or_shown => {
+          is_hidden = not is_hidden
+          if is_hidden { phone.hide() } else { phone.show() }
+        }
+        :outage => {
+          phone.set_network(:offline, optional: true)
+          wait(45s)
+          phone.set_network(:ok)
+        }
+      }
+
+      title: Text = if party is none { usual_title } else { "Your turn!" }
+      expect becomes_true(90s, () => phone.title() == title)
+    }
+
+    change_password_elsewhere("Omar")
+    expect becomes_true(90s, () => phone.title() == "Sign in again")
+  })
+}
