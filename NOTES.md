@@ -42,6 +42,7 @@ A group is a party that may be split, so the rules about parties are about group
 ### Hearing of an offer
 25. A captain whose page is running and connected is told of their offer, or that they have to sign in.
 26. Within a minute of a session's end, any screen that it was signed in to says so and asks for a sign-in, in its title too. A captain keeps their place and any offer. A visitor, or someone who chose to sign out, gets no notice.
+27. While the browser lets it run, a hidden page's title shows within 90 seconds that an offer has come or gone, or that the session has ended.
 
 ### Who may see and do what
 | Who | Sees | Does |

@@ -10,7 +10,7 @@ NOTES.md has the rules, and who may see and do what.
 
 Open http://127.0.0.1:8081 and sign in. An admin can do all that a steward does, so you can try it alone: add some captains under Fleet, put them in the line, and enter a party on the Board. Others create an account and are let in under People, or are invited there. `stet run` prints the mail in place of sending it. It needs Node 22.15 or later.
 
-A captain has to keep the page open to hear of an offer, since there are no push notifications. Mail is only in English, and no native speaker has checked the Arabic yet.
+A captain has to keep the page open to hear of an offer, since there are no push notifications. A hidden page shows an offer in its title within 90 seconds, and buzzes once it's shown. But a phone may stop a hidden page, which then tells of nothing until it's shown again. Mail is only in English, and no native speaker has checked the Arabic yet.
 
 ## What's proved and what's tested
 

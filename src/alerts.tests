@@ -203,3 +203,24 @@ test "on any screen, hidden or not, the title says whether it's the captain's tu
     expect becomes_true(90s, () => phone.title() == "Sign in again")
   })
 }
+
+shared type CountingBuzzer { buzzes: Int = 0 }
+
+CountingBuzzer is Buzzer {
+  fn buzz(edit self) { @buzzes += 1 }
+}
+
+test "a hidden page saves its one buzz until it's shown"
+    with scenarios, test_tabs, Buzzer = CountingBuzzer {} {
+  play(() => {
+    phone = lined_up(listing_for("Omar")).0.open_tab("/")
+    phone.hide()
+    _ = steward().send(Server.parties.add(party_of(2)))
+    expect becomes_true(90s, () => phone.title() == "Your turn!") and Buzzer.buzzes == 0
+    for _ in 0..2 {
+      phone.show()
+      expect Buzzer.buzzes == 1
+      phone.hide()
+    }
+  })
+}

@@ -59,11 +59,12 @@ pub view Shell(children: view()) in Layout {
   </div>
 }
 
-// A narrow frame for signing in and for errors, which needs nothing from the server.
+// A narrow frame for signing in and for errors, which waits for nothing from the server.
 pub view Doorway(children: view()) in Layout {
   <main class="flow narrow doorway">
     <Brand/>
     children()
+    <OfferAlert/>
     <LanguageSwitch/>
   </main>
 }

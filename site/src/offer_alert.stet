@@ -2,6 +2,7 @@
 import browser
 import messages { translate }
 import router
+import tab
 import ../../src/line
 
 // This is a port so that tests can leave it out, and then don't need a real browser.
@@ -26,7 +27,11 @@ pub view OfferAlert() {
 }
 
 view Alert() {
-  task buzz { Buzzer.buzz() }
+  // A browser doesn't let a hidden page buzz.
+  task buzz {
+    await until tab.visible
+    Buzzer.buzz()
+  }
 
   <title>{translate("Your turn!")}</title>
   if not router.segments().is_empty() {
