@@ -1,11 +1,11 @@
 // A slow double tap never agrees to something that its first half brought under the finger. These
 // touch a spot on the screen, whatever is there, so they need Chromium.
-import test_tabs { BoundingBox, BrowserTab, css, wait }
-import server/scenarios { TestClient }
-import ./account { joined }
+import test_tabs { BoundingBox, BrowserTab, becomes_true, css, wait }
+import server/scenarios { TestClient, anonymous }
+import ./account { joined, signed_in }
 import ./board { QuietBuzzer }
 import ./fleet { listed, listing_for, steward }
-import ./line { standing }
+import ./line { lined_up, standing }
 import ./main { play }
 import ./parties { holders, party_of }
 import ./people
@@ -71,5 +71,80 @@ test "a double click on Let in doesn't reach the next newcomer" with scenarios, 
     wait(700ms)
     click_middle(desk, spot)
     expect newcomers(samira).has("Badr")
+  })
+}
+
+// ## Whatever the first tap was
+
+// Each row is a tap after which the captain's Accept is showing, for an offer that wasn't before.
+table FirstTap     | address: Str | label: Str {
+  joining          | "/"          | "Join the line"
+  returning        | "/"          | "I'm here"
+  coming_back      | "/"          | "Yes, I'm back"
+  declining        | "/"          | "Yes, decline"
+  not_declining    | "/"          | "Cancel"
+  accepting_late   | "/"          | "Accept"
+  following_link   | "/fleet"     | "Your turn! A party is waiting for your answer."
+  changing_page    | "/logbook"   | "Board"
+  reloading        | "/?lang=ar"  | "English"
+  signing_in       | "/sign-in"   | "Sign in"
+  signing_in_again | "/"          | "Sign in"
+}
+
+// Returns Ali's phone, just before the tap. Two parties have come, and he's the only captain.
+fn FirstTap.prepare(self) -> BrowserTab {
+  ((ali, ali_id), samira) = (listed(listing_for("Ali")), steward())
+  if self is not :joining { ali.send(Server.line.join(ali_id)) }
+  if self is :returning { ali.send(Server.line.step_away(standing(ali))) }
+  for _ in 0..2 { _ = samira.send(Server.parties.add(party_of(2))) }
+  if self is :coming_back { ali.send(Server.line.accept(standing(ali))) }
+
+  phone = on_phone(if self is :signing_in { anonymous() } else { ali }, @address)
+  match self {
+    :coming_back => phone.click("I'm back: rejoin the line")
+    :declining | :not_declining => phone.click("Decline")
+    :accepting_late => {
+      phone.set_network(:hold_streams)
+      samira.send(Server.parties.remove(1))
+    }
+    :signing_in | :signing_in_again => {
+      signed_in("Ali").send(Server.account.change_password("a-password", "another-password"))
+      wait(5s)
+      phone.type("Email", "ali@example.com")
+      phone.type("Password", "another-password")
+    }
+    else => {}
+  }
+
+  wait(3s)
+  phone
+}
+
+// Where Accept appears depends on the phone and the party, so the second tap goes wherever it is.
+test "no tap that brings Accept or uncovers it lets a second one accept" with scenarios, test_tabs {
+  set_time_limit(2m)
+  play(() => {
+    first = FirstTap.all[each(0..FirstTap.all.size)]
+    phone = first.prepare()
+    phone.tap(first.label)
+    wait(each(700ms, 1500ms))
+    touch_middle(phone, phone.bounding_box("Accept"))
+    expect holders().has("Ali") and phone.has_text(css("#my-turn"), "Your turn!")
+
+    wait(1500ms)
+    touch_middle(phone, phone.bounding_box("Accept"))
+    expect phone.has_text(css("#my-turn"), "You're out with party")
+  })
+}
+
+test "an offer that no tap brought can be accepted at once, even just after another tap"
+    with scenarios, test_tabs {
+  play(() => {
+    phone = on_phone(lined_up(listing_for("Ali")).0, "/")
+    _ = steward().send(Server.parties.add(party_of(2)))
+    expect becomes_true(5s, () => phone.is_visible("Accept"))
+    expect phone.is_enabled("Accept")
+    phone.tap(css(".river h1"))
+    expect phone.is_enabled("Accept")
   })
 }

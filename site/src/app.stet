@@ -2,6 +2,8 @@
 import calls { CallError }
 import messages { translate }
 import site
+import widgets/dialog
+import ../../src/people
 import ./layout { Doorway }
 import ./account_screen
 import ./board_screen
@@ -14,6 +16,9 @@ import ./reset_screens
 import ./sign_in { SignInForm }
 
 with Buzzer = PhoneBuzzer {}
+
+// The next newcomer's button moves into the place of the last, so no click may be enough by itself.
+claim before Server.people.let_in(_) { dialog.confirm returned true }
 
 const config = site.Config {}
 
