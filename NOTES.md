@@ -44,6 +44,9 @@ A group is a party that may be split, so the rules about parties are about group
 26. Within a minute of a session's end, any screen that it was signed in to says so and asks for a sign-in, in its title too. A captain keeps their place and any offer. A visitor, or someone who chose to sign out, gets no notice.
 27. While the browser lets it run, a hidden page's title shows within 90 seconds that an offer has come or gone, or that the session has ended.
 
+### Taps and numbers
+28. Two taps on one spot, up to 1.5 seconds apart, never accept an offer, or let in a person, that the first tap brought there. A deliberate Accept is one tap, with no question.
+
 ### Who may see and do what
 | Who | Sees | Does |
 |-|-|-|
@@ -59,6 +62,7 @@ Only the logbook restrains a steward. They need nobody's agreement to take a cap
 ## Other rules that people will notice
 - An offer never times out, since a flat battery shouldn't cost anyone their turn. The board shows how long it has been open, and a steward can answer for the captain or take them out of the line.
 - A session ends 30 days after signing in, when the password is changed elsewhere or reset, or when the account is disabled. Someone who resets it on the page that they're signed in to is told that it's set, and is asked to sign in with it.
+- A captain's Accept is dimmed, and does nothing, for 1.8 seconds if it appears just after a tap of theirs or as the page loads, and after they tap a dialog or a toast. "Let in" asks first, with the newcomer's name and address.
 - The line carries over the night, so whoever was first at dusk is first at dawn, and whoever was away still is.
 - For 15 minutes after a captain accepts, a steward may call the trip off, and the captain gets their old place back.
 - A trip counts however soon the captain is back. They go to the back, and if the party or boatload is still on the dock, a steward has to enter it again, behind any others.

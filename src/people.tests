@@ -78,6 +78,8 @@ test "a newcomer waits until a steward lets them in" with scenarios, test_tabs {
     desk = samira.open_tab("/people")
     expect desk.texts(css("tbody .badge")) == ["Newcomer", "Admin", "Steward"]
     desk.click("Let Omar in")
+    expect desk.is_visible("Let Omar in as a captain?") and desk.is_visible("Omar@example.com")
+    desk.click("Yes, let them in")
     expect becomes_true(5s, () => phone.is_visible("Fleet"))
     expect not phone.is_visible("People")
   })

@@ -19,8 +19,11 @@ fn touch_middle(tab: BrowserTab, box: BoundingBox) {
   tab.finger_up()
 }
 
-fn click_middle(tab: BrowserTab, box: BoundingBox) {
+fn point_at_middle(tab: BrowserTab, box: BoundingBox) {
   tab.point_at(css("html"), box.x + box.width / 2.0, box.y + box.height / 2.0)
+}
+
+fn click_there(tab: BrowserTab) {
   tab.pointer_down()
   tab.pointer_up()
 }
@@ -67,16 +70,17 @@ test "a double click on Let in doesn't reach the next newcomer" with scenarios, 
     desk = samira.open_tab("/people")
     spot = desk.bounding_box("Let Amr in")
     expect spot.y < desk.bounding_box("Let Badr in").y
-    click_middle(desk, spot)
+    point_at_middle(desk, spot)
+    click_there(desk)
     wait(700ms)
-    click_middle(desk, spot)
+    click_there(desk)
     expect newcomers(samira).has("Badr")
   })
 }
 
 // ## Whatever the first tap was
 
-// Each row is a tap after which the captain's Accept is showing, for an offer that wasn't before.
+// Each row is a tap that brings an offer's Accept, or uncovers it.
 table FirstTap     | address: Str | label: Str {
   joining          | "/"          | "Join the line"
   returning        | "/"          | "I'm here"
@@ -86,7 +90,7 @@ table FirstTap     | address: Str | label: Str {
   accepting_late   | "/"          | "Accept"
   following_link   | "/fleet"     | "Your turn! A party is waiting for your answer."
   changing_page    | "/logbook"   | "Board"
-  reloading        | "/?lang=ar"  | "English"
+  translating      | "/?lang=ar"  | "English"
   signing_in       | "/sign-in"   | "Sign in"
   signing_in_again | "/"          | "Sign in"
 }
@@ -103,10 +107,7 @@ fn FirstTap.prepare(self) -> BrowserTab {
   match self {
     :coming_back => phone.click("I'm back: rejoin the line")
     :declining | :not_declining => phone.click("Decline")
-    :accepting_late => {
-      phone.set_network(:hold_streams)
-      samira.send(Server.parties.remove(1))
-    }
+    :accepting_late => phone.set_network(:late_request(300ms))
     :signing_in | :signing_in_again => {
       signed_in("Ali").send(Server.account.change_password("a-password", "another-password"))
       wait(5s)
@@ -127,6 +128,7 @@ test "no tap that brings Accept or uncovers it lets a second one accept" with sc
     first = FirstTap.all[each(0..FirstTap.all.size)]
     phone = first.prepare()
     phone.tap(first.label)
+    if first is :accepting_late { signed_in("Samira").send(Server.parties.remove(1)) }
     wait(each(700ms, 1500ms))
     touch_middle(phone, phone.bounding_box("Accept"))
     expect holders().has("Ali") and phone.has_text(css("#my-turn"), "Your turn!")
@@ -146,5 +148,21 @@ test "an offer that no tap brought can be accepted at once, even just after anot
     expect phone.is_enabled("Accept")
     phone.tap(css(".river h1"))
     expect phone.is_enabled("Accept")
+  })
+}
+
+test "a double click on the answer lets in only the newcomer who was asked about"
+    with scenarios, test_tabs {
+  set_time_limit(2m)
+  play(() => {
+    (_, _, samira) = (joined("Amr"), joined("Badr"), steward())
+    desk = samira.open_tab("/people")
+    badr_moves_to = desk.bounding_box("Let Amr in")
+    desk.click("Let Amr in")
+    desk.click("Yes, let them in")
+    wait(700ms)
+    point_at_middle(desk, badr_moves_to)
+    click_there(desk)
+    expect desk.is_visible("Let Badr in as a captain?") and newcomers(samira) == ["Badr"]
   })
 }

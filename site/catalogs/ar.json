@@ -86,6 +86,7 @@
   "site/src/party_list.Say.rest_waiting: Waiting for a free boat that fits: {people}": "في انتظار مركب شاغر مناسب: {people}",
   "site/src/party_parts.Say.more: {count, plural, other {# more}}": "{count, plural, other {المزيد (#)}}",
   "site/src/party_parts.Say.smallest: At least {count} to a boat": "{count} على الأقل في كل مركب",
+  "site/src/people_screen.Say.ask_let_in: Let {name} in as a captain?": "هل تقبل {name} ريّسًا؟",
   "site/src/people_screen.Say.change_role: Change role to {role}": "تغيير الصفة إلى {role}",
   "site/src/people_screen.Say.let_in: Let {name} in": "قبول {name}",
   "site/src/people_screen.Say.manage: Manage {email}": "إدارة {email}",
@@ -402,6 +403,7 @@
   "text: Yes, I'm back": "نعم، عدت",
   "text: Yes, accept": "تأكيد القبول",
   "text: Yes, decline": "تأكيد الرفض",
+  "text: Yes, let them in": "تأكيد قبول الحساب",
   "text: You": "أنت",
   "text: You aren't allowed to do that.": "غير مسموح لك بذلك.",
   "text: You aren't in the line": "أنت خارج الدور",

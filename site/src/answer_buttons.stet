@@ -1,10 +1,12 @@
 // Accept and Decline, for the captain who holds an offer or a steward who answers for them.
 import calls
 import icons { Icon }
+import locale
 import messages { translate }
 import widgets/dialog
 import ../../src/board { ShownOffer }
 import ../../src/line
+import ./taps
 import ./words
 
 table Say                  | text: Literal? {
@@ -21,6 +23,19 @@ Say is translated
 pub view AnswerButtons(offer: ShownOffer, is_mine: Bool) {
   live decision = calls.deciding_on(offer.standing)
   live name = words.captain(offer.captain_name, offer.boat_name)
+
+  // A captain's own Accept asks nothing, so it waits out a double tap that may have brought it here.
+  var came_with_tap = taps.is_recent
+  live is_too_soon = is_mine and (@came_with_tap or taps.may_have_uncovered)
+
+  task wait_out_double_tap {
+    run while is_mine
+    restart on offer.standing, locale.language()  // Arabic puts it on the other side.
+
+    @came_with_tap = taps.is_recent
+    await sleep(taps.double_tap_time)
+    @came_with_tap = false
+  }
 
   fn accept() {
     seen = @decision.seen
@@ -47,6 +62,7 @@ pub view AnswerButtons(offer: ShownOffer, is_mine: Bool) {
     <button
       class={if is_mine { "primary" } else { "small" }}
       aria-label={if not is_mine { say(:accepts(@name)) }}
+      disabled={@is_too_soon}
       on.click={await accept()}
     >
       <Icon name={icons.check}/>

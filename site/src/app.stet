@@ -17,7 +17,7 @@ import ./sign_in { SignInForm }
 
 with Buzzer = PhoneBuzzer {}
 
-// The next newcomer's button moves into the place of the last, so no click may be enough by itself.
+// On any screen, nobody is let in until the steward has been asked about it.
 claim before Server.people.let_in(_) { dialog.confirm returned true }
 
 const config = site.Config {}

@@ -13,6 +13,7 @@ import ./offer_alert { OfferAlert }
 import ./reset_screens
 import ./session_watch { SessionWatch }
 import ./sign_in { SignInAgain }
+import ./taps
 
 // Goes around every screen.
 pub view Layout(children: view()) {
@@ -23,12 +24,14 @@ pub view Layout(children: view()) {
 
   <SessionWatch/>
   <title>{translate("Next Felucca in Line")}</title>
-  if @must_sign_in { <SignInAgain/> }
 
   // An invisible screen keeps its typing and its scroll position.
-  <div class.signed-out={@must_sign_in}>children()</div>
-  <dialog.ConfirmDialog/>
-  <toasts.ToastList/>
+  <div class.signed-out={@must_sign_in} on.pointerup={taps.note()}>children()</div>
+  <div on.pointerup={taps.note_over_page()}>
+    if @must_sign_in { <SignInAgain/> }
+    <dialog.ConfirmDialog/>
+    <toasts.ToastList/>
+  </div>
   <tooltips.Tooltips/>
 
   // The last title wins, and the screen's may be private.

@@ -14,6 +14,7 @@ import ./words
 
 table Say                 | text: Literal? {
   let_in(name: Text)      | `Let {name} in`
+  ask_let_in(name: Text) | `Let {name} in as a captain?`
   manage(email: Text)     | `Manage {email}`
   stop(name: Text)        | `Stop {name} from working as a captain?`
   change_role(role: Text) | `Change role to {role}`
@@ -83,12 +84,20 @@ view PersonActions(person: Person, roles_to_give: List<Role>) {
     await dialog.confirm(say(:stop(name)), detail: detail, is_destructive: true)
   }
 
+  // The next newcomer's button moves into this one's place, so a double click mustn't be enough.
+  fn let_in() {
+    question = say(:ask_let_in(words.captain(person.name, person.boat_name)))
+    if await dialog.confirm(question, detail: person.email, accept: translate("Yes, let them in")) {
+      await Server.people.let_in(person.id)
+    }
+  }
+
   <div class="row-actions">
     if person.may_let_in {
       <button
         class="small"
         aria-label={say(:let_in(person.name))}
-        on.click={await Server.people.let_in(person.id)}
+        on.click={await let_in()}
       >
         {translate("Let in")}
       </button>
