@@ -1,10 +1,10 @@
 // A number is saved as it was typed, or refused.
 import test_tabs { BrowserTab, css }
-import server/scenarios
+import server/scenarios { TestClient }
 import ./fleet { listed, listing_for, steward }
 import ./line { lined_up }
 import ./main { play }
-import ./parties { holders, waiting }
+import ./parties { group_of, holders, waiting }
 
 fn new_party_in_arabic(desk: BrowserTab, people: Str) {
   desk.click("مجموعة جديدة")
@@ -53,5 +53,84 @@ test "a group and a passenger limit can be typed in Arabic digits" with scenario
     phone.type("أقصى عدد للركاب", "٨")
     phone.click(css("form button.primary"))
     expect samira.send(Server.fleet.list()).map(captain => captain.listing.seats) == [8]
+  })
+}
+
+// ## Any entry, in any field
+
+// Each field for a number, and what it takes when the party is a group of 99.
+table NumberField   | least: Int | most: Int | english: Str        | arabic: Str {
+  people            | 2          | 300       | "How many people"   | "عدد الأشخاص"
+  smallest_boatload | 1          | 99        | "Smallest boatload" | "أصغر حمولة"
+  seats             | 1          | 99        | "Passenger limit"   | "أقصى عدد للركاب"
+}
+
+type Digit = Int where 0 <= it <= 9
+type Stray = Int where 0 <= it < strays.size
+type Key = western(Digit) | arabic(Digit) | other(Stray)
+type Entry = List<Key> where 1 <= it.size <= 3
+
+const strays: [Str] = ["x", "e", ".", ",", "-", "/", "٫", "٬", "ع", "²"]
+
+fn text_of(key: Key) -> Text {
+  match key {
+    :western(digit) => "{digit}"
+    :arabic(digit) => "{"٠١٢٣٤٥٦٧٨٩".chars.list()[digit]}"
+    :other(stray) => strays[stray]
+  }
+}
+
+fn number_spelled(entry: Entry) -> Int? {
+  var number = 0
+  for key in entry {
+    match key {
+      :western(digit) | :arabic(digit) => number = number * 10 + digit
+      :other(_) => return none
+    }
+  }
+
+  number
+}
+
+// Opens a form in which the field has 99, and so does the server.
+fn NumberField.open(self, samira: TestClient, language: Str) -> BrowserTab {
+  _ = samira.send(Server.parties.add(group_of(99, smallest: if self is :people { 1 } else { 99 })))
+  _ = samira.send(Server.fleet.add(listing_for("Omar", seats: 99)))
+  desk = samira.open_tab("{if self is :seats { "/fleet" } else { "/" }}?lang={language}")
+  desk.click(css("main :is(.party, tbody) [aria-haspopup]"))
+  desk.click(css("main :is(.party, tbody) [role=menuitem]:first-child"))
+  desk
+}
+
+fn NumberField.saved(self, samira: TestClient) -> Int {
+  match self {
+    :people => waiting(samira)[0].needs.people
+    :smallest_boatload => waiting(samira)[0].needs.smallest_boatload()
+    :seats => samira.send(Server.fleet.list())[0].listing.seats
+  }
+}
+
+test "each field saves the number that its digits spell, and refuses anything else" (
+  field: NumberField,
+  is_arabic: Bool,
+  entry: Entry,
+) with scenarios, test_tabs {
+  set_time_limit(2m)
+  play(() => {
+    samira = steward()
+    desk = field.open(samira, if is_arabic { "ar" } else { "en" })
+    (label, typed) =
+      (if is_arabic { field.arabic } else { field.english }, entry.map(text_of).join(""))
+    desk.type(label, typed)
+    expect desk.value(label) == typed
+    expect desk.attribute(label, "inputmode") == "numeric"  // This gives a phone its keypad.
+    desk.click(css("form button.primary"))
+
+    saved = field.saved(samira)
+    if number_spelled(entry) is some(number) and field.least <= number <= field.most {
+      expect saved == number
+    } else {
+      expect saved == 99 and desk.attribute(label, "aria-invalid") == "true"
+    }
   })
 }
