@@ -46,6 +46,7 @@ A group is a party that may be split, so the rules about parties are about group
 
 ### Taps and numbers
 28. Two taps on one spot, up to 1.5 seconds apart, never accept an offer, or let in a person, that the first tap brought there. A deliberate Accept is one tap, with no question.
+29. A number is saved as it was typed, or refused at its field. Every field for one reads ٠ to ٩ as well as 0 to 9, on either page, and gives a phone a keypad of digits.
 
 ### Who may see and do what
 | Who | Sees | Does |

@@ -78,7 +78,7 @@ view PartyFields(edit party: Draft<PartyDetails>) {
   <div class="field-row">
     <Field
       label={translate("How many people")}
-      type="number"
+      inputmode="numeric"
       value={edit @party.needs.people}
       required
       autofocus
@@ -93,7 +93,7 @@ view PartyFields(edit party: Draft<PartyDetails>) {
     if @party.needs.group.is_on() {
       <Field
         label={translate("Smallest boatload")}
-        type="number"
+        inputmode="numeric"
         value={edit @party.needs.group.smallest_boatload}
         required
       />
