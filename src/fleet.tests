@@ -98,6 +98,50 @@ test "nor can one whose name is typed another way in Arabic" with scenarios {
   })
 }
 
+fn list_three_boats(samira: TestClient) {
+  for name in ["Amun", "الكرنك", "Lotus لوتس"] {
+    _ = samira.send(Server.fleet.add(boat_named(name)))
+  }
+}
+
+test "a name that reads as another boat's is refused, in a new listing or an edit" with scenarios {
+  play(() => {
+    (samira, (omar, omar_id)) = (steward(), listed(listing_for("Omar")))
+    (nour, _) = invited("Nour")
+    list_three_boats(samira)
+    before = samira.send(Server.fleet.list())
+    twins: [Str] = [
+      "Amun\u{2800}",
+      "Amun\u{13441}",
+      "Amun\u{7f}",
+      "Amun!",
+      "\u{202e}numA",
+      "ال\u{6a9}رنك",
+      "لوتس Lotus",
+    ]
+    for twin in twins.map(boat_named) {
+      change = Edit.of(listing_for("Omar"), twin)
+      expect samira.send(Server.fleet.add(twin)) fails e and e.field == "boat_name"
+      expect nour.send(Server.fleet.add_mine(twin)) fails e and e.field == "boat_name"
+      expect omar.send(Server.fleet.update(omar_id, change)) fails e and e.field == "boat_name"
+    }
+
+    expect samira.send(Server.fleet.list()) == before
+  })
+}
+
+test "names that read differently are all listed" with scenarios {
+  play(() => {
+    samira = steward()
+    list_three_boats(samira)
+    for name in ["Amun 2", "Lotus", "لوتس", "Nile Star", "Star Nile"] {
+      _ = samira.send(Server.fleet.add(boat_named(name)))
+    }
+
+    expect samira.send(Server.fleet.list()).size == 8
+  })
+}
+
 test "a captain changes only their own listing, and a steward has none" with scenarios {
   play(() => {
     ((omar, omar_id), (nour, _)) = (listed(listing_for("Omar")), listed(listing_for("Nour")))

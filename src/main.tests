@@ -237,3 +237,42 @@ test "data from before captains could step away gives the same board and totals"
     ]
   })
 }
+
+// These were saved on 9 January 2027 by the last release that told these three boats' names apart.
+const twin_boats = embed "../test/twin_boats/"
+
+test "boats whose names no longer pass go on working, until their listings are edited"
+    with scenarios, test_tabs {
+  settings: [Str] = ["ADMIN_EMAIL=admin@example.com", "ADMIN_PASSWORD=a-password"]
+  scenarios.run(main, autostart: false, settings: settings, () => {
+    for (name, contents) in twin_boats { scenarios.write_file("data/{name}", contents) }
+    scenarios.start([])
+    admin = signed_in("admin")
+    for name in ["Amun", "Amun!", "\u{202e}numA"] {
+      _ = admin.send(Server.parties.add(party_of(2)))
+      expect waiting(admin)[0].offer?.boat_name == name
+      admin.send(Server.line.accept(first_offer(admin)))
+      admin.send(
+        Server.line.come_back(Seen.of(admin.send(Server.board.show()).voyages[0].standing))
+      )
+    }
+
+    places = admin.send(Server.board.show()).line
+    expect places.map(place => place.listing.captain_name) == ["Ali", "Bakri", "Hassan"]
+    place = places[each(1, 2)]
+    admin.send(Server.line.leave(Seen.of(place.standing)))
+    desk = admin.open_tab("/fleet")
+    desk.click(css("tbody [aria-haspopup]"))
+    desk.click("Edit the listing")
+    desk.type("Passenger limit", "9")
+    desk.click("Save")
+    expect desk.count(css("dialog [aria-invalid=true]")) == 1
+    expect desk.attribute("Boat's name", "aria-invalid") == "true"
+    expect admin.send(Server.fleet.list()).all(captain => captain.listing.seats == 8)
+
+    desk.type("Boat's name", "Horus")
+    desk.click("Save")
+    row = desk.texts(css("tbody tr", showing: "Horus"))[0]
+    expect row.starts_with("{place.listing.captain_name} Horus 9")
+  })
+}

@@ -1,0 +1,2 @@
+
+1622956742 16744 20 2 11622
