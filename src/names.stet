@@ -14,6 +14,11 @@ pub fn check(name: Str, field: Str) {
 
 pub fn is_proper(name: Str) -> Bool { name.chars.any(is_letter_or_digit) }
 
+// These make a browser draw the letters after them in the other order.
+pub fn has_direction_override(name: Str) -> Bool {
+  name.chars.any(char => char is '\u{202d}' | '\u{202e}')
+}
+
 // Unicode counts the tatweel as a letter, and a few blanks too, such as these two hieroglyphs.
 fn is_letter_or_digit(char: Char) -> Bool {
   (unicode.is_letter(char) or unicode.is_digit(char))

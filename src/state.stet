@@ -12,7 +12,7 @@ import ./events { Entry, day_in_aswan }
 import ./guests { Guests }
 import ./logbook
 import ./logbook_rules
-import ./names { is_proper }
+import ./names { has_direction_override, is_proper }
 import ./roles { Role }
 
 const max_daily_moves = 500
@@ -116,6 +116,15 @@ pub State is saved_state.Stored {
       tx.keeps_rule("a name that's saved has a letter or a digit", proper_names and proper_listings)
     proved require kept_proper
 
+    boats_read_as_typed = captains.all_changes(before.captains, (_, _, row) => {
+      listing = row?.listing else return true
+      not has_direction_override(listing.boat_name)
+    })
+
+    kept_direction =
+      tx.keeps_rule("a boat's name that's saved has no direction override", boats_read_as_typed)
+    proved require kept_direction
+
     only_own_listing = captains.all_changes(before.captains, (id, _, _) => {
       id == tx.user_id and tx.role == Role.captain.rank()
     })
@@ -132,11 +141,11 @@ pub State is saved_state.Stored {
 
     tx.guard_rule("only a captain's account has a boat", only_captains)
 
-    has_own_name = captains.all_new_values(
-      before.captains,
-      captain => captain.listing.boat_key(),
-      key => captains.count_by(it => it.boat_name, key) == 1,
-    )
+    has_own_name = captains.all_changes(before.captains, (_, _, row) => {
+      listing = row?.listing else return true
+      captains.count_by(it => it.boat_name, listing.boat_key()) == 1
+    })
+
     tx.guard_rule("no two boats are listed under one name", has_own_name)
 
     kept_places = tx.keeps_rule(

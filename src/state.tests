@@ -64,6 +64,13 @@ test "a name that's saved has a letter or a digit" {
   }
 }
 
+test "a boat's name that's saved has no direction override" {
+  var backwards = captain(each("idris", "new"))
+  backwards.listing.boat_name = each("\u{202e}numA", "Amun \u{202d}لمأ")
+  expect broken_by("samira", db => db.captains.put(backwards.id, backwards))
+    == "a boat's name that's saved has no direction override"
+}
+
 test "only its captain or a steward can change a listing" {
   rule = "only its captain or a steward can change a listing"
   smaller = captain("idris", seats: 2)
