@@ -48,6 +48,9 @@ A group is a party that may be split, so the rules about parties are about group
 28. Two taps on one spot, up to 1.5 seconds apart, never accept an offer, or let in a person, that the first tap brought there. A deliberate Accept is one tap, with no question.
 29. A number is saved as it was typed, or refused at its field. Every field for one reads ٠ to ٩ as well as 0 to 9, on either page, and gives a phone a keypad of digits.
 
+### Boats' names
+30. No two boats are newly listed under names that count as one, so that a boat can't get two places by being listed twice. A boat's name with a direction override (U+202D or U+202E) is refused at its field.
+
 ### Who may see and do what
 | Who | Sees | Does |
 |-|-|-|
@@ -82,7 +85,9 @@ Only the logbook restrains a steward. They need nobody's agreement to take a cap
 - In Arabic a party is مجموعة, so a group is فوج, and a boatload is حمولة.
 - A party's "Declined by" has the names that are in the fleet now, and leaves out a boat that has been removed.
 - A name with no letter or digit that an earlier release saved goes on working, but such a listing needs a proper name when it's next edited. A party's name is optional, and needn't have a letter.
-- No two boats are listed under one name, so that a boat can't get two places by being listed twice. Names count as one if they differ only in case, spaces, accents, vowel marks, a hamza on a letter, ة and ه, ى and ي, the script of a digit, or characters that can't be seen. Two such boats that an earlier release listed go on working, but one has to be renamed before either listing can be edited.
+- When boats' names are compared, only their letters and digits count, and it doesn't matter where the Arabic letters stand among the rest. Nor do case, accents, vowel marks, a hamza on a letter, ة and ه, ى and ي, ک and ك, or the script of a digit. A form such as ⓝ or ² counts as its letter or digit, and a sign such as ™ doesn't count.
+- Look-alikes such as a Cyrillic o, and other spellings such as مسؤول and مسئول, still make another name.
+- A listing that an earlier release saved goes on working, but needs a boat's name that passes when it's next edited. So if two now count as one, one has to be renamed before either can be edited.
 - A captain whose account is disabled, or is given another role, is taken out of the fleet and the line. So a steward never has a boat in the line under their own account.
 - A party's name and note are dropped once none of it is on the dock or out. The logbook has only its number and needs. They can stay in the server's files for up to two days more. What a steward typed and never saved stays in their browser until they sign out or come back to it.
 - The logbook has each listing as it was saved, and each boat that's removed from the fleet. A captain who did nothing else that day isn't in its totals.

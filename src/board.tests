@@ -510,7 +510,7 @@ test "marks that were pasted with a name can't disturb the question around it"
     with scenarios, test_tabs {
   play(() => {
     samira = steward()
-    line_up(samira, [sailor("\u{2069}علي\u{2029}حسن", "\u{2067}\u{202d}3 نجوم!", 4)])
+    line_up(samira, [sailor("\u{2069}\u{202d}علي\u{2029}حسن", "\u{2067}\u{202a}3 نجوم!", 4)])
     desk = samira.open_tab("/")
     desk.click(css("#line li > button"))
     expect desk.is_visible("Take {apart("علي حسن")} {apart("(3 نجوم!)")} out of the line")

@@ -1,6 +1,7 @@
 // A captain, and what they list about their boat.
 import json { Json }
 import unicode
+import ./names
 
 pub type Language =
   | arabic
@@ -47,25 +48,43 @@ pub data Listing {
 // All of a listing is public, and all of it is for its captain to set.
 pub Listing is Json
 
-// Two boats have the same name if this is the same for both. It leaves out case, spaces, accents
-// and vowel marks, and `nfkd` makes a mark of the hamza on a letter.
+// Two boats have the same name if this is the same for both. It has only the letters and digits,
+// with no case. The Arabic ones go last, since a browser may draw them on either side of the rest.
 pub fn Listing.boat_key(self) -> Text {
-  var key = ""
-  for char in unicode.words(unicode.nfkd(unicode.name_key(@boat_name))).join("").chars {
-    if unicode.mark_category(char) is not none or unicode.is_default_ignorable(char) { continue }
+  var arabic = "", rest = ""
+  for char in plain_letters(@boat_name).chars {
     match char {
-      'ـ' => {}            // This only stretches a word.
-      'ة' => key.add("ه")  // In Egypt, these two and the next are written with or without dots.
-      'ى' | 'ی' => key.add("ي")
+      'ة' => arabic.add("ه")  // In Egypt, these two and the next are written with or without dots.
+      'ى' | 'ی' => arabic.add("ي")
+      'ک' => arabic.add("ك")  // This is from a Persian keyboard.
       else => if unicode.digit_value(char) is some(digit) {
-        key.add("{digit}")
+        rest.add("{digit}")
+      } else if unicode.script(char) is :arabic {
+        arabic.push_char(char)
       } else {
-        key.push_char(char)
+        rest.push_char(char)
       }
     }
   }
 
-  key
+  unicode.name_key(rest) + arabic
+}
+
+// `nfkd` splits off accents, vowel marks and the hamza on a letter. It also turns a form such as ⓝ
+// into its plain letter.
+fn plain_letters(name: Str) -> Text {
+  var letters = ""
+  for char in name.chars {
+    parts = unicode.nfkd("{char}")
+
+    // It also spells out some signs, such as ™.
+    if unicode.is_punctuation_or_symbol(char) and parts.char_count() > 1 { continue }
+    for part in parts.chars {
+      if names.is_letter_or_digit(part) { letters.push_char(part) }
+    }
+  }
+
+  letters
 }
 
 // `id` is the id of their account, if they have one. A steward acts for a captain who doesn't.

@@ -80,7 +80,7 @@ fn check_ashore(dock: Dock, captain_id: Str) {
 
 fn save(edit db: State, edit tx: Tx, captain: Captain) {
   names.check(captain.listing.captain_name, "captain_name")
-  names.check(captain.listing.boat_name, "boat_name")
+  names.check_boat(captain.listing.boat_name, "boat_name")
   namesakes = db.captains.all_with_key(it => it.boat_name, captain.listing.boat_key()).keys()
   if namesakes.any(id => id != captain.id) {
     fail calls.invalid(

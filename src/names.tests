@@ -97,6 +97,24 @@ test "a captain can't rename their own boat to nothing, and is told so in Arabic
   })
 }
 
+test "a boat's name with a direction override is refused at its field, in either language"
+    with scenarios, test_tabs {
+  play(() => {
+    admin = signed_in("admin")
+    tab = NameField.boat.submit(admin, each("\u{202e}sibI", "Ibis \u{202d}لمأ"))
+    expect saved_names(admin).is_empty() and tab.attribute("Boat's name", "aria-invalid") == "true"
+    expect tab.texts(css(".field-error")) == [
+      "This name has a hidden character that can reverse its letters. Clear it and type it again.",
+    ]
+
+    phone = listed(listing_for("Omar")).0.open_tab("/boat?lang=ar")
+    phone.type("اسم المركب", "\u{202e}sibI")
+    phone.click(css("form button.primary"))
+    expect phone.texts(css(".field-error"))
+      == ["في هذا الاسم رمز خفي قد يعكس ترتيب حروفه. امسحه واكتبه من جديد."]
+  })
+}
+
 // ## The rule itself
 
 // Spaces, direction marks, joiners, fillers, blanks, the tatweel, vowel marks, signs and pictures.

@@ -373,6 +373,7 @@
   "text: This isn't valid.": "هذا غير صحيح.",
   "text: This link has been used or has expired.": "هذا الرابط استُخدم أو انتهت صلاحيته.",
   "text: This may or may not have been saved. Please check.": "لا نعرف هل حُفظ هذا. تحقّق من ذلك.",
+  "text: This name has a hidden character that can reverse its letters. Clear it and type it again.": "في هذا الاسم رمز خفي قد يعكس ترتيب حروفه. امسحه واكتبه من جديد.",
   "text: This page changed as it loaded, so nothing was done. Please try again.": "تغيّرت الصفحة أثناء تحميلها، فلم يُنفّذ شيء. حاول مرة أخرى.",
   "text: This page changed before you could answer “{text}”": "تغيّرت الصفحة قبل أن تجيب عن «{text}»",
   "text: This page couldn't be brought up to date. It will keep trying.": "تعذّر تحديث الصفحة. ستستمر المحاولة.",

@@ -50,7 +50,12 @@ view ListingFields(edit listing: Draft<Listing>) {
   <div class="field-row">
     <Field label={translate("Captain's name")} value={edit @listing.captain_name} required/>
     <Field label={translate("Boat's name")} value={edit @listing.boat_name} required/>
-    <Field label={translate("Passenger limit")} inputmode="numeric" value={edit @listing.seats} required/>
+    <Field
+      label={translate("Passenger limit")}
+      inputmode="numeric"
+      value={edit @listing.seats}
+      required
+    />
   </div>
   <fieldset class="choices">
     <legend>{translate("Languages")}</legend>

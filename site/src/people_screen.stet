@@ -14,7 +14,7 @@ import ./words
 
 table Say                 | text: Literal? {
   let_in(name: Text)      | `Let {name} in`
-  ask_let_in(name: Text) | `Let {name} in as a captain?`
+  ask_let_in(name: Text)  | `Let {name} in as a captain?`
   manage(email: Text)     | `Manage {email}`
   stop(name: Text)        | `Stop {name} from working as a captain?`
   change_role(role: Text) | `Change role to {role}`
@@ -94,11 +94,7 @@ view PersonActions(person: Person, roles_to_give: List<Role>) {
 
   <div class="row-actions">
     if person.may_let_in {
-      <button
-        class="small"
-        aria-label={say(:let_in(person.name))}
-        on.click={await let_in()}
-      >
+      <button class="small" aria-label={say(:let_in(person.name))} on.click={await let_in()}>
         {translate("Let in")}
       </button>
     }
