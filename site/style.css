@@ -52,6 +52,7 @@ fieldset.bare { display: grid; gap: 1rem; padding: 0; border: 0 }
   font-size: 1.4rem; color: inherit; text-decoration: none;
 }
 
+.doorway > .offer-alert { margin-block-start: 1rem }
 .doorway > .language { display: flex; width: fit-content; margin-inline: auto }
 .sign-in button { width: 100%; min-height: 2.5rem }
 .sign-in { width: 100%; max-width: 24rem; margin-inline: auto }

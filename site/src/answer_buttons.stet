@@ -24,8 +24,7 @@ pub view AnswerButtons(offer: ShownOffer, is_mine: Bool) {
   live decision = calls.deciding_on(offer.standing)
   live name = words.captain(offer.captain_name, offer.boat_name)
 
-  // A captain's own Accept asks nothing, so it waits out a double tap that may have brought it
-  // here.
+  // A captain's own Accept asks nothing, so it waits out a double tap that may have brought it.
   var came_with_tap = taps.is_recent
   live is_too_soon = is_mine and (@came_with_tap or taps.may_have_uncovered)
 
