@@ -1,7 +1,7 @@
 # Notes
 
 ## Open questions
-None.
+- **Should a right-to-left mark be refused in a boat's name too?** `Star Nile` with U+200F before each word is drawn exactly as `Nile Star`, and both can be listed. Only the two overrides are refused, since that mark often comes with an Arabic name that's pasted.
 
 ## Rules that always hold
 
@@ -66,7 +66,7 @@ Only the logbook restrains a steward. They need nobody's agreement to take a cap
 ## Other rules that people will notice
 - An offer never times out, since a flat battery shouldn't cost anyone their turn. The board shows how long it has been open, and a steward can answer for the captain or take them out of the line.
 - A session ends 30 days after signing in, when the password is changed elsewhere or reset, or when the account is disabled. Someone who resets it on the page that they're signed in to is told that it's set, and is asked to sign in with it.
-- A captain's Accept is dimmed, and does nothing, for 1.8 seconds if it appears just after a tap of theirs or as the page loads, and after they tap a dialog or a toast. "Let in" asks first, with the newcomer's name and address.
+- A captain's Accept is dimmed, and does nothing, for 1.8 seconds if it appears just after a tap of theirs or as the page loads, and after they tap a dialog or a toast. "Let in" asks first, with the newcomer's name and address. The buttons of a question, such as that one or a steward's for a captain, work at once.
 - The line carries over the night, so whoever was first at dusk is first at dawn, and whoever was away still is.
 - For 15 minutes after a captain accepts, a steward may call the trip off, and the captain gets their old place back.
 - A trip counts however soon the captain is back. They go to the back, and if the party or boatload is still on the dock, a steward has to enter it again, behind any others.
@@ -85,7 +85,7 @@ Only the logbook restrains a steward. They need nobody's agreement to take a cap
 - In Arabic a party is مجموعة, so a group is فوج, and a boatload is حمولة.
 - A party's "Declined by" has the names that are in the fleet now, and leaves out a boat that has been removed.
 - A name with no letter or digit that an earlier release saved goes on working, but such a listing needs a proper name when it's next edited. A party's name is optional, and needn't have a letter.
-- When boats' names are compared, only their letters and digits count, and it doesn't matter where the Arabic letters stand among the rest. Nor do case, accents, vowel marks, a hamza on a letter, ة and ه, ى and ي, ک and ك, or the script of a digit. A form such as ⓝ or ² counts as its letter or digit, and a sign such as ™ doesn't count.
+- When boats' names are compared, only their letters and digits count, and it doesn't matter where the Arabic letters stand among the rest. Names also count as one if they differ only in case, accents, vowel marks, a hamza on a letter, ة and ه, ى and ي, ک and ك, or the script of a digit. A form such as ⓝ or ² counts as its letter or digit, and a sign such as ™ doesn't count.
 - Look-alikes such as a Cyrillic o, and other spellings such as مسؤول and مسئول, still make another name.
 - A listing that an earlier release saved goes on working, but needs a boat's name that passes when it's next edited. So if two now count as one, one has to be renamed before either can be edited.
 - A captain whose account is disabled, or is given another role, is taken out of the fleet and the line. So a steward never has a boat in the line under their own account.

@@ -42,6 +42,7 @@ A captain has to keep the page open to hear of an offer, since there are no push
 - It has each time that a captain in the line becomes away or stops being away, and an absence is timed from that entry. So none starts or runs out unseen.
 - Each entry has its time, and calls a captain and their boat by the names that they had then. Each but an offer names the steward who acted, if one did.
 - A name that's saved for an account, a captain or a boat has a letter or a digit. Which characters count as those is only tested.
+- A boat's name that's saved has no direction override, U+202D or U+202E.
 
 ### Proved: each move
 - When a request to join, leave, step away, return, accept, decline, come back or call off succeeds, it has made that move for that captain, and moved nobody else.
@@ -58,7 +59,7 @@ A captain has to keep the page open to hear of an offer, since there are no push
 - Entering or correcting a party doesn't copy its name or note into the logbook or the app's other records, and they're dropped once the party has gone. Erasing them from the disk is only tested.
 
 ### Where the proofs stop
-- They end at the server. The page is only tested, including what each button sends, and how it words a reason or names a captain.
+- They end at the server, but for one: the page never sends "Let in" until a question has had a yes. That the question names the right person is only tested, and so is the rest of the page, including what each button sends, and how it words a reason or names a captain.
 - The refusals above are the dock's own. A request can also be refused for who sent it, for an out-of-date screen or for the daily limit. That a fair one gets through is only tested, and so is what a refusal says.
 - That a listing or a correction is saved as it was typed is only tested. So is which party a steward's request removes or asks about again.
 - Disabling an account or giving it a role can also take a captain out of the line. That it's the right captain is only tested.
@@ -68,13 +69,13 @@ A captain has to keep the page open to hear of an offer, since there are no push
 
 ### Checked or tested
 Three rules are checked as each change is saved, and aren't proved:
-- No boat is given another's name. Which spellings count as one name is only tested, and REVIEWS.md has some that get through.
+- No listing is saved under another boat's name. Which spellings count as one name is only tested. Look-alikes such as a Cyrillic o, and other spellings such as مسؤول and مسئول, still make another name. So do words that right-to-left marks put in another order.
 - No boat is listed under an account that isn't a captain's, and no account keeps its boat when it's given another role.
 - A captain makes at most 500 moves a day.
 
-Everything else is only tested, including the accounts, who sees an email address, and refusing a correction from an out-of-date screen.
+Everything else is only tested, including the accounts, who sees an email address, refusing a correction from an out-of-date screen, telling a captain of an offer or a session's end, ignoring a double tap on Accept, and reading a number.
 
-`stet test` plays scenes with several people at once, stale screens, lost replies and crashes. It plays generated days against a plain model, in which captains and a steward act and time passes, and compares the board, the reasons, the trips, the logbook and its totals. It also sends three steps at once, and expects the result of some order of them. It reads each screen, in both languages, for a captain who is named without their boat, and starts the server on the data in test/old_data, test/before_groups and test/before_away, which earlier releases saved. Three scenes measure the page, and need Chromium. `stet test --scripts` runs the built server with 300 boats, reads a day of the logbook that's too long to hold in memory, has all but one of them step away, and shares a group of 300 among 150 more boats.
+`stet test` plays scenes with several people at once, stale screens, lost replies and crashes. It plays generated days against a plain model, in which captains and a steward act and time passes, and compares the board, the reasons, the trips, the logbook and its totals. It also sends three steps at once, and expects the result of some order of them. It reads each screen, in both languages, for a captain who is named without their boat, and starts the server on the data in test/old_data, test/before_groups, test/before_away and test/twin_boats, which earlier releases saved. It ends a session under every screen, hides the page, taps Accept just after each tap that can bring it, and types generated keys into each field for a number. The scenes that measure or touch the page need Chromium. `stet test --scripts` runs the built server with 300 boats, reads a day of the logbook that's too long to hold in memory, has all but one of them step away, and shares a group of 300 among 150 more boats.
 
 ## Finding your way
 
@@ -82,12 +83,13 @@ Everything else is only tested, including the accounts, who sees an email addres
 |-|-|
 | src/fit.stet, src/dock.stet and its parts | Who fits, the size of a boatload, the line and the offers, with their claims. Start here |
 | src/state.stet, src/dock_rules.stet, src/logbook_rules.stet | What's saved, and the rules that every change has to pass |
-| src/names.stet | What may be the name of a captain, a boat or an account |
+| src/names.stet, src/captains.stet | What may be the name of a captain, a boat or an account, and which boats' names count as one |
 | src/access.stet, src/privacy.stet | Who may see and do what, and the proof that names stay private |
 | src/board, line, parties, fleet, logbook and people.stet | What the page calls |
 | src/model.tests, src/days.tests | A plain model of the dock, and the days and races that are played against it |
 | src/groups.tests | A coach group's afternoon, as each person sees it |
 | src/away.tests | Captains who step away and return |
+| src/alerts.tests, src/taps.tests, src/numbers.tests | Sessions that end and hidden pages, double taps, and typed numbers |
 | site/src/ | The page, which starts in app.stet |
 | site/catalogs/ar.json | The Arabic. `stet build` lists any sentence that it lacks |
 
