@@ -75,7 +75,7 @@ Three rules are checked as each change is saved, and aren't proved:
 
 Everything else is only tested, including the accounts, who sees an email address, refusing a correction from an out-of-date screen, telling a captain of an offer or a session's end, ignoring a double tap on Accept, and reading a number.
 
-`stet test` plays scenes with several people at once, stale screens, lost replies and crashes. It plays generated days against a plain model, in which captains and a steward act and time passes, and compares the board, the reasons, the trips, the logbook and its totals. It also sends three steps at once, and expects the result of some order of them. It reads each screen, in both languages, for a captain who is named without their boat, and starts the server on the data in test/old_data, test/before_groups, test/before_away and test/twin_boats, which earlier releases saved. It ends a session under every screen, hides the page, taps Accept just after each tap that can bring it, and types generated keys into each field for a number. The scenes that measure or touch the page need Chromium. `stet test --scripts` runs the built server with 300 boats, reads a day of the logbook that's too long to hold in memory, has all but one of them step away, and shares a group of 300 among 150 more boats.
+`stet test` plays scenes with several people at once, stale screens, lost replies and crashes. It plays generated days against a plain model, in which captains and a steward act and time passes, and compares the board, the reasons, the trips, the logbook and its totals. It also sends three steps at once, and expects the result of some order of them. It reads each screen, in both languages, for a captain who is named without their boat, and starts the server on the data in test/old_data, test/before_groups, test/before_away and test/twin_boats, which earlier releases saved. It ends a session under every screen, hides the page, taps Accept just after each tap that can bring it, and types generated keys into each field for a number. The scenes that measure or touch the page need Chromium. `stet test --scripts` runs the built server with 300 boats, has all but one of them step away, and shares a group of 300 among 150 more boats. slow/long_logbook.sh, which is run by hand, also reads a day of the logbook that's too long to hold in memory.
 
 ## Finding your way
 

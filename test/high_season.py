@@ -1,13 +1,15 @@
 #!/usr/bin/env python3
 # Runs the built server with far more boats than one dock has: 300 in the line, 30 parties that
 # nobody fits, and 300 trips. Then it kills the server, and checks that the board comes back. Last,
-# it fills the day's logbook with more than one request could hold in memory, and reads it,
+# it fills the day's logbook with corrections, and reads it,
 # and shares out the largest group among 150 more boats, behind the 300 that are skipped.
 # By then all but one of those have stepped away, and they return after another restart.
-import datetime, http.cookiejar, json, os, subprocess, time, urllib.request, uuid
+# Its argument is the number of corrections. slow/long_logbook.sh makes far more.
+import datetime, http.cookiejar, json, os, subprocess, sys, time, urllib.request, uuid
 
 URL = os.environ["URL"]
 BOATS = 300
+CORRECTIONS = int(sys.argv[1]) if len(sys.argv) > 1 else 100
 browser = urllib.request.build_opener(urllib.request.HTTPCookieProcessor(http.cookiejar.CookieJar()))
 
 
@@ -72,7 +74,7 @@ def fill_the_logbook():
     for party in call("board/show")["parties"]:
         call("parties/remove", number=party["number"])
     number = add_party(10)
-    for count in range(3000):
+    for count in range(CORRECTIONS):
         change = {"was": party_of(10 + count % 2), "now": party_of(11 - count % 2)}
         call("parties/update", number=number, details=change)
 
