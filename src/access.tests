@@ -2,13 +2,13 @@ import calls { Edit }
 import server/access_test { Customer }
 import server/scenarios { anonymous }
 import server/two_worlds
-import ./account { joined, signed_in }
 import ./captains { Trip }
-import ./fleet { listing_for }
-import ./line { lined_up, standing }
+import ./fleet
+import ./helpers { group_of, invited, joined, lined_up, listing_for, party_of, signed_in, standing }
+import ./line
 import ./main { play }
-import ./parties { PartyDetails, group_of, party_of }
-import ./people { invited }
+import ./parties { PartyDetails }
+import ./people
 
 // This fails if a user can see or change what's another's, or use what's only for staff. It finds
 // each export by itself. What's meant to be shared is listed here.

@@ -1,12 +1,13 @@
 // A captain whose page is running is told of their offer, or that they have to sign in.
 import test_tabs { BrowserTab, becomes_true, css, open_tab }
 import server/scenarios { checkpoint, consistently, wait }
-import ./account { mailed_code, sign_in_by_form, signed_in }
-import ./board { QuietBuzzer }
-import ./fleet { listing_for, steward }
-import ./line { lined_up, names_in_line }
+import ./account
+import ./helpers {
+  QuietBuzzer, holders, lined_up, listing_for, mailed_code, names_in_line, party_of,
+  sign_in_by_form, signed_in, steward,
+}
 import ./main { play }
-import ./parties { holders, party_of }
+import ./parties
 import ./people
 import ./reset
 import ../site/src/offer_alert { Buzzer }

@@ -2,12 +2,15 @@
 import calls { Seen }
 import test_tabs { becomes_true, css, open_tab }
 import server/scenarios { TestClient, anonymous, kill, start, wait }
-import ./board { QuietBuzzer }
-import ./fleet { listing_for, steward }
-import ./line { lined_up, names_in_line, standing }
+import ./board
+import ./helpers {
+  QuietBuzzer, group_of, holders, lined_up, listing_for, names_in_line, party_of, shown, standing,
+  steward,
+}
+import ./line
 import ./logbook
 import ./main { play }
-import ./parties { group_of, holders, party_of, waiting }
+import ./parties
 import ../site/src/offer_alert { Buzzer }
 
 with Buzzer = QuietBuzzer {}
@@ -41,14 +44,6 @@ fn return_to_place(captain: TestClient) {
 fn who_is_away() -> List<Text> {
   places = anonymous().send(Server.board.show()).line.filter(place => place.away_since is not none)
   places.map(place => place.listing.captain_name)
-}
-
-// What a visitor reads on the board.
-fn shown(selector: Str) -> List<Text> {
-  screen = open_tab("/", browser: "dock")
-  texts = screen.texts(css(selector))
-  screen.close()
-  texts
 }
 
 test "parties pass a captain by until he returns, and the offers behind him stand"

@@ -4,22 +4,20 @@ import test_tabs { becomes_true, css, open_tab }
 import unicode
 import server/scenarios
 import ./captains { Listing }
-import ./fleet { listing_for, steward }
-import ./line { lined_up, names_in_line, standing }
-import ./main { busy_afternoon, first_offer, play }
-import ./parties { group_of, holders, party_of }
-import ../site/src/offer_alert { Buzzer }
-
-pub data QuietBuzzer {}
-
-pub QuietBuzzer is Buzzer {
-  fn buzz(self) {}
+import ./fleet
+import ./helpers {
+  QuietBuzzer, first_offer, group_of, holders, line_up, lined_up, listing_for, names_in_line,
+  party_of, standing, steward,
 }
+import ./line
+import ./main { busy_afternoon, play }
+import ./parties
+import ../site/src/offer_alert { Buzzer }
 
 with Buzzer = QuietBuzzer {}
 
 // For six French speakers at sunset, Omar has neither room nor the trip, and Nour has no French.
-pub fn line_up_three() -> List<scenarios.TestClient> {
+fn line_up_three() -> List<scenarios.TestClient> {
   [
     lined_up(listing_for("Omar", seats: 4, languages: [:french], trips: [:short_sail])).0,
     lined_up(listing_for("Nour")).0,
@@ -309,13 +307,6 @@ test "a captain who is done for the day goes ashore, and can then change their l
 
 pub fn sailor(captain_name: Str, boat_name: Str, seats: Int) -> Listing {
   Listing { ..listing_for("Idris", seats: seats), captain_name, boat_name }
-}
-
-// The steward lists these boats and puts them in the line.
-pub fn line_up(samira: scenarios.TestClient, listings: [Listing]) {
-  for listing in listings {
-    samira.send(Server.line.join(samira.send(Server.fleet.add(listing))))
-  }
 }
 
 fn three_mahmouds() -> List<Listing> {

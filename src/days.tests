@@ -4,11 +4,10 @@ import json
 import tasks
 import time
 import server/scenarios { TestClient, anonymous, move_clock }
-import ./account { signed_in }
 import ./board { Board, ShownParty }
 import ./dock { Standing }
-import ./fleet { listed }
 import ./guests { Guests }
+import ./helpers { listed, signed_in }
 import ./line
 import ./logbook { ShownEntry }
 import ./main { play }

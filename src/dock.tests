@@ -1,6 +1,6 @@
 import ./captains { Language, Trip }
 import ./fit { Group }
-import ./fleet { listing_for }
+import ./helpers { listing_for }
 
 const noon = Moment.epoch()
 

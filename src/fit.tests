@@ -1,4 +1,4 @@
-import ./fleet { listing_for }
+import ./helpers { listing_for }
 
 test "a boat that's exactly full fits, and one more passenger doesn't" {
   boat = listing_for("Omar", seats: 6)

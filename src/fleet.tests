@@ -1,30 +1,10 @@
 import tasks
 import test_tabs { css }
 import server/scenarios { TestClient, wait }
-import ./account { signed_in }
 import ./captains { Language, Trip }
+import ./helpers { invited, listed, listing_for, signed_in, steward }
 import ./main { play }
 import ./people
-import ./people { invited }
-
-// A captain's boat is named after them, unless a test needs otherwise.
-pub fn listing_for(
-  name: Str,
-  seats: Int = 8,
-  languages: List<Language> = [:arabic, :english],
-  trips: List<Trip> = [:short_sail, :sunset],
-) -> Listing {
-  Listing { captain_name: name, boat_name: "{name}'s Star", seats, languages, trips }
-}
-
-// Returns a captain who has listed this boat, and their id.
-pub fn listed(listing: Listing) -> (TestClient, Text) {
-  (captain, id) = invited(listing.captain_name)
-  captain.send(Server.fleet.add_mine(listing))
-  (captain, id)
-}
-
-pub fn steward() -> TestClient { invited("Samira", :steward).0 }
 
 test "a captain lists their boat, and is told what's missing" with scenarios, test_tabs {
   play(() => {

@@ -3,11 +3,14 @@ import calls { Seen }
 import tasks
 import test_tabs { css, open_tab }
 import server/scenarios { TestClient, anonymous, kill, start }
-import ./board { QuietBuzzer, line_up }
-import ./fleet { listing_for, steward }
-import ./line { lined_up, names_in_line, standing }
+import ./board
+import ./helpers {
+  QuietBuzzer, group_of, holders, line_up, lined_up, listing_for, names_in_line, party_of, shown,
+  standing, steward, waiting,
+}
+import ./line
 import ./main { play }
-import ./parties { group_of, holders, party_of, waiting }
+import ./parties
 import ../site/src/offer_alert { Buzzer }
 import ./logbook
 
@@ -44,14 +47,6 @@ fn accept(captain: TestClient) { captain.send(Server.line.accept(standing(captai
 fn boatloads() -> List<Text> {
   group = waiting(anonymous())[0].group else panic("that isn't a group")
   group.boatloads.map(offer => "{offer.captain_name} {offer.people}")
-}
-
-// What a visitor reads on the board.
-fn shown(selector: Str) -> List<Text> {
-  screen = open_tab("/", browser: "dock")
-  texts = screen.texts(css(selector))
-  screen.close()
-  texts
 }
 
 fn sees_name(viewer: TestClient) -> Bool {

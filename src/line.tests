@@ -2,30 +2,15 @@ import calls { Edit, Seen }
 import tasks
 import test_tabs { becomes_true, css, open_tab }
 import server/scenarios { TestClient, anonymous, kill, start, wait }
-import ./account { signed_in }
 import ./board
-import ./captains { Listing }
-import ./fleet { listed, listing_for, steward }
+import ./fleet
 import ./guests { Guests }
+import ./helpers {
+  holders, lined_up, listed, listing_for, names_in_line, party_of, signed_in, standing, steward,
+}
 import ./main { play }
-import ./parties { PartyDetails, holders, party_of }
+import ./parties { PartyDetails }
 import ./people
-
-// Returns a captain who has joined the line with this boat, and their id.
-pub fn lined_up(listing: Listing) -> (TestClient, Text) {
-  (captain, id) = listed(listing)
-  captain.send(Server.line.join(id))
-  (captain, id)
-}
-
-pub fn names_in_line() -> List<Text> {
-  anonymous().send(Server.board.show()).line.map(place => place.listing.captain_name)
-}
-
-// What the captain's own screen would pass to a move.
-pub fn standing(captain: TestClient) -> Seen<Standing> {
-  Seen.of(captain.send(Server.line.my_standing()) else panic("they have no boat"))
-}
 
 test "a captain joins at the back, and loses their place by leaving" with scenarios, test_tabs {
   play(() => {

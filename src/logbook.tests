@@ -1,12 +1,14 @@
 import calls { Edit, Seen }
 import test_tabs { css }
 import server/scenarios { TestClient, anonymous, wait }
-import ./account { joined, signed_in }
 import ./dock { Standing }
-import ./fleet { listed, listing_for, steward }
-import ./line { lined_up, standing }
+import ./fleet
+import ./helpers {
+  group_of, joined, lined_up, listed, listing_for, party_of, signed_in, standing, steward, waiting,
+}
+import ./line
 import ./main { play }
-import ./parties { group_of, party_of, waiting }
+import ./parties
 import ./people
 
 test "the logbook tells the day's story, and says when a steward acted" with scenarios, test_tabs {

@@ -2,12 +2,11 @@
 import calls { Seen }
 import test_tabs { css }
 import server/scenarios { TestClient, wait }
-import ./account { joined, signed_in }  // `joined` is for stet eval.
 import ./captains { Language, Listing, Trip }
-import ./dock { Standing }
-import ./fleet { steward }
-import ./line { lined_up }
-import ./parties { party_of, waiting }
+import ./fleet
+import ./helpers { first_offer, lined_up, party_of, signed_in, steward, waiting }
+import ./line
+import ./parties
 
 // Starts the server and runs a scene. Put any settings that the server needs here, as in "LIMIT=5".
 pub fn play(scene: fn()) {
@@ -65,10 +64,6 @@ fn boat(
   trips: List<Trip>,
 ) -> Listing {
   Listing { captain_name: name, boat_name, seats, languages, trips }
-}
-
-pub fn first_offer(viewer: TestClient) -> Seen<Standing> {
-  Seen.of(waiting(viewer)[0].offer?.standing else panic("there's no offer"))
 }
 
 // An address's path, each parameter but the language, and its fragment.

@@ -4,8 +4,7 @@ import ./captains { Listing }
 import ./dock { Skip }
 import ./events { Event, Named, Portion }
 import ./fit { Needs, Reason }
-import ./fleet { listing_for }
-import ./parties { group_of, party_of }
+import ./helpers { group_of, listing_for, party_of }
 
 // There are few of each, so that steps often meet.
 pub type Who = omar | nour | bakri | idris

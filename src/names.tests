@@ -1,9 +1,9 @@
 // What may be a name, in each form that takes one.
 import test_tabs { BrowserTab, css, open_tab }
 import server/scenarios { TestClient, checkpoint }
-import ./account { mailed_code, signed_in }
+import ./helpers { listed, listing_for, mailed_code, signed_in }
 import ./main { play }
-import ./fleet { listed, listing_for }
+import ./fleet
 import ./people
 import ./logbook
 

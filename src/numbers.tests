@@ -1,10 +1,10 @@
 // A number is saved as it was typed, or refused.
 import test_tabs { BrowserTab, css }
 import server/scenarios { TestClient }
-import ./fleet { listed, listing_for, steward }
-import ./line { lined_up }
+import ./fleet
+import ./helpers { group_of, holders, lined_up, listed, listing_for, steward, waiting }
 import ./main { play }
-import ./parties { group_of, holders, waiting }
+import ./parties
 
 fn new_party_in_arabic(desk: BrowserTab, people: Str) {
   desk.click("مجموعة جديدة")

@@ -1,31 +1,10 @@
 import test_tabs
 import server/scenarios { TestClient, anonymous, checkpoint, count_files_containing, wait }
-import ./board { ShownParty }
-import ./captains { Language, Trip }
-import ./fit { Group }
-import ./fleet { listing_for, steward }
-import ./line { lined_up, names_in_line, standing }
+import ./helpers {
+  holders, lined_up, listing_for, names_in_line, party_of, standing, steward, waiting,
+}
+import ./line
 import ./main { play }
-
-pub fn party_of(people: Int, languages: List<Language> = [], trip: Trip = :sunset) -> PartyDetails {
-  PartyDetails {
-    guests: Guests { name: "Dubois", note: "One uses a wheelchair" },
-    needs: Needs { people, trip, languages },
-  }
-}
-
-pub fn group_of(people: Int, smallest: Int = 2) -> PartyDetails {
-  var details = party_of(people)
-  details.needs.group = Group { smallest_boatload: smallest }
-  details
-}
-
-pub fn waiting(viewer: TestClient) -> List<ShownParty> { viewer.send(Server.board.show()).parties }
-
-// Who holds each waiting party's offer, or "" for nobody.
-pub fn holders() -> List<Text> {
-  waiting(anonymous()).map(party => party.offer?.captain_name else "")
-}
 
 test "a party is offered as soon as it arrives, or as soon as a boat that fits does"
     with scenarios {

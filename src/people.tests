@@ -1,25 +1,10 @@
 import test_tabs { becomes_true, css }
 import server/scenarios { TestClient, anonymous, checkpoint }
-import ./account { joined, mailed_code, signed_in }
+import ./helpers { id_of, invited, joined, mailed_code, signed_in }
 import ./main { play }
 import ./people
 import ./reset
-import ./roles { Role }
 import ./fleet
-
-// Returns someone whom the admin has invited, and their account's id.
-pub fn invited(name: Str, role: Role = :captain) -> (TestClient, Text) {
-  (admin, since) = (signed_in("admin"), checkpoint())
-  admin.send(Server.people.invite(name, "{name.lower_ascii()}@example.com", role))
-  anonymous().send(Server.reset.set_password(mailed_code(name, since), "a-password"))
-  (signed_in(name), id_of(admin, name))
-}
-
-fn id_of(staff: TestClient, name: Str) -> Text {
-  everyone = staff.send(Server.people.list())
-  copy (everyone.first_where(it => it.email.equals_no_case_ascii("{name}@example.com"))
-    else panic("not listed")).id
-}
 
 test "an admin invites someone as a steward, demotes them, and disables them"
     with scenarios, test_tabs {

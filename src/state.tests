@@ -1,7 +1,7 @@
 // These tests break each rule in `State.rules` on purpose. The mutations never do, so nothing else
 // would notice if a rule were weakened or removed.
 import ./fit { Needs }
-import ./fleet { listing_for }
+import ./helpers { listing_for }
 
 const noon = Moment.epoch()
 const day = time.date(noon)

@@ -2,12 +2,14 @@
 // touch a spot on the screen, whatever is there, so they need Chromium.
 import test_tabs { BoundingBox, BrowserTab, becomes_true, css, wait }
 import server/scenarios { TestClient, anonymous }
-import ./account { joined, signed_in }
-import ./board { QuietBuzzer }
-import ./fleet { listed, listing_for, steward }
-import ./line { lined_up, standing }
+import ./account
+import ./helpers {
+  QuietBuzzer, holders, joined, lined_up, listed, listing_for, party_of, signed_in, standing,
+  steward,
+}
+import ./line
 import ./main { play }
-import ./parties { holders, party_of }
+import ./parties
 import ./people
 import ../site/src/offer_alert { Buzzer }
 
