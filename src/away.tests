@@ -3,10 +3,7 @@ import calls { Seen }
 import test_tabs { becomes_true, css, open_tab }
 import server/scenarios { TestClient, anonymous, kill, start, wait }
 import ./board
-import ./helpers {
-  QuietBuzzer, group_of, holders, lined_up, listing_for, names_in_line, party_of, shown, standing,
-  steward,
-}
+import ./helpers { Crew, QuietBuzzer, group_of, holders, names_in_line, shown, standing }
 import ./line
 import ./logbook
 import ./main { play }
@@ -15,26 +12,9 @@ import ../site/src/offer_alert { Buzzer }
 
 with Buzzer = QuietBuzzer {}
 
-// Samira is the steward.
-pub data Quay {
-  ali: TestClient,
-  bakri: TestClient,
-  hassan: TestClient,
-  nour: TestClient,
-  samira: TestClient,
-}
+// Ali, Bakri, Hassan and Nour are in the line.
+fn crew_of_four() -> Crew { Crew(ashore: ["Omar", "Salah"]) }
 
-pub fn Quay.new() -> Quay {
-  Quay {
-    ali: lined_up(listing_for("Ali", seats: 4)).0,
-    bakri: lined_up(listing_for("Bakri", seats: 12)).0,
-    hassan: lined_up(listing_for("Hassan", seats: 8)).0,
-    nour: lined_up(listing_for("Nour", seats: 10)).0,
-    samira: steward(),
-  }
-}
-
-fn Quay.arrive(self, people: Int) { _ = @samira.send(Server.parties.add(party_of(people))) }
 fn step_away(captain: TestClient) { captain.send(Server.line.step_away(standing(captain))) }
 
 fn return_to_place(captain: TestClient) {
@@ -50,9 +30,9 @@ test "parties pass a captain by until he returns, and the offers behind him stan
     with scenarios, test_tabs {
   set_time_limit(2m)
   play(() => {
-    quay = Quay()
+    crew = crew_of_four()
     wait(1h)  // so that the time in the line differs from the time away
-    (phone, desk) = (quay.ali.open_tab("/"), quay.samira.open_tab("/"))
+    (phone, desk) = (crew.ali.open_tab("/"), crew.samira.open_tab("/"))
     screen = open_tab("/", browser: "dock")
     phone.click("Step away")
     expect phone.texts(css("#my-turn :is(h2, p, button)")) == [
@@ -76,7 +56,7 @@ test "parties pass a captain by until he returns, and the offers behind him stan
     expect desk.texts(css(".forecast"))
       == ["Bakri (Bakri's Star) is the first who fits, after 1 captain who is skipped."]
     desk.click("Find a boat")
-    quay.arrive(6)
+    crew.enter_party(6)
     expect holders() == ["Bakri", "Hassan"]
     skips: List<Text> = [
       "Ali (Ali's Star): stepped away",
@@ -90,7 +70,7 @@ test "parties pass a captain by until he returns, and the offers behind him stan
     phone.click("I'm here")
     expect phone.is_visible("You're first in line") and holders() == ["Bakri", "Hassan"]
     expect becomes_true(5s, () => screen.count(css(".away, .away-mark")) == 0)
-    quay.arrive(2)
+    crew.enter_party(2)
     expect holders() == ["Bakri", "Hassan", "Ali"]
 
     phone.click("Logbook")
@@ -110,18 +90,18 @@ test "parties pass a captain by until he returns, and the offers behind him stan
 test "a group passes by a captain whom the steward marked away, and he gets the rest on his return"
     with scenarios, test_tabs {
   play(() => {
-    quay = Quay()
-    (desk, phone) = (quay.samira.open_tab("/"), quay.bakri.open_tab("/"))
+    crew = crew_of_four()
+    (desk, phone) = (crew.samira.open_tab("/"), crew.bakri.open_tab("/"))
     desk.click("Bakri (Bakri's Star) steps away")
     desk.click("Logbook")
     expect desk.texts(css(".entries .names"))[0]
       == "Bakri (Bakri's Star) stepped away, and kept their place Entered by Samira"
 
     forecast =
-      quay.samira.send(Server.parties.forecast(group_of(30).needs)) else panic("it's valid")
+      crew.samira.send(Server.parties.forecast(group_of(30).needs)) else panic("it's valid")
     expect forecast.boatloads.map(it => "{it.captain.name} {it.people}")
       == ["Ali 4", "Hassan 8", "Nour 10"]
-    _ = quay.samira.send(Server.parties.add(group_of(30)))
+    _ = crew.samira.send(Server.parties.add(group_of(30)))
     expect shown(".boatloads :is(strong, b)") == [
       "Ali (Ali's Star)",
       "4 people",
@@ -133,7 +113,7 @@ test "a group passes by a captain whom the steward marked away, and he gets the 
     expect shown(".headcounts dd") == ["0", "22", "8", "0"]
     expect shown(".skips li") == ["Bakri (Bakri's Star): stepped away"]
 
-    quay.ali.send(Server.line.accept(standing(quay.ali)))
+    crew.ali.send(Server.line.accept(standing(crew.ali)))
     expect shown("#line .away :is(.position, strong)") == ["1", "Bakri"]
     expect becomes_true(5s, () => phone.has_text(css("#my-turn"), "You're still number 1 in line"))
     phone.click("I'm here")
@@ -144,12 +124,12 @@ test "a group passes by a captain whom the steward marked away, and he gets the 
 test "a steward brings a captain back, and nobody is shown a way to step away from an offer"
     with scenarios, test_tabs {
   play(() => {
-    quay = Quay()
-    (desk, phone) = (quay.samira.open_tab("/"), quay.ali.open_tab("/"))
+    crew = crew_of_four()
+    (desk, phone) = (crew.samira.open_tab("/"), crew.ali.open_tab("/"))
     phone.click("Step away")
     expect becomes_true(5s, () => desk.is_visible("Ali (Ali's Star) is here"))
     desk.click("Ali (Ali's Star) is here")
-    quay.arrive(2)
+    crew.enter_party(2)
     expect becomes_true(5s, () => phone.texts(css("#my-turn button")) == ["Accept", "Decline"])
     expect desk.texts(css("#line li:has(.row-actions) strong")) == ["Bakri", "Hassan", "Nour"]
     desk.click("Logbook")
@@ -160,11 +140,11 @@ test "a steward brings a captain back, and nobody is shown a way to step away fr
 
 test "a captain steps away in Arabic, on a phone, and leaves the line" with scenarios, test_tabs {
   play(() => {
-    quay = Quay()
-    phone = quay.ali.open_tab("/?lang=ar")
+    crew = crew_of_four()
+    phone = crew.ali.open_tab("/?lang=ar")
     phone.resize(360, 700)
     phone.click("أغيب مؤقتًا")
-    quay.arrive(6)
+    crew.enter_party(6)
     test_tabs.wait(20m + 5s)
     expect phone.texts(css("#my-turn h2")) == ["المجموعات تتخطّاك الآن"]
     expect phone.texts(css("#line .away-mark")) == ["غاب مؤقتًا قبل 20 دقيقة"]
@@ -180,16 +160,16 @@ test "a captain steps away in Arabic, on a phone, and leaves the line" with scen
 test "a party waits while everyone is away, and stays with the first who returns"
     with scenarios, test_tabs {
   play(() => {
-    quay = Quay()
-    for captain in [quay.ali, quay.bakri, quay.hassan, quay.nour] { step_away(captain) }
-    quay.arrive(2)
+    crew = crew_of_four()
+    for captain in [crew.ali, crew.bakri, crew.hassan, crew.nour] { step_away(captain) }
+    crew.enter_party(2)
     order: List<Text> = ["Ali", "Bakri", "Hassan", "Nour"]
     expect holders() == [""]
     expect shown(".skips li") == order.map(name => "{name} ({name}'s Star): stepped away")
 
-    return_to_place(quay.hassan)
+    return_to_place(crew.hassan)
     expect holders() == ["Hassan"]
-    return_to_place(quay.ali)
+    return_to_place(crew.ali)
     expect holders() == ["Hassan"] and names_in_line() == order
     expect who_is_away() == ["Bakri", "Nour"]
   })
@@ -198,10 +178,10 @@ test "a party waits while everyone is away, and stays with the first who returns
 test "a captain who is taken out while away joins again at the back, and isn't away"
     with scenarios {
   play(() => {
-    quay = Quay()
-    step_away(quay.ali)
-    quay.samira.send(Server.line.leave(standing(quay.ali)))
-    quay.ali.send(Server.line.join(standing(quay.ali).value.captain_id))
+    crew = crew_of_four()
+    step_away(crew.ali)
+    crew.samira.send(Server.line.leave(standing(crew.ali)))
+    crew.ali.send(Server.line.join(standing(crew.ali).value.captain_id))
     expect names_in_line() == ["Bakri", "Hassan", "Nour", "Ali"] and who_is_away().is_empty()
   })
 }
@@ -209,56 +189,56 @@ test "a captain who is taken out while away joins again at the back, and isn't a
 test "a move that's refused says why, and saves nothing" with scenarios {
   play(() => {
     // Ali is away, Bakri is out, Hassan holds an offer, and Nour is ashore.
-    quay = Quay()
-    step_away(quay.ali)
-    for _ in 0..2 { quay.arrive(2) }
-    quay.bakri.send(Server.line.accept(standing(quay.bakri)))
-    quay.nour.send(Server.line.leave(standing(quay.nour)))
-    (omar, _) = lined_up(listing_for("Omar"))
+    crew = crew_of_four()
+    step_away(crew.ali)
+    for _ in 0..2 { crew.enter_party(2) }
+    crew.bakri.send(Server.line.accept(standing(crew.bakri)))
+    crew.nour.send(Server.line.leave(standing(crew.nour)))
+    crew.omar.send(Server.line.join(standing(crew.omar).value.captain_id))
     (board, entries) = (Server.board.show(), Server.logbook.entries(none, none, none))
-    before = (quay.samira.send(board), quay.samira.send(entries))
+    before = (crew.samira.send(board), crew.samira.send(entries))
 
     is_by_steward = each(false, true)
     for (captain, why) in [
-      (quay.nour, "That boat isn't in the line."),
-      (quay.bakri, "That boat is still out on a trip."),
-      (quay.ali, "That captain has already stepped away."),
-      (quay.hassan, "Accept or decline the offer before stepping away."),
+      (crew.nour, "That boat isn't in the line."),
+      (crew.bakri, "That boat is still out on a trip."),
+      (crew.ali, "That captain has already stepped away."),
+      (crew.hassan, "Accept or decline the offer before stepping away."),
     ] {
-      actor = if is_by_steward { quay.samira } else { captain }
+      actor = if is_by_steward { crew.samira } else { captain }
       expect actor.send(Server.line.step_away(standing(captain))) fails e and e.message == why
     }
 
-    for captain in [omar, quay.nour, quay.bakri, quay.hassan] {
-      actor = if is_by_steward { quay.samira } else { captain }
+    for captain in [crew.omar, crew.nour, crew.bakri, crew.hassan] {
+      actor = if is_by_steward { crew.samira } else { captain }
       expect actor.send(Server.line.return_to_place(standing(captain))) fails e
         and e.message == "That captain hasn't stepped away."
     }
 
     for move in [
-      Server.line.step_away(standing(omar)),
-      Server.line.return_to_place(standing(quay.ali)),
+      Server.line.step_away(standing(crew.omar)),
+      Server.line.return_to_place(standing(crew.ali)),
     ] {
-      expect quay.bakri.send(move) fails e
+      expect crew.bakri.send(move) fails e
         and e.message == "Only that captain or a steward can do that."
       expect anonymous().send(move) fails e and e.kind is :signed_out
     }
 
-    expect (quay.samira.send(board), quay.samira.send(entries)) == before
+    expect (crew.samira.send(board), crew.samira.send(entries)) == before
   })
 }
 
 test "a screen that's out of date can't take out a captain who has returned, or end a later absence"
     with scenarios {
   play(() => {
-    quay = Quay()
-    step_away(quay.ali)
-    earlier = standing(quay.ali)
+    crew = crew_of_four()
+    step_away(crew.ali)
+    earlier = standing(crew.ali)
     wait(5m)
-    return_to_place(quay.ali)
-    expect quay.samira.send(Server.line.leave(earlier)) fails e and e.message.contains("moved on")
-    step_away(quay.ali)
-    expect quay.samira.send(Server.line.return_to_place(earlier)) fails e
+    return_to_place(crew.ali)
+    expect crew.samira.send(Server.line.leave(earlier)) fails e and e.message.contains("moved on")
+    step_away(crew.ali)
+    expect crew.samira.send(Server.line.return_to_place(earlier)) fails e
       and e.message.contains("moved on")
     expect who_is_away() == ["Ali"]
   })
@@ -266,18 +246,18 @@ test "a screen that's out of date can't take out a captain who has returned, or 
 
 test "being away outlasts a crash and the night" with scenarios {
   play(() => {
-    quay = Quay()
-    step_away(quay.ali)
-    for people in [2, 6] { quay.arrive(people) }
-    before = quay.samira.send(Server.board.show())
+    crew = crew_of_four()
+    step_away(crew.ali)
+    for people in [2, 6] { crew.enter_party(people) }
+    before = crew.samira.send(Server.board.show())
     wait(20m)
     kill()
     start([])
-    expect quay.samira.send(Server.board.show()) == before
+    expect crew.samira.send(Server.board.show()) == before
 
     wait(24h)
-    quay.arrive(2)
+    crew.enter_party(2)
     expect holders() == ["Bakri", "Hassan", "Nour"] and who_is_away() == ["Ali"]
-    expect quay.samira.send(Server.board.show()).line[0] == before.line[0]
+    expect crew.samira.send(Server.board.show()).line[0] == before.line[0]
   })
 }

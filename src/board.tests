@@ -6,8 +6,8 @@ import server/scenarios
 import ./captains { Listing }
 import ./fleet
 import ./helpers {
-  QuietBuzzer, first_offer, group_of, holders, line_up, lined_up, listing_for, names_in_line,
-  party_of, standing, steward,
+  QuietBuzzer, first_offer, first_trip, group_of, holders, line_up, lined_up, listing_for,
+  names_in_line, party_of, standing, steward,
 }
 import ./line
 import ./main { busy_afternoon, play }
@@ -305,12 +305,12 @@ test "a captain who is done for the day goes ashore, and can then change their l
 
 // ## Captains with one name
 
-pub fn sailor(captain_name: Str, boat_name: Str, seats: Int) -> Listing {
-  Listing { ..listing_for("Idris", seats: seats), captain_name, boat_name }
-}
-
 fn three_mahmouds() -> List<Listing> {
-  [sailor("Mahmoud", "Lotus", 4), sailor("Mahmoud", "Ibis", 8), sailor("Mahmoud", "Amun", 10)]
+  [
+    listing_for("Mahmoud", boat: "Lotus", seats: 4),
+    listing_for("Mahmoud", boat: "Ibis", seats: 8),
+    listing_for("Mahmoud", boat: "Amun", seats: 10),
+  ]
 }
 
 test "three Mahmouds are told apart by their boats, even once those are renamed or removed"
@@ -409,12 +409,12 @@ table Tour       | has_group: Bool | path: Str  | clicks: [Str] {
 // Lists six Mahmouds, and has them make every kind of move. It ends with one in each state.
 fn day_of_mahmouds(samira: scenarios.TestClient) {
   line_up(samira, three_mahmouds())
-  (horus, _) = lined_up(sailor("Mahmoud", "Horus", 12))
-  line_up(samira, [sailor("Mahmoud", "Karnak", 2)])
+  (horus, _) = lined_up(listing_for("Mahmoud", boat: "Horus", seats: 12))
+  line_up(samira, [listing_for("Mahmoud", boat: "Karnak", seats: 2)])
   horus.send(Server.line.step_away(standing(horus)))
   horus.send(Server.line.return_to_place(standing(horus)))
   horus.send(Server.line.leave(standing(horus)))
-  gone = samira.send(Server.fleet.add(sailor("Mahmoud", "Philae", 2)))
+  gone = samira.send(Server.fleet.add(listing_for("Mahmoud", boat: "Philae", seats: 2)))
   for captain in samira.send(Server.fleet.list()) {
     if captain.id == gone { samira.send(Server.fleet.remove(Seen.of(captain))) }
   }
@@ -422,7 +422,7 @@ fn day_of_mahmouds(samira: scenarios.TestClient) {
   for round in 0..3 {
     _ = samira.send(Server.parties.add(party_of(6)))
     samira.send(Server.line.accept(first_offer(samira)))
-    trip = Seen.of(samira.send(Server.board.show()).voyages[0].standing)
+    trip = first_trip(samira)
     if round == 0 { samira.send(Server.line.call_off(trip)) }
     if round == 1 { samira.send(Server.line.come_back(trip)) }
   }
@@ -436,7 +436,10 @@ fn day_of_mahmouds(samira: scenarios.TestClient) {
 fn coach_for_mahmouds(samira: scenarios.TestClient) {
   line_up(
     samira,
-    [sailor("Mahmoud", "Karnak", 2), sailor("Mahmoud", "Horus", 12)] + three_mahmouds(),
+    [
+      listing_for("Mahmoud", boat: "Karnak", seats: 2),
+      listing_for("Mahmoud", boat: "Horus", seats: 12),
+    ] + three_mahmouds(),
   )
   _ = samira.send(Server.parties.add(group_of(60, smallest: 3)))
   for round in 0..3 {
@@ -445,7 +448,7 @@ fn coach_for_mahmouds(samira: scenarios.TestClient) {
     samira.send(if round == 0 { Server.line.decline(seen) } else { Server.line.accept(seen) })
   }
 
-  samira.send(Server.line.call_off(Seen.of(samira.send(Server.board.show()).voyages[0].standing)))
+  samira.send(Server.line.call_off(first_trip(samira)))
 }
 
 fn letters_of(text: Str) -> Text {
@@ -479,7 +482,10 @@ test "a boat's whole name is in its brackets, beside its captain, in any mix of 
     with scenarios, test_tabs {
   play(() => {
     samira = steward()
-    line_up(samira, [sailor("محمود", "Bob Marley 2", 4), sailor("Omar", "أمل", 4)])
+    line_up(samira, [
+      listing_for("محمود", boat: "Bob Marley 2", seats: 4),
+      listing_for("Omar", boat: "أمل", seats: 4),
+    ])
     _ = samira.send(Server.parties.add(party_of(6)))
     screen = open_tab("/")
     skipped: List<Text> = ["محمود (Bob Marley 2)", "Omar (أمل)"]
@@ -501,7 +507,9 @@ test "marks that were pasted with a name can't disturb the question around it"
     with scenarios, test_tabs {
   play(() => {
     samira = steward()
-    line_up(samira, [sailor("\u{2069}\u{202d}علي\u{2029}حسن", "\u{2067}\u{202a}3 نجوم!", 4)])
+    line_up(samira, [
+      listing_for("\u{2069}\u{202d}علي\u{2029}حسن", boat: "\u{2067}\u{202a}3 نجوم!", seats: 4),
+    ])
     desk = samira.open_tab("/")
     desk.click(css("#line li > button"))
     expect desk.is_visible("Take {apart("علي حسن")} {apart("(3 نجوم!)")} out of the line")
@@ -510,7 +518,7 @@ test "marks that were pasted with a name can't disturb the question around it"
 
 test "on a phone, the heading has room for the longest names" with scenarios, test_tabs {
   play(() => {
-    line_up(steward(), [sailor("Mahmoud ".repeat(7) + "Awad", "W".repeat(60), 4)])
+    line_up(steward(), [listing_for("Mahmoud ".repeat(7) + "Awad", boat: "W".repeat(60), seats: 4)])
     phone = open_tab("/?lang={each("en", "ar")}")
     phone.resize(360, 700)
     expect not phone.overflows_horizontally(css(".river h1"))

@@ -1,7 +1,7 @@
 // Which boats' names count as the same.
-import ./fleet { boat_named }
+import ./helpers { listing_for }
 
-fn key_of(boat_name: Str) -> Text { boat_named(boat_name).boat_key() }
+fn key_of(boat_name: Str) -> Text { listing_for("Idris", boat: boat_name).boat_key() }
 
 // Each row has the ways that people type one letter or digit.
 table Letter | is_arabic: Bool | ways: [Str] {

@@ -1,7 +1,6 @@
 import tasks
 import test_tabs { css }
 import server/scenarios { TestClient, wait }
-import ./captains { Language, Trip }
 import ./helpers { invited, listed, listing_for, signed_in, steward }
 import ./main { play }
 import ./people
@@ -56,31 +55,28 @@ test "a steward adds, corrects and removes a captain who has no phone" with scen
 test "a boat can't be listed twice, however its name is spelled" with scenarios {
   play(() => {
     (omar, _) = listed(listing_for("Omar"))
-    twin = Listing { ..listing_for("Idris"), boat_name: " OMAR'S  star" }
+    twin = listing_for("Idris", boat: " OMAR'S  star")
     expect steward().send(Server.fleet.add(twin)) fails e and e.message.contains("already listed")
     expect omar.send(Server.fleet.add_mine(listing_for("Idris"))) fails e
       and e.message == "You've already listed your boat."
   })
 }
 
-pub fn boat_named(boat_name: Str) -> Listing { Listing { ..listing_for("Idris"), boat_name } }
-
 test "nor can one whose name is typed another way in Arabic" with scenarios {
   play(() => {
     samira = steward()
-    _ = samira.send(Server.fleet.add(boat_named("أمل النيل")))
+    _ = samira.send(Server.fleet.add(listing_for("Idris", boat: "أمل النيل")))
 
     // Text that's pasted from a message often ends with an invisible direction mark.
-    twin = boat_named(
-      each("أمل النيل\u{200f}", "أمل\u{a0}النيل", "امل النيل", "أمـل النيل", "أَمل النيل")
-    )
+    name = each("أمل النيل\u{200f}", "أمل\u{a0}النيل", "امل النيل", "أمـل النيل", "أَمل النيل")
+    twin = listing_for("Idris", boat: name)
     expect samira.send(Server.fleet.add(twin)) fails e and e.message.contains("already listed")
   })
 }
 
 fn list_three_boats(samira: TestClient) {
   for name in ["Amun", "الكرنك", "Lotus لوتس"] {
-    _ = samira.send(Server.fleet.add(boat_named(name)))
+    _ = samira.send(Server.fleet.add(listing_for("Idris", boat: name)))
   }
 }
 
@@ -99,7 +95,7 @@ test "a name that reads as another boat's is refused, in a new listing or an edi
       "ال\u{6a9}رنك",
       "لوتس Lotus",
     ]
-    for twin in twins.map(boat_named) {
+    for twin in twins.map(name => listing_for("Idris", boat: name)) {
       change = Edit.of(listing_for("Omar"), twin)
       expect samira.send(Server.fleet.add(twin)) fails e and e.field == "boat_name"
       expect nour.send(Server.fleet.add_mine(twin)) fails e and e.field == "boat_name"
@@ -115,7 +111,7 @@ test "names that read differently are all listed" with scenarios {
     samira = steward()
     list_three_boats(samira)
     for name in ["Amun 2", "Lotus", "لوتس", "Nile Star", "Star Nile"] {
-      _ = samira.send(Server.fleet.add(boat_named(name)))
+      _ = samira.send(Server.fleet.add(listing_for("Idris", boat: name)))
     }
 
     expect samira.send(Server.fleet.list()).size == 8

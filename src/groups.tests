@@ -5,7 +5,7 @@ import test_tabs { css, open_tab }
 import server/scenarios { TestClient, anonymous, kill, start }
 import ./board
 import ./helpers {
-  QuietBuzzer, group_of, holders, line_up, lined_up, listing_for, names_in_line, party_of, shown,
+  Crew, QuietBuzzer, group_of, holders, line_up, listing_for, names_in_line, party_of, shown,
   standing, steward, waiting,
 }
 import ./line
@@ -15,29 +15,6 @@ import ../site/src/offer_alert { Buzzer }
 import ./logbook
 
 with Buzzer = QuietBuzzer {}
-
-pub data Crew {
-  ali: TestClient,
-  bakri: TestClient,
-  omar: TestClient,
-  hassan: TestClient,
-  nour: TestClient,
-  salah: TestClient,
-  samira: TestClient,
-}
-
-// All but Omar offer the sunset sail. Samira is the steward.
-pub fn Crew.new() -> Crew {
-  Crew {
-    ali: lined_up(listing_for("Ali", seats: 4)).0,
-    bakri: lined_up(listing_for("Bakri", seats: 12)).0,
-    omar: lined_up(listing_for("Omar", seats: 10, trips: [:short_sail])).0,
-    hassan: lined_up(listing_for("Hassan", seats: 8)).0,
-    nour: lined_up(listing_for("Nour", seats: 10)).0,
-    salah: lined_up(listing_for("Salah", seats: 6)).0,
-    samira: steward(),
-  }
-}
 
 const group_box = "A group, which may be split among boats"
 
@@ -55,7 +32,7 @@ fn sees_name(viewer: TestClient) -> Bool {
     or board.voyages.any(voyage => voyage.party == 1 and voyage.guests?.name == "Dubois")
 }
 
-fn Crew.check_first_offers(self) {
+fn check_first_offers(crew: Crew) {
   expect boatloads() == ["Ali 4", "Bakri 12", "Hassan 7", "Nour 2"]
   expect shown(".party h3") == ["Group 1"]
   expect shown(".headcounts div") == ["Sailed 0", "Offered 25", "Waiting 0", "Have left 0"]
@@ -65,15 +42,15 @@ fn Crew.check_first_offers(self) {
   ]
   expect shown("#parties .skips li") == ["Omar (Omar's Star): doesn't offer this trip"]
   expect shown("#line .badge") == [4, 12, 7, 2].map(n => "Offered {n} people of group 1")
-  expect [@ali, @bakri, @hassan, @nour].all(sees_name)
-  expect not [@omar, @salah, anonymous()].any(sees_name)
+  expect [crew.ali, crew.bakri, crew.hassan, crew.nour].all(sees_name)
+  expect not [crew.omar, crew.salah, anonymous()].any(sees_name)
 }
 
-fn Crew.answer_and_come_back(self) {
-  accept(@ali)
-  @bakri.send(Server.line.decline(standing(@bakri)))
+fn answer_and_come_back(crew: Crew) {
+  accept(crew.ali)
+  crew.bakri.send(Server.line.decline(standing(crew.bakri)))
   expect boatloads() == ["Hassan 7", "Nour 2", "Salah 6"]
-  expect shown(".headcounts dd") == ["4", "15", "6", "0"] and not sees_name(@bakri)
+  expect shown(".headcounts dd") == ["4", "15", "6", "0"] and not sees_name(crew.bakri)
   expect shown("#parties :is(.caption, .skips li, .waiting)") == [
     "Skipped, and keeping their place",
     "Omar (Omar's Star): doesn't offer this trip",
@@ -82,16 +59,16 @@ fn Crew.answer_and_come_back(self) {
     "Bakri (Bakri's Star): declined this party",
   ]
 
-  for _ in 0..2 { _ = @samira.send(Server.parties.add(party_of(2))) }
+  for _ in 0..2 { crew.enter_party(2) }
   expect holders()[1..] == ["Bakri", ""]
-  @ali.send(Server.line.come_back(standing(@ali)))
+  crew.ali.send(Server.line.come_back(standing(crew.ali)))
   expect boatloads() == ["Hassan 7", "Nour 2", "Salah 6", "Ali 4"]
   expect holders()[1..] == ["Bakri", ""]
 }
 
-fn Crew.call_off_and_remove(self) {
-  for captain in [@hassan, @salah] { accept(captain) }
-  desk = @samira.open_tab("/")
+fn call_off_and_remove(crew: Crew) {
+  for captain in [crew.hassan, crew.salah] { accept(captain) }
+  desk = crew.samira.open_tab("/")
   expect desk.texts(css("#voyages .facts"))
     == ["7 people of group 1 Sunset sail", "6 people of group 1 Sunset sail"]
   desk.click("Manage the trip of Salah (Salah's Star)")
@@ -106,14 +83,14 @@ fn Crew.call_off_and_remove(self) {
   desk.click("The party has left")
   desk.click("Remove")
   expect names_in_line() == ["Omar", "Nour", "Salah", "Bakri", "Ali"]
-  expect holders() == ["Bakri", "Nour"] and sees_name(@hassan) and not sees_name(@nour)
-  @hassan.send(Server.line.come_back(standing(@hassan)))
-  expect not sees_name(@hassan)
+  expect holders() == ["Bakri", "Nour"] and sees_name(crew.hassan) and not sees_name(crew.nour)
+  crew.hassan.send(Server.line.come_back(standing(crew.hassan)))
+  expect not sees_name(crew.hassan)
 
   desk.click("Logbook")
   expect desk.is_visible("8 people of group 1 left without a boat")
   expect desk.texts(css(".stats dd")) == ["3", "2", "11", "1"]
-  totals = @samira.send(Server.logbook.summary(none)).totals
+  totals = crew.samira.send(Server.logbook.summary(none)).totals
   expect totals.captains.map(it => "{it.name} {it.skipped}")
     == ["Ali 0", "Bakri 1", "Omar 3", "Hassan 1", "Nour 1", "Salah 1"]
 }
@@ -139,9 +116,9 @@ test "a group of 25 is shared out as captains answer, until the rest of it leave
     ]
 
     desk.click("Find a boat")
-    crew.check_first_offers()
-    crew.answer_and_come_back()
-    crew.call_off_and_remove()
+    check_first_offers(crew)
+    answer_and_come_back(crew)
+    call_off_and_remove(crew)
   })
 }
 
@@ -149,13 +126,13 @@ test "a group's boatloads and counts outlast a crash" with scenarios, test_tabs 
   play(() => {
     crew = Crew()
     _ = crew.samira.send(Server.parties.add(group_of(25)))
-    crew.answer_and_come_back()
+    answer_and_come_back(crew)
     before = crew.samira.send(Server.board.show())
     kill()
     start([])
     expect crew.samira.send(Server.board.show()) == before
     expect shown(".headcounts dd") == ["4", "19", "2", "0"]
-    crew.call_off_and_remove()
+    call_off_and_remove(crew)
   })
 }
 
@@ -183,7 +160,7 @@ test "a party becomes a group, which is corrected after a boatload has sailed"
     with scenarios, test_tabs {
   play(() => {
     crew = Crew()
-    _ = crew.samira.send(Server.parties.add(party_of(30)))
+    crew.enter_party(30)
     expect holders() == [""]
     desk = crew.samira.open_tab("/")
     desk.click("Manage party 1")

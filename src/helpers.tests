@@ -75,14 +75,15 @@ pub fn sign_in_by_form(tab: BrowserTab, name: Str, password: Str) {
 
 // ## Boats
 
-// A captain's boat is named after them, unless a test needs otherwise.
+// The boat is named after its captain, unless `boat` gives it a name.
 pub fn listing_for(
   name: Str,
+  boat: Text? = none,
   seats: Int = 8,
   languages: List<Language> = [:arabic, :english],
   trips: List<Trip> = [:short_sail, :sunset],
 ) -> Listing {
-  Listing { captain_name: name, boat_name: "{name}'s Star", seats, languages, trips }
+  Listing { captain_name: name, boat_name: boat else "{name}'s Star", seats, languages, trips }
 }
 
 // Returns a captain who has listed this boat, and their id.
@@ -104,6 +105,39 @@ pub fn line_up(samira: TestClient, listings: [Listing]) {
   for listing in listings {
     samira.send(Server.line.join(samira.send(Server.fleet.add(listing))))
   }
+}
+
+// Six captains who have phones, and Samira the steward.
+pub data Crew {
+  ali: TestClient,
+  bakri: TestClient,
+  omar: TestClient,
+  hassan: TestClient,
+  nour: TestClient,
+  salah: TestClient,
+  samira: TestClient,
+}
+
+// They join the line in this order, unless they're `ashore`. All but Omar offer the sunset sail.
+pub fn Crew.new(ashore: [Str] = []) -> Crew {
+  Crew {
+    ali: crew_member(listing_for("Ali", seats: 4), ashore),
+    bakri: crew_member(listing_for("Bakri", seats: 12), ashore),
+    omar: crew_member(listing_for("Omar", seats: 10, trips: [:short_sail]), ashore),
+    hassan: crew_member(listing_for("Hassan", seats: 8), ashore),
+    nour: crew_member(listing_for("Nour", seats: 10), ashore),
+    salah: crew_member(listing_for("Salah", seats: 6), ashore),
+    samira: steward(),
+  }
+}
+
+fn crew_member(listing: Listing, ashore: [Str]) -> TestClient {
+  if ashore.has(listing.captain_name) { listed(listing).0 } else { lined_up(listing).0 }
+}
+
+// The steward enters an ordinary party.
+pub fn Crew.enter_party(self, people: Int) {
+  _ = @samira.send(Server.parties.add(party_of(people)))
 }
 
 // ## Parties
@@ -150,6 +184,11 @@ pub fn standing(captain: TestClient) -> Seen<Standing> {
 // What a steward's screen would pass, to answer for the first party's captain.
 pub fn first_offer(viewer: TestClient) -> Seen<Standing> {
   Seen.of(waiting(viewer)[0].offer?.standing else panic("there's no offer"))
+}
+
+// The same, for the boat that has been out longest.
+pub fn first_trip(viewer: TestClient) -> Seen<Standing> {
+  Seen.of(viewer.send(Server.board.show()).voyages[0].standing)
 }
 
 // ## The page

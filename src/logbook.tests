@@ -4,7 +4,8 @@ import server/scenarios { TestClient, anonymous, wait }
 import ./dock { Standing }
 import ./fleet
 import ./helpers {
-  group_of, joined, lined_up, listed, listing_for, party_of, signed_in, standing, steward, waiting,
+  first_trip, group_of, joined, lined_up, listed, listing_for, party_of, signed_in, standing,
+  steward, waiting,
 }
 import ./line
 import ./main { play }

@@ -4,7 +4,9 @@ import test_tabs { css }
 import server/scenarios { TestClient, wait }
 import ./captains { Language, Listing, Trip }
 import ./fleet
-import ./helpers { first_offer, lined_up, party_of, signed_in, steward, waiting }
+import ./helpers {
+  first_offer, first_trip, line_up, lined_up, listing_for, party_of, signed_in, steward, waiting,
+}
 import ./line
 import ./parties
 
@@ -21,29 +23,39 @@ pub fn play(scene: fn()) {
   scenarios.run(main, settings: settings, scene)
 }
 
+const near: List<Trip> = [:short_sail, :sunset, :elephantine, :botanical_garden]
+
+// The captains of `busy_afternoon`.
+table Regular | captain: Str | boat: Str | seats: Int | languages: List<Language>
+    | trips: List<Trip> {
+  omar    | "Omar"         | "Lotus"         | 4  | [:arabic, :english]                     | near
+  nour    | "Nour Eldin"   | "Nubian Moon"   | 10 | [:arabic, :nubian, :english]            | near + [:nubian_village]
+  idris   | "Idris Saleh"  | "Ibis"          | 8  | [:arabic, :nubian]                      | [:short_sail, :west_bank, :sehel]
+  mahmoud | "Mahmoud Awad" | "Bob Marley"    | 14 | [:arabic, :english, :german]            | near + [:overnight]
+  bakri   | "Bakri"        | "Nefertari"     | 12 | [:arabic, :english, :french]            | near
+  hamdi   | "Hamdi Osman"  | "Amun Ra"       | 9  | [:arabic, :english, :spanish, :italian] | near
+  yasser  | "Yasser Gamal" | "Golden Falcon" | 16 | [:arabic, :english, :russian]           | near + [:sehel]
+  abdou   | "Abdou Fathy"  | "Gharb Soheil"  | 6  | [:arabic, :nubian, :english]            | [:nubian_village]
+}
+
+fn Regular.listing(self) -> Listing {
+  listing_for(@captain, boat: @boat, seats: @seats, languages: @languages, trips: @trips)
+}
+
 // An afternoon with a bit of everything, to test or to look at with `stet eval`. It returns the
 // steward, a captain who holds an offer, and one who is waiting.
 pub fn busy_afternoon() -> (TestClient, TestClient, TestClient) {
   samira = steward()
-  near: List<Trip> = [:short_sail, :sunset, :elephantine, :botanical_garden]
-  (omar, _) = lined_up(boat("Omar", "Lotus", 4, [:arabic, :english], near))
-  for listing in [
-    boat("Nour Eldin", "Nubian Moon", 10, [:arabic, :nubian, :english], near + [:nubian_village]),
-    boat("Idris Saleh", "Ibis", 8, [:arabic, :nubian], [:short_sail, :west_bank, :sehel]),
-    boat("Mahmoud Awad", "Bob Marley", 14, [:arabic, :english, :german], near + [:overnight]),
-  ] {
+  (omar, _) = lined_up(Regular.omar.listing())
+  for regular in [Regular.nour, :idris, :mahmoud] {
     wait(7m)
-    samira.send(Server.line.join(samira.send(Server.fleet.add(listing))))
+    line_up(samira, [regular.listing()])
   }
 
-  (bakri, _) = lined_up(boat("Bakri", "Nefertari", 12, [:arabic, :english, :french], near))
-  for listing in [
-    boat("Hamdi Osman", "Amun Ra", 9, [:arabic, :english, :spanish, :italian], near),
-    boat("Yasser Gamal", "Golden Falcon", 16, [:arabic, :english, :russian], near + [:sehel]),
-    boat("Abdou Fathy", "Gharb Soheil", 6, [:arabic, :nubian, :english], [:nubian_village]),
-  ] {
+  (bakri, _) = lined_up(Regular.bakri.listing())
+  for regular in [Regular.hamdi, :yasser, :abdou] {
     wait(4m)
-    samira.send(Server.line.join(samira.send(Server.fleet.add(listing))))
+    line_up(samira, [regular.listing()])
   }
 
   _ = samira.send(Server.parties.add(party_of(6, [:english], trip: :nubian_village)))
@@ -54,16 +66,6 @@ pub fn busy_afternoon() -> (TestClient, TestClient, TestClient) {
   _ = samira.send(Server.parties.add(party_of(3, [:japanese], trip: :elephantine)))
   wait(2m)
   (samira, bakri, omar)
-}
-
-fn boat(
-  name: Str,
-  boat_name: Str,
-  seats: Int,
-  languages: List<Language>,
-  trips: List<Trip>,
-) -> Listing {
-  Listing { captain_name: name, boat_name, seats, languages, trips }
 }
 
 // An address's path, each parameter but the language, and its fragment.
@@ -97,6 +99,16 @@ test "changing the language changes nothing else, on any screen" with scenarios,
 
 // ## Old data
 
+// Starts the server on the files that an earlier release saved, and gives the scene their admin.
+fn play_on(files: [(Str, [u8])], admin_name: Str, scene: fn(TestClient)) {
+  settings: [Str] = ["ADMIN_EMAIL={admin_name}@example.com", "ADMIN_PASSWORD=a-password"]
+  scenarios.run(main, autostart: false, settings: settings, () => {
+    for (name, contents) in files { scenarios.write_file("data/{name}", contents) }
+    scenarios.start([])
+    scene(signed_in(admin_name))
+  })
+}
+
 // These were saved on 8 January 2027 by the last release that kept no boat's name with a skip or an
 // entry, and that took any name. Don't make them again with a later one. The Ibis has declined
 // party 1, and the Amun has carried it. Party 2 is offered to the Horus, whose captain's name is
@@ -105,11 +117,7 @@ const old_data = embed "../test/old_data/"
 
 test "an earlier release's data opens, and a captain with no proper name can go on working"
     with scenarios, test_tabs {
-  settings: [Str] = ["ADMIN_EMAIL=mona@example.com", "ADMIN_PASSWORD=a-password"]
-  scenarios.run(main, autostart: false, settings: settings, () => {
-    for (name, contents) in old_data { scenarios.write_file("data/{name}", contents) }
-    scenarios.start([])
-    mona = signed_in("mona")
+  play_on(old_data, "mona", mona => {
     desk = mona.open_tab("/")
     expect desk.texts(css("#line .muted")) == ["Lotus", "Horus", "Ibis", "Amun"]
     expect desk.texts(css(".band small bdi")) == ["Horus"]
@@ -126,7 +134,7 @@ test "an earlier release's data opens, and a captain with no proper name can go 
     for _ in 0..2 {
       expect waiting(mona)[0].offer?.boat_name == "Horus"
       mona.send(Server.line.accept(first_offer(mona)))
-      mona.send(Server.line.come_back(Seen.of(mona.send(Server.board.show()).voyages[0].standing)))
+      mona.send(Server.line.come_back(first_trip(mona)))
       _ = mona.send(Server.parties.add(party_of(12)))
     }
 
@@ -155,11 +163,7 @@ const before_groups = embed "../test/before_groups/"
 
 test "data from before there were groups gives the same board and totals"
     with scenarios, test_tabs {
-  settings: [Str] = ["ADMIN_EMAIL=admin@example.com", "ADMIN_PASSWORD=a-password"]
-  scenarios.run(main, autostart: false, settings: settings, () => {
-    for (name, contents) in before_groups { scenarios.write_file("data/{name}", contents) }
-    scenarios.start([])
-    admin = signed_in("admin")
+  play_on(before_groups, "admin", admin => {
     desk = admin.open_tab("/")
     expect desk.texts(css("#line strong")) == ["Ali", "Nour", "Bakri"]
     expect desk.texts(css("#parties :is(h3, .needs, .guests, .band strong, .skips li)")) == [
@@ -180,7 +184,7 @@ test "data from before there were groups gives the same board and totals"
 
     // The old offer is taken, and the old trip ends.
     admin.send(Server.line.accept(first_offer(admin)))
-    admin.send(Server.line.come_back(Seen.of(admin.send(Server.board.show()).voyages[0].standing)))
+    admin.send(Server.line.come_back(first_trip(admin)))
     desk.reload()
     expect desk.texts(css("#voyages .facts span")) == ["Party 4", "7 people", "Sunset sail"]
 
@@ -204,11 +208,8 @@ const before_away = embed "../test/before_away/"
 
 test "data from before captains could step away gives the same board and totals"
     with scenarios, test_tabs {
-  settings: [Str] = ["ADMIN_EMAIL=mona@example.com", "ADMIN_PASSWORD=a-password"]
-  scenarios.run(main, autostart: false, settings: settings, () => {
-    for (name, contents) in before_away { scenarios.write_file("data/{name}", contents) }
-    scenarios.start([])
-    desk = signed_in("mona").open_tab("/")
+  play_on(before_away, "mona", mona => {
+    desk = mona.open_tab("/")
     expect desk.texts(css("#line :is(strong, .badge)"))
       == ["Ali", "Salah", "Offered 6 people of group 2", "Bakri", "Offered 12 people of group 2"]
     expect desk.count(css(".away")) == 0
@@ -238,18 +239,12 @@ const twin_boats = embed "../test/twin_boats/"
 
 test "boats whose names no longer pass go on working, until their listings are edited"
     with scenarios, test_tabs {
-  settings: [Str] = ["ADMIN_EMAIL=admin@example.com", "ADMIN_PASSWORD=a-password"]
-  scenarios.run(main, autostart: false, settings: settings, () => {
-    for (name, contents) in twin_boats { scenarios.write_file("data/{name}", contents) }
-    scenarios.start([])
-    admin = signed_in("admin")
+  play_on(twin_boats, "admin", admin => {
     for name in ["Amun", "Amun!", "\u{202e}numA"] {
       _ = admin.send(Server.parties.add(party_of(2)))
       expect waiting(admin)[0].offer?.boat_name == name
       admin.send(Server.line.accept(first_offer(admin)))
-      admin.send(
-        Server.line.come_back(Seen.of(admin.send(Server.board.show()).voyages[0].standing))
-      )
+      admin.send(Server.line.come_back(first_trip(admin)))
     }
 
     places = admin.send(Server.board.show()).line
