@@ -92,10 +92,10 @@ test "every screen asks for a sign-in when its session ends, and not before"
   set_time_limit(2m)
   play(() => {
     (omar, omar_id) = lined_up(listing_for("Omar"))
-    address = addresses[each(0..addresses.size)]
+    address = each(addresses)
     (phone, screen) = (omar.open_tab(address), open_tab(address, browser: "dock"))
     expect consistently(1m, () => not phone.is_visible("Your session has ended."))
-    match Ending.all[each(0..3)] {
+    match each(Ending.all) {
       :new_password => change_password_elsewhere("Omar")
       :expiry => let_sessions_expire()
       :disabling => signed_in("admin").send(Server.people.set_disabled(omar_id, true))

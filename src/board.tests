@@ -460,7 +460,7 @@ test "wherever a captain is named, the next word is their boat, and it's said on
     with scenarios, test_tabs {
   set_time_limit(2m)
   play(() => {
-    (samira, tour) = (steward(), Tour.all[each(0..15)])
+    (samira, tour) = (steward(), each(Tour.all))
     if tour.has_group { coach_for_mahmouds(samira) } else { day_of_mahmouds(samira) }
     desk = samira.open_tab("{tour.path}?lang={each("en", "ar")}")
     for target in tour.clicks { desk.click(css(target)) }

@@ -168,7 +168,7 @@ fn Cast.check_entries(self, model: Model, day: Int) {
   }
 
   // A captain's own page has each entry in which their id appears at all.
-  id = @id(Who.all[(day + model.log.size) % 4])
+  id = @id(Who.all[(day + model.log.size) % Who.all.size])
   expect @entries(day, id) == entries.filter(entry => json.encode(entry.event).contains(id))
 }
 
@@ -223,7 +223,7 @@ fn play_day(steps: [Step]) {
       cast.stay_signed_in(model.minute)
       board = cast.board()
       check_board(board, model, _ => true)
-      viewer = Who.all[count % 4]
+      viewer = Who.all[count % Who.all.size]
       on_phone = cast.phones[Int(viewer)].send(Server.board.show())
       check_board(on_phone, model, holders => holders.has(viewer))
     }
@@ -348,7 +348,7 @@ const rivalries: List<List<Step>> = [
   [:come_back(:omar, :captain), :call_off(:omar), :arrive(:french)],
 ]
 
-type Rivalry = Int where 0 <= it < 5
+type Rivalry = Int where 0 <= it < rivalries.size
 
 // Generated steps are seldom all about the same offer or trip.
 test "so do three steps that are about the same offer or trip" (which: Rivalry, later: List<Kind>)
@@ -365,7 +365,9 @@ const coach_rivalries: List<List<Step>> = [
   [:call_off(:omar), :correct(0, :crowd), :arrive(:minibus)],
 ]
 
-test "so do three steps that are about the same group" (which: Rivalry) with scenarios {
+type CoachRivalry = Int where 0 <= it < coach_rivalries.size
+
+test "so do three steps that are about the same group" (which: CoachRivalry) with scenarios {
   set_time_limit(5m)
   race(coach_opening, coach_rivalries[which])
 }
@@ -377,22 +379,22 @@ const leaving_rivalries: List<List<Step>> = [
   [:step_away(:bakri, :captain), :give_up(1), :decline(:bakri, :steward)],
 ]
 
+type LeavingRivalry = Int where 0 <= it < leaving_rivalries.size
+
+test "so do three steps in which a captain steps away" (which: LeavingRivalry) with scenarios {
+  set_time_limit(5m)
+  race([], leaving_rivalries[which])
+}
+
 const returning_rivalries: List<List<Step>> = [
   [:return_to_place(:nour, :captain), :return_to_place(:bakri, :captain), :give_up(0)],
   [:return_to_place(:nour, :captain), :return_to_place(:nour, :steward), :leave(:nour, :steward)],
   [:return_to_place(:bakri, :steward), :decline(:omar, :captain), :step_away(:bakri, :captain)],
 ]
 
-type AwayRivalry = Int where 0 <= it < 3
+type ReturningRivalry = Int where 0 <= it < returning_rivalries.size
 
-test "so do three steps in which a captain steps away or returns" (
-  which: AwayRivalry,
-  is_leaving: Bool,
-) with scenarios {
+test "so do three steps in which a captain returns" (which: ReturningRivalry) with scenarios {
   set_time_limit(5m)
-  if is_leaving {
-    race([], leaving_rivalries[which])
-  } else {
-    race(away_opening, returning_rivalries[which])
-  }
+  race(away_opening, returning_rivalries[which])
 }

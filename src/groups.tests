@@ -225,7 +225,7 @@ test "a number that's out of range is refused at its field, when entering or cor
     with scenarios, test_tabs {
   set_time_limit(2m)
   play(() => {
-    (samira, mistake, is_new) = (steward(), Mistake.all[each(0..7)], each(true, false))
+    (samira, mistake, is_new) = (steward(), each(Mistake.all), each(true, false))
     _ = samira.send(Server.parties.add(party_of(5)))
     (desk, before) = (samira.open_tab("/"), waiting(samira))
     if not is_new { desk.click("Manage party 1") }

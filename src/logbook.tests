@@ -264,7 +264,7 @@ test "a captain can make 500 moves a day, of whatever kind, and no more" with sc
   set_time_limit(5m)
   play(() => {
     ((omar, omar_id), samira) = (listed(listing_for("Omar")), steward())
-    habit = Habit.all[each(0..5)]
+    habit = each(Habit.all)
     for _ in 1..500 { habit.move(omar, samira) }  // Listing the boat was the first.
     expect habit.move(omar, samira) fails e
       and e.message == "That's too many moves for one day. Ask a steward to act for you."

@@ -58,7 +58,7 @@ test "a name with no letter or digit is refused at its field, and nothing is sav
     with scenarios, test_tabs {
   set_time_limit(2m)
   play(() => {
-    (admin, field, since) = (signed_in("admin"), NameField.all[each(0..4)], checkpoint())
+    (admin, field, since) = (signed_in("admin"), each(NameField.all), checkpoint())
     name = each("\u{200f}", " \u{200f} ", "\u{ad}", "\u{3164}", "\u{640}", "...", "  ")
     tab = field.submit(admin, name)
     expect saved_names(admin).is_empty()
@@ -74,7 +74,7 @@ test "one letter or digit is enough, and the name is saved as it was typed"
     with scenarios, test_tabs {
   set_time_limit(2m)
   play(() => {
-    (admin, field, since) = (signed_in("admin"), NameField.all[each(0..4)], checkpoint())
+    (admin, field, since) = (signed_in("admin"), each(NameField.all), checkpoint())
     name = each("7", "Lotus ⛵", "\u{200f}محمود")
     tab = field.submit(admin, name)
     if field is :joining {

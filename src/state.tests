@@ -86,7 +86,7 @@ test "only a captain's account has a boat" {
   with_boat.captains.put(id, captain(id))
 
   // Either the boat is new or the role is. A new account is a newcomer's.
-  role = Role.all.get(each(0..=4))
+  role = Role.all.get(each(0..=Role.all.size))
   if role is some(given) {
     members.set_role(edit tx, id, given.rank(), members.allowed_by_app(), database)
   }
@@ -162,7 +162,7 @@ fn change_party(edit db: State, change: PartyChange) {
 
 test "entering, changing or removing a party moves no captain" {
   rule = "entering, changing or removing a party moves no captain"
-  change = PartyChange.all[each(0..4)]
+  change = each(PartyChange.all)
   expect broken_by("samira", db => change_party(edit db, change)) is none
   expect broken_by("samira", db => {
     change_party(edit db, change)

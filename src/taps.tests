@@ -127,7 +127,7 @@ fn FirstTap.prepare(self) -> BrowserTab {
 test "no tap that brings Accept or uncovers it lets a second one accept" with scenarios, test_tabs {
   set_time_limit(2m)
   play(() => {
-    first = FirstTap.all[each(0..FirstTap.all.size)]
+    first = each(FirstTap.all)
     phone = first.prepare()
     phone.tap(first.label)
     if first is :accepting_late { signed_in("Samira").send(Server.parties.remove(1)) }
