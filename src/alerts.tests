@@ -68,6 +68,21 @@ test "he's asked in Arabic on the Arabic page" with scenarios, test_tabs {
   })
 }
 
+test "he can go on as a visitor, and the public board still has his offer"
+    with scenarios, test_tabs {
+  play(() => {
+    (omar, _) = lined_up(listing_for("Omar"))
+    _ = steward().send(Server.parties.add(party_of(2)))
+    phone = omar.open_tab("/")
+    change_password_elsewhere("Omar")
+    expect becomes_true(1m, () => asks_to_sign_in(phone))
+    phone.click("Continue as a visitor")
+    expect consistently(2m, () => is_public_board(phone) and not phone.is_visible("Accept"))
+    expect phone.is_visible("Omar (Omar's Star) is first in line")
+    expect phone.is_visible("Offered to Omar")
+  })
+}
+
 test "someone who signs out gets the public board with no notice, in every tab"
     with scenarios, test_tabs {
   play(() => {

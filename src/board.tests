@@ -1,5 +1,5 @@
 // These read the board back as people would see it.
-import calls { Seen }
+import calls { Edit, Seen }
 import test_tabs { becomes_true, css, open_tab }
 import unicode
 import server/scenarios
@@ -7,7 +7,7 @@ import ./captains { Listing }
 import ./fleet
 import ./helpers {
   QuietBuzzer, first_offer, first_trip, group_of, holders, line_up, lined_up, listing_for,
-  names_in_line, party_of, standing, steward,
+  names_in_line, party_of, shown, standing, steward,
 }
 import ./line
 import ./main { busy_afternoon, play }
@@ -168,6 +168,26 @@ test "a steward answers for captains, asks again, and calls a trip off" with sce
     desk.click("The party never sailed")
     desk.click("Call it off")
     expect desk.texts(css("#line strong")) == ["Omar", "Bakri", "Nour", "Idris"]
+  })
+}
+
+test "a decline follows a boat that's renamed, and isn't shown once the boat is removed"
+    with scenarios, test_tabs {
+  play(() => {
+    (lotus, horus) = (listing_for("Ali", boat: "Lotus"), listing_for("Ali", boat: "Horus"))
+    ((ali, ali_id), samira) = (lined_up(lotus), steward())
+    _ = samira.send(Server.parties.add(party_of(2)))
+    ali.send(Server.line.decline(standing(ali)))
+    ali.send(Server.line.leave(standing(ali)))
+    _ = ali.send(Server.fleet.update(ali_id, Edit.of(lotus, horus)))
+    expect shown(".party .declined") == ["Declined by Ali (Horus), who went to the back."]
+
+    ali.send(Server.line.join(ali_id))
+    expect holders() == [""] and shown(".party .skips li") == ["Ali (Horus): declined this party"]
+
+    ali.send(Server.line.leave(standing(ali)))
+    samira.send(Server.fleet.remove(Seen.of(samira.send(Server.fleet.list())[0])))
+    expect shown(".party h3") == ["Party 1"] and shown(".party .declined").is_empty()
   })
 }
 

@@ -106,6 +106,22 @@ test "a name that reads as another boat's is refused, in a new listing or an edi
   })
 }
 
+test "a boat may respell its own name, which is another's to take once the boat is removed"
+    with scenarios {
+  play(() => {
+    (amun, respelled) = (listing_for("Ali", boat: "Amun"), listing_for("Ali", boat: "AMUN!"))
+    ((ali, ali_id), (bakri, _), samira) = (listed(amun), invited("Bakri"), steward())
+    _ = ali.send(Server.fleet.update(ali_id, Edit.of(amun, respelled)))
+    expect samira.send(Server.fleet.list()).map(it => copy it.listing) == [respelled]
+
+    twin = listing_for("Bakri", boat: "Amun")
+    expect bakri.send(Server.fleet.add_mine(twin)) fails e and e.field == "boat_name"
+    samira.send(Server.fleet.remove(Seen.of(samira.send(Server.fleet.list())[0])))
+    bakri.send(Server.fleet.add_mine(twin))
+    expect samira.send(Server.fleet.list()).map(it => copy it.listing) == [twin]
+  })
+}
+
 test "names that read differently are all listed" with scenarios {
   play(() => {
     samira = steward()

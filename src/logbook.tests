@@ -157,6 +157,38 @@ test "a group's entries give each boatload, and only the trip that was called of
   })
 }
 
+test "a group's entries are a group's in Arabic too, apart from asking again"
+    with scenarios, test_tabs {
+  play(() => {
+    ((ali, _), samira) = (lined_up(listing_for("Ali", boat: "Lotus", seats: 4)), steward())
+    _ = samira.send(Server.parties.add(group_of(10)))
+    ali.send(Server.line.decline(standing(ali)))
+    samira.send(Server.parties.ask_again(1))
+    ali.send(Server.line.accept(standing(ali)))
+    samira.send(Server.line.call_off(standing(ali)))
+    samira.send(Server.parties.remove(1))
+
+    tab = samira.open_tab("/logbook?lang=ar")
+    offered: Text = "عُرضت على Ali (Lotus) حمولة: 4 أشخاص من الفوج 1"
+    expect tab.texts(css(".sentence")).reversed()[2..] == [
+      "وصل الفوج 1",
+      offered,
+      "رفض Ali (Lotus) حمولة (4 أشخاص من الفوج 1) ورجع إلى آخر الدور",
+      "يمكن سؤال من رفضوا المجموعة 1 مرة أخرى",
+      offered,
+      "قبل Ali (Lotus) حمولة: 4 أشخاص من الفوج 1",
+      "لم تُبحر الحمولة (4 أشخاص من الفوج 1)، فاستعاد Ali (Lotus) مكانه",
+      offered,
+      "غادر دون مركب: 6 أشخاص من الفوج 1",
+    ]
+
+    tab.click("English")
+    expect tab.is_visible("Those who declined party 1 can be asked again")
+    expect tab.texts(css(".stats div"))
+      == ["Parties 1", "Trips taken 0", "Passengers 0", "Left without a boat 1"]
+  })
+}
+
 test "a captain can look up why they were skipped" with scenarios, test_tabs {
   play(() => {
     ((omar, _), (nour, _)) =

@@ -1,10 +1,16 @@
 import test_tabs { becomes_true, css }
 import server/scenarios { TestClient, anonymous, checkpoint }
-import ./helpers { id_of, invited, joined, mailed_code, signed_in }
+import ./account
+import ./fleet
+import ./helpers {
+  id_of, invited, joined, lined_up, listing_for, mailed_code, names_in_line, party_of, signed_in,
+  standing,
+}
+import ./line
 import ./main { play }
+import ./parties
 import ./people
 import ./reset
-import ./fleet
 
 test "an admin invites someone as a steward, demotes them, and disables them"
     with scenarios, test_tabs {
@@ -28,6 +34,57 @@ test "an admin invites someone as a steward, demotes them, and disables them"
     expect office.is_visible("Their boat will be taken out of the line and the fleet.")
     office.click("OK")
     expect ann.send(Server.people.list()) fails e and e.kind is :signed_out
+  })
+}
+
+test "a withdrawn invitation's link is refused, and a new one to the same address works"
+    with scenarios, test_tabs {
+  play(() => {
+    (admin, since) = (signed_in("admin"), checkpoint())
+    admin.send(Server.people.invite("Amr", "amr@example.com", :captain))
+    code = mailed_code("Amr", since)
+    office = admin.open_tab("/people")
+    office.click("Manage amr@example.com")
+    office.click("Withdraw the invitation")
+    expect office.texts(css("tbody td:first-child")) == ["Admin"]
+    expect anonymous().send(Server.reset.set_password(code, "a-password")) fails e
+      and e.message == "This link has been used or has expired."
+
+    expect invited("Amr").0.send(Server.account.me())?.is_captain == true
+  })
+}
+
+test "a captain who is disabled while out keeps the trip in the totals, and later starts afresh"
+    with scenarios, test_tabs {
+  play(() => {
+    lotus = listing_for("Omar", boat: "Lotus")
+    ((omar, _), _) = (lined_up(lotus), lined_up(listing_for("Bakri")))
+    admin = signed_in("admin")
+    _ = admin.send(Server.parties.add(party_of(2)))
+    omar.send(Server.line.accept(standing(omar)))
+    office = admin.open_tab("/people")
+    office.click("Manage omar@example.com")
+    office.click("Disable")
+    office.click("OK")
+    office.click("Board")
+    expect office.is_visible("No boats are out.")
+    office.click("Logbook")
+    expect office.texts(css(".sentence"))[..2]
+      == ["Omar (Lotus) was removed from the fleet", "Omar (Lotus) went ashore"]
+    expect office.texts(css(".stats div"))[1..3] == ["Trips taken 1", "Passengers 2"]
+
+    office.click("People")
+    office.click("Manage omar@example.com")
+    office.click("Enable")
+    expect office.count(css("dialog")) == 0 and not office.is_visible("Disabled")
+
+    again = signed_in("Omar")
+    phone = again.open_tab("/")
+    expect phone.is_visible("List my boat")
+    again.send(Server.fleet.add_mine(lotus))
+    phone.reload()
+    phone.click("Join the line")
+    expect names_in_line() == ["Bakri", "Omar"]
   })
 }
 

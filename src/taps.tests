@@ -153,6 +153,36 @@ test "an offer that no tap brought can be accepted at once, even just after anot
   })
 }
 
+// Ali is away, and a party of 2 is waiting. Returns him and the steward.
+fn away_while_party_waits() -> (TestClient, TestClient) {
+  ((ali, _), samira) = (lined_up(listing_for("Ali", boat: "Lotus")), steward())
+  ali.send(Server.line.step_away(standing(ali)))
+  _ = samira.send(Server.parties.add(party_of(2)))
+  (ali, samira)
+}
+
+test "while Accept waits out a double tap, Decline works, and asks first"
+    with scenarios, test_tabs {
+  play(() => {
+    phone = on_phone(away_while_party_waits().0, "/")
+    phone.tap("I'm here")
+    wait(700ms)
+    expect phone.is_disabled("Accept") and phone.is_enabled("Decline")
+    phone.tap("Decline")
+    expect phone.is_visible("Decline this party?")
+  })
+}
+
+test "a steward's answers don't wait, since they ask first" with scenarios, test_tabs {
+  play(() => {
+    desk = away_while_party_waits().1.open_tab("/")
+    desk.click("Ali (Lotus) is here")
+    expect desk.is_enabled("Ali (Lotus) accepts") and desk.is_enabled("Ali (Lotus) declines")
+    desk.click("Ali (Lotus) accepts")
+    expect desk.is_visible("Does Ali (Lotus) accept?") and holders() == ["Ali"]
+  })
+}
+
 test "a double click on the answer lets in only the newcomer who was asked about"
     with scenarios, test_tabs {
   set_time_limit(2m)
