@@ -36,25 +36,11 @@
   "site/src/answer_buttons.Say.declines: {name} declines": "{name} يرفض",
   "site/src/answer_buttons.Say.does_accept: Does {name} accept?": "هل يقبل {name}؟",
   "site/src/answer_buttons.Say.does_decline: Does {name} decline?": "هل يرفض {name}؟",
-  "site/src/entry_list.Say.accepted: {name} accepted party {party}": "قبل {name} المجموعة {party}",
-  "site/src/entry_list.Say.accepted_boatload: {name} accepted {boatload}": "قبل {name} حمولة: {boatload}",
-  "site/src/entry_list.Say.arrived: Party {party} arrived": "وصلت المجموعة {party}",
   "site/src/entry_list.Say.asked_again: Those who declined party {party} can be asked again": "يمكن سؤال من رفضوا المجموعة {party} مرة أخرى",
-  "site/src/entry_list.Say.called_off: Party {party} never sailed, so {name} got their place back": "لم تُبحر المجموعة {party}، فاستعاد {name} مكانه",
-  "site/src/entry_list.Say.called_off_boatload: {boatload} never sailed, so {name} got their place back": "لم تُبحر الحمولة ({boatload})، فاستعاد {name} مكانه",
   "site/src/entry_list.Say.came_back: {name} came back, and rejoined at the end": "عاد {name} ودخل في آخر الدور",
-  "site/src/entry_list.Say.declined: {name} declined party {party}, and went to the back": "رفض {name} المجموعة {party} ورجع إلى آخر الدور",
-  "site/src/entry_list.Say.declined_boatload: {name} declined {boatload}, and went to the back": "رفض {name} حمولة ({boatload}) ورجع إلى آخر الدور",
   "site/src/entry_list.Say.entered_by: Entered by {steward}": "بواسطة {steward}",
-  "site/src/entry_list.Say.group_arrived: Group {group} arrived": "وصل الفوج {group}",
-  "site/src/entry_list.Say.group_changed: The needs of group {group} were corrected": "صُحّحت طلبات الفوج {group}",
   "site/src/entry_list.Say.joined: {name} joined the line": "دخل {name} الدور",
   "site/src/entry_list.Say.listed: The listing of {name} was saved": "حُفظت بيانات مركب {name}",
-  "site/src/entry_list.Say.needs_changed: The needs of party {party} were corrected": "صُحّحت طلبات المجموعة {party}",
-  "site/src/entry_list.Say.offered: Party {party} was offered to {name}": "عُرضت المجموعة {party} على {name}",
-  "site/src/entry_list.Say.offered_boatload: {name} was offered {boatload}": "عُرضت على {name} حمولة: {boatload}",
-  "site/src/entry_list.Say.party_left: Party {party} left without a boat": "غادرت المجموعة {party} دون مركب",
-  "site/src/entry_list.Say.rest_left: {boatload} left without a boat": "غادر دون مركب: {boatload}",
   "site/src/entry_list.Say.returned_to_place: {name} returned to their place": "عاد {name} إلى مكانه",
   "site/src/entry_list.Say.stepped_away: {name} stepped away, and kept their place": "غاب {name} مؤقتًا واحتفظ بمكانه",
   "site/src/entry_list.Say.unlisted: {name} was removed from the fleet": "حُذف مركب {name} من المراكب",
@@ -63,18 +49,12 @@
   "site/src/fleet_screen.Say.manage: Manage {boat}": "إدارة {boat}",
   "site/src/fleet_screen.Say.remove: Remove {boat} from the fleet?": "حذف {boat} من المراكب؟",
   "site/src/line_list.Say.is_here: {name} is here": "{name} موجود",
-  "site/src/line_list.Say.offered: Offered party {party}": "معروض عليه المجموعة {party}",
-  "site/src/line_list.Say.offered_boatload: Offered {boatload}": "معروض عليه {boatload}",
   "site/src/line_list.Say.steps_away: {name} steps away": "{name} يغيب مؤقتًا",
   "site/src/line_list.Say.take_out: Take {name} out of the line": "إخراج {name} من الدور",
   "site/src/logbook_screen.Say.only: What happened to {name}": "ما حدث مع {name}",
   "site/src/my_turn.Say.ahead: {count, plural, =0 {The next party that fits your boat is yours.} one {# boat is ahead of you.} other {# boats are ahead of you.}}": "{count, plural, zero {أول مجموعة تناسب مركبك ستكون لك.} one {أمامك مركب واحد.} two {أمامك مركبان.} few {أمامك # مراكب.} many {أمامك # مركبًا.} other {أمامك # مركب.}}",
   "site/src/my_turn.Say.kept_place: You're still number {position} in line, but nobody is offered to you until you return.": "ما زال رقمك في الدور {position}، لكن لن تُعرض عليك أي مجموعة حتى تعود.",
-  "site/src/my_turn.Say.offered: Your turn! Will you take party {party}?": "جاء دورك! هل تأخذ المجموعة {party}؟",
-  "site/src/my_turn.Say.offered_boatload: Your turn! Will you take {boatload}?": "جاء دورك! هل تأخذ هذه الحمولة: {boatload}؟",
   "site/src/my_turn.Say.position: {position, plural, =1 {You're first in line} other {You're number # in line}}": "{position, plural, =1 {أنت الأول في الدور} other {رقمك في الدور #}}",
-  "site/src/my_turn.Say.sailing: You're out with party {party}": "أنت في رحلة مع المجموعة {party}",
-  "site/src/my_turn.Say.sailing_boatload: You're out with {boatload}": "أنت في رحلة ومعك {boatload}",
   "site/src/party_forms.Say.added: Party {number} is on the board.": "أُضيفت المجموعة {number} إلى اللوحة.",
   "site/src/party_forms.Say.correct: Correct party {number}": "تصحيح المجموعة {number}",
   "site/src/party_forms.Say.forecast: {skipped, plural, =0 {{name} is first in line, and fits.} one {{name} is the first who fits, after # captain who is skipped.} other {{name} is the first who fits, after # captains who are skipped.}}": "{skipped, plural, =0 {{name} هو الأول في الدور، ومركبه مناسب.} other {{name} هو أول من يناسبهم، بعد تخطّي # ممن أمامه.}}",
@@ -86,20 +66,40 @@
   "site/src/party_list.Say.rest_waiting: Waiting for a free boat that fits: {people}": "في انتظار مركب شاغر مناسب: {people}",
   "site/src/party_parts.Say.more: {count, plural, other {# more}}": "{count, plural, other {المزيد (#)}}",
   "site/src/party_parts.Say.smallest: At least {count} to a boat": "{count} على الأقل في كل مركب",
+  "site/src/passengers.Say.accepted: {name} accepted party {party}": "قبل {name} المجموعة {party}",
+  "site/src/passengers.Say.accepted_boatload: {name} accepted {boatload}": "قبل {name} حمولة: {boatload}",
+  "site/src/passengers.Say.arrived: Party {party} arrived": "وصلت المجموعة {party}",
+  "site/src/passengers.Say.badge: Offered party {party}": "معروض عليه المجموعة {party}",
+  "site/src/passengers.Say.badge_boatload: Offered {boatload}": "معروض عليه {boatload}",
+  "site/src/passengers.Say.boatload: {people, plural, one {# person} other {# people}} of group {group}": "{people, plural, zero {# شخص} one {شخص واحد} two {شخصان} few {# أشخاص} many {# شخصًا} other {# شخص}} من الفوج {group}",
+  "site/src/passengers.Say.boatload_leaves: {boatload} will count as having left, and {name} gets their old place back.": "تُحسب الحمولة ({boatload}) ممن غادروا، ويستعيد {name} مكانه السابق.",
+  "site/src/passengers.Say.called_off: Party {party} never sailed, so {name} got their place back": "لم تُبحر المجموعة {party}، فاستعاد {name} مكانه",
+  "site/src/passengers.Say.called_off_boatload: {boatload} never sailed, so {name} got their place back": "لم تُبحر الحمولة ({boatload})، فاستعاد {name} مكانه",
+  "site/src/passengers.Say.declined: {name} declined party {party}, and went to the back": "رفض {name} المجموعة {party} ورجع إلى آخر الدور",
+  "site/src/passengers.Say.declined_boatload: {name} declined {boatload}, and went to the back": "رفض {name} حمولة ({boatload}) ورجع إلى آخر الدور",
+  "site/src/passengers.Say.gets_place_back: The party is taken off the board, and {name} gets their old place back.": "تُحذف المجموعة من اللوحة، ويستعيد {name} مكانه السابق.",
+  "site/src/passengers.Say.group: Group {number}": "الفوج {number}",
+  "site/src/passengers.Say.group_arrived: Group {group} arrived": "وصل الفوج {group}",
+  "site/src/passengers.Say.group_changed: The needs of group {group} were corrected": "صُحّحت طلبات الفوج {group}",
+  "site/src/passengers.Say.needs_changed: The needs of party {party} were corrected": "صُحّحت طلبات المجموعة {party}",
+  "site/src/passengers.Say.offered: Party {party} was offered to {name}": "عُرضت المجموعة {party} على {name}",
+  "site/src/passengers.Say.offered_boatload: {name} was offered {boatload}": "عُرضت على {name} حمولة: {boatload}",
+  "site/src/passengers.Say.party: Party {number}": "المجموعة {number}",
+  "site/src/passengers.Say.party_left: Party {party} left without a boat": "غادرت المجموعة {party} دون مركب",
+  "site/src/passengers.Say.rest_left: {boatload} left without a boat": "غادر دون مركب: {boatload}",
+  "site/src/passengers.Say.sailing: You're out with party {party}": "أنت في رحلة مع المجموعة {party}",
+  "site/src/passengers.Say.sailing_boatload: You're out with {boatload}": "أنت في رحلة ومعك {boatload}",
+  "site/src/passengers.Say.your_turn: Your turn! Will you take party {party}?": "جاء دورك! هل تأخذ المجموعة {party}؟",
+  "site/src/passengers.Say.your_turn_boatload: Your turn! Will you take {boatload}?": "جاء دورك! هل تأخذ هذه الحمولة: {boatload}؟",
   "site/src/people_screen.Say.ask_let_in: Let {name} in as a captain?": "هل تقبل {name} ريّسًا؟",
   "site/src/people_screen.Say.change_role: Change role to {role}": "تغيير الصفة إلى {role}",
   "site/src/people_screen.Say.let_in: Let {name} in": "قبول {name}",
   "site/src/people_screen.Say.manage: Manage {email}": "إدارة {email}",
   "site/src/people_screen.Say.stop: Stop {name} from working as a captain?": "إيقاف {name} عن العمل كريّس؟",
   "site/src/river.Say.first: {name} is first in line": "{name} هو الأول في الدور",
-  "site/src/voyage_list.Say.boatload_leaves: {boatload} will count as having left, and {name} gets their old place back.": "تُحسب الحمولة ({boatload}) ممن غادروا، ويستعيد {name} مكانه السابق.",
-  "site/src/voyage_list.Say.gets_place_back: The party is taken off the board, and {name} gets their old place back.": "تُحذف المجموعة من اللوحة، ويستعيد {name} مكانه السابق.",
   "site/src/voyage_list.Say.is_back: {name} is back": "عاد {name}",
   "site/src/voyage_list.Say.manage: Manage the trip of {name}": "إدارة رحلة {name}",
   "site/src/words.Say.answering: busy answering party {party}": "مشغول بالرد على المجموعة {party}",
-  "site/src/words.Say.boatload: {people, plural, one {# person} other {# people}} of group {group}": "{people, plural, zero {# شخص} one {شخص واحد} two {شخصان} few {# أشخاص} many {# شخصًا} other {# شخص}} من الفوج {group}",
-  "site/src/words.Say.group: Group {number}": "الفوج {number}",
-  "site/src/words.Say.party: Party {number}": "المجموعة {number}",
   "site/src/words.Say.people: {count, plural, one {# person} other {# people}}": "{count, plural, zero {# شخص} one {شخص واحد} two {شخصان} few {# أشخاص} many {# شخصًا} other {# شخص}}",
   "site/src/words.Say.seats: {count, plural, one {# seat} other {# seats}}": "{count, plural, zero {# مقعد} one {مقعد واحد} two {مقعدان} few {# مقاعد} many {# مقعدًا} other {# مقعد}}",
   "site/src/words.Say.too_few_seats: {seats, plural, one {only # seat} other {only # seats}}": "{seats, plural, zero {# مقعد فقط} one {مقعد واحد فقط} two {مقعدان فقط} few {# مقاعد فقط} many {# مقعدًا فقط} other {# مقعد فقط}}",

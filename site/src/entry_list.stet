@@ -7,32 +7,19 @@ import ../../src/events { Event, Named }
 import ../../src/logbook { ShownEntry }
 import ./line_list { ListingFacts }
 import ./party_parts { NeedsLine, SkipList }
+import ./passengers { Passengers }
 import ./words
 
-table Say                                         | text: Literal? {
-  joined(name: Text)                              | `{name} joined the line`
-  went_ashore(name: Text)                         | `{name} went ashore`
-  came_back(name: Text)                           | `{name} came back, and rejoined at the end`
-  stepped_away(name: Text)                        | `{name} stepped away, and kept their place`
-  returned_to_place(name: Text)                   | `{name} returned to their place`
-  arrived(party: Int)                             | `Party {party} arrived`
-  needs_changed(party: Int)                       | `The needs of party {party} were corrected`
-  asked_again(party: Int)                         | `Those who declined party {party} can be asked again`
-  party_left(party: Int)                          | `Party {party} left without a boat`
-  offered(name: Text, party: Int)                 | `Party {party} was offered to {name}`
-  accepted(name: Text, party: Int)                | `{name} accepted party {party}`
-  declined(name: Text, party: Int)                | `{name} declined party {party}, and went to the back`
-  called_off(name: Text, party: Int)              | `Party {party} never sailed, so {name} got their place back`
-  group_arrived(group: Int)                       | `Group {group} arrived`
-  group_changed(group: Int)                       | `The needs of group {group} were corrected`
-  rest_left(boatload: Text)                       | `{boatload} left without a boat`
-  offered_boatload(name: Text, boatload: Text)    | `{name} was offered {boatload}`
-  accepted_boatload(name: Text, boatload: Text)   | `{name} accepted {boatload}`
-  declined_boatload(name: Text, boatload: Text)   | `{name} declined {boatload}, and went to the back`
-  called_off_boatload(name: Text, boatload: Text) | `{boatload} never sailed, so {name} got their place back`
-  listed(name: Text)                              | `The listing of {name} was saved`
-  unlisted(name: Text)                            | `{name} was removed from the fleet`
-  entered_by(steward: Text)                       | `Entered by {steward}`
+table Say                       | text: Literal? {
+  joined(name: Text)            | `{name} joined the line`
+  went_ashore(name: Text)       | `{name} went ashore`
+  came_back(name: Text)         | `{name} came back, and rejoined at the end`
+  stepped_away(name: Text)      | `{name} stepped away, and kept their place`
+  returned_to_place(name: Text) | `{name} returned to their place`
+  asked_again(party: Int)       | `Those who declined party {party} can be asked again`
+  listed(name: Text)            | `The listing of {name} was saved`
+  unlisted(name: Text)          | `{name} was removed from the fleet`
+  entered_by(steward: Text)     | `Entered by {steward}`
 }
 
 Say is translated
@@ -51,7 +38,7 @@ view EntryRow(entry: ShownEntry) {
     <div class="details">
       <p class="names">
         <span class="sentence">
-          <words.WithNames text={group_sentence(entry) else sentence(entry.event)}/>
+          <words.WithNames text={sentence(entry)}/>
         </span>
         if entry.steward is some(steward) {
           <small class="muted">{say(:entered_by(steward))}</small>
@@ -70,46 +57,24 @@ view EntryRow(entry: ShownEntry) {
   </li>
 }
 
-fn sentence(event: Event) -> Text {
-  match event {
+fn sentence(entry: ShownEntry) -> Text {
+  of_group = entry.portion?.people
+  match entry.event {
     :joined(captain) => say(:joined(named(captain)))
     :went_ashore(captain) => say(:went_ashore(named(captain)))
     :came_back(captain) => say(:came_back(named(captain)))
     :stepped_away(captain) => say(:stepped_away(named(captain)))
     :returned_to_place(captain) => say(:returned_to_place(named(captain)))
-    :arrived(party, _) => say(:arrived(party))
-    :needs_changed(party, _) => say(:needs_changed(party))
+    :arrived(party, needs) => Passengers.all_of(party, needs).arrived()
+    :needs_changed(party, needs) => Passengers.all_of(party, needs).needs_changed()
     :asked_again(party) => say(:asked_again(party))
-    :party_left(party) => say(:party_left(party))
-    :offered(captain, party, _, _) => say(:offered(named(captain), party))
-    :accepted(captain, party, _) => say(:accepted(named(captain), party))
-    :declined(captain, party) => say(:declined(named(captain), party))
-    :called_off(captain, party) => say(:called_off(named(captain), party))
+    :party_left(party) => Passengers(party, of_group).left()
+    :offered(captain, party, _, _) => Passengers(party, of_group).offered_to(named(captain))
+    :accepted(captain, party, _) => Passengers(party, of_group).accepted_by(named(captain))
+    :declined(captain, party) => Passengers(party, of_group).declined_by(named(captain))
+    :called_off(captain, party) => Passengers(party, of_group).called_off(named(captain))
     :listed(captain, listing) => say(:listed(words.captain(captain.name, listing.boat_name)))
     :unlisted(captain) => say(:unlisted(named(captain)))
-  }
-}
-
-// This is none unless the entry is about a group.
-fn group_sentence(entry: ShownEntry) -> Text? {
-  match entry.event {
-    :arrived(party, needs) if needs.group is not none => return say(:group_arrived(party))
-    :needs_changed(party, needs) if needs.group is not none => return say(:group_changed(party))
-    else => {}
-  }
-
-  people = (try entry.portion).people
-  match entry.event {
-    :party_left(party) => say(:rest_left(words.boatload(people, party)))
-    :offered(captain, party, _, _) =>
-      say(:offered_boatload(named(captain), words.boatload(people, party)))
-    :accepted(captain, party, _) =>
-      say(:accepted_boatload(named(captain), words.boatload(people, party)))
-    :declined(captain, party) =>
-      say(:declined_boatload(named(captain), words.boatload(people, party)))
-    :called_off(captain, party) =>
-      say(:called_off_boatload(named(captain), words.boatload(people, party)))
-    else => none
   }
 }
 

@@ -7,14 +7,13 @@ import widgets/relative_time { RelativeTime }
 import ../../src/board { ShownPlace }
 import ../../src/captains { Listing }
 import ../../src/line
+import ./passengers { Passengers }
 import ./words
 
-table Say                          | text: Literal? {
-  offered(party: Int)              | `Offered party {party}`
-  offered_boatload(boatload: Text) | `Offered {boatload}`
-  steps_away(name: Text)           | `{name} steps away`
-  is_here(name: Text)              | `{name} is here`
-  take_out(name: Text)             | `Take {name} out of the line`
+table Say                | text: Literal? {
+  steps_away(name: Text) | `{name} steps away`
+  is_here(name: Text)    | `{name} is here`
+  take_out(name: Text)   | `Take {name} out of the line`
 }
 
 Say is translated
@@ -54,12 +53,7 @@ view PlaceRow(place: ShownPlace, is_mine: Bool, is_steward: Bool) {
         <bdi class="muted">{@listing.boat_name}</bdi>
         if is_mine { <span class="badge primary">{translate("You")}</span> }
         if place.offered_party is some(party) {
-          <span class="badge warning">
-            match place.boatload {
-              some(people) => "{say(:offered_boatload(words.boatload(people, party)))}"
-              none => "{say(:offered(party))}"
-            }
-          </span>
+          <span class="badge warning">{Passengers(party, place.boatload).offer_badge()}</span>
         }
         <RelativeTime at={place.since} is_past={true}/>
       </p>

@@ -7,16 +7,12 @@ import ../../src/line
 import ./answer_buttons { AnswerButtons }
 import ./line_list { AwayMark }
 import ./party_parts { GuestsLine, LoadLine }
-import ./words
+import ./passengers { Passengers }
 
-table Say                          | text: Literal? {
-  offered(party: Int)              | `Your turn! Will you take party {party}?`
-  sailing(party: Int)              | `You're out with party {party}`
-  offered_boatload(boatload: Text) | `Your turn! Will you take {boatload}?`
-  sailing_boatload(boatload: Text) | `You're out with {boatload}`
-  position(position: Int)          | `{position, plural, =1 {You're first in line} other {You're number # in line}}`
-  kept_place(position: Int)        | `You're still number {position} in line, but nobody is offered to you until you return.`
-  ahead(count: Int)                | `{count, plural, =0 {The next party that fits your boat is yours.} one {# boat is ahead of you.} other {# boats are ahead of you.}}`
+table Say                   | text: Literal? {
+  position(position: Int)   | `{position, plural, =1 {You're first in line} other {You're number # in line}}`
+  kept_place(position: Int) | `You're still number {position} in line, but nobody is offered to you until you return.`
+  ahead(count: Int)         | `{count, plural, =0 {The next party that fits your boat is yours.} one {# boat is ahead of you.} other {# boats are ahead of you.}}`
 }
 
 Say is translated
@@ -136,13 +132,7 @@ view LeaveButton(place: ShownPlace) {
 
 view Offered(party: ShownParty, offer: ShownOffer) {
   <div class="details my-offer">
-    <h2>
-      if party.group is none {
-        {say(:offered(party.number))}
-      } else {
-        {say(:offered_boatload(words.boatload(offer.people, party.number)))}
-      }
-    </h2>
+    <h2>{Passengers.some_of(party.number, party.needs, offer.people).your_turn()}</h2>
     <LoadLine needs={party.needs} people={offer.people}/>
     <GuestsLine guests={party.guests}/>
   </div>
@@ -161,13 +151,7 @@ view Sailing(voyage: ShownVoyage) {
   }
 
   <div class="details">
-    <h2>
-      if voyage.needs.group is none {
-        {say(:sailing(voyage.party))}
-      } else {
-        {say(:sailing_boatload(words.boatload(voyage.people, voyage.party)))}
-      }
-    </h2>
+    <h2>{Passengers.some_of(voyage.party, voyage.needs, voyage.people).your_trip()}</h2>
     <LoadLine needs={voyage.needs} people={voyage.people}/>
     <GuestsLine guests={voyage.guests}/>
   </div>

@@ -11,6 +11,7 @@ import ../../src/parties { PartyDetails }
 import ./answer_buttons { AnswerButtons }
 import ./party_forms { EditPartyDialog, NewPartyDialog }
 import ./party_parts { GuestsLine, NeedsLine, SkipList }
+import ./passengers { Passengers }
 import ./words
 
 table Say                    | text: Literal? {
@@ -47,9 +48,7 @@ pub view PartyList(parties: List<ShownParty>, is_steward: Bool) {
 view PartyCard(party: ShownParty, is_steward: Bool) {
   <article class="card party">
     <header>
-      <h3>
-        {if party.group is none { words.party(party.number) } else { words.group(party.number) }}
-      </h3>
+      <h3>{Passengers.all_of(party.number, party.needs).title()}</h3>
       <RelativeTime class="muted" at={party.arrived} is_past={true}/>
       if is_steward { <PartyMenu party={party}/> }
     </header>
@@ -128,17 +127,9 @@ view PartyMenu(party: ShownParty) {
   action remove() {
     skip if running
 
-    detail = if party.group is none {
-      translate("They'll be taken off the board. No captain loses their place.")
-    } else {
-      translate(
-        "Those on the dock will be taken off the board. Boats that are out aren't affected, and no captain loses their place."
-      )
-    }
-
     if await dialog.confirm(
       say(:has_left(party.number)),
-      detail: detail,
+      detail: Passengers.all_of(party.number, party.needs).removal_detail(),
       accept: translate("Remove"),
       is_destructive: true,
     ) {

@@ -8,13 +8,12 @@ import widgets/relative_time { RelativeTime }
 import ../../src/board { ShownVoyage }
 import ../../src/line
 import ./party_parts { GuestsLine, SkipList }
+import ./passengers { Aboard, Passengers }
 import ./words
 
-table Say                                     | text: Literal? {
-  is_back(name: Text)                         | `{name} is back`
-  manage(name: Text)                          | `Manage the trip of {name}`
-  gets_place_back(name: Text)                 | `The party is taken off the board, and {name} gets their old place back.`
-  boatload_leaves(name: Text, boatload: Text) | `{boatload} will count as having left, and {name} gets their old place back.`
+table Say             | text: Literal? {
+  is_back(name: Text) | `{name} is back`
+  manage(name: Text)  | `Manage the trip of {name}`
 }
 
 Say is translated
@@ -31,6 +30,10 @@ pub view VoyageList(voyages: List<ShownVoyage>, is_steward: Bool) {
   </section>
 }
 
+fn passengers_of(voyage: ShownVoyage) -> Passengers {
+  Passengers.some_of(voyage.party, voyage.needs, voyage.people)
+}
+
 view VoyageRow(voyage: ShownVoyage, is_steward: Bool) {
   <li>
     <span class="position sailing"><Icon name={icons.sailboat}/></span>
@@ -41,12 +44,7 @@ view VoyageRow(voyage: ShownVoyage, is_steward: Bool) {
         <RelativeTime at={voyage.left} is_past={true}/>
       </p>
       <p class="facts">
-        if voyage.needs.group is none {
-          <span>{words.party(voyage.party)}</span>
-          <span><Icon name={icons.users}/>{words.people(voyage.people)}</span>
-        } else {
-          <span><Icon name={icons.users}/>{words.boatload(voyage.people, voyage.party)}</span>
-        }
+        <Aboard passengers={passengers_of(voyage)} people={voyage.people}/>
         <span><Icon name={icons.map_pin}/>{words.trip(voyage.needs.trip)}</span>
       </p>
       <GuestsLine guests={voyage.guests}/>
@@ -78,12 +76,7 @@ view VoyageActions(voyage: ShownVoyage) {
     skip if running
 
     question = translate("Call off this trip?")
-    detail = if voyage.needs.group is none {
-      say(:gets_place_back(@name))
-    } else {
-      say(:boatload_leaves(@name, words.boatload(voyage.people, voyage.party)))
-    }
-
+    detail = passengers_of(voyage).call_off_detail(@name)
     if await dialog.confirm(question, detail: detail, accept: translate("Call it off")) {
       await Server.line.call_off(@decision.seen)
     }
@@ -100,11 +93,7 @@ view VoyageActions(voyage: ShownVoyage) {
       </menus.MenuItem>
       if voyage.may_call_off {
         <menus.MenuItem on.click={call_off()}>
-          if voyage.needs.group is none {
-            {translate("The party never sailed")}
-          } else {
-            {translate("This boatload never sailed")}
-          }
+          {passengers_of(voyage).call_off_label()}
         </menus.MenuItem>
       }
     </menus.Menu>

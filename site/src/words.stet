@@ -6,23 +6,17 @@ import ../../src/dock { Whereabouts }
 import ../../src/fit { Reason }
 import ../../src/roles { Role }
 
-table Say                           | text: Literal? {
-  seats(count: Int)                 | `{count, plural, one {# seat} other {# seats}}`
-  people(count: Int)                | `{count, plural, one {# person} other {# people}}`
-  party(number: Int)                | `Party {number}`
-  group(number: Int)                | `Group {number}`
-  boatload(people: Int, group: Int) | `{people, plural, one {# person} other {# people}} of group {group}`
-  too_few_seats(seats: Int)         | `{seats, plural, one {only # seat} other {only # seats}}`
-  answering(party: Int)             | `busy answering party {party}`
+table Say                   | text: Literal? {
+  seats(count: Int)         | `{count, plural, one {# seat} other {# seats}}`
+  people(count: Int)        | `{count, plural, one {# person} other {# people}}`
+  too_few_seats(seats: Int) | `{seats, plural, one {only # seat} other {only # seats}}`
+  answering(party: Int)     | `busy answering party {party}`
 }
 
 Say is translated
 
 pub fn seats(count: Int) -> Text { say(:seats(count)) }
 pub fn people(count: Int) -> Text { say(:people(count)) }
-pub fn party(number: Int) -> Text { say(:party(number)) }
-pub fn group(number: Int) -> Text { say(:group(number)) }
-pub fn boatload(people: Int, group_number: Int) -> Text { say(:boatload(people, group_number)) }
 
 // Captains may share a name, so use this wherever the boat isn't shown beside it. What an earlier
 // release saved may have no boat.
