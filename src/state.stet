@@ -100,7 +100,14 @@ pub State is saved_state.Stored {
     state_rules.check_offers(before.dock, after.dock, edit tx)
     state_rules.check_parties(before, after, edit tx)
     state_rules.check_logbook(before, after, edit tx)
-    state_rules.require_proofs(before, after, tx)
+
+    // These prove what `invariants` tests. They have to stay here, since it takes a
+    // `proved require` in this function for those in state_rules to be asked of each change, and
+    // not of any two states.
+    if not tx.skips_proof {
+      proved require if has_listings_as_saved(before) { has_listings_as_saved(after) }
+      proved require has_only_current_guests(after)
+    }
   }
 
   fn invariants(_before: State, after: State, edit checks: saved_state.Checks) {
@@ -124,5 +131,20 @@ fn forget_past_guests(edit db: State) {
 
   for number in db.guests.all().keys() {
     if not db.dock.has_party(number) { db.guests.remove(number) }
+  }
+}
+
+// ## What the claims mean
+
+spec fn has_listings_as_saved(db: State) -> Bool {
+  (every place in db.dock.line { db.captains.row(place.captain.id) == place.captain })
+    and every it in db.dock.voyages { db.captains.row(it.place.captain.id) == it.place.captain }
+}
+
+spec fn has_only_current_guests(db: State) -> Bool {
+  every number: Int {
+    db.guests.row(number) is none
+      or (any party in db.dock.parties { party.number == number })
+      or any voyage in db.dock.voyages { voyage.party == number }
   }
 }

@@ -1,6 +1,8 @@
-// The rules that `State.rules` holds every change to, by subject. A `guard_rule` is checked as the
-// change is saved. A `keeps_rule` is too, and the line after it has `stet prove` show that no
-// change can break it. state.tests breaks each one that runs, on purpose.
+// The rules that `State.rules` holds every change to, by subject. They come in three kinds:
+// - A `guard_rule` is checked as the change is saved.
+// - A `keeps_rule` is too, and the line after it has `stet prove` show that no change can break it.
+// - One under `if not tx.skips_proof` is proved, and never runs. The `if` lets off state.tests,
+//   which breaks each rule that runs, on purpose.
 import server/saved_state { Tx }
 import ./captains { Listing }
 import ./dock { Dock }
@@ -23,13 +25,15 @@ pub fn check_names(before: State, after: State, edit tx: Tx) {
     tx.keeps_rule("only a steward can set someone else's name", only_own_name or is_by_steward(tx))
   proved require kept_own_names
 
-  are_proper = after.names.all_new_values(before.names, name => name, name => is_proper(name))
-    and all_saved_listings(
-      before,
-      after,
-      it => is_proper(it.captain_name) and is_proper(it.boat_name),
-    )
-  kept_proper_names = tx.keeps_rule("a name that's saved has a letter or a digit", are_proper)
+  proper_accounts = after.names.all_new_values(before.names, name => name, name => is_proper(name))
+  proper_listings = all_saved_listings(before, after, listing => {
+    is_proper(listing.captain_name) and is_proper(listing.boat_name)
+  })
+
+  kept_proper_names = tx.keeps_rule(
+    "a name that's saved has a letter or a digit",
+    proper_accounts and proper_listings,
+  )
   proved require kept_proper_names
 
   kept_direction = tx.keeps_rule(
@@ -128,6 +132,10 @@ pub fn check_offers(before: Dock, after: Dock, edit tx: Tx) {
     dock_rules.leaves_nobody_waiting(after),
   )
   proved require kept_nobody_waiting
+
+  if not tx.skips_proof {
+    proved require after.has_fair_offers_since(before)
+  }
 }
 
 // ## Parties
@@ -178,41 +186,21 @@ pub fn check_logbook(before: State, after: State, edit tx: Tx) {
     is_within_limit,
     message: "That's too many moves for one day. Ask a steward to act for you.",
   )
-}
 
-// ## Rules that are proved, and never run
-
-pub fn require_proofs(before: State, after: State, tx: Tx) {
-  if tx.skips_proof { return }  // This lets off the tests that break a rule on purpose.
-
-  proved require if has_listings_as_saved(before) { has_listings_as_saved(after) }
-  proved require has_only_current_guests(after)
-  proved require after.dock.has_fair_offers_since(before.dock)
-  proved require logbook_rules.logs_any_change(before, after)
-  proved require logbook_rules.logs_each_offer(before, after)
-  proved require logbook_rules.logs_no_false_offer(before, after)
-  proved require logbook_rules.logs_each_lost_place(before, after)
-  proved require logbook_rules.logs_each_earlier_place(before, after)
-  proved require logbook_rules.logs_each_absence(before, after)
-  proved require logbook_rules.logs_each_listing(before, after)
-  proved require logbook_rules.names_each_boat(before, after)
-  proved require logbook_rules.signs_each_entry(
-    before,
-    after,
-    tx.now,
-    if is_by_steward(tx) { before.names.row(tx.user_id) } else { none },
-  )
-}
-
-spec fn has_listings_as_saved(db: State) -> Bool {
-  (every place in db.dock.line { db.captains.row(place.captain.id) == place.captain })
-    and every it in db.dock.voyages { db.captains.row(it.place.captain.id) == it.place.captain }
-}
-
-spec fn has_only_current_guests(db: State) -> Bool {
-  every number: Int {
-    db.guests.row(number) is none
-      or (any party in db.dock.parties { party.number == number })
-      or any voyage in db.dock.voyages { voyage.party == number }
+  if not tx.skips_proof {
+    proved require logbook_rules.logs_any_change(before, after)
+    proved require logbook_rules.logs_each_offer(before, after)
+    proved require logbook_rules.logs_no_false_offer(before, after)
+    proved require logbook_rules.logs_each_lost_place(before, after)
+    proved require logbook_rules.logs_each_earlier_place(before, after)
+    proved require logbook_rules.logs_each_absence(before, after)
+    proved require logbook_rules.logs_each_listing(before, after)
+    proved require logbook_rules.names_each_boat(before, after)
+    proved require logbook_rules.signs_each_entry(
+      before,
+      after,
+      tx.now,
+      if is_by_steward(tx) { before.names.row(tx.user_id) } else { none },
+    )
   }
 }
