@@ -101,15 +101,17 @@ export query summary(user: User, db: State, now: Now, day: time.Date?) -> DaySum
   var counter = tally.Counter()
   for row in db.logbook.all().under(chosen) {
     entry = row.value()
-    counter.add(entry.event, party => was_called_off(db, party, entry.portion))
+    counter.add(entry.event, trip_was_called_off(db, entry))
   }
 
   DaySummary { day: chosen, today, totals: counter.totals() }
 }
 
-// This goes by an index, since a trip may be called off just after midnight.
-fn was_called_off(db: State, party: Int, portion: Portion?) -> Bool {
-  if portion?.offer_id is some(id) {
+// Whether the entry began a trip that was later called off. This goes by an index, since that may
+// happen just after midnight.
+fn trip_was_called_off(db: State, entry: Entry) -> Bool {
+  :accepted(_, party, _) = entry.event else return false
+  if entry.portion?.offer_id is some(id) {
     return db.logbook.count_by(it => it.boatload_called_off, id) > 0
   }
 

@@ -35,14 +35,15 @@ pub type Counter {
 
 pub fn Counter.new() -> Counter { Counter {} }
 
-// A trip counts on the day that it was accepted, unless it was called off.
-pub fn Counter.add(edit self, event: Event, was_called_off: fn(Int) -> Bool) {
+// A trip counts on the day that it was accepted, unless it was called off. `trip_was_called_off` is
+// about the trip that this event began, which for a group is one boatload.
+pub fn Counter.add(edit self, event: Event, trip_was_called_off: Bool) {
   if event is :listed(_, _) | :unlisted(_) { return }  // They needn't have come to the dock.
   if event.captain() is some(captain) { _ = @tally_of(captain) }
   match event {
     :arrived(_, _) => @parties += 1
     :party_left(party) | :called_off(_, party) => _ = @left_without_boat.add(party)
-    :accepted(captain, party, people) if not was_called_off(party) => {
+    :accepted(captain, _, people) if not trip_was_called_off => {
       edit tally = @tally_of(captain)
       tally.trips += 1
       tally.passengers += people
