@@ -183,6 +183,33 @@ test "a steward's answers don't wait, since they ask first" with scenarios, test
   })
 }
 
+// Expects Accept to be dimmed for that much longer, give or take a fifth of a second.
+fn expect_accept_after(phone: BrowserTab, delay: Duration) {
+  wait(delay - 200ms)
+  expect phone.is_disabled("Accept")
+  wait(400ms)
+  expect phone.is_enabled("Accept")
+}
+
+test "Accept waits 1.8 seconds from when it appears, and again from each tap on a dialog"
+    with scenarios, test_tabs {
+  play(() => {
+    (phone, samira) = (on_phone(lined_up(listing_for("Ali")).0, "/"), steward())
+    phone.tap(css(".river h1"))
+    wait(1s)
+    _ = samira.send(Server.parties.add(party_of(2)))
+    expect becomes_true(700ms, () => phone.is_visible("Accept"))
+    expect_accept_after(phone, 1800ms)
+
+    phone.tap("Decline")
+    wait(1s)
+    phone.tap(css("dialog h2"))
+    wait(1s)
+    phone.tap("Cancel")
+    expect_accept_after(phone, 1800ms)
+  })
+}
+
 test "a double click on the answer lets in only the newcomer who was asked about"
     with scenarios, test_tabs {
   set_time_limit(2m)

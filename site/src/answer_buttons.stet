@@ -1,7 +1,8 @@
 // Accept and Decline, for the captain who holds an offer or a steward who answers for them.
+// The offer may pass to another captain while a question is open, so `seen` is taken before it's
+// asked.
 import calls
 import icons { Icon }
-import locale
 import messages { translate }
 import widgets/dialog
 import ../../src/board { ShownOffer }
@@ -18,62 +19,69 @@ table Say                  | text: Literal? {
 
 Say is translated
 
-// Declining can't be undone, so it asks first, and so does answering for someone else. The offer
-// may pass to another captain while the question is open, so `seen` is taken before it's asked.
-pub view AnswerButtons(offer: ShownOffer, is_mine: Bool) {
+// Accept asks nothing, so it waits out a double tap that may have brought it.
+pub view CaptainAnswers(offer: ShownOffer) {
   live decision = calls.deciding_on(offer.standing)
-  live name = words.captain(offer.captain_name, offer.boat_name)
-
-  // A captain's own Accept asks nothing, so it waits out a double tap that may have brought it.
-  var came_with_tap = taps.is_recent
-  live is_too_soon = is_mine and (@came_with_tap or taps.may_have_uncovered)
-
-  task wait_out_double_tap {
-    run while is_mine
-    restart on offer.standing, locale.language()  // Arabic puts it on the other side.
-
-    @came_with_tap = taps.is_recent
-    await sleep(taps.double_tap_time)
-    @came_with_tap = false
-  }
-
-  fn accept() {
-    seen = @decision.seen
-    if is_mine or await dialog.confirm(say(:does_accept(@name)), accept: translate("Yes, accept")) {
-      await Server.line.accept(seen)
-    }
-  }
+  live double_tap = taps.wait_out_double_tap(offer.standing)
 
   fn decline() {
     seen = @decision.seen
-    (question, detail) = if is_mine {
-      (translate("Decline this party?"), translate("You'll go to the back of the line."))
-    } else {
-      (say(:does_decline(@name)), translate("They'll go to the back of the line."))
-    }
-
-    yes = translate("Yes, decline")
-    if await dialog.confirm(question, detail: detail, accept: yes, is_destructive: true) {
+    question = translate("Decline this party?")
+    if await confirm_decline(question, translate("You'll go to the back of the line.")) {
       await Server.line.decline(seen)
     }
   }
 
   <div class="answers">
     <button
-      class={if is_mine { "primary" } else { "small" }}
-      aria-label={if not is_mine { say(:accepts(@name)) }}
-      disabled={@is_too_soon}
-      on.click={await accept()}
+      class="primary"
+      disabled={@double_tap.is_waiting}
+      on.click={await Server.line.accept(@decision.seen)}
     >
       <Icon name={icons.check}/>
-      {if is_mine { translate("Accept") } else { translate("Accepts") }}
+      {translate("Accept")}
     </button>
-    <button
-      class.small={not is_mine}
-      aria-label={if not is_mine { say(:declines(@name)) }}
-      on.click={await decline()}
-    >
-      {if is_mine { translate("Decline") } else { translate("Declines") }}
+    <button on.click={await decline()}>{translate("Decline")}</button>
+  </div>
+}
+
+// Answering for someone else asks first, so neither button has to wait.
+pub view StewardAnswers(offer: ShownOffer) {
+  live decision = calls.deciding_on(offer.standing)
+  live name = words.captain(offer.captain_name, offer.boat_name)
+
+  fn accept() {
+    seen = @decision.seen
+    if await dialog.confirm(say(:does_accept(@name)), accept: translate("Yes, accept")) {
+      await Server.line.accept(seen)
+    }
+  }
+
+  fn decline() {
+    seen = @decision.seen
+    question = say(:does_decline(@name))
+    if await confirm_decline(question, translate("They'll go to the back of the line.")) {
+      await Server.line.decline(seen)
+    }
+  }
+
+  <div class="answers">
+    <button class="small" aria-label={say(:accepts(@name))} on.click={await accept()}>
+      <Icon name={icons.check}/>
+      {translate("Accepts")}
+    </button>
+    <button class="small" aria-label={say(:declines(@name))} on.click={await decline()}>
+      {translate("Declines")}
     </button>
   </div>
+}
+
+// Declining can't be undone, so it always asks first.
+fn confirm_decline(question: Text, detail: Text) -> Bool {
+  await dialog.confirm(
+    question,
+    detail: detail,
+    accept: translate("Yes, decline"),
+    is_destructive: true,
+  )
 }

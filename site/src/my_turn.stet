@@ -4,7 +4,7 @@ import messages { translate }
 import widgets/dialog
 import ../../src/board { Board, ShownOffer, ShownParty, ShownPlace, ShownVoyage }
 import ../../src/line
-import ./answer_buttons { AnswerButtons }
+import ./answer_buttons { CaptainAnswers }
 import ./line_list { AwayMark }
 import ./party_parts { GuestsLine, LoadLine }
 import ./passengers { Passengers }
@@ -136,7 +136,7 @@ view Offered(party: ShownParty, offer: ShownOffer) {
     <LoadLine needs={party.needs} people={offer.people}/>
     <GuestsLine guests={party.guests}/>
   </div>
-  <AnswerButtons offer={offer} is_mine={true}/>
+  <CaptainAnswers offer={offer}/>
 }
 
 view Sailing(voyage: ShownVoyage) {

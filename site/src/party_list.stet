@@ -8,7 +8,7 @@ import widgets/menus
 import widgets/relative_time { RelativeTime }
 import ../../src/board { ShownGroup, ShownOffer, ShownParty }
 import ../../src/parties { PartyDetails }
-import ./answer_buttons { AnswerButtons }
+import ./answer_buttons { StewardAnswers }
 import ./party_forms { EditPartyDialog, NewPartyDialog }
 import ./party_parts { GuestsLine, NeedsLine, SkipList }
 import ./passengers { Passengers }
@@ -82,7 +82,7 @@ view OfferBand(offer: ShownOffer, is_steward: Bool) {
         <bdi>{offer.boat_name}</bdi> " · " <RelativeTime at={offer.made} is_past={true}/>
       </small>
     </div>
-    if is_steward { <AnswerButtons offer={offer} is_mine={false}/> }
+    if is_steward { <StewardAnswers offer={offer}/> }
   </div>
 }
 
@@ -117,7 +117,7 @@ view BoatloadRow(offer: ShownOffer, is_steward: Bool) {
     <small>
       <b>{words.people(offer.people)}</b> " · " <RelativeTime at={offer.made} is_past={true}/>
     </small>
-    if is_steward { <AnswerButtons offer={offer} is_mine={false}/> }
+    if is_steward { <StewardAnswers offer={offer}/> }
   </li>
 }
 
