@@ -149,19 +149,36 @@ test "a captain who changes his password on this phone stays signed in, in every
   })
 }
 
+// Returns Omar's page, just after he has set another password on it by a mailed link.
+fn reset_while_signed_in() -> BrowserTab {
+  (omar, _) = lined_up(listing_for("Omar"))
+  since = checkpoint()
+  omar.send(Server.reset.send_link("omar@example.com"))
+  phone = omar.open_tab("/reset#{mailed_code("Omar", since)}")
+  phone.type("Password", "another-password")
+  phone.click("Set password")
+  phone
+}
+
 test "one who resets it there is told that it's set, though that ends his session"
     with scenarios, test_tabs {
   play(() => {
-    (omar, _) = lined_up(listing_for("Omar"))
-    since = checkpoint()
-    omar.send(Server.reset.send_link("omar@example.com"))
-    phone = omar.open_tab("/reset#{mailed_code("Omar", since)}")
-    phone.type("Password", "another-password")
-    phone.click("Set password")
+    phone = reset_while_signed_in()
     expect consistently(1m, () => phone.is_visible("Your password has been set."))
     phone.click("Sign in with it")
     sign_in_by_form(phone, "Omar", "another-password")
     expect phone.is_visible("You're first in line")
+  })
+}
+
+test "that lasts through a change of language, but a second link asks him to sign in"
+    with scenarios, test_tabs {
+  play(() => {
+    phone = reset_while_signed_in()
+    for language in ["العربية", "English"] { phone.click(language) }
+    expect consistently(1m, () => phone.is_visible("Your password has been set."))
+    phone.visit("{phone.address()}#another-code")  // Any other address would load the page afresh.
+    expect becomes_true(1m, () => asks_to_sign_in(phone))
   })
 }
 

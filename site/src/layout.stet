@@ -10,32 +10,28 @@ import widgets/toasts
 import widgets/tooltips
 import ../../src/account { Me }
 import ./offer_alert { OfferAlert }
-import ./reset_screens
 import ./session_watch { SessionWatch }
 import ./sign_in { SignInAgain }
 import ./taps
 
 // Goes around every screen.
 pub view Layout(children: view()) {
-  // Resetting one's own password ends the session, but that screen asks for a sign-in itself.
-  live must_sign_in = Server.session_ended and not reset_screens.says_password_is_set
-
   task live { await Server.follow_changes() }
 
   <SessionWatch/>
   <title>{translate("Next Felucca in Line")}</title>
 
   // An invisible screen keeps its typing and its scroll position.
-  <div class.signed-out={@must_sign_in} on.pointerup={taps.note()}>children()</div>
+  <div class.signed-out={session_watch.must_sign_in} on.pointerup={taps.note()}>children()</div>
   <div on.pointerup={taps.note_over_page()}>
-    if @must_sign_in { <SignInAgain/> }
+    if session_watch.must_sign_in { <SignInAgain/> }
     <dialog.ConfirmDialog/>
     <toasts.ToastList/>
   </div>
   <tooltips.Tooltips/>
 
   // The last title wins, and the screen's may be private.
-  if @must_sign_in { <title>{translate("Sign in again")}</title> }
+  if session_watch.must_sign_in { <title>{translate("Sign in again")}</title> }
 }
 
 // The app's frame, which shows each person the screens that are for them.

@@ -3,6 +3,7 @@ import messages { translate }
 import router
 import ../../src/reset
 import ./layout { Field, Doorway }
+import ./session_watch
 
 view ForgotPassword() at "/forgot-password" in Doorway {
   var is_sent = false
@@ -41,16 +42,14 @@ view ForgotPassword() at "/forgot-password" in Doorway {
   </form>
 }
 
-var is_set = false
-
-// The mailed link is /reset#CODE. Opening a second one in the same tab changes only the code.
-pub live says_password_is_set =
-  @is_set and router.segments() == ["reset"] and router.fragment().is_empty()
-
+// The mailed link is /reset#CODE. Setting the password ends any session of that account, and this
+// screen then asks for the sign-in itself, until a second link is opened in the same tab.
 view ChoosePassword() at "/reset" in Doorway {
+  live is_set = session_watch.is_left_to_screen
+
   <title>{translate("Choose a password")}</title>
   <h1>{translate("Choose a password")}</h1>
-  if @says_password_is_set {
+  if @is_set {
     <p role="status">{translate("Your password has been set.")}</p>
     // Someone else may be signed in on this browser.
     <button class="primary" autofocus on.click={Server.sign_out("/sign-in")}>
@@ -61,7 +60,7 @@ view ChoosePassword() at "/reset" in Doorway {
       class="card"
       on.submit={
         await Server.reset.set_password(router.fragment(), form)
-        @is_set = true
+        session_watch.leave_to_screen(["reset"])
         router.replace("/reset")
       }
     >
