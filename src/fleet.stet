@@ -79,16 +79,7 @@ fn check_ashore(dock: Dock, captain_id: Str) {
 }
 
 fn save(edit db: State, edit tx: Tx, captain: Captain) {
-  names.check(captain.listing.captain_name, "captain_name")
-  names.check_boat(captain.listing.boat_name, "boat_name")
-  namesakes = db.captains.all_with_key(it => it.boat_name, captain.listing.boat_key()).keys()
-  if namesakes.any(id => id != captain.id) {
-    fail calls.invalid(
-      "A boat with that name is already listed. If it's another boat, add a word to tell them apart.",
-      field: "boat_name",
-    )
-  }
-
+  names.check_listing(db, captain)
   db.captains.put(captain.id, captain)
   record(edit db, edit tx, :listed(Named(captain), captain.listing))
 }

@@ -52,88 +52,6 @@ test "a steward adds, corrects and removes a captain who has no phone" with scen
   })
 }
 
-test "a boat can't be listed twice, however its name is spelled" with scenarios {
-  play(() => {
-    (omar, _) = listed(listing_for("Omar"))
-    twin = listing_for("Idris", boat: " OMAR'S  star")
-    expect steward().send(Server.fleet.add(twin)) fails e and e.message.contains("already listed")
-    expect omar.send(Server.fleet.add_mine(listing_for("Idris"))) fails e
-      and e.message == "You've already listed your boat."
-  })
-}
-
-test "nor can one whose name is typed another way in Arabic" with scenarios {
-  play(() => {
-    samira = steward()
-    _ = samira.send(Server.fleet.add(listing_for("Idris", boat: "أمل النيل")))
-
-    // Text that's pasted from a message often ends with an invisible direction mark.
-    name = each("أمل النيل\u{200f}", "أمل\u{a0}النيل", "امل النيل", "أمـل النيل", "أَمل النيل")
-    twin = listing_for("Idris", boat: name)
-    expect samira.send(Server.fleet.add(twin)) fails e and e.message.contains("already listed")
-  })
-}
-
-fn list_three_boats(samira: TestClient) {
-  for name in ["Amun", "الكرنك", "Lotus لوتس"] {
-    _ = samira.send(Server.fleet.add(listing_for("Idris", boat: name)))
-  }
-}
-
-test "a name that reads as another boat's is refused, in a new listing or an edit" with scenarios {
-  play(() => {
-    (samira, (omar, omar_id)) = (steward(), listed(listing_for("Omar")))
-    (nour, _) = invited("Nour")
-    list_three_boats(samira)
-    before = samira.send(Server.fleet.list())
-    twins: [Str] = [
-      "Amun\u{2800}",
-      "Amun\u{13441}",
-      "Amun\u{7f}",
-      "Amun!",
-      "\u{202e}numA",
-      "ال\u{6a9}رنك",
-      "لوتس Lotus",
-    ]
-    for twin in twins.map(name => listing_for("Idris", boat: name)) {
-      change = Edit.of(listing_for("Omar"), twin)
-      expect samira.send(Server.fleet.add(twin)) fails e and e.field == "boat_name"
-      expect nour.send(Server.fleet.add_mine(twin)) fails e and e.field == "boat_name"
-      expect omar.send(Server.fleet.update(omar_id, change)) fails e and e.field == "boat_name"
-    }
-
-    expect samira.send(Server.fleet.list()) == before
-  })
-}
-
-test "a boat may respell its own name, which is another's to take once the boat is removed"
-    with scenarios {
-  play(() => {
-    (amun, respelled) = (listing_for("Ali", boat: "Amun"), listing_for("Ali", boat: "AMUN!"))
-    ((ali, ali_id), (bakri, _), samira) = (listed(amun), invited("Bakri"), steward())
-    _ = ali.send(Server.fleet.update(ali_id, Edit.of(amun, respelled)))
-    expect samira.send(Server.fleet.list()).map(it => copy it.listing) == [respelled]
-
-    twin = listing_for("Bakri", boat: "Amun")
-    expect bakri.send(Server.fleet.add_mine(twin)) fails e and e.field == "boat_name"
-    samira.send(Server.fleet.remove(Seen.of(samira.send(Server.fleet.list())[0])))
-    bakri.send(Server.fleet.add_mine(twin))
-    expect samira.send(Server.fleet.list()).map(it => copy it.listing) == [twin]
-  })
-}
-
-test "names that read differently are all listed" with scenarios {
-  play(() => {
-    samira = steward()
-    list_three_boats(samira)
-    for name in ["Amun 2", "Lotus", "لوتس", "Nile Star", "Star Nile"] {
-      _ = samira.send(Server.fleet.add(listing_for("Idris", boat: name)))
-    }
-
-    expect samira.send(Server.fleet.list()).size == 8
-  })
-}
-
 test "a captain changes only their own listing, and a steward has none" with scenarios {
   play(() => {
     ((omar, omar_id), (nour, _)) = (listed(listing_for("Omar")), listed(listing_for("Nour")))

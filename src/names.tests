@@ -1,11 +1,14 @@
-// What may be a name, in each form that takes one.
+// The rules for names: first as each form and request meets them, and then by themselves.
+import calls { Edit, Seen }
 import test_tabs { BrowserTab, css, open_tab }
 import server/scenarios { TestClient, checkpoint }
-import ./helpers { listed, listing_for, mailed_code, signed_in }
-import ./main { play }
 import ./fleet
-import ./people
+import ./helpers { invited, listed, listing_for, mailed_code, signed_in, steward }
 import ./logbook
+import ./main { play }
+import ./people
+
+// ## In each form that takes a name
 
 table NameField | label: Str {
   captain       | "Captain's name"
@@ -115,7 +118,91 @@ test "a boat's name with a direction override is refused at its field, in either
   })
 }
 
-// ## The rule itself
+// ## Listing a boat under a name that's taken
+
+test "a boat can't be listed twice, however its name is spelled" with scenarios {
+  play(() => {
+    (omar, _) = listed(listing_for("Omar"))
+    twin = listing_for("Idris", boat: " OMAR'S  star")
+    expect steward().send(Server.fleet.add(twin)) fails e and e.message.contains("already listed")
+    expect omar.send(Server.fleet.add_mine(listing_for("Idris"))) fails e
+      and e.message == "You've already listed your boat."
+  })
+}
+
+test "nor can one whose name is typed another way in Arabic" with scenarios {
+  play(() => {
+    samira = steward()
+    _ = samira.send(Server.fleet.add(listing_for("Idris", boat: "أمل النيل")))
+
+    // Text that's pasted from a message often ends with an invisible direction mark.
+    name = each("أمل النيل\u{200f}", "أمل\u{a0}النيل", "امل النيل", "أمـل النيل", "أَمل النيل")
+    twin = listing_for("Idris", boat: name)
+    expect samira.send(Server.fleet.add(twin)) fails e and e.message.contains("already listed")
+  })
+}
+
+fn list_three_boats(samira: TestClient) {
+  for name in ["Amun", "الكرنك", "Lotus لوتس"] {
+    _ = samira.send(Server.fleet.add(listing_for("Idris", boat: name)))
+  }
+}
+
+test "a name that reads as another boat's is refused, in a new listing or an edit" with scenarios {
+  play(() => {
+    (samira, (omar, omar_id)) = (steward(), listed(listing_for("Omar")))
+    (nour, _) = invited("Nour")
+    list_three_boats(samira)
+    before = samira.send(Server.fleet.list())
+    twins: [Str] = [
+      "Amun\u{2800}",
+      "Amun\u{13441}",
+      "Amun\u{7f}",
+      "Amun!",
+      "\u{202e}numA",
+      "ال\u{6a9}رنك",
+      "لوتس Lotus",
+    ]
+    for twin in twins.map(name => listing_for("Idris", boat: name)) {
+      change = Edit.of(listing_for("Omar"), twin)
+      expect samira.send(Server.fleet.add(twin)) fails e and e.field == "boat_name"
+      expect nour.send(Server.fleet.add_mine(twin)) fails e and e.field == "boat_name"
+      expect omar.send(Server.fleet.update(omar_id, change)) fails e and e.field == "boat_name"
+    }
+
+    expect samira.send(Server.fleet.list()) == before
+  })
+}
+
+test "a boat may respell its own name, which is another's to take once the boat is removed"
+    with scenarios {
+  play(() => {
+    (amun, respelled) = (listing_for("Ali", boat: "Amun"), listing_for("Ali", boat: "AMUN!"))
+    ((ali, ali_id), (bakri, _), samira) = (listed(amun), invited("Bakri"), steward())
+    _ = ali.send(Server.fleet.update(ali_id, Edit.of(amun, respelled)))
+    expect samira.send(Server.fleet.list()).map(it => copy it.listing) == [respelled]
+
+    twin = listing_for("Bakri", boat: "Amun")
+    expect bakri.send(Server.fleet.add_mine(twin)) fails e and e.field == "boat_name"
+    samira.send(Server.fleet.remove(Seen.of(samira.send(Server.fleet.list())[0])))
+    bakri.send(Server.fleet.add_mine(twin))
+    expect samira.send(Server.fleet.list()).map(it => copy it.listing) == [twin]
+  })
+}
+
+test "names that read differently are all listed" with scenarios {
+  play(() => {
+    samira = steward()
+    list_three_boats(samira)
+    for name in ["Amun 2", "Lotus", "لوتس", "Nile Star", "Star Nile"] {
+      _ = samira.send(Server.fleet.add(listing_for("Idris", boat: name)))
+    }
+
+    expect samira.send(Server.fleet.list()).size == 8
+  })
+}
+
+// ## Which names are proper
 
 // Spaces, direction marks, joiners, fillers, blanks, the tatweel, vowel marks, signs and pictures.
 const not_enough: [Str] = [
@@ -143,5 +230,84 @@ test "no invisible character is a name" {
     if unicode.is_default_ignorable(char) or unicode.trim("{char}").is_empty() {
       expect not is_proper("{char}")
     }
+  }
+}
+
+// ## Which boats' names count as one
+
+// Each row has the ways that people type one letter or digit.
+table Letter | is_arabic: Bool | ways: [Str] {
+  alef       | true            | ["ا", "أ", "إ", "آ", "ا\u{654}", "\u{fe8e}"]
+  lam        | true            | ["ل", "\u{fedf}"]
+  heh        | true            | ["ه", "ة"]
+  yeh        | true            | ["ي", "ى", "ی"]
+  kaf        | true            | ["ك", "\u{6a9}", "\u{fb90}"]
+  teh        | true            | ["ت"]
+  e          | false           | ["e", "E", "é", "E\u{301}", "𝐄"]
+  n          | false           | ["n", "N", "ⓝ"]
+  two        | false           | ["2", "٢", "²"]
+  three      | false           | ["3", "٣"]
+}
+
+// What may follow a letter and leave the name the same.
+table Filler   | text: Str {
+  nothing      | ""
+  space        | " "
+  hard_space   | "\u{a0}"
+  tab          | "\t"
+  stretch      | "ـ"
+  vowel        | "\u{64e}"
+  direction    | "\u{200f}"
+  blank        | "\u{2800}"
+  blank_letter | "\u{13441}"
+  control      | "\u{7f}"
+  punctuation  | "!"
+  sign         | "™"
+}
+
+data Keystroke { letter: Letter, way: u8, filler: Filler }
+type Typing = List<Keystroke> where 1 <= it.size <= 8
+
+fn typed(typing: [Keystroke]) -> Text {
+  typing.map(it => it.letter.ways[it.way % it.letter.ways.size] + it.filler.text).join("")
+}
+
+test "a name is the same however it's typed" (typing: Typing) {
+  plainly = typing.map(it => Keystroke { letter: it.letter, way: 0, filler: :nothing })
+  expect boat_key(typed(typing)) == boat_key(typed(plainly))
+}
+
+// A name's Arabic letters in order, and its other letters and digits in order.
+fn reading(typing: [Keystroke]) -> (List<Letter>, List<Letter>) {
+  letters = typing.map(it => it.letter)
+  (letters.filter(it => it.is_arabic), letters.filter(it => not it.is_arabic))
+}
+
+test "two names count as one just when they read the same" (first: Typing, second: Typing) {
+  expect (boat_key(typed(first)) == boat_key(typed(second))) == (reading(first) == reading(second))
+}
+
+test "that holds too when two keys of a name change places" (typing: Typing, from: u8, to: u8) {
+  var swapped: List<Keystroke> = typing
+  swapped.swap(from % typing.size, to % typing.size)
+  expect (boat_key(typed(swapped)) == boat_key(typed(typing)))
+    == (reading(swapped) == reading(typing))
+}
+
+test "nothing makes a name different but a letter or a number, in some form" {
+  for code in 0..0xf0000 {
+    char = Char.of(code) else continue
+    plain = unicode.nfkc("{char}")
+    forms = if plain.char_count() == 1 { plain + "{char}" } else { "{char}" }
+    if forms.chars.all(it => unicode.category(it).label[0] is not 'L' | 'N') {
+      expect boat_key("Lo{char}tus") == boat_key("Lotus")
+    }
+  }
+}
+
+test "nothing that's invisible makes a name different" {
+  for code in 0..0xf0000 {
+    char = Char.of(code) else continue
+    if unicode.is_default_ignorable(char) { expect boat_key("Lo{char}tus") == boat_key("Lotus") }
   }
 }

@@ -9,10 +9,9 @@ import server/backend { After, Staff, Tx }
 import server/members
 import server/password_reset
 import ./account
-import ./account { UserName }
 import ./account_mail
 import ./fleet
-import ./names
+import ./names { UserName }
 import ./roles
 import ./roles { Role }
 import ./state { database, State }

@@ -10,20 +10,18 @@ import ./dock { Dock }
 import ./events { Entry }
 import ./guests { Guests }
 import ./logbook
+import ./names { UserName, boat_key }
 import ./roles { Role }
 import ./state_rules
-
-// A form shows the message that follows each `where`.
-pub type UserName = Text
-  where not it.is_blank(), "A name needs at least one letter or digit.",
-    it.char_count() <= 100, "Enter a name of up to 100 characters."
 
 // The names are kept apart by a rule, and not by `add_unique`. With that, the server wouldn't start
 // if an earlier release had told two names apart and this one doesn't.
 pub data CaptainIndexes { boat_name: store.Index<Text> }
 
 pub CaptainIndexes is store.Indexes<Text, Captain> {
-  fn add_keys(edit self, _id: Text, captain: Captain) { @boat_name.add(captain.listing.boat_key()) }
+  fn add_keys(edit self, _id: Text, captain: Captain) {
+    @boat_name.add(boat_key(captain.listing.boat_name))
+  }
 }
 
 // A trip that was called off is found by its party's number, or a boatload's by its offer's id.

@@ -9,7 +9,7 @@ import ./dock { Dock }
 import ./dock_rules
 import ./events { day_in_aswan }
 import ./logbook_rules
-import ./names { has_direction_override, is_proper }
+import ./names { boat_key, has_direction_override, is_proper }
 import ./roles { Role }
 import ./state { State }
 
@@ -43,7 +43,7 @@ pub fn check_names(before: State, after: State, edit tx: Tx) {
   proved require kept_direction
 
   has_no_twin = all_saved_listings(before, after, listing => {
-    after.captains.count_by(it => it.boat_name, listing.boat_key()) == 1
+    after.captains.count_by(it => it.boat_name, boat_key(listing.boat_name)) == 1
   })
 
   tx.guard_rule("no two boats are listed under one name", has_no_twin)

@@ -4,6 +4,7 @@ import messages { translate }
 import router
 import ../../share/joining { anyone_may_join }
 import ../../src/account
+import ../../src/names { UserName }
 import ./layout { Doorway, Field }
 
 view SignInScreen() at "/sign-in" in Doorway {
@@ -58,7 +59,7 @@ pub view SignInForm() {
 view JoinForm() {
   var needs_code = false
 
-  action join(name: account.UserName, email: Text, password: Text, code: Text?) {
+  action join(name: UserName, email: Text, password: Text, code: Text?) {
     skip if running
 
     await Server.account.join(name, email, password, code) catch error {
