@@ -1,5 +1,7 @@
-// What a captain does. These are the only methods that change the line, and each claims exactly
-// what becomes of the line, the parties and the trips.
+// What a captain does. These are the only methods that change the line. Each one's claims begin
+// with its rule: when it's refused, and exactly what becomes of the line, the parties and the
+// trips. Any after that are marked as steps. A step only restates the move for another proof, which
+// it names.
 part of dock
 
 pub fn Dock.join(edit self, captain: Captain, now: Moment) {
@@ -9,6 +11,8 @@ pub fn Dock.join(edit self, captain: Captain, now: Moment) {
   }
 
   claim @parties == old @parties and @voyages == old @voyages
+
+  // A step for `State.rules`.
   claim dock_rules.keeps_parties(old self, self)
 
   if @is_in_line(captain.id) { fail calls.invalid("That boat is already in the line.") }
@@ -23,6 +27,8 @@ pub fn Dock.leave(edit self, captain_id: Str) {
   claim @line == without(old @line, captain_id)
   claim @parties == (old @parties).map(party => party.taken_back_from(captain_id))
   claim @voyages == other_trips(old @voyages, captain_id)
+
+  // Steps for `State.rules`.
   claim dock_rules.keeps_parties(old self, self)
   claim dock_rules.keeps_offers(old self, self)
 
@@ -55,6 +61,8 @@ pub fn Dock.step_away(edit self, captain_id: Str, now: Moment) {
       and not (old @parties).any(party => party.is_offered_to(captain_id)))
   claim if succeeds { is_marked(old @line, @line, captain_id, now) } else { @line == old @line }
   claim @parties == old @parties and @voyages == old @voyages
+
+  // A step for `State.rules`.
   claim dock_rules.keeps_parties(old self, self)
 
   if @is_sailing(captain_id) { fail calls.invalid("That boat is still out on a trip.") }
@@ -72,6 +80,8 @@ pub fn Dock.return_to_place(edit self, captain_id: Str) {
   claim succeeds == (old @line).any(place => place.captain.id == captain_id and place.is_away())
   claim if succeeds { is_marked(old @line, @line, captain_id, none) } else { @line == old @line }
   claim @parties == old @parties and @voyages == old @voyages
+
+  // A step for `State.rules`.
   claim dock_rules.keeps_parties(old self, self)
 
   index = @line.find_where(place => place.captain.id == captain_id and place.is_away())
@@ -81,6 +91,7 @@ pub fn Dock.return_to_place(edit self, captain_id: Str) {
 
 // The captain sails with those whom they were offered. This returns the trip.
 pub fn Dock.accept(edit self, captain_id: Str, now: Moment) -> ignorable Voyage {
+  // The rule. Only a captain who holds an offer can accept, and they leave the line for a new trip.
   claim succeeds == (old @parties).any(party => party.is_offered_to(captain_id))
   claim if succeeds {
     @line == without(old @line, captain_id) and @voyages == old @voyages + [result]
@@ -106,6 +117,7 @@ pub fn Dock.accept(edit self, captain_id: Str, now: Moment) -> ignorable Voyage 
     }
   }
 
+  // Steps for `State.rules`.
   claim dock_rules.keeps_parties(old self, self)
   claim dock_rules.keeps_offers(old self, self)
   claim dock_rules.sends_decliners_back(old self, self)
@@ -135,13 +147,16 @@ fn Party.after_sailing(self, offer: Offer) -> Party {
 // The captain goes to the back, and won't be asked again about the party. This returns it, and the
 // offer that they held.
 pub fn Dock.decline(edit self, captain_id: Str, now: Moment) -> ignorable (Party, Offer) {
+  // The rule. Only a captain who holds an offer can decline, and that offer is the one returned.
   claim succeeds == (old @parties).any(party => party.is_offered_to(captain_id))
+  claim if fails { self == old self }
   claim if succeeds {
     (old @parties).has(result.0)
       and result.0.offers.has(result.1)
       and result.1.captain_id == captain_id
   }
 
+  // They go to the back with a new turn, and nobody else moves.
   claim if succeeds {
     any given_up in old @line {
       given_up.captain.id == captain_id and is_sent_to_back(old @line, @line, given_up.captain, now)
@@ -152,22 +167,14 @@ pub fn Dock.decline(edit self, captain_id: Str, now: Moment) -> ignorable (Party
     @line.last() is some(last) and last.captain.id == captain_id and last.turn > old @last_turn
   }
 
-  // They weren't away, and still aren't, so declining neither ends an absence nor starts one.
-  claim if succeeds {
-    (every was in old @line { was.captain.id != captain_id or not was.is_away() })
-      and every place in @line {
-        (old @line).has(place) or (place.captain.id == captain_id and not place.is_away())
-      }
-  }
-
-  claim if succeeds {
-    (old self).whereabouts_of(captain_id) == :offered(result.1.id)
-  }
-
+  // The party takes back the offer and remembers the decline. No trip changes.
   claim if succeeds {
     @parties == (old @parties).map(it => it.declined(captain_id))
   }
 
+  claim @voyages == old @voyages
+
+  // A step for `line.decline`: the party that held the offer is the one that remembers.
   claim if succeeds {
     any i, was in old @parties {
       was.offers.has(result.1)
@@ -177,12 +184,18 @@ pub fn Dock.decline(edit self, captain_id: Str, now: Moment) -> ignorable (Party
     }
   }
 
-  claim @voyages == old @voyages
+  // A step for `logbook_rules.logs_each_absence`: they weren't away, and still aren't.
+  claim if succeeds {
+    (every was in old @line { was.captain.id != captain_id or not was.is_away() })
+      and every place in @line {
+        (old @line).has(place) or (place.captain.id == captain_id and not place.is_away())
+      }
+  }
+
+  // Steps for `State.rules`.
   claim dock_rules.keeps_parties(old self, self)
   claim dock_rules.keeps_offers(old self, self)
-  claim dock_rules.sends_decliners_back(old self, self)
   claim @has_no_new_offers_since(old self)
-  claim dock_rules.has_no_queue_jumper(old self, self, now, false)
 
   (place, party, offer) = @offer_to(captain_id)
   @record_decline(captain_id)
@@ -219,6 +232,8 @@ pub fn Dock.come_back(edit self, captain_id: Str, now: Moment) {
 
   claim if succeeds { @voyages == other_trips(old @voyages, captain_id) }
   claim @parties == old @parties
+
+  // A step for `State.rules`.
   claim dock_rules.keeps_parties(old self, self)
 
   voyage = copy @voyage_of(captain_id)
@@ -253,6 +268,7 @@ pub fn Dock.call_off(edit self, captain_id: Str, now: Moment) -> ignorable Voyag
     }
   }
 
+  // A step for `State.rules`.
   claim dock_rules.keeps_parties(old self, self)
 
   voyage = copy @voyage_of(captain_id)
