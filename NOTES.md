@@ -1,6 +1,6 @@
 # Notes
 
-There are no open questions. Under each subject, the numbered rules must always hold. The lines after them are the other rules that people will notice.
+There are no open questions. Under each subject, the numbered rules must always hold. The lines after them are the other rules that people will notice, apart from the limits that README.md gives.
 
 ## The line
 1. A place is only lost by accepting, declining or going ashore. So a captain who is skipped or away keeps theirs, and moves up as those ahead go. Nothing that a steward does to a party moves a captain.
@@ -93,7 +93,6 @@ A group is a party that may be split, so the rules about parties are about group
 
 - A captain's Accept is dimmed, and does nothing, for 1.8 seconds if it appears just after a tap of theirs or as the page loads, and after they tap a dialog or a toast.
 - "Let in" asks first, with the newcomer's name and address. The buttons of a question, such as that one or a steward's for a captain, work at once.
-- The languages and the trips are fixed lists, and a boat or an ordinary party has 1 to 99 people.
 
 ## Who may see and do what
 27. Nobody sees or does more than this table gives them.
@@ -106,4 +105,3 @@ A group is a party that may be split, so the rules about parties are about group
 | An admin | The same | The same, and gives roles |
 
 - Only the logbook restrains a steward. They need nobody's agreement to take a captain out of the line, mark them as away, decline for them, change their listing while they're ashore, or list a boat of their own as a captain with no phone.
-- A captain can make 500 moves in a day, counting each time that they save their listing, step away or return. After that a steward has to act for them until midnight. Stewards have no limit.

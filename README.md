@@ -1,96 +1,100 @@
 # Next Felucca in Line
 
-A turn-taking board for Aswan's felucca captains, in English and Arabic. Captains join one line from their phones. A steward enters each party that arrives, and the app offers it to the first captain who fits. A coach group is shared among the boats in turn, a boatload to each. A captain can step away, and keeps their place while parties pass them by. The board is public, and says why each captain ahead was skipped. A logbook keeps every move and every listing, and shows how each day's work was shared.
+This is a web app that keeps the turns of Aswan's felucca captains, in English and Arabic. Captains join one line from their phones. A steward enters each party of visitors that arrives, and the app offers it to the first captain whose boat fits. A captain who is skipped keeps their place, and one who declines or sails goes to the back.
 
-NOTES.md has the rules, and who may see and do what.
+A coach group is shared among the boats in turn, a boatload to each. A captain can step away without losing their place. The board is public, so that it can hang on the dock, and it says why each captain was skipped. A logbook keeps every move, and shows how each day's work was shared.
 
-## Starting it
+NOTES.md has the rules in full, and says who may see and do what.
+
+## Trying it
+
+You need Stet, and Node 22.15 or later. Start the server in this folder:
 
     ADMIN_EMAIL=you@example.com ADMIN_PASSWORD=a-long-password stet run --watch
 
-Open http://127.0.0.1:8081 and sign in. An admin can do all that a steward does, so you can try it alone: add some captains under Fleet, put them in the line, and enter a party on the Board. Others create an account and are let in under People, or are invited there. `stet run` prints the mail in place of sending it. It needs Node 22.15 or later.
+An admin can do all that a steward does, and a steward can act for any captain, so you can try it alone.
 
-A captain has to keep the page open to hear of an offer, since there are no push notifications. A hidden page shows an offer in its title within 90 seconds, and buzzes once it's shown. But a phone may stop a hidden page, which then tells of nothing until it's shown again. Mail is only in English, and no native speaker has checked the Arabic yet.
+1. Open http://127.0.0.1:8081, press **Sign in**, and sign in with that address and password.
+2. Go to **Fleet** and press **Add a captain**. Enter `Ali`, the boat `Lotus` and a passenger limit of `4`. Tick **Arabic** and **Sunset sail**, and press **List the boat**.
+3. Add `Bakri` in the same way, with the boat `Ibis` and a passenger limit of `12`.
+4. Press **Put in line** for Ali, and then for Bakri.
+5. Go to **Board** and press **New party**. Enter `6` people, choose **Sunset sail**, and press **Find a boat**. The party's card says "Offered to Bakri", and gives the reason for the skip: "Ali (Lotus): only 4 seats".
+6. Press **Accepts**, and then **Yes, accept**. Bakri is now under "On the water" with party 1, and Ali is still first in line.
 
-## What's proved and what's tested
+At a real dock, captains answer on their own phones. Each creates an account and is let in by a steward under **People**, or is invited there. `stet run` prints the mail in place of sending it.
 
-`stet prove` proves the rules under the next five headings. Those under the first three hold for every change that the server can save, whoever makes it.
+## Limits that you'll meet
 
-### Proved: offers
-- A party, or a boatload of a group, is offered to the first captain who fits, isn't away, hasn't declined it and holds no offer.
-- Earlier parties are served first, and nobody is left waiting while a free captain could take them.
-- An offer names each captain who was skipped, and their boat. It gives every reason that was true when it was made, such as "stepped away", and no other. Holding another boatload of the same group isn't a skip.
-- A captain has one offer at most, and none while they're away.
-- An ordinary party is never split. It has one offer at most, and once it has sailed it isn't also waiting or on a second boat.
-- A boatload is as large as the boat's seats allow. But it's never less than the group's smallest boatload, and never leaves fewer than that waiting, unless it leaves nobody.
-- No offer or trip is for more than its boat's seats, and an open offer never changes size.
-- Nobody in a group is counted twice. Its offers never come to more people than are on the dock, and its boats never carry more than it counts as sailed.
+**Offers and the board**
+- A captain has to keep the page open to hear of an offer, since there are no push notifications. A hidden page shows an offer in its title, and buzzes once it's shown. A phone may stop a hidden page, which then tells of nothing until it's shown again.
+- The board's "ago" times go by the device's clock, so they're wrong if that is.
+- An upgrade may need the open pages to be reloaded, including a screen that hangs on the dock.
+- A boat or an ordinary party has 1 to 99 people, and a group has up to 300. The languages and the trips are fixed lists.
+- Each boat in turn takes as many of a group as it can. So some may be left waiting beside boats that another split would have filled, and a lower smallest boatload can then help.
+- A group's card can list a captain as skipped and keeping their place after they've sailed with a later boatload of it.
+- A captain can make 500 moves in a day, counting each time that they save their listing, step away or return. After that they're still offered parties, but a steward has to act for them until midnight. Stewards have no limit.
 
-### Proved: places in the line
-- A captain only loses their place by accepting or declining their own offer, or by going ashore. So a skipped captain keeps their place, even while they're away. Entering, correcting or removing a party moves nobody.
-- A captain who declines ends up last. No captain can be rid of an offer and keep their place, unless its party leaves or needs something else.
-- Nobody enters the line ahead of someone who is already in it, unless a steward calls off their trip in its first 15 minutes and gives them their old place back.
-- Nobody has two places, or a place while they're out.
+**Accounts**
+- The logbook can't tell apart two stewards who share a name.
+- Disabling a captain who is out ends their trip on the board.
+- An invitation still works after its sender is disabled, even one to be an admin.
+- A captain who gets a phone can't take over the listing that a steward made. A steward has to remove it before the captain can list that boat under its name, and they lose their place.
+
+**Names and languages**
+- Two boats can be listed under names that look the same. That takes a look-alike letter such as a Cyrillic o, another spelling such as مسئول for مسؤول, or right-to-left marks that put the words in another order. Those marks are allowed, since they often come with Arabic that's pasted.
+- The fleet's search doesn't take ه for ة.
+- Mail is only in English, and no native speaker has checked the Arabic yet.
+
+## What is proved and what is only tested
+
+`stet prove` proves these rules for every change that the server can save, whoever makes it:
+- A party, or a boatload of a group, is offered to the first captain who fits, isn't away, holds no offer and hasn't declined it. Earlier parties are served first, and nobody waits while a free captain could take them.
+- An offer names each captain who was skipped, with every reason that was true when it was made, and no other.
+- A captain holds at most one offer. An ordinary party is never split, and is offered to one captain at a time.
+- A boatload is as large as the boat's seats and the group's smallest boatload allow. No boat is offered more people than it has seats, and nobody in a group is counted twice.
+- A captain loses their place only by accepting, declining or going ashore, and one who declines ends up last.
+- Nobody has two places. Nobody enters the line ahead of another captain, unless a steward calls off their trip in its first 15 minutes.
 - A listing doesn't change while its boat is in the line or out.
-- Only a steward can move another captain, mark them as away or here, or change another's listing or account name.
-- Only a steward can enter, correct or remove a party, or have those who declined it asked again.
+- Only a steward can move another captain, change another's listing or name, or enter, correct or remove a party.
+- The logbook is never rewritten. It records each offer, each place that's lost or given back, each absence and each changed listing, with the time and the names of that moment. Each entry but an offer names the steward who acted, if one did.
+- A new name for an account, a captain or a boat has a letter or a digit, and a boat's has no direction override.
 
-### Proved: the logbook and names
-- The logbook is never rewritten, and every change to the line, the offers, the trips or what a party needs adds to it.
-- It has each offer with its reasons, and no offer that wasn't made. It has each listing that's changed or removed.
-- It says whether a captain who lost their place accepted, declined or went ashore, and it has each place that's given back. For a group, an offer, an acceptance or a decline gives the boatload.
-- It has each time that a captain in the line becomes away or stops being away, and an absence is timed from that entry. So none starts or runs out unseen.
-- Each entry has its time, and calls a captain and their boat by the names that they had then. Each but an offer names the steward who acted, if one did.
-- A name that's saved for an account, a captain or a boat has a letter or a digit. Which characters count as those is only tested.
-- A boat's name that's saved has no direction override, U+202D or U+202E.
+It also proves these things about requests:
+- When a request to join, leave, step away, return, accept, decline, come back or call off succeeds, it has made that move and moved nobody else. An answer never lands on any offer but the one that the screen showed.
+- The board that the server sends has the whole line in order, and each party and trip with the reasons for its skips.
+- A party's name and note go only to stewards, and to the captains who are offered it or are carrying it. They aren't copied into the logbook, and they're dropped once the party has gone.
+- The page never sends "Let in" until a question has had a yes.
 
-### Proved: each move
-- When a request to join, leave, step away, return, accept, decline, come back or call off succeeds, it has made that move for that captain, and moved nobody else.
-- An answer never lands on any offer but the one that the screen showed. That the other moves are refused from an out-of-date screen is only tested.
-- Joining is refused just when the boat is in the line or out, answering just when there's no offer, and coming back just when the boat isn't out. Calling off is refused just when the boat isn't in a trip's first 15 minutes.
-- Stepping away is refused just when the captain isn't in the line, is already away or holds an offer, and returning just when they aren't away. Neither changes the order, an open offer or a trip.
-- A trip is for the offer that was accepted, and calling it off gives back the place that was given up. Accepting a boatload counts just its people as sailed, and calling it off counts just them as having left.
-- A correction is refused just when the party is no longer waiting, its numbers are out of range, it leaves less than the smallest boatload on the dock, or it makes an ordinary party of a group that has had a boatload accepted.
+The server checks three more rules as it saves each change, and these aren't proved. No listing is saved under another boat's name, no boat is listed under an account that isn't a captain's, and a captain makes at most 500 moves a day.
 
-### Proved: what the server sends to the board
-- It has the whole line in order, with who is away and since when, and each party and trip with its saved reasons. For a party with no offer, it has the true reasons of every captain in the line.
-- For a group, it has four counts that add up to its size, and each open boatload with its captain. It has reasons for each captain who was skipped for one of those and holds none. That they're the latest reasons is only tested.
-- A party's name and note go only to stewards, and to the captains who are offered or are carrying the party, or a boatload of it. Nobody else can learn them from the board, or by trying to correct the party, and no other request reads them.
-- Entering or correcting a party doesn't copy its name or note into the logbook or the app's other records, and they're dropped once the party has gone. Erasing them from the disk is only tested.
+Everything else is only tested. That includes:
+- The rest of the page, such as what each button sends, how a reason is worded, the alerts, the double tap and reading a number.
+- That a fair request gets through, what a refusal says, and that a move other than an answer is refused from an out-of-date screen.
+- That a listing or a correction is saved as it was typed, and that the right party or captain is taken off the board when a steward removes or disables one.
+- Which characters count as letters or digits, and which spellings count as one name.
+- The logbook's other entries, its days, its pages and its totals, and the forecast for a new party.
+- Which reasons a group's card shows for a captain who was skipped twice, and the names of those who declined.
+- The accounts, who sees an email address, and erasing a party's name from the disk.
 
-### Where the proofs stop
-- They end at the server, but for one: the page never sends "Let in" until a question has had a yes. That the question names the right person is only tested, and so is the rest of the page, including what each button sends, and how it words a reason or names a captain.
-- The refusals above are the dock's own. A request can also be refused for who sent it, for an out-of-date screen or for the daily limit. That a fair one gets through is only tested, and so is what a refusal says.
-- That a listing or a correction is saved as it was typed is only tested. So is which party a steward's request removes or asks about again.
-- Disabling an account or giving it a role can also take a captain out of the line. That it's the right captain is only tested.
-- The rest of the logbook is only tested: its other entries, the day that each is filed under, reading it back, and its totals. So are the forecast in the New party form, and the names of those who declined a party.
-- They trust Stet's store, and its word for who is calling and in what role. They say nothing of speed, or of a request that panics, which saves nothing.
-- They're about this build's changes. In data that another release saved, a start only checks the rules about double places and offers, offers to those who are away, a group's counts, listings and names that should have gone.
+The proofs trust Stet's store, and its word for who is calling. They say nothing of speed, or of a request that panics, which saves nothing. They cover this build's changes, so only some of the rules are checked on data that another release saved.
 
-### Checked or tested
-Three rules are checked as each change is saved, and aren't proved:
-- No listing is saved under another boat's name. Which spellings count as one name is only tested. Look-alikes such as a Cyrillic o, and other spellings such as مسؤول and مسئول, still make another name. So do words that right-to-left marks put in another order.
-- No boat is listed under an account that isn't a captain's, and no account keeps its boat when it's given another role.
-- A captain makes at most 500 moves a day.
-
-Everything else is only tested, including the accounts, who sees an email address, refusing a correction from an out-of-date screen, telling a captain of an offer or a session's end, ignoring a double tap on Accept, and reading a number.
-
-`stet test` plays scenes with several people at once, stale screens, lost replies and crashes. It plays generated days against a plain model, in which captains and a steward act and time passes, and compares the board, the reasons, the trips, the logbook and its totals. It also sends three steps at once, and expects the result of some order of them. It reads each screen, in both languages, for a captain who is named without their boat, and starts the server on the data in test/old_data, test/before_groups, test/before_away and test/twin_boats, which earlier releases saved. It ends a session under every screen, hides the page, taps Accept just after each tap that can bring it, and types generated keys into each field for a number. The scenes that measure or touch the page need Chromium. `stet test --scripts` runs the built server with 300 boats, has all but one of them step away, and shares a group of 300 among 150 more boats. slow/long_logbook.sh, which is run by hand, also reads a day of the logbook that's too long to hold in memory.
+`stet test` plays scenes with several people at once, stale screens, lost replies, crashes and earlier releases' data. It also compares generated days with a plain model. Some scenes need Chromium. `stet test --scripts` adds a run of the built server with 450 boats, and slow/long_logbook.sh, which you run by hand, reads a day that's too long to hold in memory.
 
 ## Finding your way
 
 | Where | What |
 |-|-|
 | src/fit.stet, src/dock.stet and its parts | Who fits, the size of a boatload, the line and the offers, with their claims. Start here |
-| src/state.stet, src/dock_rules.stet, src/logbook_rules.stet | What's saved, and the rules that every change has to pass |
-| src/names.stet, src/captains.stet | What may be the name of a captain, a boat or an account, and which boats' names count as one |
-| src/access.stet, src/privacy.stet | Who may see and do what, and the proof that names stay private |
+| src/state.stet | What's saved |
+| src/state_rules.stet, src/dock_rules.stet, src/logbook_rules.stet | The rules that every change has to pass |
+| src/names.stet | What may be the name of a captain, a boat or an account, and which boats' names count as one |
+| src/access.stet, src/privacy.stet | Who may see and do what, and the proof that a party's name stays private |
 | src/board, line, parties, fleet, logbook and people.stet | What the page calls |
+| src/helpers.tests | The people, boats and parties that the tests share |
 | src/model.tests, src/days.tests | A plain model of the dock, and the days and races that are played against it |
-| src/groups.tests | A coach group's afternoon, as each person sees it |
-| src/away.tests | Captains who step away and return |
-| src/alerts.tests, src/taps.tests, src/numbers.tests | Sessions that end and hidden pages, double taps, and typed numbers |
+| src/groups, away, alerts, taps and numbers.tests | Scenes of coach groups, stepping away, sessions that end, double taps and typed numbers |
 | site/src/ | The page, which starts in app.stet |
+| site/src/words.stet, site/src/passengers.stet | What the page calls a captain or a reason, and the words that differ for a group |
 | site/catalogs/ar.json | The Arabic. `stet build` lists any sentence that it lacks |
 
 The page uses Stet's look, data tables, dialogs, menus, toasts and tooltips. It leaves out three parts that might have fitted. The line, a group's boatloads and the logbook's entries aren't data tables, since sorting them would hide the order that they show. The line isn't `sortable`, since nobody may reorder it. Languages and trips are checkboxes and not a `MultiSelect`, since there are few, and a steward can tap them without typing.

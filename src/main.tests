@@ -1,11 +1,12 @@
 // Scenes run the real main on a simulated network, disk and clock.
 import calls { Seen }
-import test_tabs { css }
+import test_tabs { css, open_tab }
 import server/scenarios { TestClient, wait }
 import ./captains { Language, Listing, Trip }
 import ./fleet
 import ./helpers {
-  first_offer, first_trip, line_up, lined_up, listing_for, party_of, signed_in, steward, waiting,
+  first_offer, first_trip, line_up, lined_up, listing_for, party_of, sign_in_by_form, signed_in,
+  steward, waiting,
 }
 import ./line
 import ./parties
@@ -66,6 +67,37 @@ pub fn busy_afternoon() -> (TestClient, TestClient, TestClient) {
   _ = samira.send(Server.parties.add(party_of(3, [:japanese], trip: :elephantine)))
   wait(2m)
   (samira, bakri, omar)
+}
+
+test "the example in README.md runs as shown" with scenarios, test_tabs {
+  play(() => {
+    tab = open_tab("/")
+    tab.click("Sign in")
+    sign_in_by_form(tab, "admin", "a-password")
+    tab.click("Fleet")
+    for (captain, boat, seats) in [("Ali", "Lotus", "4"), ("Bakri", "Ibis", "12")] {
+      tab.click("Add a captain")
+      tab.type("Captain's name", captain)
+      tab.type("Boat's name", boat)
+      tab.type("Passenger limit", seats)
+      for label in ["Arabic", "Sunset sail", "List the boat"] { tab.click(label) }
+    }
+
+    for name in ["Ali (Lotus)", "Bakri (Ibis)"] { tab.click("Put {name} in the line") }
+    tab.click("Board")
+    tab.click("New party")
+    tab.type("How many people", "6")
+    tab.click("Sunset sail")
+    tab.click("Find a boat")
+    expect tab.texts(css(".party :is(strong, .skips li)"))
+      == ["Offered to Bakri", "Ali (Lotus): only 4 seats"]
+
+    tab.click(css("button", text: "Accepts"))
+    tab.click("Yes, accept")
+    expect tab.texts(css("#voyages :is(strong, .facts)"))
+      == ["Bakri", "Party 1 6 people Sunset sail"]
+    expect tab.is_visible("Ali (Lotus) is first in line")
+  })
 }
 
 // An address's path, each parameter but the language, and its fragment.
