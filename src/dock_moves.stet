@@ -122,6 +122,7 @@ pub fn Dock.accept(edit self, captain_id: Str, now: Moment) -> ignorable Voyage 
   claim dock_rules.keeps_offers(old self, self)
   claim dock_rules.sends_decliners_back(old self, self)
   claim @has_no_new_offers_since(old self)
+  claim dock_rules.keeps_places(old self, self)
 
   (place, party, offer) = @offer_to(captain_id)
   voyage = Voyage { place, party: party.number, needs: party.needs, offer, left: now }
@@ -195,6 +196,7 @@ pub fn Dock.decline(edit self, captain_id: Str, now: Moment) -> ignorable (Party
   // Steps for `State.rules`.
   claim dock_rules.keeps_parties(old self, self)
   claim dock_rules.keeps_offers(old self, self)
+  claim dock_rules.sends_decliners_back(old self, self)
   claim @has_no_new_offers_since(old self)
 
   (place, party, offer) = @offer_to(captain_id)
